@@ -1,0 +1,46 @@
+// Parses the lines that a client sends. README.md describes them.
+import ./timing { ClockError, Span, Time }
+
+// The client gets this after "ERR syntax", and the connection is closed.
+pub data SyntaxError { problem: Text }
+
+pub type Request = begin_log(span: Span, clock_error: ClockError)
+
+pub type Entry = end
+
+// Returns the token.
+pub fn parse_login(line: Str) -> Text {
+  ["LOGIN", token] = line.words().list() else fail syntax_error("begin with LOGIN token")
+  token
+}
+
+pub fn parse_request(line: Str) -> Request {
+  match line.words().list() {
+    ["LOG", start, end, error] => :begin_log(parse_span(start, end), parse_clock_error(error))
+    else => fail syntax_error("no such command, or the wrong number of words")
+  }
+}
+
+// Parses one of the lines that follow LOG.
+pub fn parse_log_line(line: Str) -> Entry {
+  match line.words().list() {
+    ["END"] => :end
+    else => fail syntax_error("expected END")
+  }
+}
+
+pub fn syntax_error(problem: Str) -> SyntaxError { SyntaxError { problem } }
+
+fn parse_time(word: Str) -> Time {
+  timing.parse(word) else fail syntax_error("a time looks like 2027-01-02T18:00:00.250Z")
+}
+
+fn parse_span(start: Str, end: Str) -> Span {
+  timing.span(parse_time(start), parse_time(end))
+    else fail syntax_error("the end has to be after the start")
+}
+
+fn parse_clock_error(word: Str) -> ClockError {
+  if word.parse_digits(10) is some(ms) and ClockError.of(ms) is some(error) { return error }
+  fail syntax_error("a clock error is from 0 to {timing.max_clock_error} ms")
+}

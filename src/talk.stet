@@ -1,0 +1,98 @@
+// Handles one connection. A change gets its reply only once it's on disk.
+import error
+import net
+import server/config
+import server/listener { Connection }
+import server/rules
+import ./callsigns { Callsign }
+import ./logs { StationLog }
+import ./members
+import ./protocol { SyntaxError }
+import ./rejection { Rejection }
+import ./state { database, State }
+import ./timing { ClockError, Span }
+
+const max_line_size = 256
+
+pub const options: listener.Options = listener.Options {
+  idle_timeout: 15m,
+  read_timeout: 1m,
+  shutdown_timeout: 4s,
+  files_per_connection: 0,
+}
+
+pub fn handle_connection(edit connection: Connection, tokens: config.Tokens) {
+  var line_number = 0
+  converse(edit connection, edit line_number, tokens) catch SyntaxError(e) {
+    // This closes the connection, so that the rest of a log is never taken for commands.
+    connection.send("ERR syntax line {line_number}: {e.problem}\n")
+  }
+}
+
+fn converse(edit connection: Connection, edit line_number: Int, tokens: config.Tokens) {
+  connection.mark_idle()
+  token = protocol.parse_login(next_line(edit connection, edit line_number))
+  station = match members.admit(connection.socket, token, tokens) {
+    :admitted(callsign) => callsign
+    :wrong_token => return connection.send("ERR token no station has that token\n")
+    :try_later => return connection.send("ERR busy try again later\n")
+  }
+
+  connection.send("OK {station}\n")
+  loop {
+    connection.mark_idle()  // A shutdown doesn't wait for a connection that is between requests.
+    reply = answer_request(edit connection, edit line_number, station) catch Rejection(reason) {
+      "ERR {reason.name} {reason.advice}"
+    }
+
+    connection.send("{reply}\n")
+  }
+}
+
+fn answer_request(edit connection: Connection, edit line_number: Int, station: Callsign) -> Text {
+  match protocol.parse_request(next_line(edit connection, edit line_number)) {
+    :begin_log(span, clock_error) => {
+      log = read_log(edit connection, edit line_number, span, clock_error)
+      "OK {save((state, now) => state.add_log(station, log, now).name)}"
+    }
+  }
+}
+
+// Makes one change, and returns what to tell the client.
+fn save(change: pure fn(edit State, Moment) -> Text fails Rejection) -> Text {
+  database.change(
+    rules.no_caller(),
+    (state, tx) => change(edit state, tx.now),
+  ) catch error.Error(e) {
+    Log.line("can't save a change: {e}")
+    fail Rejection.down
+  }
+}
+
+// Reads the lines that follow LOG.
+fn read_log(
+  edit connection: Connection,
+  edit line_number: Int,
+  span: Span,
+  clock_error: ClockError,
+) -> StationLog {
+  match protocol.parse_log_line(next_line(edit connection, edit line_number)) {
+    :end => StationLog { span, clock_error }
+  }
+}
+
+fn next_line(edit connection: Connection, edit line_number: Int) -> Text {
+  line_number += 1
+  line = connection.read_line(max_line_size) catch :too_long {
+    fail protocol.syntax_error("a line has at most {max_line_size} bytes")
+  }
+
+  line.utf8_lossy()
+}
+
+pub fn send_goodbye(socket: net.Conn, reason: listener.EndReason) {
+  match reason {
+    :full => _ = Net.write(socket, "ERR busy try again later\n")
+    :draining | :idle | :too_long | :stopped(_) | :closed | :aborted => {}
+  }
+}

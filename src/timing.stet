@@ -1,0 +1,22 @@
+// Times, in milliseconds. The stations' clocks never quite agree, so each log says how far off its
+// times may be.
+import time
+
+const end_of_year_9999 = 253_402_300_800_000
+
+pub const max_clock_error = 60_000
+
+pub type Time = Int where 0 <= it <= end_of_year_9999  // Counted from the start of 1970, in UTC.
+pub type ClockError = Int where 0 <= it <= max_clock_error
+
+// A span includes its start, and not its end.
+pub data Span { start: Time, end: Time } where start < end
+
+pub fn span(start: Int, end: Int) -> Span? {
+  if 0 <= start < end <= end_of_year_9999 { Span { start, end } } else { none }
+}
+
+pub fn Span.overlaps(self, other: Span) -> Bool { @start < other.end and other.start < @end }
+
+// Reads an RFC 3339 time, and drops anything finer than a millisecond.
+pub fn parse(word: Str) -> Time? { Time.of((try time.parse(word)).ms()) }
