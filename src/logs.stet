@@ -1,5 +1,45 @@
 // One station's record of a span of time.
-import ./timing { ClockError, Span }
+import server/store
+import ./callsigns { Callsign }
+import ./rejection { Rejection }
+import ./timing { ClockError, Span, Time }
 
-// The station's receiver was on for all of `span`.
-pub data StationLog { span: Span, clock_error: ClockError }
+// A checksum of a frame's bytes. A frame that's sent again has the same one.
+pub type FrameId = u32
+
+pub data Transmission { span: Span, frame: FrameId }
+
+// `sender` is the station whose transmitter was heard. For a relayed frame, that's the relay.
+pub data Reception { sender: Callsign, frame: FrameId, at: Time }
+
+pub Reception is Ordered
+
+// The station's receiver was on for all of `span`, and the log lists all that it sent and heard.
+pub type StationLog {
+  pub readonly span: Span,
+  pub readonly clock_error: ClockError,
+  pub readonly sent: List<Transmission>,
+  pub readonly heard: List<Reception>,
+} where is_one_at_a_time(sent) and heard.is_sorted()
+
+pub StationLog is store.Row
+
+fn is_one_at_a_time(sent: [Transmission]) -> Bool {
+  every i in 1..sent.size { sent[i - 1].span.end <= sent[i].span.start }
+}
+
+// The entries may be in any order.
+pub fn StationLog.new(
+  span: Span,
+  clock_error: ClockError,
+  take sent: List<Transmission>,
+  take heard: List<Reception>,
+) -> StationLog {
+  if not sent.all(it => span.encloses(it.span)) { fail Rejection.outside }
+  if not heard.all(it => span.has(it.at)) { fail Rejection.outside }
+
+  sent.sort_by_int(it => it.span.start)
+  if not is_one_at_a_time(sent) { fail Rejection.doubled }
+  heard.sort()
+  StationLog { span, clock_error, sent, heard }
+}

@@ -1,6 +1,8 @@
 // These tests run the real main on a simulated network, disk and clock.
 import tasks
-import server/scenarios { checkpoint, power_loss, send_sigterm, start, write_bytes }
+import server/scenarios {
+  checkpoint, close, power_loss, send_sigterm, set_disk_fault, start, write_bytes,
+}
 
 with scenarios
 
@@ -22,9 +24,12 @@ fn log_in(connection: Str, station: Str) {
   expect send(connection, "LOGIN {token_of(station)}") == "OK {station}"
 }
 
-// A log for some of the hours of one day.
+fn hour(number: Int) -> Moment { Moment.from_seconds(1_577_836_800) + 1h * number }
+
+// A log for some of the hours of 2020-01-01, with one frame sent and one heard.
 fn log_text(start_hour: Int, end_hour: Int) -> Text {
-  "LOG 2020-01-01T{start_hour.zero_pad(2)}:00:00Z 2020-01-01T{end_hour.zero_pad(2)}:00:00Z 20\nEND"
+  start_time = hour(start_hour)
+  "LOG {start_time} {hour(end_hour)} 20\nTX {start_time} 500 1f\nRX {start_time + 9s} W9DX 2e\nEND"
 }
 
 test "nothing is accepted without a member's token" {
@@ -82,6 +87,55 @@ test "of two overlapping logs that are sent at once, one is saved" {
     replies = simulate(only: [], () => tasks.map_index(2, i => send("ann {i}", log_text(i, 5))))
     expect replies.sorted()
       == ["ERR overlap another of your logs covers some of that time", "OK saved"]
+  })
+}
+
+test "a log that's cut off or malformed counts for nothing" {
+  with_server(() => {
+    log_in("ann", "K1ANN")
+    expect send("ann", log_text(1, 3).trim_suffix("\nEND")) == ""
+    close("ann")
+
+    log_in("ann", "K1ANN")
+    reply = write_bytes("ann", "{log_text(1, 3).replace("W9DX", "?")}\n{log_text(1, 4)}\n", 10s)
+    expect reply.bytes() == "ERR syntax line 4: a callsign looks like K1ABC or K1ABC-7\n"
+    expect reply.is_closed()
+
+    log_in("again", "K1ANN")
+    expect send("again", log_text(1, 3).replace("W9DX", "K1ANN")).starts_with("ERR echo ")
+    expect send("again", log_text(1, 2)) == "OK saved"
+    expect send("again", log_text(1, 2).replace("W9DX", "W8DX")).starts_with("ERR overlap ")
+  })
+}
+
+test "a line that's too long closes the connection" {
+  with_server(() => {
+    reply = write_bytes("stranger", "LOGIN {"x".repeat(300)}\n", 10s)
+    expect reply.bytes() == "ERR syntax line 1: a line has at most 256 bytes\n"
+      and reply.is_closed()
+  })
+}
+
+test "a log that can't be saved isn't confirmed" {
+  with_server(() => {
+    log_in("ann", "K1ANN")
+    set_disk_fault(:full)
+    expect send("ann", log_text(1, 2)).starts_with("ERR down ")
+    set_disk_fault(:ok)
+    expect send("ann", log_text(1, 2)) == "OK saved"
+  })
+}
+
+// A log that was saved in part would make the second try an overlap.
+test "whatever fails, a log is saved whole or not at all, and a confirmed one is kept" {
+  with_server(() => {
+    log_in("first", "K1ANN")
+    first_reply = simulate(() => send("first", log_text(1, 2)))
+
+    log_in("second", "K1ANN")
+    second_reply = send("second", log_text(1, 2))
+    expect second_reply == "OK duplicate"
+      or (second_reply == "OK saved" and first_reply != "OK saved")
   })
 }
 

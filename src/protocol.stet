@@ -1,4 +1,6 @@
 // Parses the lines that a client sends. README.md describes them.
+import ./callsigns { Callsign }
+import ./logs { FrameId, Reception, Transmission }
 import ./timing { ClockError, Span, Time }
 
 // The client gets this after "ERR syntax", and the connection is closed.
@@ -6,7 +8,7 @@ pub data SyntaxError { problem: Text }
 
 pub type Request = begin_log(span: Span, clock_error: ClockError)
 
-pub type Entry = end
+pub type Entry = sent(Transmission) | heard(Reception) | end
 
 // Returns the token.
 pub fn parse_login(line: Str) -> Text {
@@ -24,8 +26,15 @@ pub fn parse_request(line: Str) -> Request {
 // Parses one of the lines that follow LOG.
 pub fn parse_log_line(line: Str) -> Entry {
   match line.words().list() {
+    ["TX", start, airtime, frame] =>
+      :sent(Transmission { span: parse_airtime(start, airtime), frame: parse_frame(frame) })
+    ["RX", at, sender, frame] => :heard(Reception {
+      at: parse_time(at),
+      sender: parse_callsign(sender),
+      frame: parse_frame(frame),
+    })
     ["END"] => :end
-    else => fail syntax_error("expected END")
+    else => fail syntax_error("expected TX start airtime frame, RX time sender frame, or END")
   }
 }
 
@@ -43,4 +52,23 @@ fn parse_span(start: Str, end: Str) -> Span {
 fn parse_clock_error(word: Str) -> ClockError {
   if word.parse_digits(10) is some(ms) and ClockError.of(ms) is some(error) { return error }
   fail syntax_error("a clock error is from 0 to {timing.max_clock_error} ms")
+}
+
+fn parse_airtime(start_word: Str, airtime_word: Str) -> Span {
+  start = parse_time(start_word)
+  if airtime_word.parse_digits(10) is some(airtime) and 1 <= airtime <= timing.max_airtime {
+    return timing.span(start, start + airtime)
+      else fail syntax_error("that ends after the year 9999")
+  }
+
+  fail syntax_error("an airtime is from 1 to {timing.max_airtime} ms")
+}
+
+fn parse_frame(word: Str) -> FrameId {
+  if word.parse_digits(16) is some(number) and u32.of(number) is some(frame) { return frame }
+  fail syntax_error("a frame is a checksum of up to 32 bits, in hex")
+}
+
+fn parse_callsign(word: Str) -> Callsign {
+  callsigns.parse(word) else fail syntax_error("a callsign looks like K1ABC or K1ABC-7")
 }

@@ -2,5 +2,8 @@
 pub table Rejection | advice: Str {
   overlap           | "another of your logs covers some of that time"
   future            | "the log ends in the future, so check your clock"
+  outside           | "an entry isn't wholly inside the log's span"
+  doubled           | "two of the log's transmissions overlap"
+  echo              | "a station can't log hearing itself"
   down              | "the change may not have been saved, so send it again later"
 }

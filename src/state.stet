@@ -41,6 +41,8 @@ fn State.spans_overlapping(self, station: Callsign, span: Span) -> List<Span> {
 pub type Receipt = saved | duplicate
 
 pub fn State.add_log(edit self, station: Callsign, log: StationLog, now: Moment) -> Receipt {
+  if log.heard.any(it => it.sender == station) { fail Rejection.echo }
+
   key = (station, log.span.start)
   if @logs.get(key) == log { return :duplicate }
 

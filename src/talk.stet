@@ -5,7 +5,7 @@ import server/config
 import server/listener { Connection }
 import server/rules
 import ./callsigns { Callsign }
-import ./logs { StationLog }
+import ./logs { Reception, StationLog, Transmission }
 import ./members
 import ./protocol { SyntaxError }
 import ./rejection { Rejection }
@@ -13,6 +13,7 @@ import ./state { database, State }
 import ./timing { ClockError, Span }
 
 const max_line_size = 256
+const max_entries_per_log = 200_000
 
 pub const options: listener.Options = listener.Options {
   idle_timeout: 15m,
@@ -76,9 +77,16 @@ fn read_log(
   span: Span,
   clock_error: ClockError,
 ) -> StationLog {
-  match protocol.parse_log_line(next_line(edit connection, edit line_number)) {
-    :end => StationLog { span, clock_error }
+  var sent = List<Transmission>(), heard = List<Reception>()
+  while sent.size + heard.size <= max_entries_per_log {
+    match protocol.parse_log_line(next_line(edit connection, edit line_number)) {
+      :sent(transmission) => sent.push(transmission)
+      :heard(reception) => heard.push(reception)
+      :end => return StationLog(span, clock_error, sent, heard)
+    }
   }
+
+  fail protocol.syntax_error("a log has at most {max_entries_per_log} entries")
 }
 
 fn next_line(edit connection: Connection, edit line_number: Int) -> Text {

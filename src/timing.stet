@@ -5,6 +5,7 @@ import time
 const end_of_year_9999 = 253_402_300_800_000
 
 pub const max_clock_error = 60_000
+pub const max_airtime = 600_000
 
 pub type Time = Int where 0 <= it <= end_of_year_9999  // Counted from the start of 1970, in UTC.
 pub type ClockError = Int where 0 <= it <= max_clock_error
@@ -15,6 +16,10 @@ pub data Span { start: Time, end: Time } where start < end
 pub fn span(start: Int, end: Int) -> Span? {
   if 0 <= start < end <= end_of_year_9999 { Span { start, end } } else { none }
 }
+
+pub fn Span.has(self, time: Int) -> Bool { @start <= time < @end }
+
+pub fn Span.encloses(self, other: Span) -> Bool { @start <= other.start and other.end <= @end }
 
 pub fn Span.overlaps(self, other: Span) -> Bool { @start < other.end and other.start < @end }
 
