@@ -43,3 +43,5 @@ pub fn StationLog.new(
   heard.sort()
   StationLog { span, clock_error, sent, heard }
 }
+
+pub fn StationLog.entry_count(self) -> Size { @sent.size + @heard.size }

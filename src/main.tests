@@ -72,6 +72,23 @@ test "a station's logs may touch but not overlap, and other stations' don't matt
   })
 }
 
+test "a station withdraws only its own logs, and can then correct them" {
+  with_server(() => {
+    for station in ["K1ANN", "K1BOB"] {
+      log_in(station, station)
+      for from in [1, 4] { expect send(station, log_text(from, from + 1)) == "OK saved" }
+    }
+
+    expect send("K1BOB", "FORGET {hour(0)} {hour(3)}") == "OK 1"
+    expect send("K1BOB", "STATIONS") == """
+      OK 2
+      K1ANN logs=2 entries=4 from=2020-01-01T01:00:00.000Z to=2020-01-01T05:00:00.000Z
+      K1BOB logs=1 entries=2 from=2020-01-01T04:00:00.000Z to=2020-01-01T05:00:00.000Z
+      """
+    expect send("K1BOB", log_text(1, 3)) == "OK saved"
+  })
+}
+
 test "a log can't vouch for the future" {
   with_server(() => {
     log_in("ann", "K1ANN")

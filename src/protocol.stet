@@ -6,7 +6,7 @@ import ./timing { ClockError, Span, Time }
 // The client gets this after "ERR syntax", and the connection is closed.
 pub data SyntaxError { problem: Text }
 
-pub type Request = begin_log(span: Span, clock_error: ClockError)
+pub type Request = begin_log(span: Span, clock_error: ClockError) | forget(Span) | stations
 
 pub type Entry = sent(Transmission) | heard(Reception) | end
 
@@ -19,6 +19,8 @@ pub fn parse_login(line: Str) -> Text {
 pub fn parse_request(line: Str) -> Request {
   match line.words().list() {
     ["LOG", start, end, error] => :begin_log(parse_span(start, end), parse_clock_error(error))
+    ["FORGET", start, end] => :forget(parse_span(start, end))
+    ["STATIONS"] => :stations
     else => fail syntax_error("no such command, or the wrong number of words")
   }
 }

@@ -5,5 +5,6 @@ pub table Rejection | advice: Str {
   outside           | "an entry isn't wholly inside the log's span"
   doubled           | "two of the log's transmissions overlap"
   echo              | "a station can't log hearing itself"
+  quota             | "your station has no room left, so FORGET some old logs"
   down              | "the change may not have been saved, so send it again later"
 }

@@ -9,6 +9,7 @@ import ./logs { Reception, StationLog, Transmission }
 import ./members
 import ./protocol { SyntaxError }
 import ./rejection { Rejection }
+import ./reports
 import ./state { database, State }
 import ./timing { ClockError, Span }
 
@@ -56,7 +57,15 @@ fn answer_request(edit connection: Connection, edit line_number: Int, station: C
       log = read_log(edit connection, edit line_number, span, clock_error)
       "OK {save((state, now) => state.add_log(station, log, now).name)}"
     }
+    :forget(span) => "OK {save((state, _) => "{state.forget(station, span)}")}"
+    :stations => listing(reports.stations(database.state()))
   }
+}
+
+fn listing(lines: [Text]) -> Text {
+  var reply = "OK {lines.size}"
+  for line in lines { reply.add("\n{line}") }
+  reply
 }
 
 // Makes one change, and returns what to tell the client.

@@ -25,3 +25,5 @@ pub fn Span.overlaps(self, other: Span) -> Bool { @start < other.end and other.s
 
 // Reads an RFC 3339 time, and drops anything finer than a millisecond.
 pub fn parse(word: Str) -> Time? { Time.of((try time.parse(word)).ms()) }
+
+pub fn format(moment: Time) -> Text { time.format(Moment.from_ms(moment)) }

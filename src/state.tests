@@ -1,0 +1,46 @@
+import ./callsigns
+import ./logs { Transmission }
+
+const ann = callsigns.parse("K1ANN") else panic("it's a callsign")
+const bob = callsigns.parse("K1BOB") else panic("it's a callsign")
+const today = Moment.from_seconds(1_800_000_000)
+
+fn log_of(start: timing.Time, end: timing.Time, entries: Size = 0) -> StationLog {
+  sent = List.filled_by(entries, i => {
+    Transmission { span: Span { start: start + i, end: start + i + 1 }, frame: 0 }
+  })
+
+  StationLog(Span { start, end }, 0, sent, [])
+}
+
+test "a station's quota is its own, and withdrawing logs frees it" {
+  quota = Quota { logs: 2, entries: 5 }
+  var state = State {}
+  expect state.add_log(ann, log_of(0, 10, 4), today, quota) == :saved
+  expect state.add_log(ann, log_of(10, 20, 2), today, quota) fails :quota
+  expect state.add_log(ann, log_of(10, 20, 1), today, quota) == :saved
+  expect state.add_log(ann, log_of(20, 30), today, quota) fails :quota
+  expect state.add_log(ann, log_of(10, 20, 1), today, quota) == :duplicate
+  expect state.add_log(bob, log_of(0, 10, 5), today, quota) == :saved
+
+  expect state.forget(ann, Span { start: 0, end: 10 }) == 1
+  expect state.add_log(ann, log_of(20, 30, 4), today, quota) == :saved
+}
+
+test "only logs that are wholly inside the span are withdrawn" {
+  var state = State {}
+  for start in [0, 10, 20, 30] { _ = state.add_log(ann, log_of(start, start + 10), today) }
+  expect state.forget(ann, Span { start: 1, end: 39 }) == 2
+  expect state.holdings(ann) == Holdings { logs: 2, entries: 0, span: Span { start: 0, end: 40 } }
+}
+
+test "the store refuses overlapping logs, whatever adds them" {
+  var before = State {}
+  _ = before.add_log(ann, log_of(10, 20), today)
+
+  (start, end, is_allowed) = each((0, 10, true), (0, 11, false), (19, 30, false), (20, 30, true))
+  var after = copy before, tx = saved_state.fake_tx("", today)
+  after.logs.insert((ann, start), log_of(start, end))
+  saved_state.run_rules(before, after, edit tx)
+  expect (tx.broken_rule is none) == is_allowed
+}
