@@ -45,3 +45,15 @@ pub fn StationLog.new(
 }
 
 pub fn StationLog.entry_count(self) -> Size { @sent.size + @heard.size }
+
+// Whether some transmission ends after `after` and starts before `before`.
+pub fn StationLog.is_sending(self, after: Int, before: Int) -> Bool {
+  next = @sent.get(@sent.partition_point(it => it.span.end <= after)) else return false
+  next.span.start < before
+}
+
+// Whether this frame was received at any time from `first` through `last`.
+pub fn StationLog.has_heard(self, sender: Callsign, frame: FrameId, first: Int, last: Int) -> Bool {
+  at = @heard.partition_point(it => (it.sender, it.frame, it.at) < (sender, frame, first))
+  @heard.get(at) is some(it) and it.sender == sender and it.frame == frame and it.at <= last
+}

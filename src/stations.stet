@@ -1,0 +1,111 @@
+// Matches one station's logs against the frames that others sent.
+//
+// Two logs' times may disagree by the sum of their clock errors, which is called the slack here.
+import ./callsigns { Callsign }
+import ./logs { FrameId, StationLog }
+import ./timing { ClockError, Span }
+
+// A transmission, with what's needed to look for it in other stations' logs.
+pub data Frame {
+  sender: Callsign,
+  id: FrameId,
+  span: Span,
+  clock_error: ClockError,
+  repeat_gap: Int? = none,  // How far its end is from that of the nearest identical frame.
+}
+
+pub type Station {
+  pub readonly callsign: Callsign,
+  pub readonly logs: List<StationLog>,
+  worst_error: ClockError,
+  ends: List<(FrameId, Int)>,  // When each transmission ended, sorted.
+} where is_in_order(logs) and logs.all(log => log.clock_error <= worst_error)
+
+fn is_in_order(logs: [StationLog]) -> Bool {
+  every i in 1..logs.size { logs[i - 1].span.end <= logs[i].span.start }
+}
+
+pub fn Station.new(callsign: Callsign, take logs: List<StationLog>) -> Station {
+  require is_in_order(logs)
+
+  var worst_error: ClockError = 0, ends = List<(FrameId, Int)>()
+  for log in logs {
+    worst_error = max(worst_error, log.clock_error)
+    for it in log.sent { ends.push((it.frame, it.span.end)) }
+  }
+
+  ends.sort()
+  Station { callsign, logs, worst_error, ends }
+}
+
+// ## What it sent
+
+// Returns them in the order that they were sent.
+pub fn Station.frames(self) -> List<Frame> {
+  @logs.flat_map(log => log.sent.map(it => Frame {
+    sender: @callsign,
+    id: it.frame,
+    span: it.span,
+    clock_error: log.clock_error,
+    repeat_gap: @repeat_gap(it.frame, it.span.end),
+  }))
+}
+
+fn Station.repeat_gap(self, id: FrameId, end: Int) -> Int? {
+  at = @ends.partition_point(it => it < (id, end))
+  [at - 1, at + 1]
+    .filter_map(i => if @ends.get(i) is some(it) and it.0 == id {
+      (it.1 - end).abs()
+    } else {
+      none
+    })
+    .min()
+}
+
+// `possible` means that it depends on how far off the clocks were.
+pub type Overlap = apart | possible | certain
+
+// Whether this station was transmitting during another's frame.
+pub fn Station.overlap(self, frame: Frame) -> Overlap {
+  reach = frame.clock_error + @worst_error
+  first = @logs.partition_point(log => log.span.end <= frame.span.start - reach)
+  var found = Overlap.apart
+  for i in first..@logs.size {
+    log = @logs[i]
+    if log.span.start >= frame.span.end + reach { break }
+
+    slack = frame.clock_error + log.clock_error
+    if log.is_sending(frame.span.start + slack, frame.span.end - slack) { return :certain }
+    if log.is_sending(frame.span.start - slack, frame.span.end + slack) { found = :possible }
+  }
+
+  found
+}
+
+// ## What it heard
+
+pub type Outcome =
+  | heard
+  | missed
+  | off           // No log shows that the receiver was on for the whole frame.
+  | transmitting  // It was, or may have been.
+  | repeated      // An identical frame is so near that a reception could be of either.
+
+// What became of another station's frame at this one.
+pub fn Station.outcome(self, frame: Frame) -> Outcome {
+  log = @log_around(frame.span.start, frame.span.end, frame.clock_error) else return :off
+  if @overlap(frame) is not :apart { return :transmitting }
+
+  slack = frame.clock_error + log.clock_error
+  if frame.repeat_gap is some(gap) and gap <= 2 * slack { return :repeated }
+
+  end = frame.span.end
+  if log.has_heard(frame.sender, frame.id, end - slack, end + slack) { :heard } else { :missed }
+}
+
+// Finds the log that surely covers `first` through `last`, which are times by another's clock.
+fn Station.log_around(self, first: Int, last: Int, their_error: ClockError) -> read StationLog? {
+  log = try @logs.get(@logs.partition_point(it => it.span.end <= first))
+  slack = their_error + log.clock_error
+  if log.span.has(first - slack) and log.span.has(last + slack) { log } else { none }
+}
