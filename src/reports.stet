@@ -1,6 +1,36 @@
 // Words the reports. Each is a list of lines.
+import ./links { Link, Tally }
 import ./state { State }
+import ./survey { Survey }
 import ./timing
+
+// The reports that need a survey.
+pub table Kind | command: Str {
+  links        | "LINKS"
+  weak         | "WEAK"
+  one_way      | "ONEWAY"
+}
+
+pub fn lines(kind: Kind, survey: Survey) -> List<Text> {
+  match kind {
+    :links => link_lines(survey, _ => true)
+    :weak => link_lines(survey, link => link.grade() is :weak)
+    :one_way => link_lines(survey, link => survey.is_one_way(link))
+  }
+}
+
+fn link_lines(survey: Survey, is_wanted: fn(Link) -> Bool) -> List<Text> {
+  survey.known_links().filter(link => is_wanted(link)).map(link => {
+    reverse = survey.grade(link.receiver, link.sender)
+    "{link.sender}>{link.receiver} {link.grade().name} reverse={reverse.name} {figures(link)}"
+  })
+}
+
+fn figures(link: Link) -> Text {
+  "heard={link.receptions} lost_clear={ratio(link.clear)} lost_overlapped={ratio(link.overlapped)}"
+}
+
+fn ratio(tally: Tally) -> Text { "{tally.missed}/{tally.chances}" }
 
 pub fn stations(state: State) -> List<Text> {
   state.stations().map(station => {

@@ -17,6 +17,7 @@ pub data Frame {
 pub type Station {
   pub readonly callsign: Callsign,
   pub readonly logs: List<StationLog>,
+  pub readonly reception_counts: Map<Callsign, Int>,  // By sender.
   worst_error: ClockError,
   ends: List<(FrameId, Int)>,  // When each transmission ended, sorted.
 } where is_in_order(logs) and logs.all(log => log.clock_error <= worst_error)
@@ -29,13 +30,15 @@ pub fn Station.new(callsign: Callsign, take logs: List<StationLog>) -> Station {
   require is_in_order(logs)
 
   var worst_error: ClockError = 0, ends = List<(FrameId, Int)>()
+  var reception_counts = Map<Callsign, Int>()
   for log in logs {
     worst_error = max(worst_error, log.clock_error)
     for it in log.sent { ends.push((it.frame, it.span.end)) }
+    for it in log.heard { reception_counts.increment(it.sender) }
   }
 
   ends.sort()
-  Station { callsign, logs, worst_error, ends }
+  Station { callsign, logs, reception_counts, worst_error, ends }
 }
 
 // ## What it sent
@@ -83,6 +86,8 @@ pub fn Station.overlap(self, frame: Frame) -> Overlap {
 }
 
 // ## What it heard
+
+pub fn Station.has_heard(self, sender: Callsign) -> Bool { @reception_counts.has(sender) }
 
 pub type Outcome =
   | heard

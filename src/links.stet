@@ -1,0 +1,78 @@
+// One direction of one path, measured from the receiver's logs.
+import ./callsigns { Callsign }
+import ./stations { Frame, Station }
+
+// A link isn't rated on fewer frames in the clear than this.
+pub const min_clear_frames = 10
+const weak_loss_percent = 25
+
+// Of the frames that the receiver had a chance to hear, how many it missed.
+pub data Tally { chances: Size = 0, missed: Size = 0 } where missed <= chances
+
+fn Tally.add(edit self, was_missed: Bool) {
+  self = Tally { chances: @chances + 1, missed: if was_missed { @missed + 1 } else { @missed } }
+}
+
+pub data Link {
+  sender: Callsign,
+  receiver: Callsign,
+  receptions: Size = 0,          // All that the receiver logged from the sender.
+  clear: Tally = Tally {},       // Frames sent while no other station that it hears was sending.
+  overlapped: Tally = Tally {},  // Frames sent while one surely was.
+}
+
+// A frame, with the other stations that were on the air during it.
+pub data Airing { frame: Frame, surely_with: List<Callsign>, maybe_with: List<Callsign> }
+
+pub fn airing(frame: Frame, stations: [Station]) -> Airing {
+  var surely_with = List<Callsign>(), maybe_with = List<Callsign>()
+  for station in stations {
+    if station.callsign == frame.sender { continue }
+    match station.overlap(frame) {
+      :certain => surely_with.push(station.callsign)
+      :possible => maybe_with.push(station.callsign)
+      :apart => {}
+    }
+  }
+
+  Airing { frame, surely_with, maybe_with }
+}
+
+// Counts one of the sender's frames, if the receiver had a chance to hear it.
+pub fn Link.count(edit self, airing: Airing, receiver: Station) {
+  was_missed = match receiver.outcome(airing.frame) {
+    :heard => false
+    :missed => true
+    :off | :transmitting | :repeated => return
+  }
+
+  // A station that the receiver has never heard is taken to be too far away to interfere.
+  if airing.surely_with.any(other => receiver.has_heard(other)) {
+    @overlapped.add(was_missed)
+  } else if not airing.maybe_with.any(other => receiver.has_heard(other)) {
+    @clear.add(was_missed)
+  }
+}
+
+pub table Grade | is_heard: Bool {
+  good          | true
+  weak          | true
+  unrated       | true   // It has been heard, but there were too few chances to say how well.
+  deaf          | false  // It has never been heard, in spite of enough chances.
+  unknown       | false
+}
+
+pub fn Link.grade(self) -> Grade {
+  has_enough = @clear.chances >= min_clear_frames
+  if @receptions == 0 {
+    return if has_enough { :deaf } else { :unknown }
+  }
+
+  if not has_enough { return :unrated }
+  if 100 * @clear.missed >= weak_loss_percent * @clear.chances { :weak } else { :good }
+}
+
+// Whether the logs say anything at all about it.
+pub fn Link.has_evidence(self) -> Bool {
+  @receptions > 0 or @clear.chances > 0 or @overlapped.chances > 0
+}

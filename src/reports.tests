@@ -1,0 +1,55 @@
+import ./channel { Channel }
+
+fn report(kind: Kind, channel: Channel) -> Text {
+  lines(kind, Survey(channel.stations())).join("\n")
+}
+
+test "each direction is measured by itself" {
+  var channel = Channel("A B")
+  channel.send(10, "A>B")
+  expect report(:links, channel)
+    == "A>B good reverse=unknown heard=10 lost_clear=0/10 lost_overlapped=0/0"
+  expect report(:one_way, channel) == ""
+
+  channel.send(10, "B>")
+  expect report(:links, channel) == """
+    A>B good reverse=deaf heard=10 lost_clear=0/10 lost_overlapped=0/0
+    B>A deaf reverse=good heard=0 lost_clear=10/10 lost_overlapped=0/0
+    """
+  expect report(:one_way, channel)
+    == "A>B good reverse=deaf heard=10 lost_clear=0/10 lost_overlapped=0/0"
+  expect report(:weak, channel) == ""
+
+  channel.send(2, "B>A")
+  expect report(:one_way, channel) == ""
+  expect report(:weak, channel)
+    == "B>A weak reverse=good heard=2 lost_clear=10/12 lost_overlapped=0/0"
+}
+
+test "losses during an overlap are kept apart, and don't make a link weak" {
+  var channel = Channel("A B R")
+  channel.send(10, "A>R")
+  channel.send(1, "B>R")
+  channel.send(30, "A> B>")
+  channel.send(7, "A> B>", stagger: 990)  // The clocks can't tell whether these overlapped.
+  expect report(:links, channel) == """
+    A>B deaf reverse=unknown heard=0 lost_clear=10/10 lost_overlapped=0/0
+    A>R good reverse=unknown heard=10 lost_clear=0/10 lost_overlapped=30/30
+    B>A unknown reverse=deaf heard=0 lost_clear=1/1 lost_overlapped=0/0
+    B>R unrated reverse=unknown heard=1 lost_clear=0/1 lost_overlapped=30/30
+    """
+}
+
+test "a station that the receiver never hears doesn't make an overlap" {
+  var channel = Channel("A FAR R")
+  channel.send(10, "A>R FAR>")
+  expect report(:links, channel).starts_with("A>R good reverse=unknown heard=10 lost_clear=0/10 ")
+}
+
+test "a station that sends no logs is on the map, but is never rated or called deaf" {
+  var channel = Channel("A")
+  channel.send(20, "DX>A")
+  channel.send(20, "A>")
+  expect report(:links, channel)
+    == "DX>A unrated reverse=unknown heard=20 lost_clear=0/0 lost_overlapped=0/0"
+}
