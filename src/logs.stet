@@ -57,3 +57,16 @@ pub fn StationLog.has_heard(self, sender: Callsign, frame: FrameId, first: Int, 
   at = @heard.partition_point(it => (it.sender, it.frame, it.at) < (sender, frame, first))
   @heard.get(at) is some(it) and it.sender == sender and it.frame == frame and it.at <= last
 }
+
+// The part of the log that's in `period`, widened so that no transmission is cut in two.
+pub fn StationLog.cut_to(self, period: Span) -> StationLog {
+  require @span.overlaps(period)
+
+  if period.encloses(@span) { return self }
+
+  sent = @sent.filter(it => it.span.overlaps(period))
+  var span = Span { start: max(@span.start, period.start), end: min(@span.end, period.end) }
+  if sent.first() is some(first) { span.start = min(span.start, first.span.start) }
+  if sent.last() is some(last) { span.end = max(span.end, last.span.end) }
+  StationLog { span, clock_error: @clock_error, sent, heard: @heard.filter(it => span.has(it.at)) }
+}

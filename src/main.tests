@@ -89,6 +89,47 @@ test "a station withdraws only its own logs, and can then correct them" {
   })
 }
 
+test "a report matches the members' logs, in whatever order they came, over any period" {
+  with_server(() => {
+    for station in ["K1ANN", "K1BOB"] { log_in(station, station) }
+    expect send("K1BOB", "LINKS") == "OK 0"
+    expect send(
+      "K1BOB",
+      """
+        LOG 2020-01-01T00:00:00Z 2020-01-01T03:00:00Z 20
+        RX 2020-01-01T01:00:00.530Z K1ANN 1f
+        END
+        """,
+    ) == "OK saved"
+    expect send("K1BOB", "LINKS")
+      == "OK 1\nK1ANN>K1BOB unrated reverse=unknown heard=1 lost_clear=0/0 lost_overlapped=0/0"
+
+    // Bob's receiver is off for the last of these.
+    for from in [3, 2, 1] { expect send("K1ANN", log_text(from, from + 1)) == "OK saved" }
+    expect send("K1BOB", "LINKS") == """
+      OK 2
+      K1ANN>K1BOB unrated reverse=unknown heard=1 lost_clear=1/2 lost_overlapped=0/0
+      W9DX>K1ANN unrated reverse=unknown heard=3 lost_clear=0/0 lost_overlapped=0/0
+      """
+    expect send("K1BOB", "LINKS {hour(1) + 30m} {hour(2) + 5s}")
+      == "OK 1\nK1ANN>K1BOB unknown reverse=unknown heard=0 lost_clear=1/1 lost_overlapped=0/0"
+    expect send("K1BOB", "WEAK\nONEWAY") == "OK 0\nOK 0"
+  })
+}
+
+test "reports that are asked for while a log arrives each see all of it or none" {
+  with_server(() => {
+    for station in club { log_in(station, station) }
+    log = "LOG {hour(1)} {hour(2)} 0\nRX {hour(1)} W8DX 1\nRX {hour(1)} W9DX 2\nEND"
+    replies = simulate(only: [], () => {
+      tasks.map(club, station => send(station, if station == "K1ANN" { log } else { "LINKS" }))
+    })
+
+    expect replies[0] == "OK saved"
+    for reply in replies[1..] { expect reply == "OK 0" or reply == send("K1ANN", "LINKS") }
+  })
+}
+
 test "a log can't vouch for the future" {
   with_server(() => {
     log_in("ann", "K1ANN")

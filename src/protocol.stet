@@ -1,12 +1,17 @@
 // Parses the lines that a client sends. README.md describes them.
 import ./callsigns { Callsign }
 import ./logs { FrameId, Reception, Transmission }
+import ./reports
 import ./timing { ClockError, Span, Time }
 
 // The client gets this after "ERR syntax", and the connection is closed.
 pub data SyntaxError { problem: Text }
 
-pub type Request = begin_log(span: Span, clock_error: ClockError) | forget(Span) | stations
+pub type Request =
+  | begin_log(span: Span, clock_error: ClockError)
+  | forget(Span)
+  | stations
+  | report(reports.Kind, period: Span)
 
 pub type Entry = sent(Transmission) | heard(Reception) | end
 
@@ -21,7 +26,9 @@ pub fn parse_request(line: Str) -> Request {
     ["LOG", start, end, error] => :begin_log(parse_span(start, end), parse_clock_error(error))
     ["FORGET", start, end] => :forget(parse_span(start, end))
     ["STATIONS"] => :stations
-    else => fail syntax_error("no such command, or the wrong number of words")
+    [command] => :report(parse_report(command), timing.all_time)
+    [command, start, end] => :report(parse_report(command), parse_span(start, end))
+    else => fail no_such_command()
   }
 }
 
@@ -41,6 +48,14 @@ pub fn parse_log_line(line: Str) -> Entry {
 }
 
 pub fn syntax_error(problem: Str) -> SyntaxError { SyntaxError { problem } }
+
+fn no_such_command() -> SyntaxError {
+  syntax_error("no such command, or the wrong number of words")
+}
+
+fn parse_report(word: Str) -> reports.Kind {
+  reports.Kind.all.first_where(kind => kind.command == word) else fail no_such_command()
+}
 
 fn parse_time(word: Str) -> Time {
   timing.parse(word) else fail syntax_error("a time looks like 2027-01-02T18:00:00.250Z")

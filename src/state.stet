@@ -92,6 +92,17 @@ pub fn State.stations(self) -> List<Callsign> {
   found
 }
 
+// Each station that has logs in `period`, with those logs cut to it.
+pub fn State.logs_in(self, period: Span) -> List<(Callsign, List<StationLog>)> {
+  @stations().filter_map(station => {
+    cut_logs = @spans_overlapping(station, period).map(span => {
+      @logs.read((station, span.start), log => log.cut_to(period)) else panic("it was just found")
+    })
+
+    if cut_logs.is_empty() { none } else { (station, cut_logs) }
+  })
+}
+
 // `span` runs from the start of the first log to the end of the last.
 pub data Holdings { logs: Int, entries: Size, span: Span }
 

@@ -1,9 +1,12 @@
 // Handles one connection. A change gets its reply only once it's on disk.
+import cores
 import error
 import net
+import tasks
 import server/config
 import server/listener { Connection }
 import server/rules
+import server/slots
 import ./callsigns { Callsign }
 import ./logs { Reception, StationLog, Transmission }
 import ./members
@@ -11,16 +14,23 @@ import ./protocol { SyntaxError }
 import ./rejection { Rejection }
 import ./reports
 import ./state { database, State }
+import ./stations { Station }
+import ./survey { Survey }
 import ./timing { ClockError, Span }
 
 const max_line_size = 256
 const max_entries_per_log = 200_000
+const report_time_limit = 2m
+
+// Each works on its own copy of the logs, so this bounds the memory that reports take.
+const max_reports_at_once = 2
 
 pub const options: listener.Options = listener.Options {
   idle_timeout: 15m,
   read_timeout: 1m,
   shutdown_timeout: 4s,
   files_per_connection: 0,
+  memory_per_connection: 1 << 20,
 }
 
 pub fn handle_connection(edit connection: Connection, tokens: config.Tokens) {
@@ -59,7 +69,35 @@ fn answer_request(edit connection: Connection, edit line_number: Int, station: C
     }
     :forget(span) => "OK {save((state, _) => "{state.forget(station, span)}")}"
     :stations => listing(reports.stations(database.state()))
+    :report(kind, period) => {
+      connection.flush()
+      report_in_turn(kind, period)
+    }
   }
+}
+
+fn report_in_turn(kind: reports.Kind, period: Span) -> Text {
+  reply = slots.run_when_free("reports", () => max_reports_at_once, report_time_limit, () => {
+    tasks.limit_waits(report_time_limit, () => report(kind, period))
+  })
+
+  reply else fail Rejection.busy
+}
+
+fn report(kind: reports.Kind, period: Span) -> Text {
+  // Work that reads the store can't move to another thread, so the logs are copied out first.
+  all_logs = copy_logs(period) else fail Rejection.busy
+  reply = cores.compute(() => {
+    members_logs = all_logs.map(((callsign, own_logs)) => Station(callsign, own_logs))
+    listing(reports.lines(kind, Survey(members_logs)))
+  })
+
+  reply else fail Rejection.busy
+}
+
+fn copy_logs(period: Span) -> Frozen<List<(Callsign, List<StationLog>)>>? {
+  state = database.state()
+  cores.compute(() => Frozen.of(state.logs_in(period)))
 }
 
 fn listing(lines: [Text]) -> Text {

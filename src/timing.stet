@@ -13,6 +13,8 @@ pub type ClockError = Int where 0 <= it <= max_clock_error
 // A span includes its start, and not its end.
 pub data Span { start: Time, end: Time } where start < end
 
+pub const all_time = Span { start: 0, end: end_of_year_9999 }
+
 pub fn span(start: Int, end: Int) -> Span? {
   if 0 <= start < end <= end_of_year_9999 { Span { start, end } } else { none }
 }
