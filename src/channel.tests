@@ -9,7 +9,12 @@ pub fn call(word: Str) -> Callsign { callsigns.parse(word) else panic("it's a ca
 data Burst { sender: Text, start: Int, heard_by: List<Text> }
 
 // Each frame takes a second, and each log claims a clock error of 20 ms.
-pub type Channel { members: List<Text>, bursts: List<Burst> = [], now: Int = 10_000 }
+pub type Channel {
+  members: List<Text>,
+  bursts: List<Burst> = [],
+  now: Int = 10_000,
+  pub fast_clocks: Map<Text, Int> = Map(),
+}
 
 pub fn Channel.new(members: Str) -> Channel {
   Channel { members: members.words().map(it => "{it}") }
@@ -32,7 +37,8 @@ pub fn Channel.send(edit self, times: Int, frames: Str, stagger: Int = 300) {
 pub fn Channel.log_of(self, member: Str) -> StationLog {
   var sent = List<Transmission>(), heard = List<Reception>()
   for i, burst in @bursts {
-    (frame, span) = (u32(i), Span { start: burst.start, end: burst.start + 1000 })
+    start = burst.start + (@fast_clocks.get(member) else 0)
+    (frame, span) = (u32(i), Span { start, end: start + 1000 })
     if burst.sender == member { sent.push(Transmission { span, frame }) }
     if burst.heard_by.has(member) {
       heard.push(Reception { sender: call(burst.sender), frame, at: span.end })

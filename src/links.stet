@@ -5,6 +5,7 @@ import ./stations { Frame, Station }
 // A link isn't rated on fewer frames in the clear than this.
 pub const min_clear_frames = 10
 const weak_loss_percent = 25
+const disputed_stray_percent = 5
 
 // Of the frames that the receiver had a chance to hear, how many it missed.
 pub data Tally { chances: Size = 0, missed: Size = 0 } where missed <= chances
@@ -17,6 +18,8 @@ pub data Link {
   sender: Callsign,
   receiver: Callsign,
   receptions: Size = 0,          // All that the receiver logged from the sender.
+  matched: Size = 0,             // Those that the sender's logs confirm.
+  strays: Size = 0,              // Those that they contradict.
   clear: Tally = Tally {},       // Frames sent while no other station that it hears was sending.
   overlapped: Tally = Tally {},  // Frames sent while one surely was.
 }
@@ -60,6 +63,7 @@ pub table Grade | is_heard: Bool {
   unrated       | true   // It has been heard, but there were too few chances to say how well.
   deaf          | false  // It has never been heard, in spite of enough chances.
   unknown       | false
+  disputed      | true  // The two stations' logs disagree, probably because a clock is wrong.
 }
 
 pub fn Link.grade(self) -> Grade {
@@ -68,8 +72,14 @@ pub fn Link.grade(self) -> Grade {
     return if has_enough { :deaf } else { :unknown }
   }
 
+  if @is_disputed() { return :disputed }
   if not has_enough { return :unrated }
   if 100 * @clear.missed >= weak_loss_percent * @clear.chances { :weak } else { :good }
+}
+
+// A stray makes a frame that was heard look missed, so a link with many of them can't be rated.
+fn Link.is_disputed(self) -> Bool {
+  @strays > 0 and 100 * @strays >= disputed_stray_percent * (@matched + @strays)
 }
 
 // Whether the logs say anything at all about it.

@@ -22,3 +22,16 @@ test "a link is graded on its frames in the clear" {
 
   expect link.grade() == expected
 }
+
+test "one stray in twenty puts a link in dispute" {
+  link = Link {
+    sender: ann,
+    receiver: bob,
+    receptions: 90,
+    strays: 1,
+    clear: Tally { chances: 20 },
+  }
+
+  expect Link { ..link, matched: 19 }.grade() == :disputed
+  expect Link { ..link, matched: 20 }.grade() == :good
+}

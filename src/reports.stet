@@ -27,6 +27,8 @@ fn link_lines(survey: Survey, is_wanted: fn(Link) -> Bool) -> List<Text> {
 }
 
 fn figures(link: Link) -> Text {
+  if link.grade() is :disputed { return "heard={link.receptions} unmatched={link.strays}" }
+
   "heard={link.receptions} lost_clear={ratio(link.clear)} lost_overlapped={ratio(link.overlapped)}"
 }
 

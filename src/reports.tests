@@ -53,3 +53,14 @@ test "a station that sends no logs is on the map, but is never rated or called d
   expect report(:links, channel)
     == "DX>A unrated reverse=unknown heard=20 lost_clear=0/0 lost_overlapped=0/0"
 }
+
+test "a clock that's worse than its log says is reported, and not taken for a weak link" {
+  var channel = Channel("A B")
+  channel.send(10, "A>B")
+  channel.fast_clocks["B"] = 40
+  expect report(:links, channel).starts_with("A>B good ")
+
+  channel.fast_clocks["B"] = each(41, -41, 5000)
+  expect report(:links, channel) == "A>B disputed reverse=unknown heard=10 unmatched=10"
+  expect report(:weak, channel) == ""
+}

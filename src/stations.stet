@@ -2,7 +2,7 @@
 //
 // Two logs' times may disagree by the sum of their clock errors, which is called the slack here.
 import ./callsigns { Callsign }
-import ./logs { FrameId, StationLog }
+import ./logs { FrameId, Reception, StationLog }
 import ./timing { ClockError, Span }
 
 // A transmission, with what's needed to look for it in other stations' logs.
@@ -17,7 +17,7 @@ pub data Frame {
 pub type Station {
   pub readonly callsign: Callsign,
   pub readonly logs: List<StationLog>,
-  pub readonly reception_counts: Map<Callsign, Int>,  // By sender.
+  senders_heard: Set<Callsign>,
   worst_error: ClockError,
   ends: List<(FrameId, Int)>,  // When each transmission ended, sorted.
 } where is_in_order(logs) and logs.all(log => log.clock_error <= worst_error)
@@ -30,15 +30,15 @@ pub fn Station.new(callsign: Callsign, take logs: List<StationLog>) -> Station {
   require is_in_order(logs)
 
   var worst_error: ClockError = 0, ends = List<(FrameId, Int)>()
-  var reception_counts = Map<Callsign, Int>()
+  var senders_heard = Set<Callsign>()
   for log in logs {
     worst_error = max(worst_error, log.clock_error)
     for it in log.sent { ends.push((it.frame, it.span.end)) }
-    for it in log.heard { reception_counts.increment(it.sender) }
+    for it in log.heard { senders_heard.add(it.sender) }
   }
 
   ends.sort()
-  Station { callsign, logs, reception_counts, worst_error, ends }
+  Station { callsign, logs, senders_heard, worst_error, ends }
 }
 
 // ## What it sent
@@ -65,6 +65,15 @@ fn Station.repeat_gap(self, id: FrameId, end: Int) -> Int? {
     .min()
 }
 
+// Whether this station's logs agree that it sent what another logged, or none if they don't cover
+// that time.
+pub fn Station.confirms(self, reception: Reception, their_error: ClockError) -> Bool? {
+  log = try @log_around(reception.at, reception.at, their_error)
+  slack = their_error + log.clock_error
+  at = @ends.partition_point(it => it < (reception.frame, reception.at - slack))
+  @ends.get(at) is some(it) and it.0 == reception.frame and it.1 <= reception.at + slack
+}
+
 // `possible` means that it depends on how far off the clocks were.
 pub type Overlap = apart | possible | certain
 
@@ -87,7 +96,7 @@ pub fn Station.overlap(self, frame: Frame) -> Overlap {
 
 // ## What it heard
 
-pub fn Station.has_heard(self, sender: Callsign) -> Bool { @reception_counts.has(sender) }
+pub fn Station.has_heard(self, sender: Callsign) -> Bool { @senders_heard.has(sender) }
 
 pub type Outcome =
   | heard

@@ -10,28 +10,38 @@ pub type Survey {
 }
 
 pub fn Survey.new(stations: [Station]) -> Survey {
-  var all_links = Map<(Callsign, Callsign), Link>()
+  var survey = Survey { links: Map() }
+  survey.count_receptions(stations)
+  for sender in stations { survey.count_frames(sender, stations) }
+  survey
+}
+
+fn Survey.link_to_edit(edit self, sender: Callsign, receiver: Callsign) -> edit Link {
+  @links.get_or_insert((sender, receiver), Link { sender, receiver })
+}
+
+fn Survey.count_receptions(edit self, stations: [Station]) {
+  positions = Map.of_pairs(List.filled_by(stations.size, i => (stations[i].callsign, i)))
   for receiver in stations {
-    for sender, receptions in receiver.reception_counts {
-      all_links[(sender, receiver.callsign)] = Link {
-        sender,
-        receiver: receiver.callsign,
-        receptions,
+    for log in receiver.logs {
+      for reception in log.heard {
+        edit link = @link_to_edit(reception.sender, receiver.callsign)
+        link.receptions += 1
+        position = positions.get(reception.sender) else continue
+        is_confirmed = stations[position].confirms(reception, log.clock_error) else continue
+        if is_confirmed { link.matched += 1 } else { link.strays += 1 }
       }
     }
   }
+}
 
-  for sender in stations {
-    airings = sender.frames().map(frame => links.airing(frame, stations))
-    for receiver in stations {
-      if receiver.callsign == sender.callsign { continue }
-      unheard = Link { sender: sender.callsign, receiver: receiver.callsign }
-      edit link = all_links.get_or_insert((sender.callsign, receiver.callsign), unheard)
-      for airing in airings { link.count(airing, receiver) }
-    }
+fn Survey.count_frames(edit self, sender: Station, stations: [Station]) {
+  airings = sender.frames().map(frame => links.airing(frame, stations))
+  for receiver in stations {
+    if receiver.callsign == sender.callsign { continue }
+    edit link = @link_to_edit(sender.callsign, receiver.callsign)
+    for airing in airings { link.count(airing, receiver) }
   }
-
-  Survey { links: all_links }
 }
 
 // The links that the logs say something about, in order of sender and then receiver.
