@@ -17,11 +17,12 @@ fn Tally.add(edit self, was_missed: Bool) {
 pub data Link {
   sender: Callsign,
   receiver: Callsign,
-  receptions: Size = 0,          // All that the receiver logged from the sender.
-  matched: Size = 0,             // Those that the sender's logs confirm.
-  strays: Size = 0,              // Those that they contradict.
-  clear: Tally = Tally {},       // Frames sent while no other station that it hears was sending.
+  receptions: Size = 0,  // All that the receiver logged from the sender.
+  matched: Size = 0,  // Those that the sender's logs confirm.
+  strays: Size = 0,  // Those that they contradict.
+  clear: Tally = Tally {},  // Frames sent while no other station that it hears was sending.
   overlapped: Tally = Tally {},  // Frames sent while one surely was.
+  together: Map<Callsign, Tally> = Map(),  // The same frames, under each of those stations.
 }
 
 // A frame, with the other stations that were on the air during it.
@@ -50,12 +51,16 @@ pub fn Link.count(edit self, airing: Airing, receiver: Station) {
   }
 
   // A station that the receiver has never heard is taken to be too far away to interfere.
-  if airing.surely_with.any(other => receiver.has_heard(other)) {
+  rivals = airing.surely_with.filter(other => receiver.has_heard(other))
+  if not rivals.is_empty() {
     @overlapped.add(was_missed)
+    for rival in rivals { @together.get_or_insert(rival, Tally {}).add(was_missed) }
   } else if not airing.maybe_with.any(other => receiver.has_heard(other)) {
     @clear.add(was_missed)
   }
 }
+
+pub fn Link.together_with(self, other: Callsign) -> Tally { @together.get(other) else Tally {} }
 
 pub table Grade | is_heard: Bool {
   good          | true
@@ -76,6 +81,9 @@ pub fn Link.grade(self) -> Grade {
   if not has_enough { return :unrated }
   if 100 * @clear.missed >= weak_loss_percent * @clear.chances { :weak } else { :good }
 }
+
+// Whether the receiver hears the sender, and their logs agree on when.
+pub fn Link.is_trusted(self) -> Bool { @receptions > 0 and not @is_disputed() }
 
 // A stray makes a frame that was heard look missed, so a link with many of them can't be rated.
 fn Link.is_disputed(self) -> Bool {

@@ -1,4 +1,5 @@
 // Words the reports. Each is a list of lines.
+import ./collisions { Collision }
 import ./links { Link, Tally }
 import ./state { State }
 import ./survey { Survey }
@@ -9,6 +10,7 @@ pub table Kind | command: Str {
   links        | "LINKS"
   weak         | "WEAK"
   one_way      | "ONEWAY"
+  collisions   | "COLLISIONS"
 }
 
 pub fn lines(kind: Kind, survey: Survey) -> List<Text> {
@@ -16,6 +18,7 @@ pub fn lines(kind: Kind, survey: Survey) -> List<Text> {
     :links => link_lines(survey, _ => true)
     :weak => link_lines(survey, link => link.grade() is :weak)
     :one_way => link_lines(survey, link => survey.is_one_way(link))
+    :collisions => collisions.find(survey).map(it => collision_line(survey, it))
   }
 }
 
@@ -30,6 +33,18 @@ fn figures(link: Link) -> Text {
   if link.grade() is :disputed { return "heard={link.receptions} unmatched={link.strays}" }
 
   "heard={link.receptions} lost_clear={ratio(link.clear)} lost_overlapped={ratio(link.overlapped)}"
+}
+
+fn collision_line(survey: Survey, collision: Collision) -> Text {
+  (a, b) = (collision.first, collision.second)
+  (a_to_b, b_to_a) = (survey.grade(a.station, b.station), survey.grade(b.station, a.station))
+  fields: List<Text> = [
+    "{a.station}+{b.station} {collisions.cause(a_to_b, b_to_a).name} at={collision.relay}",
+    "links={a_to_b.name},{b_to_a.name}",
+    "lost_clear={ratio(a.clear)},{ratio(b.clear)}",
+    "lost_together={ratio(a.together)},{ratio(b.together)}",
+  ]
+  fields.join(" ")
 }
 
 fn ratio(tally: Tally) -> Text { "{tally.missed}/{tally.chances}" }

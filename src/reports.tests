@@ -64,3 +64,60 @@ test "a clock that's worse than its log says is reported, and not taken for a we
   expect report(:links, channel) == "A>B disputed reverse=unknown heard=10 unmatched=10"
   expect report(:weak, channel) == ""
 }
+
+// A and B both reach the relay R, and don't hear each other.
+fn hidden_pair(members: Str = "A B R") -> Channel {
+  var channel = Channel(members)
+  for frame in ["A>R", "B>R", "R>A,B"] { channel.send(20, frame) }
+  channel
+}
+
+test "two stations that can't hear each other collide at the relay" {
+  var channel = hidden_pair()
+  channel.send(8, "A> B>")
+  expect report(:collisions, channel)
+    == "A+B hidden at=R links=deaf,deaf lost_clear=0/20,0/20 lost_together=8/8,8/8"
+
+  channel.send(80, "A>B,R")
+  expect report(:collisions, channel).starts_with("A+B half_hidden at=R links=good,deaf ")
+}
+
+test "it's still a collision if the relay captures one of the two" {
+  var channel = hidden_pair()
+  channel.send(8, "A> B>R")
+  expect report(:collisions, channel).ends_with(" lost_together=8/8,0/8")
+}
+
+test "nobody is blamed for losses unless the frames surely overlapped" {
+  var channel = hidden_pair()
+  channel.send(50, "A> B>", stagger: each(960, 1000, 1040, 5000))
+  expect report(:collisions, channel) == ""
+}
+
+test "nobody is blamed for overlaps that do no harm, or while the relay is sending" {
+  var channel = hidden_pair()
+  channel.send(50, each("A>R B>R", "A> B> R>"))
+  expect report(:collisions, channel) == ""
+}
+
+test "nobody is blamed on the word of a wrong clock" {
+  var channel = hidden_pair()
+  channel.send(50, "A> B>R", stagger: 2000)
+  channel.fast_clocks["B"] = -2000
+  expect report(:collisions, channel) == ""
+}
+
+test "a distant station that sends at the same time isn't blamed" {
+  var channel = hidden_pair("A B FAR R")
+  channel.send(8, "A> B> FAR>")
+  expect report(:collisions, channel).lines().map(line => line.cut(' ').0).join(" ") == "A+B"
+}
+
+test "three that beacon together are each blamed, and the worst pair comes first" {
+  var channel = hidden_pair("A B C R")
+  channel.send(20, "C>R")
+  channel.send(8, "A> B> C>")
+  channel.send(1, "B> C>")
+  expect report(:collisions, channel).lines().map(line => line.cut(' ').0).join(" ")
+    == "B+C A+B A+C"
+}

@@ -4,13 +4,14 @@ import ./links { Grade, Link }
 import ./stations { Station }
 
 pub type Survey {
+  pub readonly members: List<Callsign>,  // The stations that have logs, in order.
   // Each key is a sender and a receiver. There's a link each way between any two members, and one
   // from each other station to the members that heard it.
   links: Map<(Callsign, Callsign), Link>,
 }
 
 pub fn Survey.new(stations: [Station]) -> Survey {
-  var survey = Survey { links: Map() }
+  var survey = Survey { members: stations.map(it => it.callsign).sorted(), links: Map() }
   survey.count_receptions(stations)
   for sender in stations { survey.count_frames(sender, stations) }
   survey
@@ -51,8 +52,12 @@ pub fn Survey.known_links(self) -> List<Link> {
   known
 }
 
+pub fn Survey.link(self, sender: Callsign, receiver: Callsign) -> read Link? {
+  @links.get((sender, receiver))
+}
+
 pub fn Survey.grade(self, sender: Callsign, receiver: Callsign) -> Grade {
-  link = @links.get((sender, receiver)) else return :unknown
+  link = @link(sender, receiver) else return :unknown
   link.grade()
 }
 

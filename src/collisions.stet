@@ -1,0 +1,69 @@
+// Finds pairs of stations that transmit over each other at a third.
+import ./callsigns { Callsign }
+import ./links { Grade, Link, Tally }
+import ./survey { Survey }
+
+const min_overlapped_frames = 5
+const min_extra_loss = 0.1
+const min_standard_errors = 3.0
+
+// Why the two don't wait for each other.
+pub type Cause = hidden | half_hidden | weak_link | in_range | unknown
+
+pub table cause(one_way: Grade, other_way: Grade) -> Cause {
+  :deaf | :deaf => :hidden
+  :deaf | _     => :half_hidden
+  _     | :deaf => :half_hidden
+  :weak | _     => :weak_link
+  _     | :weak => :weak_link
+  :good | :good => :in_range
+  _     | _     => :unknown
+}
+
+// How one of the pair fares at the relay, while the other is sending and in the clear.
+pub data Side { station: Callsign, together: Tally, clear: Tally }
+
+pub data Collision { relay: Callsign, first: Side, second: Side }
+
+pub fn Collision.frames_lost(self) -> Int { @first.together.missed + @second.together.missed }
+
+// Returns the worst first.
+pub fn find(survey: Survey) -> List<Collision> {
+  var found = List<Collision>()
+  for relay in survey.members {
+    heard = survey.members.filter_map(it => survey.link(it, relay)).filter(it => it.is_trusted())
+    for i, first in heard {
+      for second in heard[i + 1..] {
+        if between(first, second) is some(collision) { found.push(collision) }
+      }
+    }
+  }
+
+  found.sort_by(it => (-it.frames_lost(), it.first.station, it.second.station, it.relay))
+  found
+}
+
+// It's enough that one of the two suffers, since an FM receiver often captures the stronger signal.
+fn between(first_link: Link, second_link: Link) -> Collision? {
+  first = side(first_link, second_link.sender)
+  second = side(second_link, first_link.sender)
+  if not first.suffers() and not second.suffers() { return none }
+  Collision { relay: first_link.receiver, first, second }
+}
+
+fn side(link: Link, other: Callsign) -> Side {
+  Side { station: link.sender, together: link.together_with(other), clear: link.clear }
+}
+
+// Whether it loses more in an overlap than in the clear, and by more than chance would explain.
+// This is a two-proportion z-test.
+fn Side.suffers(self) -> Bool {
+  if @together.chances < min_overlapped_frames { return false }
+  if @clear.chances < links.min_clear_frames { return false }
+
+  (together, clear) = (F64(@together.chances), F64(@clear.chances))
+  extra_loss = F64(@together.missed) / together - F64(@clear.missed) / clear
+  overall_loss = F64(@together.missed + @clear.missed) / (together + clear)
+  standard_error = (overall_loss * (1.0 - overall_loss) * (1.0 / together + 1.0 / clear)).sqrt()
+  extra_loss >= min_extra_loss and extra_loss >= min_standard_errors * standard_error
+}
