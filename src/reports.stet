@@ -1,5 +1,6 @@
 // Words the reports. Each is a list of lines.
 import ./collisions { Collision }
+import ./helpers { Advice }
 import ./links { Link, Tally }
 import ./state { State }
 import ./survey { Survey }
@@ -11,6 +12,7 @@ pub table Kind | command: Str {
   weak         | "WEAK"
   one_way      | "ONEWAY"
   collisions   | "COLLISIONS"
+  helpers      | "HELPERS"
 }
 
 pub fn lines(kind: Kind, survey: Survey) -> List<Text> {
@@ -19,6 +21,7 @@ pub fn lines(kind: Kind, survey: Survey) -> List<Text> {
     :weak => link_lines(survey, link => link.grade() is :weak)
     :one_way => link_lines(survey, link => survey.is_one_way(link))
     :collisions => collisions.find(survey).map(it => collision_line(survey, it))
+    :helpers => helpers.advise(survey).map(it => advice_line(it))
   }
 }
 
@@ -45,6 +48,12 @@ fn collision_line(survey: Survey, collision: Collision) -> Text {
     "lost_together={ratio(a.together)},{ratio(b.together)}",
   ]
   fields.join(" ")
+}
+
+fn advice_line(advice: Advice) -> Text {
+  choices = advice.helpers.map(it => "{it.station}:{(100.0 * it.delivery).to_fixed(0)}%")
+  via: Text = if choices.is_empty() { "none" } else { choices.join(",") }
+  "{advice.sender}>{advice.receiver} {advice.trouble.name} via={via}"
 }
 
 fn ratio(tally: Tally) -> Text { "{tally.missed}/{tally.chances}" }

@@ -121,3 +121,45 @@ test "three that beacon together are each blamed, and the worst pair comes first
   expect report(:collisions, channel).lines().map(line => line.cut(' ').0).join(" ")
     == "B+C A+B A+C"
 }
+
+test "stations that are out of range need no help until they collide" {
+  var channel = hidden_pair()
+  expect report(:helpers, channel) == ""
+  channel.send(8, "A> B>")
+  expect report(:helpers, channel) == "A>B collides via=R:100%\nB>A collides via=R:100%"
+}
+
+test "a helper has to hear the sender and be heard by the receiver, and the reverse is no use" {
+  var channel = Channel("A B H")
+  for frame in ["B>A,H", "H>A"] { channel.send(20, frame) }
+  channel.send(20, "A>")
+  expect report(:helpers, channel).lines().has("A>B one_way via=none")
+
+  channel.send(80, "A>H")
+  expect report(:helpers, channel).lines().has("A>B one_way via=none")
+
+  channel.send(80, "H>A,B")
+  expect report(:helpers, channel) == "A>B one_way via=H:64%"
+}
+
+test "the best three helpers are listed" {
+  var channel = Channel("A B H1 H2 H3 H4")
+  channel.send(7, "A>B,H1,H2,H3,H4")
+  channel.send(1, "A>H1,H2,H3,H4")
+  channel.send(1, "A>H2,H3,H4")
+  channel.send(1, "A>H3")
+  for helper in ["H1", "H2", "H3", "H4"] {
+    channel.send(10, "{helper}>A,B,H1,H2,H3,H4".replace(",{helper}", ""))
+  }
+
+  expect report(:helpers, channel) == "A>B weak via=H3:100%,H2:90%,H4:90%"
+}
+
+test "a helper that would deliver less than the weak link isn't suggested" {
+  var channel = Channel("A B H")
+  for (times, frame) in [(7, "A>B,H"), (1, "A>H"), (2, "A>"), (8, "H>A,B"), (2, "H>A")] {
+    channel.send(times, frame)
+  }
+
+  expect report(:helpers, channel) == "A>B weak via=none"
+}
