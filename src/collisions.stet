@@ -45,6 +45,10 @@ pub fn find(survey: Survey) -> List<Collision> {
 
 // It's enough that one of the two suffers, since an FM receiver often captures the stronger signal.
 fn between(first_link: Link, second_link: Link) -> Collision? {
+  claim if result is not none {
+    first_link.together.has(second_link.sender) or second_link.together.has(first_link.sender)
+  }
+
   first = side(first_link, second_link.sender)
   second = side(second_link, first_link.sender)
   if not first.suffers() and not second.suffers() { return none }

@@ -29,6 +29,12 @@ pub data Link {
 pub data Airing { frame: Frame, surely_with: List<Callsign>, maybe_with: List<Callsign> }
 
 pub fn airing(frame: Frame, stations: [Station]) -> Airing {
+  claim result.frame == frame
+  claim every other in result.surely_with {
+    other != frame.sender
+      and any it in stations { it.callsign == other and it.surely_sent_during(frame) }
+  }
+
   var surely_with = List<Callsign>(), maybe_with = List<Callsign>()
   for station in stations {
     if station.callsign == frame.sender { continue }
@@ -44,6 +50,16 @@ pub fn airing(frame: Frame, stations: [Station]) -> Airing {
 
 // Counts one of the sender's frames, if the receiver had a chance to hear it.
 pub fn Link.count(edit self, airing: Airing, receiver: Station) {
+  // A receiver that was off or transmitting is never charged with a miss.
+  claim if not receiver.was_on_during(airing.frame) or receiver.may_have_sent_during(airing.frame) {
+    identical(self, old self)
+  }
+
+  // A frame is held against another station only if that one surely sent at the same time.
+  claim every other: Callsign {
+    if not airing.surely_with.has(other) { @together.get(other) == (old @together).get(other) }
+  }
+
   was_missed = match receiver.outcome(airing.frame) {
     :heard => false
     :missed => true
@@ -72,6 +88,8 @@ pub table Grade | is_heard: Bool {
 }
 
 pub fn Link.grade(self) -> Grade {
+  claim result.is_heard == (@receptions > 0)
+
   has_enough = @clear.chances >= min_clear_frames
   if @receptions == 0 {
     return if has_enough { :deaf } else { :unknown }

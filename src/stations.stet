@@ -26,6 +26,15 @@ fn is_in_order(logs: [StationLog]) -> Bool {
   every i in 1..logs.size { logs[i - 1].span.end <= logs[i].span.start }
 }
 
+proof fn all_in_order(logs: [StationLog]) {
+  require every i in 1..logs.size { logs[i - 1].span.end <= logs[i].span.start }
+  claim every j in 0..logs.size {
+    every i in 0..j { logs[i].span.end <= logs[j].span.start }
+  }
+
+  if logs.size > 1 { all_in_order(logs[..logs.size - 1]) }
+}
+
 pub fn Station.new(callsign: Callsign, take logs: List<StationLog>) -> Station {
   require is_in_order(logs)
 
@@ -77,8 +86,55 @@ pub fn Station.confirms(self, reception: Reception, their_error: ClockError) -> 
 // `possible` means that it depends on how far off the clocks were.
 pub type Overlap = apart | possible | certain
 
+// Whether two spans share an instant once each has been moved by its clock's offset.
+spec fn meet(a: Span, a_offset: Int, b: Span, b_offset: Int) -> Bool {
+  max(a.start + a_offset, b.start + b_offset) < min(a.end + a_offset, b.end + b_offset)
+}
+
+spec fn may_meet(a: Span, b: Span, slack: Int) -> Bool {
+  a.start - slack < b.end and b.start - slack < a.end
+}
+
+spec fn must_meet(a: Span, b: Span, slack: Int) -> Bool {
+  a.start + slack < b.end and b.start + slack < a.end
+}
+
+// What those two mean for the true times, whatever the clocks' offsets were.
+pub proof fn slack_covers_any_offsets(
+  a: Span,
+  a_error: ClockError,
+  a_offset: Int,
+  b: Span,
+  b_error: ClockError,
+  b_offset: Int,
+) {
+  require -a_error <= a_offset <= a_error, -b_error <= b_offset <= b_error
+  claim if must_meet(a, b, a_error + b_error) { meet(a, a_offset, b, b_offset) }
+  claim if meet(a, a_offset, b, b_offset) { may_meet(a, b, a_error + b_error) }
+}
+
+pub spec fn Station.may_have_sent_during(self, frame: Frame) -> Bool {
+  any log in @logs {
+    any it in log.sent {
+      may_meet(it.span, frame.span, log.clock_error + frame.clock_error)
+    }
+  }
+}
+
+pub spec fn Station.surely_sent_during(self, frame: Frame) -> Bool {
+  any log in @logs {
+    any it in log.sent {
+      must_meet(it.span, frame.span, log.clock_error + frame.clock_error)
+    }
+  }
+}
+
 // Whether this station was transmitting during another's frame.
 pub fn Station.overlap(self, frame: Frame) -> Overlap {
+  claim (result is :certain) == @surely_sent_during(frame)
+  claim (result is :apart) == not @may_have_sent_during(frame)
+
+  proof all_in_order(@logs)
   reach = frame.clock_error + @worst_error
   first = @logs.partition_point(log => log.span.end <= frame.span.start - reach)
   var found = Overlap.apart
@@ -105,8 +161,22 @@ pub type Outcome =
   | transmitting  // It was, or may have been.
   | repeated      // An identical frame is so near that a reception could be of either.
 
+spec fn covers(log: StationLog, first: Int, last: Int, their_error: Int) -> Bool {
+  log.span.start + log.clock_error <= first - their_error
+    and last + their_error < log.span.end - log.clock_error
+}
+
+pub spec fn Station.was_on_during(self, frame: Frame) -> Bool {
+  any log in @logs {
+    covers(log, frame.span.start, frame.span.end, frame.clock_error)
+  }
+}
+
 // What became of another station's frame at this one.
 pub fn Station.outcome(self, frame: Frame) -> Outcome {
+  claim (result is :off) == not @was_on_during(frame)
+  claim (result is :transmitting) == (@was_on_during(frame) and @may_have_sent_during(frame))
+
   log = @log_around(frame.span.start, frame.span.end, frame.clock_error) else return :off
   if @overlap(frame) is not :apart { return :transmitting }
 
@@ -119,6 +189,10 @@ pub fn Station.outcome(self, frame: Frame) -> Outcome {
 
 // Finds the log that surely covers `first` through `last`, which are times by another's clock.
 fn Station.log_around(self, first: Int, last: Int, their_error: ClockError) -> read StationLog? {
+  require 0 <= first <= last <= timing.all_time.end
+  claim (result is none) == not any log in @logs { covers(log, first, last, their_error) }
+
+  proof all_in_order(@logs)
   log = try @logs.get(@logs.partition_point(it => it.span.end <= first))
   slack = their_error + log.clock_error
   if log.span.has(first - slack) and log.span.has(last + slack) { log } else { none }

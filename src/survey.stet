@@ -10,7 +10,29 @@ pub type Survey {
   links: Map<(Callsign, Callsign), Link>,
 }
 
+spec fn has_logged(stations: [Station], sender: Callsign, receiver: Callsign) -> Bool {
+  any station in stations {
+    station.callsign == receiver and any log in station.logs {
+      any it in log.heard { it.sender == sender }
+    }
+  }
+}
+
+spec fn Survey.is_backed_by(self, stations: [Station]) -> Bool {
+  every key, link in @links {
+    if link.receptions > 0 { has_logged(stations, key.0, key.1) }
+  }
+}
+
 pub fn Survey.new(stations: [Station]) -> Survey {
+  // Hearing a station never implies being heard by it: only a receiver's own logs say that it
+  // hears.
+  claim every sender: Callsign {
+    every receiver: Callsign {
+      if result.grade(sender, receiver).is_heard { has_logged(stations, sender, receiver) }
+    }
+  }
+
   var survey = Survey { members: stations.map(it => it.callsign).sorted(), links: Map() }
   survey.count_receptions(stations)
   for sender in stations { survey.count_frames(sender, stations) }
@@ -22,6 +44,8 @@ fn Survey.link_to_edit(edit self, sender: Callsign, receiver: Callsign) -> edit 
 }
 
 fn Survey.count_receptions(edit self, stations: [Station]) {
+  claim if (old self).is_backed_by(stations) { @is_backed_by(stations) }
+
   positions = Map.of_pairs(List.filled_by(stations.size, i => (stations[i].callsign, i)))
   for receiver in stations {
     for log in receiver.logs {
@@ -37,6 +61,8 @@ fn Survey.count_receptions(edit self, stations: [Station]) {
 }
 
 fn Survey.count_frames(edit self, sender: Station, stations: [Station]) {
+  claim if (old self).is_backed_by(stations) { @is_backed_by(stations) }
+
   airings = sender.frames().map(frame => links.airing(frame, stations))
   for receiver in stations {
     if receiver.callsign == sender.callsign { continue }
