@@ -1,7 +1,8 @@
 // Finds pairs of stations that transmit over each other at a third.
 import ./callsigns { Callsign }
 import ./links { Grade, Link, Tally }
-import ./survey { Survey }
+import ./stations { Station }
+import ./survey { sent_together, Survey }
 
 const min_overlapped_frames = 5
 const min_extra_loss = 0.1
@@ -29,6 +30,11 @@ pub fn Collision.frames_lost(self) -> Int { @first.together.missed + @second.tog
 
 // Returns the worst first.
 pub fn find(survey: Survey) -> List<Collision> {
+  claim every it in result {
+    survey.has_overlap(it.first.station, it.second.station)
+      or survey.has_overlap(it.second.station, it.first.station)
+  }
+
   var found = List<Collision>()
   for relay in survey.members {
     heard = survey.members.filter_map(it => survey.link(it, relay)).filter(it => it.is_trusted())
@@ -41,6 +47,15 @@ pub fn find(survey: Survey) -> List<Collision> {
 
   found.sort_by(it => (-it.frames_lost(), it.first.station, it.second.station, it.relay))
   found
+}
+
+// Two stations are blamed for a collision only when their transmissions overlapped in time.
+pub proof fn blame_needs_an_overlap(stations: [Station], survey: Survey) {
+  require survey.has_only_real_overlaps(stations)  // `Survey.new` claims this.
+  claim every it in find(survey) {
+    sent_together(stations, it.first.station, it.second.station)
+      or sent_together(stations, it.second.station, it.first.station)
+  }
 }
 
 // It's enough that one of the two suffers, since an FM receiver often captures the stronger signal.

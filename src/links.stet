@@ -48,8 +48,17 @@ pub fn airing(frame: Frame, stations: [Station]) -> Airing {
   Airing { frame, surely_with, maybe_with }
 }
 
+pub fn Link.count_all(edit self, airings: [Airing], receiver: Station) {
+  claim @sender == old @sender and @receptions == old @receptions
+  claim every other, _ in @together {
+    (old @together).has(other) or any airing in airings { airing.surely_with.has(other) }
+  }
+
+  for airing in airings { @count(airing, receiver) }
+}
+
 // Counts one of the sender's frames, if the receiver had a chance to hear it.
-pub fn Link.count(edit self, airing: Airing, receiver: Station) {
+fn Link.count(edit self, airing: Airing, receiver: Station) {
   // A receiver that was off or transmitting is never charged with a miss.
   claim if not receiver.was_on_during(airing.frame) or receiver.may_have_sent_during(airing.frame) {
     identical(self, old self)

@@ -66,6 +66,10 @@ pub fn StationLog.is_sending(self, after: Int, before: Int) -> Bool {
 
 // Whether this frame was received at any time from `first` through `last`.
 pub fn StationLog.has_heard(self, sender: Callsign, frame: FrameId, first: Int, last: Int) -> Bool {
+  claim result == any it in @heard {
+    it.sender == sender and it.frame == frame and first <= it.at <= last
+  }
+
   at = @heard.partition_point(it => (it.sender, it.frame, it.at) < (sender, frame, first))
   @heard.get(at) is some(it) and it.sender == sender and it.frame == frame and it.at <= last
 }

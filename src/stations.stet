@@ -3,7 +3,7 @@
 // Two logs' times may disagree by the sum of their clock errors, which is called the slack here.
 import ./callsigns { Callsign }
 import ./logs { FrameId, Reception, StationLog }
-import ./timing { ClockError, Span }
+import ./timing { ClockError, Span, Time }
 
 // A transmission, with what's needed to look for it in other stations' logs.
 pub data Frame {
@@ -19,7 +19,7 @@ pub type Station {
   pub readonly logs: List<StationLog>,
   senders_heard: Set<Callsign>,
   worst_error: ClockError,
-  ends: List<(FrameId, Int)>,  // When each transmission ended, sorted.
+  ends: List<(FrameId, Time)>,  // When each transmission ended, sorted.
 } where is_in_order(logs) and logs.all(log => log.clock_error <= worst_error)
 
 fn is_in_order(logs: [StationLog]) -> Bool {
@@ -38,7 +38,7 @@ proof fn all_in_order(logs: [StationLog]) {
 pub fn Station.new(callsign: Callsign, take logs: List<StationLog>) -> Station {
   require is_in_order(logs)
 
-  var worst_error: ClockError = 0, ends = List<(FrameId, Int)>()
+  var worst_error: ClockError = 0, ends = List<(FrameId, Time)>()
   var senders_heard = Set<Callsign>()
   for log in logs {
     worst_error = max(worst_error, log.clock_error)
@@ -52,8 +52,16 @@ pub fn Station.new(callsign: Callsign, take logs: List<StationLog>) -> Station {
 
 // ## What it sent
 
+pub spec fn Station.has_sent(self, frame: Frame) -> Bool {
+  any log in @logs {
+    log.clock_error == frame.clock_error and any it in log.sent { it.span == frame.span }
+  }
+}
+
 // Returns them in the order that they were sent.
 pub fn Station.frames(self) -> List<Frame> {
+  claim every frame in result { frame.sender == @callsign and @has_sent(frame) }
+
   @logs.flat_map(log => log.sent.map(it => Frame {
     sender: @callsign,
     id: it.frame,
@@ -63,7 +71,7 @@ pub fn Station.frames(self) -> List<Frame> {
   }))
 }
 
-fn Station.repeat_gap(self, id: FrameId, end: Int) -> Int? {
+fn Station.repeat_gap(self, id: FrameId, end: Time) -> Int? {
   at = @ends.partition_point(it => it < (id, end))
   [at - 1, at + 1]
     .filter_map(i => if @ends.get(i) is some(it) and it.0 == id {

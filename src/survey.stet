@@ -1,7 +1,7 @@
 // The directed map of who hears whom.
 import ./callsigns { Callsign }
 import ./links { Grade, Link }
-import ./stations { Station }
+import ./stations { Frame, Station }
 
 pub type Survey {
   pub readonly members: List<Callsign>,  // The stations that have logs, in order.
@@ -18,6 +18,21 @@ spec fn has_logged(stations: [Station], sender: Callsign, receiver: Callsign) ->
   }
 }
 
+// Whether each of the two logged a transmission, and no clock error could have kept those apart.
+pub spec fn sent_together(stations: [Station], one: Callsign, other: Callsign) -> Bool {
+  any frame: Frame {
+    (any it in stations { it.callsign == one and it.has_sent(frame) })
+      and (any it in stations { it.callsign == other and it.surely_sent_during(frame) })
+  }
+}
+
+pub spec fn Survey.has_only_real_overlaps(self, stations: [Station]) -> Bool {
+  every key, link in @links {
+    link.sender == key.0
+      and every other, _ in link.together { sent_together(stations, key.0, other) }
+  }
+}
+
 spec fn Survey.is_backed_by(self, stations: [Station]) -> Bool {
   every key, link in @links {
     if link.receptions > 0 { has_logged(stations, key.0, key.1) }
@@ -25,6 +40,8 @@ spec fn Survey.is_backed_by(self, stations: [Station]) -> Bool {
 }
 
 pub fn Survey.new(stations: [Station]) -> Survey {
+  claim result.has_only_real_overlaps(stations)
+
   // Hearing a station never implies being heard by it: only a receiver's own logs say that it
   // hears.
   claim every sender: Callsign {
@@ -44,6 +61,7 @@ fn Survey.link_to_edit(edit self, sender: Callsign, receiver: Callsign) -> edit 
 }
 
 fn Survey.count_receptions(edit self, stations: [Station]) {
+  claim if (old self).has_only_real_overlaps(stations) { @has_only_real_overlaps(stations) }
   claim if (old self).is_backed_by(stations) { @is_backed_by(stations) }
 
   positions = Map.of_pairs(List.filled_by(stations.size, i => (stations[i].callsign, i)))
@@ -61,13 +79,20 @@ fn Survey.count_receptions(edit self, stations: [Station]) {
 }
 
 fn Survey.count_frames(edit self, sender: Station, stations: [Station]) {
+  proved require any it in stations { identical(it, sender) }
+  claim if (old self).has_only_real_overlaps(stations) { @has_only_real_overlaps(stations) }
   claim if (old self).is_backed_by(stations) { @is_backed_by(stations) }
 
   airings = sender.frames().map(frame => links.airing(frame, stations))
+  prove every airing in airings {
+    every other in airing.surely_with { sent_together(stations, sender.callsign, other) }
+  }
+
   for receiver in stations {
+    invariant if (old self).has_only_real_overlaps(stations) { @has_only_real_overlaps(stations) }
+
     if receiver.callsign == sender.callsign { continue }
-    edit link = @link_to_edit(sender.callsign, receiver.callsign)
-    for airing in airings { link.count(airing, receiver) }
+    @link_to_edit(sender.callsign, receiver.callsign).count_all(airings, receiver)
   }
 }
 
@@ -76,6 +101,10 @@ pub fn Survey.known_links(self) -> List<Link> {
   var known = @links.filter_map((_, link) => if link.has_evidence() { link } else { none })
   known.sort_by(link => (link.sender, link.receiver))
   known
+}
+
+pub spec fn Survey.has_overlap(self, sender: Callsign, other: Callsign) -> Bool {
+  any _, link in @links { link.sender == sender and link.together.has(other) }
 }
 
 pub fn Survey.link(self, sender: Callsign, receiver: Callsign) -> read Link? {
