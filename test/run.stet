@@ -1,0 +1,102 @@
+// Tries the built server with real sockets and the largest logs. Tests of behavior, races and
+// failures go in src/main.tests.
+//
+// It runs in an empty folder, with the program's path in PROGRAM and a free port in PORT.
+import exec
+import net
+import settings
+import tasks
+
+const frames_per_log = 200_000  // The most entries that a log may have.
+const logs_in_quota = 10
+
+const first_second = 1_577_836_800
+
+fn ask(client: net.Conn, request: Str, lines: Int = 1) -> Text {
+  client.add("{request}\n".bytes)
+  var reply = ""
+  while reply.count("\n") < lines {
+    reply.add((client.next() else panic("the connection closed after: {reply}")).utf8_lossy())
+  }
+
+  reply.trim_end()
+}
+
+fn check_reply(reply: Str, expected: Str) {
+  if reply != expected { panic("expected {expected}, but got {reply}") }
+}
+
+// K1ANN sends a frame of 500 ms each second, and K1BOB hears them all.
+fn full_log(station: Str, number: Int, frames: Int = frames_per_log) -> Text {
+  start = Moment.from_seconds(first_second + number * (frames_per_log + 10))
+  var text = "LOG {start} {start + 1s * (frames_per_log + 10)} 20\n"
+  for i in 1..=frames {
+    at = start + 1s * i
+    text.add(
+      if station == "K1ANN" {
+        "TX {at} 500 {i.hex(8)}\n"
+      } else {
+        "RX {at + 500ms} K1ANN {i.hex(8)}\n"
+      }
+    )
+  }
+
+  text + "END"
+}
+
+fn log_in(port: net.Port, station: Str) -> net.Conn {
+  client = net.connect("127.0.0.1", port)
+  check_reply(ask(client, "LOGIN the-long-token-of-{station}"), "OK {station}")
+  client
+}
+
+fn fill_quota(port: net.Port, station: Str) {
+  client = log_in(port, station)
+  for number in 0..logs_in_quota {
+    check_reply(ask(client, full_log(station, number)), "OK saved")
+  }
+
+  check_reply(
+    ask(client, full_log(station, logs_in_quota, frames: 1)),
+    "ERR quota your station has no room left, so FORGET some old logs",
+  )
+}
+
+fn with_server<E>(port: net.Port, f: fn() fails E) {
+  program = Env.get("PROGRAM") else panic("PROGRAM isn't set")
+  command = exec.any_program(program, ["--listen", "127.0.0.1:{port}"])
+  tokens = exec.EnvVar {
+    name: "TOKENS",
+    value: "K1ANN:the-long-token-of-K1ANN,K1BOB:the-long-token-of-K1BOB",
+  }
+
+  :started(server) = exec.start(command, exec.Start {
+    output: :pipe,
+    error: :inherit,
+    settings: [tokens],
+  }) else panic("the server didn't start")
+
+  if Exec.stream(server, :output)?.next() is none { panic("the server didn't start") }
+
+  f()
+  if exec.stop(server, :term, 30s) is not :exited(0) { panic("the server didn't stop cleanly") }
+}
+
+fn main() {
+  port = settings.port("PORT") else panic("PORT isn't set")
+  with_server(port, () => {
+    check_reply(
+      ask(log_in(port, "K1ANN"), full_log("K1ANN", 0, frames: frames_per_log + 1)),
+      "ERR syntax line 200003: a log has at most 200000 entries",
+    )
+    _ = tasks.map(["K1ANN", "K1BOB"], station => fill_quota(port, station))
+  })
+
+  // After a restart, more reports are asked for than may run at once.
+  with_server(port, () => {
+    figures = "heard=2000000 lost_clear=0/2000000 lost_overlapped=0/0"
+    for reply in tasks.map_index(3, _ => ask(log_in(port, "K1BOB"), "LINKS", lines: 2)) {
+      check_reply(reply, "OK 1\nK1ANN>K1BOB good reverse=unknown {figures}")
+    }
+  })
+}
