@@ -6,6 +6,11 @@ SPEC.md is a short brief, so these were decided without the owner.
   left out of the figures whenever that error leaves room for doubt.
 - **How does the server know that a receiver was on?** A log covers a span of time, and vouches that
   the receiver was on throughout. At any time without a log, it's taken to be off.
+- **What about transmissions that nobody sent in?** Only a station's own log shows that it was sending.
+  So frames lost to a non-member, or to a member whose log hasn't come yet, count as lost in the
+  clear, and can make a link look weak.
+- **What counts as weak, or as colliding?** The thresholds in README.md and below are guesses, which
+  the club may want to tune.
 - **Is there more than one channel?** One server is one channel.
 - **Who may send and read?** Each station has a token. It can send only its own logs, and can read
   every report.
@@ -17,3 +22,20 @@ SPEC.md is a short brief, so these were decided without the owner.
 4. A log counts whole or not at all, and sending it again never counts it twice.
 5. A log that the server has confirmed is never lost, unless its station withdraws it.
 6. Nobody can send or withdraw another station's logs.
+
+## Other rules
+- Blame takes 5 overlapped and 10 clear frames, and a loss that's at least 10 points and 3 standard
+  errors higher in the overlap. Neither station's link to the relay may be disputed.
+- Any member that has heard both stations counts as a relay, and may also be suggested as their helper.
+- When three or more stations overlap, the frame counts against each one that the receiver has heard.
+- A helper is suggested only if it would deliver more than the direct link does.
+- A station that sends no logs is on the map as `unrated`. It's never called deaf, blamed or suggested.
+- A frame isn't counted if an identical one ended so near it that one reception could be of either.
+- A report on a period sees each log cut to that period, but never through a transmission.
+- Callsigns are AX.25's, in either case, and `-0` is dropped. Each SSID is a station of its own.
+- A log is refused if it ends over a minute (plus its clock error) in the future, if its own
+  transmissions overlap, or if it lists hearing its own station.
+- A clock error is at most a minute, an airtime at most ten minutes, and a line at most 256 bytes.
+- Logs never expire. Only their station removes them, and they stay in reports if its token is removed.
+- Two reports run at once. One that waits two minutes for its turn, or runs that long, gets `ERR busy`.
+- A connection is closed after 15 idle minutes, or a minute's silence inside a request.
