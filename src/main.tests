@@ -117,6 +117,23 @@ test "a report matches the members' logs, in whatever order they came, over any 
   })
 }
 
+test "a report on a period doesn't charge a receiver that may have been sending just before it" {
+  with_server(() => {
+    for station in ["K1ANN", "K1BOB"] { log_in(station, station) }
+    (first, middle, last) = (hour(0), hour(0) + 100s, hour(0) + 200s)
+    for (station, log) in [
+      ("K1BOB", "LOG {first} {middle} 5000\nTX {middle - 1s} 1000 b\nEND"),
+      ("K1BOB", "LOG {middle} {last} 20\nEND"),
+      ("K1ANN", "LOG {first} {last} 20\nTX {middle + 1s} 1000 a\nEND"),
+    ] {
+      expect send(station, log) == "OK saved"
+    }
+
+    expect send("K1ANN", "LINKS") == "OK 0"
+    expect send("K1ANN", "LINKS {middle} {last}") == "OK 0"
+  })
+}
+
 test "reports that are asked for while a log arrives each see all of it or none" {
   with_server(() => {
     for station in club { log_in(station, station) }

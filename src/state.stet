@@ -26,6 +26,8 @@ pub type State { logs: store.Table<LogKey, StationLog, store.InMemory, LogIndexe
 
 pub State is store.Tables
 
+pub fn State.new() -> State { State {} }
+
 pub const database = saved_state.Database<State>.new()
 
 pub State is saved_state.Stored {

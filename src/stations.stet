@@ -14,8 +14,11 @@ pub data Frame {
   repeat_gap: Int? = none,  // How far its end is from that of the nearest identical frame.
 }
 
+// Only what it heard or missed during `period` is counted. Its logs go beyond that, since what was
+// sent just outside a period can spoil a frame that's inside it.
 pub type Station {
   pub readonly callsign: Callsign,
+  pub readonly period: Span,
   pub readonly logs: List<StationLog>,
   senders_heard: Set<Callsign>,
   worst_error: ClockError,
@@ -35,7 +38,11 @@ proof fn all_in_order(logs: [StationLog]) {
   if logs.size > 1 { all_in_order(logs[..logs.size - 1]) }
 }
 
-pub fn Station.new(callsign: Callsign, take logs: List<StationLog>) -> Station {
+pub fn Station.new(
+  callsign: Callsign,
+  take logs: List<StationLog>,
+  period: Span = timing.all_time,
+) -> Station {
   require is_in_order(logs)
 
   var worst_error: ClockError = 0, ends = List<(FrameId, Time)>()
@@ -43,11 +50,13 @@ pub fn Station.new(callsign: Callsign, take logs: List<StationLog>) -> Station {
   for log in logs {
     worst_error = max(worst_error, log.clock_error)
     for it in log.sent { ends.push((it.frame, it.span.end)) }
-    for it in log.heard { senders_heard.add(it.sender) }
+    for it in log.heard {
+      if period.has(it.at) { senders_heard.add(it.sender) }
+    }
   }
 
   ends.sort()
-  Station { callsign, logs, senders_heard, worst_error, ends }
+  Station { callsign, period, logs, senders_heard, worst_error, ends }
 }
 
 // ## What it sent
@@ -165,18 +174,18 @@ pub fn Station.has_heard(self, sender: Callsign) -> Bool { @senders_heard.has(se
 pub type Outcome =
   | heard
   | missed
-  | off           // No log shows that the receiver was on for the whole frame.
+  | off           // No log shows that the receiver was on for the whole frame, in the period.
   | transmitting  // It was, or may have been.
   | repeated      // An identical frame is so near that a reception could be of either.
 
-spec fn covers(log: StationLog, first: Int, last: Int, their_error: Int) -> Bool {
-  log.span.start + log.clock_error <= first - their_error
-    and last + their_error < log.span.end - log.clock_error
+spec fn covers(log: StationLog, period: Span, first: Int, last: Int, their_error: Int) -> Bool {
+  max(log.span.start, period.start) + log.clock_error <= first - their_error
+    and last + their_error < min(log.span.end, period.end) - log.clock_error
 }
 
 pub spec fn Station.was_on_during(self, frame: Frame) -> Bool {
   any log in @logs {
-    covers(log, frame.span.start, frame.span.end, frame.clock_error)
+    covers(log, @period, frame.span.start, frame.span.end, frame.clock_error)
   }
 }
 
@@ -195,13 +204,15 @@ pub fn Station.outcome(self, frame: Frame) -> Outcome {
   if log.has_heard(frame.sender, frame.id, end - slack, end + slack) { :heard } else { :missed }
 }
 
-// Finds the log that surely covers `first` through `last`, which are times by another's clock.
+// Finds the log that surely covers `first` through `last`, which are times by another's clock, if
+// those are surely in the period.
 fn Station.log_around(self, first: Int, last: Int, their_error: ClockError) -> read StationLog? {
   require 0 <= first <= last <= timing.all_time.end
-  claim (result is none) == not any log in @logs { covers(log, first, last, their_error) }
+  claim (result is none) == not any log in @logs { covers(log, @period, first, last, their_error) }
 
   proof all_in_order(@logs)
   log = try @logs.get(@logs.partition_point(it => it.span.end <= first))
   slack = their_error + log.clock_error
+  if not @period.has(first - slack) or not @period.has(last + slack) { return none }
   if log.span.has(first - slack) and log.span.has(last + slack) { log } else { none }
 }

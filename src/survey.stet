@@ -68,6 +68,7 @@ fn Survey.count_receptions(edit self, stations: [Station]) {
   for receiver in stations {
     for log in receiver.logs {
       for reception in log.heard {
+        if not receiver.period.has(reception.at) { continue }
         edit link = @link_to_edit(reception.sender, receiver.callsign)
         link.receptions += 1
         position = positions.get(reception.sender) else continue

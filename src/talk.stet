@@ -8,13 +8,13 @@ import server/listener { Connection }
 import server/rules
 import server/slots
 import ./callsigns { Callsign }
+import ./excerpts { Excerpt }
 import ./logs { Reception, StationLog, Transmission }
 import ./members
 import ./protocol { SyntaxError }
 import ./rejection { Rejection }
 import ./reports
 import ./state { database, State }
-import ./stations { Station }
 import ./survey { Survey }
 import ./timing { ClockError, Span }
 
@@ -86,18 +86,14 @@ fn report_in_turn(kind: reports.Kind, period: Span) -> Text {
 
 fn report(kind: reports.Kind, period: Span) -> Text {
   // Work that reads the store can't move to another thread, so the logs are copied out first.
-  all_logs = copy_logs(period) else fail Rejection.busy
-  reply = cores.compute(() => {
-    members_logs = all_logs.map(((callsign, own_logs)) => Station(callsign, own_logs))
-    listing(reports.lines(kind, Survey(members_logs)))
-  })
-
+  excerpt = copy_logs(period) else fail Rejection.busy
+  reply = cores.compute(() => listing(reports.lines(kind, Survey(excerpt.stations()))))
   reply else fail Rejection.busy
 }
 
-fn copy_logs(period: Span) -> Frozen<List<(Callsign, List<StationLog>)>>? {
+fn copy_logs(period: Span) -> Frozen<Excerpt>? {
   state = database.state()
-  cores.compute(() => Frozen.of(state.logs_in(period)))
+  cores.compute(() => Frozen.of(Excerpt(state, period)))
 }
 
 fn listing(lines: [Text]) -> Text {

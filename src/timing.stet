@@ -25,6 +25,10 @@ pub fn Span.encloses(self, other: Span) -> Bool { @start <= other.start and othe
 
 pub fn Span.overlaps(self, other: Span) -> Bool { @start < other.end and other.start < @end }
 
+pub fn Span.widened(self, margin: Time) -> Span {
+  Span { start: max(@start - margin, 0), end: min(@end + margin, end_of_year_9999) }
+}
+
 // Reads an RFC 3339 time, and drops anything finer than a millisecond.
 pub fn parse(word: Str) -> Time? { Time.of((try time.parse(word)).ms()) }
 
