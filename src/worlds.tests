@@ -1,0 +1,121 @@
+// Random channels, where the test knows what really happened and the server sees only the logs.
+import random
+import ./callsigns { Callsign }
+import ./channel { call }
+import ./excerpts { Excerpt }
+import ./logs { Reception, StationLog, Transmission }
+import ./state { State }
+import ./survey { Survey }
+import ./timing { ClockError, Span }
+
+pub const names = ["A", "B", "C", "D"]
+
+// These are true times, in ticks. Each shift is one log, whose clock is `offset` ahead.
+pub data Shift { station: Size, span: Span, clock_error: ClockError, offset: Int }
+pub data Burst { station: Size, span: Span, frame: u32 }
+
+pub data World {
+  tick: Int,  // In milliseconds. A long one takes the clock errors close to their limit.
+  shifts: List<Shift> = [],
+  bursts: List<Burst> = [],
+  paths: Set<(Size, Size)> = Set(),
+  period: Span = timing.all_time,  // What the club asks about.
+}
+
+pub fn random_world(seed: u64) -> World {
+  var rng = random.new(seed), world = World { tick: if rng.below(2) == 0 { 1 } else { 5000 } }
+  for station in 0..names.size {
+    for other in 0..names.size {
+      if other != station and rng.below(3) > 0 { world.paths.add((station, other)) }
+    }
+
+    // The clock's offset stays within each log's error, which is often just enough.
+    offset = rng.below(7) - 3
+    var now = 10
+    for _ in 0..4 {
+      span = Span { start: now, end: now + 20 + rng.below(300) }
+      world.shifts.push(Shift {
+        station,
+        span,
+        clock_error: offset.abs() + rng.below(2) * rng.below(9),
+        offset,
+      })
+
+      loop {
+        start = now + rng.below(3) * rng.below(60)
+        now = start + 1 + rng.below(25)
+        if now > span.end { break }
+        world.bursts.push(Burst {
+          station,
+          span: Span { start, end: now },
+          frame: u32(rng.below(3)),
+        })
+      }
+
+      now = span.end + rng.below(2) * rng.below(40)
+    }
+  }
+
+  world.period = world.random_period(edit rng)
+  world
+}
+
+// Mistakes are likeliest where a period begins or ends close to a frame or to the edge of a log.
+fn World.random_period(self, edit rng: random.Rng) -> Span {
+  spans = @shifts.map(it => it.span) + @bursts.map(it => it.span)
+  (one, other) = (spans[rng.below(spans.size)], spans[rng.below(spans.size)])
+  start = max(min(one.start, other.start) - rng.below(12), 0)
+  Span { start: start * @tick, end: (max(one.end, other.end) + rng.below(12)) * @tick }
+}
+
+pub fn clash(a: Span, b: Span) -> Bool { max(a.start, b.start) < min(a.end, b.end) }
+
+// Nothing is lost here, except to a receiver that's off, transmitting, or hearing two at once.
+fn World.delivers(self, burst: Burst, shift: Shift) -> Bool {
+  is_on = shift.span.start <= burst.span.start and burst.span.end < shift.span.end
+  is_on and @paths.has((burst.station, shift.station)) and not @bursts.any(other => {
+    clash(other.span, burst.span)
+      and other.station != burst.station
+      and (other.station == shift.station or @paths.has((other.station, shift.station)))
+  })
+}
+
+fn World.log_of(self, shift: Shift) -> StationLog {
+  var sent = List<Transmission>(), heard = List<Reception>()
+  for burst in @bursts {
+    span = @by_clock(burst.span, shift)
+    if burst.station == shift.station and clash(burst.span, shift.span) {
+      sent.push(Transmission { span, frame: burst.frame })
+    } else if @delivers(burst, shift) {
+      heard.push(Reception { sender: call(names[burst.station]), frame: burst.frame, at: span.end })
+    }
+  }
+
+  StationLog(@by_clock(shift.span, shift), shift.clock_error * @tick, sent, heard)
+}
+
+fn World.by_clock(self, span: Span, shift: Shift) -> Span {
+  Span { start: (span.start + shift.offset) * @tick, end: (span.end + shift.offset) * @tick }
+}
+
+// A station's logs, as it sent them.
+pub data Member { callsign: Callsign, logs: List<StationLog> }
+
+pub fn World.members(self) -> List<Member> {
+  List.filled_by(names.size, i => Member {
+    callsign: call(names[i]),
+    logs: @shifts.filter(it => it.station == i).map(it => @log_of(it)),
+  })
+}
+
+// Saves the logs and surveys them, as the server does.
+pub fn survey_of(members: [Member], period: Span) -> Survey {
+  var state = State()
+  for member in members {
+    for log in member.logs {
+      _ = state.add_log(member.callsign, log, Moment.from_seconds(1_800_000_000))
+    }
+  }
+
+  Survey(Excerpt(state, period).stations())
+}
