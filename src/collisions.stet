@@ -5,8 +5,8 @@ import ./stations { Station }
 import ./survey { sent_together, Survey }
 
 const min_overlapped_frames = 5
-const min_extra_loss = 0.1
-const min_standard_errors = 3.0
+const min_extra_loss_percent = 10
+const min_standard_errors = 3
 
 // Why the two don't wait for each other.
 pub type Cause = hidden | half_hidden | weak_link | in_range | unknown
@@ -75,14 +75,16 @@ fn side(link: Link, other: Callsign) -> Side {
 }
 
 // Whether it loses more in an overlap than in the clear, and by more than chance would explain.
-// This is a two-proportion z-test.
+// This is a two-proportion z-test, squared and multiplied out so that rounding can't decide a tie.
 fn Side.suffers(self) -> Bool {
   if @together.chances < min_overlapped_frames { return false }
   if @clear.chances < links.min_clear_frames { return false }
 
-  (together, clear) = (F64(@together.chances), F64(@clear.chances))
-  extra_loss = F64(@together.missed) / together - F64(@clear.missed) / clear
-  overall_loss = F64(@together.missed + @clear.missed) / (together + clear)
-  standard_error = (overall_loss * (1.0 - overall_loss) * (1.0 / together + 1.0 / clear)).sqrt()
-  extra_loss >= min_extra_loss and extra_loss >= min_standard_errors * standard_error
+  (together, clear) = (i128(@together.chances), i128(@clear.chances))
+  (chances, missed) = (together + clear, i128(@together.missed + @clear.missed))
+  scale = together * clear
+  extra_loss = i128(@together.missed) * clear - i128(@clear.missed) * together  // Out of `scale`.
+  spread = missed * (chances - missed) * scale
+  100 * extra_loss >= min_extra_loss_percent * scale
+    and extra_loss * extra_loss * chances >= min_standard_errors * min_standard_errors * spread
 }

@@ -17,6 +17,12 @@ test "blame takes enough frames, a real difference, and more than chance" {
 
   expect suffers((100, 1000), (0, 1000))
   expect not suffers((99, 1000), (0, 1000))
+  expect suffers((300, 1000), (200, 1000))
+  expect suffers((2_000_000, 2_000_000), (0, 2_000_000))
+
+  // The first is exactly 3 standard errors.
+  expect suffers((5, 5), (7, 25))
+  expect not suffers((4, 5), (7, 25))
 
   expect suffers((60, 100), (30, 100))
   expect not suffers((6, 10), (3, 10))

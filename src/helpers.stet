@@ -1,7 +1,7 @@
 // Finds the stations that are well placed to relay for a path that's in trouble.
 import ./callsigns { Callsign }
 import ./collisions
-import ./links { Link }
+import ./links { Link, Tally }
 import ./survey { Survey }
 
 const max_helpers_per_path = 3
@@ -45,14 +45,21 @@ fn helper(survey: Survey, direct: Link, station: Callsign) -> Helper? {
   outbound = try survey.link(station, direct.receiver)
   if inbound.grade() is not :good or outbound.grade() is not :good { return none }
 
-  through_helper = delivery(inbound) * delivery(outbound)
-  if through_helper > delivery(direct) {
+  through_helper = delivery([inbound.clear, outbound.clear])
+  if through_helper > delivery([direct.clear]) {
     Helper { station, delivery: through_helper }
   } else {
     none
   }
 }
 
-fn delivery(link: Link) -> F64 {
-  F64(link.clear.chances - link.clear.missed) / F64(link.clear.chances)
+// This divides just once, so that two routes that deliver the same share are rounded alike.
+fn delivery(hops: [Tally]) -> F64 {
+  var delivered = 1, chances = 1
+  for hop in hops {
+    delivered *= hop.chances - hop.missed
+    chances *= hop.chances
+  }
+
+  F64(delivered) / F64(chances)
 }

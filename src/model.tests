@@ -68,3 +68,196 @@ pub fn Model.chances(self, sender: Member, receiver: Member) -> List<Chance> {
 pub fn tally(found: [Chance]) -> Tally {
   Tally { chances: found.size, missed: found.count(it => it.was_missed) }
 }
+
+// Of the frames that the receiver logged while the sender was surely logging, how many are in the
+// sender's logs, and how many aren't.
+pub fn Model.confirmations(self, sender: Member, receiver: Member) -> (Int, Int) {
+  var matched = 0, strays = 0
+  for log in receiver.logs {
+    for heard in log.heard.filter(it => it.sender == sender.callsign) {
+      for senders_log in sender.logs {
+        slack = log.clock_error + senders_log.clock_error
+        if not surely_holds(senders_log.span, heard.at, heard.at, slack) { continue }
+        if not surely_holds(@period, heard.at, heard.at, slack) { continue }
+
+        is_listed = sender.logs.any(any_log => any_log.sent.any(it => {
+          it.frame == heard.frame and (it.span.end - heard.at).abs() <= slack
+        }))
+
+        if is_listed { matched += 1 } else { strays += 1 }
+      }
+    }
+  }
+
+  (matched, strays)
+}
+
+// ## The reports
+
+data Path {
+  heard: Int = 0,
+  matched: Int = 0,
+  strays: Int = 0,
+  clear: Tally = Tally {},
+  overlapped: List<Chance> = [],
+}
+
+fn Path.grade(self) -> Str {
+  if @heard == 0 {
+    return if @clear.chances >= 10 { "deaf" } else { "unknown" }
+  }
+
+  if @strays > 0 and 20 * @strays >= @matched + @strays { return "disputed" }
+  if @clear.chances < 10 { return "unrated" }
+  if 4 * @clear.missed >= @clear.chances { "weak" } else { "good" }
+}
+
+fn Path.is_heard(self) -> Bool { @heard > 0 }
+
+fn Path.during(self, other: Callsign) -> Tally {
+  tally(@overlapped.filter(it => it.surely.has(other)))
+}
+
+// The test of three standard errors is squared and multiplied out, so that it's exact.
+fn Path.suffers_from(self, other: Callsign) -> Bool {
+  (together, clear) = (@during(other), @clear)
+  (chances, missed) = (together.chances + clear.chances, together.missed + clear.missed)
+  both = together.chances * clear.chances
+  extra = together.missed * clear.chances - clear.missed * together.chances
+  together.chances >= 5
+    and clear.chances >= 10
+    and 10 * extra >= both
+    and extra * extra * chances >= 9 * missed * (chances - missed) * both
+}
+
+// The share of its clear frames that got through.
+fn Path.delivery(self) -> Share {
+  Share { part: @clear.chances - @clear.missed, whole: @clear.chances }
+}
+
+data Share { part: Int, whole: Int }
+
+fn Share.times(self, other: Share) -> Share {
+  Share { part: @part * other.part, whole: @whole * other.whole }
+}
+
+fn Share.exceeds(self, other: Share) -> Bool { @part * other.whole > other.part * @whole }
+
+fn ratio(tally: Tally) -> Text { "{tally.missed}/{tally.chances}" }
+
+// Every station that was named in a log, in order, and the path between each two.
+pub type Chart {
+  stations: List<Callsign>,
+  members: List<Callsign>,
+  paths: Map<(Callsign, Callsign), Path>,
+}
+
+pub fn Model.chart(self) -> Chart {
+  members = @members.map(it => it.callsign).sorted()
+  senders = @members.flat_map(it => it.logs.flat_map(log => log.heard.map(heard => heard.sender)))
+  var chart = Chart { stations: Set.of(members + senders).keys().sorted(), members, paths: Map() }
+  for sender in chart.stations {
+    for receiver in chart.stations { chart.paths[(sender, receiver)] = @path(sender, receiver) }
+  }
+
+  chart
+}
+
+fn Model.path(self, from: Callsign, to: Callsign) -> Path {
+  if from == to { return Path {} }
+  receiver = @members.first_where(it => it.callsign == to) else return Path {}
+  heard = @receptions(from, receiver)
+  sender = @members.first_where(it => it.callsign == from) else return Path { heard }
+  (matched, strays) = @confirmations(sender, receiver)
+  found = @chances(sender, receiver)
+  Path {
+    heard,
+    matched,
+    strays,
+    clear: tally(found.filter(it => it.maybe.is_empty())),
+    overlapped: found.filter(it => not it.surely.is_empty()),
+  }
+}
+
+fn Chart.grade(self, from: Callsign, to: Callsign) -> Text { @paths[(from, to)].grade() }
+
+// `is_wanted` gets the path and its reverse.
+fn Chart.link_lines(self, is_wanted: fn(Path, Path) -> Bool) -> List<Text> {
+  var lines = List<Text>()
+  for (from, to), path in @paths {
+    if path.heard + path.clear.chances + path.overlapped.size == 0 { continue }
+    if not is_wanted(path, @paths[(to, from)]) { continue }
+    figures = if path.grade() == "disputed" {
+      "unmatched={path.strays}"
+    } else {
+      "lost_clear={ratio(path.clear)} lost_overlapped={ratio(tally(path.overlapped))}"
+    }
+
+    lines.push("{from}>{to} {path.grade()} reverse={@grade(to, from)} heard={path.heard} {figures}")
+  }
+
+  lines
+}
+
+pub fn Chart.links(self) -> List<Text> { @link_lines((_, _) => true) }
+
+pub fn Chart.weak(self) -> List<Text> { @link_lines((path, _) => path.grade() == "weak") }
+
+pub fn Chart.one_way(self) -> List<Text> {
+  @link_lines((path, back) => path.is_heard() and back.grade() == "deaf")
+}
+
+fn Chart.collide_at(self, a: Callsign, b: Callsign, relay: Callsign) -> Bool {
+  (from_a, from_b) = (@paths[(a, relay)], @paths[(b, relay)])
+  @members.has(a)
+    and @members.has(b)
+    and [from_a, from_b].all(path => path.is_heard() and path.grade() != "disputed")
+    and (from_a.suffers_from(b) or from_b.suffers_from(a))
+}
+
+fn Chart.cause(self, a: Callsign, b: Callsign) -> Str {
+  grades = [@grade(a, b), @grade(b, a)]
+  if grades.all(it => it == "deaf") { return "hidden" }
+  if grades.any(it => it == "deaf") { return "half_hidden" }
+  if grades.any(it => it == "weak") { return "weak_link" }
+  if grades.all(it => it == "good") { "in_range" } else { "unknown" }
+}
+
+pub fn Chart.collisions(self) -> List<Text> {
+  var found = List<(Int, Text)>()
+  for (a, b), _ in @paths {
+    for relay in @members.filter(relay => a < b and @collide_at(a, b, relay)) {
+      (from_a, from_b) = (@paths[(a, relay)], @paths[(b, relay)])
+      var line = "{a}+{b} {@cause(a, b)} at={relay} links={@grade(a, b)},{@grade(b, a)}"
+      line.add(" lost_clear={ratio(from_a.clear)},{ratio(from_b.clear)}")
+      line.add(" lost_together={ratio(from_a.during(b))},{ratio(from_b.during(a))}")
+      found.push((from_a.during(b).missed + from_b.during(a).missed, line))
+    }
+  }
+
+  found.sorted_by(it => -it.0).map(it => it.1)
+}
+
+fn Chart.trouble(self, from: Callsign, to: Callsign) -> Text? {
+  grade = @grade(from, to)
+  if grade != "weak" and grade != "deaf" { return none }
+  if @members.any(relay => @collide_at(from, to, relay)) { return "collides" }
+  if grade == "weak" { return "weak" }
+  if @paths[(to, from)].is_heard() { "one_way" } else { none }
+}
+
+pub fn Chart.helpers(self) -> List<Text> {
+  @paths.filter_map(((from, to), direct) => {
+    trouble = try @trouble(from, to)
+    var helpers = @members
+      .filter(it => @grade(from, it) == "good" and @grade(it, to) == "good")
+      .map(it => (it, @paths[(from, it)].delivery().times(@paths[(it, to)].delivery())))
+      .filter(it => it.1.exceeds(direct.delivery()))
+    helpers.sort_with((a, b) => a.1.exceeds(b.1))
+    via = helpers.first_items(3).map(((station, share)) => {
+      "{station}:{(100.0 * (F64(share.part) / F64(share.whole))).to_fixed(0)}%"
+    })
+
+    "{from}>{to} {trouble} via={if via.is_empty() { "none" } else { via.join(",") }}"
+  })
+}

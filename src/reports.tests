@@ -1,4 +1,6 @@
 import ./channel { Channel }
+import ./model { Model }
+import ./worlds { Conditions, random_world, survey_of }
 
 fn report(kind: Kind, channel: Channel) -> Text {
   lines(kind, Survey(channel.stations())).join("\n")
@@ -162,4 +164,44 @@ test "a helper that would deliver less than the weak link isn't suggested" {
   }
 
   expect report(:helpers, channel) == "A>B weak via=none"
+}
+
+test "a helper that would deliver just as much isn't suggested" {
+  var channel = Channel("A B H")
+  for (times, frame) in [(16, "A>B,H"), (4, "A>H"), (5, "A>"), (8, "H>A,B"), (2, "H>A")] {
+    channel.send(times, frame)
+  }
+
+  expect report(:helpers, channel) == "A>B weak via=none"
+}
+
+// These channels run for long enough that links get rated and pairs get blamed.
+const busy = Conditions { stations: 5, shifts: 24, checksums: 50, pause: 90, fading: true }
+
+test "every report agrees with the plain model" (seed: u64, wrong_clocks: Bool, outsider: Bool) {
+  world = random_world(seed, Conditions { ..busy, wrong_clocks, outsider })
+  (members, period) = (world.members(), each(timing.all_time, world.period))
+  (survey, chart) = (survey_of(members, period), Model { members, period }.chart())
+  expect lines(:links, survey) == chart.links()
+  expect lines(:weak, survey) == chart.weak()
+  expect lines(:one_way, survey) == chart.one_way()
+  expect lines(:collisions, survey) == chart.collisions()
+  expect lines(:helpers, survey) == chart.helpers()
+}
+
+test "the busy channels reach every grade, cause and trouble" {
+  var words = Set<Text>()
+  for seed in 0..200 {
+    world = random_world(u64(seed), Conditions { ..busy, wrong_clocks: seed % 2 == 0 })
+    survey = survey_of(world.members(), timing.all_time)
+    for line in Kind.all.flat_map(kind => lines(kind, survey)) {
+      words.add(line.words().list()[1])
+      if line.ends_with("%") { words.add("a helper") }
+    }
+  }
+
+  for grade in links.Grade.all { expect words.has(grade.name) }
+  for cause in collisions.Cause.all { expect words.has(cause.name) }
+  for trouble in helpers.Trouble.all { expect words.has(trouble.name) }
+  expect words.has("a helper")
 }

@@ -1,13 +1,13 @@
 import ./channel { call }
 import ./model { Model, tally }
 import ./timing
-import ./worlds { clash, names, random_world, survey_of }
+import ./worlds { clash, Conditions, names, random_world, survey_of }
 
 test "the map agrees with what really happened" (seed: u64) {
   world = random_world(seed)
   survey = survey_of(world.members(), each(timing.all_time, world.period))
-  for sender in 0..names.size {
-    for receiver in 0..names.size {
+  for sender in 0..world.conditions.stations {
+    for receiver in 0..world.conditions.stations {
       link = survey.link(call(names[sender]), call(names[receiver])) else continue
       expect link.strays == 0
       if not world.paths.has((sender, receiver)) {
@@ -23,7 +23,7 @@ test "the map agrees with what really happened" (seed: u64) {
       if knows_all_rivals { expect link.clear.missed == 0 }
 
       own = world.bursts.filter(it => it.station == sender)
-      for other in 0..names.size {
+      for other in 0..world.conditions.stations {
         clashes =
           own.count(it => world.bursts.any(b => b.station == other and clash(b.span, it.span)))
         expect link.together_with(call(names[other])).chances <= clashes
@@ -32,8 +32,13 @@ test "the map agrees with what really happened" (seed: u64) {
   }
 }
 
-test "every count agrees with the plain model" (seed: u64) {
-  world = random_world(seed)
+test "every count agrees with the plain model" (seed: u64, has_faults: Bool) {
+  world = random_world(seed, Conditions {
+    fading: has_faults,
+    wrong_clocks: has_faults,
+    outsider: has_faults,
+  })
+
   (all, period) = (world.members(), each(timing.all_time, world.period))
   (survey, model) = (survey_of(all, period), Model { members: all, period })
   for sender in all {
@@ -43,6 +48,7 @@ test "every count agrees with the plain model" (seed: u64) {
         else Link { sender: sender.callsign, receiver: receiver.callsign }
       found = model.chances(sender, receiver)
       expect link.receptions == model.receptions(sender.callsign, receiver)
+      expect (link.matched, link.strays) == model.confirmations(sender, receiver)
       expect link.clear == tally(found.filter(it => it.maybe.is_empty()))
       expect link.overlapped == tally(found.filter(it => not it.surely.is_empty()))
       for other in all {

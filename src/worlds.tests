@@ -8,13 +8,24 @@ import ./state { State }
 import ./survey { Survey }
 import ./timing { ClockError, Span }
 
-pub const names = ["A", "B", "C", "D"]
+pub const names = ["A", "B", "C", "D", "E"]
 
 // These are true times, in ticks. Each shift is one log, whose clock is `offset` ahead.
 pub data Shift { station: Size, span: Span, clock_error: ClockError, offset: Int }
-pub data Burst { station: Size, span: Span, frame: u32 }
+pub data Burst { station: Size, span: Span, frame: u32, fades_at: Set<Int> }
+
+pub data Conditions {
+  stations: Size = 4,
+  shifts: Size = 4,
+  checksums: Size = 3,
+  pause: Size = 60,            // About how long a station waits between frames.
+  fading: Bool = false,        // Whether some paths lose frames for no reason.
+  wrong_clocks: Bool = false,  // Whether some logs are further off than they say.
+  outsider: Bool = false,      // Whether the last station sends in no logs.
+}
 
 pub data World {
+  conditions: Conditions,
   tick: Int,  // In milliseconds. A long one takes the clock errors close to their limit.
   shifts: List<Shift> = [],
   bursts: List<Burst> = [],
@@ -22,37 +33,49 @@ pub data World {
   period: Span = timing.all_time,  // What the club asks about.
 }
 
-pub fn random_world(seed: u64) -> World {
-  var rng = random.new(seed), world = World { tick: if rng.below(2) == 0 { 1 } else { 5000 } }
-  for station in 0..names.size {
-    for other in 0..names.size {
+pub fn random_world(seed: u64, conditions: Conditions = Conditions {}) -> World {
+  var rng = random.new(seed)
+  var world = World { conditions, tick: if rng.below(2) == 0 { 1 } else { 5000 } }
+  for station in 0..conditions.stations {
+    for other in 0..conditions.stations {
       if other != station and rng.below(3) > 0 { world.paths.add((station, other)) }
     }
+
+    fade_percents = List.filled_by(conditions.stations, _ => {
+      if conditions.fading { rng.below(2) * rng.below(50) } else { 0 }
+    })
 
     // The clock's offset stays within each log's error, which is often just enough.
     offset = rng.below(7) - 3
     var now = 10
-    for _ in 0..4 {
+    for _ in 0..conditions.shifts {
       span = Span { start: now, end: now + 20 + rng.below(300) }
+      is_wrong = conditions.wrong_clocks and rng.below(20) == 0
       world.shifts.push(Shift {
         station,
         span,
         clock_error: offset.abs() + rng.below(2) * rng.below(9),
-        offset,
+        offset: if is_wrong { offset + rng.below(15) - 7 } else { offset },
       })
 
       loop {
-        start = now + rng.below(3) * rng.below(60)
+        start = now + rng.below(3) * rng.below(conditions.pause)
         now = start + 1 + rng.below(25)
         if now > span.end { break }
         world.bursts.push(Burst {
           station,
           span: Span { start, end: now },
-          frame: u32(rng.below(3)),
+          frame: u32(rng.below(conditions.checksums)),
+          fades_at: Set.of(
+            List
+              .filled_by(conditions.stations, i => i)
+              .filter(i => rng.below(100) < fade_percents[i])
+          ),
         })
       }
 
-      now = span.end + rng.below(2) * rng.below(40)
+      // A clock that jumps mustn't make the logs overlap, since the server refuses that.
+      now = span.end + rng.below(2) * rng.below(40) + if conditions.wrong_clocks { 14 } else { 0 }
     }
   }
 
@@ -70,8 +93,11 @@ fn World.random_period(self, edit rng: random.Rng) -> Span {
 
 pub fn clash(a: Span, b: Span) -> Bool { max(a.start, b.start) < min(a.end, b.end) }
 
-// Nothing is lost here, except to a receiver that's off, transmitting, or hearing two at once.
+// A frame that doesn't fade is lost only to a receiver that's off, transmitting, or hearing two at
+// once.
 fn World.delivers(self, burst: Burst, shift: Shift) -> Bool {
+  if burst.fades_at.has(shift.station) { return false }
+
   is_on = shift.span.start <= burst.span.start and burst.span.end < shift.span.end
   is_on and @paths.has((burst.station, shift.station)) and not @bursts.any(other => {
     clash(other.span, burst.span)
@@ -102,7 +128,8 @@ fn World.by_clock(self, span: Span, shift: Shift) -> Span {
 pub data Member { callsign: Callsign, logs: List<StationLog> }
 
 pub fn World.members(self) -> List<Member> {
-  List.filled_by(names.size, i => Member {
+  count = @conditions.stations - if @conditions.outsider { 1 } else { 0 }
+  List.filled_by(count, i => Member {
     callsign: call(names[i]),
     logs: @shifts.filter(it => it.station == i).map(it => @log_of(it)),
   })
