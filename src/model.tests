@@ -40,9 +40,14 @@ pub fn Model.chances(self, sender: Member, receiver: Member) -> List<Chance> {
       if not surely_holds(log.span, span.start, span.end, slack) { continue }
       if not surely_holds(@period, span.start, span.end, slack) { continue }
       if sends_with(receiver, span, error, 1) { continue }
-      if all_sent.count(it => it.1 == frame and (it.0.end - span.end).abs() <= 2 * slack) > 1 {
-        continue
-      }
+
+      // One reception could be of any of these, which include the frame itself.
+      copies = all_sent.count(((other, other_frame, other_error)) => {
+        other_frame == frame
+          and (other.end - span.end).abs() <= slack + other_error + log.clock_error
+      })
+
+      if copies > 1 { continue }
 
       found.push(Chance {
         was_missed: not log.heard.any(it => {

@@ -11,8 +11,12 @@ pub data Frame {
   id: FrameId,
   span: Span,
   clock_error: ClockError,
-  repeat_gap: Int? = none,  // How far its end is from that of the nearest identical frame.
+  // How near its end may be to that of an identical frame, allowing for both logs' clock errors.
+  repeat_gap: Int? = none,
 }
+
+// The earliest and latest times at which it may really have ended.
+fn Frame.end_range(self) -> (Int, Int) { (@span.end - @clock_error, @span.end + @clock_error) }
 
 // Only what it heard or missed during `period` is counted. Its logs go beyond that, since what was
 // sent just outside a period can spoil a frame that's inside it.
@@ -71,24 +75,39 @@ pub spec fn Station.has_sent(self, frame: Frame) -> Bool {
 pub fn Station.frames(self) -> List<Frame> {
   claim every frame in result { frame.sender == @callsign and @has_sent(frame) }
 
-  @logs.flat_map(log => log.sent.map(it => Frame {
+  var frames = @logs.flat_map(log => log.sent.map(it => Frame {
     sender: @callsign,
     id: it.frame,
     span: it.span,
     clock_error: log.clock_error,
-    repeat_gap: @repeat_gap(it.frame, it.span.end),
   }))
+
+  set_repeat_gaps(edit frames)
+  frames
 }
 
-fn Station.repeat_gap(self, id: FrameId, end: Time) -> Int? {
-  at = @ends.partition_point(it => it < (id, end))
-  [at - 1, at + 1]
-    .filter_map(i => if @ends.get(i) is some(it) and it.0 == id {
-      (it.1 - end).abs()
-    } else {
-      none
-    })
-    .min()
+// The frames are in the order that they were sent. A frame's nearest copy needn't be the next one,
+// since a later one may be in a log with a worse clock.
+fn set_repeat_gaps(edit frames: List<Frame>) {
+  var latest_ends = Map<FrameId, Int>()
+  for edit frame in frames {
+    (earliest, latest) = frame.end_range()
+    before = latest_ends.get(frame.id)
+    frame.repeat_gap = before.map(end => earliest - end)
+    latest_ends[frame.id] = max(latest, before else latest)
+  }
+
+  var earliest_ends = Map<FrameId, Int>()
+  for i in reverse 0..frames.size {
+    edit frame = frames[i]
+    (earliest, latest) = frame.end_range()
+    after = earliest_ends.get(frame.id)
+    if after is some(end) {
+      frame.repeat_gap = min(end - latest, frame.repeat_gap else end - latest)
+    }
+
+    earliest_ends[frame.id] = min(earliest, after else earliest)
+  }
 }
 
 // Whether this station's logs agree that it sent what another logged, or none if they don't cover
@@ -197,9 +216,9 @@ pub fn Station.outcome(self, frame: Frame) -> Outcome {
   log = @log_around(frame.span.start, frame.span.end, frame.clock_error) else return :off
   if @overlap(frame) is not :apart { return :transmitting }
 
-  slack = frame.clock_error + log.clock_error
-  if frame.repeat_gap is some(gap) and gap <= 2 * slack { return :repeated }
+  if frame.repeat_gap is some(gap) and gap <= 2 * log.clock_error { return :repeated }
 
+  slack = frame.clock_error + log.clock_error
   end = frame.span.end
   if log.has_heard(frame.sender, frame.id, end - slack, end + slack) { :heard } else { :missed }
 }

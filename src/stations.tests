@@ -81,9 +81,18 @@ test "a retry is judged by itself, unless a reception could be of either copy" {
     log_of(0, 5000, sent: [(100, 200), (900, 1000)]),
     log_of(5000, 9000, sent: [(5000, 5100)]),
   ])
-  expect sender.frames().map(frame => frame.repeat_gap) == [800, 800, 4100]
+  expect sender.frames().map(frame => frame.repeat_gap) == [760, 760, 4060]
 
   receiver = Station(bob, [log_of(0, 9000, heard: [2030])])
-  expect receiver.outcome(Frame { ..from_ann, repeat_gap: 61 }) == :heard
-  expect receiver.outcome(Frame { ..from_ann, repeat_gap: 60 }) == :repeated
+  expect receiver.outcome(Frame { ..from_ann, repeat_gap: 41 }) == :heard
+  expect receiver.outcome(Frame { ..from_ann, repeat_gap: 40 }) == :repeated
+}
+
+test "a reception could be of a copy in a log with a worse clock, even past a nearer copy" {
+  sender = Station(ann, [
+    log_of(0, 5000, sent: [(2900, 3000)], error: 2000),
+    log_of(5000, 9000, sent: [(5000, 5100), (6900, 7000), (8000, 8100)]),
+    log_of(9000, 20_000, sent: [(14_900, 15_000)], error: 7000),
+  ])
+  expect sender.frames().map(frame => frame.repeat_gap) == [80, 80, 980, -120, -120]
 }
