@@ -31,6 +31,7 @@ SPEC.md is a short brief, so these were decided without the owner.
 - A helper is suggested only if it would deliver more than the direct link does.
 - A station that sends no logs is on the map as `unrated`. It's never called deaf, blamed or suggested.
 - A frame isn't counted if an identical one ended so near it that one reception could be of either.
+- A frame isn't counted if the log that covers it doesn't list it, but a neighboring log may.
 - A report on a period counts the receptions that were logged in it, and the frames that were surely
   inside it. Each frame is judged by the whole logs, including what's just outside the period. But a
   receiver "has heard" a station only if it did so in the period.

@@ -72,7 +72,7 @@ fn Link.count(edit self, airing: Airing, receiver: Station) {
   was_missed = match receiver.outcome(airing.frame) {
     :heard => false
     :missed => true
-    :off | :transmitting | :repeated => return
+    :off | :transmitting | :repeated | :misplaced => return
   }
 
   // A station that the receiver has never heard is taken to be too far away to interfere.

@@ -2,6 +2,7 @@
 // of the logs as they were sent, and calls none of the code that it checks.
 import ./callsigns { Callsign }
 import ./links { Tally }
+import ./logs { StationLog }
 import ./timing { Span }
 import ./worlds { Member }
 
@@ -18,6 +19,12 @@ fn sends_with(member: Member, span: Span, error: Int, sign: Int) -> Bool {
     slack = sign * (error + log.clock_error)
     it.span.start < span.end + slack and span.start - slack < it.span.end
   }))
+}
+
+fn lists(log: StationLog, sender: Callsign, frame: u32, end: Int, error: Int) -> Bool {
+  log.heard.any(it => {
+    it.sender == sender and it.frame == frame and (it.at - end).abs() <= error + log.clock_error
+  })
 }
 
 fn surely_holds(span: Span, first: Int, last: Int, slack: Int) -> Bool {
@@ -49,10 +56,14 @@ pub fn Model.chances(self, sender: Member, receiver: Member) -> List<Chance> {
 
       if copies > 1 { continue }
 
+      was_missed = not lists(log, sender.callsign, frame, span.end, error)
+      if was_missed
+          and receiver.logs.any(it => lists(it, sender.callsign, frame, span.end, error)) {
+        continue
+      }
+
       found.push(Chance {
-        was_missed: not log.heard.any(it => {
-          it.sender == sender.callsign and it.frame == frame and (it.at - span.end).abs() <= slack
-        }),
+        was_missed,
         surely: rivals.filter_map(it => if sends_with(it, span, error, -1) {
           it.callsign
         } else {

@@ -196,6 +196,7 @@ pub type Outcome =
   | off           // No log shows that the receiver was on for the whole frame, in the period.
   | transmitting  // It was, or may have been.
   | repeated      // An identical frame is so near that a reception could be of either.
+  | misplaced     // The log that covers it doesn't list it, but a neighboring log may.
 
 spec fn covers(log: StationLog, period: Span, first: Int, last: Int, their_error: Int) -> Bool {
   max(log.span.start, period.start) + log.clock_error <= first - their_error
@@ -218,9 +219,25 @@ pub fn Station.outcome(self, frame: Frame) -> Outcome {
 
   if frame.repeat_gap is some(gap) and gap <= 2 * log.clock_error { return :repeated }
 
+  if lists(log, frame) { return :heard }
+  if @any_log_lists(frame) { :misplaced } else { :missed }
+}
+
+// Whether the log has a reception that could be of this frame.
+fn lists(log: StationLog, frame: Frame) -> Bool {
   slack = frame.clock_error + log.clock_error
-  end = frame.span.end
-  if log.has_heard(frame.sender, frame.id, end - slack, end + slack) { :heard } else { :missed }
+  log.has_heard(frame.sender, frame.id, frame.span.end - slack, frame.span.end + slack)
+}
+
+fn Station.any_log_lists(self, frame: Frame) -> Bool {
+  reach = frame.clock_error + @worst_error
+  first = @logs.partition_point(log => log.span.end <= frame.span.end - reach)
+  for i in first..@logs.size {
+    if @logs[i].span.start > frame.span.end + reach { break }
+    if lists(@logs[i], frame) { return true }
+  }
+
+  false
 }
 
 // Finds the log that surely covers `first` through `last`, which are times by another's clock, if

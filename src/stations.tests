@@ -63,6 +63,12 @@ test "a transmission in a neighboring log counts, by that log's clock error" {
     == :transmitting
 }
 
+test "a frame that a neighboring log may list isn't a miss" {
+  (at, expected) = each((489, Outcome.missed), (490, Outcome.misplaced))
+  expect at_bob([log_of(0, 600, heard: [at], error: 1500), log_of(600, 9000)]) == expected
+  expect at_bob([log_of(0, 3000), log_of(3000, 9000, heard: [4000 - at], error: 1500)]) == expected
+}
+
 test "an overlap is certain only if no clock error could undo it" {
   (sent, expected) = each(
     ((500, 970), Overlap.apart),
