@@ -44,6 +44,14 @@ pub fn StationLog.new(
   take sent: List<Transmission>,
   take heard: List<Reception>,
 ) -> StationLog {
+  claim if succeeds {
+    result.span == span
+      and result.clock_error == clock_error
+      and is_permutation(result.sent, old sent)
+      and is_permutation(result.heard, old heard)
+      and result.has_heard_only_in_span()
+  }
+
   if not sent.all(it => span.encloses(it.span)) { fail Rejection.outside }
   if not heard.all(it => span.has(it.at)) { fail Rejection.outside }
 
@@ -51,6 +59,12 @@ pub fn StationLog.new(
   if not is_one_at_a_time(sent) { fail Rejection.doubled }
   heard.sort()
   StationLog { span, clock_error, sent, heard }
+}
+
+// `new` makes sure of this. It isn't in the type, since that would take a new version of the
+// layout.
+pub fn StationLog.has_heard_only_in_span(self) -> Bool {
+  @heard.all(it => @span.start <= it.at < @span.end)
 }
 
 pub fn StationLog.entry_count(self) -> Size { @sent.size + @heard.size }

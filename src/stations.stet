@@ -27,7 +27,13 @@ pub type Station {
   senders_heard: Set<Callsign>,
   worst_error: ClockError,
   ends: List<(FrameId, Time)>,  // When each transmission ended, sorted.
-} where is_in_order(logs) and logs.all(log => log.clock_error <= worst_error)
+}
+  where is_in_order(logs)
+    and logs.all(log => log.clock_error <= worst_error)
+    and logs.all(log => log.has_heard_only_in_span())
+  claim every sender: Callsign {
+    @senders_heard.has(sender) == any log in @logs { names(log, sender, @period) }
+  }
 
 fn is_in_order(logs: [StationLog]) -> Bool {
   every i in 1..logs.size { logs[i - 1].span.end <= logs[i].span.start }
@@ -47,33 +53,78 @@ pub fn Station.new(
   take logs: List<StationLog>,
   period: Span = timing.all_time,
 ) -> Station {
-  require is_in_order(logs)
+  require is_in_order(logs), logs.all(log => log.has_heard_only_in_span())
+  claim result.callsign == callsign and result.period == period and result.logs == old logs
 
   var worst_error: ClockError = 0, ends = List<(FrameId, Time)>()
-  var senders_heard = Set<Callsign>()
   for log in logs {
     worst_error = max(worst_error, log.clock_error)
     for it in log.sent { ends.push((it.frame, it.span.end)) }
-    for it in log.heard {
-      if period.has(it.at) { senders_heard.add(it.sender) }
-    }
   }
 
   ends.sort()
+  senders_heard = senders_in(logs, period)
   Station { callsign, period, logs, senders_heard, worst_error, ends }
+}
+
+fn senders_in(logs: [StationLog], period: Span) -> Set<Callsign> {
+  claim every sender: Callsign {
+    result.has(sender) == any log in logs { names(log, sender, period) }
+  }
+
+  var senders = Set<Callsign>()
+  for done, log in logs {
+    invariant every sender: Callsign {
+      senders.has(sender) == any i in 0..done { names(logs[i], sender, period) }
+    }
+
+    spec before = senders
+    for at, it in log.heard {
+      invariant every sender: Callsign {
+        senders.has(sender)
+          == (before.has(sender) or any i in 0..at {
+            log.heard[i].sender == sender and period.has(log.heard[i].at)
+          })
+      }
+
+      if period.has(it.at) { senders.add(it.sender) }
+    }
+  }
+
+  senders
 }
 
 // ## What it sent
 
+pub spec fn sends(log: StationLog, frame: Frame) -> Bool {
+  log.clock_error == frame.clock_error
+    and any it in log.sent { it.span == frame.span and it.frame == frame.id }
+}
+
 pub spec fn Station.has_sent(self, frame: Frame) -> Bool {
-  any log in @logs {
-    log.clock_error == frame.clock_error and any it in log.sent { it.span == frame.span }
+  frame.sender == @callsign and any log in @logs { sends(log, frame) }
+}
+
+// One frame for each transmission in its logs, with nothing said of repeats.
+spec fn Station.transmissions(self) -> [Frame] {
+  @logs.flat_map(log => log.sent.map(it => Frame {
+    sender: @callsign,
+    id: it.frame,
+    span: it.span,
+    clock_error: log.clock_error,
+  }))
+}
+
+spec fn differ_only_in_gaps(these: [Frame], those: [Frame]) -> Bool {
+  these.size == those.size and every i in 0..these.size {
+    these[i] == Frame { ..those[i], repeat_gap: these[i].repeat_gap }
   }
 }
 
 // Returns them in the order that they were sent.
 pub fn Station.frames(self) -> List<Frame> {
-  claim every frame in result { frame.sender == @callsign and @has_sent(frame) }
+  claim differ_only_in_gaps(result, @transmissions())
+  claim every frame in result { @has_sent(frame) }
 
   var frames = @logs.flat_map(log => log.sent.map(it => Frame {
     sender: @callsign,
@@ -89,6 +140,8 @@ pub fn Station.frames(self) -> List<Frame> {
 // The frames are in the order that they were sent. A frame's nearest copy needn't be the next one,
 // since a later one may be in a log with a worse clock.
 fn set_repeat_gaps(edit frames: List<Frame>) {
+  claim differ_only_in_gaps(frames, old frames)
+
   var latest_ends = Map<FrameId, Int>()
   for edit frame in frames {
     (earliest, latest) = frame.end_range()
@@ -149,20 +202,24 @@ pub proof fn slack_covers_any_offsets(
   claim if meet(a, a_offset, b, b_offset) { may_meet(a, b, a_error + b_error) }
 }
 
-pub spec fn Station.may_have_sent_during(self, frame: Frame) -> Bool {
-  any log in @logs {
-    any it in log.sent {
-      may_meet(it.span, frame.span, log.clock_error + frame.clock_error)
-    }
+pub spec fn may_overlap(log: StationLog, frame: Frame) -> Bool {
+  any it in log.sent {
+    may_meet(it.span, frame.span, log.clock_error + frame.clock_error)
   }
 }
 
-pub spec fn Station.surely_sent_during(self, frame: Frame) -> Bool {
-  any log in @logs {
-    any it in log.sent {
-      must_meet(it.span, frame.span, log.clock_error + frame.clock_error)
-    }
+pub spec fn surely_overlaps(log: StationLog, frame: Frame) -> Bool {
+  any it in log.sent {
+    must_meet(it.span, frame.span, log.clock_error + frame.clock_error)
   }
+}
+
+pub spec fn Station.may_have_sent_during(self, frame: Frame) -> Bool {
+  any log in @logs { may_overlap(log, frame) }
+}
+
+pub spec fn Station.surely_sent_during(self, frame: Frame) -> Bool {
+  any log in @logs { surely_overlaps(log, frame) }
 }
 
 // Whether this station was transmitting during another's frame.
@@ -188,7 +245,20 @@ pub fn Station.overlap(self, frame: Frame) -> Overlap {
 
 // ## What it heard
 
-pub fn Station.has_heard(self, sender: Callsign) -> Bool { @senders_heard.has(sender) }
+// Whether the log has a reception from `sender` during `period`.
+pub spec fn names(log: StationLog, sender: Callsign, period: Span) -> Bool {
+  any it in log.heard { it.sender == sender and period.start <= it.at < period.end }
+}
+
+pub spec fn Station.has_logged(self, sender: Callsign) -> Bool {
+  any log in @logs { names(log, sender, @period) }
+}
+
+pub fn Station.has_heard(self, sender: Callsign) -> Bool {
+  claim result == @has_logged(sender)
+
+  @senders_heard.has(sender)
+}
 
 pub type Outcome =
   | heard
@@ -198,7 +268,7 @@ pub type Outcome =
   | repeated      // An identical frame is so near that a reception could be of either.
   | misplaced     // The log that covers it doesn't list it, but a neighboring log may.
 
-spec fn covers(log: StationLog, period: Span, first: Int, last: Int, their_error: Int) -> Bool {
+pub spec fn covers(log: StationLog, period: Span, first: Int, last: Int, their_error: Int) -> Bool {
   max(log.span.start, period.start) + log.clock_error <= first - their_error
     and last + their_error < min(log.span.end, period.end) - log.clock_error
 }
@@ -209,11 +279,37 @@ pub spec fn Station.was_on_during(self, frame: Frame) -> Bool {
   }
 }
 
+// Whether the log has a reception that could be of this frame.
+pub spec fn may_list(log: StationLog, frame: Frame) -> Bool {
+  any it in log.heard {
+    it.sender == frame.sender
+      and it.frame == frame.id
+      and (it.at - frame.span.end).abs() <= log.clock_error + frame.clock_error
+  }
+}
+
+pub spec fn Station.may_have_heard(self, frame: Frame) -> Bool {
+  any log in @logs { may_list(log, frame) }
+}
+
+// Whether it was surely listening, and its logs leave no doubt about whether it heard the frame.
+pub spec fn Station.had_a_chance(self, frame: Frame) -> Bool {
+  not @may_have_sent_during(frame) and any log in @logs {
+    covers(log, @period, frame.span.start, frame.span.end, frame.clock_error)
+      and not (frame.repeat_gap is some(gap) and gap <= 2 * log.clock_error)
+      and (may_list(log, frame) or not @may_have_heard(frame))
+  }
+}
+
 // What became of another station's frame at this one.
 pub fn Station.outcome(self, frame: Frame) -> Outcome {
   claim (result is :off) == not @was_on_during(frame)
   claim (result is :transmitting) == (@was_on_during(frame) and @may_have_sent_during(frame))
+  claim (result is :heard | :missed) == @had_a_chance(frame)
+  claim if result is :heard { @may_have_heard(frame) }
+  claim if result is :missed { not @may_have_heard(frame) }
 
+  proof all_in_order(@logs)
   log = @log_around(frame.span.start, frame.span.end, frame.clock_error) else return :off
   if @overlap(frame) is not :apart { return :transmitting }
 
@@ -223,13 +319,17 @@ pub fn Station.outcome(self, frame: Frame) -> Outcome {
   if @any_log_lists(frame) { :misplaced } else { :missed }
 }
 
-// Whether the log has a reception that could be of this frame.
 fn lists(log: StationLog, frame: Frame) -> Bool {
+  claim result == may_list(log, frame)
+
   slack = frame.clock_error + log.clock_error
   log.has_heard(frame.sender, frame.id, frame.span.end - slack, frame.span.end + slack)
 }
 
 fn Station.any_log_lists(self, frame: Frame) -> Bool {
+  claim result == @may_have_heard(frame)
+
+  proof all_in_order(@logs)
   reach = frame.clock_error + @worst_error
   first = @logs.partition_point(log => log.span.end <= frame.span.end - reach)
   for i in first..@logs.size {
@@ -245,6 +345,9 @@ fn Station.any_log_lists(self, frame: Frame) -> Bool {
 fn Station.log_around(self, first: Int, last: Int, their_error: ClockError) -> read StationLog? {
   require 0 <= first <= last <= timing.all_time.end
   claim (result is none) == not any log in @logs { covers(log, @period, first, last, their_error) }
+  claim if result is some(log) {
+    @logs.has(log) and covers(log, @period, first, last, their_error)
+  }
 
   proof all_in_order(@logs)
   log = try @logs.get(@logs.partition_point(it => it.span.end <= first))
