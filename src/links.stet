@@ -28,15 +28,41 @@ pub data Link {
 // A frame, with the other stations that were on the air during it.
 pub data Airing { frame: Frame, surely_with: List<Callsign>, maybe_with: List<Callsign> }
 
-pub fn airing(frame: Frame, stations: [Station]) -> Airing {
-  claim result.frame == frame
-  claim every other in result.surely_with {
-    other != frame.sender
-      and any it in stations { it.callsign == other and it.surely_sent_during(frame) }
+spec fn has_no_repeats(callsigns: [Callsign]) -> Bool {
+  every j in 0..callsigns.size {
+    every i in 0..j { callsigns[i] != callsigns[j] }
   }
+}
+
+pub fn are_distinct(stations: [Station]) -> Bool {
+  every j in 0..stations.size {
+    every i in 0..j { stations[i].callsign != stations[j].callsign }
+  }
+}
+
+// Whether it names just the other stations that were, or may have been, sending.
+pub spec fn Airing.is_true_of(self, stations: [Station]) -> Bool {
+  (every other: Callsign {
+    @surely_with.has(other)
+      == (other != @frame.sender
+        and any it in stations { it.callsign == other and it.surely_sent_during(@frame) })
+  })
+    and (every other: Callsign {
+      (@surely_with.has(other) or @maybe_with.has(other))
+        == (other != @frame.sender
+          and any it in stations { it.callsign == other and it.may_have_sent_during(@frame) })
+    })
+    and has_no_repeats(@surely_with)
+}
+
+pub fn airing(frame: Frame, stations: [Station]) -> Airing {
+  proved require are_distinct(stations)
+  claim result.frame == frame and result.is_true_of(stations)
 
   var surely_with = List<Callsign>(), maybe_with = List<Callsign>()
-  for station in stations {
+  for done, station in stations {
+    invariant Airing { frame, surely_with, maybe_with }.is_true_of(stations[..done])
+
     if station.callsign == frame.sender { continue }
     match station.overlap(frame) {
       :certain => surely_with.push(station.callsign)
@@ -48,17 +74,96 @@ pub fn airing(frame: Frame, stations: [Station]) -> Airing {
   Airing { frame, surely_with, maybe_with }
 }
 
-pub fn Link.count_all(edit self, airings: [Airing], receiver: Station) {
-  claim @sender == old @sender and @receptions == old @receptions
+// ## What the tallies mean
+
+// A rival is a third station that the receiver has heard.
+spec fn is_rival(station: Station, frame: Frame, receiver: Station) -> Bool {
+  station.callsign != frame.sender and receiver.has_logged(station.callsign)
+}
+
+pub spec fn is_clear(frame: Frame, receiver: Station, stations: [Station]) -> Bool {
+  receiver.had_a_chance(frame) and not any it in stations {
+    is_rival(it, frame, receiver) and it.may_have_sent_during(frame)
+  }
+}
+
+pub spec fn is_overlapped(frame: Frame, receiver: Station, stations: [Station]) -> Bool {
+  receiver.had_a_chance(frame) and any it in stations {
+    is_rival(it, frame, receiver) and it.surely_sent_during(frame)
+  }
+}
+
+pub spec fn is_together(
+  frame: Frame,
+  receiver: Station,
+  stations: [Station],
+  other: Callsign,
+) -> Bool {
+  receiver.had_a_chance(frame) and any it in stations {
+    it.callsign == other and is_rival(it, frame, receiver) and it.surely_sent_during(frame)
+  }
+}
+
+// Whether it counts each of the frames once, as missed unless the receiver logged it.
+pub spec fn Tally.counts(self, frames: [Frame], receiver: Station) -> Bool {
+  @chances == frames.size and @missed == frames.count(it => not receiver.may_have_heard(it))
+}
+
+pub spec fn Link.counts(self, frames: [Frame], receiver: Station, stations: [Station]) -> Bool {
+  @clear.counts(frames.filter(it => is_clear(it, receiver, stations)), receiver)
+    and @overlapped.counts(frames.filter(it => is_overlapped(it, receiver, stations)), receiver)
+    and every other: Callsign {
+      @together_with(other)
+        .counts(frames.filter(it => is_together(it, receiver, stations, other)), receiver)
+    }
+}
+
+pub spec fn Link.counts_nothing(self) -> Bool {
+  @clear.chances == 0 and @overlapped.chances == 0 and @together.is_empty()
+}
+
+spec fn Tally.follows(self, before: Tally, is_counted: Bool, was_missed: Bool) -> Bool {
+  @chances == before.chances + (if is_counted { 1 } else { 0 })
+    and @missed == before.missed + (if is_counted and was_missed { 1 } else { 0 })
+}
+
+// ## Counting
+
+pub fn Link.count_all(
+  edit self,
+  airings: [Airing],
+  receiver: Station,
+  stations: ProofOnly<List<Station>>,
+) {
+  proved require @counts_nothing(), every it in airings { it.is_true_of(stations) }
+  claim @counts(airings.map(it => it.frame), receiver, stations)
+  claim @sender == old @sender and @receiver == old @receiver and @receptions == old @receptions
   claim every other, _ in @together {
     (old @together).has(other) or any airing in airings { airing.surely_with.has(other) }
   }
 
-  for airing in airings { @count(airing, receiver) }
+  for done, airing in airings {
+    invariant @counts(airings[..done].map(it => it.frame), receiver, stations)
+
+    @count(airing, receiver, stations)
+  }
 }
 
 // Counts one of the sender's frames, if the receiver had a chance to hear it.
-fn Link.count(edit self, airing: Airing, receiver: Station) {
+fn Link.count(edit self, airing: Airing, receiver: Station, stations: ProofOnly<List<Station>>) {
+  proved require airing.is_true_of(stations)
+  spec frame = airing.frame
+  spec is_miss = not receiver.may_have_heard(frame)
+  claim @clear.follows(old @clear, is_clear(frame, receiver, stations), is_miss)
+  claim @overlapped.follows(old @overlapped, is_overlapped(frame, receiver, stations), is_miss)
+  claim every other: Callsign {
+    @together_with(other).follows(
+      (old self).together_with(other),
+      is_together(frame, receiver, stations, other),
+      is_miss,
+    )
+  }
+
   // A receiver that was off or transmitting is never charged with a miss.
   claim if not receiver.was_on_during(airing.frame) or receiver.may_have_sent_during(airing.frame) {
     identical(self, old self)
@@ -77,11 +182,44 @@ fn Link.count(edit self, airing: Airing, receiver: Station) {
 
   // A station that the receiver has never heard is taken to be too far away to interfere.
   rivals = airing.surely_with.filter(other => receiver.has_heard(other))
+  prove was_missed == is_miss
+  prove every other: Callsign {
+    rivals.has(other) == is_together(frame, receiver, stations, other)
+  }
+
+  prove rivals.is_empty() == not is_overlapped(frame, receiver, stations)
+  prove is_clear(frame, receiver, stations)
+    == (rivals.is_empty() and not airing.maybe_with.any(other => receiver.has_heard(other)))
   if not rivals.is_empty() {
     @overlapped.add(was_missed)
-    for rival in rivals { @together.get_or_insert(rival, Tally {}).add(was_missed) }
+    add_to_each(edit @together, rivals, was_missed)
   } else if not airing.maybe_with.any(other => receiver.has_heard(other)) {
     @clear.add(was_missed)
+  }
+}
+
+fn add_to_each(edit tallies: Map<Callsign, Tally>, rivals: [Callsign], was_missed: Bool) {
+  proved require has_no_repeats(rivals)
+  claim every other: Callsign {
+    if rivals.has(other) {
+      tallies.get(other) is some(it)
+        and it.follows((old tallies).get(other) else Tally {}, true, was_missed)
+    } else {
+      tallies.get(other) == (old tallies).get(other)
+    }
+  }
+
+  for done, rival in rivals {
+    invariant every other: Callsign {
+      if rivals[..done].has(other) {
+        tallies.get(other) is some(it)
+          and it.follows((old tallies).get(other) else Tally {}, true, was_missed)
+      } else {
+        tallies.get(other) == (old tallies).get(other)
+      }
+    }
+
+    tallies.get_or_insert(rival, Tally {}).add(was_missed)
   }
 }
 

@@ -32,7 +32,7 @@ pub type Station {
     and logs.all(log => log.clock_error <= worst_error)
     and logs.all(log => log.has_heard_only_in_span())
   claim every sender: Callsign {
-    @senders_heard.has(sender) == any log in @logs { names(log, sender, @period) }
+    @senders_heard.has(sender) == any log in @logs { hears_from(log, sender, @period) }
   }
 
 fn is_in_order(logs: [StationLog]) -> Bool {
@@ -69,13 +69,13 @@ pub fn Station.new(
 
 fn senders_in(logs: [StationLog], period: Span) -> Set<Callsign> {
   claim every sender: Callsign {
-    result.has(sender) == any log in logs { names(log, sender, period) }
+    result.has(sender) == any log in logs { hears_from(log, sender, period) }
   }
 
   var senders = Set<Callsign>()
   for done, log in logs {
     invariant every sender: Callsign {
-      senders.has(sender) == any i in 0..done { names(logs[i], sender, period) }
+      senders.has(sender) == any i in 0..done { hears_from(logs[i], sender, period) }
     }
 
     spec before = senders
@@ -246,12 +246,12 @@ pub fn Station.overlap(self, frame: Frame) -> Overlap {
 // ## What it heard
 
 // Whether the log has a reception from `sender` during `period`.
-pub spec fn names(log: StationLog, sender: Callsign, period: Span) -> Bool {
+pub spec fn hears_from(log: StationLog, sender: Callsign, period: Span) -> Bool {
   any it in log.heard { it.sender == sender and period.start <= it.at < period.end }
 }
 
 pub spec fn Station.has_logged(self, sender: Callsign) -> Bool {
-  any log in @logs { names(log, sender, @period) }
+  any log in @logs { hears_from(log, sender, @period) }
 }
 
 pub fn Station.has_heard(self, sender: Callsign) -> Bool {

@@ -1,21 +1,20 @@
 // The directed map of who hears whom.
 import ./callsigns { Callsign }
 import ./links { Grade, Link }
-import ./stations { Frame, Station }
+import ./logs { StationLog }
+import ./stations { Frame, hears_from, Station }
+
+type Route = (Callsign, Callsign)  // A sender and a receiver.
 
 pub type Survey {
   pub readonly members: List<Callsign>,  // The stations that have logs, in order.
-  // Each key is a sender and a receiver. There's a link each way between any two members, and one
-  // from each other station to the members that heard it.
-  links: Map<(Callsign, Callsign), Link>,
+  // There's a link each way between any two members, and one from each other station to the
+  // members that heard it.
+  links: Map<Route, Link>,
 }
 
 spec fn has_logged(stations: [Station], sender: Callsign, receiver: Callsign) -> Bool {
-  any station in stations {
-    station.callsign == receiver and any log in station.logs {
-      any it in log.heard { it.sender == sender }
-    }
-  }
+  any station in stations { station.callsign == receiver and station.has_logged(sender) }
 }
 
 // Whether each of the two logged a transmission, and no clock error could have kept those apart.
@@ -33,26 +32,70 @@ pub spec fn Survey.has_only_real_overlaps(self, stations: [Station]) -> Bool {
   }
 }
 
-spec fn Survey.is_backed_by(self, stations: [Station]) -> Bool {
+// Whether each link is kept under its own sender and receiver.
+pub spec fn Survey.is_in_place(self) -> Bool {
+  every key, link in @links { link.sender == key.0 and link.receiver == key.1 }
+}
+
+spec fn Survey.has_receptions(self, key: Route) -> Bool {
+  @links.get(key) is some(link) and link.receptions > 0
+}
+
+// Whether the link from one station to another counts the first's frames by the second's logs.
+pub spec fn Survey.measures(self, sender: Station, receiver: Station, stations: [Station]) -> Bool {
+  @links.get((sender.callsign, receiver.callsign)) is some(link)
+    and link.counts(sender.frames(), receiver, stations)
+}
+
+// Whether frames are counted only from one of `senders` to another station.
+pub spec fn Survey.counts_only(self, senders: [Station], stations: [Station]) -> Bool {
   every key, link in @links {
-    if link.receptions > 0 { has_logged(stations, key.0, key.1) }
+    link.counts_nothing()
+      or (key.0 != key.1
+        and (any it in senders { it.callsign == key.0 })
+        and (any it in stations { it.callsign == key.1 }))
   }
 }
 
 pub fn Survey.new(stations: [Station]) -> Survey {
-  claim result.has_only_real_overlaps(stations)
+  require links.are_distinct(stations)
+  claim result.has_only_real_overlaps(stations) and result.is_in_place()
 
   // Hearing a station never implies being heard by it: only a receiver's own logs say that it
   // hears.
   claim every sender: Callsign {
     every receiver: Callsign {
-      if result.grade(sender, receiver).is_heard { has_logged(stations, sender, receiver) }
+      result.grade(sender, receiver).is_heard == has_logged(stations, sender, receiver)
+    }
+  }
+
+  // Every miss is charged by the logs of that link's own receiver.
+  claim result.counts_only(stations, stations)
+  claim every sender in stations {
+    every receiver in stations {
+      sender.callsign == receiver.callsign or result.measures(sender, receiver, stations)
     }
   }
 
   var survey = Survey { members: stations.map(it => it.callsign).sorted(), links: Map() }
   survey.count_receptions(stations)
-  for sender in stations { survey.count_frames(sender, stations) }
+  for done, sender in stations {
+    invariant survey.has_only_real_overlaps(stations) and survey.is_in_place()
+    invariant every key: Route {
+      survey.has_receptions(key) == has_logged(stations, key.0, key.1)
+    }
+
+    invariant survey.counts_only(stations[..done], stations)
+    invariant every i in 0..done {
+      every receiver in stations {
+        stations[i].callsign == receiver.callsign
+          or survey.measures(stations[i], receiver, stations)
+      }
+    }
+
+    survey.count_frames(sender, stations)
+  }
+
   survey
 }
 
@@ -61,39 +104,110 @@ fn Survey.link_to_edit(edit self, sender: Callsign, receiver: Callsign) -> edit 
 }
 
 fn Survey.count_receptions(edit self, stations: [Station]) {
-  claim if (old self).has_only_real_overlaps(stations) { @has_only_real_overlaps(stations) }
-  claim if (old self).is_backed_by(stations) { @is_backed_by(stations) }
+  proved require @links.is_empty()
+  claim @is_in_place() and @counts_only([], stations)
+  claim every key: Route { @has_receptions(key) == has_logged(stations, key.0, key.1) }
 
   positions = Map.of_pairs(List.filled_by(stations.size, i => (stations[i].callsign, i)))
-  for receiver in stations {
-    for log in receiver.logs {
-      for reception in log.heard {
-        if not receiver.period.has(reception.at) { continue }
-        edit link = @link_to_edit(reception.sender, receiver.callsign)
-        link.receptions += 1
-        position = positions.get(reception.sender) else continue
-        is_confirmed = stations[position].confirms(reception, log.clock_error) else continue
-        if is_confirmed { link.matched += 1 } else { link.strays += 1 }
+  for done, receiver in stations {
+    invariant @is_in_place() and @counts_only([], stations)
+    invariant every key: Route {
+      @has_receptions(key) == has_logged(stations[..done], key.0, key.1)
+    }
+
+    spec earlier = self
+    for logs_done, log in receiver.logs {
+      invariant @is_in_place() and @counts_only([], stations)
+      invariant every key: Route {
+        @has_receptions(key)
+          == (earlier.has_receptions(key)
+            or (key.1 == receiver.callsign
+              and any i in 0..logs_done { hears_from(receiver.logs[i], key.0, receiver.period) }))
       }
+
+      @count_log(log, receiver, stations, positions)
+    }
+  }
+}
+
+// `positions` says where each station is in `stations`.
+fn Survey.count_log(
+  edit self,
+  log: StationLog,
+  receiver: Station,
+  stations: [Station],
+  positions: Map<Callsign, Int>,
+) {
+  proved require @is_in_place() and @counts_only([], stations)
+  claim @is_in_place() and @counts_only([], stations)
+  claim every key: Route {
+    @has_receptions(key)
+      == ((old self).has_receptions(key)
+        or (key.1 == receiver.callsign and hears_from(log, key.0, receiver.period)))
+  }
+
+  for done, reception in log.heard {
+    invariant @is_in_place() and @counts_only([], stations)
+    invariant every key: Route {
+      @has_receptions(key)
+        == ((old self).has_receptions(key)
+          or (key.1 == receiver.callsign and any i in 0..done {
+            log.heard[i].sender == key.0 and receiver.period.has(log.heard[i].at)
+          }))
+    }
+
+    if not receiver.period.has(reception.at) { continue }
+    edit link = @link_to_edit(reception.sender, receiver.callsign)
+    link.receptions += 1
+    position = positions.get(reception.sender) else continue
+    is_confirmed = stations[position].confirms(reception, log.clock_error) else continue
+    if is_confirmed { link.matched += 1 } else { link.strays += 1 }
+  }
+}
+
+spec fn Survey.adds_frames_to(self, before: Survey, sender: Station, receivers: [Station]) -> Bool {
+  every key: Route {
+    if key.0 == sender.callsign
+        and key.1 != key.0
+        and any it in receivers { it.callsign == key.1 } {
+      @has_receptions(key) == before.has_receptions(key)
+    } else {
+      identical(@links.get(key), before.links.get(key))
     }
   }
 }
 
 fn Survey.count_frames(edit self, sender: Station, stations: [Station]) {
-  proved require any it in stations { identical(it, sender) }
-  claim if (old self).has_only_real_overlaps(stations) { @has_only_real_overlaps(stations) }
-  claim if (old self).is_backed_by(stations) { @is_backed_by(stations) }
+  proved require links.are_distinct(stations), any it in stations { identical(it, sender) }
+  proved require @is_in_place(), @has_only_real_overlaps(stations)
+  proved require every key, link in @links { key.0 != sender.callsign or link.counts_nothing() }
+  claim @is_in_place() and @has_only_real_overlaps(stations)
+  claim @adds_frames_to(old self, sender, stations)
+  claim every receiver in stations {
+    receiver.callsign == sender.callsign or @measures(sender, receiver, stations)
+  }
 
-  airings = sender.frames().map(frame => links.airing(frame, stations))
+  frames = sender.frames()
+  airings = frames.map(frame => links.airing(frame, stations))
+  prove airings.map(it => it.frame) == frames
+  prove every airing in airings {
+    sender.has_sent(airing.frame) and airing.is_true_of(stations)
+  }
+
   prove every airing in airings {
     every other in airing.surely_with { sent_together(stations, sender.callsign, other) }
   }
 
-  for receiver in stations {
-    invariant if (old self).has_only_real_overlaps(stations) { @has_only_real_overlaps(stations) }
+  for done, receiver in stations {
+    invariant @is_in_place() and @has_only_real_overlaps(stations)
+    invariant @adds_frames_to(old self, sender, stations[..done])
+    invariant every i in 0..done {
+      stations[i].callsign == sender.callsign or @measures(sender, stations[i], stations)
+    }
 
     if receiver.callsign == sender.callsign { continue }
-    @link_to_edit(sender.callsign, receiver.callsign).count_all(airings, receiver)
+    @link_to_edit(sender.callsign, receiver.callsign)
+      .count_all(airings, receiver, proof_only(stations))
   }
 }
 
