@@ -30,6 +30,24 @@ pub fn State.new() -> State { State {} }
 
 pub const database = saved_state.Database<State>.new()
 
+// The station's log that starts at `start`, if it has one.
+pub spec fn State.log_at(self, station: Callsign, start: Int) -> StationLog? {
+  @logs.row((station, start))
+}
+
+// Each log is kept under its start, and none of a station's logs overlap, so no time counts twice.
+pub spec fn State.is_valid(self) -> Bool {
+  every key: LogKey {
+    if @logs.row(key) is some(log) {
+      key.1 == log.span.start and log.has_heard_only_in_span() and every later: Int {
+        if later > key.1 and @logs.row((key.0, later)) is not none { log.span.end <= later }
+      }
+    }
+  }
+}
+
+pub proof fn new_state_is_valid() { claim State {}.is_valid() }
+
 pub State is saved_state.Stored {
   fn rules(before: State, after: State, edit tx: saved_state.Tx) {
     each_time_once = after.logs.all_changes(before.logs, ((station, _), _, log) => {
@@ -37,13 +55,42 @@ pub State is saved_state.Stored {
     })
 
     tx.guard_rule("no two of a station's logs cover the same time", each_time_once)
+
+    is_whole = after.logs.all_changes(before.logs, (_, was, now) => was is none or now is none)
+    kept_whole = tx.keeps_rule("a log is added or removed whole, and is never edited", is_whole)
+    proved require kept_whole
+
+    if not tx.skips_proof {
+      proved require if before.is_valid() { after.is_valid() }
+    }
   }
+}
+
+spec fn State.has_overlapping(self, station: Callsign, span: Span, logged: Span) -> Bool {
+  @log_at(station, logged.start) is some(log)
+    and log.span == logged
+    and logged.start < span.end
+    and span.start < logged.end
 }
 
 // The spans of the station's logs that overlap `span`, in order.
 fn State.spans_overlapping(self, station: Callsign, span: Span) -> List<Span> {
+  claim if @is_valid() {
+    every logged: Span {
+      result.has(logged) == @has_overlapping(station, span, logged)
+    }
+  }
+
   var found = List<Span>()
   for row in @logs.all().under(station).before((station, span.end)).reversed() {
+    invariant if @is_valid() {
+      every logged: Span {
+        found.has(logged)
+          == (@has_overlapping(station, span, logged)
+            and _rest.rows_left().get((station, logged.start)) is none)
+      }
+    }
+
     logged = row.value().span
     if not logged.overlaps(span) { break }
     found.push(logged)
@@ -54,6 +101,19 @@ fn State.spans_overlapping(self, station: Callsign, span: Span) -> List<Span> {
 
 pub type Receipt = saved | duplicate
 
+spec fn State.has_room_for(
+  self,
+  station: Callsign,
+  log: StationLog,
+  now: Moment,
+  quota: Quota,
+) -> Bool {
+  log.span.end <= now.ms() + log.clock_error + 60_000
+    and (every logged: Span { not @has_overlapping(station, log.span, logged) })
+    and @logs.count_under(station) < quota.logs
+    and @entry_count(station) + log.sent.size + log.heard.size <= quota.entries
+}
+
 pub fn State.add_log(
   edit self,
   station: Callsign,
@@ -61,6 +121,24 @@ pub fn State.add_log(
   now: Moment,
   quota: Quota = Quota {},
 ) -> Receipt {
+  require log.has_heard_only_in_span()
+  claim if (old self).is_valid() { @is_valid() }
+  claim if succeeds { @log_at(station, log.span.start) == log }
+
+  // It's added beside the others, or else nothing changes.
+  claim if succeeds and result is :saved {
+    (old self).log_at(station, log.span.start) is none
+      and @logs.differs_only_at(old @logs, (station, log.span.start))
+  } else {
+    identical(self, old self)
+  }
+
+  // A log that's in order is accepted, and so is one that's sent again.
+  spec is_resent = (old self).log_at(station, log.span.start) == log
+  claim if (old self).is_valid() and every it in log.heard { it.sender != station } {
+    if is_resent or (old self).has_room_for(station, log, now, quota) { succeeds }
+  }
+
   if log.heard.any(it => it.sender == station) { fail Rejection.echo }
 
   key = (station, log.span.start)
@@ -78,6 +156,18 @@ pub fn State.add_log(
 
 // Removes the station's logs that are wholly inside `span`, and returns how many there were.
 pub fn State.forget(edit self, station: Callsign, span: Span) -> Size {
+  claim every key: LogKey {
+    @logs.row(key) == (old @logs).row(key) or (key.0 == station and @logs.row(key) is none)
+  }
+
+  claim if (old self).is_valid() {
+    every start: Int {
+      if (old self).log_at(station, start) is some(log) {
+        (@log_at(station, start) is none) == (span.start <= start and log.span.end <= span.end)
+      }
+    }
+  }
+
   inside = @spans_overlapping(station, span).filter(logged => span.encloses(logged))
   for logged in inside { @logs.remove((station, logged.start)) }
   inside.size

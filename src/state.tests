@@ -44,3 +44,19 @@ test "the store refuses overlapping logs, whatever adds them" {
   saved_state.run_rules(before, after, edit tx)
   expect (tx.broken_rule is none) == is_allowed
 }
+
+test "the store refuses to edit a saved log, but lets it be removed" {
+  var before = State {}
+  _ = before.add_log(ann, log_of(10, 20, 2), today)
+
+  is_removed = each(true, false)
+  var after = copy before, tx = saved_state.fake_tx("", today)
+  if is_removed {
+    after.logs.remove((ann, 10))
+  } else {
+    after.logs.put((ann, 10), log_of(10, 20, 1))
+  }
+
+  saved_state.run_rules(before, after, edit tx)
+  expect (tx.broken_rule is none) == is_removed
+}
