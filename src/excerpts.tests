@@ -22,7 +22,7 @@ fn State.add(
     sent.map(end => Transmission { span: Span { start: end - 1, end }, frame: 1 }),
     heard.map(((sender, at)) => Reception { sender: call(sender), frame: 1, at }),
   )
-  expect @add_log(call(station), log, today) == :saved
+  expect @apply(call(station), :add(log), today) == :saved
 }
 
 fn State.a_at_b(self) -> Link {

@@ -17,6 +17,11 @@ data Options is cli.Cli {
   data: cli.File?,      // the folder that holds the logs (data by default)
 }
 
+// The saved logs change in just one way, which is for a station that has logged in.
+claim never uses saved_state.Database.change except [talk.save]
+claim never uses talk.save except [talk.converse]
+claim never uses state.State.new
+
 fn run_listener(address: net.Address, tokens: config.Tokens) {
   has_listened = listener.serve(
     address.host,

@@ -17,6 +17,12 @@ pub fn read_tokens() -> config.Tokens {
 pub type Admission = admitted(Callsign) | wrong_token | try_later
 
 pub fn admit(socket: net.Conn, token: Str, tokens: config.Tokens) -> Admission {
+  claim if result is :admitted(station) {
+    any auth_throttle.verify_token_text(_, given, known) returned :valid(name) {
+      given == token and identical(known, tokens) and callsigns.parse(name) == station
+    }
+  }
+
   match auth_throttle.verify_token_text(socket, token, tokens) {
     :valid(name) => :admitted(callsigns.parse(name) else panic("read_tokens checked each name"))
     :invalid => :wrong_token

@@ -99,7 +99,38 @@ fn State.spans_overlapping(self, station: Callsign, span: Span) -> List<Span> {
   found.reversed()
 }
 
-pub type Receipt = saved | duplicate
+// All that a station can ask to change.
+pub type Change = add(StationLog) | forget(Span)
+
+pub type Receipt = saved | duplicate | forgot(Size)
+
+// Every change comes through here, so these claims also cover any kind that's added later.
+pub fn State.apply(edit self, station: Callsign, change: Change, now: Moment) -> Receipt {
+  claim if (old self).is_valid() { @is_valid() }
+  claim if succeeds and change is :add(log) { @log_at(station, log.span.start) == log }
+
+  // The only log that can appear is the one that was sent, under the station that sent it.
+  claim every key: LogKey {
+    if @logs.row(key) is some(log) and (old @logs).row(key) != log {
+      key.0 == station and change is :add(sent) and sent == log
+    }
+  }
+
+  // A log is never lost, unless its own station withdraws it.
+  claim every key: LogKey {
+    if (old self).is_valid() and (old @logs).row(key) is some(log) and @logs.row(key) != log {
+      key.0 == station
+        and change is :forget(span)
+        and span.start <= log.span.start
+        and log.span.end <= span.end
+    }
+  }
+
+  match change {
+    :add(log) => @add_log(station, log, now)
+    :forget(span) => :forgot(@forget(station, span))
+  }
+}
 
 spec fn State.has_room_for(
   self,
@@ -114,7 +145,7 @@ spec fn State.has_room_for(
     and @entry_count(station) + log.sent.size + log.heard.size <= quota.entries
 }
 
-pub fn State.add_log(
+fn State.add_log(
   edit self,
   station: Callsign,
   log: StationLog,
@@ -155,7 +186,7 @@ pub fn State.add_log(
 }
 
 // Removes the station's logs that are wholly inside `span`, and returns how many there were.
-pub fn State.forget(edit self, station: Callsign, span: Span) -> Size {
+fn State.forget(edit self, station: Callsign, span: Span) -> Size {
   claim every key: LogKey {
     @logs.row(key) == (old @logs).row(key) or (key.0 == station and @logs.row(key) is none)
   }

@@ -6,6 +6,7 @@ import tasks
 import server/config
 import server/listener { Connection }
 import server/rules
+import server/saved_state
 import server/slots
 import ./callsigns { Callsign }
 import ./excerpts { Excerpt }
@@ -14,7 +15,7 @@ import ./members
 import ./protocol { SyntaxError }
 import ./rejection { Rejection }
 import ./reports
-import ./state { database, State }
+import ./state { Change, database, Receipt, State }
 import ./survey { Survey }
 import ./timing { ClockError, Span }
 
@@ -42,6 +43,10 @@ pub fn handle_connection(edit connection: Connection, tokens: config.Tokens) {
 }
 
 fn converse(edit connection: Connection, edit line_number: Int, tokens: config.Tokens) {
+  // Nobody can send or withdraw another station's logs.
+  claim before save(by, _) { members.admit returned :admitted(by) }
+  claim members.admit.calls.size <= 1
+
   connection.mark_idle()
   token = protocol.parse_login(next_line(edit connection, edit line_number))
   station = match members.admit(connection.socket, token, tokens) {
@@ -62,12 +67,14 @@ fn converse(edit connection: Connection, edit line_number: Int, tokens: config.T
 }
 
 fn answer_request(edit connection: Connection, edit line_number: Int, station: Callsign) -> Text {
+  claim before confirmation(receipt) { save returned receipt }
+
   match protocol.parse_request(next_line(edit connection, edit line_number)) {
     :begin_log(span, clock_error) => {
       log = read_log(edit connection, edit line_number, span, clock_error)
-      "OK {save((state, now) => state.add_log(station, log, now).name)}"
+      confirmation(save(station, :add(log)))
     }
-    :forget(span) => "OK {save((state, _) => "{state.forget(station, span)}")}"
+    :forget(span) => confirmation(save(station, :forget(span)))
     :stations => listing(reports.stations(database.state()))
     :report(kind, period) => {
       connection.flush()
@@ -102,11 +109,25 @@ fn listing(lines: [Text]) -> Text {
   reply
 }
 
-// Makes one change, and returns what to tell the client.
-fn save(change: pure fn(edit State, Moment) -> Text fails Rejection) -> Text {
+fn confirmation(receipt: Receipt) -> Text {
+  match receipt {
+    :saved => "OK saved"
+    :duplicate => "OK duplicate"
+    :forgot(count) => "OK {count}"
+  }
+}
+
+// Returns only once the change is on disk.
+fn save(station: Callsign, change: Change) -> Receipt {
+  claim if succeeds {
+    any saved_state.Database<State>.change<Receipt>(_, _, _) returned receipt { receipt == result }
+  }
+
+  claim before State.apply(_, by, made, _) { by == station and made == change }
+
   database.change(
     rules.no_caller(),
-    (state, tx) => change(edit state, tx.now),
+    (state, tx) => state.apply(station, change, tx.now),
   ) catch error.Error(e) {
     Log.line("can't save a change: {e}")
     fail Rejection.down

@@ -140,7 +140,7 @@ pub fn survey_of(members: [Member], period: Span) -> Survey {
   var state = State()
   for member in members {
     for log in member.logs {
-      _ = state.add_log(member.callsign, log, Moment.from_seconds(1_800_000_000))
+      _ = state.apply(member.callsign, :add(log), Moment.from_seconds(1_800_000_000))
     }
   }
 
