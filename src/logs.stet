@@ -88,9 +88,23 @@ pub fn StationLog.has_heard(self, sender: Callsign, frame: FrameId, first: Int, 
   @heard.get(at) is some(it) and it.sender == sender and it.frame == frame and it.at <= last
 }
 
+// Whether it says nothing that `whole` doesn't, and all that `whole` says about `period`.
+pub spec fn StationLog.is_cut_from(self, whole: StationLog, period: Span) -> Bool {
+  @clock_error == whole.clock_error
+    and whole.span.start <= @span.start <= max(whole.span.start, period.start)
+    and min(whole.span.end, period.end) <= @span.end <= whole.span.end
+    and (every it in @sent { whole.sent.has(it) })
+    and (every it in @heard { whole.heard.has(it) })
+    and (every it in whole.sent {
+      it.span.end <= period.start or period.end <= it.span.start or @sent.has(it)
+    })
+    and (every it in whole.heard { it.at < @span.start or @span.end <= it.at or @heard.has(it) })
+}
+
 // The part of the log that's in `period`, widened so that no transmission is cut in two.
 pub fn StationLog.cut_to(self, period: Span) -> StationLog {
   require @span.overlaps(period)
+  claim result.is_cut_from(self, period)
 
   if period.encloses(@span) { return self }
 

@@ -206,8 +206,15 @@ fn State.forget(edit self, station: Callsign, span: Span) -> Size {
 
 // The stations that have logs, in order.
 pub fn State.stations(self) -> List<Callsign> {
+  claim every key: LogKey { @logs.row(key) is none or result.has(key.0) }
+
   var found = List<Callsign>(), next = @logs.all().limit(1).keys()
   while next is [(station, _)] {
+    invariant next.size <= 1
+    invariant every key: LogKey {
+      @logs.row(key) is none or found.has(key.0) or (next.size == 1 and next[0].0 <= key.0)
+    }
+
     found.push(station)
     next = @logs.all().after(station).limit(1).keys()
   }
@@ -215,14 +222,46 @@ pub fn State.stations(self) -> List<Callsign> {
   found
 }
 
+// Whether it's one of the station's saved logs.
+pub spec fn State.holds(self, station: Callsign, log: StationLog) -> Bool {
+  @log_at(station, log.span.start) == log
+}
+
+// Whether `cut_logs` has a part of each log that the station has in `period`, and nothing else.
+pub spec fn State.gives(self, station: Callsign, cut_logs: [StationLog], period: Span) -> Bool {
+  (every cut in cut_logs {
+    any log: StationLog { @holds(station, log) and cut.is_cut_from(log, period) }
+  })
+    and every log: StationLog {
+      if @holds(station, log) and log.span.overlaps(period) {
+        any cut in cut_logs { cut.is_cut_from(log, period) }
+      }
+    }
+}
+
 // Each station that has logs in `period`, with those logs cut to it.
 pub fn State.logs_in(self, period: Span) -> List<(Callsign, List<StationLog>)> {
-  @stations().filter_map(station => {
-    cut_logs = @spans_overlapping(station, period).map(span => {
-      @logs.read((station, span.start), log => log.cut_to(period)) else panic("it was just found")
-    })
+  claim if @is_valid() {
+    every it in result { @gives(it.0, it.1, period) }
+  }
 
+  claim if @is_valid() {
+    every station: Callsign {
+      @gives(station, [], period) or any it in result { it.0 == station }
+    }
+  }
+
+  @stations().filter_map(station => {
+    cut_logs = @cut_logs(station, period)
     if cut_logs.is_empty() { none } else { (station, cut_logs) }
+  })
+}
+
+fn State.cut_logs(self, station: Callsign, period: Span) -> List<StationLog> {
+  claim if @is_valid() { @gives(station, result, period) }
+
+  @spans_overlapping(station, period).map(span => {
+    @logs.read((station, span.start), log => log.cut_to(period)) else panic("it was just found")
   })
 }
 
