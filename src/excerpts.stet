@@ -1,8 +1,12 @@
-// The part of the saved logs that a report on a period needs.
+// The part of the saved logs that a report on a period needs, and the proof that it's enough.
 import ./callsigns { Callsign }
+import ./links
 import ./logs { StationLog }
 import ./state { State }
-import ./stations { Station }
+import ./stations {
+  covers, Frame, hears_from, may_list, may_overlap, sends, Station, surely_overlaps,
+}
+import ./survey
 import ./timing { Span }
 
 // How far outside a period an entry can be, and still bear on a frame that's inside it. An overlap
@@ -17,4 +21,173 @@ pub fn Excerpt.new(state: State, period: Span) -> Excerpt {
 
 pub fn Excerpt.stations(self) -> List<Station> {
   @logs.map(((callsign, own_logs)) => Station(callsign, own_logs, @period))
+}
+
+// ## What the saved logs say
+// These read each log whole, as its station sent it.
+
+spec fn has_sent(state: State, frame: Frame) -> Bool {
+  any log: StationLog { state.holds(frame.sender, log) and sends(log, frame) }
+}
+
+spec fn was_on(state: State, station: Callsign, frame: Frame, period: Span) -> Bool {
+  any log: StationLog {
+    state.holds(station, log)
+      and covers(log, period, frame.span.start, frame.span.end, frame.clock_error)
+  }
+}
+
+spec fn may_have_sent_during(state: State, station: Callsign, frame: Frame) -> Bool {
+  any log: StationLog { state.holds(station, log) and may_overlap(log, frame) }
+}
+
+spec fn surely_sent_during(state: State, station: Callsign, frame: Frame) -> Bool {
+  any log: StationLog { state.holds(station, log) and surely_overlaps(log, frame) }
+}
+
+spec fn may_have_heard(state: State, station: Callsign, frame: Frame) -> Bool {
+  any log: StationLog { state.holds(station, log) and may_list(log, frame) }
+}
+
+spec fn has_logged(state: State, station: Callsign, sender: Callsign, period: Span) -> Bool {
+  any log: StationLog {
+    state.holds(station, log) and hears_from(log, sender, period)
+  }
+}
+
+// ## A report on a period agrees with them
+
+spec fn stands_for(station: Station, state: State, period: Span) -> Bool {
+  station.period == period and state.gives(station.callsign, station.logs, period.widened(margin))
+}
+
+spec fn stand_for(stations: [Station], state: State, period: Span) -> Bool {
+  state.is_valid()
+    and (every it in stations { stands_for(it, state, period) })
+    and every callsign: Callsign {
+      state.gives(callsign, [], period.widened(margin))
+        or any it in stations { it.callsign == callsign }
+    }
+}
+
+// This is what the rules below require.
+pub proof fn excerpt_stands_for_state(state: State, period: Span) {
+  require state.is_valid()
+  claim if Excerpt(state, period) returns excerpt {
+    if excerpt.stations() returns stations { stand_for(stations, state, period) }
+  }
+}
+
+// Rule 1: a station is graded as hearing another just if its own logs list that one in the period.
+pub proof fn hearing_is_as_logged(
+  state: State,
+  period: Span,
+  stations: [Station],
+  sender: Callsign,
+  receiver: Callsign,
+) {
+  require stand_for(stations, state, period)
+  claim survey.has_logged(stations, sender, receiver) == has_logged(state, receiver, sender, period)
+
+  prove every it in stations {
+    it.has_logged(sender) == has_logged(state, it.callsign, sender, period)
+  } by {
+    same_senders(state, period, it, sender)
+  }
+}
+
+// Rule 2: a frame counts only if the receiver was on and wasn't sending, and it's a miss only if
+// none of the receiver's logs could list it.
+pub proof fn chances_are_as_logged(
+  state: State,
+  period: Span,
+  stations: [Station],
+  receiver: Station,
+  frame: Frame,
+) {
+  require stand_for(stations, state, period), any it in stations { identical(it, receiver) }
+  claim receiver.was_on_during(frame) == was_on(state, receiver.callsign, frame, period)
+  claim if receiver.had_a_chance(frame) {
+    was_on(state, receiver.callsign, frame, period)
+      and not may_have_sent_during(state, receiver.callsign, frame)
+      and receiver.may_have_heard(frame) == may_have_heard(state, receiver.callsign, frame)
+  }
+
+  same_cover(state, period, receiver, frame)
+  if receiver.had_a_chance(frame) { same_entries(state, period, receiver, frame) }
+}
+
+// A frame is clear just if no station that the receiver heard in the period could have been
+// sending.
+pub proof fn rivals_are_as_logged(
+  state: State,
+  period: Span,
+  stations: [Station],
+  receiver: Station,
+  frame: Frame,
+  other: Callsign,
+) {
+  require stand_for(stations, state, period), any it in stations { identical(it, receiver) }
+  require receiver.had_a_chance(frame)
+
+  spec is_rival = other != frame.sender and has_logged(state, receiver.callsign, other, period)
+  claim if links.is_clear(frame, receiver, stations) {
+    not (is_rival and may_have_sent_during(state, other, frame))
+  }
+
+  claim links.is_together(frame, receiver, stations, other)
+    == (is_rival and surely_sent_during(state, other, frame))
+
+  same_senders(state, period, receiver, other)
+  prove is_inside(frame, period)
+  prove every it in stations {
+    it.may_have_sent_during(frame) == may_have_sent_during(state, it.callsign, frame)
+      and it.surely_sent_during(frame) == surely_sent_during(state, it.callsign, frame)
+  } by {
+    same_entries(state, period, it, frame)
+  }
+}
+
+// The frames that are counted were really sent, and they include all that are in the period.
+pub proof fn frames_are_as_logged(state: State, period: Span, stations: [Station], frame: Frame) {
+  require stand_for(stations, state, period)
+  claim if any it in stations { it.has_sent(frame) } { has_sent(state, frame) }
+  claim if has_sent(state, frame) and is_inside(frame, period) {
+    any it in stations { it.has_sent(frame) }
+  }
+}
+
+// Rule 3: two stations that the survey has sending together did so by their saved logs.
+pub proof fn overlaps_are_as_logged(
+  state: State,
+  period: Span,
+  stations: [Station],
+  one: Callsign,
+  other: Callsign,
+) {
+  require stand_for(stations, state, period), survey.sent_together(stations, one, other)
+  claim any frame: Frame {
+    frame.sender == one and has_sent(state, frame) and surely_sent_during(state, other, frame)
+  }
+}
+
+spec fn is_inside(frame: Frame, period: Span) -> Bool {
+  period.start <= frame.span.start and frame.span.end <= period.end
+}
+
+proof fn same_senders(state: State, period: Span, station: Station, sender: Callsign) {
+  require state.is_valid(), stands_for(station, state, period)
+  claim station.has_logged(sender) == has_logged(state, station.callsign, sender, period)
+}
+
+proof fn same_cover(state: State, period: Span, station: Station, frame: Frame) {
+  require stands_for(station, state, period)
+  claim station.was_on_during(frame) == was_on(state, station.callsign, frame, period)
+}
+
+proof fn same_entries(state: State, period: Span, station: Station, frame: Frame) {
+  require state.is_valid(), stands_for(station, state, period), is_inside(frame, period)
+  claim station.may_have_sent_during(frame) == may_have_sent_during(state, station.callsign, frame)
+  claim station.surely_sent_during(frame) == surely_sent_during(state, station.callsign, frame)
+  claim station.may_have_heard(frame) == may_have_heard(state, station.callsign, frame)
 }

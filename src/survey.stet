@@ -13,7 +13,7 @@ pub type Survey {
   links: Map<Route, Link>,
 }
 
-spec fn has_logged(stations: [Station], sender: Callsign, receiver: Callsign) -> Bool {
+pub spec fn has_logged(stations: [Station], sender: Callsign, receiver: Callsign) -> Bool {
   any station in stations { station.callsign == receiver and station.has_logged(sender) }
 }
 
