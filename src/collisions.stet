@@ -28,19 +28,40 @@ pub data Collision { relay: Callsign, first: Side, second: Side }
 
 pub fn Collision.frames_lost(self) -> Int { @first.together.missed + @second.together.missed }
 
+// Whether these are the figures of that station's link to the relay, with `other` as the rival.
+spec fn Side.is_from(self, survey: Survey, relay: Callsign, other: Callsign) -> Bool {
+  survey.link(@station, relay) is some(link)
+    and @clear == link.clear
+    and @together == link.together_with(other)
+}
+
+// Whether the two overlapped, and something was lost when they did, by their links to the relay.
+spec fn Collision.is_from(self, survey: Survey) -> Bool {
+  opaque
+  (survey.has_overlap(@first.station, @second.station)
+      or survey.has_overlap(@second.station, @first.station))
+    and (@first.together.missed > 0 or @second.together.missed > 0)
+    and if survey.is_in_place() {
+      @first.is_from(survey, @relay, @second.station)
+        and @second.is_from(survey, @relay, @first.station)
+    }
+}
+
 // Returns the worst first.
 pub fn find(survey: Survey) -> List<Collision> {
-  claim every it in result {
-    survey.has_overlap(it.first.station, it.second.station)
-      or survey.has_overlap(it.second.station, it.first.station)
-  }
+  claim every it in result { it.is_from(survey) }
 
   var found = List<Collision>()
   for relay in survey.members {
     heard = survey.members.filter_map(it => survey.link(it, relay)).filter(it => it.is_trusted())
+    prove every link in heard { survey.has_link_to(relay, link) }
     for i, first in heard {
       for second in heard[i + 1..] {
-        if between(first, second) is some(collision) { found.push(collision) }
+        if between(first, second) is some(collision) {
+          prove survey.has_link_to(relay, first) and survey.has_link_to(relay, second)
+          prove collision.is_from(survey)
+          found.push(collision)
+        }
       }
     }
   }
@@ -60,6 +81,13 @@ pub proof fn blame_needs_an_overlap(stations: [Station], survey: Survey) {
 
 // It's enough that one of the two suffers, since an FM receiver often captures the stronger signal.
 fn between(first_link: Link, second_link: Link) -> Collision? {
+  claim if result is some(it) {
+    it.relay == first_link.receiver
+      and it.first == side(first_link, second_link.sender)
+      and it.second == side(second_link, first_link.sender)
+      and (it.first.together.missed > 0 or it.second.together.missed > 0)
+  }
+
   claim if result is not none {
     first_link.together.has(second_link.sender) or second_link.together.has(first_link.sender)
   }
@@ -77,6 +105,8 @@ fn side(link: Link, other: Callsign) -> Side {
 // Whether it loses more in an overlap than in the clear, and by more than chance would explain.
 // This is a two-proportion z-test, squared and multiplied out so that rounding can't decide a tie.
 fn Side.suffers(self) -> Bool {
+  claim if result { @together.missed > 0 }
+
   if @together.chances < min_overlapped_frames { return false }
   if @clear.chances < links.min_clear_frames { return false }
 

@@ -213,9 +213,19 @@ fn Survey.count_frames(edit self, sender: Station, stations: [Station]) {
 
 // The links that the logs say something about, in order of sender and then receiver.
 pub fn Survey.known_links(self) -> List<Link> {
+  claim if @is_in_place() {
+    every link in result {
+      @link(link.sender, link.receiver) is some(it) and identical(it, link)
+    }
+  }
+
   var known = @links.filter_map((_, link) => if link.has_evidence() { link } else { none })
   known.sort_by(link => (link.sender, link.receiver))
   known
+}
+
+pub spec fn Survey.has_link_to(self, receiver: Callsign, link: Link) -> Bool {
+  any key, it in @links { key.1 == receiver and identical(it, link) }
 }
 
 pub spec fn Survey.has_overlap(self, sender: Callsign, other: Callsign) -> Bool {
