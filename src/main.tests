@@ -11,7 +11,10 @@ const club = ["K1ANN", "K1BOB", "W1RLY", "N1HUB"]
 fn token_of(station: Str) -> Text { "the-long-token-of-{station}" }
 
 fn with_server(scenario: fn()) {
-  tokens = club.map(station => "{station}:{token_of(station)}").join(",")
+  with_tokens(club.map(it => "{it}:{token_of(it)}").join(","), scenario)
+}
+
+fn with_tokens(tokens: Str, scenario: fn()) {
   scenarios.run(main, settings: ["--listen", "127.0.0.1:8090", "TOKENS={tokens}"], scenario)
 }
 
@@ -165,6 +168,15 @@ test "of two overlapping logs that are sent at once, one is saved" {
   })
 }
 
+test "a log that's sent on several connections at once counts once" {
+  with_server(() => {
+    for i in 0..3 { log_in("ann {i}", "K1ANN") }
+    replies = simulate(only: [], () => tasks.map_index(3, i => send("ann {i}", log_text(1, 2))))
+    expect replies.sorted() == ["OK duplicate", "OK duplicate", "OK saved"]
+    expect send("ann 0", "STATIONS").starts_with("OK 1\nK1ANN logs=1 entries=2 ")
+  })
+}
+
 test "a log that's cut off or malformed counts for nothing" {
   with_server(() => {
     log_in("ann", "K1ANN")
@@ -214,6 +226,27 @@ test "whatever fails, a log is saved whole or not at all, and a confirmed one is
   })
 }
 
+test "whatever fails, a withdrawal takes all of its logs or none, and nobody else's" {
+  with_server(() => {
+    for station in ["K1ANN", "K1BOB"] {
+      log_in(station, station)
+      for from in [1, 2, 3] { expect send(station, log_text(from, from + 1)) == "OK saved" }
+    }
+
+    forget = "FORGET {hour(1)} {hour(3)}"
+    first_reply = simulate(() => send("K1ANN", forget))
+
+    log_in("again", "K1ANN")
+    second_reply = send("again", forget)
+    expect second_reply == "OK 0" or (second_reply == "OK 2" and first_reply != "OK 2")
+    expect send("again", "STATIONS") == """
+      OK 2
+      K1ANN logs=1 entries=2 from=2020-01-01T03:00:00.000Z to=2020-01-01T04:00:00.000Z
+      K1BOB logs=3 entries=6 from=2020-01-01T01:00:00.000Z to=2020-01-01T04:00:00.000Z
+      """
+  })
+}
+
 test "a shutdown doesn't wait for an idle client" {
   with_server(() => {
     log_in("ann", "K1ANN")
@@ -222,4 +255,106 @@ test "a shutdown doesn't wait for an idle client" {
     expect since.exit_codes() == [0]
     expect checkpoint().at - since.at < 1000
   })
+}
+
+// ## The server against a plain list of logs
+
+// These two are next to each other in the saved table.
+table Sender | callsign: Str {
+  ann        | "K1ANN"
+  bob        | "K1BOB"
+}
+
+type Hour = Int where 0 <= it <= 4
+type Length = Int where 1 <= it <= 3
+data Shift { sender: Sender, from: Hour, hours: Length }
+type Action = send(Shift) | resend_first | forget(Shift) | lose_power
+type Actions = List<Action> where it.size <= 16
+
+fn Shift.to(self) -> Int { @from + @hours }
+
+fn listing_of(saved: [Shift]) -> Text {
+  lines = Sender.all.filter_map(sender => {
+    own = saved.filter(it => it.sender == sender)
+    (from, to) = (try own.map(it => it.from).min(), try own.map(it => it.to()).max())
+    times = "from=2020-01-01T0{from}:00:00.000Z to=2020-01-01T0{to}:00:00.000Z"
+    "\n{sender.callsign} logs={own.size} entries={2 * own.size} {times}"
+  })
+
+  "OK {lines.size}{lines.join("")}"
+}
+
+fn send_shift(edit saved: List<Shift>, shift: Shift) {
+  reply = send(shift.sender.name, log_text(shift.from, shift.to()))
+  if saved.has(shift) {
+    expect reply == "OK duplicate"
+  } else if saved.any(
+    it => it.sender == shift.sender and it.from < shift.to() and shift.from < it.to()
+  ) {
+    expect reply.starts_with("ERR overlap ")
+  } else {
+    expect reply == "OK saved"
+    saved.push(shift)
+  }
+}
+
+test "the saved logs agree with a plain list" (actions: Actions) {
+  with_server(() => {
+    for sender in Sender.all { log_in(sender.name, sender.callsign) }
+    var saved = List<Shift>()
+    for action in actions {
+      match action {
+        :send(shift) => send_shift(edit saved, shift)
+        :resend_first => if saved.first() is some(shift) { send_shift(edit saved, shift) }
+        :forget(shift) => {
+          kept = saved.filter(
+            it => it.sender != shift.sender or it.from < shift.from or it.to() > shift.to()
+          )
+          expect send(shift.sender.name, "FORGET {hour(shift.from)} {hour(shift.to())}")
+            == "OK {saved.size - kept.size}"
+          saved = kept
+        }
+        :lose_power => {
+          power_loss()
+          start([])
+          for sender in Sender.all {
+            close(sender.name)
+            log_in(sender.name, sender.callsign)
+          }
+        }
+      }
+
+      expect send("ann", "STATIONS") == listing_of(saved)
+    }
+  })
+}
+
+// ## Tokens
+
+// All that a stranger and Ann are told, on a server where Bob has this token.
+fn replies_to_others(bobs_token: Str) -> List<Text> {
+  var replies = List<Text>()
+  with_tokens("K1ANN:{token_of("K1ANN")},K1BOB:{bobs_token}", () => {
+    expect send("bob", "LOGIN {bobs_token}") == "OK K1BOB"
+    expect send("bob", log_text(1, 2)) == "OK saved"
+    for guess in ["K1BOB", "the-long-secret-", "the-long-secret-two", "the-long-secret-one!"] {
+      replies.push(send(guess, "LOGIN {guess}"))
+    }
+
+    log_in("ann", "K1ANN")
+    for request in [log_text(1, 2), log_text(1, 3), "FORGET {hour(0)} {hour(1)}"] {
+      replies.push(send("ann", request))
+    }
+
+    for request in ["STATIONS", "LINKS", "WEAK", "ONEWAY", "COLLISIONS", "HELPERS", "LOGIN K1BOB"] {
+      replies.push(send("ann", request))
+    }
+  })
+
+  replies
+}
+
+test "no reply to anyone else depends on a station's token" {
+  expect replies_to_others("the-long-secret-one")
+    == replies_to_others("and-quite-another-one-altogether")
 }
