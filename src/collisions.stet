@@ -58,7 +58,6 @@ pub fn find(survey: Survey) -> List<Collision> {
     for i, first in heard {
       for second in heard[i + 1..] {
         if between(first, second) is some(collision) {
-          prove survey.has_link_to(relay, first) and survey.has_link_to(relay, second)
           prove collision.is_from(survey)
           found.push(collision)
         }

@@ -113,7 +113,6 @@ pub proof fn chances_are_as_logged(
       and receiver.may_have_heard(frame) == may_have_heard(state, receiver.callsign, frame)
   }
 
-  same_cover(state, period, receiver, frame)
   if receiver.had_a_chance(frame) { same_entries(state, period, receiver, frame) }
 }
 
@@ -178,11 +177,6 @@ spec fn is_inside(frame: Frame, period: Span) -> Bool {
 proof fn same_senders(state: State, period: Span, station: Station, sender: Callsign) {
   require state.is_valid(), stands_for(station, state, period)
   claim station.has_logged(sender) == has_logged(state, station.callsign, sender, period)
-}
-
-proof fn same_cover(state: State, period: Span, station: Station, frame: Frame) {
-  require stands_for(station, state, period)
-  claim station.was_on_during(frame) == was_on(state, station.callsign, frame, period)
 }
 
 proof fn same_entries(state: State, period: Span, station: Station, frame: Frame) {

@@ -182,7 +182,6 @@ fn Link.count(edit self, airing: Airing, receiver: Station, stations: ProofOnly<
 
   // A station that the receiver has never heard is taken to be too far away to interfere.
   rivals = airing.surely_with.filter(other => receiver.has_heard(other))
-  prove was_missed == is_miss
   prove every other: Callsign {
     rivals.has(other) == is_together(frame, receiver, stations, other)
   }

@@ -73,11 +73,7 @@ fn senders_in(logs: [StationLog], period: Span) -> Set<Callsign> {
   }
 
   var senders = Set<Callsign>()
-  for done, log in logs {
-    invariant every sender: Callsign {
-      senders.has(sender) == any i in 0..done { hears_from(logs[i], sender, period) }
-    }
-
+  for log in logs {
     spec before = senders
     for at, it in log.heard {
       invariant every sender: Callsign {

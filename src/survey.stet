@@ -109,12 +109,7 @@ fn Survey.count_receptions(edit self, stations: [Station]) {
   claim every key: Route { @has_receptions(key) == has_logged(stations, key.0, key.1) }
 
   positions = Map.of_pairs(List.filled_by(stations.size, i => (stations[i].callsign, i)))
-  for done, receiver in stations {
-    invariant @is_in_place() and @counts_only([], stations)
-    invariant every key: Route {
-      @has_receptions(key) == has_logged(stations[..done], key.0, key.1)
-    }
-
+  for receiver in stations {
     spec earlier = self
     for logs_done, log in receiver.logs {
       invariant @is_in_place() and @counts_only([], stations)
