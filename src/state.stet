@@ -127,6 +127,7 @@ pub fn State.apply(edit self, station: Callsign, change: Change, now: Moment) ->
   }
 
   match change {
+    // allow(slow-guard): it's one more pass over a log that has just been parsed.
     :add(log) => @add_log(station, log, now)
     :forget(span) => :forgot(@forget(station, span))
   }

@@ -312,6 +312,13 @@ pub fn Station.outcome(self, frame: Frame) -> Outcome {
   if frame.repeat_gap is some(gap) and gap <= 2 * log.clock_error { return :repeated }
 
   if lists(log, frame) { return :heard }
+
+  // Most frames are too far inside their log for any other to list them.
+  reach = frame.clock_error + @worst_error
+  if log.span.has(frame.span.end - reach) and log.span.has(frame.span.end + reach) {
+    return :missed
+  }
+
   if @any_log_lists(frame) { :misplaced } else { :missed }
 }
 
