@@ -77,6 +77,7 @@ A log may have 200,000 entries, and a station may keep 2,000,000 entries in 50,0
 A frame counts for a receiver only if one of its logs surely covers the whole frame and it surely
 wasn't transmitting. The frame is *overlapped* if another member that the receiver has heard was surely
 sending too, and *clear* if none could have been. Losses are shown as missed/counted.
+A report on a period counts the frames that were surely inside it, and judges each by the whole logs.
 
 A link `A>B` is A as heard at B. `heard` is all that B logged from A, and `reverse` is `B>A`'s grade.
 
@@ -97,19 +98,54 @@ a pair that `collides`. `via` lists up to three stations that have a good link f
 good link to its receiver, with the share of clear frames that would get through both hops.
 
 ## What's proved
-These are about the analysis of any set of logs. "Surely" means whatever the clocks' offsets were,
-within the errors that the logs state.
-- A station is graded as hearing another only if its own logs list a frame from that one.
-- A frame counts as heard or lost only if one of the receiver's logs surely covers it, and none of the
-  receiver's logged transmissions could have overlapped it. A frame is set aside as "off" or
-  "transmitting" only when one of those fails.
-- Two stations are named in a collision only if each logged a transmission, and those surely overlapped.
+### The reports
+These hold for all time and for any period, by the saved logs as they were sent. "Surely" means
+whatever the clocks' offsets were, within the errors that the logs state.
+- A station is graded as hearing another exactly when its own logs list a frame from that one in the
+  period.
+- A frame counts as heard or lost only if one of that link's own receiver's logs surely covers it, and
+  none of the receiver's logged transmissions could have overlapped it.
+- A counted frame is lost exactly when none of the receiver's logs could list it.
+- A frame is clear only if no other station that the receiver heard in the period has a logged
+  transmission that could have overlapped it. It's held against such a station exactly when one surely
+  did.
+- A link's lost/counted figures take each of its sender's frames that qualifies, once, and no others.
+- Two stations are named in a collision only if each logged a transmission, and those surely
+  overlapped. The figures shown are those of their links to that relay, and at least one frame was
+  lost in an overlap.
 
-The rest is only tested. That includes parsing, choosing and cutting the logs for a period, that
-each frame goes to the right link and the counts are exact (against a plain model and random
-channels), the thresholds for grades and blame, that real collisions are found, the helpers, the
-reports' wording, tokens, quotas, and that a confirmed log survives a crash. That a station's logs
-never overlap is checked on every change.
+src/links.stet and src/survey.stet say what the figures count, and src/excerpts.stet ties that to the
+saved logs. The proofs stop at the figures, before they're put into words. They're about the reports
+that finish, and don't rule out a panic.
+
+### The saved logs
+- A change adds or removes whole logs, and never edits one. No two of a station's logs overlap.
+- A log is saved with just the entries that were parsed. One that's refused or sent again changes
+  nothing. One that's well formed, new, not in the future and within the quota is accepted.
+- No change removes a log, except its own station's `FORGET`, which takes exactly those that are wholly
+  in its span.
+- Every change is made for the station whose token was checked on that connection, and touches no
+  other station's logs.
+- A change is confirmed only after the store says that it's saved.
+
+These take the word of Stet's store, for its tables and its disk, and of Stet's check of a token. They
+start from an empty store, or one that this server wrote.
+
+### Checked as it runs
+Every change is also checked for an edited log or overlapping ones. Each report checks that its
+stations are distinct, their logs are in order, and each reception is inside its log.
+
+### Only tested
+- Against a plain model, on random channels and periods: which frames are left out as too near an
+  identical one, the numbers after `heard=` and `unmatched=`, the grades apart from whether a link is
+  heard, the thresholds for blame, that real collisions are found, the helpers, and the reports' lines
+  and their order.
+- Against a plain list of logs, with power failures: the replies to `LOG` and `FORGET`, and the list
+  of `STATIONS`.
+- With simulated faults and races: that a confirmed change survives a crash, and is made whole or not
+  at all.
+- By examples: parsing, that a report gets the period that was asked for, counting against the quotas,
+  refusing a wrong token, and that nobody's replies depend on another station's token.
 
 A month of a simulated 20-station channel (3.7 million entries) takes about 3 seconds and 320 MB to
 report on.

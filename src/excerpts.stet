@@ -9,8 +9,8 @@ import ./stations {
 import ./survey
 import ./timing { Span }
 
-// How far outside a period an entry can be, and still bear on a frame that's inside it. An overlap
-// allows for two clocks' errors, and an identical frame for twice that.
+// An entry that's further than this from a frame can't bear on it. An overlap allows for two
+// clocks' errors, and an identical frame for twice that.
 const margin = 4 * timing.max_clock_error
 
 pub type Excerpt { period: Span, logs: List<(Callsign, List<StationLog>)> }
@@ -116,7 +116,7 @@ pub proof fn chances_are_as_logged(
   if receiver.had_a_chance(frame) { same_entries(state, period, receiver, frame) }
 }
 
-// A frame is clear just if no station that the receiver heard in the period could have been
+// A frame is clear only if no station that the receiver heard in the period could have been
 // sending.
 pub proof fn rivals_are_as_logged(
   state: State,
