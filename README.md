@@ -120,8 +120,8 @@ that finish, and don't rule out a panic.
 
 ### The saved logs
 - A change adds or removes whole logs, and never edits one. No two of a station's logs overlap.
-- A log is saved with just the entries that were parsed. One that's refused or sent again changes
-  nothing. One that's well formed, new, not in the future and within the quota is accepted.
+- A log that's refused or sent again changes nothing. A well-formed one that overlaps no other, isn't
+  in the future and is within the quota is passed to the store.
 - No change removes a log, except its own station's `FORGET`, which takes exactly those that are wholly
   in its span.
 - Every change is made for the station whose token was checked on that connection, and touches no
@@ -144,8 +144,8 @@ stations are distinct, their logs are in order, and each reception is inside its
   of `STATIONS`.
 - With simulated faults and races: that a confirmed change survives a crash, and is made whole or not
   at all.
-- By examples: parsing, that a report gets the period that was asked for, counting against the quotas,
-  refusing a wrong token, and that nobody's replies depend on another station's token.
+- By examples: parsing requests and logs, that a report gets the period that was asked for, counting
+  against the quotas, refusing a wrong token, and that nobody's replies depend on another's token.
 
 A month of a simulated 20-station channel (3.7 million entries) takes about 3 seconds and 320 MB to
 report on.

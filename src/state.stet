@@ -107,7 +107,10 @@ pub type Receipt = saved | duplicate | forgot(Size)
 // Every change comes through here, so these claims also cover any kind that's added later.
 pub fn State.apply(edit self, station: Callsign, change: Change, now: Moment) -> Receipt {
   claim if (old self).is_valid() { @is_valid() }
-  claim if succeeds and change is :add(log) { @log_at(station, log.span.start) == log }
+  claim if succeeds and change is :add(log) { @holds(station, log) }
+  claim if fails or (change is :add(log) and (old self).holds(station, log)) {
+    identical(self, old self)
+  }
 
   // The only log that can appear is the one that was sent, under the station that sent it.
   claim every key: LogKey {
@@ -123,6 +126,21 @@ pub fn State.apply(edit self, station: Callsign, change: Change, now: Moment) ->
         and change is :forget(span)
         and span.start <= log.span.start
         and log.span.end <= span.end
+    }
+  }
+
+  // A fair request is carried out.
+  claim if (old self).is_valid()
+      and change is :add(log)
+      and every it in log.heard { it.sender != station } {
+    if (old self).holds(station, log) or (old self).has_room_for(station, log, now, Quota {}) {
+      succeeds
+    }
+  }
+
+  claim if (old self).is_valid() and change is :forget(span) {
+    succeeds and every log: StationLog {
+      not (@holds(station, log) and span.start <= log.span.start and log.span.end <= span.end)
     }
   }
 
