@@ -1,6 +1,7 @@
-import ./channel { Channel }
+import ./channel { call, Channel }
 import ./model { Model }
-import ./worlds { Conditions, random_world, survey_of }
+import ./timing { Span }
+import ./worlds { Conditions, Member, random_world, survey_of }
 
 fn report(kind: Kind, channel: Channel) -> Text {
   lines(kind, Survey(channel.stations())).join("\n")
@@ -82,6 +83,22 @@ test "two stations that can't hear each other collide at the relay" {
 
   channel.send(80, "A>B,R")
   expect report(:collisions, channel).starts_with("A+B half_hidden at=R links=good,deaf ")
+}
+
+test "a period in which a known neighbor is always drowned out doesn't make a link weak" {
+  var channel = Channel("A B R")
+  channel.send(1, "B>R")
+  channel.send(10, "A>R")
+  channel.send(10, "A> B>")
+  members = ["A", "B", "R"].map(it => Member { callsign: call(it), logs: [channel.log_of(it)] })
+
+  // It starts just after the only frame that R heard from B.
+  survey = survey_of(members, Span { start: 15_000, end: 900_000 })
+  expect lines(:weak, survey).is_empty()
+  expect lines(:links, survey).filter(line => line.contains(">R ")) == [
+    "A>R good reverse=unknown heard=10 lost_clear=0/10 lost_overlapped=10/10",
+    "B>R unknown reverse=unknown heard=0 lost_clear=0/0 lost_overlapped=10/10",
+  ]
 }
 
 test "it's still a collision if the relay captures one of the two" {
