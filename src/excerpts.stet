@@ -55,6 +55,12 @@ spec fn has_logged(state: State, station: Callsign, sender: Callsign, period: Sp
   }
 }
 
+spec fn has_ever_logged(state: State, station: Callsign, sender: Callsign) -> Bool {
+  any log: StationLog {
+    state.holds(station, log) and any it in log.heard { it.sender == sender }
+  }
+}
+
 // ## A report on a period agrees with them
 
 spec fn stands_for(station: Station, state: State, period: Span) -> Bool {
@@ -116,8 +122,7 @@ pub proof fn chances_are_as_logged(
   if receiver.had_a_chance(frame) { same_entries(state, period, receiver, frame) }
 }
 
-// A frame is clear only if no station that the receiver heard in the period could have been
-// sending.
+// A frame is clear only if no station that the receiver has ever heard could have been sending.
 pub proof fn rivals_are_as_logged(
   state: State,
   period: Span,
@@ -129,7 +134,7 @@ pub proof fn rivals_are_as_logged(
   require stand_for(stations, state, period), any it in stations { identical(it, receiver) }
   require receiver.had_a_chance(frame)
 
-  spec is_rival = other != frame.sender and has_logged(state, receiver.callsign, other, period)
+  spec is_rival = other != frame.sender and has_ever_logged(state, receiver.callsign, other)
   claim if links.is_clear(frame, receiver, stations) {
     not (is_rival and may_have_sent_during(state, other, frame))
   }

@@ -36,7 +36,8 @@ pub data Chance { was_missed: Bool, surely: List<Callsign>, maybe: List<Callsign
 
 pub fn Model.chances(self, sender: Member, receiver: Member) -> List<Chance> {
   rivals = @members.filter(it => {
-    it.callsign != sender.callsign and @receptions(it.callsign, receiver) > 0
+    it.callsign != sender.callsign
+      and receiver.logs.any(log => log.heard.any(heard => heard.sender == it.callsign))
   })
 
   all_sent = sender.logs.flat_map(log => log.sent.map(it => (it.span, it.frame, log.clock_error)))

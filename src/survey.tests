@@ -1,4 +1,5 @@
 import ./channel { call }
+import ./links { Tally }
 import ./model { Model, tally }
 import ./timing
 import ./worlds { clash, Conditions, names, random_world, survey_of }
@@ -29,6 +30,22 @@ test "the map agrees with what really happened" (seed: u64) {
         expect link.together_with(call(names[other])).chances <= clashes
       }
     }
+  }
+}
+
+fn is_part_of(part: Tally, whole: Tally) -> Bool {
+  part.missed <= whole.missed and part.chances - part.missed <= whole.chances - whole.missed
+}
+
+test "a period chooses which frames count, but doesn't change what they count as" (seed: u64) {
+  world = random_world(seed, Conditions { fading: true })
+  members = world.members()
+  all_time = survey_of(members, timing.all_time)
+  for part in survey_of(members, world.period).known_links() {
+    whole = all_time.link(part.sender, part.receiver) else panic("all time includes the period")
+    expect is_part_of(part.clear, whole.clear)
+    expect is_part_of(part.overlapped, whole.overlapped)
+    for other, together in part.together { expect is_part_of(together, whole.together_with(other)) }
   }
 }
 
