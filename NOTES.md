@@ -33,8 +33,8 @@ SPEC.md is a short brief, so these were decided without the owner.
 - A frame isn't counted if an identical one ended so near it that one reception could be of either.
 - A frame isn't counted if the log that covers it doesn't list it, but a neighboring log may.
 - A report on a period counts the receptions that were logged in it, and the frames that were surely
-  inside it. Each frame is judged by the whole logs, including what's just outside the period. But a
-  receiver "has heard" a station only if it did so in the period.
+  inside it. Each frame is judged by the whole logs, so a station is a rival if the receiver has ever
+  heard it. But blame takes a pair that the relay heard in the period.
 - Callsigns are AX.25's, in either case, and `-0` is dropped. Each SSID is a station of its own.
 - A log is refused if it ends over a minute (plus its clock error) in the future, if its own
   transmissions overlap, or if it lists hearing its own station.

@@ -75,8 +75,8 @@ A log may have 200,000 entries, and a station may keep 2,000,000 entries in 50,0
 
 ### Reports
 A frame counts for a receiver only if one of its logs surely covers the whole frame and it surely
-wasn't transmitting. The frame is *overlapped* if another member that the receiver has heard was surely
-sending too, and *clear* if none could have been. Losses are shown as missed/counted.
+wasn't transmitting. The frame is *overlapped* if another member that the receiver has ever heard was
+surely sending too, and *clear* if none could have been. Losses are shown as missed/counted.
 A report on a period counts the frames that were surely inside it, and judges each by the whole logs.
 
 A link `A>B` is A as heard at B. `heard` is all that B logged from A, and `reverse` is `B>A`'s grade.
@@ -106,7 +106,7 @@ whatever the clocks' offsets were, within the errors that the logs state.
 - A frame counts as heard or lost only if one of that link's own receiver's logs surely covers it, and
   none of the receiver's logged transmissions could have overlapped it.
 - A counted frame is lost exactly when none of the receiver's logs could list it.
-- A frame is clear only if no other station that the receiver heard in the period has a logged
+- A frame is clear only if no other station that the receiver has ever heard has a logged
   transmission that could have overlapped it. It's held against such a station exactly when one surely
   did.
 - A link's lost/counted figures take each of its sender's frames that qualifies, once, and no others.

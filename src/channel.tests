@@ -49,5 +49,8 @@ pub fn Channel.log_of(self, member: Str) -> StationLog {
 }
 
 pub fn Channel.stations(self) -> List<Station> {
-  @members.map(member => Station(call(member), [@log_of(member)]))
+  @members.map(member => {
+    log = @log_of(member)
+    Station(call(member), [log], timing.all_time, Set.of(log.heard.map(it => it.sender)))
+  })
 }

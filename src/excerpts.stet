@@ -13,14 +13,20 @@ import ./timing { Span }
 // clocks' errors, and an identical frame for twice that.
 const margin = 4 * timing.max_clock_error
 
-pub type Excerpt { period: Span, logs: List<(Callsign, List<StationLog>)> }
+data Part { callsign: Callsign, logs: List<StationLog>, senders_heard: Set<Callsign> }
+
+pub type Excerpt { period: Span, parts: List<Part> }
 
 pub fn Excerpt.new(state: State, period: Span) -> Excerpt {
-  Excerpt { period, logs: state.logs_in(period.widened(margin)) }
+  parts = state.logs_in(period.widened(margin)).map(((callsign, logs)) => {
+    Part { callsign, logs, senders_heard: state.senders_heard(callsign) }
+  })
+
+  Excerpt { period, parts }
 }
 
 pub fn Excerpt.stations(self) -> List<Station> {
-  @logs.map(((callsign, own_logs)) => Station(callsign, own_logs, @period))
+  @parts.map(it => Station(it.callsign, it.logs, @period, it.senders_heard))
 }
 
 // ## What the saved logs say
@@ -55,16 +61,14 @@ spec fn has_logged(state: State, station: Callsign, sender: Callsign, period: Sp
   }
 }
 
-spec fn has_ever_logged(state: State, station: Callsign, sender: Callsign) -> Bool {
-  any log: StationLog {
-    state.holds(station, log) and any it in log.heard { it.sender == sender }
-  }
-}
-
 // ## A report on a period agrees with them
 
 spec fn stands_for(station: Station, state: State, period: Span) -> Bool {
-  station.period == period and state.gives(station.callsign, station.logs, period.widened(margin))
+  station.period == period
+    and state.gives(station.callsign, station.logs, period.widened(margin))
+    and every sender: Callsign {
+      station.senders_heard.has(sender) == state.has_ever_logged(station.callsign, sender)
+    }
 }
 
 spec fn stand_for(stations: [Station], state: State, period: Span) -> Bool {
@@ -134,7 +138,7 @@ pub proof fn rivals_are_as_logged(
   require stand_for(stations, state, period), any it in stations { identical(it, receiver) }
   require receiver.had_a_chance(frame)
 
-  spec is_rival = other != frame.sender and has_ever_logged(state, receiver.callsign, other)
+  spec is_rival = other != frame.sender and state.has_ever_logged(receiver.callsign, other)
   claim if links.is_clear(frame, receiver, stations) {
     not (is_rival and may_have_sent_during(state, other, frame))
   }
@@ -142,7 +146,6 @@ pub proof fn rivals_are_as_logged(
   claim links.is_together(frame, receiver, stations, other)
     == (is_rival and surely_sent_during(state, other, frame))
 
-  same_senders(state, period, receiver, other)
   prove is_inside(frame, period)
   prove every it in stations {
     it.may_have_sent_during(frame) == may_have_sent_during(state, it.callsign, frame)

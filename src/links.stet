@@ -76,9 +76,9 @@ pub fn airing(frame: Frame, stations: [Station]) -> Airing {
 
 // ## What the tallies mean
 
-// A rival is a third station that the receiver has heard.
+// A rival is a third station that the receiver has heard, whether or not in the period.
 spec fn is_rival(station: Station, frame: Frame, receiver: Station) -> Bool {
-  station.callsign != frame.sender and receiver.has_logged(station.callsign)
+  station.callsign != frame.sender and receiver.senders_heard.has(station.callsign)
 }
 
 pub spec fn is_clear(frame: Frame, receiver: Station, stations: [Station]) -> Bool {
@@ -181,18 +181,18 @@ fn Link.count(edit self, airing: Airing, receiver: Station, stations: ProofOnly<
   }
 
   // A station that the receiver has never heard is taken to be too far away to interfere.
-  rivals = airing.surely_with.filter(other => receiver.has_heard(other))
+  rivals = airing.surely_with.filter(other => receiver.senders_heard.has(other))
   prove every other: Callsign {
     rivals.has(other) == is_together(frame, receiver, stations, other)
   }
 
   prove rivals.is_empty() == not is_overlapped(frame, receiver, stations)
   prove is_clear(frame, receiver, stations)
-    == (rivals.is_empty() and not airing.maybe_with.any(other => receiver.has_heard(other)))
+    == (rivals.is_empty() and not airing.maybe_with.any(other => receiver.senders_heard.has(other)))
   if not rivals.is_empty() {
     @overlapped.add(was_missed)
     add_to_each(edit @together, rivals, was_missed)
-  } else if not airing.maybe_with.any(other => receiver.has_heard(other)) {
+  } else if not airing.maybe_with.any(other => receiver.senders_heard.has(other)) {
     @clear.add(was_missed)
   }
 }

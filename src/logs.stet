@@ -78,6 +78,14 @@ pub fn StationLog.is_sending(self, after: Int, before: Int) -> Bool {
   next.span.start < before
 }
 
+pub fn StationLog.add_senders_to(self, edit senders: Set<Callsign>) {
+  claim every sender: Callsign {
+    senders.has(sender) == ((old senders).has(sender) or any it in @heard { it.sender == sender })
+  }
+
+  for it in @heard { senders.add(it.sender) }
+}
+
 // Whether this frame was received at any time from `first` through `last`.
 pub fn StationLog.has_heard(self, sender: Callsign, frame: FrameId, first: Int, last: Int) -> Bool {
   claim result == any it in @heard {

@@ -284,6 +284,36 @@ fn State.cut_logs(self, station: Callsign, period: Span) -> List<StationLog> {
   })
 }
 
+pub spec fn State.has_ever_logged(self, station: Callsign, sender: Callsign) -> Bool {
+  any log: StationLog {
+    @holds(station, log) and any it in log.heard { it.sender == sender }
+  }
+}
+
+// The stations that any of its logs lists.
+pub fn State.senders_heard(self, station: Callsign) -> Set<Callsign> {
+  claim if @is_valid() {
+    every sender: Callsign { result.has(sender) == @has_ever_logged(station, sender) }
+  }
+
+  var senders = Set<Callsign>()
+  for row in @logs.all().under(station) {
+    invariant if @is_valid() {
+      every sender: Callsign {
+        senders.has(sender) == any log: StationLog {
+          @holds(station, log)
+            and _rest.rows_left().get((station, log.span.start)) is none
+            and any it in log.heard { it.sender == sender }
+        }
+      }
+    }
+
+    row.value().add_senders_to(edit senders)
+  }
+
+  senders
+}
+
 // `span` runs from the start of the first log to the end of the last.
 pub data Holdings { logs: Int, entries: Size, span: Span }
 

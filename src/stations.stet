@@ -24,16 +24,13 @@ pub type Station {
   pub readonly callsign: Callsign,
   pub readonly period: Span,
   pub readonly logs: List<StationLog>,
-  senders_heard: Set<Callsign>,
+  pub readonly senders_heard: Set<Callsign>,  // At any time, and not just in these logs.
   worst_error: ClockError,
   ends: List<(FrameId, Time)>,  // When each transmission ended, sorted.
 }
   where is_in_order(logs)
     and logs.all(log => log.clock_error <= worst_error)
     and logs.all(log => log.has_heard_only_in_span())
-  claim every sender: Callsign {
-    @senders_heard.has(sender) == any log in @logs { hears_from(log, sender, @period) }
-  }
 
 fn is_in_order(logs: [StationLog]) -> Bool {
   every i in 1..logs.size { logs[i - 1].span.end <= logs[i].span.start }
@@ -51,10 +48,12 @@ proof fn all_in_order(logs: [StationLog]) {
 pub fn Station.new(
   callsign: Callsign,
   take logs: List<StationLog>,
-  period: Span = timing.all_time,
+  period: Span,
+  take senders_heard: Set<Callsign>,
 ) -> Station {
   require is_in_order(logs), logs.all(log => log.has_heard_only_in_span())
   claim result.callsign == callsign and result.period == period and result.logs == old logs
+  claim identical(result.senders_heard, old senders_heard)
 
   var worst_error: ClockError = 0, ends = List<(FrameId, Time)>()
   for log in logs {
@@ -63,31 +62,7 @@ pub fn Station.new(
   }
 
   ends.sort()
-  senders_heard = senders_in(logs, period)
   Station { callsign, period, logs, senders_heard, worst_error, ends }
-}
-
-fn senders_in(logs: [StationLog], period: Span) -> Set<Callsign> {
-  claim every sender: Callsign {
-    result.has(sender) == any log in logs { hears_from(log, sender, period) }
-  }
-
-  var senders = Set<Callsign>()
-  for log in logs {
-    spec before = senders
-    for at, it in log.heard {
-      invariant every sender: Callsign {
-        senders.has(sender)
-          == (before.has(sender) or any i in 0..at {
-            log.heard[i].sender == sender and period.has(log.heard[i].at)
-          })
-      }
-
-      if period.has(it.at) { senders.add(it.sender) }
-    }
-  }
-
-  senders
 }
 
 // ## What it sent
@@ -248,12 +223,6 @@ pub spec fn hears_from(log: StationLog, sender: Callsign, period: Span) -> Bool 
 
 pub spec fn Station.has_logged(self, sender: Callsign) -> Bool {
   any log in @logs { hears_from(log, sender, @period) }
-}
-
-pub fn Station.has_heard(self, sender: Callsign) -> Bool {
-  claim result == @has_logged(sender)
-
-  @senders_heard.has(sender)
 }
 
 pub type Outcome =

@@ -28,7 +28,11 @@ fn log_of(
   )
 }
 
-fn at_bob(logs: List<StationLog>) -> Outcome { Station(bob, logs).outcome(from_ann) }
+fn station(callsign: Callsign, logs: List<StationLog>) -> Station {
+  Station(callsign, logs, timing.all_time, Set())
+}
+
+fn at_bob(logs: List<StationLog>) -> Outcome { station(bob, logs).outcome(from_ann) }
 
 test "a frame is heard if it's logged at its end, give or take the slack" {
   expect at_bob([log_of(0, 9000, heard: [each(1970, 2000, 2030)])]) == :heard
@@ -41,7 +45,7 @@ test "another frame, or another sender's, doesn't count" {
     Frame { ..from_ann, id: 8 },
     Frame { ..from_ann, sender: bob },
   )
-  expect Station(bob, [log_of(0, 9000, heard: [2000])]).outcome(frame) == :missed
+  expect station(bob, [log_of(0, 9000, heard: [2000])]).outcome(frame) == :missed
 }
 
 test "a receiver that may have been off for any of a frame doesn't miss it" {
@@ -79,23 +83,23 @@ test "an overlap is certain only if no clock error could undo it" {
     ((1970, 2500), Overlap.possible),
     ((2030, 2500), Overlap.apart),
   )
-  expect Station(bob, [log_of(0, 9000, sent: [sent])]).overlap(from_ann) == expected
+  expect station(bob, [log_of(0, 9000, sent: [sent])]).overlap(from_ann) == expected
 }
 
 test "a retry is judged by itself, unless a reception could be of either copy" {
-  sender = Station(ann, [
+  sender = station(ann, [
     log_of(0, 5000, sent: [(100, 200), (900, 1000)]),
     log_of(5000, 9000, sent: [(5000, 5100)]),
   ])
   expect sender.frames().map(frame => frame.repeat_gap) == [760, 760, 4060]
 
-  receiver = Station(bob, [log_of(0, 9000, heard: [2030])])
+  receiver = station(bob, [log_of(0, 9000, heard: [2030])])
   expect receiver.outcome(Frame { ..from_ann, repeat_gap: 41 }) == :heard
   expect receiver.outcome(Frame { ..from_ann, repeat_gap: 40 }) == :repeated
 }
 
 test "a reception could be of a copy in a log with a worse clock, even past a nearer copy" {
-  sender = Station(ann, [
+  sender = station(ann, [
     log_of(0, 5000, sent: [(2900, 3000)], error: 2000),
     log_of(5000, 9000, sent: [(5000, 5100), (6900, 7000), (8000, 8100)]),
     log_of(9000, 20_000, sent: [(14_900, 15_000)], error: 7000),
