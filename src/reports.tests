@@ -1,4 +1,5 @@
 import ./channel { call, Channel }
+import ./logs { Reception, StationLog, Transmission }
 import ./model { Model }
 import ./timing { Span }
 import ./worlds { Conditions, Member, random_world, survey_of }
@@ -66,6 +67,21 @@ test "a clock that's worse than its log says is reported, and not taken for a we
   channel.fast_clocks["B"] = each(41, -41, 5000)
   expect report(:links, channel) == "A>B disputed reverse=unknown heard=10 unmatched=10"
   expect report(:weak, channel) == ""
+}
+
+test "a frame that the sender's next log lists, within its clock error, doesn't dispute a link" {
+  (early, late) = (Span { start: 0, end: 100_000 }, Span { start: 100_000, end: 200_000 })
+  sent = Transmission { span: Span { start: 100_000, end: 101_000 }, frame: 7 }
+  heard = Reception { sender: call("A"), frame: 7, at: 99_000 }
+  members = [
+    Member {
+      callsign: call("A"),
+      logs: [StationLog(early, 20, [], []), StationLog(late, 5000, [sent], [])],
+    },
+    Member { callsign: call("B"), logs: [StationLog(Span { ..late, start: 0 }, 20, [], [heard])] },
+  ]
+  expect lines(:links, survey_of(members, timing.all_time))
+    == ["A>B unrated reverse=unknown heard=1 lost_clear=0/1 lost_overlapped=0/0"]
 }
 
 // A and B both reach the relay R, and don't hear each other.
