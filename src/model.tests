@@ -98,7 +98,8 @@ pub fn Model.confirmations(self, sender: Member, receiver: Member) -> (Int, Int)
         if not surely_holds(@period, heard.at, heard.at, slack) { continue }
 
         is_listed = sender.logs.any(any_log => any_log.sent.any(it => {
-          it.frame == heard.frame and (it.span.end - heard.at).abs() <= slack
+          it.frame == heard.frame
+            and (it.span.end - heard.at).abs() <= log.clock_error + any_log.clock_error
         }))
 
         if is_listed { matched += 1 } else { strays += 1 }

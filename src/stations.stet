@@ -134,9 +134,26 @@ fn set_repeat_gaps(edit frames: List<Frame>) {
   }
 }
 
+// Whether the two could be the same frame, given the sum of their own logs' clock errors.
+spec fn may_be_of(reception: Reception, id: FrameId, end: Time, slack: Int) -> Bool {
+  reception.frame == id and (reception.at - end).abs() <= slack
+}
+
 // Whether this station's logs agree that it sent what another logged, or none if they don't cover
 // that time.
 pub fn Station.confirms(self, reception: Reception, their_error: ClockError) -> Bool? {
+  claim (result is not none) == any log in @logs {
+    covers(log, @period, reception.at, reception.at, their_error)
+  }
+
+  claim if result is some(is_confirmed) {
+    is_confirmed == any log in @logs {
+      any it in log.sent {
+        may_be_of(reception, it.frame, it.span.end, log.clock_error + their_error)
+      }
+    }
+  }
+
   log = try @log_around(reception.at, reception.at, their_error)
   slack = their_error + log.clock_error
   at = @ends.partition_point(it => it < (reception.frame, reception.at - slack))
@@ -248,8 +265,7 @@ pub spec fn Station.was_on_during(self, frame: Frame) -> Bool {
 pub spec fn may_list(log: StationLog, frame: Frame) -> Bool {
   any it in log.heard {
     it.sender == frame.sender
-      and it.frame == frame.id
-      and (it.at - frame.span.end).abs() <= log.clock_error + frame.clock_error
+      and may_be_of(it, frame.id, frame.span.end, log.clock_error + frame.clock_error)
   }
 }
 
