@@ -4,6 +4,7 @@
 import ./callsigns { Callsign }
 import ./logs { FrameId, Reception, StationLog }
 import ./timing { ClockError, Span, Time }
+import ./windows { around, Window, Windows }
 
 // A transmission, with what's needed to look for it in other stations' logs.
 pub data Frame {
@@ -26,11 +27,16 @@ pub type Station {
   pub readonly logs: List<StationLog>,
   pub readonly senders_heard: Set<Callsign>,  // At any time, and not just in these logs.
   worst_error: ClockError,
-  ends: List<(FrameId, Time)>,  // When each transmission ended, sorted.
+  ends: Windows<FrameId>,  // When each transmission may really have ended.
 }
   where is_in_order(logs)
     and logs.all(log => log.clock_error <= worst_error)
     and logs.all(log => log.has_heard_only_in_span())
+  claim every other: Window<FrameId> {
+    @ends.any_meets(other) == any log in @logs {
+      any it in log.sent { around(it.frame, it.span.end, log.clock_error).meets(other) }
+    }
+  }
 
 fn is_in_order(logs: [StationLog]) -> Bool {
   every i in 1..logs.size { logs[i - 1].span.end <= logs[i].span.start }
@@ -55,14 +61,14 @@ pub fn Station.new(
   claim result.callsign == callsign and result.period == period and result.logs == old logs
   claim identical(result.senders_heard, old senders_heard)
 
-  var worst_error: ClockError = 0, ends = List<(FrameId, Time)>()
-  for log in logs {
-    worst_error = max(worst_error, log.clock_error)
-    for it in log.sent { ends.push((it.frame, it.span.end)) }
-  }
-
-  ends.sort()
+  var worst_error: ClockError = 0
+  for log in logs { worst_error = max(worst_error, log.clock_error) }
+  ends = Windows(end_windows(logs))
   Station { callsign, period, logs, senders_heard, worst_error, ends }
+}
+
+fn end_windows(logs: [StationLog]) -> List<Window<FrameId>> {
+  logs.flat_map(log => log.sent.map(it => around(it.frame, it.span.end, log.clock_error)))
 }
 
 // ## What it sent
@@ -154,10 +160,8 @@ pub fn Station.confirms(self, reception: Reception, their_error: ClockError) -> 
     }
   }
 
-  log = try @log_around(reception.at, reception.at, their_error)
-  slack = their_error + log.clock_error
-  at = @ends.partition_point(it => it < (reception.frame, reception.at - slack))
-  @ends.get(at) is some(it) and it.0 == reception.frame and it.1 <= reception.at + slack
+  _ = try @log_around(reception.at, reception.at, their_error)
+  @ends.meet(around(reception.frame, reception.at, their_error))
 }
 
 // `possible` means that it depends on how far off the clocks were.

@@ -1,0 +1,63 @@
+// Stretches of time, each under a key, which one binary search can look through.
+//
+// Each entry of a log stands for a window as wide as its own log's clock error, so the entry that's
+// nearest to a time needn't be the one that reaches it.
+import ./timing { ClockError, Time }
+
+pub data Window<K> { key: K, start: Int, end: Int }
+
+// When something that was logged at `time` may really have happened.
+pub fn around<K: Plain>(key: K, time: Time, error: ClockError) -> Window<K> {
+  Window { key, start: time - error, end: time + error + 1 }
+}
+
+pub spec fn Window.meets<K: Equal>(self, other: Window<K>) -> Bool {
+  @key == other.key and @start < other.end and other.start < @end
+}
+
+// A window that's inside an earlier one is left out, so the ends are in order too.
+pub type Windows<K: Ordered + Equal + Plain> { steps: List<Window<K>> }
+  claim are_steps(@steps)
+
+spec fn are_steps<K: Ordered + Equal>(steps: [Window<K>]) -> Bool {
+  every j in 0..steps.size {
+    every i in 0..j {
+      (steps[i].key, steps[i].start) <= (steps[j].key, steps[j].start)
+        and (steps[i].key, steps[i].end) < (steps[j].key, steps[j].end)
+    }
+  }
+}
+
+pub spec fn Windows.any_meets<K: Ordered + Equal + Plain>(self, other: Window<K>) -> Bool {
+  any it in @steps { it.meets(other) }
+}
+
+pub fn Windows.new<K: Ordered + Equal + Plain>(take windows: List<Window<K>>) -> Windows<K> {
+  claim every other: Window<K> {
+    result.any_meets(other) == any it in old windows { it.meets(other) }
+  }
+
+  windows.sort_by(it => (it.key, it.start))
+  var steps = List<Window<K>>()
+  for done, window in windows {
+    invariant are_steps(steps)
+    invariant every step in steps { windows[..done].has(step) }
+    invariant every i in 0..done {
+      any step in steps {
+        step.key == windows[i].key and step.start <= windows[i].start and windows[i].end <= step.end
+      }
+    }
+
+    if steps.last() is some(last) and last.key == window.key and window.end <= last.end { continue }
+    steps.push(window)
+  }
+
+  Windows { steps }
+}
+
+pub fn Windows.meet<K: Ordered + Equal + Plain>(self, other: Window<K>) -> Bool {
+  claim result == @any_meets(other)
+
+  at = @steps.partition_point(it => (it.key, it.end) <= (other.key, other.start))
+  @steps.get(at) is some(it) and it.key == other.key and it.start < other.end
+}
