@@ -1,8 +1,9 @@
 import ./channel { call }
 import ./links { Tally }
+import ./logs { Transmission }
 import ./model { Model, tally }
-import ./timing
-import ./worlds { clash, Conditions, names, random_world, survey_of }
+import ./timing { Span }
+import ./worlds { clash, Conditions, Member, names, random_world, survey_of }
 
 test "the map agrees with what really happened" (seed: u64) {
   world = random_world(seed)
@@ -74,4 +75,24 @@ test "every count agrees with the plain model" (seed: u64, has_faults: Bool) {
       }
     }
   }
+}
+
+// ## Crowded logs
+// These go over a test's limit on steps if each frame is compared with each log or entry near it.
+
+const crowd = 50_000  // As many logs as a station may keep.
+
+fn instant(at: timing.Time) -> Span { Span { start: at, end: at + 1 } }
+
+test "a report isn't held up by many short logs with a poor clock" {
+  short_logs = List.filled_by(crowd, i => StationLog(instant(i), timing.max_clock_error, [], []))
+  frames = List.filled_by(crowd, i => Transmission { span: instant(i), frame: u32(i) })
+  members = [
+    Member {
+      callsign: call("A"),
+      logs: [StationLog(Span { start: 0, end: crowd }, 0, frames, [])],
+    },
+    Member { callsign: call("B"), logs: short_logs },
+  ]
+  expect survey_of(members, timing.all_time).known_links().is_empty()
 }
