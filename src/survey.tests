@@ -1,6 +1,6 @@
 import ./channel { call }
 import ./links { Tally }
-import ./logs { Transmission }
+import ./logs { Reception, Transmission }
 import ./model { Model, tally }
 import ./timing { Span }
 import ./worlds { clash, Conditions, Member, names, random_world, survey_of }
@@ -95,4 +95,38 @@ test "a report isn't held up by many short logs with a poor clock" {
     Member { callsign: call("B"), logs: short_logs },
   ]
   expect survey_of(members, timing.all_time).known_links().is_empty()
+}
+
+type Habit = silent | sends | hears
+data Stretch { has_short_logs: Bool, has_poor_clock: Bool, habit: Habit, has_one_checksum: Bool }
+
+// It has an entry for each millisecond, unless it's silent.
+fn Stretch.log(self, span: Span, other: Callsign) -> StationLog {
+  var sent = List<Transmission>(), heard = List<Reception>()
+  for at in span.start..span.end {
+    frame = u32(if @has_one_checksum { 0 } else { at })
+    match @habit {
+      :silent => {}
+      :sends => sent.push(Transmission { span: instant(at), frame })
+      :hears => heard.push(Reception { sender: other, frame, at })
+    }
+  }
+
+  StationLog(span, if @has_poor_clock { timing.max_clock_error } else { 0 }, sent, heard)
+}
+
+fn Stretch.logs(self, start: timing.Time, other: Callsign) -> List<StationLog> {
+  if not @has_short_logs { return [@log(Span { start, end: start + crowd }, other)] }
+  List.filled_by(crowd, i => @log(instant(start + i), other))
+}
+
+// Two stretches are more logs than the quota allows, so these don't go through the store.
+fn crowded(name: Str, stretches: [Stretch; 2], other: Str) -> Station {
+  logs = stretches[0].logs(0, call(other)) + stretches[1].logs(crowd, call(other))
+  Station(call(name), logs, timing.all_time, Set.of([call(other)]))
+}
+
+test "a report finishes, however two stations crowd their logs" (a: [Stretch; 2], b: [Stretch; 2]) {
+  survey = Survey([crowded("A", a, "B"), crowded("B", b, "A")])
+  expect survey.link(call("A"), call("B"))?.receptions == crowd * b.count(it => it.habit is :hears)
 }
