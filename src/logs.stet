@@ -28,15 +28,6 @@ fn is_one_at_a_time(sent: [Transmission]) -> Bool {
   every i in 1..sent.size { sent[i - 1].span.end <= sent[i].span.start }
 }
 
-proof fn all_in_order(sent: [Transmission]) {
-  require every i in 1..sent.size { sent[i - 1].span.end <= sent[i].span.start }
-  claim every j in 0..sent.size {
-    every i in 0..j { sent[i].span.end <= sent[j].span.start }
-  }
-
-  if sent.size > 1 { all_in_order(sent[..sent.size - 1]) }
-}
-
 // The entries may be in any order.
 pub fn StationLog.new(
   span: Span,
@@ -68,15 +59,6 @@ pub fn StationLog.has_heard_only_in_span(self) -> Bool {
 }
 
 pub fn StationLog.entry_count(self) -> Size { @sent.size + @heard.size }
-
-// Whether some transmission ends after `after` and starts before `before`.
-pub fn StationLog.is_sending(self, after: Int, before: Int) -> Bool {
-  claim result == any it in @sent { after < it.span.end and it.span.start < before }
-
-  proof all_in_order(@sent)
-  next = @sent.get(@sent.partition_point(it => it.span.end <= after)) else return false
-  next.span.start < before
-}
 
 pub fn StationLog.add_senders_to(self, edit senders: Set<Callsign>) {
   claim every sender: Callsign {

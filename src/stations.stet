@@ -4,7 +4,7 @@
 import ./callsigns { Callsign }
 import ./logs { FrameId, Reception, StationLog }
 import ./timing { ClockError, Span, Time }
-import ./windows { around, Window, Windows }
+import ./windows { around, narrowest, widest, Window, Windows }
 
 // A transmission, with what's needed to look for it in other stations' logs.
 pub data Frame {
@@ -26,17 +26,44 @@ pub type Station {
   pub readonly period: Span,
   pub readonly logs: List<StationLog>,
   pub readonly senders_heard: Set<Callsign>,  // At any time, and not just in these logs.
-  worst_error: ClockError,
-  ends: Windows<FrameId>,  // When each transmission may really have ended.
-}
-  where is_in_order(logs)
-    and logs.all(log => log.clock_error <= worst_error)
-    and logs.all(log => log.has_heard_only_in_span())
+  // These say when things may really have happened, so that no search has to go log by log.
+  ends: Windows<FrameId>,
+  maybe_sending: Windows<()>,
+  surely_sending: Windows<()>,
+  heard_near_edges: Windows<(Callsign, FrameId)>,
+} where is_in_order(logs) and logs.all(log => log.has_heard_only_in_span())
   claim every other: Window<FrameId> {
     @ends.any_meets(other) == any log in @logs {
       any it in log.sent { around(it.frame, it.span.end, log.clock_error).meets(other) }
     }
   }
+
+  claim every other: Window<()> {
+    @maybe_sending.any_meets(other) == any log in @logs {
+      any it in log.sent { widest(it.span, log.clock_error).meets(other) }
+    }
+  }
+
+  claim every other: Window<()> {
+    @surely_sending.any_meets(other) == any log in @logs {
+      any it in log.sent { narrowest(it.span, log.clock_error).meets(other) }
+    }
+  }
+
+  claim every other: Window<(Callsign, FrameId)> {
+    @heard_near_edges.any_meets(other) == any log in @logs {
+      any it in log.heard {
+        is_near_edge(it, log) and around((it.sender, it.frame), it.at, log.clock_error).meets(other)
+      }
+    }
+  }
+
+// Whether it may really have been outside its log. Only then can it be of a frame that another log
+// covers.
+fn is_near_edge(reception: Reception, log: StationLog) -> Bool {
+  not log.span.has(reception.at - log.clock_error)
+    or not log.span.has(reception.at + log.clock_error)
+}
 
 fn is_in_order(logs: [StationLog]) -> Bool {
   every i in 1..logs.size { logs[i - 1].span.end <= logs[i].span.start }
@@ -61,14 +88,33 @@ pub fn Station.new(
   claim result.callsign == callsign and result.period == period and result.logs == old logs
   claim identical(result.senders_heard, old senders_heard)
 
-  var worst_error: ClockError = 0
-  for log in logs { worst_error = max(worst_error, log.clock_error) }
-  ends = Windows(end_windows(logs))
-  Station { callsign, period, logs, senders_heard, worst_error, ends }
-}
+  ends = Windows(
+    logs.flat_map(log => log.sent.map(it => around(it.frame, it.span.end, log.clock_error)))
+  )
+  maybe_sending =
+    Windows(logs.flat_map(log => log.sent.map(it => widest(it.span, log.clock_error))))
+  surely_sending =
+    Windows(logs.flat_map(log => log.sent.map(it => narrowest(it.span, log.clock_error))))
+  heard_near_edges = Windows(logs.flat_map(log => {
+    log.heard.filter_map(it => {
+      if is_near_edge(it, log) {
+        around((it.sender, it.frame), it.at, log.clock_error)
+      } else {
+        none
+      }
+    })
+  }))
 
-fn end_windows(logs: [StationLog]) -> List<Window<FrameId>> {
-  logs.flat_map(log => log.sent.map(it => around(it.frame, it.span.end, log.clock_error)))
+  Station {
+    callsign,
+    period,
+    logs,
+    senders_heard,
+    ends,
+    maybe_sending,
+    surely_sending,
+    heard_near_edges,
+  }
 }
 
 // ## What it sent
@@ -219,20 +265,8 @@ pub fn Station.overlap(self, frame: Frame) -> Overlap {
   claim (result is :certain) == @surely_sent_during(frame)
   claim (result is :apart) == not @may_have_sent_during(frame)
 
-  proof all_in_order(@logs)
-  reach = frame.clock_error + @worst_error
-  first = @logs.partition_point(log => log.span.end <= frame.span.start - reach)
-  var found = Overlap.apart
-  for i in first..@logs.size {
-    log = @logs[i]
-    if log.span.start >= frame.span.end + reach { break }
-
-    slack = frame.clock_error + log.clock_error
-    if log.is_sending(frame.span.start + slack, frame.span.end - slack) { return :certain }
-    if log.is_sending(frame.span.start - slack, frame.span.end + slack) { found = :possible }
-  }
-
-  found
+  if not @maybe_sending.meet(widest(frame.span, frame.clock_error)) { return :apart }
+  if @surely_sending.meet(narrowest(frame.span, frame.clock_error)) { :certain } else { :possible }
 }
 
 // ## What it heard
@@ -302,13 +336,8 @@ pub fn Station.outcome(self, frame: Frame) -> Outcome {
 
   if lists(log, frame) { return :heard }
 
-  // Most frames are too far inside their log for any other to list them.
-  reach = frame.clock_error + @worst_error
-  if log.span.has(frame.span.end - reach) and log.span.has(frame.span.end + reach) {
-    return :missed
-  }
-
-  if @any_log_lists(frame) { :misplaced } else { :missed }
+  end = around((frame.sender, frame.id), frame.span.end, frame.clock_error)
+  if @heard_near_edges.meet(end) { :misplaced } else { :missed }
 }
 
 fn lists(log: StationLog, frame: Frame) -> Bool {
@@ -316,20 +345,6 @@ fn lists(log: StationLog, frame: Frame) -> Bool {
 
   slack = frame.clock_error + log.clock_error
   log.has_heard(frame.sender, frame.id, frame.span.end - slack, frame.span.end + slack)
-}
-
-fn Station.any_log_lists(self, frame: Frame) -> Bool {
-  claim result == @may_have_heard(frame)
-
-  proof all_in_order(@logs)
-  reach = frame.clock_error + @worst_error
-  first = @logs.partition_point(log => log.span.end <= frame.span.end - reach)
-  for i in first..@logs.size {
-    if @logs[i].span.start > frame.span.end + reach { break }
-    if lists(@logs[i], frame) { return true }
-  }
-
-  false
 }
 
 // Finds the log that surely covers `first` through `last`, which are times by another's clock, if

@@ -2,13 +2,24 @@
 //
 // Each entry of a log stands for a window as wide as its own log's clock error, so the entry that's
 // nearest to a time needn't be the one that reaches it.
-import ./timing { ClockError, Time }
+import ./timing { ClockError, Span, Time }
 
 pub data Window<K> { key: K, start: Int, end: Int }
 
 // When something that was logged at `time` may really have happened.
 pub fn around<K: Plain>(key: K, time: Time, error: ClockError) -> Window<K> {
   Window { key, start: time - error, end: time + error + 1 }
+}
+
+// From the earliest that it may really have started to the latest that it may have ended.
+pub fn widest(span: Span, error: ClockError) -> Window<()> {
+  Window { key: (), start: span.start - error, end: span.end + error }
+}
+
+// From its latest start to its earliest end. If those are the wrong way around, it only meets a
+// window that holds both.
+pub fn narrowest(span: Span, error: ClockError) -> Window<()> {
+  Window { key: (), start: span.start + error, end: span.end - error }
 }
 
 pub spec fn Window.meets<K: Equal>(self, other: Window<K>) -> Bool {
