@@ -62,9 +62,9 @@ fn fill_quota(port: net.Port, station: Str) {
   )
 }
 
-fn with_server<E>(port: net.Port, f: fn() fails E) {
+fn with_server<E>(port: net.Port, data: Str = "data", memory: Setting = "4G", f: fn() fails E) {
   program = Env.get("PROGRAM") else panic("PROGRAM isn't set")
-  command = exec.any_program(program, ["--listen", "127.0.0.1:{port}"])
+  command = exec.any_program(program, ["--listen", "127.0.0.1:{port}", "--data", data])
   tokens = exec.EnvVar {
     name: "TOKENS",
     value: "K1ANN:the-long-token-of-K1ANN,K1BOB:the-long-token-of-K1BOB",
@@ -73,13 +73,38 @@ fn with_server<E>(port: net.Port, f: fn() fails E) {
   :started(server) = exec.start(command, exec.Start {
     output: :pipe,
     error: :inherit,
-    settings: [tokens],
+    settings: [tokens, exec.EnvVar { name: "STET_MEMORY", value: memory }],
   }) else panic("the server didn't start")
 
   if Exec.stream(server, :output)?.next() is none { panic("the server didn't start") }
 
   f()
   if exec.stop(server, :term, 30s) is not :exited(0) { panic("the server didn't stop cleanly") }
+}
+
+// ## One station can't crowd out another
+
+const small_memory = "768M"
+const greedy_connections = 400  // More than a server with that much memory has room for.
+
+// Opens connections for K1ANN until one is refused.
+fn log_in_greedily(port: net.Port) -> List<net.Conn> {
+  var clients = List<net.Conn>()
+  for _ in 0..greedy_connections {
+    client = net.connect("127.0.0.1", port)
+    if ask(client, "LOGIN the-long-token-of-K1ANN").starts_with("ERR busy ") { break }
+    clients.push(client)
+  }
+
+  clients
+}
+
+fn serve_bob_despite_ann(port: net.Port) {
+  with_server(port, data: "greedy", memory: small_memory, () => {
+    anns = log_in_greedily(port)
+    check_reply(ask(log_in(port, "K1BOB"), full_log("K1BOB", 0)), "OK saved")
+    for client in anns { Net.close(client) }
+  })
 }
 
 fn main() {
@@ -99,4 +124,6 @@ fn main() {
       check_reply(reply, "OK 1\nK1ANN>K1BOB good reverse=unknown {figures}")
     }
   })
+
+  serve_bob_despite_ann(port)
 }
