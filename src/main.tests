@@ -329,6 +329,29 @@ test "the saved logs agree with a plain list" (actions: Actions) {
   })
 }
 
+// ## Sharing the server
+
+// Its report is too long to be sent until the client reads it.
+fn log_of_strangers() -> Text {
+  entries = List.filled_by(2000, i => "RX {hour(1)} N{i} 0\n")
+  "LOG {hour(1)} {hour(2)} 0\n{entries.join("")}END"
+}
+
+test "a station has one report under way at a time, and others don't wait for it" {
+  with_server(() => {
+    for connection in ["ann 1", "ann 2"] { log_in(connection, "K1ANN") }
+    log_in("bob", "K1BOB")
+    expect send("bob", log_of_strangers()) == "OK saved"
+
+    _ = write_bytes("ann 1", "LINKS\n", 0s)
+    expect send("ann 2", "WEAK") == ""
+    expect send("bob", "WEAK") == "OK 0"
+
+    close("ann 1")
+    expect write_bytes("ann 2", "", 10s).bytes() == "OK 0\n"
+  })
+}
+
 // ## Tokens
 
 // All that a stranger and Ann are told, on a server where Bob has this token.

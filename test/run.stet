@@ -99,10 +99,38 @@ fn log_in_greedily(port: net.Port) -> List<net.Conn> {
   clients
 }
 
-fn serve_bob_despite_ann(port: net.Port) {
-  with_server(port, data: "greedy", memory: small_memory, () => {
+// Each is a point at which a client can leave the server holding something for it.
+type Greed = idle | unfinished_log | unread_report
+
+// Its 200,000 senders each get a line of LINKS.
+fn log_of_strangers(number: Int) -> Text {
+  start = Moment.from_seconds(first_second - 1 - number)
+  var text = "LOG {start} {start + 1s} 0\n"
+  for i in 0..frames_per_log {
+    text.add("RX {start} {(number * frames_per_log + i).hex(6)} 0\n")
+  }
+
+  text + "END"
+}
+
+fn serve_bob_despite_ann(port: net.Port, greed: Greed) {
+  with_server(port, data: greed.name, memory: small_memory, () => {
     anns = log_in_greedily(port)
-    check_reply(ask(log_in(port, "K1BOB"), full_log("K1BOB", 0)), "OK saved")
+    for number in 0..2 {
+      check_reply(ask(anns[0], log_of_strangers(number)), "OK saved")
+    }
+
+    request: Text = match greed {
+      :idle => ""
+      :unfinished_log => log_of_strangers(2).trim_suffix("END")
+      :unread_report => "LINKS\n"
+    }
+
+    for client in anns { _ = Net.write(client, request.bytes) }
+
+    bob = log_in(port, "K1BOB")
+    check_reply(ask(bob, full_log("K1BOB", 0)), "OK saved")
+    check_reply(ask(bob, "LINKS").cut('\n').0, "OK 400001")
     for client in anns { Net.close(client) }
   })
 }
@@ -125,5 +153,5 @@ fn main() {
     }
   })
 
-  serve_bob_despite_ann(port)
+  for greed in Greed.all { serve_bob_despite_ann(port, greed) }
 }
