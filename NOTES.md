@@ -40,5 +40,6 @@ SPEC.md is a short brief, so these were decided without the owner.
   transmissions overlap, or if it lists hearing its own station.
 - A clock error is at most a minute, an airtime at most ten minutes, and a line at most 256 bytes.
 - Logs never expire. Only their station removes them, and they stay in reports if its token is removed.
-- Two reports run at once. One that waits two minutes for its turn, or runs that long, gets `ERR busy`.
+- Two reports run at once, and a station's next one waits until its last has been sent. A report gets
+  `ERR busy` if it waits two minutes for either turn, or runs that long.
 - A connection is closed after 15 idle minutes, or a minute's silence inside a request.

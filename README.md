@@ -42,7 +42,7 @@ n lines. Times are RFC 3339, and are kept to the millisecond.
 
 | Request | What it does |
 |-|-|
-| `LOGIN token` | Comes first. The reply names your station |
+| `LOGIN token` | Comes first. The reply names your station, which may have 16 connections open |
 | `LOG start end clock_error_ms`, entries, `END` | Sends a log. The one reply is `OK saved` or `OK duplicate` |
 | `FORGET start end` | Withdraws your logs that are wholly in that time, and says how many |
 | `STATIONS` | Lists what each station has sent in |

@@ -331,6 +331,27 @@ test "the saved logs agree with a plain list" (actions: Actions) {
 
 // ## Sharing the server
 
+test "a station may have 16 connections, and gets one back when it closes" {
+  with_server(() => {
+    replies = simulate(only: [], () => {
+      tasks.map_index(17, i => send("ann {i}", "LOGIN {token_of("K1ANN")}"))
+    })
+
+    expect replies.count(it => it == "OK K1ANN") == 16
+    expect replies.has("ERR busy your station has too many connections open")
+    log_in("bob", "K1BOB")
+
+    // Each of the 16 can ask for a report at once.
+    admitted = List.filled_by(17, i => i).filter(i => replies[i] == "OK K1ANN")
+    expect tasks.map(admitted, i => send("ann {i}", "LINKS")).all(it => it == "OK 0")
+
+    close("ann {admitted[0]}")
+    log_in("after a hang-up", "K1ANN")
+    expect send("after a hang-up", "nonsense").starts_with("ERR syntax ")
+    log_in("after an error", "K1ANN")
+  })
+}
+
 // Its report is too long to be sent until the client reads it.
 fn log_of_strangers() -> Text {
   entries = List.filled_by(2000, i => "RX {hour(1)} N{i} 0\n")

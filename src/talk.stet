@@ -23,6 +23,9 @@ const max_line_size = 256
 const max_entries_per_log = 200_000
 const report_time_limit = 2m
 
+// Each can hold an unfinished log, so this bounds a station's share of the memory too.
+const station_connections = slots.Limit { name: "connections", max_per_key: 16 }
+
 // Each works on its own copy of the logs, so this bounds the memory that reports take.
 const max_reports_at_once = 2
 
@@ -55,32 +58,48 @@ fn converse(edit connection: Connection, edit line_number: Int, tokens: config.T
     :try_later => return connection.send("ERR busy try again later\n")
   }
 
-  connection.send("OK {station}\n")
-  loop {
-    connection.mark_idle()  // A shutdown doesn't wait for a connection that is between requests.
-    reply = answer_request(edit connection, edit line_number, station) catch Rejection(reason) {
-      "ERR {reason.name} {reason.advice}"
-    }
+  served = slots.try_run(station_connections, "{station}", () => {
+    connection.send("OK {station}\n")
+    answer_requests(edit connection, edit line_number, station)
+  })
 
-    connection.send("{reply}\n")
+  if served is none {
+    connection.send("ERR busy your station has too many connections open\n")
   }
 }
 
-fn answer_request(edit connection: Connection, edit line_number: Int, station: Callsign) -> Text {
+fn answer_requests(edit connection: Connection, edit line_number: Int, station: Callsign) {
+  loop {
+    connection.mark_idle()  // A shutdown doesn't wait for a connection that is between requests.
+    answer_request(edit connection, edit line_number, station) catch Rejection(reason) {
+      connection.send("ERR {reason.name} {reason.advice}\n")
+    }
+  }
+}
+
+fn answer_request(edit connection: Connection, edit line_number: Int, station: Callsign) {
   claim before confirmation(receipt) { save returned receipt }
 
   match protocol.parse_request(next_line(edit connection, edit line_number)) {
     :begin_log(span, clock_error) => {
       log = read_log(edit connection, edit line_number, span, clock_error)
-      confirmation(save(station, :add(log)))
+      connection.send(confirmation(save(station, :add(log))))
     }
-    :forget(span) => confirmation(save(station, :forget(span)))
-    :stations => listing(reports.stations(database.state()))
-    :report(kind, period) => {
-      connection.flush()
-      report_in_turn(kind, period)
-    }
+    :forget(span) => connection.send(confirmation(save(station, :forget(span))))
+    :stations => connection.send(listing(reports.stations(database.state())))
+    :report(kind, period) => send_report(edit connection, station, kind, period)
   }
+}
+
+// A station's reports go one at a time, and each has to be sent before the next starts. So it has
+// one place in the line for reports, and one reply in memory, however slowly it reads.
+fn send_report(edit connection: Connection, station: Callsign, kind: reports.Kind, period: Span) {
+  connection.flush()
+  sent = slots.run_when_free("reports for {station}", () => 1, report_time_limit, () => {
+    connection.send(report_in_turn(kind, period))
+  })
+
+  if sent is none { fail Rejection.busy }
 }
 
 fn report_in_turn(kind: reports.Kind, period: Span) -> Text {
@@ -104,16 +123,16 @@ fn copy_logs(period: Span) -> Frozen<Excerpt>? {
 }
 
 fn listing(lines: [Text]) -> Text {
-  var reply = "OK {lines.size}"
-  for line in lines { reply.add("\n{line}") }
+  var reply = "OK {lines.size}\n"
+  for line in lines { reply.add("{line}\n") }
   reply
 }
 
 fn confirmation(receipt: Receipt) -> Text {
   match receipt {
-    :saved => "OK saved"
-    :duplicate => "OK duplicate"
-    :forgot(count) => "OK {count}"
+    :saved => "OK saved\n"
+    :duplicate => "OK duplicate\n"
+    :forgot(count) => "OK {count}\n"
   }
 }
 
