@@ -153,5 +153,17 @@ fn main() {
     }
   })
 
+  // This has room for those logs, but not for a report on all of them.
+  with_server(port, memory: "400M", () => {
+    client = log_in(port, "K1BOB")
+    check_reply(
+      ask(client, "LINKS"),
+      "ERR busy there's no time or memory for that report, so try later or ask for a shorter period",
+    )
+
+    start = Moment.from_seconds(first_second)
+    check_reply(ask(client, "WEAK {start} {start + 1h}"), "OK 0")
+  })
+
   for greed in Greed.all { serve_bob_despite_ann(port, greed) }
 }
