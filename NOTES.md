@@ -41,5 +41,5 @@ SPEC.md is a short brief, so these were decided without the owner.
 - A clock error is at most a minute, an airtime at most ten minutes, and a line at most 256 bytes.
 - Logs never expire. Only their station removes them, and they stay in reports if its token is removed.
 - Two reports run at once, and a station's next one waits until its last has been sent. A report gets
-  `ERR busy` if it waits two minutes for either turn, or runs that long.
+  `ERR busy` if it waits two minutes for either turn, runs that long, or runs out of memory.
 - A connection is closed after 15 idle minutes, or a minute's silence inside a request.

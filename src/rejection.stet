@@ -6,6 +6,6 @@ pub table Rejection | advice: Str {
   doubled           | "two of the log's transmissions overlap"
   echo              | "a station can't log hearing itself"
   quota             | "your station has no room left, so FORGET some old logs"
-  busy              | "the report would take too long, so try later or ask for a shorter period"
+  busy              | "there's no time or memory for that report, so try later or ask for a shorter period"
   down              | "the change may not have been saved, so send it again later"
 }

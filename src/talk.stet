@@ -104,8 +104,11 @@ fn send_report(edit connection: Connection, station: Callsign, kind: reports.Kin
 
 fn report_in_turn(kind: reports.Kind, period: Span) -> Text {
   reply = slots.run_when_free("reports", () => max_reports_at_once, report_time_limit, () => {
-    tasks.limit_waits(report_time_limit, () => report(kind, period))
-  })
+    tasks.limit_waits(report_time_limit, () => tasks.isolated(() => report(kind, period)))
+  }) catch tasks.StopReport(stop) {
+    if stop.reason is :panic { panic("a report only panics on a bug") }
+    fail Rejection.busy
+  }
 
   reply else fail Rejection.busy
 }
