@@ -38,7 +38,8 @@ tunnel on a network that you don't trust, and never send one over the air.
 
 ## The protocol
 Requests are lines of words. Each gets `OK …` or `ERR reason advice`, and a report is `OK n` and then
-n lines. Times are RFC 3339, and are kept to the millisecond.
+n lines. Times are RFC 3339, and are kept to the millisecond. A line counts only once its newline has
+come. You can send requests without waiting, as long as you read the replies meanwhile.
 
 | Request | What it does |
 |-|-|
