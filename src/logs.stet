@@ -28,6 +28,12 @@ fn is_one_at_a_time(sent: [Transmission]) -> Bool {
   every i in 1..sent.size { sent[i - 1].span.end <= sent[i].span.start }
 }
 
+spec fn are_apart(sent: [Transmission]) -> Bool {
+  every it in sent {
+    sent.count(other => other.span.start < it.span.end and it.span.start < other.span.end) == 1
+  }
+}
+
 // The entries may be in any order.
 pub fn StationLog.new(
   span: Span,
@@ -41,6 +47,13 @@ pub fn StationLog.new(
       and is_permutation(result.sent, old sent)
       and is_permutation(result.heard, old heard)
       and result.has_heard_only_in_span()
+  }
+
+  // An honest log is never refused.
+  claim if (every it in old sent { span.start <= it.span.start and it.span.end <= span.end })
+      and (every it in old heard { span.start <= it.at < span.end })
+      and are_apart(old sent) {
+    succeeds
   }
 
   if not sent.all(it => span.encloses(it.span)) { fail Rejection.outside }
