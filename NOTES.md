@@ -4,13 +4,24 @@
 SPEC.md is a short brief, so these were decided without the owner.
 - **How good are the members' clocks?** Each log states how far its times may be off. A frame is
   left out of the figures whenever that error leaves room for doubt.
+- **Should one log with a wrong clock be set aside?** A link is `disputed` only at 5% of all its
+  frames in the period. So after 300 good frames, a log of 8 that's 2 s further off than it says can
+  get two stations blamed that never overlapped. Disputing each log by itself would catch more of
+  that, but then a few bad lines could throw out a short log.
 - **How does the server know that a receiver was on?** A log covers a span of time, and vouches that
   the receiver was on throughout. At any time without a log, it's taken to be off.
 - **What about transmissions that nobody sent in?** Only a station's own log shows that it was sending.
   So frames lost to a non-member, or to a member whose log hasn't come yet, count as lost in the
-  clear, and can make a link look weak.
+  clear, and can make a link look weak. That's so even if the receiver logged the other station's
+  frame as ending in the middle of the lost one. Those could count as overlapped instead, but that only
+  finds the collisions that the other frame survived.
+- **How long does a station stay a rival?** For good, once the receiver has heard it. So a single frame
+  from far away moves later overlaps with that station out of the clear. It could lapse after a while.
+- **What about two stations that collide every time?** With no clear frames to compare, they aren't in
+  `COLLISIONS`. They show in `LINKS` as `lost_overlapped`, or as `deaf` if the relay has never heard
+  either. A period could borrow the clear frames of all time instead.
 - **What counts as weak, or as colliding?** The thresholds in README.md and below are guesses, which
-  the club may want to tune.
+  the club may want to tune. So is the limit of 16 connections for a station.
 - **Is there more than one channel?** One server is one channel.
 - **Who may send and read?** Each station has a token. It can send only its own logs, and can read
   every report.

@@ -77,7 +77,8 @@ A log may have 200,000 entries, and a station may keep 2,000,000 entries in 50,0
 ### Reports
 A frame counts for a receiver only if one of its logs surely covers the whole frame and it surely
 wasn't transmitting. The frame is *overlapped* if another member that the receiver has ever heard was
-surely sending too, and *clear* if none could have been. Losses are shown as missed/counted.
+surely sending too, and *clear* if by their logs none could have been. Losses are shown as
+missed/counted.
 A report on a period counts the frames that were surely inside it, and judges each by the whole logs.
 
 A link `A>B` is A as heard at B. `heard` is all that B logged from A, and `reverse` is `B>A`'s grade.
@@ -145,8 +146,10 @@ stations are distinct, their logs are in order, and each reception is inside its
   of `STATIONS`.
 - With simulated faults and races: that a confirmed change survives a crash, and is made whole or not
   at all.
+- With a greedy member or little memory: that one station leaves the others their connections, uploads
+  and reports, that crowded logs don't hold up a report, and that one that's too large gets `ERR busy`.
 - By examples: parsing requests and logs, that a report gets the period that was asked for, counting
   against the quotas, refusing a wrong token, and that nobody's replies depend on another's token.
 
-A month of a simulated 20-station channel (3.7 million entries) takes about 3 seconds and 320 MB to
+A month of a simulated 20-station channel (3.3 million entries) takes about 2 seconds and 300 MB to
 report on.
