@@ -146,7 +146,6 @@ pub proof fn rivals_are_as_logged(
   claim links.is_together(frame, receiver, stations, other)
     == (is_rival and surely_sent_during(state, other, frame))
 
-  prove is_inside(frame, period)
   prove every it in stations {
     it.may_have_sent_during(frame) == may_have_sent_during(state, it.callsign, frame)
       and it.surely_sent_during(frame) == surely_sent_during(state, it.callsign, frame)

@@ -112,7 +112,6 @@ fn Survey.count_receptions(edit self, stations: [Station]) {
   for receiver in stations {
     spec earlier = self
     for logs_done, log in receiver.logs {
-      invariant @is_in_place() and @counts_only([], stations)
       invariant every key: Route {
         @has_receptions(key)
           == (earlier.has_receptions(key)

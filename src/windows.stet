@@ -51,6 +51,7 @@ pub fn Windows.new<K: Ordered + Equal + Plain>(take windows: List<Window<K>>) ->
   windows.sort_by(it => (it.key, it.start))
   var steps = List<Window<K>>()
   for done, window in windows {
+    // The steps stay in order, each is one of the windows, and each window is inside a step.
     invariant are_steps(steps)
     invariant every step in steps { windows[..done].has(step) }
     invariant every i in 0..done {
