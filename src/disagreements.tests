@@ -1,0 +1,55 @@
+import ./schedules { bursts, hearing, links_to_relay, log, member, report, seconds }
+import ./worlds { Member }
+
+const early = seconds(0, 4000)
+const late = seconds(4000, 5000)
+
+// Ann's clock is 2 s ahead in her second log. Before that, she and Bob lose `collisions` frames.
+fn club_with_a_slip(collisions: Size) -> List<Member> {
+  (ann_early, ann_late) = (bursts("K1ANN", 300, from: 1), bursts("K1ANN", 8, from: 4005))
+  bob = bursts("K1BOB", 300, from: 5) + bursts("K1BOB", 8, from: 4005)
+  [
+    member("K1ANN", [
+      log(ann_early + bursts("K1ANN", collisions, from: 3101), span: early),
+      log(ann_late, span: late),
+    ]),
+    member("K1BOB", [log(bob + bursts("K1BOB", collisions, from: 3101))]),
+    member("W1RLY", [log(heard: hearing(ann_early + bob) + hearing(ann_late, late_by: -2000))]),
+  ]
+}
+
+test "nobody is blamed because a clock slipped for one log" {
+  club = club_with_a_slip(collisions: 0)
+  expect report(:collisions, club).is_empty()
+  expect links_to_relay(club) == [
+    "K1ANN>W1RLY good reverse=unknown heard=308 lost_clear=0/300 lost_overlapped=0/0",
+    "K1BOB>W1RLY good reverse=unknown heard=308 lost_clear=0/300 lost_overlapped=0/0",
+  ]
+}
+
+test "a collision in the station's other logs is still found" {
+  expect report(:collisions, club_with_a_slip(collisions: 6))
+    == ["K1ANN+K1BOB hidden at=W1RLY links=deaf,deaf lost_clear=0/300,0/300 lost_together=6/6,6/6"]
+}
+
+// Ann's second log has `count` frames, and the relay logs the last of them 2 s late.
+fn club_with_one_stray(count: Size) -> List<Member> {
+  (first, second) = (bursts("K1ANN", 300, from: 1), bursts("K1ANN", count, from: 4001))
+  heard = hearing(first + second[..count - 1]) + hearing(second[count - 1..], late_by: 2000)
+  [
+    member("K1ANN", [log(first, span: early), log(second, span: late)]),
+    member("W1RLY", [log(heard: heard)]),
+  ]
+}
+
+test "two logs disagree at one stray in twenty" {
+  expect links_to_relay(club_with_one_stray(20))
+    == ["K1ANN>W1RLY good reverse=unknown heard=320 lost_clear=0/300 lost_overlapped=0/0"]
+  expect links_to_relay(club_with_one_stray(21))
+    == ["K1ANN>W1RLY good reverse=unknown heard=321 lost_clear=1/321 lost_overlapped=0/0"]
+}
+
+test "two logs disagree in a period that doesn't have the stray" {
+  expect links_to_relay(club_with_one_stray(20), seconds(4000, 4100))
+    == ["K1ANN>W1RLY unrated reverse=unknown heard=10 lost_clear=0/0 lost_overlapped=0/0"]
+}
