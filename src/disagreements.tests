@@ -1,5 +1,8 @@
+import ./channel { call }
+import ./logs { Transmission }
 import ./schedules { bursts, hearing, links_to_relay, log, member, report, seconds }
-import ./worlds { Member }
+import ./timing { Span }
+import ./worlds { Member, survey_of }
 
 const early = seconds(0, 4000)
 const late = seconds(4000, 5000)
@@ -52,4 +55,43 @@ test "two logs disagree at one stray in twenty" {
 test "two logs disagree in a period that doesn't have the stray" {
   expect links_to_relay(club_with_one_stray(20), seconds(4000, 4100))
     == ["K1ANN>W1RLY unrated reverse=unknown heard=10 lost_clear=0/0 lost_overlapped=0/0"]
+}
+
+type Slip = Int where -3 <= it <= 3  // How many seconds a log's clock is ahead.
+
+// Ann and Bob take turns, and the relay hears every frame. Each keeps three logs.
+test "a relay that hears every frame shows no loss and no overlap, however the clocks slip" (
+  ann: [Slip; 3],
+  bob: [Slip; 3],
+  relay: [Slip; 3],
+) {
+  var club = [member("K1ANN", []), member("K1BOB", []), member("W1RLY", [])]
+  for shift in 0..3 {
+    start = 10 + 200 * shift
+    span = seconds(start, start + 150)
+    (from_ann, from_bob) = (bursts("K1ANN", 12, start + 10), bursts("K1BOB", 12, start + 12))
+    club[0].logs.push(slipped(log(from_ann, span: span), ann[shift]))
+    club[1].logs.push(slipped(log(from_bob, span: span), bob[shift]))
+    club[2].logs.push(slipped(log(heard: hearing(from_ann + from_bob), span: span), relay[shift]))
+  }
+
+  survey = survey_of(club, each(timing.all_time, seconds(100, 450)))
+  for sender in ["K1ANN", "K1BOB"] {
+    link = survey.link(call(sender), call("W1RLY")) else panic("both have logs")
+    expect link.clear.missed == 0 and link.overlapped.chances == 0 and link.together.is_empty()
+  }
+}
+
+fn slipped(honest: StationLog, slip: Slip) -> StationLog {
+  ahead = 1000 * slip
+  StationLog(
+    moved(honest.span, ahead),
+    honest.clock_error,
+    honest.sent.map(it => Transmission { ..it, span: moved(it.span, ahead) }),
+    honest.heard.map(it => Reception { ..it, at: it.at + ahead }),
+  )
+}
+
+fn moved(span: Span, ahead: Int) -> Span {
+  Span { start: span.start + ahead, end: span.end + ahead }
 }

@@ -1,5 +1,6 @@
 // The part of the saved logs that a report on a period needs, and the proof that it's enough.
 import ./callsigns { Callsign }
+import ./disagreements { disagree }
 import ./links
 import ./logs { StationLog }
 import ./state { State }
@@ -58,6 +59,21 @@ spec fn may_have_heard(state: State, station: Callsign, frame: Frame) -> Bool {
 spec fn has_logged(state: State, station: Callsign, sender: Callsign, period: Span) -> Bool {
   any log: StationLog {
     state.holds(station, log) and hears_from(log, sender, period)
+  }
+}
+
+// Whether the receiver's log of the frame disagrees with `log`, which is one of `sender`'s.
+spec fn is_set_aside(
+  state: State,
+  sender: Callsign,
+  log: StationLog,
+  receiver: Callsign,
+  frame: Frame,
+) -> Bool {
+  any own: StationLog {
+    state.holds(receiver, own)
+      and own.span.encloses(frame.span)
+      and disagree(state, sender, log, own)
   }
 }
 
@@ -126,7 +142,24 @@ pub proof fn chances_are_as_logged(
   if receiver.had_a_chance(frame) { same_entries(state, period, receiver, frame) }
 }
 
+// A frame doesn't count if its log disagrees with the receiver's log of it.
+pub proof fn counted_frames_are_agreed(
+  state: State,
+  period: Span,
+  stations: [Station],
+  receiver: Station,
+  frame: Frame,
+  log: StationLog,
+) {
+  require stand_for(stations, state, period), any it in stations { identical(it, receiver) }
+  require state.holds(frame.sender, log), sends(log, frame)
+  claim if receiver.had_a_chance(frame) {
+    not is_set_aside(state, frame.sender, log, receiver.callsign, frame)
+  }
+}
+
 // A frame is clear only if no station that the receiver has ever heard could have been sending.
+// It's held against one only on the strength of a log that doesn't disagree with the receiver's.
 pub proof fn rivals_are_as_logged(
   state: State,
   period: Span,
@@ -144,7 +177,11 @@ pub proof fn rivals_are_as_logged(
   }
 
   claim links.is_together(frame, receiver, stations, other)
-    == (is_rival and surely_sent_during(state, other, frame))
+    == (is_rival and any log: StationLog {
+      state.holds(other, log)
+        and surely_overlaps(log, frame)
+        and not is_set_aside(state, other, log, receiver.callsign, frame)
+    })
 
   prove every it in stations {
     it.may_have_sent_during(frame) == may_have_sent_during(state, it.callsign, frame)

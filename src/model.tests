@@ -2,7 +2,7 @@
 // of the logs as they were sent, and calls none of the code that it checks.
 import ./callsigns { Callsign }
 import ./links { Tally }
-import ./logs { StationLog }
+import ./logs { Reception, StationLog }
 import ./timing { Span }
 import ./worlds { Member }
 
@@ -14,8 +14,8 @@ pub fn Model.receptions(self, sender: Callsign, receiver: Member) -> Int {
   })
 }
 
-fn sends_with(member: Member, span: Span, error: Int, sign: Int) -> Bool {
-  member.logs.any(log => log.sent.any(it => {
+fn sends_with(logs: [StationLog], span: Span, error: Int, sign: Int) -> Bool {
+  logs.any(log => log.sent.any(it => {
     slack = sign * (error + log.clock_error)
     it.span.start < span.end + slack and span.start - slack < it.span.end
   }))
@@ -31,6 +31,25 @@ fn surely_holds(span: Span, first: Int, last: Int, slack: Int) -> Bool {
   span.start <= first - slack and last + slack < span.end
 }
 
+fn is_listed(sender: Member, heard: Reception, error: Int) -> Bool {
+  sender.logs.any(log => log.sent.any(it => {
+    it.frame == heard.frame and (it.span.end - heard.at).abs() <= error + log.clock_error
+  }))
+}
+
+// The sender's logs that don't disagree with a receiver's log.
+fn agreeing_logs(sender: Member, log: StationLog) -> List<StationLog> {
+  sender.logs.filter(theirs => {
+    covered = log.heard.filter(it => {
+      it.sender == sender.callsign
+        and surely_holds(theirs.span, it.at, it.at, log.clock_error + theirs.clock_error)
+    })
+
+    unmatched = covered.count(it => not is_listed(sender, it, log.clock_error))
+    covered.is_empty() or 20 * unmatched < covered.size
+  })
+}
+
 // For each frame that had a chance: whether it was missed, and who surely or maybe overlapped it.
 pub data Chance { was_missed: Bool, surely: List<Callsign>, maybe: List<Callsign> }
 
@@ -42,12 +61,17 @@ pub fn Model.chances(self, sender: Member, receiver: Member) -> List<Chance> {
 
   all_sent = sender.logs.flat_map(log => log.sent.map(it => (it.span, it.frame, log.clock_error)))
   var found = List<Chance>()
-  for (span, frame, error) in all_sent {
-    for log in receiver.logs {
+  for log in receiver.logs {
+    agreed_rivals = rivals.map(it => Member { ..it, logs: agreeing_logs(it, log) })
+    agreed_frames = agreeing_logs(sender, log).flat_map(theirs => {
+      theirs.sent.map(it => (it.span, it.frame, theirs.clock_error))
+    })
+
+    for (span, frame, error) in agreed_frames {
       slack = error + log.clock_error
       if not surely_holds(log.span, span.start, span.end, slack) { continue }
       if not surely_holds(@period, span.start, span.end, slack) { continue }
-      if sends_with(receiver, span, error, 1) { continue }
+      if sends_with(receiver.logs, span, error, 1) { continue }
 
       // One reception could be of any of these, which include the frame itself.
       copies = all_sent.count(((other, other_frame, other_error)) => {
@@ -65,12 +89,12 @@ pub fn Model.chances(self, sender: Member, receiver: Member) -> List<Chance> {
 
       found.push(Chance {
         was_missed,
-        surely: rivals.filter_map(it => if sends_with(it, span, error, -1) {
+        surely: agreed_rivals.filter_map(it => if sends_with(it.logs, span, error, -1) {
           it.callsign
         } else {
           none
         }),
-        maybe: rivals.filter_map(it => if sends_with(it, span, error, 1) {
+        maybe: rivals.filter_map(it => if sends_with(it.logs, span, error, 1) {
           it.callsign
         } else {
           none
@@ -97,12 +121,7 @@ pub fn Model.confirmations(self, sender: Member, receiver: Member) -> (Int, Int)
         if not surely_holds(senders_log.span, heard.at, heard.at, slack) { continue }
         if not surely_holds(@period, heard.at, heard.at, slack) { continue }
 
-        is_listed = sender.logs.any(any_log => any_log.sent.any(it => {
-          it.frame == heard.frame
-            and (it.span.end - heard.at).abs() <= log.clock_error + any_log.clock_error
-        }))
-
-        if is_listed { matched += 1 } else { strays += 1 }
+        if is_listed(sender, heard, log.clock_error) { matched += 1 } else { strays += 1 }
       }
     }
   }

@@ -187,7 +187,7 @@ fn set_repeat_gaps(edit frames: List<Frame>) {
 }
 
 // Whether the two could be the same frame, given the sum of their own logs' clock errors.
-spec fn may_be_of(reception: Reception, id: FrameId, end: Time, slack: Int) -> Bool {
+pub spec fn may_be_of(reception: Reception, id: FrameId, end: Time, slack: Int) -> Bool {
   reception.frame == id and (reception.at - end).abs() <= slack
 }
 
