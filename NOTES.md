@@ -4,10 +4,6 @@
 SPEC.md is a short brief, so these were decided without the owner.
 - **How good are the members' clocks?** Each log states how far its times may be off. A frame is
   left out of the figures whenever that error leaves room for doubt.
-- **Should one log with a wrong clock be set aside?** A link is `disputed` only at 5% of all its
-  frames in the period. So after 300 good frames, a log of 8 that's 2 s further off than it says can
-  get two stations blamed that never overlapped. Disputing each log by itself would catch more of
-  that, but then a few bad lines could throw out a short log.
 - **How does the server know that a receiver was on?** A log covers a span of time, and vouches that
   the receiver was on throughout. At any time without a log, it's taken to be off.
 - **What about transmissions that nobody sent in?** Only a station's own log shows that it was sending.
@@ -29,10 +25,13 @@ SPEC.md is a short brief, so these were decided without the owner.
 ## Rules that must always hold
 1. Hearing a station never implies being heard by it.
 2. A receiver that was off or transmitting is never charged with a miss.
-3. Two stations are blamed for a collision only when their transmissions overlapped in time.
+3. Two stations are blamed for a collision only when their transmissions overlapped in time, and
+   their own logs show it.
 4. A log counts whole or not at all, and sending it again never counts it twice.
 5. A log that the server has confirmed is never lost, unless its station withdraws it.
 6. Nobody can send or withdraw another station's logs.
+7. Nobody is blamed at a relay on the strength of a transmission in a log that disagrees with the
+   relay's log of that frame.
 
 ## Other rules
 - Blame takes 5 overlapped and 10 clear frames, and a loss that's at least 10 points and 3 standard

@@ -81,6 +81,12 @@ surely sending too, and *clear* if by their logs none could have been. Losses ar
 missed/counted.
 A report on a period counts the frames that were surely inside it, and judges each by the whole logs.
 
+A sender's log and a receiver's *disagree* if at least 5% of what the receiver's lists from that
+sender, at times that the sender's surely covers, is unmatched in the sender's logs. One of the clocks is then
+probably wrong. So within that log of the receiver's, the frames of the sender's log aren't counted.
+They still keep other frames from being clear, but never make one overlapped, and get nobody blamed.
+A wrong clock goes unnoticed where the receiver decoded nothing from that log.
+
 A link `A>B` is A as heard at B. `heard` is all that B logged from A, and `reverse` is `B>A`'s grade.
 
 | Grade | Meaning |

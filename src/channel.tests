@@ -1,7 +1,6 @@
 // A make-believe channel, for tests. It writes the logs that its stations would keep.
 import ./callsigns { Callsign }
 import ./logs { Reception, StationLog, Transmission }
-import ./stations { Station }
 import ./timing { Span }
 
 pub fn call(word: Str) -> Callsign { callsigns.parse(word) else panic("it's a callsign") }
@@ -10,7 +9,7 @@ data Burst { sender: Text, start: Int, heard_by: List<Text> }
 
 // Each frame takes a second, and each log claims a clock error of 20 ms.
 pub type Channel {
-  members: List<Text>,
+  pub readonly members: List<Text>,
   bursts: List<Burst> = [],
   now: Int = 10_000,
   pub fast_clocks: Map<Text, Int> = Map(),
@@ -46,11 +45,4 @@ pub fn Channel.log_of(self, member: Str) -> StationLog {
   }
 
   StationLog(Span { start: 0, end: @now }, 20, sent, heard) catch e { panic("{e.advice}") }
-}
-
-pub fn Channel.stations(self) -> List<Station> {
-  @members.map(member => {
-    log = @log_of(member)
-    Station(call(member), [log], timing.all_time, Set.of(log.heard.map(it => it.sender)))
-  })
 }

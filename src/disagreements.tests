@@ -57,6 +57,35 @@ test "two logs disagree in a period that doesn't have the stray" {
     == ["K1ANN>W1RLY unrated reverse=unknown heard=10 lost_clear=0/0 lost_overlapped=0/0"]
 }
 
+test "a frame that the sender's next log lists is no stray, however far that is from the period" {
+  (first, next) = (bursts("K1ANN", 10, from: 1), bursts("K1ANN", 1, from: 4000))
+  poor_clock = StationLog(late, 5000, log(next, span: late).sent, [])
+  club = [
+    member("K1ANN", [log(first, span: early), poor_clock]),
+    member("W1RLY", [log(heard: hearing(first) + hearing(next, late_by: -2000))]),
+  ]
+  expect links_to_relay(club, seconds(0, 100))
+    == ["K1ANN>W1RLY good reverse=unknown heard=10 lost_clear=0/10 lost_overlapped=0/0"]
+}
+
+test "a frame across two of a rival's logs is held against it once, unless both disagree" {
+  (is_first_wrong, is_second_wrong) = (each(false, true), each(false, true))
+  (first, second) = (bursts("K1ANN", 1, from: 3999), bursts("K1ANN", 1, from: 4000))
+  heard = hearing(first, late_by: if is_first_wrong { -2000 } else { 0 })
+    + hearing(second, late_by: if is_second_wrong { 2000 } else { 0 })
+  across = Transmission { span: seconds(3999, 4001), frame: 0 }
+  club = [
+    member("K1ANN", [log(first, span: early), log(second, span: late)]),
+    member("K1BOB", [StationLog(seconds(0, 5000), 20, [across], [])]),
+    member("W1RLY", [log(heard: heard)]),
+  ]
+  link =
+    survey_of(club, timing.all_time).link(call("K1BOB"), call("W1RLY")) else panic("both have logs")
+  expect link.clear.chances == 0
+  expect link.together_with(call("K1ANN")).chances
+    == if is_first_wrong and is_second_wrong { 0 } else { 1 }
+}
+
 type Slip = Int where -3 <= it <= 3  // How many seconds a log's clock is ahead.
 
 // Ann and Bob take turns, and the relay hears every frame. Each keeps three logs.

@@ -1,6 +1,6 @@
 // The part of the saved logs that a report on a period needs, and the proof that it's enough.
 import ./callsigns { Callsign }
-import ./disagreements { disagree }
+import ./disagreements { disagree, Senders }
 import ./links
 import ./logs { StationLog }
 import ./state { State }
@@ -9,25 +9,37 @@ import ./stations {
 }
 import ./survey
 import ./timing { Span }
+import ./windows { Windows }
 
 // An entry that's further than this from a frame can't bear on it. An overlap allows for two
 // clocks' errors, and an identical frame for twice that.
 const margin = 4 * timing.max_clock_error
 
-data Part { callsign: Callsign, logs: List<StationLog>, senders_heard: Set<Callsign> }
+data Part {
+  callsign: Callsign,
+  logs: List<StationLog>,
+  senders_heard: Set<Callsign>,
+  disagreements: Windows<Callsign>,
+}
 
 pub type Excerpt { period: Span, parts: List<Part> }
 
 pub fn Excerpt.new(state: State, period: Span) -> Excerpt {
+  senders = Senders(state, period)
   parts = state.logs_in(period.widened(margin)).map(((callsign, logs)) => {
-    Part { callsign, logs, senders_heard: state.senders_heard(callsign) }
+    Part {
+      callsign,
+      logs,
+      senders_heard: state.senders_heard(callsign),
+      disagreements: senders.disagreements_with(state, callsign),
+    }
   })
 
   Excerpt { period, parts }
 }
 
 pub fn Excerpt.stations(self) -> List<Station> {
-  @parts.map(it => Station(it.callsign, it.logs, @period, it.senders_heard))
+  @parts.map(it => Station(it.callsign, it.logs, @period, it.senders_heard, it.disagreements))
 }
 
 // ## What the saved logs say

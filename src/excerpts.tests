@@ -53,8 +53,12 @@ test "an identical frame just outside a period leaves a reception in doubt" {
 test "what's just outside a period isn't counted in it" {
   var state = State()
   whole = Span { start: 0, end: later.end }
-  state.add("A", whole, 10, sent: [999_000, 1_000_020, 1_500_000, 1_999_980, 2_001_000])
-  state.add("B", whole, 10, heard: [("A", 999_999), ("A", 1_500_000), ("A", 2_000_000)])
+
+  // With these, the one stray at 999_999 isn't enough for the logs to disagree.
+  agreed: List<Time> = List.filled_by(20, i => 1000 * (i + 1))
+  state.add("A", whole, 10, sent: agreed + [999_000, 1_000_020, 1_500_000, 1_999_980, 2_001_000])
+  heard: List<Time> = agreed + [999_999, 1_500_000, 2_000_000]
+  state.add("B", whole, 10, heard: heard.map(at => ("A", at)))
   link = state.a_at_b()
   expect link.receptions == 1 and link.clear == Tally { chances: 1 }
 }

@@ -1,6 +1,7 @@
 // One direction of one path, measured from the receiver's logs.
 import ./callsigns { Callsign }
-import ./stations { Frame, Station }
+import ./stations { Frame, Station, surely_overlaps }
+import ./timing { Time }
 
 // A link isn't rated on fewer frames in the clear than this.
 pub const min_clear_frames = 10
@@ -26,7 +27,11 @@ pub data Link {
 }
 
 // A frame, with the other stations that were on the air during it.
-pub data Airing { frame: Frame, surely_with: List<Callsign>, maybe_with: List<Callsign> }
+pub data Airing {
+  frame: Frame,
+  surely_with: List<(Callsign, Time)>,  // Each log that shows it, as its station and a time in it.
+  maybe_with: List<Callsign>,           // These include the sure ones.
+}
 
 spec fn has_no_repeats(callsigns: [Callsign]) -> Bool {
   every j in 0..callsigns.size {
@@ -40,35 +45,40 @@ pub fn are_distinct(stations: [Station]) -> Bool {
   }
 }
 
+pub spec fn Airing.is_surely_with(self, other: Callsign) -> Bool {
+  any it in @surely_with { it.0 == other }
+}
+
 // Whether it names just the other stations that were, or may have been, sending.
 pub spec fn Airing.is_true_of(self, stations: [Station]) -> Bool {
-  (every other: Callsign {
-    @surely_with.has(other)
-      == (other != @frame.sender
-        and any it in stations { it.callsign == other and it.surely_sent_during(@frame) })
+  (every sure: (Callsign, Time) {
+    @surely_with.has(sure)
+      == (sure.0 != @frame.sender and any it in stations {
+        it.callsign == sure.0 and it.surely_overlaps_from(@frame, sure.1)
+      })
   })
-    and (every other: Callsign {
-      (@surely_with.has(other) or @maybe_with.has(other))
+    and every other: Callsign {
+      @maybe_with.has(other)
         == (other != @frame.sender
           and any it in stations { it.callsign == other and it.may_have_sent_during(@frame) })
-    })
-    and has_no_repeats(@surely_with)
+    }
 }
 
 pub fn airing(frame: Frame, stations: [Station]) -> Airing {
-  proved require are_distinct(stations)
   claim result.frame == frame and result.is_true_of(stations)
 
-  var surely_with = List<Callsign>(), maybe_with = List<Callsign>()
+  var surely_with = List<(Callsign, Time)>(), maybe_with = List<Callsign>()
   for done, station in stations {
     invariant Airing { frame, surely_with, maybe_with }.is_true_of(stations[..done])
 
     if station.callsign == frame.sender { continue }
     match station.overlap(frame) {
-      :certain => surely_with.push(station.callsign)
-      :possible => maybe_with.push(station.callsign)
-      :apart => {}
+      :certain(times) => surely_with.extend(times.map(at => (station.callsign, at)))
+      :possible => {}
+      :apart => continue
     }
+
+    maybe_with.push(station.callsign)
   }
 
   Airing { frame, surely_with, maybe_with }
@@ -81,6 +91,14 @@ spec fn is_rival(station: Station, frame: Frame, receiver: Station) -> Bool {
   station.callsign != frame.sender and receiver.senders_heard.has(station.callsign)
 }
 
+// Whether it surely sent during the frame, by a log that doesn't disagree with the receiver's.
+pub spec fn is_shown_sending(station: Station, frame: Frame, receiver: Station) -> Bool {
+  any log in station.logs {
+    surely_overlaps(log, frame)
+      and not receiver.disagrees_with(station.callsign, max(log.span.start, frame.span.start))
+  }
+}
+
 pub spec fn is_clear(frame: Frame, receiver: Station, stations: [Station]) -> Bool {
   receiver.had_a_chance(frame) and not any it in stations {
     is_rival(it, frame, receiver) and it.may_have_sent_during(frame)
@@ -89,7 +107,7 @@ pub spec fn is_clear(frame: Frame, receiver: Station, stations: [Station]) -> Bo
 
 pub spec fn is_overlapped(frame: Frame, receiver: Station, stations: [Station]) -> Bool {
   receiver.had_a_chance(frame) and any it in stations {
-    is_rival(it, frame, receiver) and it.surely_sent_during(frame)
+    is_rival(it, frame, receiver) and is_shown_sending(it, frame, receiver)
   }
 }
 
@@ -100,7 +118,7 @@ pub spec fn is_together(
   other: Callsign,
 ) -> Bool {
   receiver.had_a_chance(frame) and any it in stations {
-    it.callsign == other and is_rival(it, frame, receiver) and it.surely_sent_during(frame)
+    it.callsign == other and is_rival(it, frame, receiver) and is_shown_sending(it, frame, receiver)
   }
 }
 
@@ -139,7 +157,7 @@ pub fn Link.count_all(
   claim @counts(airings.map(it => it.frame), receiver, stations)
   claim @sender == old @sender and @receiver == old @receiver and @receptions == old @receptions
   claim every other, _ in @together {
-    (old @together).has(other) or any airing in airings { airing.surely_with.has(other) }
+    (old @together).has(other) or any airing in airings { airing.is_surely_with(other) }
   }
 
   for done, airing in airings {
@@ -171,17 +189,16 @@ fn Link.count(edit self, airing: Airing, receiver: Station, stations: ProofOnly<
 
   // A frame is held against another station only if that one surely sent at the same time.
   claim every other: Callsign {
-    if not airing.surely_with.has(other) { @together.get(other) == (old @together).get(other) }
+    if not airing.is_surely_with(other) { @together.get(other) == (old @together).get(other) }
   }
 
   was_missed = match receiver.outcome(airing.frame) {
     :heard => false
     :missed => true
-    :off | :transmitting | :repeated | :misplaced => return
+    :off | :transmitting | :disagreed | :repeated | :misplaced => return
   }
 
-  // A station that the receiver has never heard is taken to be too far away to interfere.
-  rivals = airing.surely_with.filter(other => receiver.senders_heard.has(other))
+  rivals = airing.rivals_at(receiver)
   prove every other: Callsign {
     rivals.has(other) == is_together(frame, receiver, stations, other)
   }
@@ -195,6 +212,26 @@ fn Link.count(edit self, airing: Airing, receiver: Station, stations: ProofOnly<
   } else if not airing.maybe_with.any(other => receiver.senders_heard.has(other)) {
     @clear.add(was_missed)
   }
+}
+
+// The stations that the frame is held against. One that the receiver has never heard is taken to be
+// too far away to interfere.
+fn Airing.rivals_at(self, receiver: Station) -> List<Callsign> {
+  claim has_no_repeats(result)
+  claim every other: Callsign {
+    result.has(other)
+      == (receiver.senders_heard.has(other)
+        and any it in @surely_with { it.0 == other and not receiver.disagrees_with(other, it.1) })
+  }
+
+  var rivals = List<Callsign>()
+  for (other, at) in @surely_with {
+    if receiver.senders_heard.has(other) and not receiver.disagrees_with(other, at) {
+      rivals.push_unique(other)
+    }
+  }
+
+  rivals
 }
 
 fn add_to_each(edit tallies: Map<Callsign, Tally>, rivals: [Callsign], was_missed: Bool) {
@@ -250,8 +287,10 @@ pub fn Link.grade(self) -> Grade {
 pub fn Link.is_trusted(self) -> Bool { @receptions > 0 and not @is_disputed() }
 
 // A stray makes a frame that was heard look missed, so a link with many of them can't be rated.
-fn Link.is_disputed(self) -> Bool {
-  @strays > 0 and 100 * @strays >= disputed_stray_percent * (@matched + @strays)
+fn Link.is_disputed(self) -> Bool { has_many_strays(@matched, @strays) }
+
+pub fn has_many_strays(matched: Size, strays: Size) -> Bool {
+  strays > 0 and 100 * strays >= disputed_stray_percent * (matched + strays)
 }
 
 // Whether the logs say anything at all about it.

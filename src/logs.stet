@@ -73,6 +73,10 @@ pub fn StationLog.has_heard_only_in_span(self) -> Bool {
 
 pub fn StationLog.entry_count(self) -> Size { @sent.size + @heard.size }
 
+pub fn StationLog.without_receptions(self) -> StationLog {
+  StationLog { span: @span, clock_error: @clock_error, sent: @sent, heard: [] }
+}
+
 pub fn StationLog.add_senders_to(self, edit senders: Set<Callsign>) {
   claim every sender: Callsign {
     senders.has(sender) == ((old senders).has(sender) or any it in @heard { it.sender == sender })

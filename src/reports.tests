@@ -5,7 +5,11 @@ import ./timing { Span }
 import ./worlds { Conditions, Member, random_world, survey_of }
 
 fn report(kind: Kind, channel: Channel) -> Text {
-  lines(kind, Survey(channel.stations())).join("\n")
+  lines(kind, survey_of(members_of(channel), timing.all_time)).join("\n")
+}
+
+fn members_of(channel: Channel) -> List<Member> {
+  channel.members.map(it => Member { callsign: call(it), logs: [channel.log_of(it)] })
 }
 
 test "each direction is measured by itself" {
@@ -106,10 +110,9 @@ test "a period in which a known neighbor is always drowned out doesn't make a li
   channel.send(1, "B>R")
   channel.send(10, "A>R")
   channel.send(10, "A> B>")
-  members = ["A", "B", "R"].map(it => Member { callsign: call(it), logs: [channel.log_of(it)] })
 
   // It starts just after the only frame that R heard from B.
-  survey = survey_of(members, Span { start: 15_000, end: 900_000 })
+  survey = survey_of(members_of(channel), Span { start: 15_000, end: 900_000 })
   expect lines(:weak, survey).is_empty()
   expect lines(:links, survey).filter(line => line.contains(">R ")) == [
     "A>R good reverse=unknown heard=10 lost_clear=0/10 lost_overlapped=10/10",

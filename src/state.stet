@@ -74,7 +74,7 @@ spec fn State.has_overlapping(self, station: Callsign, span: Span, logged: Span)
 }
 
 // The spans of the station's logs that overlap `span`, in order.
-fn State.spans_overlapping(self, station: Callsign, span: Span) -> List<Span> {
+pub fn State.spans_overlapping(self, station: Callsign, span: Span) -> List<Span> {
   claim if @is_valid() {
     every logged: Span {
       result.has(logged) == @has_overlapping(station, span, logged)
@@ -279,8 +279,18 @@ pub fn State.logs_in(self, period: Span) -> List<(Callsign, List<StationLog>)> {
 fn State.cut_logs(self, station: Callsign, period: Span) -> List<StationLog> {
   claim if @is_valid() { @gives(station, result, period) }
 
+  @map_logs(station, period, log => log.cut_to(period))
+}
+
+// Reads each of the station's logs that overlap `period`, whole and in order.
+pub fn State.map_logs<T: Owned>(
+  self,
+  station: Callsign,
+  period: Span,
+  f: fn(StationLog) -> T,
+) -> List<T> {
   @spans_overlapping(station, period).map(span => {
-    @logs.read((station, span.start), log => log.cut_to(period)) else panic("it was just found")
+    @logs.read((station, span.start), f) else panic("it was just found")
   })
 }
 

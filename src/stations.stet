@@ -4,7 +4,7 @@
 import ./callsigns { Callsign }
 import ./logs { FrameId, Reception, StationLog }
 import ./timing { ClockError, Span, Time }
-import ./windows { around, narrowest, widest, Window, Windows }
+import ./windows { around, widest, Window, Windows }
 
 // A transmission, with what's needed to look for it in other stations' logs.
 pub data Frame {
@@ -26,10 +26,11 @@ pub type Station {
   pub readonly period: Span,
   pub readonly logs: List<StationLog>,
   pub readonly senders_heard: Set<Callsign>,  // At any time, and not just in these logs.
+  // When the log that it was keeping disagrees with the one that a sender was.
+  pub readonly disagreements: Windows<Callsign>,
   // These say when things may really have happened, so that no search has to go log by log.
   ends: Windows<FrameId>,
   maybe_sending: Windows<()>,
-  surely_sending: Windows<()>,
   heard_near_edges: Windows<(Callsign, FrameId)>,
 } where is_in_order(logs) and logs.all(log => log.has_heard_only_in_span())
   claim every other: Window<FrameId> {
@@ -41,12 +42,6 @@ pub type Station {
   claim every other: Window<()> {
     @maybe_sending.any_meets(other) == any log in @logs {
       any it in log.sent { widest(it.span, log.clock_error).meets(other) }
-    }
-  }
-
-  claim every other: Window<()> {
-    @surely_sending.any_meets(other) == any log in @logs {
-      any it in log.sent { narrowest(it.span, log.clock_error).meets(other) }
     }
   }
 
@@ -83,18 +78,18 @@ pub fn Station.new(
   take logs: List<StationLog>,
   period: Span,
   take senders_heard: Set<Callsign>,
+  take disagreements: Windows<Callsign>,
 ) -> Station {
   require is_in_order(logs), logs.all(log => log.has_heard_only_in_span())
   claim result.callsign == callsign and result.period == period and result.logs == old logs
   claim identical(result.senders_heard, old senders_heard)
+  claim identical(result.disagreements, old disagreements)
 
   ends = Windows(
     logs.flat_map(log => log.sent.map(it => around(it.frame, it.span.end, log.clock_error)))
   )
   maybe_sending =
     Windows(logs.flat_map(log => log.sent.map(it => widest(it.span, log.clock_error))))
-  surely_sending =
-    Windows(logs.flat_map(log => log.sent.map(it => narrowest(it.span, log.clock_error))))
   heard_near_edges = Windows(logs.flat_map(log => {
     log.heard.filter_map(it => {
       if is_near_edge(it, log) {
@@ -110,9 +105,9 @@ pub fn Station.new(
     period,
     logs,
     senders_heard,
+    disagreements,
     ends,
     maybe_sending,
-    surely_sending,
     heard_near_edges,
   }
 }
@@ -206,12 +201,23 @@ pub fn Station.confirms(self, reception: Reception, their_error: ClockError) -> 
     }
   }
 
-  _ = try @log_around(reception.at, reception.at, their_error)
+  _ = try @log_around(@period, reception.at, reception.at, their_error)
+  @has_match_for(reception, their_error)
+}
+
+pub fn Station.has_match_for(self, reception: Reception, their_error: ClockError) -> Bool {
+  claim result == any log in @logs {
+    any it in log.sent {
+      may_be_of(reception, it.frame, it.span.end, log.clock_error + their_error)
+    }
+  }
+
   @ends.meet(around(reception.frame, reception.at, their_error))
 }
 
-// `possible` means that it depends on how far off the clocks were.
-pub type Overlap = apart | possible | certain
+// `possible` means that it depends on how far off the clocks were. `certain` has a time for each
+// log that shows it, which is the frame's first moment in that log.
+pub type Overlap = apart | possible | certain(List<Time>)
 
 // Whether two spans share an instant once each has been moved by its clock's offset.
 spec fn meet(a: Span, a_offset: Int, b: Span, b_offset: Int) -> Bool {
@@ -260,13 +266,40 @@ pub spec fn Station.surely_sent_during(self, frame: Frame) -> Bool {
   any log in @logs { surely_overlaps(log, frame) }
 }
 
+// Whether a log that surely overlaps the frame has `at` as the frame's first moment in it.
+pub spec fn Station.surely_overlaps_from(self, frame: Frame, at: Int) -> Bool {
+  any log in @logs {
+    surely_overlaps(log, frame) and at == max(log.span.start, frame.span.start)
+  }
+}
+
 // Whether this station was transmitting during another's frame.
 pub fn Station.overlap(self, frame: Frame) -> Overlap {
-  claim (result is :certain) == @surely_sent_during(frame)
+  claim (result is :certain(_)) == @surely_sent_during(frame)
   claim (result is :apart) == not @may_have_sent_during(frame)
+  claim if result is :certain(times) {
+    every at: Time { times.has(at) == @surely_overlaps_from(frame, at) }
+  }
 
   if not @maybe_sending.meet(widest(frame.span, frame.clock_error)) { return :apart }
-  if @surely_sending.meet(narrowest(frame.span, frame.clock_error)) { :certain } else { :possible }
+
+  // One sender's frames don't overlap, so all of them together visit each log about once.
+  proof all_in_order(@logs)
+  first = @logs.partition_point(it => it.span.end <= frame.span.start)
+  end = @logs.partition_point(it => it.span.start < frame.span.end)
+  times: List<Time> = @logs[first..end].filter_map(log => {
+    if shows_overlap(log, frame) { max(log.span.start, frame.span.start) } else { none }
+  })
+
+  if times.is_empty() { :possible } else { :certain(times) }
+}
+
+fn shows_overlap(log: StationLog, frame: Frame) -> Bool {
+  claim result == surely_overlaps(log, frame)
+
+  slack = frame.clock_error + log.clock_error
+  at = log.sent.partition_point(it => it.span.end <= frame.span.start + slack)
+  log.sent.get(at) is some(it) and it.span.start + slack < frame.span.end
 }
 
 // ## What it heard
@@ -280,11 +313,17 @@ pub spec fn Station.has_logged(self, sender: Callsign) -> Bool {
   any log in @logs { hears_from(log, sender, @period) }
 }
 
+// Whether the log that it was keeping at that time disagrees with the one that `sender` was.
+pub fn Station.disagrees_with(self, sender: Callsign, at: Time) -> Bool {
+  @disagreements.meet(around(sender, at, 0))
+}
+
 pub type Outcome =
   | heard
   | missed
   | off           // No log shows that the receiver was on for the whole frame, in the period.
   | transmitting  // It was, or may have been.
+  | disagreed     // The log that covers it disagrees with the one that it was sent in.
   | repeated      // An identical frame is so near that a reception could be of either.
   | misplaced     // The log that covers it doesn't list it, but a neighboring log may.
 
@@ -313,11 +352,13 @@ pub spec fn Station.may_have_heard(self, frame: Frame) -> Bool {
 
 // Whether it was surely listening, and its logs leave no doubt about whether it heard the frame.
 pub spec fn Station.had_a_chance(self, frame: Frame) -> Bool {
-  not @may_have_sent_during(frame) and any log in @logs {
-    covers(log, @period, frame.span.start, frame.span.end, frame.clock_error)
-      and not (frame.repeat_gap is some(gap) and gap <= 2 * log.clock_error)
-      and (may_list(log, frame) or not @may_have_heard(frame))
-  }
+  not @may_have_sent_during(frame)
+    and not @disagrees_with(frame.sender, frame.span.start)
+    and any log in @logs {
+      covers(log, @period, frame.span.start, frame.span.end, frame.clock_error)
+        and not (frame.repeat_gap is some(gap) and gap <= 2 * log.clock_error)
+        and (may_list(log, frame) or not @may_have_heard(frame))
+    }
 }
 
 // What became of another station's frame at this one.
@@ -329,8 +370,9 @@ pub fn Station.outcome(self, frame: Frame) -> Outcome {
   claim if result is :missed { not @may_have_heard(frame) }
 
   proof all_in_order(@logs)
-  log = @log_around(frame.span.start, frame.span.end, frame.clock_error) else return :off
+  log = @log_around(@period, frame.span.start, frame.span.end, frame.clock_error) else return :off
   if @overlap(frame) is not :apart { return :transmitting }
+  if @disagrees_with(frame.sender, frame.span.start) { return :disagreed }
 
   if frame.repeat_gap is some(gap) and gap <= 2 * log.clock_error { return :repeated }
 
@@ -348,17 +390,23 @@ fn lists(log: StationLog, frame: Frame) -> Bool {
 }
 
 // Finds the log that surely covers `first` through `last`, which are times by another's clock, if
-// those are surely in the period.
-fn Station.log_around(self, first: Int, last: Int, their_error: ClockError) -> read StationLog? {
+// those are surely in `period`.
+pub fn Station.log_around(
+  self,
+  period: Span,
+  first: Int,
+  last: Int,
+  their_error: ClockError,
+) -> read StationLog? {
   require 0 <= first <= last <= timing.all_time.end
-  claim (result is none) == not any log in @logs { covers(log, @period, first, last, their_error) }
+  claim (result is none) == not any log in @logs { covers(log, period, first, last, their_error) }
   claim if result is some(log) {
-    @logs.has(log) and covers(log, @period, first, last, their_error)
+    @logs.has(log) and covers(log, period, first, last, their_error)
   }
 
   proof all_in_order(@logs)
   log = try @logs.get(@logs.partition_point(it => it.span.end <= first))
   slack = their_error + log.clock_error
-  if not @period.has(first - slack) or not @period.has(last + slack) { return none }
+  if not period.has(first - slack) or not period.has(last + slack) { return none }
   if log.span.has(first - slack) and log.span.has(last + slack) { log } else { none }
 }

@@ -29,7 +29,7 @@ fn log_of(
 }
 
 fn station(callsign: Callsign, logs: List<StationLog>) -> Station {
-  Station(callsign, logs, timing.all_time, Set())
+  Station(callsign, logs, timing.all_time, Set(), Windows([]))
 }
 
 fn at_bob(logs: List<StationLog>) -> Outcome { station(bob, logs).outcome(from_ann) }
@@ -78,8 +78,8 @@ test "an overlap is certain only if no clock error could undo it" {
     ((500, 970), Overlap.apart),
     ((500, 971), Overlap.possible),
     ((500, 1030), Overlap.possible),
-    ((500, 1031), Overlap.certain),
-    ((1969, 2500), Overlap.certain),
+    ((500, 1031), Overlap.certain([1000])),
+    ((1969, 2500), Overlap.certain([1000])),
     ((1970, 2500), Overlap.possible),
     ((2030, 2500), Overlap.apart),
   )

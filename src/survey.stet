@@ -189,7 +189,7 @@ fn Survey.count_frames(edit self, sender: Station, stations: [Station]) {
   }
 
   prove every airing in airings {
-    every other in airing.surely_with { sent_together(stations, sender.callsign, other) }
+    every sure in airing.surely_with { sent_together(stations, sender.callsign, sure.0) }
   }
 
   for done, receiver in stations {

@@ -3,6 +3,7 @@ import ./links { Tally }
 import ./logs { Reception, Transmission }
 import ./model { Model, tally }
 import ./timing { Span }
+import ./windows { Windows }
 import ./worlds { clash, Conditions, Member, names, random_world, survey_of }
 
 test "the map agrees with what really happened" (seed: u64) {
@@ -123,10 +124,28 @@ fn Stretch.logs(self, start: timing.Time, other: Callsign) -> List<StationLog> {
 // Two stretches are more logs than the quota allows, so these don't go through the store.
 fn crowded(name: Str, stretches: [Stretch; 2], other: Str) -> Station {
   logs = stretches[0].logs(0, call(other)) + stretches[1].logs(crowd, call(other))
-  Station(call(name), logs, timing.all_time, Set.of([call(other)]))
+  Station(call(name), logs, timing.all_time, Set.of([call(other)]), Windows([]))
 }
 
 test "a report finishes, however two stations crowd their logs" (a: [Stretch; 2], b: [Stretch; 2]) {
   survey = Survey([crowded("A", a, "B"), crowded("B", b, "A")])
   expect survey.link(call("A"), call("B"))?.receptions == crowd * b.count(it => it.habit is :hears)
+}
+
+// B's one long frame meets all of A's logs, and each of those disagrees with R's.
+test "a report isn't held up by many logs that disagree" {
+  whole = Span { start: 0, end: 2 * crowd }
+  short_logs = List.filled_by(crowd, i => {
+    StationLog(instant(1 + i), 0, [Transmission { span: instant(1 + i), frame: 1 }], [])
+  })
+
+  strays = List.filled_by(crowd, i => Reception { sender: call("A"), frame: 2, at: 1 + i })
+  long_frame = Transmission { span: Span { start: 1, end: 1 + crowd }, frame: 3 }
+  members = [
+    Member { callsign: call("A"), logs: short_logs },
+    Member { callsign: call("B"), logs: [StationLog(whole, 0, [long_frame], [])] },
+    Member { callsign: call("R"), logs: [StationLog(whole, 0, [], strays)] },
+  ]
+  link = survey_of(members, timing.all_time).link(call("B"), call("R")) else panic("both have logs")
+  expect link.clear == Tally {} and link.overlapped == Tally {}
 }
