@@ -113,18 +113,20 @@ whatever the clocks' offsets were, within the errors that the logs state.
   period.
 - A frame counts as heard or lost only if one of that link's own receiver's logs surely covers it, and
   none of the receiver's logged transmissions could have overlapped it.
+- A frame is left out for a disagreement only if its log disagrees with the receiver's log of it, and
+  then it never counts.
 - A counted frame is lost exactly when none of the receiver's logs could list it.
 - A frame is clear only if no other station that the receiver has ever heard has a logged
   transmission that could have overlapped it. It's held against such a station exactly when one surely
-  did.
+  did, in a log that doesn't disagree with the receiver's log of the frame.
 - A link's lost/counted figures take each of its sender's frames that qualifies, once, and no others.
 - Two stations are named in a collision only if each logged a transmission, and those surely
   overlapped. The figures shown are those of their links to that relay, and at least one frame was
   lost in an overlap.
 
-src/links.stet and src/survey.stet say what the figures count, and src/excerpts.stet ties that to the
-saved logs. The proofs stop at the figures, before they're put into words. They're about the reports
-that finish, and don't rule out a panic.
+src/links.stet and src/survey.stet say what the figures count, src/disagreements.stet says when logs
+disagree, and src/excerpts.stet ties that to the saved logs. The proofs stop at the figures, before
+they're put into words. They're about the reports that finish, and don't rule out a panic.
 
 ### The saved logs
 - A change adds or removes whole logs, and never edits one. No two of a station's logs overlap.

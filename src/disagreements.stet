@@ -4,8 +4,8 @@ import ./links
 import ./logs { Reception, StationLog }
 import ./state { State }
 import ./stations { covers, may_be_of, Station }
-import ./timing { Span }
-import ./windows { Window, Windows }
+import ./timing { ClockError, Span, Time }
+import ./windows { around, Window }
 
 spec fn is_covered(reception: Reception, error: Int, sender: Callsign, log: StationLog) -> Bool {
   reception.sender == sender and covers(log, timing.all_time, reception.at, reception.at, error)
@@ -19,55 +19,200 @@ spec fn is_matched(state: State, reception: Reception, error: Int) -> Bool {
   }
 }
 
-// Whether a log of the sender's disagrees with a receiver's.
-pub spec fn disagree(state: State, sender: Callsign, theirs: StationLog, own: StationLog) -> Bool {
-  covered = own.heard.count(it => is_covered(it, own.clock_error, sender, theirs))
-  unmatched = own.heard.count(it => {
-    is_covered(it, own.clock_error, sender, theirs) and not is_matched(state, it, own.clock_error)
-  })
-
-  covered > 0 and 20 * unmatched >= covered
+spec fn count_covered(heard: [Reception], error: Int, sender: Callsign, log: StationLog) -> Int {
+  heard.count(it => is_covered(it, error, sender, log))
 }
 
+spec fn count_unmatched(
+  state: State,
+  heard: [Reception],
+  error: Int,
+  sender: Callsign,
+  log: StationLog,
+) -> Int {
+  heard.count(it => is_covered(it, error, sender, log) and not is_matched(state, it, error))
+}
+
+// Whether a log of the sender's disagrees with a receiver's.
+pub spec fn disagree(state: State, sender: Callsign, theirs: StationLog, own: StationLog) -> Bool {
+  covered = count_covered(own.heard, own.clock_error, sender, theirs)
+  covered > 0 and 20 * count_unmatched(state, own.heard, own.clock_error, sender, theirs) >= covered
+}
+
+// Whether the logs that the two were keeping at that time disagree.
+pub spec fn disagree_at(state: State, sender: Callsign, receiver: Callsign, at: Int) -> Bool {
+  any own: StationLog {
+    state.holds(receiver, own) and disagrees_at(state, sender, own, at)
+  }
+}
+
+spec fn disagrees_at(state: State, sender: Callsign, own: StationLog, at: Int) -> Bool {
+  own.span.start <= at < own.span.end and any theirs: StationLog {
+    state.holds(sender, theirs)
+      and theirs.span.start <= at < theirs.span.end
+      and disagree(state, sender, theirs, own)
+  }
+}
+
+// ## What the senders say
+
 // What each station sent, by the whole of each log that overlaps `period`.
-pub type Senders { period: Span, stations: Map<Callsign, Station> }
+pub type Senders {
+  pub readonly state: read State,
+  pub readonly period: Span,
+  stations: Map<Callsign, Station>,
+}
+  claim if @state.is_valid() {
+    every callsign: Callsign {
+      if @stations.get(callsign) is some(it) {
+        speak_for(it.logs, @state, callsign, @period)
+      } else {
+        every log: StationLog { not @state.holds(callsign, log) }
+      }
+    }
+  }
+
+// A reception that one log covers may be of a frame in another that's this near.
+const reach = 2 * timing.max_clock_error
+
+spec fn sends_as(log: StationLog, whole: StationLog) -> Bool {
+  log.span == whole.span and log.clock_error == whole.clock_error and log.sent == whole.sent
+}
+
+// Whether these are the station's logs, and include all that are in reach of one in the period.
+spec fn speak_for(logs: [StationLog], state: State, station: Callsign, period: Span) -> Bool {
+  (every log in logs {
+    state.log_at(station, log.span.start) is some(whole) and sends_as(log, whole)
+  })
+    and every inside: StationLog {
+      every near: StationLog {
+        if state.holds(station, inside)
+            and inside.span.overlaps(period)
+            and state.holds(station, near)
+            and near.span.start < inside.span.end + reach
+            and inside.span.start - reach < near.span.end {
+          any log in logs { sends_as(log, near) }
+        }
+      }
+    }
+}
 
 pub fn Senders.new(state: State, period: Span) -> Senders {
-  Senders { period, stations: Map.of(state.stations(), it => (it, sender(state, it, period))) }
+  claim identical(result.state, state) and result.period == period
+
+  var stations = Map<Callsign, Station>()
+  callsigns = state.stations()
+  for done, callsign in callsigns {
+    invariant every it in callsigns[..done] { stations.has(it) }
+    invariant every key, it in stations {
+      not state.is_valid() or speak_for(it.logs, state, key, period)
+    }
+
+    stations[callsign] = sender(state, callsign, period)
+  }
+
+  Senders { state, period, stations }
 }
 
 fn sender(state: State, callsign: Callsign, period: Span) -> Station {
+  claim if state.is_valid() { speak_for(result.logs, state, callsign, period) }
+
   var whole = period
-  for it in state.spans_overlapping(callsign, period) {
+  spans = state.spans_overlapping(callsign, period)
+  for done, it in spans {
+    invariant every span in spans[..done] { whole.encloses(span) }
+
     whole = Span { start: min(whole.start, it.start), end: max(whole.end, it.end) }
   }
 
-  // A reception that one of those logs covers may be of a frame in a neighboring log.
-  reach = whole.widened(2 * timing.max_clock_error)
-  logs = state.map_logs(callsign, reach, log => log.without_receptions())
-  Station(callsign, logs, timing.all_time, Set(), Windows([]))
+  logs = state.spans_overlapping(callsign, whole.widened(reach)).map(span => {
+    state.read_log(callsign, span, log => log.without_receptions())
+  })
+
+  Station(callsign, logs, timing.all_time, Set())
 }
+
+// The span of the sender's log that surely covers the reception, if that overlaps the period, and
+// whether the reception is matched.
+fn Senders.check(self, reception: Reception, error: ClockError) -> (Span, Bool)? {
+  claim if @state.is_valid() {
+    every theirs: StationLog {
+      if @state.holds(reception.sender, theirs) and theirs.span.overlaps(@period) {
+        (result is some(it) and it.0 == theirs.span)
+          == is_covered(reception, error, reception.sender, theirs)
+      }
+    }
+  }
+
+  claim if @state.is_valid() and result is some(it) {
+    @state.log_at(reception.sender, it.0.start) is some(theirs)
+      and theirs.span == it.0
+      and it.1 == is_matched(@state, reception, error)
+  }
+
+  station = try @stations.get(reception.sender)
+  theirs = try station.log_around(timing.all_time, reception.at, reception.at, error)
+  if not theirs.span.overlaps(@period) { return none }
+  (theirs.span, station.has_match_for(reception, error))
+}
+
+// ## Where a receiver says otherwise
 
 // Under each sender, the time that one of its logs shares with one of the receiver's, if the two
 // disagree. A station's logs don't overlap, so a time is enough to name the pair.
-pub fn Senders.disagreements_with(self, state: State, receiver: Callsign) -> Windows<Callsign> {
-  Windows(state.map_logs(receiver, @period, own => @disagreements_in(own)).join([]))
+pub fn Senders.disagreements_with(self, receiver: Callsign) -> List<Window<Callsign>> {
+  claim if @state.is_valid() {
+    every sender: Callsign {
+      every at: Time {
+        if @period.has(at) {
+          (any it in result { it.meets(around(sender, at, 0)) })
+            == disagree_at(@state, sender, receiver, at)
+        }
+      }
+    }
+  }
+
+  var found = List<Window<Callsign>>()
+  spans = @state.spans_overlapping(receiver, @period)
+  for done, span in spans {
+    invariant if @state.is_valid() {
+      every sender: Callsign {
+        every at: Time {
+          if @period.has(at) {
+            (any it in found { it.meets(around(sender, at, 0)) }) == any i in 0..done {
+              @state.log_at(receiver, spans[i].start) is some(own)
+                and disagrees_at(@state, sender, own, at)
+            }
+          }
+        }
+      }
+    }
+
+    found += @state.read_log(receiver, span, own => @disagreements_in(own))
+  }
+
+  found
 }
 
-data Matches { matched: Size = 0, strays: Size = 0 }
-
 fn Senders.disagreements_in(self, own: StationLog) -> List<Window<Callsign>> {
-  var by_log = Map<(Callsign, Span), Matches>()
-  for it in own.heard {
-    station = @stations.get(it.sender) else continue
-    theirs = station.log_around(timing.all_time, it.at, it.at, own.clock_error) else continue
-    if not theirs.span.overlaps(@period) { continue }
+  claim if @state.is_valid() {
+    every sender: Callsign {
+      every at: Time {
+        if @period.has(at) {
+          (any it in result { it.meets(around(sender, at, 0)) })
+            == disagrees_at(@state, sender, own, at)
+        }
+      }
+    }
+  }
 
-    edit matches = by_log.get_or_insert((it.sender, theirs.span), Matches {})
-    if station.has_match_for(it, own.clock_error) {
-      matches.matched += 1
-    } else {
-      matches.strays += 1
+  by_log = @matches_by_log(own)
+  prove every key, it in by_log {
+    if @state.is_valid() and key.1.overlaps(@period) {
+      @state.log_at(key.0, key.1.start) is some(theirs)
+        and @state.holds(key.0, theirs)
+        and theirs.span == key.1
+        and links.has_many_strays(it.matched, it.strays) == disagree(@state, key.0, theirs, own)
     }
   }
 
@@ -75,4 +220,44 @@ fn Senders.disagreements_in(self, own: StationLog) -> List<Window<Callsign>> {
     if not links.has_many_strays(it.matched, it.strays) { return none }
     Window { key, start: max(span.start, own.span.start), end: min(span.end, own.span.end) }
   })
+}
+
+data Matches { matched: Size = 0, strays: Size = 0 }
+
+spec fn counts(
+  by_log: Map<(Callsign, Span), Matches>,
+  heard: [Reception],
+  error: Int,
+  state: State,
+  period: Span,
+) -> Bool {
+  (every key, _ in by_log {
+    state.log_at(key.0, key.1.start) is some(theirs) and theirs.span == key.1
+  })
+    and every sender: Callsign {
+      every theirs: StationLog {
+        if state.holds(sender, theirs) and theirs.span.overlaps(period) {
+          matches = by_log.get((sender, theirs.span)) else Matches {}
+          matches.matched + matches.strays == count_covered(heard, error, sender, theirs)
+            and matches.strays == count_unmatched(state, heard, error, sender, theirs)
+        }
+      }
+    }
+}
+
+fn Senders.matches_by_log(self, own: StationLog) -> Map<(Callsign, Span), Matches> {
+  claim if @state.is_valid() { counts(result, own.heard, own.clock_error, @state, @period) }
+
+  var by_log = Map<(Callsign, Span), Matches>()
+  for done, it in own.heard {
+    invariant if @state.is_valid() {
+      counts(by_log, own.heard[..done], own.clock_error, @state, @period)
+    }
+
+    (span, has_match) = @check(it, own.clock_error) else continue
+    edit matches = by_log.get_or_insert((it.sender, span), Matches {})
+    if has_match { matches.matched += 1 } else { matches.strays += 1 }
+  }
+
+  by_log
 }

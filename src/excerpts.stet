@@ -1,6 +1,6 @@
 // The part of the saved logs that a report on a period needs, and the proof that it's enough.
 import ./callsigns { Callsign }
-import ./disagreements { disagree, Senders }
+import ./disagreements { disagree, disagree_at, Senders }
 import ./links
 import ./logs { StationLog }
 import ./state { State }
@@ -8,8 +8,8 @@ import ./stations {
   covers, Frame, hears_from, may_list, may_overlap, sends, Station, surely_overlaps,
 }
 import ./survey
-import ./timing { Span }
-import ./windows { Windows }
+import ./timing { Span, Time }
+import ./windows { Window }
 
 // An entry that's further than this from a frame can't bear on it. An overlap allows for two
 // clocks' errors, and an identical frame for twice that.
@@ -19,7 +19,7 @@ data Part {
   callsign: Callsign,
   logs: List<StationLog>,
   senders_heard: Set<Callsign>,
-  disagreements: Windows<Callsign>,
+  disagreements: List<Window<Callsign>>,
 }
 
 pub type Excerpt { period: Span, parts: List<Part> }
@@ -31,7 +31,7 @@ pub fn Excerpt.new(state: State, period: Span) -> Excerpt {
       callsign,
       logs,
       senders_heard: state.senders_heard(callsign),
-      disagreements: senders.disagreements_with(state, callsign),
+      disagreements: senders.disagreements_with(callsign),
     }
   })
 
@@ -89,10 +89,31 @@ spec fn is_set_aside(
   }
 }
 
+// Whether it surely sent during the frame, by a log that isn't set aside at the receiver.
+spec fn is_shown_sending(
+  state: State,
+  station: Callsign,
+  receiver: Callsign,
+  frame: Frame,
+) -> Bool {
+  any log: StationLog {
+    state.holds(station, log)
+      and surely_overlaps(log, frame)
+      and not is_set_aside(state, station, log, receiver, frame)
+  }
+}
+
 // ## A report on a period agrees with them
 
 spec fn stands_for(station: Station, state: State, period: Span) -> Bool {
   station.period == period
+    and (every sender: Callsign {
+      every at: Time {
+        if period.has(at) {
+          station.disagrees_with(sender, at) == disagree_at(state, sender, station.callsign, at)
+        }
+      }
+    })
     and state.gives(station.callsign, station.logs, period.widened(margin))
     and every sender: Callsign {
       station.senders_heard.has(sender) == state.has_ever_logged(station.callsign, sender)
@@ -168,6 +189,11 @@ pub proof fn counted_frames_are_agreed(
   claim if receiver.had_a_chance(frame) {
     not is_set_aside(state, frame.sender, log, receiver.callsign, frame)
   }
+
+  // No other frame is left out for that reason.
+  claim if receiver.outcome(frame) is :disagreed {
+    is_set_aside(state, frame.sender, log, receiver.callsign, frame)
+  }
 }
 
 // A frame is clear only if no station that the receiver has ever heard could have been sending.
@@ -189,17 +215,15 @@ pub proof fn rivals_are_as_logged(
   }
 
   claim links.is_together(frame, receiver, stations, other)
-    == (is_rival and any log: StationLog {
-      state.holds(other, log)
-        and surely_overlaps(log, frame)
-        and not is_set_aside(state, other, log, receiver.callsign, frame)
-    })
+    == (is_rival and is_shown_sending(state, other, receiver.callsign, frame))
 
   prove every it in stations {
     it.may_have_sent_during(frame) == may_have_sent_during(state, it.callsign, frame)
-      and it.surely_sent_during(frame) == surely_sent_during(state, it.callsign, frame)
+      and links.is_shown_sending(it, frame, receiver)
+        == is_shown_sending(state, it.callsign, receiver.callsign, frame)
   } by {
     same_entries(state, period, it, frame)
+    same_sure_overlaps(state, period, it, receiver, frame)
   }
 }
 
@@ -240,4 +264,64 @@ proof fn same_entries(state: State, period: Span, station: Station, frame: Frame
   claim station.may_have_sent_during(frame) == may_have_sent_during(state, station.callsign, frame)
   claim station.surely_sent_during(frame) == surely_sent_during(state, station.callsign, frame)
   claim station.may_have_heard(frame) == may_have_heard(state, station.callsign, frame)
+}
+
+// One moment that a log shares with a frame is enough to look up whether it's set aside.
+proof fn same_disagreement(
+  state: State,
+  period: Span,
+  receiver: Station,
+  frame: Frame,
+  sender: Callsign,
+  log: StationLog,
+  at: Time,
+) {
+  require state.is_valid(), stands_for(receiver, state, period), receiver.was_on_during(frame)
+  require state.holds(sender, log), log.span.has(at), frame.span.has(at)
+  claim receiver.disagrees_with(sender, at)
+    == is_set_aside(state, sender, log, receiver.callsign, frame)
+
+  prove was_on(state, receiver.callsign, frame, period)
+  prove receiver.disagrees_with(sender, at) == disagree_at(state, sender, receiver.callsign, at)
+}
+
+proof fn same_sure_overlaps(
+  state: State,
+  period: Span,
+  station: Station,
+  receiver: Station,
+  frame: Frame,
+) {
+  require state.is_valid(), stands_for(station, state, period), stands_for(receiver, state, period)
+  require receiver.was_on_during(frame)
+  claim links.is_shown_sending(station, frame, receiver)
+    == is_shown_sending(state, station.callsign, receiver.callsign, frame)
+
+  prove is_inside(frame, period)
+  prove every log: StationLog {
+    if state.holds(station.callsign, log) and surely_overlaps(log, frame) {
+      log.span.overlaps(frame.span)
+        and receiver.disagrees_with(station.callsign, max(log.span.start, frame.span.start))
+          == is_set_aside(state, station.callsign, log, receiver.callsign, frame)
+    }
+  } by {
+    same_disagreement(
+      state,
+      period,
+      receiver,
+      frame,
+      station.callsign,
+      log,
+      max(log.span.start, frame.span.start),
+    )
+  }
+
+  prove every cut in station.logs {
+    every log: StationLog {
+      if cut.is_cut_from(log, period.widened(margin)) {
+        surely_overlaps(cut, frame) == surely_overlaps(log, frame)
+          and max(cut.span.start, frame.span.start) == max(log.span.start, frame.span.start)
+      }
+    }
+  }
 }

@@ -198,7 +198,7 @@ fn Link.count(edit self, airing: Airing, receiver: Station, stations: ProofOnly<
     :off | :transmitting | :disagreed | :repeated | :misplaced => return
   }
 
-  rivals = airing.rivals_at(receiver)
+  rivals = airing.rivals_at(receiver, stations)
   prove every other: Callsign {
     rivals.has(other) == is_together(frame, receiver, stations, other)
   }
@@ -216,16 +216,36 @@ fn Link.count(edit self, airing: Airing, receiver: Station, stations: ProofOnly<
 
 // The stations that the frame is held against. One that the receiver has never heard is taken to be
 // too far away to interfere.
-fn Airing.rivals_at(self, receiver: Station) -> List<Callsign> {
+fn Airing.rivals_at(self, receiver: Station, stations: ProofOnly<List<Station>>) -> List<Callsign> {
+  proved require @is_true_of(stations)
   claim has_no_repeats(result)
+  claim every other in result { @is_surely_with(other) }
   claim every other: Callsign {
-    result.has(other)
-      == (receiver.senders_heard.has(other)
-        and any it in @surely_with { it.0 == other and not receiver.disagrees_with(other, it.1) })
+    result.has(other) == any it in stations {
+      it.callsign == other
+        and is_rival(it, @frame, receiver)
+        and is_shown_sending(it, @frame, receiver)
+    }
+  }
+
+  prove every it in stations {
+    every log in it.logs {
+      if it.callsign != @frame.sender and surely_overlaps(log, @frame) {
+        @surely_with.has((it.callsign, max(log.span.start, @frame.span.start)))
+      }
+    }
   }
 
   var rivals = List<Callsign>()
-  for (other, at) in @surely_with {
+  for done, (other, at) in @surely_with {
+    invariant has_no_repeats(rivals)
+    invariant every rival: Callsign {
+      rivals.has(rival)
+        == (receiver.senders_heard.has(rival) and any it in @surely_with[..done] {
+          it.0 == rival and not receiver.disagrees_with(rival, it.1)
+        })
+    }
+
     if receiver.senders_heard.has(other) and not receiver.disagrees_with(other, at) {
       rivals.push_unique(other)
     }

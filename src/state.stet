@@ -279,19 +279,13 @@ pub fn State.logs_in(self, period: Span) -> List<(Callsign, List<StationLog>)> {
 fn State.cut_logs(self, station: Callsign, period: Span) -> List<StationLog> {
   claim if @is_valid() { @gives(station, result, period) }
 
-  @map_logs(station, period, log => log.cut_to(period))
+  @spans_overlapping(station, period)
+    .map(span => @read_log(station, span, log => log.cut_to(period)))
 }
 
-// Reads each of the station's logs that overlap `period`, whole and in order.
-pub fn State.map_logs<T: Owned>(
-  self,
-  station: Callsign,
-  period: Span,
-  f: fn(StationLog) -> T,
-) -> List<T> {
-  @spans_overlapping(station, period).map(span => {
-    @logs.read((station, span.start), f) else panic("it was just found")
-  })
+// `span` comes from `spans_overlapping`.
+pub fn State.read_log<T: Owned>(self, station: Callsign, span: Span, f: fn(StationLog) -> T) -> T {
+  @logs.read((station, span.start), f) else panic("it was just found")
 }
 
 pub spec fn State.has_ever_logged(self, station: Callsign, sender: Callsign) -> Bool {

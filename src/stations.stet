@@ -78,12 +78,14 @@ pub fn Station.new(
   take logs: List<StationLog>,
   period: Span,
   take senders_heard: Set<Callsign>,
-  take disagreements: Windows<Callsign>,
+  take disagreements: List<Window<Callsign>> = [],
 ) -> Station {
   require is_in_order(logs), logs.all(log => log.has_heard_only_in_span())
   claim result.callsign == callsign and result.period == period and result.logs == old logs
   claim identical(result.senders_heard, old senders_heard)
-  claim identical(result.disagreements, old disagreements)
+  claim every other: Window<Callsign> {
+    result.disagreements.any_meets(other) == any it in old disagreements { it.meets(other) }
+  }
 
   ends = Windows(
     logs.flat_map(log => log.sent.map(it => around(it.frame, it.span.end, log.clock_error)))
@@ -105,7 +107,7 @@ pub fn Station.new(
     period,
     logs,
     senders_heard,
-    disagreements,
+    disagreements: Windows(disagreements),
     ends,
     maybe_sending,
     heard_near_edges,

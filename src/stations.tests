@@ -29,7 +29,7 @@ fn log_of(
 }
 
 fn station(callsign: Callsign, logs: List<StationLog>) -> Station {
-  Station(callsign, logs, timing.all_time, Set(), Windows([]))
+  Station(callsign, logs, timing.all_time, Set())
 }
 
 fn at_bob(logs: List<StationLog>) -> Outcome { station(bob, logs).outcome(from_ann) }

@@ -3,7 +3,6 @@ import ./links { Tally }
 import ./logs { Reception, Transmission }
 import ./model { Model, tally }
 import ./timing { Span }
-import ./windows { Windows }
 import ./worlds { clash, Conditions, Member, names, random_world, survey_of }
 
 test "the map agrees with what really happened" (seed: u64) {
@@ -124,7 +123,7 @@ fn Stretch.logs(self, start: timing.Time, other: Callsign) -> List<StationLog> {
 // Two stretches are more logs than the quota allows, so these don't go through the store.
 fn crowded(name: Str, stretches: [Stretch; 2], other: Str) -> Station {
   logs = stretches[0].logs(0, call(other)) + stretches[1].logs(crowd, call(other))
-  Station(call(name), logs, timing.all_time, Set.of([call(other)]), Windows([]))
+  Station(call(name), logs, timing.all_time, Set.of([call(other)]))
 }
 
 test "a report finishes, however two stations crowd their logs" (a: [Stretch; 2], b: [Stretch; 2]) {
