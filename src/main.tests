@@ -137,6 +137,40 @@ test "a report on a period doesn't charge a receiver that may have been sending 
   })
 }
 
+test "a station's own log decides whether it was sending, until it's withdrawn" {
+  with_tokens(["K1ANN", "W1RLY", "N0OUT"].map(it => "{it}:{token_of(it)}").join(","), () => {
+    var sent = "", heard = ""
+    for i in 0..40 {
+      at = hour(0) + 1s + 10s * i
+      sent.add("TX {at} 1000 a{i}\n")
+      heard.add(if i < 20 { "RX {at + 1s} K1ANN a{i}\n" } else { "RX {at + 500ms} N0OUT b{i}\n" })
+    }
+
+    span = "{hour(0)} {hour(0) + 5000s}"
+    for station in ["K1ANN", "W1RLY", "N0OUT"] { log_in(station, station) }
+    expect send("K1ANN", "LOG {span} 20\n{sent}END") == "OK saved"
+    expect send("W1RLY", "LOG {span} 20\n{heard}END") == "OK saved"
+    without_its_log = """
+      OK 2
+      K1ANN>W1RLY good reverse=unknown heard=20 lost_clear=0/20 lost_overlapped=20/20
+      N0OUT>W1RLY unrated reverse=unknown heard=20 lost_clear=0/0 lost_overlapped=0/0
+      """
+    expect send("K1ANN", "LINKS") == without_its_log
+
+    expect send("N0OUT", "LOG {span} 20\nEND") == "OK saved"
+    expect send("K1ANN", "LINKS") == """
+      OK 3
+      K1ANN>N0OUT deaf reverse=unknown heard=0 lost_clear=40/40 lost_overlapped=0/0
+      K1ANN>W1RLY weak reverse=unknown heard=20 lost_clear=20/40 lost_overlapped=0/0
+      N0OUT>W1RLY disputed reverse=unknown heard=20 unmatched=20
+      """
+
+    expect send("N0OUT", "FORGET {span}") == "OK 1"
+    expect send("K1ANN", "LINKS") == without_its_log
+    expect send("K1ANN", "WEAK\nCOLLISIONS") == "OK 0\nOK 0"
+  })
+}
+
 test "reports that are asked for while a log arrives each see all of it or none" {
   with_server(() => {
     for station in club { log_in(station, station) }
