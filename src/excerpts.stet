@@ -3,6 +3,7 @@ import ./callsigns { Callsign }
 import ./disagreements { disagree, disagree_at, Senders }
 import ./links
 import ./logs { StationLog }
+import ./outsiders { ends_during }
 import ./state { State }
 import ./stations {
   covers, Frame, hears_from, may_list, may_overlap, sends, Station, surely_overlaps,
@@ -100,6 +101,25 @@ spec fn is_shown_sending(
     state.holds(station, log)
       and surely_overlaps(log, frame)
       and not is_set_aside(state, station, log, receiver, frame)
+  }
+}
+
+spec fn was_logging(state: State, station: Callsign, at: Int, their_error: Int) -> Bool {
+  any log: StationLog {
+    state.holds(station, log) and covers(log, timing.all_time, at, at, their_error)
+  }
+}
+
+// Whether any member heard it end a frame during this one, at a time that its own logs don't cover.
+spec fn was_heard_during(state: State, station: Callsign, frame: Frame) -> Bool {
+  any member: Callsign {
+    any log: StationLog {
+      state.holds(member, log) and any it in log.heard {
+        it.sender == station
+          and ends_during(it.at, log.clock_error, frame)
+          and not was_logging(state, station, it.at, log.clock_error)
+      }
+    }
   }
 }
 
@@ -225,6 +245,29 @@ pub proof fn rivals_are_as_logged(
     same_entries(state, period, it, frame)
     same_sure_overlaps(state, period, it, receiver, frame)
   }
+}
+
+// A frame is overlapped just if a rival's own log or anyone's reception shows it, and then it's
+// never clear.
+pub proof fn overlapped_frames_are_as_logged(
+  state: State,
+  period: Span,
+  stations: [Station],
+  receiver: Station,
+  frame: Frame,
+) {
+  require stand_for(stations, state, period), any it in stations { identical(it, receiver) }
+  require receiver.had_a_chance(frame)
+
+  spec is_shown = any other: Callsign {
+    other != frame.sender
+      and state.has_ever_logged(receiver.callsign, other)
+      and (is_shown_sending(state, other, receiver.callsign, frame)
+        or was_heard_during(state, other, frame))
+  }
+
+  claim links.is_overlapped(frame, receiver, stations) == is_shown
+  claim if is_shown { not links.is_clear(frame, receiver, stations) }
 }
 
 // The frames that are counted were really sent, and they include all that are in the period.

@@ -51,12 +51,37 @@ fn agreeing_logs(sender: Member, log: StationLog) -> List<StationLog> {
 }
 
 // For each frame that had a chance: whether it was missed, and who surely or maybe overlapped it.
-pub data Chance { was_missed: Bool, surely: List<Callsign>, maybe: List<Callsign> }
+pub data Chance {
+  was_missed: Bool,
+  surely: List<Callsign>,
+  maybe: List<Callsign>,
+  has_outsider: Bool,
+}
+
+pub fn Chance.is_clear(self) -> Bool { @maybe.is_empty() and not @has_outsider }
+
+pub fn Chance.is_overlapped(self) -> Bool { not @surely.is_empty() or @has_outsider }
+
+fn has_heard(receiver: Member, sender: Callsign) -> Bool {
+  receiver.logs.any(log => log.heard.any(it => it.sender == sender))
+}
+
+// Each reception that none of its sender's logs surely covers, with the clock error of its log.
+fn Model.uncovered(self) -> List<(Reception, Int)> {
+  all = @members.flat_map(
+    it => it.logs.flat_map(log => log.heard.map(heard => (heard, Int(log.clock_error))))
+  )
+  all.filter(((heard, error)) => not @members.any(it => {
+    it.callsign == heard.sender
+      and it.logs.any(log => surely_holds(log.span, heard.at, heard.at, error + log.clock_error))
+  }))
+}
 
 pub fn Model.chances(self, sender: Member, receiver: Member) -> List<Chance> {
-  rivals = @members.filter(it => {
-    it.callsign != sender.callsign
-      and receiver.logs.any(log => log.heard.any(heard => heard.sender == it.callsign))
+  rivals =
+    @members.filter(it => it.callsign != sender.callsign and has_heard(receiver, it.callsign))
+  outsiders = @uncovered().filter(((heard, _)) => {
+    heard.sender != sender.callsign and has_heard(receiver, heard.sender)
   })
 
   all_sent = sender.logs.flat_map(log => log.sent.map(it => (it.span, it.frame, log.clock_error)))
@@ -98,6 +123,9 @@ pub fn Model.chances(self, sender: Member, receiver: Member) -> List<Chance> {
           it.callsign
         } else {
           none
+        }),
+        has_outsider: outsiders.any(((heard, their_error)) => {
+          min(heard.at - span.start, span.end - heard.at) > error + their_error
         }),
       })
     }
@@ -211,8 +239,8 @@ fn Model.path(self, from: Callsign, to: Callsign) -> Path {
     heard,
     matched,
     strays,
-    clear: tally(found.filter(it => it.maybe.is_empty())),
-    overlapped: found.filter(it => not it.surely.is_empty()),
+    clear: tally(found.filter(it => it.is_clear())),
+    overlapped: found.filter(it => it.is_overlapped()),
   }
 }
 

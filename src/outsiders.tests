@@ -1,6 +1,9 @@
+import ./channel { call }
+import ./links { Tally }
 import ./logs { Reception }
-import ./schedules { bursts, hearing, links_to_relay, log, member, report }
-import ./worlds { Member }
+import ./schedules { bursts, hearing, links_to_relay, log, member, report, seconds }
+import ./worlds { Member, survey_of }
+import ./timing
 
 const from_ann = bursts("K1ANN", 40, from: 1)
 const sound = "K1ANN>W1RLY good reverse=unknown heard=20 lost_clear=0/20 lost_overlapped=20/20"
@@ -34,4 +37,45 @@ test "any member's log can show the outsider, if the relay has ever heard it" {
   bob = member("K1BOB", [log(heard: outsider(ends_after: 500))])
   expect links_to_relay(ann_and_relay(hearing(bursts("N0OUT", 1, from: 899))) + [bob])[0] == sound
   expect links_to_relay(ann_and_relay([]) + [bob])[0] == weak
+}
+
+type Inside = Int where 41 <= it <= 959  // Milliseconds into a frame, beyond any doubt.
+type Witness = sender | relay | third_member
+
+// Each of `ends` is a logged frame that N0OUT ended during one of Ann's.
+data Clash { is_lost: Bool, ends: List<(Witness, Inside)> } where not ends.is_empty()
+
+// N0OUT may be a member, but no log of its own covers the time.
+test "a link that loses frames only to outsiders loses none in the clear, whoever heard them" (
+  fates: [Clash?; 12],
+  has_other_logs: Bool,
+) {
+  sent = bursts("K1ANN", fates.size, from: 1001)
+  var heard = Map.of(Witness.all, it => (it, List<Reception>()))
+  heard[:relay] = hearing(bursts("N0OUT", 1, from: 1))
+  for i, fate in fates {
+    if fate?.is_lost != true { heard[:relay] += hearing([sent[i]]) }
+    clash = fate else continue
+    for (witness, after) in clash.ends {
+      heard[witness].push(Reception {
+        sender: call("N0OUT"),
+        frame: 0,
+        at: sent[i].span.start + after,
+      })
+    }
+  }
+
+  other_logs = [log(span: seconds(100, 1000)), log(span: seconds(1200, 5000))]
+  club = [
+    member("K1ANN", [log(sent, heard[:sender])]),
+    member("K1BOB", [log(heard: heard[:third_member])]),
+    member("W1RLY", [log(heard: heard[:relay])]),
+    member("N0OUT", if has_other_logs { other_logs[..] } else { [] }),
+  ]
+  survey = survey_of(club, each(timing.all_time, seconds(1000, 1200)))
+  link = survey.link(call("K1ANN"), call("W1RLY")) else panic("both have logs")
+  clashes = fates.filter_map(it => it)
+  expect link.clear == Tally { chances: fates.size - clashes.size }
+  expect link.overlapped == Tally { chances: clashes.size, missed: clashes.count(it => it.is_lost) }
+  expect link.together.is_empty()
 }

@@ -67,8 +67,8 @@ test "every count agrees with the plain model" (seed: u64, has_faults: Bool) {
       found = model.chances(sender, receiver)
       expect link.receptions == model.receptions(sender.callsign, receiver)
       expect (link.matched, link.strays) == model.confirmations(sender, receiver)
-      expect link.clear == tally(found.filter(it => it.maybe.is_empty()))
-      expect link.overlapped == tally(found.filter(it => not it.surely.is_empty()))
+      expect link.clear == tally(found.filter(it => it.is_clear()))
+      expect link.overlapped == tally(found.filter(it => it.is_overlapped()))
       for other in all {
         expect link.together_with(other.callsign)
           == tally(found.filter(it => it.surely.has(other.callsign)))
