@@ -1,5 +1,6 @@
 // One direction of one path, measured from the receiver's logs.
 import ./callsigns { Callsign }
+import ./outsiders { is_heard_during, Sightings }
 import ./stations { Frame, Station, surely_overlaps }
 import ./timing { Time }
 
@@ -23,7 +24,7 @@ pub data Link {
   strays: Size = 0,  // Those that they contradict.
   clear: Tally = Tally {},  // Frames sent while no other station that it hears was sending.
   overlapped: Tally = Tally {},  // Frames sent while one surely was.
-  together: Map<Callsign, Tally> = Map(),  // The same frames, under each of those stations.
+  together: Map<Callsign, Tally> = Map(),  // Those frames, under each station whose log shows it.
 }
 
 // A frame, with the other stations that were on the air during it.
@@ -31,6 +32,7 @@ pub data Airing {
   frame: Frame,
   surely_with: List<(Callsign, Time)>,  // Each log that shows it, as its station and a time in it.
   maybe_with: List<Callsign>,           // These include the sure ones.
+  outsiders: List<Callsign>,            // Those that only others' logs show.
 }
 
 spec fn has_no_repeats(callsigns: [Callsign]) -> Bool {
@@ -51,25 +53,37 @@ pub spec fn Airing.is_surely_with(self, other: Callsign) -> Bool {
 
 // Whether it names just the other stations that were, or may have been, sending.
 pub spec fn Airing.is_true_of(self, stations: [Station]) -> Bool {
+  names_members(@frame, @surely_with, @maybe_with, stations) and every other: Callsign {
+    @outsiders.has(other) == is_heard_during(stations, other, @frame)
+  }
+}
+
+spec fn names_members(
+  frame: Frame,
+  surely_with: [(Callsign, Time)],
+  maybe_with: [Callsign],
+  stations: [Station],
+) -> Bool {
   (every sure: (Callsign, Time) {
-    @surely_with.has(sure)
-      == (sure.0 != @frame.sender and any it in stations {
-        it.callsign == sure.0 and it.surely_overlaps_from(@frame, sure.1)
+    surely_with.has(sure)
+      == (sure.0 != frame.sender and any it in stations {
+        it.callsign == sure.0 and it.surely_overlaps_from(frame, sure.1)
       })
   })
     and every other: Callsign {
-      @maybe_with.has(other)
-        == (other != @frame.sender
-          and any it in stations { it.callsign == other and it.may_have_sent_during(@frame) })
+      maybe_with.has(other)
+        == (other != frame.sender
+          and any it in stations { it.callsign == other and it.may_have_sent_during(frame) })
     }
 }
 
-pub fn airing(frame: Frame, stations: [Station]) -> Airing {
+pub fn airing(frame: Frame, stations: [Station], sightings: Sightings) -> Airing {
+  proved require sightings.are_from(stations)
   claim result.frame == frame and result.is_true_of(stations)
 
   var surely_with = List<(Callsign, Time)>(), maybe_with = List<Callsign>()
   for done, station in stations {
-    invariant Airing { frame, surely_with, maybe_with }.is_true_of(stations[..done])
+    invariant names_members(frame, surely_with, maybe_with, stations[..done])
 
     if station.callsign == frame.sender { continue }
     match station.overlap(frame) {
@@ -81,7 +95,12 @@ pub fn airing(frame: Frame, stations: [Station]) -> Airing {
     maybe_with.push(station.callsign)
   }
 
-  Airing { frame, surely_with, maybe_with }
+  Airing {
+    frame,
+    surely_with,
+    maybe_with,
+    outsiders: sightings.during(frame, proof_only(stations)),
+  }
 }
 
 // ## What the tallies mean
@@ -99,16 +118,29 @@ pub spec fn is_shown_sending(station: Station, frame: Frame, receiver: Station) 
   }
 }
 
-pub spec fn is_clear(frame: Frame, receiver: Station, stations: [Station]) -> Bool {
-  receiver.had_a_chance(frame) and not any it in stations {
-    is_rival(it, frame, receiver) and it.may_have_sent_during(frame)
+// Whether an outsider that the receiver has heard was sending too. Nothing is held against that
+// one.
+pub spec fn meets_outsider(frame: Frame, receiver: Station, stations: [Station]) -> Bool {
+  any other: Callsign {
+    other != frame.sender
+      and receiver.senders_heard.has(other)
+      and is_heard_during(stations, other, frame)
   }
 }
 
+pub spec fn is_clear(frame: Frame, receiver: Station, stations: [Station]) -> Bool {
+  receiver.had_a_chance(frame)
+    and not meets_outsider(frame, receiver, stations)
+    and not any it in stations {
+      is_rival(it, frame, receiver) and it.may_have_sent_during(frame)
+    }
+}
+
 pub spec fn is_overlapped(frame: Frame, receiver: Station, stations: [Station]) -> Bool {
-  receiver.had_a_chance(frame) and any it in stations {
-    is_rival(it, frame, receiver) and is_shown_sending(it, frame, receiver)
-  }
+  receiver.had_a_chance(frame)
+    and (meets_outsider(frame, receiver, stations) or any it in stations {
+      is_rival(it, frame, receiver) and is_shown_sending(it, frame, receiver)
+    })
 }
 
 pub spec fn is_together(
@@ -203,10 +235,16 @@ fn Link.count(edit self, airing: Airing, receiver: Station, stations: ProofOnly<
     rivals.has(other) == is_together(frame, receiver, stations, other)
   }
 
-  prove rivals.is_empty() == not is_overlapped(frame, receiver, stations)
+  has_outsider = airing.outsiders.any(
+    other => other != airing.frame.sender and receiver.senders_heard.has(other)
+  )
+  prove has_outsider == meets_outsider(frame, receiver, stations)
+  prove (has_outsider or not rivals.is_empty()) == is_overlapped(frame, receiver, stations)
   prove is_clear(frame, receiver, stations)
-    == (rivals.is_empty() and not airing.maybe_with.any(other => receiver.senders_heard.has(other)))
-  if not rivals.is_empty() {
+    == (not has_outsider
+      and rivals.is_empty()
+      and not airing.maybe_with.any(other => receiver.senders_heard.has(other)))
+  if has_outsider or not rivals.is_empty() {
     @overlapped.add(was_missed)
     add_to_each(edit @together, rivals, was_missed)
   } else if not airing.maybe_with.any(other => receiver.senders_heard.has(other)) {

@@ -1,10 +1,96 @@
 // Finds the frames that members heard from a station while no log of its own says what it was
 // doing. Such a station is an outsider at that time, even if it's a member whose log hasn't come
 // yet.
-import ./stations { Frame }
+import ./callsigns { Callsign }
+import ./stations { covers, Frame, Station }
+import ./timing { ClockError, Time }
+import ./windows { Window, Windows }
 
 // Whether something that was logged at `at` surely ended during the frame.
 pub spec fn ends_during(at: Int, error: Int, frame: Frame) -> Bool {
   at - frame.span.start > error + frame.clock_error
     and frame.span.end - at > error + frame.clock_error
+}
+
+pub spec fn is_logging(stations: [Station], station: Callsign, at: Int, their_error: Int) -> Bool {
+  any it in stations {
+    it.callsign == station
+      and any log in it.logs { covers(log, timing.all_time, at, at, their_error) }
+  }
+}
+
+// A reception of an outsider, with the clock error of the log that it's in.
+pub data Sighting { sender: Callsign, at: Time, clock_error: ClockError }
+
+pub spec fn Sighting.is_in(self, stations: [Station]) -> Bool {
+  not is_logging(stations, @sender, @at, @clock_error) and any member in stations {
+    any log in member.logs {
+      log.clock_error == @clock_error
+        and any it in log.heard { it.sender == @sender and it.at == @at }
+    }
+  }
+}
+
+// Whether any member heard that outsider end a frame during this one.
+pub spec fn is_heard_during(stations: [Station], outsider: Callsign, frame: Frame) -> Bool {
+  any it: Sighting {
+    it.is_in(stations) and it.sender == outsider and ends_during(it.at, it.clock_error, frame)
+  }
+}
+
+pub type Sightings { by_time: List<Sighting> }
+  claim every j in 0..@by_time.size {
+    every i in 0..j { @by_time[i].at <= @by_time[j].at }
+  }
+
+pub spec fn Sightings.are_from(self, stations: [Station]) -> Bool {
+  every it: Sighting { @by_time.has(it) == it.is_in(stations) }
+}
+
+pub fn Sightings.new(stations: [Station]) -> Sightings {
+  claim result.are_from(stations)
+
+  logging = logging_times(stations)
+  var by_time = List<Sighting>()
+  for member in stations {
+    for log in member.logs {
+      for it in log.heard {
+        // This is the wrong way around, so it only meets a window that holds all of it.
+        moment = Window {
+          key: it.sender,
+          start: it.at + log.clock_error,
+          end: it.at - log.clock_error + 1,
+        }
+
+        if logging.meet(moment) { continue }
+        by_time.push(Sighting { sender: it.sender, at: it.at, clock_error: log.clock_error })
+      }
+    }
+  }
+
+  by_time.sort_by_int(it => it.at)
+  Sightings { by_time }
+}
+
+// When each station was surely keeping a log.
+fn logging_times(stations: [Station]) -> Windows<Callsign> {
+  Windows(stations.flat_map(station => station.logs.map(log => Window {
+    key: station.callsign,
+    start: log.span.start + log.clock_error,
+    end: log.span.end - log.clock_error,
+  })))
+}
+
+// The outsiders that were heard during the frame, once for each reception. One sender's frames
+// don't overlap, so all of them together visit each reception at most once.
+pub fn Sightings.during(self, frame: Frame, stations: ProofOnly<List<Station>>) -> List<Callsign> {
+  proved require @are_from(stations)
+  claim every it: Callsign { result.has(it) == is_heard_during(stations, it, frame) }
+
+  first = @by_time.partition_point(it => it.at < frame.span.start)
+  end = @by_time.partition_point(it => it.at < frame.span.end)
+  @by_time[first..end].filter_map(it => {
+    slack = it.clock_error + frame.clock_error
+    if frame.span.start + slack < it.at < frame.span.end - slack { it.sender } else { none }
+  })
 }

@@ -2,6 +2,7 @@
 import ./callsigns { Callsign }
 import ./links { Grade, Link }
 import ./logs { StationLog }
+import ./outsiders { Sightings }
 import ./stations { Frame, hears_from, Station }
 
 type Route = (Callsign, Callsign)  // A sender and a receiver.
@@ -79,6 +80,7 @@ pub fn Survey.new(stations: [Station]) -> Survey {
 
   var survey = Survey { members: stations.map(it => it.callsign).sorted(), links: Map() }
   survey.count_receptions(stations)
+  sightings = Sightings(stations)
   for done, sender in stations {
     invariant survey.has_only_real_overlaps(stations) and survey.is_in_place()
     invariant every key: Route {
@@ -93,7 +95,7 @@ pub fn Survey.new(stations: [Station]) -> Survey {
       }
     }
 
-    survey.count_frames(sender, stations)
+    survey.count_frames(sender, stations, sightings)
   }
 
   survey
@@ -171,7 +173,8 @@ spec fn Survey.adds_frames_to(self, before: Survey, sender: Station, receivers: 
   }
 }
 
-fn Survey.count_frames(edit self, sender: Station, stations: [Station]) {
+fn Survey.count_frames(edit self, sender: Station, stations: [Station], sightings: Sightings) {
+  proved require sightings.are_from(stations)
   proved require links.are_distinct(stations), any it in stations { identical(it, sender) }
   proved require @is_in_place(), @has_only_real_overlaps(stations)
   proved require every key, link in @links { key.0 != sender.callsign or link.counts_nothing() }
@@ -182,7 +185,7 @@ fn Survey.count_frames(edit self, sender: Station, stations: [Station]) {
   }
 
   frames = sender.frames()
-  airings = frames.map(frame => links.airing(frame, stations))
+  airings = frames.map(frame => links.airing(frame, stations, sightings))
   prove airings.map(it => it.frame) == frames
   prove every airing in airings {
     sender.has_sent(airing.frame) and airing.is_true_of(stations)

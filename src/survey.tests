@@ -148,3 +148,19 @@ test "a report isn't held up by many logs that disagree" {
   link = survey_of(members, timing.all_time).link(call("B"), call("R")) else panic("both have logs")
   expect link.clear == Tally {} and link.overlapped == Tally {}
 }
+
+test "a report isn't held up by many outsiders, however poor the clock that logged them" {
+  whole = Span { start: 0, end: crowd + 1 }
+  frames = List.filled_by(crowd, i => Transmission { span: instant(i), frame: u32(i) })
+  strangers = List.filled_by(crowd, i => Reception { sender: call(i.hex(6)), frame: 0, at: i })
+  members = [
+    Member { callsign: call("A"), logs: [StationLog(whole, 0, frames, [])] },
+    Member {
+      callsign: call("B"),
+      logs: [StationLog(whole, timing.max_clock_error, [], strangers)],
+    },
+    Member { callsign: call("R"), logs: [StationLog(whole, 0, [], strangers)] },
+  ]
+  link = survey_of(members, timing.all_time).link(call("A"), call("R")) else panic("both have logs")
+  expect link.clear == Tally { chances: crowd, missed: crowd }
+}
