@@ -153,7 +153,7 @@ fn Senders.check(self, reception: Reception, error: ClockError) -> (Span, Bool)?
   station = try @stations.get(reception.sender)
   theirs = try station.log_around(timing.all_time, reception.at, reception.at, error)
   if not theirs.span.overlaps(@period) { return none }
-  (theirs.span, station.has_match_for(reception, error))
+  (theirs.span, station.has_match_for(reception, error, theirs))
 }
 
 // ## Where a receiver says otherwise

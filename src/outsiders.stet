@@ -87,9 +87,9 @@ pub fn Sightings.during(self, frame: Frame, stations: ProofOnly<List<Station>>) 
   proved require @are_from(stations)
   claim every it: Callsign { result.has(it) == is_heard_during(stations, it, frame) }
 
-  first = @by_time.partition_point(it => it.at < frame.span.start)
-  end = @by_time.partition_point(it => it.at < frame.span.end)
-  @by_time[first..end].filter_map(it => {
+  later = @by_time[@by_time.partition_point(it => it.at < frame.span.start)..]
+  count = later.find_where(it => it.at >= frame.span.end) else later.size
+  later[..count].filter_map(it => {
     slack = it.clock_error + frame.clock_error
     if frame.span.start + slack < it.at < frame.span.end - slack { it.sender } else { none }
   })

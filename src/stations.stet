@@ -203,15 +203,30 @@ pub fn Station.confirms(self, reception: Reception, their_error: ClockError) -> 
     }
   }
 
-  _ = try @log_around(@period, reception.at, reception.at, their_error)
-  @has_match_for(reception, their_error)
+  log = try @log_around(@period, reception.at, reception.at, their_error)
+  @has_match_for(reception, their_error, log)
 }
 
-pub fn Station.has_match_for(self, reception: Reception, their_error: ClockError) -> Bool {
+// It's nearly always the first candidate in the log that covers it, which is much quicker to try.
+pub fn Station.has_match_for(
+  self,
+  reception: Reception,
+  their_error: ClockError,
+  covering: StationLog,
+) -> Bool {
+  proved require @logs.has(covering)
   claim result == any log in @logs {
     any it in log.sent {
       may_be_of(reception, it.frame, it.span.end, log.clock_error + their_error)
     }
+  }
+
+  slack = covering.clock_error + their_error
+  at = covering.sent.partition_point(it => it.span.end < reception.at - slack)
+  if covering.sent.get(at) is some(it)
+      and it.frame == reception.frame
+      and (reception.at - it.span.end).abs() <= slack {
+    return true
   }
 
   @ends.meet(around(reception.frame, reception.at, their_error))
@@ -373,7 +388,7 @@ pub fn Station.outcome(self, frame: Frame) -> Outcome {
 
   proof all_in_order(@logs)
   log = @log_around(@period, frame.span.start, frame.span.end, frame.clock_error) else return :off
-  if @overlap(frame) is not :apart { return :transmitting }
+  if @maybe_sending.meet(widest(frame.span, frame.clock_error)) { return :transmitting }
   if @disagrees_with(frame.sender, frame.span.start) { return :disagreed }
 
   if frame.repeat_gap is some(gap) and gap <= 2 * log.clock_error { return :repeated }
