@@ -6,11 +6,6 @@ SPEC.md is a short brief, so these were decided without the owner.
   left out of the figures whenever that error leaves room for doubt.
 - **How does the server know that a receiver was on?** A log covers a span of time, and vouches that
   the receiver was on throughout. At any time without a log, it's taken to be off.
-- **What about transmissions that nobody sent in?** Only a station's own log shows that it was sending.
-  So frames lost to a non-member, or to a member whose log hasn't come yet, count as lost in the
-  clear, and can make a link look weak. That's so even if the receiver logged the other station's
-  frame as ending in the middle of the lost one. Those could count as overlapped instead, but that only
-  finds the collisions that the other frame survived.
 - **How long does a station stay a rival?** For good, once the receiver has heard it. So a single frame
   from far away moves later overlaps with that station out of the clear. It could lapse after a while.
 - **What about two stations that collide every time?** With no clear frames to compare, they aren't in
@@ -32,12 +27,14 @@ SPEC.md is a short brief, so these were decided without the owner.
 6. Nobody can send or withdraw another station's logs.
 7. Nobody is blamed at a relay on the strength of a transmission in a log that disagrees with the
    relay's log of that frame.
+8. A frame that a logged reception shows to be overlapped is never counted as clear.
 
 ## Other rules
 - Blame takes 5 overlapped and 10 clear frames, and a loss that's at least 10 points and 3 standard
   errors higher in the overlap. Neither station's link to the relay may be disputed.
 - Any member that has heard both stations counts as a relay, and may also be suggested as their helper.
 - When three or more stations overlap, the frame counts against each one that the receiver has heard.
+- A reception of an outsider counts even if the log that it's in disagrees with some sender's.
 - A helper is suggested only if it would deliver more than the direct link does.
 - A station that sends no logs is on the map as `unrated`. It's never called deaf, blamed or suggested.
 - A frame isn't counted if an identical one ended so near it that one reception could be of either.

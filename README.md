@@ -76,10 +76,15 @@ A log may have 200,000 entries, and a station may keep 2,000,000 entries in 50,0
 
 ### Reports
 A frame counts for a receiver only if one of its logs surely covers the whole frame and it surely
-wasn't transmitting. The frame is *overlapped* if another member that the receiver has ever heard was
-surely sending too, and *clear* if by their logs none could have been. Losses are shown as
-missed/counted.
+wasn't transmitting. The frame is *overlapped* if another station that the receiver has ever heard was
+surely sending too. Otherwise it's *clear*, if by their own logs none could have been. Losses are shown
+as missed/counted.
 A report on a period counts the frames that were surely inside it, and judges each by the whole logs.
+
+A station's own log shows that it was sending. Where none surely covers the time, as for an outsider or
+a member whose log hasn't come yet, any member's reception from it shows that too, if it surely ended
+during the frame. That never gets anyone blamed. An outsider's frame goes unnoticed if nobody decoded
+it, or if it ended after the lost one, so a busy channel can still make a sound link look weak.
 
 A sender's log and a receiver's *disagree* if at least 5% of what the receiver's lists from that
 sender, at times that the sender's surely covers, is unmatched in the sender's logs. One of the clocks is then
@@ -119,14 +124,18 @@ whatever the clocks' offsets were, within the errors that the logs state.
 - A frame is clear only if no other station that the receiver has ever heard has a logged
   transmission that could have overlapped it. It's held against such a station exactly when one surely
   did, in a log that doesn't disagree with the receiver's log of the frame.
+- A frame is overlapped exactly when it's held against a station, or a member logged a reception that
+  surely ended during it, from another station that the receiver has ever heard and whose own logs
+  don't surely cover it. Such a frame is never clear.
 - A link's lost/counted figures take each of its sender's frames that qualifies, once, and no others.
 - Two stations are named in a collision only if each logged a transmission, and those surely
   overlapped. The figures shown are those of their links to that relay, and at least one frame was
   lost in an overlap.
 
 src/links.stet and src/survey.stet say what the figures count, src/disagreements.stet says when logs
-disagree, and src/excerpts.stet ties that to the saved logs. The proofs stop at the figures, before
-they're put into words. They're about the reports that finish, and don't rule out a panic.
+disagree, src/outsiders.stet says what a reception shows, and src/excerpts.stet ties that to the saved
+logs. The proofs stop at the figures, before they're put into words. They're about the reports that
+finish, and don't rule out a panic.
 
 ### The saved logs
 - A change adds or removes whole logs, and never edits one. No two of a station's logs overlap.

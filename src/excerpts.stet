@@ -9,7 +9,7 @@ import ./stations {
   covers, Frame, hears_from, may_list, may_overlap, sends, Station, surely_overlaps,
 }
 import ./survey
-import ./timing { Span, Time }
+import ./timing { ClockError, Span, Time }
 import ./windows { Window }
 
 // An entry that's further than this from a frame can't bear on it. An overlap allows for two
@@ -268,6 +268,24 @@ pub proof fn overlapped_frames_are_as_logged(
 
   claim links.is_overlapped(frame, receiver, stations) == is_shown
   claim if is_shown { not links.is_clear(frame, receiver, stations) }
+
+  prove every other: Callsign {
+    outsiders.is_heard_during(stations, other, frame) == was_heard_during(state, other, frame)
+  } by {
+    same_sightings(state, period, stations, other, frame)
+  }
+
+  prove every other: Callsign {
+    links.is_together(frame, receiver, stations, other)
+        == (other != frame.sender
+          and state.has_ever_logged(receiver.callsign, other)
+          and is_shown_sending(state, other, receiver.callsign, frame))
+      and if links.is_together(frame, receiver, stations, other) {
+        not links.is_clear(frame, receiver, stations)
+      }
+  } by {
+    rivals_are_as_logged(state, period, stations, receiver, frame, other)
+  }
 }
 
 // The frames that are counted were really sent, and they include all that are in the period.
@@ -364,6 +382,54 @@ proof fn same_sure_overlaps(
       if cut.is_cut_from(log, period.widened(margin)) {
         surely_overlaps(cut, frame) == surely_overlaps(log, frame)
           and max(cut.span.start, frame.span.start) == max(log.span.start, frame.span.start)
+      }
+    }
+  }
+}
+
+proof fn same_logging(
+  state: State,
+  period: Span,
+  stations: [Station],
+  station: Callsign,
+  at: Time,
+  error: ClockError,
+) {
+  require stand_for(stations, state, period), period.has(at)
+  claim outsiders.is_logging(stations, station, at, error) == was_logging(state, station, at, error)
+}
+
+proof fn same_sightings(
+  state: State,
+  period: Span,
+  stations: [Station],
+  other: Callsign,
+  frame: Frame,
+) {
+  require stand_for(stations, state, period), is_inside(frame, period)
+  claim outsiders.is_heard_during(stations, other, frame) == was_heard_during(state, other, frame)
+
+  prove every at: Time {
+    every error: ClockError {
+      if period.has(at) {
+        outsiders.is_logging(stations, other, at, error) == was_logging(state, other, at, error)
+      }
+    }
+  } by {
+    same_logging(state, period, stations, other, at, error)
+  }
+
+  prove every member: Callsign {
+    every log: StationLog {
+      every it in log.heard {
+        if state.holds(member, log)
+            and period.has(it.at)
+            and not was_logging(state, it.sender, it.at, log.clock_error)
+            and it.sender == other {
+          outsiders.Sighting { sender: other, at: it.at, clock_error: log.clock_error }.is_in(
+            stations
+          )
+        }
       }
     }
   }

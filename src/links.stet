@@ -239,6 +239,8 @@ fn Link.count(edit self, airing: Airing, receiver: Station, stations: ProofOnly<
     other => other != airing.frame.sender and receiver.senders_heard.has(other)
   )
   prove has_outsider == meets_outsider(frame, receiver, stations)
+  prove every other in rivals { is_together(frame, receiver, stations, other) }
+  prove if not rivals.is_empty() { is_together(frame, receiver, stations, rivals[0]) }
   prove (has_outsider or not rivals.is_empty()) == is_overlapped(frame, receiver, stations)
   prove is_clear(frame, receiver, stations)
     == (not has_outsider

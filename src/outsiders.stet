@@ -2,6 +2,7 @@
 // doing. Such a station is an outsider at that time, even if it's a member whose log hasn't come
 // yet.
 import ./callsigns { Callsign }
+import ./logs { StationLog }
 import ./stations { covers, Frame, Station }
 import ./timing { ClockError, Time }
 import ./windows { Window, Windows }
@@ -22,13 +23,17 @@ pub spec fn is_logging(stations: [Station], station: Callsign, at: Int, their_er
 // A reception of an outsider, with the clock error of the log that it's in.
 pub data Sighting { sender: Callsign, at: Time, clock_error: ClockError }
 
+spec fn Sighting.is_in_log(self, log: StationLog) -> Bool {
+  log.clock_error == @clock_error and any it in log.heard { it.sender == @sender and it.at == @at }
+}
+
+spec fn Sighting.is_in_any(self, logs: [StationLog]) -> Bool {
+  any log in logs { @is_in_log(log) }
+}
+
 pub spec fn Sighting.is_in(self, stations: [Station]) -> Bool {
-  not is_logging(stations, @sender, @at, @clock_error) and any member in stations {
-    any log in member.logs {
-      log.clock_error == @clock_error
-        and any it in log.heard { it.sender == @sender and it.at == @at }
-    }
-  }
+  not is_logging(stations, @sender, @at, @clock_error)
+    and any member in stations { @is_in_any(member.logs) }
 }
 
 // Whether any member heard that outsider end a frame during this one.
@@ -52,19 +57,22 @@ pub fn Sightings.new(stations: [Station]) -> Sightings {
 
   logging = logging_times(stations)
   var by_time = List<Sighting>()
-  for member in stations {
-    for log in member.logs {
-      for it in log.heard {
-        // This is the wrong way around, so it only meets a window that holds all of it.
-        moment = Window {
-          key: it.sender,
-          start: it.at + log.clock_error,
-          end: it.at - log.clock_error + 1,
-        }
+  for done, member in stations {
+    invariant every it: Sighting {
+      by_time.has(it)
+        == (it.is_outside(logging)
+          and any earlier in stations[..done] { it.is_in_any(earlier.logs) })
+    }
 
-        if logging.meet(moment) { continue }
-        by_time.push(Sighting { sender: it.sender, at: it.at, clock_error: log.clock_error })
+    for logs_done, log in member.logs {
+      invariant every it: Sighting {
+        by_time.has(it)
+          == (it.is_outside(logging)
+            and (it.is_in_any(member.logs[..logs_done])
+              or any earlier in stations[..done] { it.is_in_any(earlier.logs) }))
       }
+
+      by_time += sightings_in(log, logging)
     }
   }
 
@@ -72,8 +80,28 @@ pub fn Sightings.new(stations: [Station]) -> Sightings {
   Sightings { by_time }
 }
 
+fn sightings_in(log: StationLog, logging: Windows<Callsign>) -> List<Sighting> {
+  claim every it: Sighting {
+    result.has(it) == (it.is_outside(logging) and it.is_in_log(log))
+  }
+
+  log.heard.filter_map(it => {
+    sighting = Sighting { sender: it.sender, at: it.at, clock_error: log.clock_error }
+    if sighting.is_outside(logging) { sighting } else { none }
+  })
+}
+
+// Its window is the wrong way around, so it only meets one that holds every time that it may be.
+fn Sighting.is_outside(self, logging: Windows<Callsign>) -> Bool {
+  not logging.meet(Window { key: @sender, start: @at + @clock_error, end: @at - @clock_error + 1 })
+}
+
 // When each station was surely keeping a log.
 fn logging_times(stations: [Station]) -> Windows<Callsign> {
+  claim every it: Sighting {
+    it.is_outside(result) == not is_logging(stations, it.sender, it.at, it.clock_error)
+  }
+
   Windows(stations.flat_map(station => station.logs.map(log => Window {
     key: station.callsign,
     start: log.span.start + log.clock_error,
