@@ -1,21 +1,7 @@
 # Notes
 
 ## Open questions
-SPEC.md is a short brief, so these were decided without the owner.
-- **How good are the members' clocks?** Each log states how far its times may be off. A frame is
-  left out of the figures whenever that error leaves room for doubt.
-- **How does the server know that a receiver was on?** A log covers a span of time, and vouches that
-  the receiver was on throughout. At any time without a log, it's taken to be off.
-- **How long does a station stay a rival?** For good, once the receiver has heard it. So a single frame
-  from far away moves later overlaps with that station out of the clear. It could lapse after a while.
-- **What about two stations that collide every time?** With no clear frames to compare, they aren't in
-  `COLLISIONS`. They show in `LINKS` as `lost_overlapped`, or as `deaf` if the relay has never heard
-  either. A period could borrow the clear frames of all time instead.
-- **What counts as weak, or as colliding?** The thresholds in README.md and below are guesses, which
-  the club may want to tune. So is the limit of 16 connections for a station.
-- **Is there more than one channel?** One server is one channel.
-- **Who may send and read?** Each station has a token. It can send only its own logs, and can read
-  every report.
+None.
 
 ## Rules that must always hold
 1. Hearing a station never implies being heard by it.
@@ -30,6 +16,11 @@ SPEC.md is a short brief, so these were decided without the owner.
 8. A frame that a logged reception shows to be overlapped is never counted as clear.
 
 ## Other rules
+- One server is one channel.
+- Each station has a token. It can send only its own logs, and can read every report.
+- A frame is left out of the figures whenever the clock errors that the logs state leave room for doubt.
+- A log vouches that its receiver was on throughout. At any time without one, it's taken to be off.
+- A station stays a rival for good, once the receiver has heard a single frame from it.
 - Blame takes 5 overlapped and 10 clear frames, and a loss that's at least 10 points and 3 standard
   errors higher in the overlap. Neither station's link to the relay may be disputed.
 - Any member that has heard both stations counts as a relay, and may also be suggested as their helper.

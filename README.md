@@ -106,6 +106,10 @@ clear. Each pair of figures is A's and then B's, and `links` is `A>B` and then `
 `hidden` if both of those are deaf and `half_hidden` if one is, or else `weak_link`, `in_range` or
 `unknown`.
 
+A pair that collides every time has no clear frames to compare, so it isn't in `COLLISIONS`. Look for
+it in `LINKS`: both links to the relay have a high `lost_overlapped`, or are `deaf` if the relay has
+never heard either station.
+
 A path is in trouble if it's `weak`, the deaf side of a `one_way` link, or a weak or deaf one between
 a pair that `collides`. `via` lists up to three stations that have a good link from its sender and a
 good link to its receiver, with the share of clear frames that would get through both hops.

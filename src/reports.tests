@@ -120,6 +120,22 @@ test "a period in which a known neighbor is always drowned out doesn't make a li
   ]
 }
 
+test "a pair that collides every time shows in LINKS, and not in COLLISIONS" {
+  var channel = Channel("A B R")
+  channel.send(20, "A> B>")
+  expect report(:links, channel) == """
+    A>R deaf reverse=unknown heard=0 lost_clear=20/20 lost_overlapped=0/0
+    B>R deaf reverse=unknown heard=0 lost_clear=20/20 lost_overlapped=0/0
+    """
+
+  channel.send(1, "A>R B>R")
+  expect report(:collisions, channel) == ""
+  expect report(:links, channel) == """
+    A>R unrated reverse=unknown heard=1 lost_clear=0/0 lost_overlapped=20/21
+    B>R unrated reverse=unknown heard=1 lost_clear=0/0 lost_overlapped=20/21
+    """
+}
+
 test "it's still a collision if the relay captures one of the two" {
   var channel = hidden_pair()
   channel.send(8, "A> B>R")
