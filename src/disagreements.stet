@@ -79,22 +79,23 @@ spec fn sends_as(log: StationLog, whole: StationLog) -> Bool {
   log.span == whole.span and log.clock_error == whole.clock_error and log.sent == whole.sent
 }
 
+spec fn is_saved(log: StationLog, state: State, station: Callsign) -> Bool {
+  state.log_at(station, log.span.start) is some(whole) and sends_as(log, whole)
+}
+
 // Whether these are the station's logs, and include all that are in reach of one in the period.
 spec fn speak_for(logs: [StationLog], state: State, station: Callsign, period: Span) -> Bool {
-  (every log in logs {
-    state.log_at(station, log.span.start) is some(whole) and sends_as(log, whole)
-  })
-    and every inside: StationLog {
-      every near: StationLog {
-        if state.holds(station, inside)
-            and inside.span.overlaps(period)
-            and state.holds(station, near)
-            and near.span.start < inside.span.end + reach
-            and inside.span.start - reach < near.span.end {
-          any log in logs { sends_as(log, near) }
-        }
+  (every log in logs { is_saved(log, state, station) }) and every inside: StationLog {
+    every near: StationLog {
+      if state.holds(station, inside)
+          and inside.span.overlaps(period)
+          and state.holds(station, near)
+          and near.span.start < inside.span.end + reach
+          and inside.span.start - reach < near.span.end {
+        any log in logs { sends_as(log, near) }
       }
     }
+  }
 }
 
 pub fn Senders.new(state: State, period: Span) -> Senders {
@@ -125,11 +126,37 @@ fn sender(state: State, callsign: Callsign, period: Span) -> Station {
     whole = Span { start: min(whole.start, it.start), end: max(whole.end, it.end) }
   }
 
-  logs = state.spans_overlapping(callsign, whole.widened(reach)).map(span => {
-    state.read_log(callsign, span, log => log.without_receptions())
-  })
+  Station(callsign, sendings_in(state, callsign, whole.widened(reach)), timing.all_time, Set())
+}
 
-  Station(callsign, logs, timing.all_time, Set())
+// The station's logs that overlap `span`, without their receptions.
+fn sendings_in(state: State, station: Callsign, span: Span) -> List<StationLog> {
+  claim if state.is_valid() {
+    every log in result { is_saved(log, state, station) }
+  }
+
+  claim if state.is_valid() {
+    every whole: StationLog {
+      if state.holds(station, whole) and whole.span.overlaps(span) {
+        any log in result { sends_as(log, whole) }
+      }
+    }
+  }
+
+  var logs = List<StationLog>()
+  spans = state.spans_overlapping(station, span)
+  for done, it in spans {
+    invariant logs.size == done
+    invariant if state.is_valid() {
+      every i in 0..done {
+        logs[i].span == spans[i] and is_saved(logs[i], state, station)
+      }
+    }
+
+    logs.push(state.read_log(station, it, log => log.without_receptions()))
+  }
+
+  logs
 }
 
 // The span of the sender's log that surely covers the reception, if that overlaps the period, and
