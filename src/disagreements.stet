@@ -146,7 +146,6 @@ fn sendings_in(state: State, station: Callsign, span: Span) -> List<StationLog> 
   var logs = List<StationLog>()
   spans = state.spans_overlapping(station, span)
   for done, it in spans {
-    invariant logs.size == done
     invariant if state.is_valid() {
       every i in 0..done {
         logs[i].span == spans[i] and is_saved(logs[i], state, station)

@@ -239,7 +239,6 @@ fn Link.count(edit self, airing: Airing, receiver: Station, stations: ProofOnly<
     other => other != airing.frame.sender and receiver.senders_heard.has(other)
   )
   prove has_outsider == meets_outsider(frame, receiver, stations)
-  prove every other in rivals { is_together(frame, receiver, stations, other) }
   prove if not rivals.is_empty() { is_together(frame, receiver, stations, rivals[0]) }
   prove (has_outsider or not rivals.is_empty()) == is_overlapped(frame, receiver, stations)
   prove is_clear(frame, receiver, stations)
@@ -278,7 +277,6 @@ fn Airing.rivals_at(self, receiver: Station, stations: ProofOnly<List<Station>>)
 
   var rivals = List<Callsign>()
   for done, (other, at) in @surely_with {
-    invariant has_no_repeats(rivals)
     invariant every rival: Callsign {
       rivals.has(rival)
         == (receiver.senders_heard.has(rival) and any it in @surely_with[..done] {

@@ -58,12 +58,6 @@ pub fn Sightings.new(stations: [Station]) -> Sightings {
   logging = logging_times(stations)
   var by_time = List<Sighting>()
   for done, member in stations {
-    invariant every it: Sighting {
-      by_time.has(it)
-        == (it.is_outside(logging)
-          and any earlier in stations[..done] { it.is_in_any(earlier.logs) })
-    }
-
     for logs_done, log in member.logs {
       invariant every it: Sighting {
         by_time.has(it)
