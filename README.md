@@ -86,11 +86,10 @@ a member whose log hasn't come yet, any member's reception from it shows that to
 during the frame. That never gets anyone blamed. An outsider's frame goes unnoticed if nobody decoded
 it, or if it ended after the lost one, so a busy channel can still make a sound link look weak.
 
-A sender's log and a receiver's *disagree* if at least 5% of what the receiver's lists from that
-sender, at times that the sender's surely covers, is unmatched in the sender's logs. One of the clocks is then
-probably wrong. So within that log of the receiver's, the frames of the sender's log aren't counted.
-They still keep other frames from being clear, but never make one overlapped, and get nobody blamed.
-A wrong clock goes unnoticed where the receiver decoded nothing from that log.
+The test for `disputed`, below, also applies to each pair of a sender's log and a receiver's. If they
+fail it, they *disagree*, and within that log of the receiver's, the frames of the sender's log aren't
+counted. Those still keep other frames from being clear, but never make one overlapped, and get nobody
+blamed. A wrong clock goes unnoticed where the receiver decoded nothing from that log.
 
 A link `A>B` is A as heard at B. `heard` is all that B logged from A, and `reverse` is `B>A`'s grade.
 
@@ -128,9 +127,9 @@ whatever the clocks' offsets were, within the errors that the logs state.
 - A frame is clear only if no other station that the receiver has ever heard has a logged
   transmission that could have overlapped it. It's held against such a station exactly when one surely
   did, in a log that doesn't disagree with the receiver's log of the frame.
-- A frame is overlapped exactly when it's held against a station, or a member logged a reception that
-  surely ended during it, from another station that the receiver has ever heard and whose own logs
-  don't surely cover it. Such a frame is never clear.
+- A counted frame is overlapped exactly when it's held against a station, or a member logged a
+  reception that surely ended during it, from another station that the receiver has ever heard and
+  whose own logs don't surely cover that reception. Such a frame is never clear.
 - A link's lost/counted figures take each of its sender's frames that qualifies, once, and no others.
 - Two stations are named in a collision only if each logged a transmission, and those surely
   overlapped. The figures shown are those of their links to that relay, and at least one frame was
@@ -173,4 +172,5 @@ stations are distinct, their logs are in order, and each reception is inside its
   against the quotas, refusing a wrong token, and that nobody's replies depend on another's token.
 
 A month of a simulated 20-station channel (3.3 million entries) takes about 2 seconds and 300 MB to
-report on.
+report on. A report on one hour of it takes 50 ms, or 250 ms if each log runs for half the month, since
+it checks the whole of each log that reaches into the period.

@@ -16,12 +16,6 @@ pub fn widest(span: Span, error: ClockError) -> Window<()> {
   Window { key: (), start: span.start - error, end: span.end + error }
 }
 
-// From its latest start to its earliest end. If those are the wrong way around, it only meets a
-// window that holds both.
-pub fn narrowest(span: Span, error: ClockError) -> Window<()> {
-  Window { key: (), start: span.start + error, end: span.end - error }
-}
-
 pub spec fn Window.meets<K: Equal>(self, other: Window<K>) -> Bool {
   @key == other.key and @start < other.end and other.start < @end
 }
