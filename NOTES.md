@@ -1,7 +1,10 @@
 # Notes
 
 ## Open questions
-None.
+- Should a reception just after the start of its sender's log give a fix? A frame that began before a
+  log did can't be listed in it. If a retry follows within the clock errors, the reception is taken for
+  the retry, and the fix is wrong. For now it gives a fix, as the ticket says, and a log counts as honest
+  only if it lists every frame of its station's that ended in it, even at its first instant.
 
 ## Rules that must always hold
 1. Hearing a station never implies being heard by it.
@@ -14,11 +17,18 @@ None.
 7. Nobody is blamed at a relay on the strength of a transmission in a log that disagrees with the
    relay's log of that frame.
 8. A frame that a logged reception shows to be overlapped is never counted as clear.
+9. If every log is honest, a set log's times are truly within its new error.
+10. Setting never changes a saved log, loses an entry, or makes one count twice.
 
 ## Other rules
 - One server is one channel.
 - Each station has a token. It can send only its own logs, and can read every report.
-- A frame is left out of the figures whenever the clock errors that the logs state leave room for doubt.
+- A frame is left out of the figures whenever the clock errors that the reports use leave room for doubt.
+- A fix allows for the other log's stated clock error, even if that log is steady or set.
+- A log that's moved by its whole length or more covers no time, but its entries still count.
+- A report on all time counts an entry that setting moves to before 1970.
+- Two logs can disagree without overlapping as sent, and `CLOCKS` lists a disagreement even if the
+  other log is outside the period.
 - A log vouches that its receiver was on throughout. At any time without one, it's taken to be off.
 - A station stays a rival for good, once the receiver has heard a single frame from it.
 - Blame takes 5 overlapped and 10 clear frames, and a loss that's at least 10 points and 3 standard
