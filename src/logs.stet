@@ -20,6 +20,9 @@ pub type StationLog {
   pub readonly clock_error: ClockError,
   pub readonly sent: List<Transmission>,
   pub readonly heard: List<Reception>,
+  // Only a steady log has this. Its times are all fast by one unknown amount, give or take this
+  // much.
+  pub readonly wander: ClockError? = none,
 } where sent.all(it => span.encloses(it.span)) and is_one_at_a_time(sent) and heard.is_sorted()
 
 pub StationLog is store.Row
@@ -40,10 +43,12 @@ pub fn StationLog.new(
   clock_error: ClockError,
   take sent: List<Transmission>,
   take heard: List<Reception>,
+  wander: ClockError? = none,
 ) -> StationLog {
   claim if succeeds {
     result.span == span
       and result.clock_error == clock_error
+      and result.wander == wander
       and is_permutation(result.sent, old sent)
       and is_permutation(result.heard, old heard)
       and result.has_heard_only_in_span()
@@ -62,7 +67,7 @@ pub fn StationLog.new(
   sent.sort_by_int(it => it.span.start)
   if not is_one_at_a_time(sent) { fail Rejection.doubled }
   heard.sort()
-  StationLog { span, clock_error, sent, heard }
+  StationLog { span, clock_error, sent, heard, wander }
 }
 
 // `new` makes sure of this. It isn't in the type, since that would take a new version of the
@@ -74,7 +79,7 @@ pub fn StationLog.has_heard_only_in_span(self) -> Bool {
 pub fn StationLog.entry_count(self) -> Size { @sent.size + @heard.size }
 
 pub fn StationLog.without_receptions(self) -> StationLog {
-  StationLog { span: @span, clock_error: @clock_error, sent: @sent, heard: [] }
+  StationLog { span: @span, clock_error: @clock_error, sent: @sent, heard: [], wander: @wander }
 }
 
 pub fn StationLog.add_senders_to(self, edit senders: Set<Callsign>) {
@@ -119,5 +124,11 @@ pub fn StationLog.cut_to(self, period: Span) -> StationLog {
   var span = Span { start: max(@span.start, period.start), end: min(@span.end, period.end) }
   if sent.first() is some(first) { span.start = min(span.start, first.span.start) }
   if sent.last() is some(last) { span.end = max(span.end, last.span.end) }
-  StationLog { span, clock_error: @clock_error, sent, heard: @heard.filter(it => span.has(it.at)) }
+  StationLog {
+    span,
+    clock_error: @clock_error,
+    sent,
+    heard: @heard.filter(it => span.has(it.at)),
+    wander: @wander,
+  }
 }

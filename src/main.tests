@@ -60,6 +60,21 @@ test "a confirmed log survives a power failure, and isn't saved twice" {
   })
 }
 
+test "a log's wander is saved with it" {
+  with_server(() => {
+    header = "LOG {hour(1)} {hour(2)} 5000"
+    log_in("before", "K1ANN")
+    expect send("before", "{header} 0\nEND") == "OK saved"
+
+    power_loss()
+    start([])
+    log_in("after", "K1ANN")
+    expect send("after", "{header} 0\nEND") == "OK duplicate"
+    expect send("after", "{header} 1\nEND").starts_with("ERR overlap ")
+    expect send("after", "{header}\nEND").starts_with("ERR overlap ")
+  })
+}
+
 test "a station's logs may touch but not overlap, and other stations' don't matter" {
   with_server(() => {
     log_in("ann", "K1ANN")

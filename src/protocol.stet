@@ -8,7 +8,7 @@ import ./timing { ClockError, Span, Time }
 pub data SyntaxError { problem: Text }
 
 pub type Request =
-  | begin_log(span: Span, clock_error: ClockError)
+  | begin_log(span: Span, clock_error: ClockError, wander: ClockError?)
   | forget(Span)
   | stations
   | report(reports.Kind, period: Span)
@@ -23,7 +23,11 @@ pub fn parse_login(line: Str) -> Text {
 
 pub fn parse_request(line: Str) -> Request {
   match line.words().list() {
-    ["LOG", start, end, error] => :begin_log(parse_span(start, end), parse_clock_error(error))
+    ["LOG", start, end, error] => :begin_log(parse_span(start, end), parse_clock_error(error), none)
+    ["LOG", start, end, error, wander] => {
+      (span, clock_error) = (parse_span(start, end), parse_clock_error(error))
+      :begin_log(span, clock_error, parse_wander(wander, clock_error))
+    }
     ["FORGET", start, end] => :forget(parse_span(start, end))
     ["STATIONS"] => :stations
     [command] => :report(parse_report(command), timing.all_time)
@@ -69,6 +73,11 @@ fn parse_span(start: Str, end: Str) -> Span {
 fn parse_clock_error(word: Str) -> ClockError {
   if word.parse_digits(10) is some(ms) and ClockError.of(ms) is some(error) { return error }
   fail syntax_error("a clock error is from 0 to {timing.max_clock_error} ms")
+}
+
+fn parse_wander(word: Str, clock_error: ClockError) -> ClockError {
+  if word.parse_digits(10) is some(ms) and 0 <= ms <= clock_error { return ms }
+  fail syntax_error("a wander is from 0 ms to the clock error")
 }
 
 fn parse_airtime(start_word: Str, airtime_word: Str) -> Span {

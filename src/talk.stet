@@ -81,8 +81,8 @@ fn answer_request(edit connection: Connection, edit line_number: Int, station: C
   claim before confirmation(receipt) { save returned receipt }
 
   match protocol.parse_request(next_line(edit connection, edit line_number)) {
-    :begin_log(span, clock_error) => {
-      log = read_log(edit connection, edit line_number, span, clock_error)
+    :begin_log(span, clock_error, wander) => {
+      log = read_log(edit connection, edit line_number, span, clock_error, wander)
       connection.send(confirmation(save(station, :add(log))))
     }
     :forget(span) => connection.send(confirmation(save(station, :forget(span))))
@@ -162,13 +162,14 @@ fn read_log(
   edit line_number: Int,
   span: Span,
   clock_error: ClockError,
+  wander: ClockError?,
 ) -> StationLog {
   var sent = List<Transmission>(), heard = List<Reception>()
   while sent.size + heard.size <= max_entries_per_log {
     match protocol.parse_log_line(next_line(edit connection, edit line_number)) {
       :sent(transmission) => sent.push(transmission)
       :heard(reception) => heard.push(reception)
-      :end => return StationLog(span, clock_error, sent, heard)
+      :end => return StationLog(span, clock_error, sent, heard, wander)
     }
   }
 
