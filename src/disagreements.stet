@@ -1,7 +1,7 @@
 // Finds the pairs of logs that disagree, as they do when a clock is further off than its log says.
 import ./callsigns { Callsign }
 import ./links
-import ./logs { Reception, StationLog }
+import ./logs { LogName, Reception, StationLog }
 import ./state { State }
 import ./stations { covers, may_be_of, Station }
 import ./timing { ClockError, Span, Time }
@@ -39,19 +39,23 @@ pub spec fn disagree(state: State, sender: Callsign, theirs: StationLog, own: St
   covered > 0 and 20 * count_unmatched(state, own.heard, own.clock_error, sender, theirs) >= covered
 }
 
-// Whether the logs that the two were keeping at that time disagree.
-pub spec fn disagree_at(state: State, sender: Callsign, receiver: Callsign, at: Int) -> Bool {
+// Whether a sender's log disagrees with the one that the receiver was keeping at that time.
+pub spec fn disagree_at(state: State, name: LogName, receiver: Callsign, at: Int) -> Bool {
   any own: StationLog {
-    state.holds(receiver, own) and disagrees_at(state, sender, own, at)
+    state.holds(receiver, own) and disagrees_at(state, name, own, at)
   }
 }
 
-spec fn disagrees_at(state: State, sender: Callsign, own: StationLog, at: Int) -> Bool {
+spec fn disagrees_at(state: State, name: LogName, own: StationLog, at: Int) -> Bool {
   own.span.start <= at < own.span.end and any theirs: StationLog {
-    state.holds(sender, theirs)
-      and theirs.span.start <= at < theirs.span.end
-      and disagree(state, sender, theirs, own)
+    state.holds(name.0, theirs)
+      and theirs.span.start == name.1
+      and disagree(state, name.0, theirs, own)
   }
+}
+
+pub spec fn is_in_period(state: State, name: LogName, period: Span) -> Bool {
+  state.log_at(name.0, name.1) is some(log) and log.span.overlaps(period)
 }
 
 // ## What the senders say
@@ -184,30 +188,29 @@ fn Senders.check(self, reception: Reception, error: ClockError) -> (Span, Bool)?
 
 // ## Where a receiver says otherwise
 
-// Under each sender, the time that one of its logs shares with one of the receiver's, if the two
-// disagree. A station's logs don't overlap, so a time is enough to name the pair.
-pub fn Senders.disagreements_with(self, receiver: Callsign) -> List<Window<Callsign>> {
+// Under each sender's log, the span of each of the receiver's that disagrees with it.
+pub fn Senders.disagreements_with(self, receiver: Callsign) -> List<Window<LogName>> {
   claim if @state.is_valid() {
-    every sender: Callsign {
+    every name: LogName {
       every at: Time {
-        if @period.has(at) {
-          (any it in result { it.meets(around(sender, at, 0)) })
-            == disagree_at(@state, sender, receiver, at)
+        if @period.has(at) and is_in_period(@state, name, @period) {
+          (any it in result { it.meets(around(name, at, 0)) })
+            == disagree_at(@state, name, receiver, at)
         }
       }
     }
   }
 
-  var found = List<Window<Callsign>>()
+  var found = List<Window<LogName>>()
   spans = @state.spans_overlapping(receiver, @period)
   for done, span in spans {
     invariant if @state.is_valid() {
-      every sender: Callsign {
+      every name: LogName {
         every at: Time {
-          if @period.has(at) {
-            (any it in found { it.meets(around(sender, at, 0)) }) == any i in 0..done {
+          if @period.has(at) and is_in_period(@state, name, @period) {
+            (any it in found { it.meets(around(name, at, 0)) }) == any i in 0..done {
               @state.log_at(receiver, spans[i].start) is some(own)
-                and disagrees_at(@state, sender, own, at)
+                and disagrees_at(@state, name, own, at)
             }
           }
         }
@@ -220,13 +223,13 @@ pub fn Senders.disagreements_with(self, receiver: Callsign) -> List<Window<Calls
   found
 }
 
-fn Senders.disagreements_in(self, own: StationLog) -> List<Window<Callsign>> {
+fn Senders.disagreements_in(self, own: StationLog) -> List<Window<LogName>> {
   claim if @state.is_valid() {
-    every sender: Callsign {
+    every name: LogName {
       every at: Time {
-        if @period.has(at) {
-          (any it in result { it.meets(around(sender, at, 0)) })
-            == disagrees_at(@state, sender, own, at)
+        if @period.has(at) and is_in_period(@state, name, @period) {
+          (any it in result { it.meets(around(name, at, 0)) })
+            == disagrees_at(@state, name, own, at)
         }
       }
     }
@@ -242,9 +245,9 @@ fn Senders.disagreements_in(self, own: StationLog) -> List<Window<Callsign>> {
     }
   }
 
-  by_log.filter_map(((key, span), it) => {
+  by_log.filter_map(((sender, span), it) => {
     if not links.has_many_strays(it.matched, it.strays) { return none }
-    Window { key, start: max(span.start, own.span.start), end: min(span.end, own.span.end) }
+    Window { key: (sender, span.start), start: own.span.start, end: own.span.end }
   })
 }
 

@@ -1,8 +1,8 @@
 // The part of the saved logs that a report on a period needs, and the proof that it's enough.
 import ./callsigns { Callsign }
-import ./disagreements { disagree, disagree_at, Senders }
+import ./disagreements { disagree, disagree_at, is_in_period, Senders }
 import ./links
-import ./logs { StationLog }
+import ./logs { LogName, StationLog }
 import ./outsiders { ends_during }
 import ./state { State }
 import ./stations {
@@ -20,7 +20,7 @@ data Part {
   callsign: Callsign,
   logs: List<StationLog>,
   senders_heard: Set<Callsign>,
-  disagreements: List<Window<Callsign>>,
+  disagreements: List<Window<LogName>>,
 }
 
 pub type Excerpt { period: Span, parts: List<Part> }
@@ -127,10 +127,10 @@ spec fn was_heard_during(state: State, station: Callsign, frame: Frame) -> Bool 
 
 spec fn stands_for(station: Station, state: State, period: Span) -> Bool {
   station.period == period
-    and (every sender: Callsign {
+    and (every name: LogName {
       every at: Time {
-        if period.has(at) {
-          station.disagrees_with(sender, at) == disagree_at(state, sender, station.callsign, at)
+        if period.has(at) and is_in_period(state, name, period) {
+          station.disagrees_with(name, at) == disagree_at(state, name, station.callsign, at)
         }
       }
     })
@@ -327,7 +327,7 @@ proof fn same_entries(state: State, period: Span, station: Station, frame: Frame
   claim station.may_have_heard(frame) == may_have_heard(state, station.callsign, frame)
 }
 
-// One moment that a log shares with a frame is enough to look up whether it's set aside.
+// A frame's first moment is enough to look up the receiver's log of it.
 proof fn same_disagreement(
   state: State,
   period: Span,
@@ -335,15 +335,17 @@ proof fn same_disagreement(
   frame: Frame,
   sender: Callsign,
   log: StationLog,
-  at: Time,
 ) {
   require state.is_valid(), stands_for(receiver, state, period), receiver.was_on_during(frame)
-  require state.holds(sender, log), log.span.has(at), frame.span.has(at)
-  claim receiver.disagrees_with(sender, at)
+  require state.holds(sender, log), log.span.overlaps(period)
+
+  spec name = (sender, log.span.start)
+  claim receiver.disagrees_with(name, frame.span.start)
     == is_set_aside(state, sender, log, receiver.callsign, frame)
 
   prove was_on(state, receiver.callsign, frame, period)
-  prove receiver.disagrees_with(sender, at) == disagree_at(state, sender, receiver.callsign, at)
+  prove receiver.disagrees_with(name, frame.span.start)
+    == disagree_at(state, name, receiver.callsign, frame.span.start)
 }
 
 proof fn same_sure_overlaps(
@@ -362,26 +364,18 @@ proof fn same_sure_overlaps(
   prove every log: StationLog {
     if state.holds(station.callsign, log) and surely_overlaps(log, frame) {
       log.span.overlaps(frame.span)
-        and receiver.disagrees_with(station.callsign, max(log.span.start, frame.span.start))
+        and receiver.disagrees_with((station.callsign, log.span.start), frame.span.start)
           == is_set_aside(state, station.callsign, log, receiver.callsign, frame)
     }
   } by {
-    same_disagreement(
-      state,
-      period,
-      receiver,
-      frame,
-      station.callsign,
-      log,
-      max(log.span.start, frame.span.start),
-    )
+    same_disagreement(state, period, receiver, frame, station.callsign, log)
   }
 
   prove every cut in station.logs {
     every log: StationLog {
       if cut.is_cut_from(log, period.widened(margin)) {
         surely_overlaps(cut, frame) == surely_overlaps(log, frame)
-          and max(cut.span.start, frame.span.start) == max(log.span.start, frame.span.start)
+          and cut.span.start == log.span.start
       }
     }
   }

@@ -1,8 +1,8 @@
 // One direction of one path, measured from the receiver's logs.
 import ./callsigns { Callsign }
+import ./logs { LogName }
 import ./outsiders { is_heard_during, Sightings }
 import ./stations { Frame, Station, surely_overlaps }
-import ./timing { Time }
 
 // A link isn't rated on fewer frames in the clear than this.
 pub const min_clear_frames = 10
@@ -30,9 +30,9 @@ pub data Link {
 // A frame, with the other stations that were on the air during it.
 pub data Airing {
   frame: Frame,
-  surely_with: List<(Callsign, Time)>,  // Each log that shows it, as its station and a time in it.
-  maybe_with: List<Callsign>,           // These include the sure ones.
-  outsiders: List<Callsign>,            // Those that only others' logs show.
+  surely_with: List<LogName>,  // Each log that shows it.
+  maybe_with: List<Callsign>,  // These include the sure ones.
+  outsiders: List<Callsign>,   // Those that only others' logs show.
 }
 
 spec fn has_no_repeats(callsigns: [Callsign]) -> Bool {
@@ -60,14 +60,14 @@ pub spec fn Airing.is_true_of(self, stations: [Station]) -> Bool {
 
 spec fn names_members(
   frame: Frame,
-  surely_with: [(Callsign, Time)],
+  surely_with: [LogName],
   maybe_with: [Callsign],
   stations: [Station],
 ) -> Bool {
-  (every sure: (Callsign, Time) {
+  (every sure: LogName {
     surely_with.has(sure)
       == (sure.0 != frame.sender and any it in stations {
-        it.callsign == sure.0 and it.surely_overlaps_from(frame, sure.1)
+        it.callsign == sure.0 and it.surely_overlaps_in(frame, sure.1)
       })
   })
     and every other: Callsign {
@@ -81,13 +81,13 @@ pub fn airing(frame: Frame, stations: [Station], sightings: Sightings) -> Airing
   proved require sightings.are_from(stations)
   claim result.frame == frame and result.is_true_of(stations)
 
-  var surely_with = List<(Callsign, Time)>(), maybe_with = List<Callsign>()
+  var surely_with = List<LogName>(), maybe_with = List<Callsign>()
   for done, station in stations {
     invariant names_members(frame, surely_with, maybe_with, stations[..done])
 
     if station.callsign == frame.sender { continue }
     match station.overlap(frame) {
-      :certain(times) => surely_with.extend(times.map(at => (station.callsign, at)))
+      :certain(starts) => surely_with.extend(starts.map(start => (station.callsign, start)))
       :possible => {}
       :apart => continue
     }
@@ -114,7 +114,7 @@ spec fn is_rival(station: Station, frame: Frame, receiver: Station) -> Bool {
 pub spec fn is_shown_sending(station: Station, frame: Frame, receiver: Station) -> Bool {
   any log in station.logs {
     surely_overlaps(log, frame)
-      and not receiver.disagrees_with(station.callsign, max(log.span.start, frame.span.start))
+      and not receiver.disagrees_with((station.callsign, log.span.start), frame.span.start)
   }
 }
 
@@ -270,21 +270,22 @@ fn Airing.rivals_at(self, receiver: Station, stations: ProofOnly<List<Station>>)
   prove every it in stations {
     every log in it.logs {
       if it.callsign != @frame.sender and surely_overlaps(log, @frame) {
-        @surely_with.has((it.callsign, max(log.span.start, @frame.span.start)))
+        @surely_with.has((it.callsign, log.span.start))
       }
     }
   }
 
   var rivals = List<Callsign>()
-  for done, (other, at) in @surely_with {
+  for done, (other, log_start) in @surely_with {
     invariant every rival: Callsign {
       rivals.has(rival)
         == (receiver.senders_heard.has(rival) and any it in @surely_with[..done] {
-          it.0 == rival and not receiver.disagrees_with(rival, it.1)
+          it.0 == rival and not receiver.disagrees_with(it, @frame.span.start)
         })
     }
 
-    if receiver.senders_heard.has(other) and not receiver.disagrees_with(other, at) {
+    if receiver.senders_heard.has(other)
+        and not receiver.disagrees_with((other, log_start), @frame.span.start) {
       rivals.push_unique(other)
     }
   }

@@ -7,6 +7,9 @@ import ./timing { ClockError, Span, Time }
 // A checksum of a frame's bytes. A frame that's sent again has the same one.
 pub type FrameId = u32
 
+// A station, and the start of one of its logs as that was sent.
+pub type LogName = (Callsign, Time)
+
 pub data Transmission { span: Span, frame: FrameId }
 
 // `sender` is the station whose transmitter was heard. For a relayed frame, that's the relay.
@@ -103,32 +106,28 @@ pub fn StationLog.has_heard(self, sender: Callsign, frame: FrameId, first: Int, 
 // Whether it says nothing that `whole` doesn't, and all that `whole` says about `period`.
 pub spec fn StationLog.is_cut_from(self, whole: StationLog, period: Span) -> Bool {
   @clock_error == whole.clock_error
-    and whole.span.start <= @span.start <= max(whole.span.start, period.start)
-    and min(whole.span.end, period.end) <= @span.end <= whole.span.end
+    and @span == whole.span
     and (every it in @sent { whole.sent.has(it) })
     and (every it in @heard { whole.heard.has(it) })
     and (every it in whole.sent {
       it.span.end <= period.start or period.end <= it.span.start or @sent.has(it)
     })
-    and (every it in whole.heard { it.at < @span.start or @span.end <= it.at or @heard.has(it) })
+    and (every it in whole.heard {
+      it.at < period.start or period.end <= it.at or @heard.has(it)
+    })
 }
 
-// The part of the log that's in `period`, widened so that no transmission is cut in two.
+// The log without the entries that are outside `period`.
 pub fn StationLog.cut_to(self, period: Span) -> StationLog {
-  require @span.overlaps(period)
   claim result.is_cut_from(self, period)
 
   if period.encloses(@span) { return self }
 
-  sent = @sent.filter(it => it.span.overlaps(period))
-  var span = Span { start: max(@span.start, period.start), end: min(@span.end, period.end) }
-  if sent.first() is some(first) { span.start = min(span.start, first.span.start) }
-  if sent.last() is some(last) { span.end = max(span.end, last.span.end) }
   StationLog {
-    span,
+    span: @span,
     clock_error: @clock_error,
-    sent,
-    heard: @heard.filter(it => span.has(it.at)),
+    sent: @sent.filter(it => it.span.overlaps(period)),
+    heard: @heard.filter(it => period.has(it.at)),
     wander: @wander,
   }
 }

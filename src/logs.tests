@@ -33,9 +33,7 @@ test "a log is cut to a period, but never through a transmission" {
   )
   expect log.cut_to(Span { start: 0, end: 900 }) == log
   expect log.cut_to(Span { start: 130, end: 180 })
-    == StationLog(Span { start: 120, end: 190 }, 5, [sent(120, 140), sent(170, 190)], [heard(150)])
-  expect log.cut_to(Span { start: 140, end: 150 })
-    == StationLog(Span { start: 140, end: 150 }, 5, [], [])
-  expect log.cut_to(Span { start: 190, end: 900 })
-    == StationLog(Span { start: 190, end: 200 }, 5, [], [heard(190)])
+    == StationLog(whole, 5, [sent(120, 140), sent(170, 190)], [heard(150)])
+  expect log.cut_to(Span { start: 140, end: 150 }) == StationLog(whole, 5, [], [])
+  expect log.cut_to(Span { start: 190, end: 900 }) == StationLog(whole, 5, [], [heard(190)])
 }

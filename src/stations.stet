@@ -2,13 +2,14 @@
 //
 // Two logs' times may disagree by the sum of their clock errors, which is called the slack here.
 import ./callsigns { Callsign }
-import ./logs { FrameId, Reception, StationLog }
+import ./logs { FrameId, LogName, Reception, StationLog }
 import ./timing { ClockError, Span, Time }
 import ./windows { around, widest, Window, Windows }
 
 // A transmission, with what's needed to look for it in other stations' logs.
 pub data Frame {
   sender: Callsign,
+  log_start: Time,  // This says which of the sender's logs lists it.
   id: FrameId,
   span: Span,
   clock_error: ClockError,
@@ -26,8 +27,8 @@ pub type Station {
   pub readonly period: Span,
   pub readonly logs: List<StationLog>,
   pub readonly senders_heard: Set<Callsign>,  // At any time, and not just in these logs.
-  // When the log that it was keeping disagrees with the one that a sender was.
-  pub readonly disagreements: Windows<Callsign>,
+  // Under each sender's log, the spans of its own logs that disagree with that one.
+  pub readonly disagreements: Windows<LogName>,
   // These say when things may really have happened, so that no search has to go log by log.
   ends: Windows<FrameId>,
   maybe_sending: Windows<()>,
@@ -78,12 +79,12 @@ pub fn Station.new(
   take logs: List<StationLog>,
   period: Span,
   take senders_heard: Set<Callsign>,
-  take disagreements: List<Window<Callsign>> = [],
+  take disagreements: List<Window<LogName>> = [],
 ) -> Station {
   require is_in_order(logs), logs.all(log => log.has_heard_only_in_span())
   claim result.callsign == callsign and result.period == period and result.logs == old logs
   claim identical(result.senders_heard, old senders_heard)
-  claim every other: Window<Callsign> {
+  claim every other: Window<LogName> {
     result.disagreements.any_meets(other) == any it in old disagreements { it.meets(other) }
   }
 
@@ -117,7 +118,8 @@ pub fn Station.new(
 // ## What it sent
 
 pub spec fn sends(log: StationLog, frame: Frame) -> Bool {
-  log.clock_error == frame.clock_error
+  log.span.start == frame.log_start
+    and log.clock_error == frame.clock_error
     and any it in log.sent { it.span == frame.span and it.frame == frame.id }
 }
 
@@ -129,6 +131,7 @@ pub spec fn Station.has_sent(self, frame: Frame) -> Bool {
 spec fn Station.transmissions(self) -> [Frame] {
   @logs.flat_map(log => log.sent.map(it => Frame {
     sender: @callsign,
+    log_start: log.span.start,
     id: it.frame,
     span: it.span,
     clock_error: log.clock_error,
@@ -148,6 +151,7 @@ pub fn Station.frames(self) -> List<Frame> {
 
   var frames = @logs.flat_map(log => log.sent.map(it => Frame {
     sender: @callsign,
+    log_start: log.span.start,
     id: it.frame,
     span: it.span,
     clock_error: log.clock_error,
@@ -232,8 +236,8 @@ pub fn Station.has_match_for(
   @ends.meet(around(reception.frame, reception.at, their_error))
 }
 
-// `possible` means that it depends on how far off the clocks were. `certain` has a time for each
-// log that shows it, which is the frame's first moment in that log.
+// `possible` means that it depends on how far off the clocks were. `certain` has the start of each
+// log that shows it.
 pub type Overlap = apart | possible | certain(List<Time>)
 
 // Whether two spans share an instant once each has been moved by its clock's offset.
@@ -283,19 +287,16 @@ pub spec fn Station.surely_sent_during(self, frame: Frame) -> Bool {
   any log in @logs { surely_overlaps(log, frame) }
 }
 
-// Whether a log that surely overlaps the frame has `at` as the frame's first moment in it.
-pub spec fn Station.surely_overlaps_from(self, frame: Frame, at: Int) -> Bool {
-  any log in @logs {
-    surely_overlaps(log, frame) and at == max(log.span.start, frame.span.start)
-  }
+pub spec fn Station.surely_overlaps_in(self, frame: Frame, log_start: Int) -> Bool {
+  any log in @logs { surely_overlaps(log, frame) and log.span.start == log_start }
 }
 
 // Whether this station was transmitting during another's frame.
 pub fn Station.overlap(self, frame: Frame) -> Overlap {
   claim (result is :certain(_)) == @surely_sent_during(frame)
   claim (result is :apart) == not @may_have_sent_during(frame)
-  claim if result is :certain(times) {
-    every at: Time { times.has(at) == @surely_overlaps_from(frame, at) }
+  claim if result is :certain(starts) {
+    every start: Time { starts.has(start) == @surely_overlaps_in(frame, start) }
   }
 
   if not @maybe_sending.meet(widest(frame.span, frame.clock_error)) { return :apart }
@@ -304,11 +305,11 @@ pub fn Station.overlap(self, frame: Frame) -> Overlap {
   proof all_in_order(@logs)
   first = @logs.partition_point(it => it.span.end <= frame.span.start)
   end = @logs.partition_point(it => it.span.start < frame.span.end)
-  times: List<Time> = @logs[first..end].filter_map(log => {
-    if shows_overlap(log, frame) { max(log.span.start, frame.span.start) } else { none }
+  starts: List<Time> = @logs[first..end].filter_map(log => {
+    if shows_overlap(log, frame) { log.span.start } else { none }
   })
 
-  if times.is_empty() { :possible } else { :certain(times) }
+  if starts.is_empty() { :possible } else { :certain(starts) }
 }
 
 fn shows_overlap(log: StationLog, frame: Frame) -> Bool {
@@ -330,9 +331,9 @@ pub spec fn Station.has_logged(self, sender: Callsign) -> Bool {
   any log in @logs { hears_from(log, sender, @period) }
 }
 
-// Whether the log that it was keeping at that time disagrees with the one that `sender` was.
-pub fn Station.disagrees_with(self, sender: Callsign, at: Time) -> Bool {
-  @disagreements.meet(around(sender, at, 0))
+// Whether the log that it was keeping at that time disagrees with that one of a sender's.
+pub fn Station.disagrees_with(self, theirs: LogName, at: Time) -> Bool {
+  @disagreements.meet(around(theirs, at, 0))
 }
 
 pub type Outcome =
@@ -370,7 +371,7 @@ pub spec fn Station.may_have_heard(self, frame: Frame) -> Bool {
 // Whether it was surely listening, and its logs leave no doubt about whether it heard the frame.
 pub spec fn Station.had_a_chance(self, frame: Frame) -> Bool {
   not @may_have_sent_during(frame)
-    and not @disagrees_with(frame.sender, frame.span.start)
+    and not @disagrees_with((frame.sender, frame.log_start), frame.span.start)
     and any log in @logs {
       covers(log, @period, frame.span.start, frame.span.end, frame.clock_error)
         and not (frame.repeat_gap is some(gap) and gap <= 2 * log.clock_error)
@@ -389,7 +390,7 @@ pub fn Station.outcome(self, frame: Frame) -> Outcome {
   proof all_in_order(@logs)
   log = @log_around(@period, frame.span.start, frame.span.end, frame.clock_error) else return :off
   if @maybe_sending.meet(widest(frame.span, frame.clock_error)) { return :transmitting }
-  if @disagrees_with(frame.sender, frame.span.start) { return :disagreed }
+  if @disagrees_with((frame.sender, frame.log_start), frame.span.start) { return :disagreed }
 
   if frame.repeat_gap is some(gap) and gap <= 2 * log.clock_error { return :repeated }
 

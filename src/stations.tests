@@ -8,6 +8,7 @@ const bob = callsigns.parse("K1BOB") else panic("it's a callsign")
 // With the 20 ms of Bob's logs, the slack is 30 ms.
 const from_ann = Frame {
   sender: ann,
+  log_start: 0,
   id: 7,
   span: Span { start: 1000, end: 2000 },
   clock_error: 10,
@@ -78,8 +79,8 @@ test "an overlap is certain only if no clock error could undo it" {
     ((500, 970), Overlap.apart),
     ((500, 971), Overlap.possible),
     ((500, 1030), Overlap.possible),
-    ((500, 1031), Overlap.certain([1000])),
-    ((1969, 2500), Overlap.certain([1000])),
+    ((500, 1031), Overlap.certain([0])),
+    ((1969, 2500), Overlap.certain([0])),
     ((1970, 2500), Overlap.possible),
     ((2030, 2500), Overlap.apart),
   )
