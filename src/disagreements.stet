@@ -1,25 +1,27 @@
 // Finds the pairs of logs that disagree, as they do when a clock is further off than its log says.
 import ./callsigns { Callsign }
+import ./clocks { is_used }
 import ./links
-import ./logs { LogName, Reception, StationLog }
+import ./logs { LogName, Reception }
 import ./state { State }
 import ./stations { covers, may_be_of, Station }
 import ./timing { ClockError, Span, Time }
+import ./used_logs { UsedLog }
 import ./windows { around, Window }
 
-spec fn is_covered(reception: Reception, error: Int, sender: Callsign, log: StationLog) -> Bool {
+spec fn is_covered(reception: Reception, error: Int, sender: Callsign, log: UsedLog) -> Bool {
   reception.sender == sender and covers(log, timing.all_time, reception.at, reception.at, error)
 }
 
 spec fn is_matched(state: State, reception: Reception, error: Int) -> Bool {
-  any log: StationLog {
-    state.holds(reception.sender, log) and any it in log.sent {
+  any log: UsedLog {
+    is_used(state, reception.sender, log) and any it in log.sent {
       may_be_of(reception, it.frame, it.span.end, log.clock_error + error)
     }
   }
 }
 
-spec fn count_covered(heard: [Reception], error: Int, sender: Callsign, log: StationLog) -> Int {
+spec fn count_covered(heard: [Reception], error: Int, sender: Callsign, log: UsedLog) -> Int {
   heard.count(it => is_covered(it, error, sender, log))
 }
 
@@ -28,28 +30,28 @@ spec fn count_unmatched(
   heard: [Reception],
   error: Int,
   sender: Callsign,
-  log: StationLog,
+  log: UsedLog,
 ) -> Int {
   heard.count(it => is_covered(it, error, sender, log) and not is_matched(state, it, error))
 }
 
 // Whether a log of the sender's disagrees with a receiver's.
-pub spec fn disagree(state: State, sender: Callsign, theirs: StationLog, own: StationLog) -> Bool {
+pub spec fn disagree(state: State, sender: Callsign, theirs: UsedLog, own: UsedLog) -> Bool {
   covered = count_covered(own.heard, own.clock_error, sender, theirs)
   covered > 0 and 20 * count_unmatched(state, own.heard, own.clock_error, sender, theirs) >= covered
 }
 
 // Whether a sender's log disagrees with the one that the receiver was keeping at that time.
 pub spec fn disagree_at(state: State, name: LogName, receiver: Callsign, at: Int) -> Bool {
-  any own: StationLog {
-    state.holds(receiver, own) and disagrees_at(state, name, own, at)
+  any own: UsedLog {
+    is_used(state, receiver, own) and disagrees_at(state, name, own, at)
   }
 }
 
-spec fn disagrees_at(state: State, name: LogName, own: StationLog, at: Int) -> Bool {
-  own.span.start <= at < own.span.end and any theirs: StationLog {
-    state.holds(name.0, theirs)
-      and theirs.span.start == name.1
+spec fn disagrees_at(state: State, name: LogName, own: UsedLog, at: Int) -> Bool {
+  own.saved_span.start <= at < own.saved_span.end and any theirs: UsedLog {
+    is_used(state, name.0, theirs)
+      and theirs.saved_span.start == name.1
       and disagree(state, name.0, theirs, own)
   }
 }
@@ -71,7 +73,7 @@ pub type Senders {
       if @stations.get(callsign) is some(it) {
         speak_for(it.logs, @state, callsign, @period)
       } else {
-        every log: StationLog { not @state.holds(callsign, log) }
+        every log: UsedLog { not is_used(@state, callsign, log) }
       }
     }
   }
@@ -79,23 +81,25 @@ pub type Senders {
 // A reception that one log covers may be of a frame in another that's this near.
 const reach = 2 * timing.max_clock_error
 
-spec fn sends_as(log: StationLog, whole: StationLog) -> Bool {
-  log.span == whole.span and log.clock_error == whole.clock_error and log.sent == whole.sent
+spec fn sends_as(log: UsedLog, whole: UsedLog) -> Bool {
+  log.saved_span == whole.saved_span
+    and log.clock_error == whole.clock_error
+    and log.sent == whole.sent
 }
 
-spec fn is_saved(log: StationLog, state: State, station: Callsign) -> Bool {
-  state.log_at(station, log.span.start) is some(whole) and sends_as(log, whole)
+spec fn is_saved(log: UsedLog, state: State, station: Callsign) -> Bool {
+  any whole: UsedLog { is_used(state, station, whole) and sends_as(log, whole) }
 }
 
 // Whether these are the station's logs, and include all that are in reach of one in the period.
-spec fn speak_for(logs: [StationLog], state: State, station: Callsign, period: Span) -> Bool {
-  (every log in logs { is_saved(log, state, station) }) and every inside: StationLog {
-    every near: StationLog {
-      if state.holds(station, inside)
-          and inside.span.overlaps(period)
-          and state.holds(station, near)
-          and near.span.start < inside.span.end + reach
-          and inside.span.start - reach < near.span.end {
+spec fn speak_for(logs: [UsedLog], state: State, station: Callsign, period: Span) -> Bool {
+  (every log in logs { is_saved(log, state, station) }) and every inside: UsedLog {
+    every near: UsedLog {
+      if is_used(state, station, inside)
+          and inside.saved_span.overlaps(period)
+          and is_used(state, station, near)
+          and near.saved_span.start < inside.saved_span.end + reach
+          and inside.saved_span.start - reach < near.saved_span.end {
         any log in logs { sends_as(log, near) }
       }
     }
@@ -134,29 +138,29 @@ fn sender(state: State, callsign: Callsign, period: Span) -> Station {
 }
 
 // The station's logs that overlap `span`, without their receptions.
-fn sendings_in(state: State, station: Callsign, span: Span) -> List<StationLog> {
+fn sendings_in(state: State, station: Callsign, span: Span) -> List<UsedLog> {
   claim if state.is_valid() {
     every log in result { is_saved(log, state, station) }
   }
 
   claim if state.is_valid() {
-    every whole: StationLog {
-      if state.holds(station, whole) and whole.span.overlaps(span) {
+    every whole: UsedLog {
+      if is_used(state, station, whole) and whole.saved_span.overlaps(span) {
         any log in result { sends_as(log, whole) }
       }
     }
   }
 
-  var logs = List<StationLog>()
+  var logs = List<UsedLog>()
   spans = state.spans_overlapping(station, span)
   for done, it in spans {
     invariant if state.is_valid() {
       every i in 0..done {
-        logs[i].span == spans[i] and is_saved(logs[i], state, station)
+        logs[i].saved_span == spans[i] and is_saved(logs[i], state, station)
       }
     }
 
-    logs.push(state.read_log(station, it, log => log.without_receptions()))
+    logs.push(clocks.read_log(state, station, it).without_receptions())
   }
 
   logs
@@ -166,24 +170,24 @@ fn sendings_in(state: State, station: Callsign, span: Span) -> List<StationLog> 
 // whether the reception is matched.
 fn Senders.check(self, reception: Reception, error: ClockError) -> (Span, Bool)? {
   claim if @state.is_valid() {
-    every theirs: StationLog {
-      if @state.holds(reception.sender, theirs) and theirs.span.overlaps(@period) {
-        (result is some(it) and it.0 == theirs.span)
+    every theirs: UsedLog {
+      if is_used(@state, reception.sender, theirs) and theirs.saved_span.overlaps(@period) {
+        (result is some(it) and it.0 == theirs.saved_span)
           == is_covered(reception, error, reception.sender, theirs)
       }
     }
   }
 
   claim if @state.is_valid() and result is some(it) {
-    @state.log_at(reception.sender, it.0.start) is some(theirs)
-      and theirs.span == it.0
-      and it.1 == is_matched(@state, reception, error)
+    (any theirs: UsedLog {
+      is_used(@state, reception.sender, theirs) and theirs.saved_span == it.0
+    }) and it.1 == is_matched(@state, reception, error)
   }
 
   station = try @stations.get(reception.sender)
   theirs = try station.log_around(timing.all_time, reception.at, reception.at, error)
-  if not theirs.span.overlaps(@period) { return none }
-  (theirs.span, station.has_match_for(reception, error, theirs))
+  if not theirs.saved_span.overlaps(@period) { return none }
+  (theirs.saved_span, station.has_match_for(reception, error, theirs))
 }
 
 // ## Where a receiver says otherwise
@@ -209,21 +213,24 @@ pub fn Senders.disagreements_with(self, receiver: Callsign) -> List<Window<LogNa
         every at: Time {
           if @period.has(at) and is_in_period(@state, name, @period) {
             (any it in found { it.meets(around(name, at, 0)) }) == any i in 0..done {
-              @state.log_at(receiver, spans[i].start) is some(own)
-                and disagrees_at(@state, name, own, at)
+              any own: UsedLog {
+                is_used(@state, receiver, own)
+                  and own.saved_span == spans[i]
+                  and disagrees_at(@state, name, own, at)
+              }
             }
           }
         }
       }
     }
 
-    found += @state.read_log(receiver, span, own => @disagreements_in(own))
+    found += @disagreements_in(clocks.read_log(@state, receiver, span))
   }
 
   found
 }
 
-fn Senders.disagreements_in(self, own: StationLog) -> List<Window<LogName>> {
+fn Senders.disagreements_in(self, own: UsedLog) -> List<Window<LogName>> {
   claim if @state.is_valid() {
     every name: LogName {
       every at: Time {
@@ -236,18 +243,9 @@ fn Senders.disagreements_in(self, own: StationLog) -> List<Window<LogName>> {
   }
 
   by_log = @matches_by_log(own)
-  prove every key, it in by_log {
-    if @state.is_valid() and key.1.overlaps(@period) {
-      @state.log_at(key.0, key.1.start) is some(theirs)
-        and @state.holds(key.0, theirs)
-        and theirs.span == key.1
-        and links.has_many_strays(it.matched, it.strays) == disagree(@state, key.0, theirs, own)
-    }
-  }
-
   by_log.filter_map(((sender, span), it) => {
     if not links.has_many_strays(it.matched, it.strays) { return none }
-    Window { key: (sender, span.start), start: own.span.start, end: own.span.end }
+    Window { key: (sender, span.start), start: own.saved_span.start, end: own.saved_span.end }
   })
 }
 
@@ -261,12 +259,12 @@ spec fn counts(
   period: Span,
 ) -> Bool {
   (every key, _ in by_log {
-    state.log_at(key.0, key.1.start) is some(theirs) and theirs.span == key.1
+    any theirs: UsedLog { is_used(state, key.0, theirs) and theirs.saved_span == key.1 }
   })
     and every sender: Callsign {
-      every theirs: StationLog {
-        if state.holds(sender, theirs) and theirs.span.overlaps(period) {
-          matches = by_log.get((sender, theirs.span)) else Matches {}
+      every theirs: UsedLog {
+        if is_used(state, sender, theirs) and theirs.saved_span.overlaps(period) {
+          matches = by_log.get((sender, theirs.saved_span)) else Matches {}
           matches.matched + matches.strays == count_covered(heard, error, sender, theirs)
             and matches.strays == count_unmatched(state, heard, error, sender, theirs)
         }
@@ -274,7 +272,7 @@ spec fn counts(
     }
 }
 
-fn Senders.matches_by_log(self, own: StationLog) -> Map<(Callsign, Span), Matches> {
+fn Senders.matches_by_log(self, own: UsedLog) -> Map<(Callsign, Span), Matches> {
   claim if @state.is_valid() { counts(result, own.heard, own.clock_error, @state, @period) }
 
   var by_log = Map<(Callsign, Span), Matches>()

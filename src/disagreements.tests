@@ -1,5 +1,5 @@
 import ./channel { call }
-import ./logs { Transmission }
+import ./logs { StationLog, Transmission }
 import ./schedules { bursts, hearing, links_to_relay, log, member, report, seconds }
 import ./timing { Span }
 import ./worlds { Member, survey_of }

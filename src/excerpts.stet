@@ -1,8 +1,9 @@
 // The part of the saved logs that a report on a period needs, and the proof that it's enough.
 import ./callsigns { Callsign }
+import ./clocks { is_used }
 import ./disagreements { disagree, disagree_at, is_in_period, Senders }
 import ./links
-import ./logs { LogName, StationLog }
+import ./logs { LogName }
 import ./outsiders { ends_during }
 import ./state { State }
 import ./stations {
@@ -10,6 +11,7 @@ import ./stations {
 }
 import ./survey
 import ./timing { ClockError, Span, Time }
+import ./used_logs { UsedLog }
 import ./windows { Window }
 
 // An entry that's further than this from a frame can't bear on it. An overlap allows for two
@@ -18,7 +20,7 @@ const margin = 4 * timing.max_clock_error
 
 data Part {
   callsign: Callsign,
-  logs: List<StationLog>,
+  logs: List<UsedLog>,
   senders_heard: Set<Callsign>,
   disagreements: List<Window<LogName>>,
 }
@@ -27,7 +29,9 @@ pub type Excerpt { period: Span, parts: List<Part> }
 
 pub fn Excerpt.new(state: State, period: Span) -> Excerpt {
   senders = Senders(state, period)
-  parts = state.logs_in(period.widened(margin)).map(((callsign, logs)) => {
+  parts = state.stations().filter_map(callsign => {
+    logs = cut_logs(state, callsign, period.widened(margin))
+    if logs.is_empty() { return none }
     Part {
       callsign,
       logs,
@@ -39,6 +43,27 @@ pub fn Excerpt.new(state: State, period: Span) -> Excerpt {
   Excerpt { period, parts }
 }
 
+// Whether `cuts` has a part of each log that the station has in `period`, and nothing else.
+spec fn gives(state: State, station: Callsign, cuts: [UsedLog], period: Span) -> Bool {
+  (every cut in cuts {
+    any log: UsedLog {
+      is_used(state, station, log) and cut.is_cut_from(log, period)
+    }
+  })
+    and every log: UsedLog {
+      if is_used(state, station, log) and log.saved_span.overlaps(period) {
+        any cut in cuts { cut.is_cut_from(log, period) }
+      }
+    }
+}
+
+fn cut_logs(state: State, station: Callsign, period: Span) -> List<UsedLog> {
+  claim if state.is_valid() { gives(state, station, result, period) }
+
+  state.spans_overlapping(station, period)
+    .map(span => clocks.read_log(state, station, span).cut_to(period))
+}
+
 pub fn Excerpt.stations(self) -> List<Station> {
   @parts.map(it => Station(it.callsign, it.logs, @period, it.senders_heard, it.disagreements))
 }
@@ -47,31 +72,31 @@ pub fn Excerpt.stations(self) -> List<Station> {
 // These read each log whole, as its station sent it.
 
 spec fn has_sent(state: State, frame: Frame) -> Bool {
-  any log: StationLog { state.holds(frame.sender, log) and sends(log, frame) }
+  any log: UsedLog { is_used(state, frame.sender, log) and sends(log, frame) }
 }
 
 spec fn was_on(state: State, station: Callsign, frame: Frame, period: Span) -> Bool {
-  any log: StationLog {
-    state.holds(station, log)
+  any log: UsedLog {
+    is_used(state, station, log)
       and covers(log, period, frame.span.start, frame.span.end, frame.clock_error)
   }
 }
 
 spec fn may_have_sent_during(state: State, station: Callsign, frame: Frame) -> Bool {
-  any log: StationLog { state.holds(station, log) and may_overlap(log, frame) }
+  any log: UsedLog { is_used(state, station, log) and may_overlap(log, frame) }
 }
 
 spec fn surely_sent_during(state: State, station: Callsign, frame: Frame) -> Bool {
-  any log: StationLog { state.holds(station, log) and surely_overlaps(log, frame) }
+  any log: UsedLog { is_used(state, station, log) and surely_overlaps(log, frame) }
 }
 
 spec fn may_have_heard(state: State, station: Callsign, frame: Frame) -> Bool {
-  any log: StationLog { state.holds(station, log) and may_list(log, frame) }
+  any log: UsedLog { is_used(state, station, log) and may_list(log, frame) }
 }
 
 spec fn has_logged(state: State, station: Callsign, sender: Callsign, period: Span) -> Bool {
-  any log: StationLog {
-    state.holds(station, log) and hears_from(log, sender, period)
+  any log: UsedLog {
+    is_used(state, station, log) and hears_from(log, sender, period)
   }
 }
 
@@ -79,13 +104,13 @@ spec fn has_logged(state: State, station: Callsign, sender: Callsign, period: Sp
 spec fn is_set_aside(
   state: State,
   sender: Callsign,
-  log: StationLog,
+  log: UsedLog,
   receiver: Callsign,
   frame: Frame,
 ) -> Bool {
-  any own: StationLog {
-    state.holds(receiver, own)
-      and own.span.encloses(frame.span)
+  any own: UsedLog {
+    is_used(state, receiver, own)
+      and own.saved_span.encloses(frame.span)
       and disagree(state, sender, log, own)
   }
 }
@@ -97,24 +122,24 @@ spec fn is_shown_sending(
   receiver: Callsign,
   frame: Frame,
 ) -> Bool {
-  any log: StationLog {
-    state.holds(station, log)
+  any log: UsedLog {
+    is_used(state, station, log)
       and surely_overlaps(log, frame)
       and not is_set_aside(state, station, log, receiver, frame)
   }
 }
 
 spec fn was_logging(state: State, station: Callsign, at: Int, their_error: Int) -> Bool {
-  any log: StationLog {
-    state.holds(station, log) and covers(log, timing.all_time, at, at, their_error)
+  any log: UsedLog {
+    is_used(state, station, log) and covers(log, timing.all_time, at, at, their_error)
   }
 }
 
 // Whether any member heard it end a frame during this one, at a time that its own logs don't cover.
 spec fn was_heard_during(state: State, station: Callsign, frame: Frame) -> Bool {
   any member: Callsign {
-    any log: StationLog {
-      state.holds(member, log) and any it in log.heard {
+    any log: UsedLog {
+      is_used(state, member, log) and any it in log.heard {
         it.sender == station
           and ends_during(it.at, log.clock_error, frame)
           and not was_logging(state, station, it.at, log.clock_error)
@@ -134,7 +159,7 @@ spec fn stands_for(station: Station, state: State, period: Span) -> Bool {
         }
       }
     })
-    and state.gives(station.callsign, station.logs, period.widened(margin))
+    and gives(state, station.callsign, station.logs, period.widened(margin))
     and every sender: Callsign {
       station.senders_heard.has(sender) == state.has_ever_logged(station.callsign, sender)
     }
@@ -144,7 +169,7 @@ spec fn stand_for(stations: [Station], state: State, period: Span) -> Bool {
   state.is_valid()
     and (every it in stations { stands_for(it, state, period) })
     and every callsign: Callsign {
-      state.gives(callsign, [], period.widened(margin))
+      gives(state, callsign, [], period.widened(margin))
         or any it in stations { it.callsign == callsign }
     }
 }
@@ -202,10 +227,10 @@ pub proof fn counted_frames_are_agreed(
   stations: [Station],
   receiver: Station,
   frame: Frame,
-  log: StationLog,
+  log: UsedLog,
 ) {
   require stand_for(stations, state, period), any it in stations { identical(it, receiver) }
-  require state.holds(frame.sender, log), sends(log, frame)
+  require is_used(state, frame.sender, log), sends(log, frame)
   claim if receiver.had_a_chance(frame) {
     not is_set_aside(state, frame.sender, log, receiver.callsign, frame)
   }
@@ -334,12 +359,12 @@ proof fn same_disagreement(
   receiver: Station,
   frame: Frame,
   sender: Callsign,
-  log: StationLog,
+  log: UsedLog,
 ) {
   require state.is_valid(), stands_for(receiver, state, period), receiver.was_on_during(frame)
-  require state.holds(sender, log), log.span.overlaps(period)
+  require is_used(state, sender, log), log.saved_span.overlaps(period)
 
-  spec name = (sender, log.span.start)
+  spec name = (sender, log.saved_span.start)
   claim receiver.disagrees_with(name, frame.span.start)
     == is_set_aside(state, sender, log, receiver.callsign, frame)
 
@@ -361,10 +386,10 @@ proof fn same_sure_overlaps(
     == is_shown_sending(state, station.callsign, receiver.callsign, frame)
 
   prove is_inside(frame, period)
-  prove every log: StationLog {
-    if state.holds(station.callsign, log) and surely_overlaps(log, frame) {
-      log.span.overlaps(frame.span)
-        and receiver.disagrees_with((station.callsign, log.span.start), frame.span.start)
+  prove every log: UsedLog {
+    if is_used(state, station.callsign, log) and surely_overlaps(log, frame) {
+      log.saved_span.overlaps(frame.span)
+        and receiver.disagrees_with((station.callsign, log.saved_span.start), frame.span.start)
           == is_set_aside(state, station.callsign, log, receiver.callsign, frame)
     }
   } by {
@@ -372,10 +397,10 @@ proof fn same_sure_overlaps(
   }
 
   prove every cut in station.logs {
-    every log: StationLog {
+    every log: UsedLog {
       if cut.is_cut_from(log, period.widened(margin)) {
         surely_overlaps(cut, frame) == surely_overlaps(log, frame)
-          and cut.span.start == log.span.start
+          and cut.saved_span.start == log.saved_span.start
       }
     }
   }
@@ -414,9 +439,9 @@ proof fn same_sightings(
   }
 
   prove every member: Callsign {
-    every log: StationLog {
+    every log: UsedLog {
       every it in log.heard {
-        if state.holds(member, log)
+        if is_used(state, member, log)
             and period.has(it.at)
             and not was_logging(state, it.sender, it.at, log.clock_error)
             and it.sender == other {

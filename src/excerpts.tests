@@ -1,6 +1,6 @@
 import ./channel { call }
 import ./links { Link, Tally }
-import ./logs { Reception, Transmission }
+import ./logs { Reception, StationLog, Transmission }
 import ./survey { Survey }
 import ./timing { ClockError, Time }
 

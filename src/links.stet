@@ -114,7 +114,7 @@ spec fn is_rival(station: Station, frame: Frame, receiver: Station) -> Bool {
 pub spec fn is_shown_sending(station: Station, frame: Frame, receiver: Station) -> Bool {
   any log in station.logs {
     surely_overlaps(log, frame)
-      and not receiver.disagrees_with((station.callsign, log.span.start), frame.span.start)
+      and not receiver.disagrees_with((station.callsign, log.saved_span.start), frame.span.start)
   }
 }
 
@@ -270,7 +270,7 @@ fn Airing.rivals_at(self, receiver: Station, stations: ProofOnly<List<Station>>)
   prove every it in stations {
     every log in it.logs {
       if it.callsign != @frame.sender and surely_overlaps(log, @frame) {
-        @surely_with.has((it.callsign, log.span.start))
+        @surely_with.has((it.callsign, log.saved_span.start))
       }
     }
   }

@@ -30,7 +30,7 @@ pub type StationLog {
 
 pub StationLog is store.Row
 
-fn is_one_at_a_time(sent: [Transmission]) -> Bool {
+pub fn is_one_at_a_time(sent: [Transmission]) -> Bool {
   every i in 1..sent.size { sent[i - 1].span.end <= sent[i].span.start }
 }
 
@@ -81,53 +81,10 @@ pub fn StationLog.has_heard_only_in_span(self) -> Bool {
 
 pub fn StationLog.entry_count(self) -> Size { @sent.size + @heard.size }
 
-pub fn StationLog.without_receptions(self) -> StationLog {
-  StationLog { span: @span, clock_error: @clock_error, sent: @sent, heard: [], wander: @wander }
-}
-
 pub fn StationLog.add_senders_to(self, edit senders: Set<Callsign>) {
   claim every sender: Callsign {
     senders.has(sender) == ((old senders).has(sender) or any it in @heard { it.sender == sender })
   }
 
   for it in @heard { senders.add(it.sender) }
-}
-
-// Whether this frame was received at any time from `first` through `last`.
-pub fn StationLog.has_heard(self, sender: Callsign, frame: FrameId, first: Int, last: Int) -> Bool {
-  claim result == any it in @heard {
-    it.sender == sender and it.frame == frame and first <= it.at <= last
-  }
-
-  at = @heard.partition_point(it => (it.sender, it.frame, it.at) < (sender, frame, first))
-  @heard.get(at) is some(it) and it.sender == sender and it.frame == frame and it.at <= last
-}
-
-// Whether it says nothing that `whole` doesn't, and all that `whole` says about `period`.
-pub spec fn StationLog.is_cut_from(self, whole: StationLog, period: Span) -> Bool {
-  @clock_error == whole.clock_error
-    and @span == whole.span
-    and (every it in @sent { whole.sent.has(it) })
-    and (every it in @heard { whole.heard.has(it) })
-    and (every it in whole.sent {
-      it.span.end <= period.start or period.end <= it.span.start or @sent.has(it)
-    })
-    and (every it in whole.heard {
-      it.at < period.start or period.end <= it.at or @heard.has(it)
-    })
-}
-
-// The log without the entries that are outside `period`.
-pub fn StationLog.cut_to(self, period: Span) -> StationLog {
-  claim result.is_cut_from(self, period)
-
-  if period.encloses(@span) { return self }
-
-  StationLog {
-    span: @span,
-    clock_error: @clock_error,
-    sent: @sent.filter(it => it.span.overlaps(period)),
-    heard: @heard.filter(it => period.has(it.at)),
-    wander: @wander,
-  }
 }

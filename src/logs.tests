@@ -23,17 +23,3 @@ test "a station sends one frame at a time" {
   expect StationLog(whole, 0, [sent(149, 160), sent(100, 150)], []) fails :doubled
   expect StationLog(whole, 0, [sent(100, 150), sent(100, 150)], []) fails :doubled
 }
-
-test "a log is cut to a period, but never through a transmission" {
-  log = StationLog(
-    whole,
-    5,
-    [sent(100, 110), sent(120, 140), sent(170, 190)],
-    [heard(119), heard(150), heard(190)],
-  )
-  expect log.cut_to(Span { start: 0, end: 900 }) == log
-  expect log.cut_to(Span { start: 130, end: 180 })
-    == StationLog(whole, 5, [sent(120, 140), sent(170, 190)], [heard(150)])
-  expect log.cut_to(Span { start: 140, end: 150 }) == StationLog(whole, 5, [], [])
-  expect log.cut_to(Span { start: 190, end: 900 }) == StationLog(whole, 5, [], [heard(190)])
-}

@@ -2,9 +2,9 @@
 // doing. Such a station is an outsider at that time, even if it's a member whose log hasn't come
 // yet.
 import ./callsigns { Callsign }
-import ./logs { StationLog }
 import ./stations { covers, Frame, Station }
 import ./timing { ClockError, Time }
+import ./used_logs { UsedLog }
 import ./windows { Window, Windows }
 
 // Whether something that was logged at `at` surely ended during the frame.
@@ -23,11 +23,11 @@ pub spec fn is_logging(stations: [Station], station: Callsign, at: Int, their_er
 // A reception of an outsider, with the clock error of the log that it's in.
 pub data Sighting { sender: Callsign, at: Time, clock_error: ClockError }
 
-spec fn Sighting.is_in_log(self, log: StationLog) -> Bool {
+spec fn Sighting.is_in_log(self, log: UsedLog) -> Bool {
   log.clock_error == @clock_error and any it in log.heard { it.sender == @sender and it.at == @at }
 }
 
-spec fn Sighting.is_in_any(self, logs: [StationLog]) -> Bool {
+spec fn Sighting.is_in_any(self, logs: [UsedLog]) -> Bool {
   any log in logs { @is_in_log(log) }
 }
 
@@ -74,7 +74,7 @@ pub fn Sightings.new(stations: [Station]) -> Sightings {
   Sightings { by_time }
 }
 
-fn sightings_in(log: StationLog, logging: Windows<Callsign>) -> List<Sighting> {
+fn sightings_in(log: UsedLog, logging: Windows<Callsign>) -> List<Sighting> {
   claim every it: Sighting {
     result.has(it) == (it.is_outside(logging) and it.is_in_log(log))
   }
@@ -98,8 +98,8 @@ fn logging_times(stations: [Station]) -> Windows<Callsign> {
 
   Windows(stations.flat_map(station => station.logs.map(log => Window {
     key: station.callsign,
-    start: log.span.start + log.clock_error,
-    end: log.span.end - log.clock_error,
+    start: log.saved_span.start + log.clock_error,
+    end: log.saved_span.end - log.clock_error,
   })))
 }
 

@@ -246,43 +246,6 @@ pub spec fn State.holds(self, station: Callsign, log: StationLog) -> Bool {
   @log_at(station, log.span.start) == log
 }
 
-// Whether `cut_logs` has a part of each log that the station has in `period`, and nothing else.
-pub spec fn State.gives(self, station: Callsign, cut_logs: [StationLog], period: Span) -> Bool {
-  (every cut in cut_logs {
-    any log: StationLog { @holds(station, log) and cut.is_cut_from(log, period) }
-  })
-    and every log: StationLog {
-      if @holds(station, log) and log.span.overlaps(period) {
-        any cut in cut_logs { cut.is_cut_from(log, period) }
-      }
-    }
-}
-
-// Each station that has logs in `period`, with those logs cut to it.
-pub fn State.logs_in(self, period: Span) -> List<(Callsign, List<StationLog>)> {
-  claim if @is_valid() {
-    every it in result { @gives(it.0, it.1, period) }
-  }
-
-  claim if @is_valid() {
-    every station: Callsign {
-      @gives(station, [], period) or any it in result { it.0 == station }
-    }
-  }
-
-  @stations().filter_map(station => {
-    cut_logs = @cut_logs(station, period)
-    if cut_logs.is_empty() { none } else { (station, cut_logs) }
-  })
-}
-
-fn State.cut_logs(self, station: Callsign, period: Span) -> List<StationLog> {
-  claim if @is_valid() { @gives(station, result, period) }
-
-  @spans_overlapping(station, period)
-    .map(span => @read_log(station, span, log => log.cut_to(period)))
-}
-
 // `span` comes from `spans_overlapping`.
 pub fn State.read_log<T: Owned>(self, station: Callsign, span: Span, f: fn(StationLog) -> T) -> T {
   @logs.read((station, span.start), f) else panic("it was just found")

@@ -2,8 +2,9 @@
 //
 // Two logs' times may disagree by the sum of their clock errors, which is called the slack here.
 import ./callsigns { Callsign }
-import ./logs { FrameId, LogName, Reception, StationLog }
+import ./logs { FrameId, LogName, Reception }
 import ./timing { ClockError, Span, Time }
+import ./used_logs { UsedLog }
 import ./windows { around, widest, Window, Windows }
 
 // A transmission, with what's needed to look for it in other stations' logs.
@@ -25,7 +26,7 @@ fn Frame.end_range(self) -> (Int, Int) { (@span.end - @clock_error, @span.end + 
 pub type Station {
   pub readonly callsign: Callsign,
   pub readonly period: Span,
-  pub readonly logs: List<StationLog>,
+  pub readonly logs: List<UsedLog>,
   pub readonly senders_heard: Set<Callsign>,  // At any time, and not just in these logs.
   // Under each sender's log, the spans of its own logs that disagree with that one.
   pub readonly disagreements: Windows<LogName>,
@@ -33,7 +34,7 @@ pub type Station {
   ends: Windows<FrameId>,
   maybe_sending: Windows<()>,
   heard_near_edges: Windows<(Callsign, FrameId)>,
-} where is_in_order(logs) and logs.all(log => log.has_heard_only_in_span())
+} where is_in_order(logs)
   claim every other: Window<FrameId> {
     @ends.any_meets(other) == any log in @logs {
       any it in log.sent { around(it.frame, it.span.end, log.clock_error).meets(other) }
@@ -56,19 +57,19 @@ pub type Station {
 
 // Whether it may really have been outside its log. Only then can it be of a frame that another log
 // covers.
-fn is_near_edge(reception: Reception, log: StationLog) -> Bool {
-  not log.span.has(reception.at - log.clock_error)
-    or not log.span.has(reception.at + log.clock_error)
+fn is_near_edge(reception: Reception, log: UsedLog) -> Bool {
+  not log.saved_span.has(reception.at - log.clock_error)
+    or not log.saved_span.has(reception.at + log.clock_error)
 }
 
-fn is_in_order(logs: [StationLog]) -> Bool {
-  every i in 1..logs.size { logs[i - 1].span.end <= logs[i].span.start }
+fn is_in_order(logs: [UsedLog]) -> Bool {
+  every i in 1..logs.size { logs[i - 1].saved_span.end <= logs[i].saved_span.start }
 }
 
-proof fn all_in_order(logs: [StationLog]) {
-  require every i in 1..logs.size { logs[i - 1].span.end <= logs[i].span.start }
+proof fn all_in_order(logs: [UsedLog]) {
+  require every i in 1..logs.size { logs[i - 1].saved_span.end <= logs[i].saved_span.start }
   claim every j in 0..logs.size {
-    every i in 0..j { logs[i].span.end <= logs[j].span.start }
+    every i in 0..j { logs[i].saved_span.end <= logs[j].saved_span.start }
   }
 
   if logs.size > 1 { all_in_order(logs[..logs.size - 1]) }
@@ -76,12 +77,12 @@ proof fn all_in_order(logs: [StationLog]) {
 
 pub fn Station.new(
   callsign: Callsign,
-  take logs: List<StationLog>,
+  take logs: List<UsedLog>,
   period: Span,
   take senders_heard: Set<Callsign>,
   take disagreements: List<Window<LogName>> = [],
 ) -> Station {
-  require is_in_order(logs), logs.all(log => log.has_heard_only_in_span())
+  require is_in_order(logs)
   claim result.callsign == callsign and result.period == period and result.logs == old logs
   claim identical(result.senders_heard, old senders_heard)
   claim every other: Window<LogName> {
@@ -117,8 +118,8 @@ pub fn Station.new(
 
 // ## What it sent
 
-pub spec fn sends(log: StationLog, frame: Frame) -> Bool {
-  log.span.start == frame.log_start
+pub spec fn sends(log: UsedLog, frame: Frame) -> Bool {
+  log.saved_span.start == frame.log_start
     and log.clock_error == frame.clock_error
     and any it in log.sent { it.span == frame.span and it.frame == frame.id }
 }
@@ -131,7 +132,7 @@ pub spec fn Station.has_sent(self, frame: Frame) -> Bool {
 spec fn Station.transmissions(self) -> [Frame] {
   @logs.flat_map(log => log.sent.map(it => Frame {
     sender: @callsign,
-    log_start: log.span.start,
+    log_start: log.saved_span.start,
     id: it.frame,
     span: it.span,
     clock_error: log.clock_error,
@@ -151,7 +152,7 @@ pub fn Station.frames(self) -> List<Frame> {
 
   var frames = @logs.flat_map(log => log.sent.map(it => Frame {
     sender: @callsign,
-    log_start: log.span.start,
+    log_start: log.saved_span.start,
     id: it.frame,
     span: it.span,
     clock_error: log.clock_error,
@@ -216,7 +217,7 @@ pub fn Station.has_match_for(
   self,
   reception: Reception,
   their_error: ClockError,
-  covering: StationLog,
+  covering: UsedLog,
 ) -> Bool {
   proved require @logs.has(covering)
   claim result == any log in @logs {
@@ -267,13 +268,13 @@ pub proof fn slack_covers_any_offsets(
   claim if meet(a, a_offset, b, b_offset) { may_meet(a, b, a_error + b_error) }
 }
 
-pub spec fn may_overlap(log: StationLog, frame: Frame) -> Bool {
+pub spec fn may_overlap(log: UsedLog, frame: Frame) -> Bool {
   any it in log.sent {
     may_meet(it.span, frame.span, log.clock_error + frame.clock_error)
   }
 }
 
-pub spec fn surely_overlaps(log: StationLog, frame: Frame) -> Bool {
+pub spec fn surely_overlaps(log: UsedLog, frame: Frame) -> Bool {
   any it in log.sent {
     must_meet(it.span, frame.span, log.clock_error + frame.clock_error)
   }
@@ -288,7 +289,9 @@ pub spec fn Station.surely_sent_during(self, frame: Frame) -> Bool {
 }
 
 pub spec fn Station.surely_overlaps_in(self, frame: Frame, log_start: Int) -> Bool {
-  any log in @logs { surely_overlaps(log, frame) and log.span.start == log_start }
+  any log in @logs {
+    surely_overlaps(log, frame) and log.saved_span.start == log_start
+  }
 }
 
 // Whether this station was transmitting during another's frame.
@@ -303,16 +306,16 @@ pub fn Station.overlap(self, frame: Frame) -> Overlap {
 
   // One sender's frames don't overlap, so all of them together visit each log about once.
   proof all_in_order(@logs)
-  first = @logs.partition_point(it => it.span.end <= frame.span.start)
-  end = @logs.partition_point(it => it.span.start < frame.span.end)
+  first = @logs.partition_point(it => it.saved_span.end <= frame.span.start)
+  end = @logs.partition_point(it => it.saved_span.start < frame.span.end)
   starts: List<Time> = @logs[first..end].filter_map(log => {
-    if shows_overlap(log, frame) { log.span.start } else { none }
+    if shows_overlap(log, frame) { log.saved_span.start } else { none }
   })
 
   if starts.is_empty() { :possible } else { :certain(starts) }
 }
 
-fn shows_overlap(log: StationLog, frame: Frame) -> Bool {
+fn shows_overlap(log: UsedLog, frame: Frame) -> Bool {
   claim result == surely_overlaps(log, frame)
 
   slack = frame.clock_error + log.clock_error
@@ -323,7 +326,7 @@ fn shows_overlap(log: StationLog, frame: Frame) -> Bool {
 // ## What it heard
 
 // Whether the log has a reception from `sender` during `period`.
-pub spec fn hears_from(log: StationLog, sender: Callsign, period: Span) -> Bool {
+pub spec fn hears_from(log: UsedLog, sender: Callsign, period: Span) -> Bool {
   any it in log.heard { it.sender == sender and period.start <= it.at < period.end }
 }
 
@@ -345,9 +348,9 @@ pub type Outcome =
   | repeated      // An identical frame is so near that a reception could be of either.
   | misplaced     // The log that covers it doesn't list it, but a neighboring log may.
 
-pub spec fn covers(log: StationLog, period: Span, first: Int, last: Int, their_error: Int) -> Bool {
-  max(log.span.start, period.start) + log.clock_error <= first - their_error
-    and last + their_error < min(log.span.end, period.end) - log.clock_error
+pub spec fn covers(log: UsedLog, period: Span, first: Int, last: Int, their_error: Int) -> Bool {
+  max(log.saved_span.start, period.start) + log.clock_error <= first - their_error
+    and last + their_error < min(log.saved_span.end, period.end) - log.clock_error
 }
 
 pub spec fn Station.was_on_during(self, frame: Frame) -> Bool {
@@ -357,7 +360,7 @@ pub spec fn Station.was_on_during(self, frame: Frame) -> Bool {
 }
 
 // Whether the log has a reception that could be of this frame.
-pub spec fn may_list(log: StationLog, frame: Frame) -> Bool {
+pub spec fn may_list(log: UsedLog, frame: Frame) -> Bool {
   any it in log.heard {
     it.sender == frame.sender
       and may_be_of(it, frame.id, frame.span.end, log.clock_error + frame.clock_error)
@@ -400,7 +403,7 @@ pub fn Station.outcome(self, frame: Frame) -> Outcome {
   if @heard_near_edges.meet(end) { :misplaced } else { :missed }
 }
 
-fn lists(log: StationLog, frame: Frame) -> Bool {
+fn lists(log: UsedLog, frame: Frame) -> Bool {
   claim result == may_list(log, frame)
 
   slack = frame.clock_error + log.clock_error
@@ -415,7 +418,7 @@ pub fn Station.log_around(
   first: Int,
   last: Int,
   their_error: ClockError,
-) -> read StationLog? {
+) -> read UsedLog? {
   require 0 <= first <= last <= timing.all_time.end
   claim (result is none) == not any log in @logs { covers(log, period, first, last, their_error) }
   claim if result is some(log) {
@@ -423,8 +426,8 @@ pub fn Station.log_around(
   }
 
   proof all_in_order(@logs)
-  log = try @logs.get(@logs.partition_point(it => it.span.end <= first))
+  log = try @logs.get(@logs.partition_point(it => it.saved_span.end <= first))
   slack = their_error + log.clock_error
   if not period.has(first - slack) or not period.has(last + slack) { return none }
-  if log.span.has(first - slack) and log.span.has(last + slack) { log } else { none }
+  if log.saved_span.has(first - slack) and log.saved_span.has(last + slack) { log } else { none }
 }

@@ -1,5 +1,5 @@
 import ./callsigns
-import ./logs { Reception, Transmission }
+import ./logs { Reception, StationLog, Transmission }
 import ./timing { Time }
 
 const ann = callsigns.parse("K1ANN") else panic("it's a callsign")
@@ -30,7 +30,7 @@ fn log_of(
 }
 
 fn station(callsign: Callsign, logs: List<StationLog>) -> Station {
-  Station(callsign, logs, timing.all_time, Set())
+  Station(callsign, logs.map(it => UsedLog(it)), timing.all_time, Set())
 }
 
 fn at_bob(logs: List<StationLog>) -> Outcome { station(bob, logs).outcome(from_ann) }

@@ -1,9 +1,9 @@
 // The directed map of who hears whom.
 import ./callsigns { Callsign }
 import ./links { Grade, Link }
-import ./logs { StationLog }
 import ./outsiders { Sightings }
 import ./stations { Frame, hears_from, Station }
+import ./used_logs { UsedLog }
 
 type Route = (Callsign, Callsign)  // A sender and a receiver.
 
@@ -129,7 +129,7 @@ fn Survey.count_receptions(edit self, stations: [Station]) {
 // `positions` says where each station is in `stations`.
 fn Survey.count_log(
   edit self,
-  log: StationLog,
+  log: UsedLog,
   receiver: Station,
   stations: [Station],
   positions: Map<Callsign, Int>,
