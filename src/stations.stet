@@ -3,6 +3,7 @@
 // Two logs' times may disagree by the sum of their clock errors, which is called the slack here.
 import ./callsigns { Callsign }
 import ./logs { FrameId, LogName, Reception }
+import ./timelines { Stretch, Timeline }
 import ./timing { ClockError, Span, Time }
 import ./used_logs { UsedLog }
 import ./windows { around, widest, Window, Windows }
@@ -34,6 +35,7 @@ pub type Station {
   ends: Windows<FrameId>,
   maybe_sending: Windows<()>,
   heard_near_edges: Windows<(Callsign, FrameId)>,
+  sending: Timeline,  // From each log's first transmission to its last.
 } where is_in_order(logs)
   claim every other: Window<FrameId> {
     @ends.any_meets(other) == any log in @logs {
@@ -53,6 +55,10 @@ pub type Station {
         is_near_edge(it, log) and around((it.sender, it.frame), it.at, log.clock_error).meets(other)
       }
     }
+  }
+
+  claim every it: Stretch {
+    @sending.has(it) == (it.index < @logs.size and @logs[it.index].sending_span() == it.span)
   }
 
 // Whether it may really have been outside its log. Only then can it be of a frame that another log
@@ -104,6 +110,10 @@ pub fn Station.new(
     })
   }))
 
+  sending = Timeline(List
+    .filled_by(logs.size, i => i)
+    .filter_map(index => { Stretch { span: try logs[index].sending_span(), index } }))
+
   Station {
     callsign,
     period,
@@ -113,6 +123,7 @@ pub fn Station.new(
     ends,
     maybe_sending,
     heard_near_edges,
+    sending,
   }
 }
 
@@ -145,7 +156,7 @@ spec fn differ_only_in_gaps(these: [Frame], those: [Frame]) -> Bool {
   }
 }
 
-// Returns them in the order that they were sent.
+// Returns them log by log.
 pub fn Station.frames(self) -> List<Frame> {
   claim differ_only_in_gaps(result, @transmissions())
   claim every frame in result { @has_sent(frame) }
@@ -162,13 +173,18 @@ pub fn Station.frames(self) -> List<Frame> {
   frames
 }
 
-// The frames are in the order that they were sent. A frame's nearest copy needn't be the next one,
-// since a later one may be in a log with a worse clock.
+// A frame's nearest copy needn't be the next one, since a later one may be in a log with a worse
+// clock.
 fn set_repeat_gaps(edit frames: List<Frame>) {
   claim differ_only_in_gaps(frames, old frames)
 
+  // Setting can move one log's frames past another's.
+  var by_end = List.filled_by(frames.size, i => i)
+  by_end.sort_by_int(i => frames[i].span.end)
+
   var latest_ends = Map<FrameId, Int>()
-  for edit frame in frames {
+  for i in by_end {
+    edit frame = frames[i]
     (earliest, latest) = frame.end_range()
     before = latest_ends.get(frame.id)
     frame.repeat_gap = before.map(end => earliest - end)
@@ -176,7 +192,7 @@ fn set_repeat_gaps(edit frames: List<Frame>) {
   }
 
   var earliest_ends = Map<FrameId, Int>()
-  for i in reverse 0..frames.size {
+  for i in reverse by_end {
     edit frame = frames[i]
     (earliest, latest) = frame.end_range()
     after = earliest_ends.get(frame.id)
@@ -304,11 +320,8 @@ pub fn Station.overlap(self, frame: Frame) -> Overlap {
 
   if not @maybe_sending.meet(widest(frame.span, frame.clock_error)) { return :apart }
 
-  // One sender's frames don't overlap, so all of them together visit each log about once.
-  proof all_in_order(@logs)
-  first = @logs.partition_point(it => it.saved_span.end <= frame.span.start)
-  end = @logs.partition_point(it => it.saved_span.start < frame.span.end)
-  starts: List<Time> = @logs[first..end].filter_map(log => {
+  starts: List<Time> = @sending.overlapping(frame.span).filter_map(it => {
+    log = @logs[it.index]
     if shows_overlap(log, frame) { log.saved_span.start } else { none }
   })
 

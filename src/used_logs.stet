@@ -31,6 +31,13 @@ pub fn UsedLog.new(saved: StationLog) -> UsedLog {
 
 pub fn UsedLog.without_receptions(take self) -> UsedLog { UsedLog { ..self, heard: [] } }
 
+// From the start of its first transmission to the end of its last.
+pub fn UsedLog.sending_span(self) -> Span? {
+  claim every it in @sent { result is some(span) and span.encloses(it.span) }
+
+  Span { start: (try @sent.first()).span.start, end: (try @sent.last()).span.end }
+}
+
 // Whether this frame was received at any time from `first` through `last`.
 pub fn UsedLog.has_heard(self, sender: Callsign, frame: FrameId, first: Int, last: Int) -> Bool {
   claim result == any it in @heard {

@@ -1,0 +1,65 @@
+// Spans that may overlap each other, and a quick way to list those that overlap another.
+import ./timing { Span }
+
+pub data Stretch { span: Span, index: Size }
+
+// A span that's inside another goes in a later layer, so each layer's starts and ends are both in
+// order, and can be searched. There's one layer, unless setting has moved one log inside another.
+pub type Timeline { layers: List<List<Stretch>> }
+  claim every layer in @layers { is_in_order(layer) }
+
+spec fn is_in_order(layer: [Stretch]) -> Bool {
+  every j in 0..layer.size {
+    every i in 0..j {
+      layer[i].span.start <= layer[j].span.start and layer[i].span.end <= layer[j].span.end
+    }
+  }
+}
+
+pub spec fn Timeline.has(self, stretch: Stretch) -> Bool {
+  any layer in @layers { layer.has(stretch) }
+}
+
+pub fn Timeline.new(take stretches: List<Stretch>) -> Timeline {
+  claim every it: Stretch { result.has(it) == (old stretches).has(it) }
+
+  stretches.sort_by(it => (it.span.start, it.span.end))
+  var timeline = Timeline { layers: [] }
+  for done, stretch in stretches {
+    invariant every it: Stretch { timeline.has(it) == stretches[..done].has(it) }
+
+    timeline.add(stretch)
+  }
+
+  timeline
+}
+
+fn Timeline.add(edit self, stretch: Stretch) {
+  claim every it: Stretch { @has(it) == (it == stretch or (old self).has(it)) }
+
+  fitting = @layers.find_where(layer => {
+    layer.last() is some(last)
+      and last.span.start <= stretch.span.start
+      and last.span.end <= stretch.span.end
+  })
+
+  if fitting is some(at) { @layers[at].push(stretch) } else { @layers.push([stretch]) }
+}
+
+pub fn Timeline.overlapping(self, span: Span) -> List<Stretch> {
+  claim every it: Stretch { result.has(it) == (@has(it) and it.span.overlaps(span)) }
+
+  var found = List<Stretch>()
+  for done, layer in @layers {
+    invariant every it: Stretch {
+      found.has(it)
+        == (it.span.overlaps(span) and any earlier in @layers[..done] { earlier.has(it) })
+    }
+
+    first = layer.partition_point(it => it.span.end <= span.start)
+    end = layer.partition_point(it => it.span.start < span.end)
+    found.extend(layer[first..end])
+  }
+
+  found
+}
