@@ -83,6 +83,7 @@ const reach = 2 * timing.max_clock_error
 
 spec fn sends_as(log: UsedLog, whole: UsedLog) -> Bool {
   log.saved_span == whole.saved_span
+    and log.fast == whole.fast
     and log.clock_error == whole.clock_error
     and log.sent == whole.sent
 }

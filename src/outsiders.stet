@@ -98,8 +98,8 @@ fn logging_times(stations: [Station]) -> Windows<Callsign> {
 
   Windows(stations.flat_map(station => station.logs.map(log => Window {
     key: station.callsign,
-    start: log.saved_span.start + log.clock_error,
-    end: log.saved_span.end - log.clock_error,
+    start: log.covered_start() + log.clock_error,
+    end: log.covered_end() - log.clock_error,
   })))
 }
 

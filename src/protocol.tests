@@ -18,6 +18,7 @@ test "a malformed entry is refused" {
       "TX 9999-12-31T23:59:59Z 2000 1f",
       "TX 1969-12-31T23:59:59Z 750 1f",
       "TX 2027-01-02T18:00:00 750 1f",
+      "RX 1969-12-31T23:59:59.999Z K1ANN 1f",
       "RX 2027-01-02T18:00:00Z K1ANN 100000000",
       "RX 2027-01-02T18:00:00Z K1ANN frame",
       "RX 2027-01-02T18:00:00Z K1ANN* 1f",

@@ -61,11 +61,10 @@ pub type Station {
     @sending.has(it) == (it.index < @logs.size and @logs[it.index].sending_span() == it.span)
   }
 
-// Whether it may really have been outside its log. Only then can it be of a frame that another log
-// covers.
+// Whether it may really have been outside the time that its log covers. Only then can it be of a
+// frame that another log covers.
 fn is_near_edge(reception: Reception, log: UsedLog) -> Bool {
-  not log.saved_span.has(reception.at - log.clock_error)
-    or not log.saved_span.has(reception.at + log.clock_error)
+  not log.covers(reception.at - log.clock_error) or not log.covers(reception.at + log.clock_error)
 }
 
 fn is_in_order(logs: [UsedLog]) -> Bool {
@@ -362,8 +361,8 @@ pub type Outcome =
   | misplaced     // The log that covers it doesn't list it, but a neighboring log may.
 
 pub spec fn covers(log: UsedLog, period: Span, first: Int, last: Int, their_error: Int) -> Bool {
-  max(log.saved_span.start, period.start) + log.clock_error <= first - their_error
-    and last + their_error < min(log.saved_span.end, period.end) - log.clock_error
+  max(log.covered_start(), period.start) + log.clock_error <= first - their_error
+    and last + their_error < min(log.covered_end(), period.end) - log.clock_error
 }
 
 pub spec fn Station.was_on_during(self, frame: Frame) -> Bool {
@@ -432,7 +431,7 @@ pub fn Station.log_around(
   last: Int,
   their_error: ClockError,
 ) -> read UsedLog? {
-  require 0 <= first <= last <= timing.all_time.end
+  require timing.all_time.start <= first <= last <= timing.all_time.end
   claim (result is none) == not any log in @logs { covers(log, period, first, last, their_error) }
   claim if result is some(log) {
     @logs.has(log) and covers(log, period, first, last, their_error)
@@ -442,5 +441,5 @@ pub fn Station.log_around(
   log = try @logs.get(@logs.partition_point(it => it.saved_span.end <= first))
   slack = their_error + log.clock_error
   if not period.has(first - slack) or not period.has(last + slack) { return none }
-  if log.saved_span.has(first - slack) and log.saved_span.has(last + slack) { log } else { none }
+  if log.covers(first - slack) and log.covers(last + slack) { log } else { none }
 }

@@ -1,6 +1,7 @@
 import ./callsigns
 import ./logs { Reception, StationLog, Transmission }
-import ./timing { Time }
+import ./timing { Offset, Time }
+import ./used_logs { Setting }
 
 const ann = callsigns.parse("K1ANN") else panic("it's a callsign")
 const bob = callsigns.parse("K1BOB") else panic("it's a callsign")
@@ -20,20 +21,22 @@ fn log_of(
   sent: [(Time, Time)] = [],
   heard: [Time] = [],
   error: ClockError = 20,
-) -> StationLog {
-  StationLog(
+  fast: Offset = 0,
+) -> UsedLog {
+  saved = StationLog(
     Span { start, end },
     error,
     sent.map(it => Transmission { span: Span { start: it.0, end: it.1 }, frame: 9 }),
     heard.map(at => Reception { sender: ann, frame: 7, at }),
   )
+  UsedLog(saved, Setting { fast, clock_error: error })
 }
 
-fn station(callsign: Callsign, logs: List<StationLog>) -> Station {
-  Station(callsign, logs.map(it => UsedLog(it)), timing.all_time, Set())
+fn station(callsign: Callsign, logs: List<UsedLog>) -> Station {
+  Station(callsign, logs, timing.all_time, Set())
 }
 
-fn at_bob(logs: List<StationLog>) -> Outcome { station(bob, logs).outcome(from_ann) }
+fn at_bob(logs: List<UsedLog>) -> Outcome { station(bob, logs).outcome(from_ann) }
 
 test "a frame is heard if it's logged at its end, give or take the slack" {
   expect at_bob([log_of(0, 9000, heard: [each(1970, 2000, 2030)])]) == :heard
@@ -106,4 +109,34 @@ test "a reception could be of a copy in a log with a worse clock, even past a ne
     log_of(9000, 20_000, sent: [(14_900, 15_000)], error: 7000),
   ])
   expect sender.frames().map(frame => frame.repeat_gap) == [80, 80, 980, -120, -120]
+}
+
+// ## Logs that are set
+
+test "a set log covers only the part of its moved span that's inside its saved one" {
+  expect at_bob([log_of(970, 5031, fast: 3000)]) == :missed
+  expect at_bob([each(log_of(971, 5031, fast: 3000), log_of(970, 5030, fast: 3000))]) == :off
+  expect at_bob([log_of(470, 2031, fast: -500)]) == :missed
+  expect at_bob([each(log_of(471, 2031, fast: -500), log_of(470, 2030, fast: -500))]) == :off
+}
+
+test "entries that are moved out of their log still count, even if it covers nothing" {
+  first = log_of(0, 5000)
+  expect at_bob([first, log_of(5000, 5200, sent: [(5000, 5100)], fast: 3500)]) == :transmitting
+  expect at_bob([first, log_of(5000, 5200, heard: [5100], fast: 3100)]) == :misplaced
+
+  logs = [
+    log_of(0, 5000, sent: [(0, 100), (1200, 1300), (4000, 4100)]),
+    log_of(5000, 5200, sent: [(5000, 5100)], fast: 4500),
+    log_of(5200, 5400, sent: [(5200, 5300)], fast: 3500),
+  ]
+  expect station(bob, logs).overlap(from_ann) is :certain(starts) and starts.sorted() == [0, 5200]
+}
+
+test "a copy is as near as the moved times say, whichever log came first" {
+  sender = station(ann, [
+    log_of(0, 5000, sent: [(4900, 5000)]),
+    log_of(5000, 9000, sent: [(5000, 5100), (8000, 8100)], fast: 3000),
+  ])
+  expect sender.frames().map(frame => frame.repeat_gap) == [60, 2860, 60]
 }

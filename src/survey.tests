@@ -3,6 +3,7 @@ import ./links { Tally }
 import ./logs { Reception, StationLog, Transmission }
 import ./model { Model, tally }
 import ./timing { Span }
+import ./used_logs
 import ./worlds { clash, Conditions, Member, names, random_world, survey_of }
 
 test "the map agrees with what really happened" (seed: u64) {
@@ -123,7 +124,9 @@ fn Stretch.logs(self, start: timing.Time, other: Callsign) -> List<StationLog> {
 // Two stretches are more logs than the quota allows, so these don't go through the store.
 fn crowded(name: Str, stretches: [Stretch; 2], other: Str) -> Station {
   logs = stretches[0].logs(0, call(other)) + stretches[1].logs(crowd, call(other))
-  Station(call(name), logs.map(it => UsedLog(it)), timing.all_time, Set.of([call(other)]))
+  Station(call(name), logs.map(it => UsedLog(it, used_logs.as_sent(it))), timing.all_time, Set.of([
+    call(other),
+  ]))
 }
 
 test "a report finishes, however two stations crowd their logs" (a: [Stretch; 2], b: [Stretch; 2]) {

@@ -1,31 +1,62 @@
-// A log as the reports use it.
+// A log as the reports use it, which is with its times moved if it has been set.
 import ./callsigns { Callsign }
 import ./logs { FrameId, Reception, StationLog, Transmission }
-import ./timing { ClockError, Span }
+import ./timing { ClockError, Offset, Span }
 
+// A log's times are moved back by `fast`, and may then be off by `clock_error`.
+pub data Setting { fast: Offset, clock_error: ClockError }
+
+pub fn as_sent(saved: StationLog) -> Setting { Setting { fast: 0, clock_error: saved.clock_error } }
+
+// Its entries may be outside `saved_span`, and even among those of its station's other logs.
 pub type UsedLog {
   pub readonly saved_span: Span,
+  pub readonly fast: Offset,
   pub readonly clock_error: ClockError,
   pub readonly sent: List<Transmission>,
   pub readonly heard: List<Reception>,
 }
   claim logs.is_one_at_a_time(@sent) and @heard.is_sorted()
 
-pub spec fn UsedLog.is_made_from(self, saved: StationLog) -> Bool {
+// It covers the part of its moved span that's inside its saved one, which may be no time at all. So
+// no two of a station's logs cover the same time.
+pub fn UsedLog.covered_start(self) -> Int { max(@saved_span.start, @saved_span.start - @fast) }
+pub fn UsedLog.covered_end(self) -> Int { min(@saved_span.end, @saved_span.end - @fast) }
+
+pub fn UsedLog.covers(self, time: Int) -> Bool { @covered_start() <= time < @covered_end() }
+
+// Whether it has each of the saved log's entries once, moved as the setting says, and no others.
+pub spec fn UsedLog.is_made_from(self, saved: StationLog, setting: Setting) -> Bool {
   @saved_span == saved.span
-    and @clock_error == saved.clock_error
-    and @sent == saved.sent
-    and @heard == saved.heard
+    and @fast == setting.fast
+    and @clock_error == setting.clock_error
+    and @sent.size == saved.sent.size
+    and @heard.size == saved.heard.size
+    and (every i in 0..@sent.size {
+      @sent[i].frame == saved.sent[i].frame
+        and @sent[i].span.start == saved.sent[i].span.start - @fast
+        and @sent[i].span.end == saved.sent[i].span.end - @fast
+    })
+    and every i in 0..@heard.size {
+      @heard[i].sender == saved.heard[i].sender
+        and @heard[i].frame == saved.heard[i].frame
+        and @heard[i].at == saved.heard[i].at - @fast
+    }
 }
 
-pub fn UsedLog.new(saved: StationLog) -> UsedLog {
-  claim result.is_made_from(saved)
+pub fn UsedLog.new(saved: StationLog, setting: Setting) -> UsedLog {
+  claim result.is_made_from(saved, setting)
 
+  fast = setting.fast
   UsedLog {
     saved_span: saved.span,
-    clock_error: saved.clock_error,
-    sent: saved.sent,
-    heard: saved.heard,
+    fast,
+    clock_error: setting.clock_error,
+    sent: saved.sent.map(it => Transmission {
+      ..it,
+      span: Span { start: it.span.start - fast, end: it.span.end - fast },
+    }),
+    heard: saved.heard.map(it => Reception { ..it, at: it.at - fast }),
   }
 }
 
@@ -52,6 +83,7 @@ pub fn UsedLog.has_heard(self, sender: Callsign, frame: FrameId, first: Int, las
 pub spec fn UsedLog.is_cut_from(self, whole: UsedLog, period: Span) -> Bool {
   @clock_error == whole.clock_error
     and @saved_span == whole.saved_span
+    and @fast == whole.fast
     and (every it in @sent { whole.sent.has(it) })
     and (every it in @heard { whole.heard.has(it) })
     and (every it in whole.sent {
@@ -66,7 +98,7 @@ pub spec fn UsedLog.is_cut_from(self, whole: UsedLog, period: Span) -> Bool {
 pub fn UsedLog.cut_to(take self, period: Span) -> UsedLog {
   claim result.is_cut_from(old self, period)
 
-  if period.encloses(@saved_span) { return self }
+  if period.encloses(@saved_span.widened(@fast.abs())) { return self }
 
   UsedLog {
     ..self,
