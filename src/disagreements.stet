@@ -132,7 +132,7 @@ fn sender(state: State, callsign: Callsign, period: Span) -> Station {
   for done, it in spans {
     invariant every span in spans[..done] { whole.encloses(span) }
 
-    whole = Span { start: min(whole.start, it.start), end: max(whole.end, it.end) }
+    whole = whole.joined_with(it)
   }
 
   Station(callsign, sendings_in(state, callsign, whole.widened(reach)), timing.all_time, Set())

@@ -3,7 +3,7 @@ import ./callsigns { Callsign }
 import ./channel { call }
 import ./logs { FrameId, Reception, StationLog, Transmission }
 import ./reports
-import ./timing { Span }
+import ./timing { ClockError, Span }
 import ./worlds { Member, survey_of }
 
 pub fn seconds(start: Int, end: Int) -> Span { Span { start: start * 1000, end: end * 1000 } }
@@ -31,6 +31,16 @@ pub fn log(
   span: Span = seconds(0, 5000),
 ) -> StationLog {
   StationLog(span, 20, sent.map(it => Transmission { span: it.span, frame: it.frame }), heard)
+}
+
+pub fn steady(
+  sent: [Burst] = [],
+  heard: [Reception] = [],
+  span: Span = seconds(0, 5000),
+  clock_error: ClockError = 5000,
+  wander: ClockError? = 30,
+) -> StationLog {
+  StationLog(span, clock_error, log(sent, span: span).sent, heard, wander)
 }
 
 pub fn member(name: Str, logs: [StationLog]) -> Member { Member { callsign: call(name), logs } }

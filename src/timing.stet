@@ -28,6 +28,10 @@ pub fn Span.encloses(self, other: Span) -> Bool { @start <= other.start and othe
 
 pub fn Span.overlaps(self, other: Span) -> Bool { @start < other.end and other.start < @end }
 
+pub fn Span.joined_with(self, other: Span) -> Span {
+  Span { start: min(@start, other.start), end: max(@end, other.end) }
+}
+
 pub fn Span.widened(self, margin: Size) -> Span {
   Span { start: max(@start - margin, all_time.start), end: min(@end + margin, end_of_year_9999) }
 }

@@ -135,8 +135,7 @@ pub fn World.members(self) -> List<Member> {
   })
 }
 
-// Saves the logs and surveys them, as the server does.
-pub fn survey_of(members: [Member], period: Span) -> Survey {
+pub fn state_of(members: [Member]) -> State {
   var state = State()
   for member in members {
     for log in member.logs {
@@ -144,5 +143,10 @@ pub fn survey_of(members: [Member], period: Span) -> Survey {
     }
   }
 
-  Survey(Excerpt(state, period).stations())
+  state
+}
+
+// Saves the logs and surveys them, as the server does.
+pub fn survey_of(members: [Member], period: Span) -> Survey {
+  Survey(Excerpt(state_of(members), period).stations())
 }
