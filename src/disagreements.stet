@@ -1,6 +1,6 @@
 // Finds the pairs of logs that disagree, as they do when a clock is further off than its log says.
 import ./callsigns { Callsign }
-import ./clocks { is_used }
+import ./clocks { bearing_on, Clocks, is_used, max_move }
 import ./links
 import ./logs { LogName, Reception }
 import ./state { State }
@@ -56,30 +56,29 @@ spec fn disagrees_at(state: State, name: LogName, own: UsedLog, at: Int) -> Bool
   }
 }
 
+// Whether a log with this span may have entries in the period, once it's set.
+pub fn may_reach(span: Span, period: Span) -> Bool { span.overlaps(period.widened(max_move)) }
+
 pub spec fn is_in_period(state: State, name: LogName, period: Span) -> Bool {
-  state.log_at(name.0, name.1) is some(log) and log.span.overlaps(period)
+  state.log_at(name.0, name.1) is some(log) and may_reach(log.span, period)
 }
 
 // ## What the senders say
 
-// What each station sent, by the whole of each log that overlaps `period`.
-pub type Senders {
-  pub readonly state: read State,
-  pub readonly period: Span,
-  stations: Map<Callsign, Station>,
-}
-  claim if @state.is_valid() {
+// What each station sent, by the whole of each log that may reach the clocks' period.
+pub type Senders { pub readonly clocks: read Clocks, stations: Map<Callsign, Station> }
+  claim if @clocks.state.is_valid() {
     every callsign: Callsign {
       if @stations.get(callsign) is some(it) {
-        speak_for(it.logs, @state, callsign, @period)
+        speak_for(it.logs, @clocks.state, callsign, @clocks.period)
       } else {
-        every log: UsedLog { not is_used(@state, callsign, log) }
+        every log: UsedLog { not is_used(@clocks.state, callsign, log) }
       }
     }
   }
 
 // A reception that one log covers may be of a frame in another that's this near.
-const reach = 2 * timing.max_clock_error
+const reach = 2 * timing.max_clock_error + max_move
 
 spec fn sends_as(log: UsedLog, whole: UsedLog) -> Bool {
   log.saved_span == whole.saved_span
@@ -97,7 +96,7 @@ spec fn speak_for(logs: [UsedLog], state: State, station: Callsign, period: Span
   (every log in logs { is_saved(log, state, station) }) and every inside: UsedLog {
     every near: UsedLog {
       if is_used(state, station, inside)
-          and inside.saved_span.overlaps(period)
+          and may_reach(inside.saved_span, period)
           and is_used(state, station, near)
           and near.saved_span.start < inside.saved_span.end + reach
           and inside.saved_span.start - reach < near.saved_span.end {
@@ -107,9 +106,10 @@ spec fn speak_for(logs: [UsedLog], state: State, station: Callsign, period: Span
   }
 }
 
-pub fn Senders.new(state: State, period: Span) -> Senders {
-  claim identical(result.state, state) and result.period == period
+pub fn Senders.new(clocks: Clocks) -> Senders {
+  claim identical(result.clocks, clocks)
 
+  (state, period) = (clocks.state, clocks.period)
   var stations = Map<Callsign, Station>()
   callsigns = state.stations()
   for done, callsign in callsigns {
@@ -118,28 +118,24 @@ pub fn Senders.new(state: State, period: Span) -> Senders {
       not state.is_valid() or speak_for(it.logs, state, key, period)
     }
 
-    stations[callsign] = sender(state, callsign, period)
+    stations[callsign] = sender(clocks, callsign)
   }
 
-  Senders { state, period, stations }
+  Senders { clocks, stations }
 }
 
-fn sender(state: State, callsign: Callsign, period: Span) -> Station {
-  claim if state.is_valid() { speak_for(result.logs, state, callsign, period) }
-
-  var whole = period
-  spans = state.spans_overlapping(callsign, period)
-  for done, it in spans {
-    invariant every span in spans[..done] { whole.encloses(span) }
-
-    whole = whole.joined_with(it)
+fn sender(clocks: Clocks, callsign: Callsign) -> Station {
+  claim if clocks.state.is_valid() {
+    speak_for(result.logs, clocks.state, callsign, clocks.period)
   }
 
-  Station(callsign, sendings_in(state, callsign, whole.widened(reach)), timing.all_time, Set())
+  logs = sendings_in(clocks, callsign, bearing_on(clocks.state, callsign, clocks.period))
+  Station(callsign, logs, timing.all_time, Set())
 }
 
 // The station's logs that overlap `span`, without their receptions.
-fn sendings_in(state: State, station: Callsign, span: Span) -> List<UsedLog> {
+fn sendings_in(clocks: Clocks, station: Callsign, span: Span) -> List<UsedLog> {
+  spec state = clocks.state
   claim if state.is_valid() {
     every log in result { is_saved(log, state, station) }
   }
@@ -153,7 +149,7 @@ fn sendings_in(state: State, station: Callsign, span: Span) -> List<UsedLog> {
   }
 
   var logs = List<UsedLog>()
-  spans = state.spans_overlapping(station, span)
+  spans = clocks.state.spans_overlapping(station, span)
   for done, it in spans {
     invariant if state.is_valid() {
       every i in 0..done {
@@ -161,33 +157,34 @@ fn sendings_in(state: State, station: Callsign, span: Span) -> List<UsedLog> {
       }
     }
 
-    logs.push(clocks.read_log(state, station, it).without_receptions())
+    logs.push(clocks.read_log(station, it).without_receptions())
   }
 
   logs
 }
 
-// The span of the sender's log that surely covers the reception, if that overlaps the period, and
+// The span of the sender's log that surely covers the reception, if that may reach the period, and
 // whether the reception is matched.
 fn Senders.check(self, reception: Reception, error: ClockError) -> (Span, Bool)? {
-  claim if @state.is_valid() {
+  claim if @clocks.state.is_valid() {
     every theirs: UsedLog {
-      if is_used(@state, reception.sender, theirs) and theirs.saved_span.overlaps(@period) {
+      if is_used(@clocks.state, reception.sender, theirs)
+          and may_reach(theirs.saved_span, @clocks.period) {
         (result is some(it) and it.0 == theirs.saved_span)
           == is_covered(reception, error, reception.sender, theirs)
       }
     }
   }
 
-  claim if @state.is_valid() and result is some(it) {
+  claim if @clocks.state.is_valid() and result is some(it) {
     (any theirs: UsedLog {
-      is_used(@state, reception.sender, theirs) and theirs.saved_span == it.0
-    }) and it.1 == is_matched(@state, reception, error)
+      is_used(@clocks.state, reception.sender, theirs) and theirs.saved_span == it.0
+    }) and it.1 == is_matched(@clocks.state, reception, error)
   }
 
   station = try @stations.get(reception.sender)
   theirs = try station.log_around(timing.all_time, reception.at, reception.at, error)
-  if not theirs.saved_span.overlaps(@period) { return none }
+  if not may_reach(theirs.saved_span, @clocks.period) { return none }
   (theirs.saved_span, station.has_match_for(reception, error, theirs))
 }
 
@@ -195,29 +192,29 @@ fn Senders.check(self, reception: Reception, error: ClockError) -> (Span, Bool)?
 
 // Under each sender's log, the span of each of the receiver's that disagrees with it.
 pub fn Senders.disagreements_with(self, receiver: Callsign) -> List<Window<LogName>> {
-  claim if @state.is_valid() {
+  claim if @clocks.state.is_valid() {
     every name: LogName {
       every at: Time {
-        if @period.has(at) and is_in_period(@state, name, @period) {
+        if @clocks.period.has(at) and is_in_period(@clocks.state, name, @clocks.period) {
           (any it in result { it.meets(around(name, at, 0)) })
-            == disagree_at(@state, name, receiver, at)
+            == disagree_at(@clocks.state, name, receiver, at)
         }
       }
     }
   }
 
   var found = List<Window<LogName>>()
-  spans = @state.spans_overlapping(receiver, @period)
+  spans = @clocks.state.spans_overlapping(receiver, @clocks.period)
   for done, span in spans {
-    invariant if @state.is_valid() {
+    invariant if @clocks.state.is_valid() {
       every name: LogName {
         every at: Time {
-          if @period.has(at) and is_in_period(@state, name, @period) {
+          if @clocks.period.has(at) and is_in_period(@clocks.state, name, @clocks.period) {
             (any it in found { it.meets(around(name, at, 0)) }) == any i in 0..done {
               any own: UsedLog {
-                is_used(@state, receiver, own)
+                is_used(@clocks.state, receiver, own)
                   and own.saved_span == spans[i]
-                  and disagrees_at(@state, name, own, at)
+                  and disagrees_at(@clocks.state, name, own, at)
               }
             }
           }
@@ -225,19 +222,19 @@ pub fn Senders.disagreements_with(self, receiver: Callsign) -> List<Window<LogNa
       }
     }
 
-    found += @disagreements_in(clocks.read_log(@state, receiver, span))
+    found += @disagreements_in(@clocks.read_log(receiver, span))
   }
 
   found
 }
 
 fn Senders.disagreements_in(self, own: UsedLog) -> List<Window<LogName>> {
-  claim if @state.is_valid() {
+  claim if @clocks.state.is_valid() {
     every name: LogName {
       every at: Time {
-        if @period.has(at) and is_in_period(@state, name, @period) {
+        if @clocks.period.has(at) and is_in_period(@clocks.state, name, @clocks.period) {
           (any it in result { it.meets(around(name, at, 0)) })
-            == disagrees_at(@state, name, own, at)
+            == disagrees_at(@clocks.state, name, own, at)
         }
       }
     }
@@ -264,7 +261,7 @@ spec fn counts(
   })
     and every sender: Callsign {
       every theirs: UsedLog {
-        if is_used(state, sender, theirs) and theirs.saved_span.overlaps(period) {
+        if is_used(state, sender, theirs) and may_reach(theirs.saved_span, period) {
           matches = by_log.get((sender, theirs.saved_span)) else Matches {}
           matches.matched + matches.strays == count_covered(heard, error, sender, theirs)
             and matches.strays == count_unmatched(state, heard, error, sender, theirs)
@@ -274,12 +271,14 @@ spec fn counts(
 }
 
 fn Senders.matches_by_log(self, own: UsedLog) -> Map<(Callsign, Span), Matches> {
-  claim if @state.is_valid() { counts(result, own.heard, own.clock_error, @state, @period) }
+  claim if @clocks.state.is_valid() {
+    counts(result, own.heard, own.clock_error, @clocks.state, @clocks.period)
+  }
 
   var by_log = Map<(Callsign, Span), Matches>()
   for done, it in own.heard {
-    invariant if @state.is_valid() {
-      counts(by_log, own.heard[..done], own.clock_error, @state, @period)
+    invariant if @clocks.state.is_valid() {
+      counts(by_log, own.heard[..done], own.clock_error, @clocks.state, @clocks.period)
     }
 
     (span, has_match) = @check(it, own.clock_error) else continue

@@ -1,7 +1,7 @@
 // The part of the saved logs that a report on a period needs, and the proof that it's enough.
 import ./callsigns { Callsign }
-import ./clocks { is_used }
-import ./disagreements { disagree, disagree_at, is_in_period, Senders }
+import ./clocks { Clocks, is_used, max_move }
+import ./disagreements { disagree, disagree_at, is_in_period, may_reach, Senders }
 import ./links
 import ./logs { LogName }
 import ./outsiders { ends_during }
@@ -28,9 +28,10 @@ data Part {
 pub type Excerpt { period: Span, parts: List<Part> }
 
 pub fn Excerpt.new(state: State, period: Span) -> Excerpt {
-  senders = Senders(state, period)
+  clocks = Clocks(state, period)
+  senders = Senders(clocks)
   parts = state.stations().filter_map(callsign => {
-    logs = cut_logs(state, callsign, period.widened(margin))
+    logs = cut_logs(clocks, callsign, period.widened(margin))
     if logs.is_empty() { return none }
     Part {
       callsign,
@@ -43,7 +44,8 @@ pub fn Excerpt.new(state: State, period: Span) -> Excerpt {
   Excerpt { period, parts }
 }
 
-// Whether `cuts` has a part of each log that the station has in `period`, and nothing else.
+// Whether `cuts` has a part of each of the station's logs that may reach `period`, and nothing
+// else.
 spec fn gives(state: State, station: Callsign, cuts: [UsedLog], period: Span) -> Bool {
   (every cut in cuts {
     any log: UsedLog {
@@ -51,17 +53,17 @@ spec fn gives(state: State, station: Callsign, cuts: [UsedLog], period: Span) ->
     }
   })
     and every log: UsedLog {
-      if is_used(state, station, log) and log.saved_span.overlaps(period) {
+      if is_used(state, station, log) and may_reach(log.saved_span, period) {
         any cut in cuts { cut.is_cut_from(log, period) }
       }
     }
 }
 
-fn cut_logs(state: State, station: Callsign, period: Span) -> List<UsedLog> {
-  claim if state.is_valid() { gives(state, station, result, period) }
+fn cut_logs(clocks: Clocks, station: Callsign, period: Span) -> List<UsedLog> {
+  claim if clocks.state.is_valid() { gives(clocks.state, station, result, period) }
 
-  state.spans_overlapping(station, period)
-    .map(span => clocks.read_log(state, station, span).cut_to(period))
+  clocks.state.spans_overlapping(station, period.widened(max_move))
+    .map(span => clocks.read_log(station, span).cut_to(period))
 }
 
 pub fn Excerpt.stations(self) -> List<Station> {
@@ -69,7 +71,7 @@ pub fn Excerpt.stations(self) -> List<Station> {
 }
 
 // ## What the saved logs say
-// These read each log whole, as its station sent it.
+// These read each log whole, as it's set or else as its station sent it.
 
 spec fn has_sent(state: State, frame: Frame) -> Bool {
   any log: UsedLog { is_used(state, frame.sender, log) and sends(log, frame) }
