@@ -2,7 +2,7 @@ import ./channel { call }
 import ./links { Tally }
 import ./logs { Reception }
 import ./schedules { bursts, hearing, links_to_relay, log, member, report, seconds, steady }
-import ./worlds { Member, survey_of }
+import ./worlds { Conditions, Member, names, random_world, state_of, survey_of }
 
 const ann_heard = bursts("K1ANN", 20, from: 104)
 const bob_heard = bursts("K1BOB", 20, from: 103)
@@ -84,4 +84,24 @@ test "a moved frame is set aside with its own log, and not with the one that it 
     else panic("both have logs")
   expect link.clear
     == if is_first_wrong { Tally { chances: 2, missed: 1 } } else { Tally { chances: 1 } }
+}
+
+// ## Random channels
+
+test "an honest log is never in conflict, and its times are truly within its new error" (
+  seed: u64,
+) {
+  world = random_world(seed, Conditions { steady: true, shifts: 8, fading: true })
+  state = state_of(world.members())
+  clocks = Clocks(state, timing.all_time)
+  for shift in world.shifts {
+    (station, start) = (call(names[shift.station]), shift.reading(shift.span.start) * world.tick)
+    [span] =
+      state.spans_overlapping(station, Span { start, end: start + 1 }) else panic("it was saved")
+    expect state.read_log(station, span, saved => clocks.verdict(station, saved)) is not :conflict
+    used = clocks.read_log(station, span)
+    for time in [shift.span.start, shift.span.end] {
+      expect ((shift.reading(time) - time) * world.tick - used.fast).abs() <= used.clock_error
+    }
+  }
 }

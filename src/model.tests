@@ -1,48 +1,128 @@
 // A plain model of the reports. It follows the words of README.md and NOTES.md, scans every entry
-// of the logs as they were sent, and calls none of the code that it checks.
+// of the whole logs, and calls none of the code that it checks.
 import ./callsigns { Callsign }
 import ./links { Tally }
-import ./logs { Reception, StationLog }
+import ./logs { Reception, StationLog, Transmission }
 import ./timing { Span }
 import ./worlds { Member }
 
-pub data Model { members: List<Member>, period: Span }
+pub data Model { members: List<Keeper>, period: Span }
 
-pub fn Model.receptions(self, sender: Callsign, receiver: Member) -> Int {
+pub fn Model.new(members: [Member], period: Span) -> Model {
+  keepers = members.map(it => Keeper {
+    callsign: it.callsign,
+    logs: it.logs.map(log => take_up(log, it.callsign, members)),
+  })
+
+  Model { members: keepers, period }
+}
+
+// ## Setting
+
+// A station's logs, as the reports take them.
+pub data Keeper { callsign: Callsign, logs: List<Log> }
+
+pub data Log {
+  saved_span: Span,
+  covered: (Int, Int),
+  clock_error: Int,
+  sent: List<Transmission>,
+  heard: List<Reception>,
+  fast: Int?,  // Only if it's set.
+  is_in_conflict: Bool,
+}
+
+// For each fix between the two, the receiver's time for the frame's end less the sender's.
+fn fixes(own: StationLog, sender: Callsign, theirs: StationLog) -> List<Int> {
+  slack = own.clock_error + theirs.clock_error
+  own.heard.filter_map(heard => {
+    if heard.sender != sender { return none }
+    if not surely_holds((theirs.span.start, theirs.span.end), heard.at, heard.at, slack) {
+      return none
+    }
+
+    [only] = theirs.sent.filter(
+      it => it.frame == heard.frame and (it.span.end - heard.at).abs() <= slack
+    ) else return none
+    heard.at - only.span.end
+  })
+}
+
+fn take_up(log: StationLog, station: Callsign, members: [Member]) -> Log {
+  wander = log.wander else return moved(log, none, log.clock_error)
+
+  var bottom: Int = -log.clock_error, top: Int = log.clock_error
+  for other in members {
+    for theirs in other.logs {
+      for d in fixes(log, other.callsign, theirs) + fixes(theirs, station, log).map(it => -it) {
+        bottom = max(bottom, d - wander - theirs.clock_error)
+        top = min(top, d + wander + theirs.clock_error)
+      }
+    }
+  }
+
+  if bottom > top {
+    return Log { ..moved(log, none, log.clock_error), is_in_conflict: true }
+  }
+
+  fast = bottom + (top - bottom) / 2
+  error = top - fast + wander
+  if error < log.clock_error { moved(log, fast, error) } else { moved(log, none, log.clock_error) }
+}
+
+fn moved(log: StationLog, fast: Int?, clock_error: Int) -> Log {
+  back = fast else 0
+  Log {
+    saved_span: log.span,
+    covered: (max(log.span.start - back, log.span.start), min(log.span.end - back, log.span.end)),
+    clock_error,
+    sent: log.sent.map(it => Transmission {
+      ..it,
+      span: Span { start: it.span.start - back, end: it.span.end - back },
+    }),
+    heard: log.heard.map(it => Reception { ..it, at: it.at - back }),
+    fast,
+    is_in_conflict: false,
+  }
+}
+
+// ## Counting
+
+pub fn Model.receptions(self, sender: Callsign, receiver: Keeper) -> Int {
   receiver.logs.sum(log => {
     log.heard.count(it => it.sender == sender and @period.start <= it.at < @period.end)
   })
 }
 
-fn sends_with(logs: [StationLog], span: Span, error: Int, sign: Int) -> Bool {
+fn sends_with(logs: [Log], span: Span, error: Int, sign: Int) -> Bool {
   logs.any(log => log.sent.any(it => {
     slack = sign * (error + log.clock_error)
     it.span.start < span.end + slack and span.start - slack < it.span.end
   }))
 }
 
-fn lists(log: StationLog, sender: Callsign, frame: u32, end: Int, error: Int) -> Bool {
+fn lists(log: Log, sender: Callsign, frame: u32, end: Int, error: Int) -> Bool {
   log.heard.any(it => {
     it.sender == sender and it.frame == frame and (it.at - end).abs() <= error + log.clock_error
   })
 }
 
-fn surely_holds(span: Span, first: Int, last: Int, slack: Int) -> Bool {
-  span.start <= first - slack and last + slack < span.end
+fn surely_holds(span: (Int, Int), first: Int, last: Int, slack: Int) -> Bool {
+  span.0 <= first - slack and last + slack < span.1
 }
 
-fn is_listed(sender: Member, heard: Reception, error: Int) -> Bool {
+fn is_listed(sender: Keeper, heard: Reception, error: Int) -> Bool {
   sender.logs.any(log => log.sent.any(it => {
     it.frame == heard.frame and (it.span.end - heard.at).abs() <= error + log.clock_error
   }))
 }
 
 // The sender's logs that don't disagree with a receiver's log.
-fn agreeing_logs(sender: Member, log: StationLog) -> List<StationLog> {
+fn agreeing_logs(sender: Keeper, log: Log) -> List<Log> {
   sender.logs.filter(theirs => {
     covered = log.heard.filter(it => {
       it.sender == sender.callsign
-        and surely_holds(theirs.span, it.at, it.at, log.clock_error + theirs.clock_error)
+        and surely_holds(theirs.covered, it.at, it.at, log.clock_error + theirs.clock_error)
     })
 
     unmatched = covered.count(it => not is_listed(sender, it, log.clock_error))
@@ -62,7 +142,7 @@ pub fn Chance.is_clear(self) -> Bool { @maybe.is_empty() and not @has_outsider }
 
 pub fn Chance.is_overlapped(self) -> Bool { not @surely.is_empty() or @has_outsider }
 
-fn has_heard(receiver: Member, sender: Callsign) -> Bool {
+fn has_heard(receiver: Keeper, sender: Callsign) -> Bool {
   receiver.logs.any(log => log.heard.any(it => it.sender == sender))
 }
 
@@ -73,11 +153,11 @@ fn Model.uncovered(self) -> List<(Reception, Int)> {
   )
   all.filter(((heard, error)) => not @members.any(it => {
     it.callsign == heard.sender
-      and it.logs.any(log => surely_holds(log.span, heard.at, heard.at, error + log.clock_error))
+      and it.logs.any(log => surely_holds(log.covered, heard.at, heard.at, error + log.clock_error))
   }))
 }
 
-pub fn Model.chances(self, sender: Member, receiver: Member) -> List<Chance> {
+pub fn Model.chances(self, sender: Keeper, receiver: Keeper) -> List<Chance> {
   rivals =
     @members.filter(it => it.callsign != sender.callsign and has_heard(receiver, it.callsign))
   outsiders = @uncovered().filter(((heard, _)) => {
@@ -87,15 +167,15 @@ pub fn Model.chances(self, sender: Member, receiver: Member) -> List<Chance> {
   all_sent = sender.logs.flat_map(log => log.sent.map(it => (it.span, it.frame, log.clock_error)))
   var found = List<Chance>()
   for log in receiver.logs {
-    agreed_rivals = rivals.map(it => Member { ..it, logs: agreeing_logs(it, log) })
+    agreed_rivals = rivals.map(it => Keeper { ..it, logs: agreeing_logs(it, log) })
     agreed_frames = agreeing_logs(sender, log).flat_map(theirs => {
       theirs.sent.map(it => (it.span, it.frame, theirs.clock_error))
     })
 
     for (span, frame, error) in agreed_frames {
       slack = error + log.clock_error
-      if not surely_holds(log.span, span.start, span.end, slack) { continue }
-      if not surely_holds(@period, span.start, span.end, slack) { continue }
+      if not surely_holds(log.covered, span.start, span.end, slack) { continue }
+      if not surely_holds((@period.start, @period.end), span.start, span.end, slack) { continue }
       if sends_with(receiver.logs, span, error, 1) { continue }
 
       // One reception could be of any of these, which include the frame itself.
@@ -140,14 +220,14 @@ pub fn tally(found: [Chance]) -> Tally {
 
 // Of the frames that the receiver logged while the sender was surely logging, how many are in the
 // sender's logs, and how many aren't.
-pub fn Model.confirmations(self, sender: Member, receiver: Member) -> (Int, Int) {
+pub fn Model.confirmations(self, sender: Keeper, receiver: Keeper) -> (Int, Int) {
   var matched = 0, strays = 0
   for log in receiver.logs {
     for heard in log.heard.filter(it => it.sender == sender.callsign) {
       for senders_log in sender.logs {
         slack = log.clock_error + senders_log.clock_error
-        if not surely_holds(senders_log.span, heard.at, heard.at, slack) { continue }
-        if not surely_holds(@period, heard.at, heard.at, slack) { continue }
+        if not surely_holds(senders_log.covered, heard.at, heard.at, slack) { continue }
+        if not surely_holds((@period.start, @period.end), heard.at, heard.at, slack) { continue }
 
         if is_listed(sender, heard, log.clock_error) { matched += 1 } else { strays += 1 }
       }

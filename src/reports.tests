@@ -231,9 +231,10 @@ test "a helper that would deliver just as much isn't suggested" {
 const busy = Conditions { stations: 5, shifts: 24, checksums: 50, pause: 90, fading: true }
 
 test "every report agrees with the plain model" (seed: u64, wrong_clocks: Bool, outsider: Bool) {
-  world = random_world(seed, Conditions { ..busy, wrong_clocks, outsider })
+  world =
+    random_world(seed, Conditions { ..busy, wrong_clocks, outsider, steady: each(false, true) })
   (members, period) = (world.members(), each(timing.all_time, world.period))
-  (survey, chart) = (survey_of(members, period), Model { members, period }.chart())
+  (survey, chart) = (survey_of(members, period), Model(members, period).chart())
   expect lines(:links, survey) == chart.links()
   expect lines(:weak, survey) == chart.weak()
   expect lines(:one_way, survey) == chart.one_way()

@@ -7,7 +7,7 @@ import ./used_logs
 import ./worlds { clash, Conditions, Member, names, random_world, survey_of }
 
 test "the map agrees with what really happened" (seed: u64) {
-  world = random_world(seed)
+  world = random_world(seed, Conditions { steady: each(false, true) })
   survey = survey_of(world.members(), each(timing.all_time, world.period))
   for sender in 0..world.conditions.stations {
     for receiver in 0..world.conditions.stations {
@@ -40,7 +40,7 @@ fn is_part_of(part: Tally, whole: Tally) -> Bool {
 }
 
 test "a period chooses which frames count, but doesn't change what they count as" (seed: u64) {
-  world = random_world(seed, Conditions { fading: true })
+  world = random_world(seed, Conditions { fading: true, steady: each(false, true) })
   members = world.members()
   all_time = survey_of(members, timing.all_time)
   for part in survey_of(members, world.period).known_links() {
@@ -56,12 +56,13 @@ test "every count agrees with the plain model" (seed: u64, has_faults: Bool) {
     fading: has_faults,
     wrong_clocks: has_faults,
     outsider: has_faults,
+    steady: each(false, true),
   })
 
   (all, period) = (world.members(), each(timing.all_time, world.period))
-  (survey, model) = (survey_of(all, period), Model { members: all, period })
-  for sender in all {
-    for receiver in all.filter(it => it.callsign != sender.callsign) {
+  (survey, model) = (survey_of(all, period), Model(all, period))
+  for sender in model.members {
+    for receiver in model.members.filter(it => it.callsign != sender.callsign) {
       // A station that has no logs near the period has no links.
       link = survey.link(sender.callsign, receiver.callsign)
         else Link { sender: sender.callsign, receiver: receiver.callsign }

@@ -10,9 +10,17 @@ import ./timing { ClockError, Span }
 
 pub const names = ["A", "B", "C", "D", "E"]
 
-// These are true times, in ticks. Each shift is one log, whose clock is `offset` ahead.
-pub data Shift { station: Size, span: Span, clock_error: ClockError, offset: Int }
-pub data Burst { station: Size, span: Span, frame: u32, fades_at: Set<Int> }
+// These are true times, in ticks. Each shift is one log, whose clock is `offset` ahead. A steady
+// one starts `wander` behind that, and ends as far ahead of it.
+pub data Shift {
+  station: Size,
+  span: Span,
+  clock_error: ClockError,
+  offset: Int,
+  wander: ClockError? = none,
+}
+
+pub data Burst { station: Size, shift: Shift, span: Span, frame: u32, fades_at: Set<Int> }
 
 pub data Conditions {
   stations: Size = 4,
@@ -22,6 +30,7 @@ pub data Conditions {
   fading: Bool = false,        // Whether some paths lose frames for no reason.
   wrong_clocks: Bool = false,  // Whether some logs are further off than they say.
   outsider: Bool = false,      // Whether the last station sends in no logs.
+  steady: Bool = false,        // Whether most logs are steady, with a loose clock.
 }
 
 pub data World {
@@ -47,23 +56,38 @@ pub fn random_world(seed: u64, conditions: Conditions = Conditions {}) -> World 
 
     // The clock's offset stays within each log's error, which is often just enough.
     offset = rng.below(7) - 3
-    var now = 10
+    var now = 10, logged_until = 0
     for _ in 0..conditions.shifts {
       span = Span { start: now, end: now + 20 + rng.below(300) }
       is_wrong = conditions.wrong_clocks and rng.below(20) == 0
-      world.shifts.push(Shift {
+      var shift = Shift {
         station,
         span,
         clock_error: offset.abs() + rng.below(2) * rng.below(9),
         offset: if is_wrong { offset + rng.below(15) - 7 } else { offset },
-      })
+      }
+
+      if conditions.steady {
+        if rng.below(4) > 0 { shift.loosen(is_wrong, edit rng) }
+
+        // An honest log starts after the last one's frames have ended, and doesn't overlap it. With
+        // wrong clocks it starts just where that one ended, so setting can move it in among those.
+        gap = shift.reading(span.start) - logged_until
+        wait = if conditions.wrong_clocks { -gap } else { max(-gap, 1) }
+        shift.span = Span { start: span.start + wait, end: span.end + wait }
+        now = shift.span.start
+        logged_until = shift.reading(shift.span.end)
+      }
+
+      world.shifts.push(shift)
 
       loop {
         start = now + rng.below(3) * rng.below(conditions.pause)
         now = start + 1 + rng.below(25)
-        if now > span.end { break }
+        if now > shift.span.end { break }
         world.bursts.push(Burst {
           station,
+          shift,
           span: Span { start, end: now },
           frame: u32(rng.below(conditions.checksums)),
           fades_at: Set.of(
@@ -75,7 +99,9 @@ pub fn random_world(seed: u64, conditions: Conditions = Conditions {}) -> World 
       }
 
       // A clock that jumps mustn't make the logs overlap, since the server refuses that.
-      now = span.end + rng.below(2) * rng.below(40) + if conditions.wrong_clocks { 14 } else { 0 }
+      now = shift.span.end
+        + rng.below(2) * rng.below(40)
+        + if conditions.wrong_clocks { 14 } else { 0 }
     }
   }
 
@@ -83,12 +109,29 @@ pub fn random_world(seed: u64, conditions: Conditions = Conditions {}) -> World 
   world
 }
 
+fn Shift.loosen(edit self, is_wrong: Bool, edit rng: random.Rng) {
+  wander = rng.below(3)
+  @wander = wander
+  @offset = rng.below(21) - 10
+  needed = if is_wrong { wander } else { @offset.abs() + wander }
+  @clock_error = min(needed + rng.below(2) * rng.below(12), 12)
+}
+
+// What its clock says at a true time.
+pub fn Shift.reading(self, time: Int) -> Int {
+  third = (3 * (time - @span.start) / (@span.end - @span.start)).clamp(0, 2)
+  time + @offset + (@wander else 0) * (third - 1)
+}
+
 // Mistakes are likeliest where a period begins or ends close to a frame or to the edge of a log.
 fn World.random_period(self, edit rng: random.Rng) -> Span {
   spans = @shifts.map(it => it.span) + @bursts.map(it => it.span)
   (one, other) = (spans[rng.below(spans.size)], spans[rng.below(spans.size)])
   start = max(min(one.start, other.start) - rng.below(12), 0)
-  Span { start: start * @tick, end: (max(one.end, other.end) + rng.below(12)) * @tick }
+  Span {
+    start: start * @tick,
+    end: max(max(one.end, other.end) + rng.below(12), start + 1) * @tick,
+  }
 }
 
 pub fn clash(a: Span, b: Span) -> Bool { max(a.start, b.start) < min(a.end, b.end) }
@@ -109,19 +152,25 @@ fn World.delivers(self, burst: Burst, shift: Shift) -> Bool {
 fn World.log_of(self, shift: Shift) -> StationLog {
   var sent = List<Transmission>(), heard = List<Reception>()
   for burst in @bursts {
-    span = @by_clock(burst.span, shift)
-    if burst.station == shift.station and clash(burst.span, shift.span) {
-      sent.push(Transmission { span, frame: burst.frame })
+    if burst.shift == shift {
+      sent.push(Transmission { span: @by_clock(burst.span, shift), frame: burst.frame })
     } else if @delivers(burst, shift) {
-      heard.push(Reception { sender: call(names[burst.station]), frame: burst.frame, at: span.end })
+      at = shift.reading(burst.span.end) * @tick
+      heard.push(Reception { sender: call(names[burst.station]), frame: burst.frame, at })
     }
   }
 
-  StationLog(@by_clock(shift.span, shift), shift.clock_error * @tick, sent, heard)
+  StationLog(
+    @by_clock(shift.span, shift),
+    shift.clock_error * @tick,
+    sent,
+    heard,
+    shift.wander.map(it => it * @tick),
+  )
 }
 
 fn World.by_clock(self, span: Span, shift: Shift) -> Span {
-  Span { start: (span.start + shift.offset) * @tick, end: (span.end + shift.offset) * @tick }
+  Span { start: shift.reading(span.start) * @tick, end: shift.reading(span.end) * @tick }
 }
 
 // A station's logs, as it sent them.
