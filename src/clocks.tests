@@ -1,7 +1,10 @@
 import ./channel { call }
 import ./links { Tally }
 import ./logs { Reception }
-import ./schedules { bursts, hearing, links_to_relay, log, member, report, seconds, steady }
+import ./model { Model }
+import ./schedules {
+  Burst, bursts, clock_lines, hearing, links_to_relay, log, member, report, seconds, steady,
+}
 import ./worlds { Conditions, Member, names, random_world, state_of, survey_of }
 
 const ann_heard = bursts("K1ANN", 20, from: 104)
@@ -86,7 +89,112 @@ test "a moved frame is set aside with its own log, and not with the one that it 
     == if is_first_wrong { Tally { chances: 2, missed: 1 } } else { Tally { chances: 1 } }
 }
 
+// ## CLOCKS
+
+const ann_set = "K1ANN logs=1 set=1 conflict=0 fast=3000..3000 error=80 disagrees=none"
+const bob_set = "K1BOB logs=1 set=1 conflict=0 fast=-2000..-2000 error=80 disagrees=none"
+const relay_as_sent = "W1RLY logs=1 set=0 conflict=0 fast=none error=20 disagrees=none"
+
+fn unset(station: Str) -> Text {
+  "{station} logs=1 set=0 conflict=0 fast=none error=5000 disagrees=none"
+}
+
+test "CLOCKS shows how each log was set, even in a period that holds no fix" {
+  period = each(timing.all_time, seconds(900, 1100))
+  expect clock_lines(club(), period) == [ann_set, bob_set, relay_as_sent]
+  expect clock_lines(club(wander: none), period) == [unset("K1ANN"), unset("K1BOB"), relay_as_sent]
+  expect clock_lines(club(), seconds(5000, 6000)).is_empty()
+}
+
+fn with_one_changed(index: Size, later_by: Int) -> List<Text> {
+  var heard = copy at_relay
+  heard[index].at += later_by
+  clock_lines(club(relay: log(heard: heard)))
+}
+
+test "the middle of a range is rounded down, and an empty range is a conflict" {
+  expect with_one_changed(20, later_by: 1)[1]
+    == "K1BOB logs=1 set=1 conflict=0 fast=-2001..-2001 error=80 disagrees=none"
+  expect with_one_changed(0, later_by: 100)[0]
+    == "K1ANN logs=1 set=1 conflict=0 fast=2950..2950 error=30 disagrees=none"
+  expect with_one_changed(0, later_by: 101)[0]
+    == "K1ANN logs=1 set=0 conflict=1 fast=none error=5000 disagrees=none"
+}
+
+test "a fix goes by the other log as it was sent" {
+  (relayed, from_ann) = (bursts("W1RLY", 1, from: 101), bursts("K1ANN", 1, from: 204))
+  members = [
+    member("K1ANN", [steady(from_ann, hearing(relayed, late_by: 3000))]),
+    member("K1BOB", [steady(heard: hearing(from_ann, late_by: -5000))]),
+    member("W1RLY", [log(relayed)]),
+  ]
+  expect clock_lines(members)[..2]
+    == [ann_set, "K1BOB logs=1 set=1 conflict=0 fast=-2485..-2485 error=2545 disagrees=none"]
+}
+
+test "a frame that could be either of two sets nothing" {
+  (first, second) = (bursts("K1ANN", 1, from: 104)[0], bursts("K1ANN", 1, from: 108)[0])
+  (frame, expected) = each((first.frame, "{ann_set}"), (second.frame, unset("K1ANN")))
+  members = [
+    member("K1ANN", [steady([Burst { ..first, frame }, second])]),
+    member("W1RLY", [log(heard: hearing([second], late_by: -3000))]),
+  ]
+  expect clock_lines(members)[0] == expected
+}
+
+test "a log is set only if that lowers its error" {
+  (clock_error, expected) =
+    each((80, "set=0 conflict=0 fast=none"), (81, "set=1 conflict=0 fast=0..0"))
+  members = [
+    member("K1ANN", [steady(ann_heard, clock_error: clock_error)]),
+    member("W1RLY", [log(heard: hearing(ann_heard))]),
+  ]
+  expect clock_lines(members)[0] == "K1ANN logs=1 {expected} error=80 disagrees=none"
+}
+
+test "a clock that's worse than its log says disagrees, as sender and as receiver" {
+  var members = club()
+  members[0].logs = [log(ann_heard + bursts("K1ANN", 6, from: 1004))]
+  expect clock_lines(members) == [
+    "K1ANN logs=1 set=0 conflict=0 fast=none error=20 disagrees=W1RLY",
+    bob_set,
+    "W1RLY logs=1 set=0 conflict=0 fast=none error=20 disagrees=K1ANN",
+  ]
+}
+
+// Ann's stray is moved 3 s back, out of her own log and into one of Bob's that ended before it
+// began.
+test "a disagreement is listed even if the other log is outside the period" {
+  relayed = bursts("W1RLY", 1, from: 1100)
+  heard = hearing(bursts("K1BOB", 1, from: 1000)) + hearing(relayed, late_by: 3000)
+  members = [
+    member("K1ANN", [steady(heard: heard, span: seconds(1000, 2000))]),
+    member("K1BOB", [log(span: seconds(0, 999))]),
+    member("W1RLY", [log(relayed)]),
+  ]
+  expect clock_lines(members, seconds(1900, 2000))[0] == ann_set.replace("none", "K1BOB")
+  expect clock_lines(members, seconds(0, 1))[0]
+    == "K1BOB logs=1 set=0 conflict=0 fast=none error=20 disagrees=K1ANN"
+}
+
 // ## Random channels
+
+test "CLOCKS agrees with the plain model" (seed: u64, wrong_clocks: Bool) {
+  world = random_world(seed, Conditions { steady: true, shifts: 8, wrong_clocks })
+  (members, period) = (world.members(), each(timing.all_time, world.period))
+  expect clock_lines(members, period) == Model(members, period).clocks()
+}
+
+test "the random channels have logs that are set, in conflict and in disagreement" {
+  lines = List.filled_by(100, i => i).flat_map(seed => {
+    world = random_world(u64(seed), Conditions { steady: true, shifts: 8, wrong_clocks: true })
+    clock_lines(world.members())
+  })
+
+  expect lines.count(it => not it.contains(" set=0 ")) > lines.size / 2
+  expect lines.count(it => not it.contains(" conflict=0 ")) > 10
+  expect lines.count(it => not it.ends_with("=none")) > 10
+}
 
 test "an honest log is never in conflict, and its times are truly within its new error" (
   seed: u64,

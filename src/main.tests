@@ -186,6 +186,76 @@ test "a station's own log decides whether it was sending, until it's withdrawn" 
   })
 }
 
+// Frames of a second each, ten seconds apart. The checksum is `tag` and the frame's number.
+fn transmissions(tag: Str, count: Size, from: Int) -> Text {
+  List.filled_by(count, i => "TX {hour(0) + 1s * (from + 10 * i)} 1000 {tag}{i}\n").join("")
+}
+
+fn receptions(sender: Str, tag: Str, first_at: Int) -> Text {
+  List.filled_by(20, i => "RX {hour(0) + 1s * (first_at + 10 * i)} {sender} {tag}{i}\n").join("")
+}
+
+const club_span = "{hour(0)} {hour(0) + 5000s}"
+
+// Ann's clock is 3 s fast, and Bob's is 2 s slow.
+fn club_log(station: Str, errors: Str) -> Text {
+  entries = match station {
+    "K1ANN" => transmissions("a", 20, from: 104) + transmissions("c", 6, from: 1004)
+    "K1BOB" => transmissions("b", 20, from: 103) + transmissions("d", 6, from: 999)
+    else => receptions("K1ANN", "a", first_at: 102) + receptions("K1BOB", "b", first_at: 106)
+  }
+
+  "LOG {club_span} {errors}\n{entries}END"
+}
+
+const with_clocks_set = """
+  OK 1
+  K1ANN+K1BOB hidden at=W1RLY links=deaf,deaf lost_clear=0/20,0/20 lost_together=6/6,6/6
+  OK 3
+  K1ANN logs=1 set=1 conflict=0 fast=3000..3000 error=80 disagrees=none
+  K1BOB logs=1 set=1 conflict=0 fast=-2000..-2000 error=80 disagrees=none
+  W1RLY logs=1 set=0 conflict=0 fast=none error=20 disagrees=none
+  """
+
+test "setting goes by the logs that are saved now, and never changes them" {
+  with_server(() => {
+    stated = [("K1ANN", "5000 30"), ("K1BOB", "5000 30"), ("W1RLY", "20")]
+    for (station, _) in stated { log_in("first {station}", station) }
+    replies = simulate(only: [], () => {
+      tasks.map(stated, ((station, errors)) => send("first {station}", club_log(station, errors)))
+    })
+
+    expect replies.all(it => it == "OK saved")
+    expect send("first K1BOB", "COLLISIONS\nCLOCKS") == with_clocks_set
+
+    power_loss()
+    start([])
+    for station in club { log_in(station, station) }
+    expect send("K1BOB", "COLLISIONS\nCLOCKS {hour(0) + 900s} {hour(0) + 1100s}") == with_clocks_set
+    times = "from=2020-01-01T00:00:00.000Z to=2020-01-01T01:23:20.000Z"
+    expect send("K1BOB", "STATIONS").count(times) == 3
+
+    expect send("K1ANN", club_log("K1ANN", "5000 30")) == "OK duplicate"
+    for errors in ["5000 31", "5000"] {
+      expect send("K1ANN", club_log("K1ANN", errors)).starts_with("ERR overlap ")
+    }
+
+    expect send("again", "LOGIN {token_of("K1ANN")}\n{club_log("K1ANN", "5000 5001")}")
+      == "OK K1ANN\nERR syntax line 2: a wander is from 0 ms to the clock error"
+
+    expect send("W1RLY", "FORGET {club_span}") == "OK 1"
+    expect send("K1BOB", "CLOCKS") == """
+      OK 2
+      K1ANN logs=1 set=0 conflict=0 fast=none error=5000 disagrees=none
+      K1BOB logs=1 set=0 conflict=0 fast=none error=5000 disagrees=none
+      """
+
+    expect send("W1RLY", club_log("W1RLY", "20")) == "OK saved"
+    expect send("K1BOB", "COLLISIONS\nCLOCKS") == with_clocks_set
+    expect send("K1ANN", "FORGET {club_span}") == "OK 1"
+  })
+}
+
 test "reports that are asked for while a log arrives each see all of it or none" {
   with_server(() => {
     for station in club { log_in(station, station) }
@@ -439,7 +509,9 @@ fn replies_to_others(bobs_token: Str) -> List<Text> {
       replies.push(send("ann", request))
     }
 
-    for request in ["STATIONS", "LINKS", "WEAK", "ONEWAY", "COLLISIONS", "HELPERS", "LOGIN K1BOB"] {
+    for request in [
+      "STATIONS", "LINKS", "WEAK", "ONEWAY", "COLLISIONS", "HELPERS", "CLOCKS", "LOGIN K1BOB",
+    ] {
       replies.push(send("ann", request))
     }
   })

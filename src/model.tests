@@ -119,15 +119,17 @@ fn is_listed(sender: Keeper, heard: Reception, error: Int) -> Bool {
 
 // The sender's logs that don't disagree with a receiver's log.
 fn agreeing_logs(sender: Keeper, log: Log) -> List<Log> {
-  sender.logs.filter(theirs => {
-    covered = log.heard.filter(it => {
-      it.sender == sender.callsign
-        and surely_holds(theirs.covered, it.at, it.at, log.clock_error + theirs.clock_error)
-    })
+  sender.logs.filter(theirs => agree(sender, theirs, log))
+}
 
-    unmatched = covered.count(it => not is_listed(sender, it, log.clock_error))
-    covered.is_empty() or 20 * unmatched < covered.size
+fn agree(sender: Keeper, theirs: Log, log: Log) -> Bool {
+  covered = log.heard.filter(it => {
+    it.sender == sender.callsign
+      and surely_holds(theirs.covered, it.at, it.at, log.clock_error + theirs.clock_error)
   })
+
+  unmatched = covered.count(it => not is_listed(sender, it, log.clock_error))
+  covered.is_empty() or 20 * unmatched < covered.size
 }
 
 // For each frame that had a chance: whether it was missed, and who surely or maybe overlapped it.
@@ -238,6 +240,29 @@ pub fn Model.confirmations(self, sender: Keeper, receiver: Keeper) -> (Int, Int)
 }
 
 // ## The reports
+
+pub fn Model.clocks(self) -> List<Text> {
+  members = @members.sorted_by(it => it.callsign)
+  members.filter_map(member => {
+    logs = member.logs.filter(
+      it => it.saved_span.start < @period.end and @period.start < it.saved_span.end
+    )
+    error = try logs.map(it => it.clock_error).max()
+    fasts = logs.filter_map(it => it.fast).sorted()
+    others = members
+      .filter(other => other.logs.any(theirs => logs.any(log => {
+        not agree(other, theirs, log) or not agree(member, log, theirs)
+      })))
+      .map(it => "{it.callsign}")
+
+    var line = "{member.callsign} logs={logs.size} set={fasts.size}"
+    line.add(" conflict={logs.count(it => it.is_in_conflict)}")
+    line.add(
+      if fasts.is_empty() { " fast=none" } else { " fast={fasts[0]}..{fasts[fasts.size - 1]}" }
+    )
+    line + " error={error} disagrees={if others.is_empty() { "none" } else { others.join(",") }}"
+  })
+}
 
 data Path {
   heard: Int = 0,

@@ -11,7 +11,7 @@ pub type Request =
   | begin_log(span: Span, clock_error: ClockError, wander: ClockError?)
   | forget(Span)
   | stations
-  | report(reports.Kind, period: Span)
+  | report(reports.Report, period: Span)
 
 pub type Entry = sent(Transmission) | heard(Reception) | end
 
@@ -57,8 +57,9 @@ fn no_such_command() -> SyntaxError {
   syntax_error("no such command, or the wrong number of words")
 }
 
-fn parse_report(word: Str) -> reports.Kind {
-  reports.Kind.all.first_where(kind => kind.command == word) else fail no_such_command()
+fn parse_report(word: Str) -> reports.Report {
+  if word == "CLOCKS" { return :clocks }
+  :survey(reports.Kind.all.first_where(kind => kind.command == word) else fail no_such_command())
 }
 
 fn parse_time(word: Str) -> Time {

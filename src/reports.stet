@@ -1,12 +1,16 @@
 // Words the reports. Each is a list of lines.
+import ./clock_checks
 import ./collisions { Collision }
 import ./helpers { Advice }
 import ./links { Link, Tally }
 import ./state { State }
 import ./survey { Survey }
-import ./timing
+import ./timing { Span }
 
-// The reports that need a survey.
+// The reports that take a period.
+pub type Report = clocks | survey(Kind)
+
+// Those that need a survey.
 pub table Kind | command: Str {
   links        | "LINKS"
   weak         | "WEAK"
@@ -52,8 +56,11 @@ fn collision_line(survey: Survey, collision: Collision) -> Text {
 
 fn advice_line(advice: Advice) -> Text {
   choices = advice.helpers.map(it => "{it.station}:{(100.0 * it.delivery).to_fixed(0)}%")
-  via: Text = if choices.is_empty() { "none" } else { choices.join(",") }
-  "{advice.sender}>{advice.receiver} {advice.trouble.name} via={via}"
+  "{advice.sender}>{advice.receiver} {advice.trouble.name} via={list_or_none(choices)}"
+}
+
+fn list_or_none(items: [Text]) -> Text {
+  if items.is_empty() { "none" } else { items.join(",") }
 }
 
 fn ratio(tally: Tally) -> Text { "{tally.missed}/{tally.chances}" }
@@ -63,5 +70,23 @@ pub fn stations(state: State) -> List<Text> {
     held = state.holdings(station) else panic("`stations` lists only those that have logs")
     (first, last) = (timing.format(held.span.start), timing.format(held.span.end))
     "{station} logs={held.logs} entries={held.entries} from={first} to={last}"
+  })
+}
+
+pub fn clocks(state: State, period: Span) -> List<Text> {
+  clock_checks.check_all(state, period).map(it => {
+    fast: Text = if (it.fasts.min(), it.fasts.max()) is (some(least), some(greatest)) {
+      "{least}..{greatest}"
+    } else {
+      "none"
+    }
+
+    others = it.disagrees_with.keys().sorted().map(other => "{other}")
+    fields: List<Text> = [
+      "{it.station} logs={it.logs} set={it.fasts.size} conflict={it.conflicts}",
+      "fast={fast} error={it.largest_error}",
+      "disagrees={list_or_none(others)}",
+    ]
+    fields.join(" ")
   })
 }

@@ -4,7 +4,7 @@ import ./channel { call }
 import ./logs { FrameId, Reception, StationLog, Transmission }
 import ./reports
 import ./timing { ClockError, Span }
-import ./worlds { Member, survey_of }
+import ./worlds { Member, state_of, survey_of }
 
 pub fn seconds(start: Int, end: Int) -> Span { Span { start: start * 1000, end: end * 1000 } }
 
@@ -47,6 +47,10 @@ pub fn member(name: Str, logs: [StationLog]) -> Member { Member { callsign: call
 
 pub fn report(kind: reports.Kind, members: [Member], period: Span = timing.all_time) -> List<Text> {
   reports.lines(kind, survey_of(members, period))
+}
+
+pub fn clock_lines(members: [Member], period: Span = timing.all_time) -> List<Text> {
+  reports.clocks(state_of(members), period)
 }
 
 // The lines of LINKS for what W1RLY hears.

@@ -14,7 +14,7 @@ import ./logs { Reception, StationLog, Transmission }
 import ./members
 import ./protocol { SyntaxError }
 import ./rejection { Rejection }
-import ./reports
+import ./reports { Report }
 import ./state { Change, database, Receipt, State }
 import ./survey { Survey }
 import ./timing { ClockError, Span }
@@ -93,7 +93,7 @@ fn answer_request(edit connection: Connection, edit line_number: Int, station: C
 
 // A station's reports go one at a time, and each has to be sent before the next starts. So it has
 // one place in the line for reports, and one reply in memory, however slowly it reads.
-fn send_report(edit connection: Connection, station: Callsign, kind: reports.Kind, period: Span) {
+fn send_report(edit connection: Connection, station: Callsign, kind: Report, period: Span) {
   connection.flush()
   sent = slots.run_when_free("reports for {station}", () => 1, report_time_limit, () => {
     connection.send(report_in_turn(kind, period))
@@ -102,7 +102,7 @@ fn send_report(edit connection: Connection, station: Callsign, kind: reports.Kin
   if sent is none { fail Rejection.busy }
 }
 
-fn report_in_turn(kind: reports.Kind, period: Span) -> Text {
+fn report_in_turn(kind: Report, period: Span) -> Text {
   reply = slots.run_when_free("reports", () => max_reports_at_once, report_time_limit, () => {
     tasks.limit_waits(report_time_limit, () => tasks.isolated(() => report(kind, period)))
   }) catch tasks.StopReport(stop) {
@@ -113,7 +113,19 @@ fn report_in_turn(kind: reports.Kind, period: Span) -> Text {
   reply else fail Rejection.busy
 }
 
-fn report(kind: reports.Kind, period: Span) -> Text {
+fn report(kind: Report, period: Span) -> Text {
+  match kind {
+    :clocks => report_on_clocks(period)
+    :survey(survey_kind) => report_on_survey(survey_kind, period)
+  }
+}
+
+fn report_on_clocks(period: Span) -> Text {
+  state = database.state()
+  cores.compute(() => listing(reports.clocks(state, period))) else fail Rejection.busy
+}
+
+fn report_on_survey(kind: reports.Kind, period: Span) -> Text {
   // Work that reads the store can't move to another thread, so the logs are copied out first.
   excerpt = copy_logs(period) else fail Rejection.busy
   reply = cores.compute(() => listing(reports.lines(kind, Survey(excerpt.stations()))))
