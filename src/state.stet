@@ -91,7 +91,7 @@ pub fn State.spans_overlapping(self, station: Callsign, span: Span) -> List<Span
       }
     }
 
-    logged = row.value().span
+    logged = row.read(log => log.span)
     if not logged.overlaps(span) { break }
     found.push(logged)
   }
