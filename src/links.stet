@@ -1,7 +1,7 @@
 // One direction of one path, measured from the receiver's logs.
 import ./callsigns { Callsign }
 import ./logs { LogName }
-import ./outsiders { is_heard_during, Sightings }
+import ./outsiders { Intrusions, is_heard_during }
 import ./stations { Frame, Station, surely_overlaps }
 
 // A link isn't rated on fewer frames in the clear than this.
@@ -32,7 +32,6 @@ pub data Airing {
   frame: Frame,
   surely_with: List<LogName>,  // Each log that shows it.
   maybe_with: List<Callsign>,  // These include the sure ones.
-  outsiders: List<Callsign>,   // Those that only others' logs show.
 }
 
 spec fn has_no_repeats(callsigns: [Callsign]) -> Bool {
@@ -53,9 +52,7 @@ pub spec fn Airing.is_surely_with(self, other: Callsign) -> Bool {
 
 // Whether it names just the other stations that were, or may have been, sending.
 pub spec fn Airing.is_true_of(self, stations: [Station]) -> Bool {
-  names_members(@frame, @surely_with, @maybe_with, stations) and every other: Callsign {
-    @outsiders.has(other) == is_heard_during(stations, other, @frame)
-  }
+  names_members(@frame, @surely_with, @maybe_with, stations)
 }
 
 spec fn names_members(
@@ -77,8 +74,7 @@ spec fn names_members(
     }
 }
 
-pub fn airing(frame: Frame, stations: [Station], sightings: Sightings) -> Airing {
-  proved require sightings.are_from(stations)
+pub fn airing(frame: Frame, stations: [Station]) -> Airing {
   claim result.frame == frame and result.is_true_of(stations)
 
   var surely_with = List<LogName>(), maybe_with = List<Callsign>()
@@ -95,12 +91,7 @@ pub fn airing(frame: Frame, stations: [Station], sightings: Sightings) -> Airing
     maybe_with.push(station.callsign)
   }
 
-  Airing {
-    frame,
-    surely_with,
-    maybe_with,
-    outsiders: sightings.during(frame, proof_only(stations)),
-  }
+  Airing { frame, surely_with, maybe_with }
 }
 
 // ## What the tallies mean
@@ -183,9 +174,14 @@ pub fn Link.count_all(
   edit self,
   airings: [Airing],
   receiver: Station,
+  intrusions: Intrusions,
   stations: ProofOnly<List<Station>>,
 ) {
   proved require @counts_nothing(), every it in airings { it.is_true_of(stations) }
+  proved require every it in airings {
+    intrusions.meet(it.frame) == meets_outsider(it.frame, receiver, stations)
+  }
+
   claim @counts(airings.map(it => it.frame), receiver, stations)
   claim @sender == old @sender and @receiver == old @receiver and @receptions == old @receptions
   claim every other, _ in @together {
@@ -195,13 +191,20 @@ pub fn Link.count_all(
   for done, airing in airings {
     invariant @counts(airings[..done].map(it => it.frame), receiver, stations)
 
-    @count(airing, receiver, stations)
+    @count(airing, receiver, intrusions, stations)
   }
 }
 
 // Counts one of the sender's frames, if the receiver had a chance to hear it.
-fn Link.count(edit self, airing: Airing, receiver: Station, stations: ProofOnly<List<Station>>) {
+fn Link.count(
+  edit self,
+  airing: Airing,
+  receiver: Station,
+  intrusions: Intrusions,
+  stations: ProofOnly<List<Station>>,
+) {
   proved require airing.is_true_of(stations)
+  proved require intrusions.meet(airing.frame) == meets_outsider(airing.frame, receiver, stations)
   spec frame = airing.frame
   spec is_miss = not receiver.may_have_heard(frame)
   claim @clear.follows(old @clear, is_clear(frame, receiver, stations), is_miss)
@@ -235,10 +238,7 @@ fn Link.count(edit self, airing: Airing, receiver: Station, stations: ProofOnly<
     rivals.has(other) == is_together(frame, receiver, stations, other)
   }
 
-  has_outsider = airing.outsiders.any(
-    other => other != airing.frame.sender and receiver.senders_heard.has(other)
-  )
-  prove has_outsider == meets_outsider(frame, receiver, stations)
+  has_outsider = intrusions.meet(airing.frame)
   prove if not rivals.is_empty() { is_together(frame, receiver, stations, rivals[0]) }
   prove (has_outsider or not rivals.is_empty()) == is_overlapped(frame, receiver, stations)
   prove is_clear(frame, receiver, stations)

@@ -103,16 +103,48 @@ fn logging_times(stations: [Station]) -> Windows<Callsign> {
   })))
 }
 
-// The outsiders that were heard during the frame, once for each reception. One sender's frames
-// don't overlap, so all of them together visit each reception at most once.
-pub fn Sightings.during(self, frame: Frame, stations: ProofOnly<List<Station>>) -> List<Callsign> {
-  proved require @are_from(stations)
-  claim every it: Callsign { result.has(it) == is_heard_during(stations, it, frame) }
+// Those that are inside any of the frames. Setting can put many frames at one time, so this takes
+// care to visit each sighting only once.
+pub fn Sightings.inside(self, frames: [Frame]) -> List<Sighting> {
+  claim every it in result { @by_time.has(it) }
+  claim every it in @by_time {
+    every frame in frames { result.has(it) or not frame.span.has(it.at) }
+  }
 
-  later = @by_time[@by_time.partition_point(it => it.at < frame.span.start)..]
-  count = later.find_where(it => it.at >= frame.span.end) else later.size
-  later[..count].filter_map(it => {
-    slack = it.clock_error + frame.clock_error
-    if frame.span.start + slack < it.at < frame.span.end - slack { it.sender } else { none }
+  var spans = frames.map(it => it.span), found = List<Sighting>(), next = 0
+  spans.sort_by_int(it => it.start)
+  for span in spans {
+    first = max(next, @by_time.partition_point(it => it.at < span.start))
+    next = max(first, @by_time.partition_point(it => it.at < span.end))
+    found.extend(@by_time[first..next])
+  }
+
+  found
+}
+
+// When the outsiders that one receiver has heard ended their frames.
+pub type Intrusions { ends: Windows<()> }
+
+pub fn Intrusions.new(sightings: [Sighting], sender: Callsign, receiver: Station) -> Intrusions {
+  claim every frame: Frame {
+    result.meet(frame) == any it in sightings {
+      it.sender != sender
+        and receiver.senders_heard.has(it.sender)
+        and ends_during(it.at, it.clock_error, frame)
+    }
+  }
+
+  // As in `is_outside`, each window is the wrong way around.
+  ends = sightings.filter_map(it => {
+    if it.sender == sender or not receiver.senders_heard.has(it.sender) { return none }
+    Window { key: (), start: it.at + it.clock_error, end: it.at - it.clock_error }
   })
+
+  Intrusions { ends: Windows(ends) }
+}
+
+// Whether one surely ended during the frame.
+pub fn Intrusions.meet(self, frame: Frame) -> Bool {
+  error = frame.clock_error
+  @ends.meet(Window { key: (), start: frame.span.start + error, end: frame.span.end - error })
 }

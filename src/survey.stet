@@ -1,7 +1,7 @@
 // The directed map of who hears whom.
 import ./callsigns { Callsign }
 import ./links { Grade, Link }
-import ./outsiders { Sightings }
+import ./outsiders { Intrusions, Sightings }
 import ./stations { Frame, hears_from, Station }
 import ./used_logs { UsedLog }
 
@@ -185,7 +185,8 @@ fn Survey.count_frames(edit self, sender: Station, stations: [Station], sighting
   }
 
   frames = sender.frames()
-  airings = frames.map(frame => links.airing(frame, stations, sightings))
+  airings = frames.map(frame => links.airing(frame, stations))
+  sighted = sightings.inside(frames)
   prove airings.map(it => it.frame) == frames
   prove every airing in airings {
     sender.has_sent(airing.frame) and airing.is_true_of(stations)
@@ -203,8 +204,9 @@ fn Survey.count_frames(edit self, sender: Station, stations: [Station], sighting
     }
 
     if receiver.callsign == sender.callsign { continue }
+    intrusions = Intrusions(sighted, sender.callsign, receiver)
     @link_to_edit(sender.callsign, receiver.callsign)
-      .count_all(airings, receiver, proof_only(stations))
+      .count_all(airings, receiver, intrusions, proof_only(stations))
   }
 }
 

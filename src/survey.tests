@@ -168,3 +168,48 @@ test "a report isn't held up by many outsiders, however poor the clock that logg
   link = survey_of(members, timing.all_time).link(call("A"), call("R")) else panic("both have logs")
   expect link.clear == Tally { chances: crowd, missed: crowd }
 }
+
+// Each of B's logs has a frame from A at its own start, so they're all set to the same moment.
+fn stacked_logs(count: Size, length: Size, strangers_each: Size) -> List<Member> {
+  from_a = Transmission { span: instant(199_999), frame: 1 }
+  logs = List.filled_by(count, i => {
+    start = 200_000 + i * length
+    strangers = List.filled_by(strangers_each, n => {
+      Reception { sender: call((i * strangers_each + n).hex(6)), frame: 0, at: start + 1 }
+    })
+
+    span = Span { start, end: start + length }
+    heard = strangers + [Reception { sender: call("A"), frame: 1, at: start }]
+    StationLog(span, timing.max_clock_error, [Transmission { span, frame: u32(i) }], heard, 0)
+  })
+
+  [
+    Member {
+      callsign: call("A"),
+      logs: [StationLog(Span { start: 0, end: 400_000 }, 0, [from_a], [])],
+    },
+    Member { callsign: call("B"), logs },
+  ]
+}
+
+test "a report isn't held up by many logs that are set to one moment, with many outsiders in it" {
+  survey = survey_of(stacked_logs(count: 20_000, length: 2, strangers_each: 10), timing.all_time)
+  link = survey.link(call("B"), call("A")) else panic("both have logs")
+  expect link.clear == Tally { chances: 20_000, missed: 20_000 }
+}
+
+test "a report isn't held up by many frames that a reception could be" {
+  span = Span { start: 0, end: 400_000 }
+  checksums = each(1, crowd)
+  frames = List.filled_by(crowd, i => Transmission {
+    span: instant(200_000 + i),
+    frame: u32(i % checksums),
+  })
+
+  heard = frames.map(it => Reception { sender: call("A"), frame: it.frame, at: it.span.end })
+  members = [
+    Member { callsign: call("A"), logs: [StationLog(span, timing.max_clock_error, frames, [], 0)] },
+    Member { callsign: call("B"), logs: [StationLog(span, 0, [], heard)] },
+  ]
+  expect survey_of(members, timing.all_time).link(call("A"), call("B"))?.matched == crowd
+}
