@@ -33,12 +33,12 @@ pub fn check_all(state: State, period: Span) -> List<ClockCheck> {
     state.read_log(station, span, saved => check.count(saved, clocks))
   }
 
-  names = Set.of(considered.map(((station, span)) => (station, span.start)))
+  names = Set.of(considered.map(((station, span)) => (station, Int(span.start))))
   senders = Senders(clocks)
   for receiver in state.stations() {
     for own in senders.disagreements_with(receiver) {
-      sender = own.key.0
-      if names.has(own.key) { checks[sender].disagrees_with.add(receiver) }
+      (sender, log_start) = own.key
+      if names.has((sender, log_start)) { checks[sender].disagrees_with.add(receiver) }
       if names.has((receiver, own.start)) { checks[receiver].disagrees_with.add(sender) }
     }
   }

@@ -39,14 +39,62 @@ pub spec fn is_setting(
 
 // Whether it's one of the station's saved logs, whole, as the reports take it.
 pub spec fn is_used(state: State, station: Callsign, log: UsedLog) -> Bool {
+  opaque
+
+  claim if result {
+    state.log_at(station, log.saved_span.start) is some(saved) and saved.span == log.saved_span
+  }
+
+  claim if result and state.is_valid() { log.is_near_saved_span() }
+
   setting = Setting { fast: log.fast, clock_error: log.clock_error }
   state.log_at(station, log.saved_span.start) is some(saved)
     and is_setting(state, station, saved, setting)
     and log.is_made_from(saved, setting)
 }
 
+// A saved log is used in just one way, and no two of a station's overlap, so nothing counts twice.
+pub proof fn logs_are_used_once(state: State, station: Callsign, one: UsedLog, other: UsedLog) {
+  require state.is_valid(), is_used(state, station, one), is_used(state, station, other)
+
+  about is_used(state, station, one), is_used(state, station, other)
+  claim if one.saved_span.overlaps(other.saved_span) { one == other }
+
+  if one.saved_span.overlaps(other.saved_span)
+      and state.log_at(station, one.saved_span.start) is some(saved) {
+    prove one.saved_span == other.saved_span
+    prove every a: Range {
+      every b: Range {
+        if a.is_of(state, station, saved) and b.is_of(state, station, saved) and a.low <= a.high {
+          a == b
+        }
+      }
+    } by {
+      same_range(state, station, saved, a, b)
+    }
+
+    prove one.fast == other.fast and one.clock_error == other.clock_error
+    prove one.sent == other.sent
+    prove one.heard == other.heard
+  }
+}
+
+proof fn same_range(state: State, station: Callsign, saved: StationLog, one: Range, other: Range) {
+  require one.is_of(state, station, saved), other.is_of(state, station, saved), one.low <= one.high
+  claim one == other
+
+  prove fixes.allows(state, station, saved, one.low)
+    and fixes.allows(state, station, saved, one.high)
+  prove fixes.allows(state, station, saved, other.low)
+    and fixes.allows(state, station, saved, other.high)
+}
+
 // A log that isn't set is used as it was sent.
 pub type Verdict = set(Setting) | conflict | unset
+
+pub fn Verdict.setting_for(self, saved: StationLog) -> Setting {
+  if self is :set(setting) { setting } else { as_sent(saved) }
+}
 
 fn judge(range: Range, stated_error: ClockError) -> Verdict {
   if range.low > range.high { return :conflict }
@@ -62,11 +110,25 @@ pub type Clocks {
   pub readonly period: Span,
   ranges: Map<LogName, Range>,
 }
+  claim if @state.is_valid() {
+    every name, range in @ranges {
+      @state.log_at(name.0, name.1) is some(log) and range.is_of(@state, name.0, log)
+    }
+  }
 
 // A span that each of the station's logs overlaps, if it can bear on a report on `period`. A log
 // that has entries in the period is judged whole, and so are the entries of its neighbors that are
 // near its ends.
 pub fn bearing_on(state: State, station: Callsign, period: Span) -> Span {
+  claim result.encloses(period.widened(max_move + 4 * timing.max_clock_error))
+  claim if state.is_valid() {
+    every start: Int {
+      if state.log_at(station, start) is some(log) and log.span.overlaps(period.widened(max_move)) {
+        result.encloses(log.span.widened(4 * timing.max_clock_error))
+      }
+    }
+  }
+
   var whole = period.widened(max_move)
   spans = state.spans_overlapping(station, whole)
   for done, it in spans {
@@ -90,15 +152,33 @@ pub fn Clocks.new(state: State, period: Span) -> Clocks {
 }
 
 pub fn Clocks.verdict(self, station: Callsign, saved: StationLog) -> Verdict {
+  spec is_saved = @state.is_valid() and @state.holds(station, saved)
+  claim if is_saved {
+    is_setting(@state, station, saved, result.setting_for(saved))
+  }
+
+  claim if is_saved {
+    (result is :conflict)
+      == (saved.wander is not none
+        and not any amount: Int { fixes.allows(@state, station, saved, amount) })
+  }
+
   if saved.wander is none { return :unset }
 
   range = @ranges.get((station, saved.span.start)) else panic("the log bears on the period")
+  prove if is_saved and range.low <= range.high { fixes.allows(@state, station, saved, range.low) }
   judge(range, saved.clock_error)
 }
 
 // `span` comes from `spans_overlapping`.
 pub fn Clocks.read_log(self, station: Callsign, span: Span) -> UsedLog {
-  @state.read_log(station, span, saved => {
-    UsedLog(saved, if @verdict(station, saved) is :set(setting) { setting } else { as_sent(saved) })
-  })
+  claim if @state.is_valid() {
+    is_used(@state, station, result) and result.saved_span.start == span.start
+  }
+
+  @state.read_log(
+    station,
+    span,
+    saved => UsedLog(saved, @verdict(station, saved).setting_for(saved)),
+  )
 }

@@ -241,6 +241,19 @@ fn Senders.disagreements_in(self, own: UsedLog) -> List<Window<LogName>> {
   }
 
   by_log = @matches_by_log(own)
+  prove every key, it in by_log {
+    every theirs: UsedLog {
+      if @clocks.state.is_valid()
+          and is_used(@clocks.state, key.0, theirs)
+          and theirs.saved_span.start == key.1.start
+          and may_reach(theirs.saved_span, @clocks.period) {
+        theirs.saved_span == key.1
+          and links.has_many_strays(it.matched, it.strays)
+            == disagree(@clocks.state, key.0, theirs, own)
+      }
+    }
+  }
+
   by_log.filter_map(((sender, span), it) => {
     if not links.has_many_strays(it.matched, it.strays) { return none }
     Window { key: (sender, span.start), start: own.saved_span.start, end: own.saved_span.end }

@@ -30,9 +30,7 @@ pub type Excerpt { period: Span, parts: List<Part> }
 pub fn Excerpt.new(state: State, period: Span) -> Excerpt {
   clocks = Clocks(state, period)
   senders = Senders(clocks)
-  parts = state.stations().filter_map(callsign => {
-    logs = cut_logs(clocks, callsign, period.widened(margin))
-    if logs.is_empty() { return none }
+  parts = logs_in(clocks, period.widened(margin)).map(((callsign, logs)) => {
     Part {
       callsign,
       logs,
@@ -57,6 +55,25 @@ spec fn gives(state: State, station: Callsign, cuts: [UsedLog], period: Span) ->
         any cut in cuts { cut.is_cut_from(log, period) }
       }
     }
+}
+
+// Each station that has logs that may reach `period`, with those logs cut to it.
+fn logs_in(clocks: Clocks, period: Span) -> List<(Callsign, List<UsedLog>)> {
+  spec state = clocks.state
+  claim if state.is_valid() {
+    every it in result { gives(state, it.0, it.1, period) }
+  }
+
+  claim if state.is_valid() {
+    every station: Callsign {
+      gives(state, station, [], period) or any it in result { it.0 == station }
+    }
+  }
+
+  clocks.state.stations().filter_map(station => {
+    cuts = cut_logs(clocks, station, period)
+    if cuts.is_empty() { none } else { (station, cuts) }
+  })
 }
 
 fn cut_logs(clocks: Clocks, station: Callsign, period: Span) -> List<UsedLog> {
@@ -364,7 +381,7 @@ proof fn same_disagreement(
   log: UsedLog,
 ) {
   require state.is_valid(), stands_for(receiver, state, period), receiver.was_on_during(frame)
-  require is_used(state, sender, log), log.saved_span.overlaps(period)
+  require is_used(state, sender, log), may_reach(log.saved_span, period)
 
   spec name = (sender, log.saved_span.start)
   claim receiver.disagrees_with(name, frame.span.start)
@@ -390,7 +407,7 @@ proof fn same_sure_overlaps(
   prove is_inside(frame, period)
   prove every log: UsedLog {
     if is_used(state, station.callsign, log) and surely_overlaps(log, frame) {
-      log.saved_span.overlaps(frame.span)
+      may_reach(log.saved_span, period)
         and receiver.disagrees_with((station.callsign, log.saved_span.start), frame.span.start)
           == is_set_aside(state, station.callsign, log, receiver.callsign, frame)
     }

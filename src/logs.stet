@@ -34,6 +34,15 @@ pub fn is_one_at_a_time(sent: [Transmission]) -> Bool {
   every i in 1..sent.size { sent[i - 1].span.end <= sent[i].span.start }
 }
 
+pub proof fn ends_are_in_order(sent: [Transmission]) {
+  require is_one_at_a_time(sent)
+  claim every j in 0..sent.size {
+    every i in 0..j { sent[i].span.end < sent[j].span.end }
+  }
+
+  if sent.size > 1 { ends_are_in_order(sent[..sent.size - 1]) }
+}
+
 spec fn are_apart(sent: [Transmission]) -> Bool {
   every it in sent {
     sent.count(other => other.span.start < it.span.end and it.span.start < other.span.end) == 1

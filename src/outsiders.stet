@@ -113,7 +113,16 @@ pub fn Sightings.inside(self, frames: [Frame]) -> List<Sighting> {
 
   var spans = frames.map(it => it.span), found = List<Sighting>(), next = 0
   spans.sort_by_int(it => it.start)
-  for span in spans {
+  for done, span in spans {
+    invariant 0 <= next <= @by_time.size and every it in found { @by_time.has(it) }
+    invariant every i in 0..next {
+      found.has(@by_time[i]) or every later in spans[done..] { @by_time[i].at < later.start }
+    }
+
+    invariant every i in 0..@by_time.size {
+      every earlier in spans[..done] { found.has(@by_time[i]) or not earlier.has(@by_time[i].at) }
+    }
+
     first = max(next, @by_time.partition_point(it => it.at < span.start))
     next = max(first, @by_time.partition_point(it => it.at < span.end))
     found.extend(@by_time[first..next])

@@ -57,9 +57,7 @@ pub type Station {
     }
   }
 
-  claim every it: Stretch {
-    @sending.has(it) == (it.index < @logs.size and @logs[it.index].sending_span() == it.span)
-  }
+  claim every it: Stretch { @sending.has(it) == is_sending_stretch(it, @logs) }
 
 // Whether it may really have been outside the time that its log covers. Only then can it be of a
 // frame that another log covers.
@@ -109,10 +107,7 @@ pub fn Station.new(
     })
   }))
 
-  sending = Timeline(List
-    .filled_by(logs.size, i => i)
-    .filter_map(index => { Stretch { span: try logs[index].sending_span(), index } }))
-
+  sending = Timeline(sending_stretches(logs))
   Station {
     callsign,
     period,
@@ -124,6 +119,25 @@ pub fn Station.new(
     heard_near_edges,
     sending,
   }
+}
+
+fn sending_stretches(logs: [UsedLog]) -> List<Stretch> {
+  claim every it: Stretch { result.has(it) == is_sending_stretch(it, logs) }
+
+  var found = List<Stretch>()
+  for index, log in logs {
+    invariant every it: Stretch {
+      found.has(it) == (it.index < index and is_sending_stretch(it, logs))
+    }
+
+    if log.sending_span() is some(span) { found.push(Stretch { span, index }) }
+  }
+
+  found
+}
+
+spec fn is_sending_stretch(stretch: Stretch, logs: [UsedLog]) -> Bool {
+  stretch.index < logs.size and logs[stretch.index].sending_span() == stretch.span
 }
 
 // ## What it sent
@@ -319,7 +333,14 @@ pub fn Station.overlap(self, frame: Frame) -> Overlap {
 
   if not @maybe_sending.meet(widest(frame.span, frame.clock_error)) { return :apart }
 
-  starts: List<Time> = @sending.overlapping(frame.span).filter_map(it => {
+  near = @sending.overlapping(frame.span)
+  prove every index in 0..@logs.size {
+    if surely_overlaps(@logs[index], frame) {
+      @logs[index].sending_span() is some(span) and near.has(Stretch { span, index })
+    }
+  }
+
+  starts: List<Time> = near.filter_map(it => {
     log = @logs[it.index]
     if shows_overlap(log, frame) { log.saved_span.start } else { none }
   })

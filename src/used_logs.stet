@@ -25,10 +25,18 @@ pub fn UsedLog.covered_end(self) -> Int { min(@saved_span.end, @saved_span.end -
 
 pub fn UsedLog.covers(self, time: Int) -> Bool { @covered_start() <= time < @covered_end() }
 
+pub spec fn UsedLog.is_near_saved_span(self) -> Bool {
+  (start, end) =
+    (@saved_span.start - timing.max_clock_error, @saved_span.end + timing.max_clock_error)
+  (every it in @sent { start <= it.span.start and it.span.end <= end })
+    and every it in @heard { start <= it.at < min(end, timing.all_time.end) }
+}
+
 // Whether it has each of the saved log's entries once, moved as the setting says, and no others.
 pub spec fn UsedLog.is_made_from(self, saved: StationLog, setting: Setting) -> Bool {
   @saved_span == saved.span
     and @fast == setting.fast
+    and saved.span.end - @fast <= timing.all_time.end
     and @clock_error == setting.clock_error
     and @sent.size == saved.sent.size
     and @heard.size == saved.heard.size
@@ -45,6 +53,8 @@ pub spec fn UsedLog.is_made_from(self, saved: StationLog, setting: Setting) -> B
 }
 
 pub fn UsedLog.new(saved: StationLog, setting: Setting) -> UsedLog {
+  // The server refuses a log from the future, so none is moved past the year 9999.
+  require saved.span.end - setting.fast <= timing.all_time.end
   claim result.is_made_from(saved, setting)
 
   fast = setting.fast
