@@ -12,6 +12,9 @@ const logs_in_quota = 10
 
 const first_second = 1_577_836_800
 
+const all_heard =
+  "OK 1\nK1ANN>K1BOB good reverse=unknown heard=2000000 lost_clear=0/2000000 lost_overlapped=0/0"
+
 fn ask(client: net.Conn, request: Str, lines: Int = 1) -> Text {
   client.add("{request}\n".bytes)
   var reply = ""
@@ -26,15 +29,22 @@ fn check_reply(reply: Str, expected: Str) {
   if reply != expected { panic("expected {expected}, but got {reply}") }
 }
 
-// K1ANN sends a frame of 500 ms each second, and K1BOB hears them all.
-fn full_log(station: Str, number: Int, frames: Int = frames_per_log) -> Text {
+// K1ANN sends a frame of 500 ms each second, and K1BOB hears them all. If her log is steady, her
+// clock is 3 s fast.
+fn full_log(
+  station: Str,
+  number: Int,
+  frames: Int = frames_per_log,
+  is_steady: Bool = false,
+) -> Text {
   start = Moment.from_seconds(first_second + number * (frames_per_log + 10))
-  var text = "LOG {start} {start + 1s * (frames_per_log + 10)} 20\n"
+  (errors, fast) = if is_steady { ("60000 30", 3s) } else { ("20", 0s) }
+  var text = "LOG {start} {start + 1s * (frames_per_log + 10)} {errors}\n"
   for i in 1..=frames {
     at = start + 1s * i
     text.add(
       if station == "K1ANN" {
-        "TX {at} 500 {i.hex(8)}\n"
+        "TX {at + fast} 500 {i.hex(8)}\n"
       } else {
         "RX {at + 500ms} K1ANN {i.hex(8)}\n"
       }
@@ -80,6 +90,22 @@ fn with_server<E>(port: net.Port, data: Str = "data", memory: Setting = "4G", f:
 
   f()
   if exec.stop(server, :term, 30s) is not :exited(0) { panic("the server didn't stop cleanly") }
+}
+
+// Ann replaces each of her logs with a steady one.
+fn set_full_logs(port: net.Port) {
+  ann = log_in(port, "K1ANN")
+  check_reply(ask(ann, "FORGET 2020-01-01T00:00:00Z 2021-01-01T00:00:00Z"), "OK {logs_in_quota}")
+  for number in 0..logs_in_quota {
+    check_reply(ask(ann, full_log("K1ANN", number, is_steady: true)), "OK saved")
+  }
+
+  check_reply(ask(ann, "CLOCKS", lines: 3), """
+    OK 2
+    K1ANN logs=10 set=10 conflict=0 fast=3000..3000 error=80 disagrees=none
+    K1BOB logs=10 set=0 conflict=0 fast=none error=20 disagrees=none
+    """)
+  check_reply(ask(ann, "LINKS", lines: 2), all_heard)
 }
 
 // ## One station can't crowd out another
@@ -147,9 +173,8 @@ fn main() {
 
   // After a restart, more reports are asked for than may run at once.
   with_server(port, () => {
-    figures = "heard=2000000 lost_clear=0/2000000 lost_overlapped=0/0"
     for reply in tasks.map_index(3, _ => ask(log_in(port, "K1BOB"), "LINKS", lines: 2)) {
-      check_reply(reply, "OK 1\nK1ANN>K1BOB good reverse=unknown {figures}")
+      check_reply(reply, all_heard)
     }
   })
 
@@ -164,6 +189,8 @@ fn main() {
     start = Moment.from_seconds(first_second)
     check_reply(ask(client, "WEAK {start} {start + 1h}"), "OK 0")
   })
+
+  with_server(port, () => set_full_logs(port))
 
   for greed in Greed.all { serve_bob_despite_ann(port, greed) }
 }
