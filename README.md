@@ -45,13 +45,15 @@ come. You can send requests without waiting, as long as you read the replies mea
 |-|-|
 | `LOGIN token` | Comes first. The reply names your station, which may have 16 connections open |
 | `LOG start end clock_error_ms`, entries, `END` | Sends a log. The one reply is `OK saved` or `OK duplicate` |
+| `LOG start end clock_error_ms wander_ms`, entries, `END` | Sends a steady log, whose times the server can set |
 | `FORGET start end` | Withdraws your logs that are wholly in that time, and says how many |
 | `STATIONS` | Lists what each station has sent in |
 | `LINKS`, `WEAK`, `ONEWAY` | Lists the whole map, its weak links, or those that are heard in one direction only |
 | `COLLISIONS` | Lists the pairs that collide, at each relay, by most frames lost |
 | `HELPERS` | Lists the paths in trouble, and who could relay for each |
+| `CLOCKS` | Lists how each station's logs were set, and whose logs they disagree with |
 
-The last five cover all the logs, or a period, as in `WEAK 2027-01-02T00:00:00Z 2027-01-03T00:00:00Z`.
+The last six cover all the logs, or a period, as in `WEAK 2027-01-02T00:00:00Z 2027-01-03T00:00:00Z`.
 
 ### Logs
     LOG 2027-01-02T19:00:00Z 2027-01-02T19:10:00Z 50
@@ -73,6 +75,56 @@ in any order, but can't overlap. It's always safe to send one again.
 
 `ERR syntax` gives the line's number, and closes the connection. After `ERR down`, send the log again.
 A log may have 200,000 entries, and a station may keep 2,000,000 entries in 50,000 logs.
+
+### Steady logs
+A clock with no time server is soon seconds off, and a clock error that large hides its station's
+collisions. But such a clock is steady for an hour or so. Adding `wander_ms` says that **all the log's
+times are fast by one unknown amount (negative if slow), give or take the wander.** It's from 0 to the
+clock error, and is part of the log, so to change it you have to `FORGET` the log first.
+
+**To choose a wander,** add how much your TNC's delay varies to how far your clock drifts during one
+log. A clock that gains 2 s a day drifts 83 ms in an hour, so with 20 ms for the TNC, 110 is safe for
+hourly logs. Shorter logs need less, but each needs a fix of its own. Too large a wander only leaves
+frames out. Too small a one gives a conflict or wrong answers. Start a new log whenever your clock is
+put right, and start each one between your own frames.
+
+A reception gives a *fix* if a log of its sender's surely covers it, and just one of that log's
+transmissions could be it: the same checksum, ending within the two clock errors together. If either
+log is steady, it's then fast by the difference between the two times, give or take its own wander plus
+the other's stated clock error. Its *range* is the amounts that every fix allows, within its own clock
+error. Fixes go by the whole logs that are saved now, as they were sent.
+- If the range is empty, the log is in *conflict*, and is used as sent.
+- Otherwise `fast` is the range's middle, rounded down, and the new error is the range's top, less
+  `fast`, plus the wander. The log is *set* if that's below its stated error, or else is used as sent.
+
+Every report but `STATIONS` takes a set log with its times moved back by `fast`, and with the new error.
+It keeps all its entries, but covers only the part of its moved span that's inside its span as sent.
+The saved log doesn't change, and `FORGET` and the checks on a new log go by the times as sent.
+
+Setting has its limits:
+- A log needs a link, in either direction, with a good clock. A set log doesn't pass its new error on,
+  so a station that only shares frames with loose clocks gains little.
+- It inherits that clock's mistakes. If the good clock is further off than it says, so are the logs that
+  are set by it, and they won't disagree with it.
+- A frame that was on the air as its sender's log began isn't in that log. If a retry follows within the
+  clock errors, it can give a wrong fix.
+- If two stations each have tens of thousands of frames set to the same moment, a report that includes
+  that moment gets `ERR busy`.
+
+`CLOCKS` has a line for each station that has logs whose spans, as sent, overlap the period:
+
+    K1ANN logs=24 set=22 conflict=1 fast=-310..2040 error=5000 disagrees=K1BOB,W1RLY
+
+`fast` is the least and greatest among the set logs, and `error` is the largest that reports use for any
+of the logs. `disagrees` lists the stations with a log that disagrees with one of these (see below), as
+sender or receiver. To find the log that's behind a figure, ask about shorter periods.
+
+| If you see | Do this |
+|-|-|
+| An `error` near a frame's airtime, or above it | Collisions in that log go unseen. Add a wander if it has none. If it has one and isn't set, get a station that hears you, or that you hear, to log with a good clock |
+| A `conflict` | Raise the wander, or split the log where the clock jumped, and send it again. If several stations have conflicts at once, suspect a good clock that they share |
+| `fast` getting near your stated clock error | Put the clock right, or state a larger error, since a frame that's further off gives no fix |
+| `disagrees` | One of the two clocks is further off than its log says. Suspect the station that disagrees with the most others. It should `FORGET` those logs, and send them with a larger error and a wander |
 
 ### Reports
 A frame counts for a receiver only if one of its logs surely covers the whole frame and it surely
@@ -114,9 +166,21 @@ a pair that `collides`. `via` lists up to three stations that have a good link f
 good link to its receiver, with the share of clear frames that would get through both hops.
 
 ## What's proved
+### Setting
+- A steady log's range is exactly the amounts that its fixes allow, by all the saved logs, whatever the
+  period. It's set, in conflict or used as sent just as described above.
+- A log as the reports take it has each saved entry once, moved by `fast`, and no others. Each saved log
+  is taken in just one way. Reports only read the saved logs.
+- If every log is honest, none is in conflict, and every time in a set log is truly within its new
+  error. Honest means that its times are within its clock error and wander, and that it lists each of
+  its station's frames that anyone heard and that truly ended during it, even at its first instant.
+
+src/fixes.stet says what a range is, src/clocks.stet says how a log is set, and src/true_times.stet says
+what's honest.
+
 ### The reports
-These hold for all time and for any period, by the saved logs as they were sent. "Surely" means
-whatever the clocks' offsets were, within the errors that the logs state.
+These hold for all time and for any period, by the whole saved logs, each as it's set or else as it was
+sent. "Surely" means whatever the clocks' offsets were, within the errors that the reports use.
 - A station is graded as hearing another exactly when its own logs list a frame from that one in the
   period.
 - A frame counts as heard or lost only if one of that link's own receiver's logs surely covers it, and
@@ -155,22 +219,24 @@ start from an empty store, or one that this server wrote.
 
 ### Checked as it runs
 Every change is also checked for an edited log or overlapping ones. Each report checks that its
-stations are distinct, their logs are in order, and each reception is inside its log.
+stations are distinct, their logs are in order, and it has a range for each steady log that it reads.
 
 ### Only tested
 - Against a plain model, on random channels and periods: which frames are left out as too near an
   identical one, the numbers after `heard=` and `unmatched=`, the grades apart from whether a link is
-  heard, the thresholds for blame, that real collisions are found, the helpers, and the reports' lines
-  and their order.
+  heard, the thresholds for blame, that real collisions are found, the helpers, the lines of
+  `CLOCKS`, and the other reports' lines and their order.
 - Against a plain list of logs, with power failures: the replies to `LOG` and `FORGET`, and the list
   of `STATIONS`.
 - With simulated faults and races: that a confirmed change survives a crash, and is made whole or not
   at all.
 - With a greedy member or little memory: that one station leaves the others their connections, uploads
-  and reports, that crowded logs don't hold up a report, and that one that's too large gets `ERR busy`.
+  and reports, that crowded logs don't hold up a report, even if one station's are set to the same
+  moment, and that a report that's too large gets `ERR busy`.
 - By examples: parsing requests and logs, that a report gets the period that was asked for, counting
   against the quotas, refusing a wrong token, and that nobody's replies depend on another's token.
 
 A month of a simulated 20-station channel (3.3 million entries) takes about 2 seconds and 300 MB to
 report on. A report on one hour of it takes 50 ms, or 250 ms if each log runs for half the month, since
-it checks the whole of each log that reaches into the period.
+it checks the whole of each log that reaches into the period. If most logs are steady, setting a month
+of them adds about half a second, which is also what `CLOCKS` takes.
