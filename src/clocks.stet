@@ -62,31 +62,15 @@ pub proof fn logs_are_used_once(state: State, station: Callsign, one: UsedLog, o
 
   if one.saved_span.overlaps(other.saved_span)
       and state.log_at(station, one.saved_span.start) is some(saved) {
-    prove one.saved_span == other.saved_span
+    // A log has only one range, unless that's empty, so it has only one setting.
     prove every a: Range {
       every b: Range {
         if a.is_of(state, station, saved) and b.is_of(state, station, saved) and a.low <= a.high {
           a == b
         }
       }
-    } by {
-      same_range(state, station, saved, a, b)
     }
-
-    prove one.fast == other.fast and one.clock_error == other.clock_error
-    prove one.sent == other.sent
-    prove one.heard == other.heard
   }
-}
-
-proof fn same_range(state: State, station: Callsign, saved: StationLog, one: Range, other: Range) {
-  require one.is_of(state, station, saved), other.is_of(state, station, saved), one.low <= one.high
-  claim one == other
-
-  prove fixes.allows(state, station, saved, one.low)
-    and fixes.allows(state, station, saved, one.high)
-  prove fixes.allows(state, station, saved, other.low)
-    and fixes.allows(state, station, saved, other.high)
 }
 
 // A log that isn't set is used as it was sent.

@@ -112,8 +112,7 @@ pub fn Senders.new(clocks: Clocks) -> Senders {
   (state, period) = (clocks.state, clocks.period)
   var stations = Map<Callsign, Station>()
   callsigns = state.stations()
-  for done, callsign in callsigns {
-    invariant every it in callsigns[..done] { stations.has(it) }
+  for callsign in callsigns {
     invariant every key, it in stations {
       not state.is_valid() or speak_for(it.logs, state, key, period)
     }

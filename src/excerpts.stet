@@ -387,7 +387,6 @@ proof fn same_disagreement(
   claim receiver.disagrees_with(name, frame.span.start)
     == is_set_aside(state, sender, log, receiver.callsign, frame)
 
-  prove was_on(state, receiver.callsign, frame, period)
   prove receiver.disagrees_with(name, frame.span.start)
     == disagree_at(state, name, receiver.callsign, frame.span.start)
 }

@@ -349,8 +349,7 @@ fn Senders.new(state: State, extent: Span) -> Senders {
 
   var by_station = Map<Callsign, InOrder>()
   stations = state.stations()
-  for done, station in stations {
-    invariant every it in stations[..done] { by_station.has(it) }
+  for station in stations {
     invariant every key, it in by_station { not state.is_valid() or list(it, state, key, extent) }
 
     by_station[station] = frame_ends_in(state, station, extent)
@@ -365,7 +364,6 @@ fn frame_ends_in(state: State, station: Callsign, extent: Span) -> InOrder {
   var all = List<FrameEnds>()
   spans = state.spans_overlapping(station, extent)
   for done, span in spans {
-    invariant all.size == done
     invariant if state.is_valid() {
       every i in 0..done {
         all[i].span == spans[i]
@@ -395,9 +393,6 @@ fn Senders.log_at(self, station: Callsign, at: Time) -> read FrameEnds? {
   }
 
   all = try @logs.get(station)
-  prove every j in 0..all.size {
-    every i in 0..j { all[i].span.end <= all[j].span.start }
-  }
 
   all.get(all.partition_point(it => it.span.end <= at))
 }

@@ -240,7 +240,6 @@ fn Link.count(
 
   has_outsider = intrusions.meet(airing.frame)
   prove if not rivals.is_empty() { is_together(frame, receiver, stations, rivals[0]) }
-  prove (has_outsider or not rivals.is_empty()) == is_overlapped(frame, receiver, stations)
   prove is_clear(frame, receiver, stations)
     == (not has_outsider
       and rivals.is_empty()

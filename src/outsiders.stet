@@ -114,7 +114,6 @@ pub fn Sightings.inside(self, frames: [Frame]) -> List<Sighting> {
   var spans = frames.map(it => it.span), found = List<Sighting>(), next = 0
   spans.sort_by_int(it => it.start)
   for done, span in spans {
-    invariant 0 <= next <= @by_time.size and every it in found { @by_time.has(it) }
     invariant every i in 0..next {
       found.has(@by_time[i]) or every later in spans[done..] { @by_time[i].at < later.start }
     }

@@ -126,10 +126,6 @@ fn sending_stretches(logs: [UsedLog]) -> List<Stretch> {
 
   var found = List<Stretch>()
   for index, log in logs {
-    invariant every it: Stretch {
-      found.has(it) == (it.index < index and is_sending_stretch(it, logs))
-    }
-
     if log.sending_span() is some(span) { found.push(Stretch { span, index }) }
   }
 

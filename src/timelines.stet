@@ -50,12 +50,7 @@ pub fn Timeline.overlapping(self, span: Span) -> List<Stretch> {
   claim every it: Stretch { result.has(it) == (@has(it) and it.span.overlaps(span)) }
 
   var found = List<Stretch>()
-  for done, layer in @layers {
-    invariant every it: Stretch {
-      found.has(it)
-        == (it.span.overlaps(span) and any earlier in @layers[..done] { earlier.has(it) })
-    }
-
+  for layer in @layers {
     first = layer.partition_point(it => it.span.end <= span.start)
     end = layer.partition_point(it => it.span.start < span.end)
     found.extend(layer[first..end])

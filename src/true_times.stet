@@ -94,8 +94,6 @@ pub proof fn used_times_are_true(
     (time - truth.time_of(station, saved, mark)).abs() <= used.clock_error
   }
 
-  prove truth.bears_out(station, saved, mark)
-
   if saved.wander is not none { true_amount_is_in_range(state, truth, station, saved) }
 }
 
@@ -187,8 +185,5 @@ proof fn fix_is_true(
   claim truth.is_close(heard.sender, theirs, sent.span.end - heard.at, own.clock_error)
 
   prove truth.bears_out(receiver, own, :heard(i))
-  prove truth.bears_out(heard.sender, theirs, :start)
-    and truth.bears_out(heard.sender, theirs, :end)
   prove truth.lists(heard.sender, theirs, heard.frame, truth.time_of(receiver, own, :heard(i)))
-  prove every j in 0..theirs.sent.size { truth.bears_out(heard.sender, theirs, :sent_end(j)) }
 }
