@@ -170,7 +170,7 @@ good link to its receiver, with the share of clear frames that would get through
 - A steady log's range is exactly the amounts that its fixes allow, by all the saved logs, whatever the
   period. It's set, in conflict or used as sent just as described above.
 - A log as the reports take it has each saved entry once, moved by `fast`, and no others. Each saved log
-  is taken in just one way. Reports only read the saved logs.
+  is taken in just one way.
 - If every log is honest, none is in conflict, and every time in a set log is truly within its new
   error. Honest means that its times are within its clock error and wander, and that it lists each of
   its station's frames that anyone heard and that truly ended during it, even at its first instant.

@@ -141,6 +141,7 @@ pub fn Clocks.verdict(self, station: Callsign, saved: StationLog) -> Verdict {
     is_setting(@state, station, saved, result.setting_for(saved))
   }
 
+  claim if result is :set(setting) { setting.clock_error < saved.clock_error }
   claim if is_saved {
     (result is :conflict)
       == (saved.wander is not none

@@ -282,14 +282,14 @@ fn FrameEnds.new(log: StationLog) -> FrameEnds {
 
 // The end of the one frame that the reception could be, if this log surely covers it.
 fn FrameEnds.fix_for(self, reception: Reception, their_error: ClockError) -> Time? {
-  spec slack_ = @clock_error + their_error
+  spec both_errors = @clock_error + their_error
   claim every end: Time {
     (result == end)
-      == (@span.start <= reception.at - slack_
-        and reception.at + slack_ < @span.end
+      == (@span.start <= reception.at - both_errors
+        and reception.at + both_errors < @span.end
         and @ends.has((reception.frame, end))
         and every it in @ends {
-          may_be_of(reception, it.0, it.1, slack_) == (it == (reception.frame, end))
+          may_be_of(reception, it.0, it.1, both_errors) == (it == (reception.frame, end))
         })
   }
 
@@ -326,14 +326,15 @@ type Senders { state: read State, extent: Span, logs: Map<Callsign, InOrder> }
   claim if @state.is_valid() {
     every station: Callsign {
       if @logs.get(station) is some(it) {
-        list(it, @state, station, @extent)
+        stand_for(it, @state, station, @extent)
       } else {
-        list([], @state, station, @extent)
+        stand_for([], @state, station, @extent)
       }
     }
   }
 
-spec fn list(all: [FrameEnds], state: State, station: Callsign, extent: Span) -> Bool {
+// Whether each is of one of the station's logs, and they include all that overlap `extent`.
+spec fn stand_for(all: [FrameEnds], state: State, station: Callsign, extent: Span) -> Bool {
   (every it in all {
     state.log_at(station, it.span.start) is some(log) and it.are_of(log)
   })
@@ -350,7 +351,9 @@ fn Senders.new(state: State, extent: Span) -> Senders {
   var by_station = Map<Callsign, InOrder>()
   stations = state.stations()
   for station in stations {
-    invariant every key, it in by_station { not state.is_valid() or list(it, state, key, extent) }
+    invariant every key, it in by_station {
+      not state.is_valid() or stand_for(it, state, key, extent)
+    }
 
     by_station[station] = frame_ends_in(state, station, extent)
   }
@@ -359,7 +362,7 @@ fn Senders.new(state: State, extent: Span) -> Senders {
 }
 
 fn frame_ends_in(state: State, station: Callsign, extent: Span) -> InOrder {
-  claim if state.is_valid() { list(result, state, station, extent) }
+  claim if state.is_valid() { stand_for(result, state, station, extent) }
 
   var all = List<FrameEnds>()
   spans = state.spans_overlapping(station, extent)
