@@ -1,10 +1,10 @@
 # Notes
 
 ## Open questions
-- Should a reception just after the start of its sender's log give a fix? A frame that began before a
-  log did can't be listed in it. If a retry follows within the clock errors, the reception is taken for
-  the retry, and the fix is wrong. For now it gives a fix, as the ticket says, and a log counts as honest
-  only if it lists every frame of its station's that ended in it, even at its first instant.
+- Should a longer copy of a log be able to drop or alter an entry that was confirmed? The ticket on
+  growing logs doesn't look at the entries, but a forwarder that restarts with an empty buffer would
+  then wipe out what it had sent, against rule 5. For now such a copy gets `ERR overlap`, and a station
+  that means to correct a log has to `FORGET` it first.
 
 ## Rules that must always hold
 1. Hearing a station never implies being heard by it.
@@ -12,13 +12,17 @@
 3. Two stations are blamed for a collision only when their transmissions overlapped in time, and
    their own logs show it.
 4. A log counts whole or not at all, and sending it again never counts it twice.
-5. A log that the server has confirmed is never lost, unless its station withdraws it.
+5. A log that the server has confirmed is never lost, unless its station withdraws it. A longer copy
+   takes its place only if it has every one of its entries.
 6. Nobody can send or withdraw another station's logs.
 7. Nobody is blamed at a relay on the strength of a transmission in a log that disagrees with the
    relay's log of that frame.
 8. A frame that a logged reception shows to be overlapped is never counted as clear.
 9. If every log is honest, a set log's times are truly within its new error.
 10. Setting never changes a saved log, loses an entry, or makes one count twice.
+11. However often a log has been extended, each frame counts once, and the reports are those of the log
+    as it now stands.
+12. A log that's refused changes nothing.
 
 ## Other rules
 - One server is one channel.
@@ -46,6 +50,9 @@
 - Callsigns are AX.25's, in either case, and `-0` is dropped. Each SSID is a station of its own.
 - A log is refused if it ends over a minute (plus its clock error) in the future, if its own
   transmissions overlap, or if it lists hearing its own station.
+- A log extends the saved one with the same start, clock error and wander if it ends later. It gets a new
+  log's checks, and counts against the quotas in that one's place. It may add entries at any time in its
+  span, even before the old end.
 - A clock error is at most a minute, an airtime at most ten minutes, and a line at most 256 bytes.
 - Logs never expire. Only their station removes them, and they stay in reports if its token is removed.
 - Two reports run at once, and a station's next one waits until its last has been sent. A report gets
