@@ -90,6 +90,27 @@ pub fn StationLog.has_heard_only_in_span(self) -> Bool {
 
 pub fn StationLog.entry_count(self) -> Size { @sent.size + @heard.size }
 
+// Whether it's a longer copy of `shorter`. It may add entries anywhere, but it can't drop or alter
+// one, since that would lose part of a confirmed log.
+pub fn StationLog.extends(self, shorter: StationLog) -> Bool {
+  @span.start == shorter.span.start
+    and @span.end > shorter.span.end
+    and @clock_error == shorter.clock_error
+    and @wander == shorter.wander
+    and has_in_order(@sent, shorter.sent)
+    and has_in_order(@heard, shorter.heard)
+}
+
+// Whether `entries` has all of `wanted`, in the same order, perhaps with others among them.
+fn has_in_order<T: Equal>(entries: [T], wanted: [T]) -> Bool {
+  var found = 0
+  for entry in entries {
+    if found < wanted.size and entry == wanted[found] { found += 1 }
+  }
+
+  found == wanted.size
+}
+
 pub fn StationLog.add_senders_to(self, edit senders: Set<Callsign>) {
   claim every sender: Callsign {
     senders.has(sender) == ((old senders).has(sender) or any it in @heard { it.sender == sender })
