@@ -3,6 +3,7 @@ import tasks
 import server/scenarios {
   checkpoint, close, power_loss, send_sigterm, set_disk_fault, start, write_bytes,
 }
+import ./timing
 
 with scenarios
 
@@ -376,6 +377,138 @@ test "a shutdown doesn't wait for an idle client" {
   })
 }
 
+// ## Extending a log
+
+fn seconds(start: Int, end: Int) -> Text { "{hour(0) + 1s * start} {hour(0) + 1s * end}" }
+
+// It has the first `count` of Ann's frames, which start at 5 s, and then the `extra` entries.
+fn anns_log(start: Int, end: Int, count: Size, errors: Str = "20", extra: Str = "") -> Text {
+  "LOG {seconds(start, end)} {errors}\n{transmissions("a", count, from: 5)}{extra}END"
+}
+
+fn send_relays_log(entries: Str) {
+  log_in("relay", "W1RLY")
+  expect send("relay", "LOG {seconds(0, 1000)} 20\n{entries}END") == "OK saved"
+}
+
+fn link_to_relay(heard: Int, counted: Int) -> Text {
+  "OK 1\nK1ANN>W1RLY good reverse=unknown heard={heard} lost_clear=0/{counted} lost_overlapped=0/0"
+}
+
+fn expect_ann_to_hold(logs: Int, entries: Int, end: Int) {
+  times = "from={timing.format(hour(0).ms())} to={timing.format(hour(0).ms() + 1000 * end)}"
+  expect send("relay", "STATIONS").lines()[1] == "K1ANN logs={logs} entries={entries} {times}"
+}
+
+// The relay hears 20 of Ann's frames, and she sends a log with the first 10.
+fn begin_net() {
+  send_relays_log(receptions("K1ANN", "a", first_at: 6))
+  log_in("ann", "K1ANN")
+  expect send("ann", anns_log(0, 100, count: 10)) == "OK saved"
+}
+
+test "a longer copy takes a log's place, for the reports and for FORGET" {
+  with_server(() => {
+    begin_net()
+    expect send("ann", "LINKS") == link_to_relay(heard: 20, counted: 10)
+    expect send("ann", anns_log(0, 200, count: 20)) == "OK extended"
+    expect send("ann", "LINKS") == link_to_relay(heard: 20, counted: 20)
+    expect_ann_to_hold(logs: 1, entries: 20, end: 200)
+
+    power_loss()
+    start([])
+    log_in("after", "K1ANN")
+    expect send("after", "LINKS") == link_to_relay(heard: 20, counted: 20)
+    expect send("after", "FORGET {seconds(0, 100)}") == "OK 0"
+    expect send("after", "FORGET {seconds(0, 200)}") == "OK 1"
+  })
+}
+
+test "any other log that overlaps an extended one is refused, and changes nothing" {
+  with_server(() => {
+    begin_net()
+    expect send("ann", anns_log(0, 200, count: 20)) == "OK extended"
+    expect send("ann", anns_log(0, 200, count: 20)) == "OK duplicate"
+
+    stations = send("ann", "STATIONS")
+    for log in [
+      anns_log(0, 100, count: 10),
+      anns_log(0, 200, count: 20, extra: transmissions("b", 1, from: 198)),
+      anns_log(1, 300, count: 20),
+      anns_log(0, 300, count: 20, errors: "21"),
+      anns_log(0, 300, count: 20, errors: "20 5"),
+    ] {
+      expect send("ann", log).starts_with("ERR overlap ")
+      expect send("ann", "STATIONS") == stations
+    }
+
+    expect send("ann", anns_log(0, 300, count: 20)) == "OK extended"
+    expect_ann_to_hold(logs: 1, entries: 20, end: 300)
+  })
+}
+
+test "a longer copy can't lose a confirmed entry, unless the log is withdrawn first" {
+  with_server(() => {
+    begin_net()
+    after_a_restart = anns_log(0, 200, count: 0, extra: transmissions("b", 10, from: 105))
+    altered = anns_log(0, 200, count: 20).replace(" a3\n", " b3\n")
+    for log in [after_a_restart, altered] { expect send("ann", log).starts_with("ERR overlap ") }
+    expect send("ann", anns_log(0, 100, count: 10)) == "OK duplicate"
+
+    expect send("ann", "FORGET {seconds(0, 100)}") == "OK 1"
+    expect send("ann", altered) == "OK saved"
+  })
+}
+
+test "a longer copy may add a frame that was on the air at the old end, in any order" {
+  with_server(() => {
+    heard = receptions("K1ANN", "a", first_at: 6).lines()[..10].join("\n")
+    send_relays_log("{heard}\nRX {hour(0) + 100.5s} K1ANN b\n")
+    log_in("ann", "K1ANN")
+    expect send("ann", anns_log(0, 100, count: 10)) == "OK saved"
+
+    earlier = transmissions("a", 10, from: 5).lines().reversed().join("\n")
+    entries = "TX {hour(0) + 99.5s} 1000 b\n{earlier}\n"
+    expect send("ann", anns_log(0, 200, count: 0, extra: entries)) == "OK extended"
+    expect send("ann", "LINKS") == link_to_relay(heard: 11, counted: 11)
+  })
+}
+
+test "a longer copy gets the same checks as a new log" {
+  with_server(() => {
+    log_in("ann", "K1ANN")
+    for from in [0, 300] {
+      expect send("ann", anns_log(from, from + 100, count: 0)) == "OK saved"
+    }
+
+    expect send("ann", "LOG {hour(0)} {hour(0) + 300.001s} 20\nEND").starts_with("ERR overlap ")
+    echo = "RX {hour(0) + 150s} K1ANN 1\n"
+    expect send("ann", anns_log(0, 300, count: 0, extra: echo)).starts_with("ERR echo ")
+    expect send("ann", anns_log(0, 300, count: 0)) == "OK extended"
+
+    now = Moment.from_ms(checkpoint().at)
+    expect send("ann", "LOG {hour(0) + 300s} {now + 1h} 20\nEND").starts_with("ERR future ")
+    log_in("relay", "W1RLY")
+    expect send("relay", "LOG {seconds(0, 200)} 20\nEND") == "OK saved"
+    expect_ann_to_hold(logs: 2, entries: 0, end: 400)
+  })
+}
+
+test "a steady log is set afresh when it's extended" {
+  with_server(() => {
+    send_relays_log("RX {hour(0) + 102s} K1ANN b0\n")
+    log_in("ann", "K1ANN")
+    expect send("ann", anns_log(0, 100, count: 0, errors: "5000 30")) == "OK saved"
+    expect send("ann", "CLOCKS").lines()[1]
+      == "K1ANN logs=1 set=0 conflict=0 fast=none error=5000 disagrees=none"
+
+    frame = transmissions("b", 1, from: 104)
+    expect send("ann", anns_log(0, 200, count: 0, errors: "5000 30", extra: frame)) == "OK extended"
+    expect send("ann", "CLOCKS").lines()[1]
+      == "K1ANN logs=1 set=1 conflict=0 fast=3000..3000 error=80 disagrees=none"
+  })
+}
+
 // ## The server against a plain list of logs
 
 // These two are next to each other in the saved table.
@@ -405,15 +538,18 @@ fn listing_of(saved: [Shift]) -> Text {
 
 fn send_shift(edit saved: List<Shift>, shift: Shift) {
   reply = send(shift.sender.name, log_text(shift.from, shift.to()))
+  others = saved.filter(
+    it => not (it.sender == shift.sender and it.from == shift.from and it.to() < shift.to())
+  )
   if saved.has(shift) {
     expect reply == "OK duplicate"
-  } else if saved.any(
+  } else if others.any(
     it => it.sender == shift.sender and it.from < shift.to() and shift.from < it.to()
   ) {
     expect reply.starts_with("ERR overlap ")
   } else {
-    expect reply == "OK saved"
-    saved.push(shift)
+    expect reply == if others.size < saved.size { "OK extended" } else { "OK saved" }
+    saved = others + [shift]
   }
 }
 

@@ -56,8 +56,11 @@ pub State is saved_state.Stored {
 
     tx.guard_rule("no two of a station's logs cover the same time", each_time_once)
 
-    is_whole = after.logs.all_changes(before.logs, (_, was, now) => was is none or now is none)
-    kept_whole = tx.keeps_rule("a log is added or removed whole, and is never edited", is_whole)
+    is_whole = after.logs.all_changes(before.logs, (_, was, now) => {
+      (was, now) is not (some(shorter), some(longer)) or longer.extends(shorter)
+    })
+
+    kept_whole = tx.keeps_rule("a saved log is only ever extended, or removed whole", is_whole)
     proved require kept_whole
 
     if not tx.skips_proof {
@@ -102,7 +105,7 @@ pub fn State.spans_overlapping(self, station: Callsign, span: Span) -> List<Span
 // All that a station can ask to change.
 pub type Change = add(StationLog) | forget(Span)
 
-pub type Receipt = saved | duplicate | forgot(Size)
+pub type Receipt = saved | extended | duplicate | forgot(Size)
 
 // Every change comes through here, so these claims also cover any kind that's added later.
 pub fn State.apply(edit self, station: Callsign, change: Change, now: Moment) -> Receipt {
@@ -119,13 +122,13 @@ pub fn State.apply(edit self, station: Callsign, change: Change, now: Moment) ->
     }
   }
 
-  // A log is never lost, unless its own station withdraws it.
+  // A log is never lost, unless its own station withdraws it. It may only grow.
   claim every key: LogKey {
     if (old self).is_valid() and (old @logs).row(key) is some(log) and @logs.row(key) != log {
-      key.0 == station
-        and change is :forget(span)
-        and span.start <= log.span.start
-        and log.span.end <= span.end
+      key.0 == station and match change {
+        :add(longer) => @logs.row(key) == longer and longer.extends(log)
+        :forget(span) => span.start <= log.span.start and log.span.end <= span.end
+      }
     }
   }
 
@@ -158,10 +161,16 @@ spec fn State.has_room_for(
   now: Moment,
   quota: Quota,
 ) -> Bool {
+  entries = @entry_count(station) + log.sent.size + log.heard.size
   log.span.end <= now.ms() + log.clock_error + 60_000
-    and (every logged: Span { not @has_overlapping(station, log.span, logged) })
-    and @logs.count_under(station) < quota.logs
-    and @entry_count(station) + log.sent.size + log.heard.size <= quota.entries
+    and (every logged: Span {
+      logged.start == log.span.start or not @has_overlapping(station, log.span, logged)
+    })
+    and if @log_at(station, log.span.start) is some(shorter) {
+      log.extends(shorter) and entries - shorter.sent.size - shorter.heard.size <= quota.entries
+    } else {
+      @logs.count_under(station) < quota.logs and entries <= quota.entries
+    }
 }
 
 fn State.add_log(
@@ -175,10 +184,14 @@ fn State.add_log(
   claim if (old self).is_valid() { @is_valid() }
   claim if succeeds { @log_at(station, log.span.start) == log }
 
-  // It's added beside the others, or else nothing changes.
-  claim if succeeds and result is :saved {
-    (old self).log_at(station, log.span.start) is none
-      and @logs.differs_only_at(old @logs, (station, log.span.start))
+  // It's added beside the others, or in place of one that it extends, or else nothing changes.
+  claim if succeeds and result is not :duplicate {
+    @logs.differs_only_at(old @logs, (station, log.span.start))
+      and if (old self).log_at(station, log.span.start) is some(shorter) {
+        result is :extended and log.extends(shorter)
+      } else {
+        result is :saved
+      }
   } else {
     identical(self, old self)
   }
@@ -192,16 +205,26 @@ fn State.add_log(
   if log.heard.any(it => it.sender == station) { fail Rejection.echo }
 
   key = (station, log.span.start)
-  if @logs.get(key) == log { return :duplicate }
+  saved = @logs.get(key)
+  if saved == log { return :duplicate }
 
   // Otherwise the station would be charged with missing what hasn't been sent yet.
   if log.span.end > now.ms() + log.clock_error + server_clock_allowance { fail Rejection.future }
-  if not @spans_overlapping(station, log.span).is_empty() { fail Rejection.overlap }
-  if @logs.count_under(station) >= quota.logs { fail Rejection.quota }
-  if @entry_count(station) + log.entry_count() > quota.entries { fail Rejection.quota }
 
-  @logs.insert(key, log)
-  :saved
+  // A longer copy needs room only for the time and the entries that it adds.
+  var added_span = log.span, added_entries: Int = log.entry_count()
+  if saved is some(shorter) {
+    if not log.extends(shorter) { fail Rejection.overlap }
+    added_span = Span { start: shorter.span.end, end: log.span.end }
+    added_entries -= shorter.entry_count()
+  }
+
+  if not @spans_overlapping(station, added_span).is_empty() { fail Rejection.overlap }
+  if saved is none and @logs.count_under(station) >= quota.logs { fail Rejection.quota }
+  if @entry_count(station) + added_entries > quota.entries { fail Rejection.quota }
+
+  @logs.put(key, log)
+  if saved is none { :saved } else { :extended }
 }
 
 // Removes the station's logs that are wholly inside `span`, and returns how many there were.

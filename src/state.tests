@@ -27,6 +27,18 @@ test "a station's quota is its own, and withdrawing logs frees it" {
   expect state.add_log(ann, log_of(20, 30, 4), today, quota) == :saved
 }
 
+test "an extended log counts against the quota in place of the shorter one" {
+  quota = Quota { logs: 2, entries: 5 }
+  var state = State {}
+  expect state.add_log(ann, log_of(0, 10, 1), today, quota) == :saved
+  expect state.add_log(ann, log_of(10, 20, 3), today, quota) == :saved
+  expect state.add_log(ann, log_of(10, 30, 5), today, quota) fails :quota
+  expect state.add_log(ann, log_of(10, 30, 4), today, quota) == :extended
+  expect state.add_log(ann, log_of(10, 40, 4), today, quota) == :extended
+  expect state.add_log(ann, log_of(40, 50), today, quota) fails :quota
+  expect state.holdings(ann) == Holdings { logs: 2, entries: 5, span: Span { start: 0, end: 40 } }
+}
+
 test "only logs that are wholly inside the span are withdrawn" {
   var state = State {}
   for start in [0, 10, 20, 30] { _ = state.add_log(ann, log_of(start, start + 10), today) }
@@ -41,6 +53,18 @@ test "the store refuses overlapping logs, whatever adds them" {
   (start, end, is_allowed) = each((0, 10, true), (0, 11, false), (19, 30, false), (20, 30, true))
   var after = copy before, tx = saved_state.fake_tx("", today)
   after.logs.insert((ann, start), log_of(start, end))
+  saved_state.run_rules(before, after, edit tx)
+  expect (tx.broken_rule is none) == is_allowed
+}
+
+test "the store lets a log grow, but not lose an entry or reach into the next" {
+  var before = State {}
+  for start in [10, 30] { _ = before.add_log(ann, log_of(start, start + 10, 2), today) }
+
+  (end, entries, is_allowed) =
+    each((21, 2, true), (30, 3, true), (31, 2, false), (30, 1, false), (19, 2, false))
+  var after = copy before, tx = saved_state.fake_tx("", today)
+  after.logs.put((ann, 10), log_of(10, end, entries))
   saved_state.run_rules(before, after, edit tx)
   expect (tx.broken_rule is none) == is_allowed
 }

@@ -146,6 +146,7 @@ fn listing(lines: [Text]) -> Text {
 fn confirmation(receipt: Receipt) -> Text {
   match receipt {
     :saved => "OK saved\n"
+    :extended => "OK extended\n"
     :duplicate => "OK duplicate\n"
     :forgot(count) => "OK {count}\n"
   }
