@@ -509,6 +509,64 @@ test "a steady log is set afresh when it's extended" {
   })
 }
 
+test "of the copies of a log that are sent at once, the longest is kept" {
+  with_server(() => {
+    begin_net()
+    copies = [(150, 15), (200, 20), (200, 20), (120, 12)]
+    for i in 0..copies.size { log_in("ann {i}", "K1ANN") }
+    replies = simulate(only: [], () => {
+      tasks.map_index(copies.size, i => send("ann {i}", anns_log(0, copies[i].0, copies[i].1)))
+    })
+
+    expect replies[1..3].sorted() == ["OK duplicate", "OK extended"]
+    for i in [0, 3] {
+      expect replies[i] == "OK extended" or replies[i].starts_with("ERR overlap ")
+    }
+
+    expect_ann_to_hold(logs: 1, entries: 20, end: 200)
+  })
+}
+
+test "of an extension and a new log that want the same time, one is saved" {
+  with_server(() => {
+    begin_net()
+    requests = [anns_log(0, 200, count: 20), anns_log(150, 300, count: 0)]
+    for i in 0..2 { log_in("ann {i}", "K1ANN") }
+    replies = simulate(only: [], () => tasks.map_index(2, i => send("ann {i}", requests[i])))
+    if replies[0] == "OK extended" {
+      expect replies[1].starts_with("ERR overlap ")
+      expect_ann_to_hold(logs: 1, entries: 20, end: 200)
+    } else {
+      expect replies[0].starts_with("ERR overlap ") and replies[1] == "OK saved"
+      expect_ann_to_hold(logs: 2, entries: 10, end: 300)
+    }
+  })
+}
+
+test "a report that's asked for while a log is extended sees one copy or the other" {
+  with_server(() => {
+    begin_net()
+    requests = [("ann", anns_log(0, 200, count: 20)), ("relay", "LINKS")]
+    replies = simulate(only: [], () => tasks.map(requests, it => send(it.0, it.1)))
+    expect replies[0] == "OK extended"
+    expect [10, 20].any(counted => replies[1] == link_to_relay(heard: 20, counted))
+  })
+}
+
+// If the shorter copy had been lost, the second try would be a new log.
+test "whatever fails, an extension leaves one copy or the other, and a confirmed one is kept" {
+  with_server(() => {
+    begin_net()
+    first_reply = simulate(() => send("ann", anns_log(0, 200, count: 20)))
+
+    log_in("again", "K1ANN")
+    second_reply = send("again", anns_log(0, 200, count: 20))
+    expect second_reply == "OK duplicate"
+      or (second_reply == "OK extended" and first_reply != "OK extended")
+    expect send("again", "STATIONS").starts_with("OK 2\nK1ANN logs=1 entries=20 ")
+  })
+}
+
 // ## The server against a plain list of logs
 
 // These two are next to each other in the saved table.

@@ -1,5 +1,7 @@
 import ./callsigns
 import ./logs { Transmission }
+import ./reports
+import ./worlds { Conditions, random_world, state_of }
 
 const ann = callsigns.parse("K1ANN") else panic("it's a callsign")
 const bob = callsigns.parse("K1BOB") else panic("it's a callsign")
@@ -83,4 +85,38 @@ test "the store refuses to edit a saved log, but lets it be removed" {
 
   saved_state.run_rules(before, after, edit tx)
   expect (tx.broken_rule is none) == is_removed
+}
+
+// What a forwarder would have sent of it at `end`.
+fn copy_until(log: StationLog, end: timing.Time) -> StationLog {
+  StationLog(
+    Span { start: log.span.start, end },
+    log.clock_error,
+    log.sent.filter(it => it.span.end <= end),
+    log.heard.filter(it => it.at < end),
+    log.wander,
+  )
+}
+
+// The reports read nothing but the saved logs, so they're the same too.
+test "logs that are sent as they grow end up as if they'd been sent once" (seed: u64) {
+  members = random_world(seed, Conditions { steady: true }).members()
+  var state = State {}
+  for third in 1..=3 {
+    for member in members {
+      for log in member.logs {
+        end = log.span.start + (log.span.end - log.span.start) * third / 3
+        expect state.apply(member.callsign, :add(copy_until(log, end)), today)
+          == if third == 1 { :saved } else { :extended }
+      }
+    }
+  }
+
+  for member in members {
+    for log in member.logs {
+      expect state.logs.get((member.callsign, log.span.start)) == log
+    }
+  }
+
+  expect reports.stations(state) == reports.stations(state_of(members))
 }
