@@ -90,9 +90,31 @@ pub fn StationLog.has_heard_only_in_span(self) -> Bool {
 
 pub fn StationLog.entry_count(self) -> Size { @sent.size + @heard.size }
 
-// Whether it's a longer copy of `shorter`. It may add entries anywhere, but it can't drop or alter
-// one, since that would lose part of a confirmed log.
+// Whether `entries` lists each of `wanted` at least as often as that does.
+spec fn has_all<T: Exact>(entries: [T], wanted: [T]) -> Bool {
+  every it in wanted { wanted.count_of(it) <= entries.count_of(it) }
+}
+
+pub spec fn StationLog.keeps_entries_of(self, other: StationLog) -> Bool {
+  has_all(@sent, other.sent) and has_all(@heard, other.heard)
+}
+
+pub spec fn StationLog.is_longer_copy_of(self, shorter: StationLog) -> Bool {
+  (@span.start, @clock_error, @wander) == (shorter.span.start, shorter.clock_error, shorter.wander)
+    and shorter.span.end < @span.end
+    and @keeps_entries_of(shorter)
+}
+
+// A longer copy may add entries anywhere, but it can't drop or alter one, since that would lose
+// part of a confirmed log.
 pub fn StationLog.extends(self, shorter: StationLog) -> Bool {
+  claim result == @is_longer_copy_of(shorter) by {
+    ends_are_in_order(@sent)
+    ends_are_in_order(shorter.sent)
+    prove agree_on_order(@sent, shorter.sent)
+    prove agree_on_order(@heard, shorter.heard)
+  }
+
   @span.start == shorter.span.start
     and @span.end > shorter.span.end
     and @clock_error == shorter.clock_error
@@ -101,10 +123,43 @@ pub fn StationLog.extends(self, shorter: StationLog) -> Bool {
     and has_in_order(@heard, shorter.heard)
 }
 
+// No two entries come one way round in `a`, and the other way round in `b`.
+spec fn agree_on_order<T: Exact>(a: [T], b: [T]) -> Bool {
+  every j in 0..a.size {
+    every i in 0..j {
+      every l in 0..b.size {
+        every k in 0..l {
+          if a[i] == b[l] and a[j] == b[k] { a[i] == a[j] }
+        }
+      }
+    }
+  }
+}
+
 // Whether `entries` has all of `wanted`, in the same order, perhaps with others among them.
 fn has_in_order<T: Equal>(entries: [T], wanted: [T]) -> Bool {
+  claim if result { has_all(entries, wanted) }
+  claim if agree_on_order(entries, wanted) and has_all(entries, wanted) { result }
+
   var found = 0
-  for entry in entries {
+  for at, entry in entries {
+    invariant found <= wanted.size and has_all(entries[..at], wanted[..found])
+    invariant if agree_on_order(entries, wanted) and has_all(entries, wanted) {
+      has_all(entries[at..], wanted[found..])
+    }
+
+    // An entry that's passed over comes before all that are still wanted, so it isn't one of them.
+    prove if agree_on_order(entries, wanted)
+        and has_all(entries, wanted)
+        and found < wanted.size
+        and entry != wanted[found] {
+      not wanted[found..].has(entry)
+    } by {
+      count_of_positive(wanted[found..], wanted[found])
+      count_of_positive(entries[at..], wanted[found])
+      prove entries[at..].has(wanted[found])
+    }
+
     if found < wanted.size and entry == wanted[found] { found += 1 }
   }
 

@@ -126,9 +126,19 @@ pub fn State.apply(edit self, station: Callsign, change: Change, now: Moment) ->
   claim every key: LogKey {
     if (old self).is_valid() and (old @logs).row(key) is some(log) and @logs.row(key) != log {
       key.0 == station and match change {
-        :add(longer) => @logs.row(key) == longer and longer.extends(log)
+        :add(longer) => @logs.row(key) == longer and longer.is_longer_copy_of(log)
         :forget(span) => span.start <= log.span.start and log.span.end <= span.end
       }
+    }
+  }
+
+  // Whatever log is sent, no saved time or entry goes missing.
+  claim every key: LogKey {
+    if change is :add(_) and (old @logs).row(key) is some(log) {
+      @logs.row(key) is some(kept)
+        and kept.span.encloses(log.span)
+        and (every it in log.sent { kept.sent.has(it) })
+        and every it in log.heard { kept.heard.has(it) }
     }
   }
 
@@ -167,7 +177,8 @@ spec fn State.has_room_for(
       logged.start == log.span.start or not @has_overlapping(station, log.span, logged)
     })
     and if @log_at(station, log.span.start) is some(shorter) {
-      log.extends(shorter) and entries - shorter.sent.size - shorter.heard.size <= quota.entries
+      log.is_longer_copy_of(shorter)
+        and entries - shorter.sent.size - shorter.heard.size <= quota.entries
     } else {
       @logs.count_under(station) < quota.logs and entries <= quota.entries
     }
@@ -188,7 +199,7 @@ fn State.add_log(
   claim if succeeds and result is not :duplicate {
     @logs.differs_only_at(old @logs, (station, log.span.start))
       and if (old self).log_at(station, log.span.start) is some(shorter) {
-        result is :extended and log.extends(shorter)
+        result is :extended and log.is_longer_copy_of(shorter)
       } else {
         result is :saved
       }
