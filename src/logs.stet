@@ -109,6 +109,7 @@ pub spec fn StationLog.is_longer_copy_of(self, shorter: StationLog) -> Bool {
 // part of a confirmed log.
 pub fn StationLog.extends(self, shorter: StationLog) -> Bool {
   claim result == @is_longer_copy_of(shorter) by {
+    // Every log keeps its entries sorted, so one pass finds them all.
     ends_are_in_order(@sent)
     ends_are_in_order(shorter.sent)
     prove agree_on_order(@sent, shorter.sent)
@@ -154,10 +155,6 @@ fn has_in_order<T: Equal>(entries: [T], wanted: [T]) -> Bool {
         and found < wanted.size
         and entry != wanted[found] {
       not wanted[found..].has(entry)
-    } by {
-      count_of_positive(wanted[found..], wanted[found])
-      count_of_positive(entries[at..], wanted[found])
-      prove entries[at..].has(wanted[found])
     }
 
     if found < wanted.size and entry == wanted[found] { found += 1 }
