@@ -50,9 +50,6 @@
 - Callsigns are AX.25's, in either case, and `-0` is dropped. Each SSID is a station of its own.
 - A log is refused if it ends over a minute (plus its clock error) in the future, if its own
   transmissions overlap, or if it lists hearing its own station.
-- A log extends the saved one with the same start, clock error and wander if it ends later. It gets a new
-  log's checks, and counts against the quotas in that one's place. It may add entries at any time in its
-  span, even before the old end.
 - A clock error is at most a minute, an airtime at most ten minutes, and a line at most 256 bytes.
 - Logs never expire. Only their station removes them, and they stay in reports if its token is removed.
 - Two reports run at once, and a station's next one waits until its last has been sent. A report gets

@@ -44,7 +44,7 @@ come. You can send requests without waiting, as long as you read the replies mea
 | Request | What it does |
 |-|-|
 | `LOGIN token` | Comes first. The reply names your station, which may have 16 connections open |
-| `LOG start end clock_error_ms`, entries, `END` | Sends a log. The one reply is `OK saved` or `OK duplicate` |
+| `LOG start end clock_error_ms`, entries, `END` | Sends a log. The one reply is `OK saved`, `OK extended` or `OK duplicate` |
 | `LOG start end clock_error_ms wander_ms`, entries, `END` | Sends a steady log, whose times the server can set |
 | `FORGET start end` | Withdraws your logs that are wholly in that time, and says how many |
 | `STATIONS` | Lists what each station has sent in |
@@ -63,7 +63,8 @@ The last six cover all the logs, or a period, as in `WEAK 2027-01-02T00:00:00Z 2
 
 A log says that **your receiver was on from `start` until `end`, and that this is all you sent and
 heard.** Send one even if nothing happened, and end it when the receiver goes off. Your logs may come
-in any order, but can't overlap. It's always safe to send one again.
+in any order, but can't overlap, except that a longer copy of one takes its place (see below). It's
+always safe to send one again.
 - `TX start airtime_ms frame` is a frame that you sent, key-up delay included. It has to be wholly
   inside the log.
 - `RX time sender frame` is one that you heard, with the time at which it **ended**. `sender` is the
@@ -75,6 +76,35 @@ in any order, but can't overlap. It's always safe to send one again.
 
 `ERR syntax` gives the line's number, and closes the connection. After `ERR down`, send the log again.
 A log may have 200,000 entries, and a station may keep 2,000,000 entries in 50,000 logs.
+
+### Growing logs
+To keep the reports up to the minute, a forwarder sends its current log again as it grows. Each copy has
+**the same start, clock error and wander, a later end, and all the entries so far.** At 19:01 it sends:
+
+    LOG 2027-01-02T19:00:00Z 2027-01-02T19:01:00Z 50
+    TX 2027-01-02T19:00:05.000Z 900 5f3a91c2
+    END
+
+That's `OK saved`. A minute later it sends this, which is `OK extended`:
+
+    LOG 2027-01-02T19:00:00Z 2027-01-02T19:02:00Z 50
+    TX 2027-01-02T19:00:05.000Z 900 5f3a91c2
+    RX 2027-01-02T19:01:19.912Z W1RLY 0b77e4d0
+    END
+
+The longer copy is saved in place of the shorter. From then on it's one log, with the new end, for every
+report and for `FORGET`, and a steady one is set afresh. It gets the same checks as a new log, and
+counts against the quotas in place of the shorter one. A copy that's refused changes nothing.
+- A copy may add entries anywhere, such as a frame that was still on the air at the last copy's end. But
+  until then the reports take it that you weren't sending, and may charge you with a miss. So it's best
+  to end each copy between your own frames.
+- A copy that leaves out or alters a saved entry gets `ERR overlap`, so nothing that was confirmed is
+  lost. To correct a log, `FORGET` it first. A forwarder that has lost its entries starts a new log.
+- If a reply is lost, send that copy again, or just the next one. A shorter copy that arrives late gets
+  `ERR overlap`, and can be dropped.
+- Choose the clock error and wander for the length that the log will reach, since a copy can't change them.
+- Start a new log every hour or so, where the last one ended. Each copy is sent and written whole, so a
+  long log costs more each time.
 
 ### Steady logs
 A clock with no time server is soon seconds off, and a clock error that large hides its station's
@@ -205,11 +235,16 @@ logs. The proofs stop at the figures, before they're put into words. They're abo
 finish, and don't rule out a panic.
 
 ### The saved logs
-- A change adds or removes whole logs, and never edits one. No two of a station's logs overlap.
-- A log that's refused or sent again changes nothing. A well-formed one that overlaps no other, isn't
-  in the future and is within the quota is passed to the store.
-- No change removes a log, except its own station's `FORGET`, which takes exactly those that are wholly
-  in its span.
+- A change adds or removes whole logs, or puts a longer copy in a log's place. That has the same start,
+  clock error and wander, a later end, and every entry of the shorter one, as often as that had it. No
+  two of a station's logs overlap.
+- A log that's accepted is saved just as it was sent, with nothing left over from a shorter copy. So
+  what's proved of the reports holds for a log as it now stands, however often it has been extended.
+- A log that's refused or is identical to a saved one changes nothing. A well-formed one is passed to
+  the store if it isn't in the future, overlaps no log but one that it's a longer copy of, and is within
+  the quota in that one's place.
+- No change loses a saved entry or any of a log's time, except its own station's `FORGET`, which takes
+  exactly the logs that are wholly in its span.
 - Every change is made for the station whose token was checked on that connection, and touches no
   other station's logs.
 - A change is confirmed only after the store says that it's saved.
@@ -218,8 +253,9 @@ These take the word of Stet's store, for its tables and its disk, and of Stet's 
 start from an empty store, or one that this server wrote.
 
 ### Checked as it runs
-Every change is also checked for an edited log or overlapping ones. Each report checks that its
-stations are distinct, their logs are in order, and it has a range for each steady log that it reads.
+Every change is also checked for overlapping logs, and for any edit but an extension. Each report checks
+that its stations are distinct, their logs are in order, and it has a range for each steady log that it
+reads.
 
 ### Only tested
 - Against a plain model, on random channels and periods: which frames are left out as too near an
@@ -240,3 +276,6 @@ A month of a simulated 20-station channel (3.3 million entries) takes about 2 se
 report on. A report on one hour of it takes 50 ms, or 250 ms if each log runs for half the month, since
 it checks the whole of each log that reaches into the period. If most logs are steady, setting a month
 of them adds about half a second, which is also what `CLOCKS` takes.
+
+Extending a log of 200,000 entries takes about 0.1 s, and writes 8 MB. The store frees the disk space
+of old copies about once a minute.
