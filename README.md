@@ -196,21 +196,30 @@ a pair that `collides`. `via` lists up to three stations that have a good link f
 good link to its receiver, with the share of clear frames that would get through both hops.
 
 ## What's proved
+The proofs start from a request once it's been read, and stop at the figures and replies, before they're
+put into words. They don't rule out a panic, or running out of memory.
+
+They also take the logs at their word. A frame that's on the air as a log starts or ends can't be listed
+in it. If it's left out, its station can be charged with a miss while it was sending, its log can
+disagree with others, and a steady log can be set wrongly. So start and end each log between your own
+frames.
+
 ### Setting
 - A steady log's range is exactly the amounts that its fixes allow, by all the saved logs, whatever the
   period. It's set, in conflict or used as sent just as described above.
 - A log as the reports take it has each saved entry once, moved by `fast`, and no others. Each saved log
   is taken in just one way.
 - If every log is honest, none is in conflict, and every time in a set log is truly within its new
-  error. Honest means that its times are within its clock error and wander, and that it lists each of
-  its station's frames that anyone heard and that truly ended during it, even at its first instant.
+  error. A log is honest if its times are within its clock error and wander, and it lists each of its
+  station's frames that anyone heard end during it, even one that began before it.
 
 src/fixes.stet says what a range is, src/clocks.stet says how a log is set, and src/true_times.stet says
 what's honest.
 
 ### The reports
 These hold for all time and for any period, by the whole saved logs, each as it's set or else as it was
-sent. "Surely" means whatever the clocks' offsets were, within the errors that the reports use.
+sent. "Surely" means whatever the clocks' offsets were, within the errors that the reports use. A
+receiver's *rivals* are the stations that it has ever heard, apart from the frame's sender.
 - A station is graded as hearing another exactly when its own logs list a frame from that one in the
   period.
 - A frame counts as heard or lost only if one of that link's own receiver's logs surely covers it, and
@@ -218,31 +227,32 @@ sent. "Surely" means whatever the clocks' offsets were, within the errors that t
 - A frame is left out for a disagreement only if its log disagrees with the receiver's log of it, and
   then it never counts.
 - A counted frame is lost exactly when none of the receiver's logs could list it.
-- A frame is clear only if no other station that the receiver has ever heard has a logged
-  transmission that could have overlapped it. It's held against such a station exactly when one surely
-  did, in a log that doesn't disagree with the receiver's log of the frame.
-- A counted frame is overlapped exactly when it's held against a station, or a member logged a
-  reception that surely ended during it, from another station that the receiver has ever heard and
-  whose own logs don't surely cover that reception. Such a frame is never clear.
-- A link's lost/counted figures take each of its sender's frames that qualifies, once, and no others.
+- A frame is clear only if no rival logged a transmission that could have overlapped it.
+- A counted frame is held against a rival exactly when that rival logged a transmission that surely
+  overlapped it, in a log that doesn't disagree with the receiver's log of the frame.
+- A counted frame is overlapped exactly when it's held against a rival, or a member heard a rival's
+  frame surely end during it, at a time that the rival's own logs don't surely cover. Such a frame is
+  never clear.
+- A link's lost/counted figures take each clear or overlapped frame of its sender's once, and no others.
+  Which frames are left out as too near an identical one is only tested.
 - Two stations are named in a collision only if each logged a transmission, and those surely
   overlapped. The figures shown are those of their links to that relay, and at least one frame was
   lost in an overlap.
 
 src/links.stet and src/survey.stet say what the figures count, src/disagreements.stet says when logs
 disagree, src/outsiders.stet says what a reception shows, and src/excerpts.stet ties that to the saved
-logs. The proofs stop at the figures, before they're put into words. They're about the reports that
-finish, and don't rule out a panic.
+logs.
 
 ### The saved logs
 - A change adds or removes whole logs, or puts a longer copy in a log's place. That has the same start,
   clock error and wander, a later end, and every entry of the shorter one, as often as that had it. No
   two of a station's logs overlap.
-- A log that's accepted is saved just as it was sent, with nothing left over from a shorter copy. So
+- A log that's accepted is saved just as it was read, with nothing left over from a shorter copy. So
   what's proved of the reports holds for a log as it now stands, however often it has been extended.
-- A log that's refused or is identical to a saved one changes nothing. A well-formed one is passed to
-  the store if it isn't in the future, overlaps no log but one that it's a longer copy of, and is within
-  the quota in that one's place.
+- A log that's refused or is identical to a saved one changes nothing. `ERR down` isn't a refusal, and
+  that log may or may not have been saved.
+- A well-formed log goes on to be saved if it isn't in the future, fits the quotas, and overlaps none of
+  its station's logs but a shorter copy of itself. Counting against the quotas is only tested.
 - No change loses a saved entry or any of a log's time, except its own station's `FORGET`, which takes
   exactly the logs that are wholly in its span.
 - Every change is made for the station whose token was checked on that connection, and touches no
