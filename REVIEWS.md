@@ -74,3 +74,69 @@ have a reply of its own?
 - A log from which the relay decoded nothing is trusted, so a wrong clock in it can get a pair blamed.
 - A pair that always collides is `deaf` at the relay, and isn't in `COLLISIONS`.
 - Two stations with 20,000 frames each set to one moment make `LINKS` on all time `ERR busy`.
+
+## 2027-01-09, second review, at cf6bbd1
+The code is as it was above, so that review's bugs and questions are still open. Times and clock errors
+are given in the same way.
+
+### What was tried
+All of it was on the built server.
+- The reports against what really happened, on 100 simulated channels with carrier sense, retries and
+  honest logs. All 3,000 links got their true grade with good clocks, and with one loose but steady
+  clock. With a loose clock that isn't steady, see the bug below.
+- Folders written by three earlier builds (bff931f, f5cec53 and 5535ae2), after a stop and after a kill.
+  The reports were the same, and the old logs could be sent again and extended. The first build refuses
+  a newer folder, and leaves it whole.
+- Writes that fail, by a limit on file size: `ERR down`, and then `OK saved` once it's lifted. Also a
+  data folder that's deleted or replaced while in use.
+- A log that takes nearly four minutes to arrive, one that stalls, and connections that idle for 14 and
+  15 minutes.
+- One station sending 9,000 costly requests at once, of five kinds. Another's uploads and its report on
+  an hour each took under 0.1 s.
+- 500 stations with 20,000 frames each. A day's `LINKS` takes 2 s. Reports on all time get `ERR busy`
+  after two minutes, and give back their turns, processor and memory. A stop during one takes 4 s.
+
+### Bugs
+**1. With an honest but loose clock, a weak link is graded `good`, and is offered as a perfect relay.**
+- Input: the logs run from 0 to 3600, and frames last 1 s. Ann's log states `5000`, with no wander. She
+  sends 40 packets, one a minute from 30. W1RLY loses every second one, and hears its retry, which
+  starts 4 s after the first try and has the same checksum. So it loses 20 of her 60 frames, all in the
+  clear. Bob sends 40 frames, one a minute from 60. Ann hears them all, and W1RLY loses every fourth.
+  Every time in every log is exact.
+- Right answer: `K1ANN>W1RLY` is `weak`, or at worst `unrated`, and Bob's path to W1RLY has `via=none`.
+  README.md says of the clock error that "too large a figure only leaves frames out", where too small
+  a one "gives wrong answers". With `20`, `1900` or `5000 30` in Ann's log, the server does say
+  `weak … lost_clear=20/60` and `via=none`.
+- What it did: `WEAK` left the link out, and `LINKS` and `HELPERS` gave these lines, with no warning:
+
+      K1ANN>W1RLY good reverse=unknown heard=40 lost_clear=0/20 lost_overlapped=0/0
+      K1BOB>W1RLY weak via=K1ANN:100%
+
+- The grade is the same with `2000`, or if the loose clock is W1RLY's. On the simulated channels, where
+  one station in six stated `2500` or `5000`, 117 of the 505 links that lose 45% were graded `good`.
+- The figures do follow NOTES.md, which leaves out a frame that's near an identical one. But a retry is
+  what normally follows a loss on packet radio, and README.md warns only that a large error hides
+  collisions.
+
+### For the owner to decide
+**A. One radio with two SSIDs makes a sound link `weak`, whichever way it's logged.** NOTES.md has each
+SSID as a station of its own, but a TNC often sends as both K1ANN and K1ANN-7, for a mailbox or a node.
+Ann sends 20 frames, 10 under each name.
+- She lists all 20 in K1ANN's log, as "all you sent" suggests, and W1RLY hears every one. That gives
+  `K1ANN>W1RLY weak … heard=10 lost_clear=10/20`, and `CLOCKS` shows no disagreement.
+- She keeps a log for each name instead. Bob sends 20 frames, and she hears all but the 10 that come
+  while she's sending as K1ANN-7. That gives `K1BOB>K1ANN weak … lost_clear=10/20`, so a radio that was
+  transmitting is charged with misses.
+
+Should a station be able to have several names? If not, README.md could tell all forwarders to log one
+name for each radio.
+
+**B. One member's loose clock can hide a weak link between two good ones.** Ann and Bob each send every
+30 s, 15 s apart, and W1RLY loses 20 of Ann's 40 frames. Her link is `weak` while Bob states `20`. If he
+states `15000`, it's `unrated … lost_clear=0/0`, and `WEAK` is empty. That follows README.md's rule for
+clear frames, but nothing in the line points to Bob.
+
+**C. Replacing the data folder under a running server can cost a confirmed log.** After
+`mv data old; cp -r old data`, the next log got `OK saved`, and those from a quarter of a second later got
+`ERR down`. After a restart that log was only in `old`. README.md doesn't say how to back up or restore
+the folder, or to stop the server first.
