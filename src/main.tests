@@ -567,6 +567,66 @@ test "whatever fails, an extension leaves one copy or the other, and a confirmed
   })
 }
 
+// ## A frame that's on the air as a log starts or ends
+
+test "a frame between two logs counts as a transmission, whichever of them lists it" {
+  (is_in_first, is_in_second) = each((true, true), (true, false), (false, true))
+  with_server(() => {
+    across = "TX {hour(0) + 3599.5s} 1000 b\n"
+    heard = receptions("K1ANN", "a", first_at: 3701).lines()[..12].join("\n")
+    later = transmissions("a", 12, from: 3700)
+    for station in club { log_in(station, station) }
+    for (station, span, entries) in [
+      ("K1ANN", seconds(0, 3600), across.repeat(Int(is_in_first))),
+      ("K1ANN", seconds(3600, 7200), across.repeat(Int(is_in_second)) + later),
+      ("K1BOB", seconds(0, 7200), "TX {hour(0) + 3600.1s} 1000 c\n"),
+      ("W1RLY", seconds(0, 7200), "RX {hour(0) + 3600.5s} K1ANN b\n{heard}\n"),
+    ] {
+      expect send(station, "LOG {span} 20\n{entries}END") == "OK saved"
+    }
+
+    expect send("K1ANN", "CLOCKS").count(" disagrees=none") == 3
+    for request in ["LINKS", "LINKS {seconds(3600, 7200)}"] {
+      expect send("K1ANN", request) == """
+        OK 3
+        K1ANN>K1BOB deaf reverse=unknown heard=0 lost_clear=12/12 lost_overlapped=0/0
+        K1ANN>W1RLY good reverse=unknown heard=13 lost_clear=0/12 lost_overlapped=0/0
+        K1BOB>W1RLY unknown reverse=unknown heard=0 lost_clear=0/0 lost_overlapped=1/1
+        """
+    }
+  })
+}
+
+test "a frame across a log's end is counted once a longer copy holds all of it" {
+  with_server(() => {
+    heard = receptions("K1ANN", "a", first_at: 6).lines()[..9].join("\n")
+    send_relays_log("{heard}\nRX {hour(0) + 100.5s} K1ANN b\n")
+    across = "TX {hour(0) + 99.5s} 1000 b\n"
+    without_it =
+      "OK 1\nK1ANN>W1RLY unrated reverse=unknown heard=10 lost_clear=0/9 lost_overlapped=0/0"
+    log_in("ann", "K1ANN")
+    expect send("ann", anns_log(0, 100, count: 9, extra: across)) == "OK saved"
+    expect send("ann", "LINKS") == without_it
+
+    power_loss()
+    start([])
+    log_in("after", "K1ANN")
+    expect send("after", "LINKS") == without_it
+    expect send("after", anns_log(0, 200, count: 9, extra: across)) == "OK extended"
+    expect send("after", "LINKS") == link_to_relay(heard: 10, counted: 10)
+  })
+}
+
+test "some part of a frame has to be inside its log, and it can't overlap another" {
+  (starts, refusal) =
+    each(([99s][..], "outside"), ([200s][..], "outside"), ([99.5s, 100.2s][..], "doubled"))
+  with_server(() => {
+    log_in("bob", "K1BOB")
+    entries = starts.map(it => "TX {hour(0) + it} 1000 {it.ms()}\n").join("")
+    expect send("bob", "LOG {seconds(100, 200)} 20\n{entries}END").starts_with("ERR {refusal} ")
+  })
+}
+
 // ## The server against a plain list of logs
 
 // These two are next to each other in the saved table.
