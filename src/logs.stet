@@ -49,6 +49,11 @@ spec fn are_apart(sent: [Transmission]) -> Bool {
   }
 }
 
+spec fn is_on_air_during(sent: Transmission, span: Span) -> Bool {
+  inside = min(sent.span.end, span.end) - max(sent.span.start, span.start)
+  inside > 0 and sent.span.end - sent.span.start - inside <= timing.max_airtime
+}
+
 // The entries may be in any order.
 pub fn StationLog.new(
   span: Span,
@@ -66,8 +71,8 @@ pub fn StationLog.new(
       and result.has_heard_only_in_span()
   }
 
-  // An honest log is never refused.
-  claim if (every it in old sent { span.start <= it.span.start and it.span.end <= span.end })
+  // An honest log is never refused, so it can list all that its station sent while it was kept.
+  claim if (every it in old sent { is_on_air_during(it, span) })
       and (every it in old heard { span.start <= it.at < span.end })
       and are_apart(old sent) {
     succeeds

@@ -20,7 +20,7 @@ pub data Shift {
   wander: ClockError? = none,
 }
 
-pub data Burst { station: Size, shift: Shift, span: Span, frame: u32, fades_at: Set<Int> }
+pub data Burst { station: Size, listed_in: List<Shift>, span: Span, frame: u32, fades_at: Set<Int> }
 
 pub data Conditions {
   stations: Size = 4,
@@ -56,7 +56,7 @@ pub fn random_world(seed: u64, conditions: Conditions = Conditions {}) -> World 
 
     // The clock's offset stays within each log's error, which is often just enough.
     offset = rng.below(7) - 3
-    var now = 10, logged_until = 0
+    var now = 10, logged_until = 0, sending_until = 0
     for _ in 0..conditions.shifts {
       span = Span { start: now, end: now + 20 + rng.below(300) }
       is_wrong = conditions.wrong_clocks and rng.below(20) == 0
@@ -82,12 +82,16 @@ pub fn random_world(seed: u64, conditions: Conditions = Conditions {}) -> World 
       world.shifts.push(shift)
 
       loop {
-        start = now + rng.below(3) * rng.below(conditions.pause)
+        start = max(now, sending_until) + rng.below(3) * rng.below(conditions.pause)
         now = start + 1 + rng.below(25)
-        if now > shift.span.end { break }
+        if start >= shift.span.end { break }
+
+        // A frame that outlasts its log may be nearly as long as the longest.
+        if now > shift.span.end { now += rng.below(2) * rng.below(90) }
+        sending_until = now
         world.bursts.push(Burst {
           station,
-          shift,
+          listed_in: [],
           span: Span { start, end: now },
           frame: u32(rng.below(conditions.checksums)),
           fades_at: Set.of(
@@ -105,8 +109,20 @@ pub fn random_world(seed: u64, conditions: Conditions = Conditions {}) -> World 
     }
   }
 
+  world.list_bursts(edit rng)
   world.period = world.random_period(edit rng)
   world
+}
+
+// A frame is listed in each log that it touches, or in just one of them. But a steady log that
+// leaves one out isn't honest, since a retry could give a wrong fix.
+fn World.list_bursts(edit self, edit rng: random.Rng) {
+  may_leave_out = @conditions.wrong_clocks or not @conditions.steady
+  for edit burst in @bursts {
+    touched = @shifts.filter(it => it.station == burst.station and clash(it.span, burst.span))
+    is_in_one = may_leave_out and rng.below(2) == 0
+    burst.listed_in = if is_in_one { [touched[rng.below(touched.size)]] } else { touched }
+  }
 }
 
 fn Shift.loosen(edit self, is_wrong: Bool, edit rng: random.Rng) {
@@ -152,7 +168,7 @@ fn World.delivers(self, burst: Burst, shift: Shift) -> Bool {
 fn World.log_of(self, shift: Shift) -> StationLog {
   var sent = List<Transmission>(), heard = List<Reception>()
   for burst in @bursts {
-    if burst.shift == shift {
+    if burst.listed_in.has(shift) {
       sent.push(Transmission { span: @by_clock(burst.span, shift), frame: burst.frame })
     } else if @delivers(burst, shift) {
       at = shift.reading(burst.span.end) * @tick
