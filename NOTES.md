@@ -1,14 +1,12 @@
 # Notes
 
 ## Open questions
-- Should a longer copy of a log be able to drop or alter an entry that was confirmed? The ticket on
-  growing logs doesn't look at the entries, but a forwarder that restarts with an empty buffer would
-  then wipe out what it had sent, against rule 5. For now such a copy gets `ERR overlap`, and a station
-  that means to correct a log has to `FORGET` it first.
+None.
 
 ## Rules that must always hold
 1. Hearing a station never implies being heard by it.
-2. A receiver that was off or transmitting is never charged with a miss.
+2. A receiver that was off or transmitting is never charged with a miss. That goes for a transmission
+   that any of its logs lists, even the part that's outside that log.
 3. Two stations are blamed for a collision only when their transmissions overlapped in time, and
    their own logs show it.
 4. A log counts whole or not at all, and sending it again never counts it twice.

@@ -65,8 +65,10 @@ A log says that **your receiver was on from `start` until `end`, and that this i
 heard.** Send one even if nothing happened, and end it when the receiver goes off. Your logs may come
 in any order, but can't overlap, except that a longer copy of one takes its place (see below). It's
 always safe to send one again.
-- `TX start airtime_ms frame` is a frame that you sent, key-up delay included. It has to be wholly
-  inside the log.
+- `TX start airtime_ms frame` is a frame that you sent, key-up delay included. Some part of it has to
+  be inside the log, or you get `ERR outside`. **If it's on the air as a log starts or ends, list it whole
+  in each log that it touches.** While it crosses its log's start or end, by the times as sent, it's in
+  none of your lost/counted figures. In every other way it's a transmission like any other.
 - `RX time sender frame` is one that you heard, with the time at which it **ended**. `sender` is the
   station that transmitted it, so for a digipeated frame it's the digipeater.
 - `frame` is a checksum of the frame's bytes, up to 32 bits in hex. Everyone has to use the same one,
@@ -95,13 +97,16 @@ That's `OK saved`. A minute later it sends this, which is `OK extended`:
 The longer copy is saved in place of the shorter. From then on it's one log, with the new end, for every
 report and for `FORGET`, and a steady one is set afresh. It gets the same checks as a new log, and
 counts against the quotas in place of the shorter one. A copy that's refused changes nothing.
-- A copy may add entries anywhere, such as a frame that was still on the air at the last copy's end. But
-  until then the reports take it that you weren't sending, and may charge you with a miss. So it's best
-  to end each copy between your own frames.
-- A copy that leaves out or alters a saved entry gets `ERR overlap`, so nothing that was confirmed is
-  lost. To correct a log, `FORGET` it first. A forwarder that has lost its entries starts a new log.
-- If a reply is lost, send that copy again, or just the next one. A shorter copy that arrives late gets
-  `ERR overlap`, and can be dropped.
+- A copy may add entries anywhere. If a frame is on the air at a copy's end, wait until you know its
+  airtime, and list it whole. It's counted once a longer copy holds all of it. If you leave it for the next
+  copy, you may be charged with a miss until that comes.
+- A copy that leaves out or alters a saved entry gets `ERR overlap`, so nothing that was confirmed is lost.
+- If a reply is lost, send that copy again, or just the next one. A shorter copy that arrives after a longer
+  one gets `ERR overlap`, and can be dropped.
+- **If your newest copy is refused, you must act on it,** since later copies will be refused too, and the
+  rest of the log would be lost. After `ERR overlap`, either `FORGET` the saved log's span and send the
+  whole copy again, or, if you've lost its entries, start a new log where the last confirmed copy ended.
+  `STATIONS` gives that time as `to`, if it's your latest log. For any other refusal, follow its advice.
 - Choose the clock error and wander for the length that the log will reach, since a copy can't change them.
 - Start a new log every hour or so, where the last one ended. Each copy is sent and written whole, so a
   long log costs more each time.
@@ -116,7 +121,7 @@ clock error, and is part of the log, so to change it you have to `FORGET` the lo
 log. A clock that gains 2 s a day drifts 83 ms in an hour, so with 20 ms for the TNC, 110 is safe for
 hourly logs. Shorter logs need less, but each needs a fix of its own. Too large a wander only leaves
 frames out. Too small a one gives a conflict or wrong answers. Start a new log whenever your clock is
-put right, and start each one between your own frames.
+put right.
 
 A reception gives a *fix* if a log of its sender's surely covers it, and just one of that log's
 transmissions could be it: the same checksum, ending within the two clock errors together. If either
@@ -136,8 +141,8 @@ Setting has its limits:
   so a station that only shares frames with loose clocks gains little.
 - It inherits that clock's mistakes. If the good clock is further off than it says, so are the logs that
   are set by it, and they won't disagree with it.
-- A frame that was on the air as its sender's log began isn't in that log. If a retry follows within the
-  clock errors, it can give a wrong fix.
+- A fix looks at just one of the sender's logs. If that leaves out a frame that was on the air as it began
+  or ended, a retry within the clock errors can give a wrong fix, even if the neighboring log lists it.
 - If two stations each have tens of thousands of frames set to the same moment, a report that includes
   that moment gets `ERR busy`.
 
@@ -199,10 +204,8 @@ good link to its receiver, with the share of clear frames that would get through
 The proofs start from a request once it's been read, and stop at the figures and replies, before they're
 put into words. They don't rule out a panic, or running out of memory.
 
-They also take the logs at their word. A frame that's on the air as a log starts or ends can't be listed
-in it. If it's left out, its station can be charged with a miss while it was sending, its log can
-disagree with others, and a steady log can be set wrongly. So start and end each log between your own
-frames.
+They also take the logs at their word. If none lists a frame, its station can be charged with a miss
+while it was sending, and its log can disagree with others.
 
 ### Setting
 - A steady log's range is exactly the amounts that its fixes allow, by all the saved logs, whatever the
@@ -223,7 +226,9 @@ receiver's *rivals* are the stations that it has ever heard, apart from the fram
 - A station is graded as hearing another exactly when its own logs list a frame from that one in the
   period.
 - A frame counts as heard or lost only if one of that link's own receiver's logs surely covers it, and
-  none of the receiver's logged transmissions could have overlapped it.
+  no transmission in any of the receiver's logs could have overlapped it.
+- A frame is left out for crossing its log's start or end only if it does so by the times as sent, and
+  then it never counts.
 - A frame is left out for a disagreement only if its log disagrees with the receiver's log of it, and
   then it never counts.
 - A counted frame is lost exactly when none of the receiver's logs could list it.

@@ -10,6 +10,12 @@ import ./used_logs { as_sent, Setting, UsedLog }
 // No entry is moved further than this.
 pub const max_move = timing.max_clock_error
 
+// No part of an entry is further than this outside its log's span as sent, even once it's moved.
+pub const max_overhang = timing.max_airtime + max_move
+
+// A reception that one log covers may be of a frame in another that's this near.
+pub const max_match_distance = 2 * timing.max_clock_error + max_overhang
+
 // Whether it's what the range makes of the log. `fast` is its middle, rounded down.
 spec fn follows(setting: Setting, range: Range, saved: StationLog) -> Bool {
   fast = range.low + (range.high - range.low) / 2
@@ -104,16 +110,17 @@ pub type Clocks {
 // that has entries in the period is judged whole, and so are the entries of its neighbors that are
 // near its ends.
 pub fn bearing_on(state: State, station: Callsign, period: Span) -> Span {
-  claim result.encloses(period.widened(max_move + 4 * timing.max_clock_error))
+  claim result.encloses(period.widened(max_overhang + 4 * timing.max_clock_error))
   claim if state.is_valid() {
     every start: Int {
-      if state.log_at(station, start) is some(log) and log.span.overlaps(period.widened(max_move)) {
-        result.encloses(log.span.widened(4 * timing.max_clock_error))
+      if state.log_at(station, start) is some(log)
+          and log.span.overlaps(period.widened(max_overhang)) {
+        result.encloses(log.span.widened(max_match_distance))
       }
     }
   }
 
-  var whole = period.widened(max_move)
+  var whole = period.widened(max_overhang)
   spans = state.spans_overlapping(station, whole)
   for done, it in spans {
     invariant every span in spans[..done] { whole.encloses(span) }
@@ -121,7 +128,7 @@ pub fn bearing_on(state: State, station: Callsign, period: Span) -> Span {
     whole = whole.joined_with(it)
   }
 
-  whole.widened(4 * timing.max_clock_error)
+  whole.widened(max_match_distance)
 }
 
 pub fn Clocks.new(state: State, period: Span) -> Clocks {

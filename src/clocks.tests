@@ -55,6 +55,19 @@ test "a set log keeps its entries, and covers only what its two spans share" {
   ]
 }
 
+// Setting moves the first frame wholly into the log's span, and the second across its start.
+test "whether a frame crosses its log's edge goes by the times as they were sent" {
+  (start, counted) = each((1_999_500, 20), (1_002_500, 21))
+  edge = Burst { sender: call("K1ANN"), span: Span { start, end: start + 1000 }, frame: 0 }
+  sent = bursts("K1ANN", 20, from: 1104) + [edge]
+  members = [
+    member("K1ANN", [steady(sent, span: seconds(1000, 2000))]),
+    member("W1RLY", [log(heard: hearing(sent, late_by: -3000))]),
+  ]
+  expect links_to_relay(members)
+    == ["K1ANN>W1RLY good reverse=unknown heard=21 lost_clear=0/{counted} lost_overlapped=0/0"]
+}
+
 test "a period goes by the moved times, and by fixes that are outside it" {
   expect links_to_relay(club(), seconds(100, 103))[0]
     == "K1ANN>W1RLY unrated reverse=unknown heard=1 lost_clear=0/1 lost_overlapped=0/0"

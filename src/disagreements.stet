@@ -1,6 +1,6 @@
 // Finds the pairs of logs that disagree, as they do when a clock is further off than its log says.
 import ./callsigns { Callsign }
-import ./clocks { bearing_on, Clocks, is_used, max_move }
+import ./clocks { bearing_on, Clocks, is_used, max_match_distance, max_overhang }
 import ./links
 import ./logs { LogName, Reception }
 import ./state { State }
@@ -57,7 +57,7 @@ spec fn disagrees_at(state: State, name: LogName, own: UsedLog, at: Int) -> Bool
 }
 
 // Whether a log with this span may have entries in the period, once it's set.
-pub fn may_reach(span: Span, period: Span) -> Bool { span.overlaps(period.widened(max_move)) }
+pub fn may_reach(span: Span, period: Span) -> Bool { span.overlaps(period.widened(max_overhang)) }
 
 pub spec fn is_in_period(state: State, name: LogName, period: Span) -> Bool {
   state.log_at(name.0, name.1) is some(log) and may_reach(log.span, period)
@@ -77,9 +77,6 @@ pub type Senders { pub readonly clocks: read Clocks, stations: Map<Callsign, Sta
     }
   }
 
-// A reception that one log covers may be of a frame in another that's this near.
-const reach = 2 * timing.max_clock_error + max_move
-
 spec fn sends_as(log: UsedLog, whole: UsedLog) -> Bool {
   log.saved_span == whole.saved_span
     and log.fast == whole.fast
@@ -98,8 +95,8 @@ spec fn speak_for(logs: [UsedLog], state: State, station: Callsign, period: Span
       if is_used(state, station, inside)
           and may_reach(inside.saved_span, period)
           and is_used(state, station, near)
-          and near.saved_span.start < inside.saved_span.end + reach
-          and inside.saved_span.start - reach < near.saved_span.end {
+          and near.saved_span.start < inside.saved_span.end + max_match_distance
+          and inside.saved_span.start - max_match_distance < near.saved_span.end {
         any log in logs { sends_as(log, near) }
       }
     }

@@ -1,6 +1,6 @@
 // The part of the saved logs that a report on a period needs, and the proof that it's enough.
 import ./callsigns { Callsign }
-import ./clocks { Clocks, is_used, max_move }
+import ./clocks { Clocks, is_used, max_overhang }
 import ./disagreements { disagree, disagree_at, is_in_period, may_reach, Senders }
 import ./links
 import ./logs { LogName }
@@ -79,7 +79,7 @@ fn logs_in(clocks: Clocks, period: Span) -> List<(Callsign, List<UsedLog>)> {
 fn cut_logs(clocks: Clocks, station: Callsign, period: Span) -> List<UsedLog> {
   claim if clocks.state.is_valid() { gives(clocks.state, station, result, period) }
 
-  clocks.state.spans_overlapping(station, period.widened(max_move))
+  clocks.state.spans_overlapping(station, period.widened(max_overhang))
     .map(span => clocks.read_log(station, span).cut_to(period))
 }
 
@@ -239,7 +239,8 @@ pub proof fn chances_are_as_logged(
   if receiver.had_a_chance(frame) { same_entries(state, period, receiver, frame) }
 }
 
-// A frame doesn't count if its log disagrees with the receiver's log of it.
+// A frame doesn't count if it crosses an edge of its log as that was sent, so one that two logs
+// list never counts twice. Nor does it count if its log disagrees with the receiver's log of it.
 pub proof fn counted_frames_are_agreed(
   state: State,
   period: Span,
@@ -250,11 +251,15 @@ pub proof fn counted_frames_are_agreed(
 ) {
   require stand_for(stations, state, period), any it in stations { identical(it, receiver) }
   require is_used(state, frame.sender, log), sends(log, frame)
+
+  spec is_inside_as_sent = log.saved_span.start <= frame.span.start + log.fast
+    and frame.span.end + log.fast <= log.saved_span.end
   claim if receiver.had_a_chance(frame) {
-    not is_set_aside(state, frame.sender, log, receiver.callsign, frame)
+    is_inside_as_sent and not is_set_aside(state, frame.sender, log, receiver.callsign, frame)
   }
 
-  // No other frame is left out for that reason.
+  // No other frame is left out for those reasons.
+  claim if receiver.outcome(frame) is :across_edge { not is_inside_as_sent }
   claim if receiver.outcome(frame) is :disagreed {
     is_set_aside(state, frame.sender, log, receiver.callsign, frame)
   }

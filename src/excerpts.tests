@@ -62,3 +62,23 @@ test "what's just outside a period isn't counted in it" {
   link = state.a_at_b()
   expect link.receptions == 1 and link.clear == Tally { chances: 1 }
 }
+
+// B's frame runs for ten minutes, and only a millisecond of it is inside the log that lists it.
+test "a receiver misses nothing during a frame that's listed by a log far from the period" {
+  (listing, own, from_a) = each(
+    (Span { start: 0, end: 400_100 }, Span { start: 400_099, end: 1_000_099 }, 1_000_099),
+    (
+      Span { start: 2_599_900, end: 3_000_000 },
+      Span { start: 1_999_901, end: 2_599_901 },
+      1_999_902,
+    ),
+  )
+  var state = State()
+  state.add("A", period, 0, sent: [from_a])
+  state.add("B", period, 0)
+  expect state.a_at_b().clear.missed == 1
+
+  log = StationLog(listing, 0, [Transmission { span: own, frame: 2 }], [])
+  expect state.apply(call("B"), :add(log), today) == :saved
+  expect state.a_at_b().clear == Tally {}
+}

@@ -230,7 +230,7 @@ fn Link.count(
   was_missed = match receiver.outcome(airing.frame) {
     :heard => false
     :missed => true
-    :off | :transmitting | :disagreed | :repeated | :misplaced => return
+    :off | :transmitting | :across_edge | :disagreed | :repeated | :misplaced => return
   }
 
   rivals = airing.rivals_at(receiver, stations)

@@ -17,7 +17,8 @@ pub data Reception { sender: Callsign, frame: FrameId, at: Time }
 
 pub Reception is Ordered
 
-// The station's receiver was on for all of `span`, and the log lists all that it sent and heard.
+// The station's receiver was on for all of `span`, and the log lists all that it sent and heard. A
+// frame that was on the air at the start or the end is listed whole.
 pub type StationLog {
   pub readonly span: Span,
   pub readonly clock_error: ClockError,
@@ -26,9 +27,14 @@ pub type StationLog {
   // Only a steady log has this. Its times are all fast by one unknown amount, give or take this
   // much.
   pub readonly wander: ClockError? = none,
-} where sent.all(it => span.encloses(it.span)) and is_one_at_a_time(sent) and heard.is_sorted()
+} where sent.all(it => it.belongs_in(span)) and is_one_at_a_time(sent) and heard.is_sorted()
 
 pub StationLog is store.Row
+
+// Some part of it is inside the span. No frame is long enough to reach further out than this.
+fn Transmission.belongs_in(self, span: Span) -> Bool {
+  @span.overlaps(span) and span.widened(timing.max_airtime).encloses(@span)
+}
 
 pub fn is_one_at_a_time(sent: [Transmission]) -> Bool {
   every i in 1..sent.size { sent[i - 1].span.end <= sent[i].span.start }
@@ -78,7 +84,7 @@ pub fn StationLog.new(
     succeeds
   }
 
-  if not sent.all(it => span.encloses(it.span)) { fail Rejection.outside }
+  if not sent.all(it => it.belongs_in(span)) { fail Rejection.outside }
   if not heard.all(it => span.has(it.at)) { fail Rejection.outside }
 
   sent.sort_by_int(it => it.span.start)

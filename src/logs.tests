@@ -14,8 +14,10 @@ test "the order of a log's entries doesn't matter" {
     == StationLog(whole, 0, [sent(100, 150), sent(150, 200)], [heard(100), heard(199)])
 }
 
-test "every entry is inside its log" {
-  expect StationLog(whole, 0, [each(sent(99, 110), sent(190, 201))], []) fails :outside
+test "some part of every entry is inside its log" {
+  expect StationLog(whole, 0, [each(sent(99, 101), sent(199, 201), sent(0, 600_000))], []).sent.size
+    == 1
+  expect StationLog(whole, 0, [each(sent(90, 100), sent(200, 201))], []) fails :outside
   expect StationLog(whole, 0, [], [each(heard(99), heard(200))]) fails :outside
 }
 

@@ -27,6 +27,7 @@ pub data Log {
   covered: (Int, Int),
   clock_error: Int,
   sent: List<Transmission>,
+  sent_inside: List<Transmission>,  // Those that didn't cross its start or end, as it was sent.
   heard: List<Reception>,
   fast: Int?,  // Only if it's set.
   is_in_conflict: Bool,
@@ -76,14 +77,22 @@ fn moved(log: StationLog, fast: Int?, clock_error: Int) -> Log {
     saved_span: log.span,
     covered: (max(log.span.start - back, log.span.start), min(log.span.end - back, log.span.end)),
     clock_error,
-    sent: log.sent.map(it => Transmission {
-      ..it,
-      span: Span { start: it.span.start - back, end: it.span.end - back },
-    }),
+    sent: moved_frames(log.sent, back),
+    sent_inside: moved_frames(
+      log.sent.filter(it => log.span.start <= it.span.start and it.span.end <= log.span.end),
+      back,
+    ),
     heard: log.heard.map(it => Reception { ..it, at: it.at - back }),
     fast,
     is_in_conflict: false,
   }
+}
+
+fn moved_frames(sent: [Transmission], back: Int) -> List<Transmission> {
+  sent.map(it => Transmission {
+    ..it,
+    span: Span { start: it.span.start - back, end: it.span.end - back },
+  })
 }
 
 // ## Counting
@@ -171,7 +180,7 @@ pub fn Model.chances(self, sender: Keeper, receiver: Keeper) -> List<Chance> {
   for log in receiver.logs {
     agreed_rivals = rivals.map(it => Keeper { ..it, logs: agreeing_logs(it, log) })
     agreed_frames = agreeing_logs(sender, log).flat_map(theirs => {
-      theirs.sent.map(it => (it.span, it.frame, theirs.clock_error))
+      theirs.sent_inside.map(it => (it.span, it.frame, theirs.clock_error))
     })
 
     for (span, frame, error) in agreed_frames {

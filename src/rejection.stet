@@ -2,7 +2,7 @@
 pub table Rejection | advice: Str {
   overlap           | "another of your logs covers some of that time"
   future            | "the log ends in the future, so check your clock"
-  outside           | "an entry isn't wholly inside the log's span"
+  outside           | "an entry is outside the log's span"
   doubled           | "two of the log's transmissions overlap"
   echo              | "a station can't log hearing itself"
   quota             | "your station has no room left, so FORGET some old logs"

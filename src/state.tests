@@ -92,7 +92,7 @@ fn copy_until(log: StationLog, end: timing.Time) -> StationLog {
   StationLog(
     Span { start: log.span.start, end },
     log.clock_error,
-    log.sent.filter(it => it.span.end <= end),
+    log.sent.filter(it => it.span.start < end),
     log.heard.filter(it => it.at < end),
     log.wander,
   )

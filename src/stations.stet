@@ -15,6 +15,8 @@ pub data Frame {
   id: FrameId,
   span: Span,
   clock_error: ClockError,
+  // Whether it crosses its log's start or end. Another log may then list it too.
+  is_across_edge: Bool = false,
   // How near its end may be to that of an identical frame, allowing for both logs' clock errors.
   repeat_gap: Int? = none,
 }
@@ -141,6 +143,7 @@ spec fn is_sending_stretch(stretch: Stretch, logs: [UsedLog]) -> Bool {
 pub spec fn sends(log: UsedLog, frame: Frame) -> Bool {
   log.saved_span.start == frame.log_start
     and log.clock_error == frame.clock_error
+    and log.is_crossed_by(frame.span) == frame.is_across_edge
     and any it in log.sent { it.span == frame.span and it.frame == frame.id }
 }
 
@@ -156,6 +159,7 @@ spec fn Station.transmissions(self) -> [Frame] {
     id: it.frame,
     span: it.span,
     clock_error: log.clock_error,
+    is_across_edge: log.is_crossed_by(it.span),
   }))
 }
 
@@ -176,6 +180,7 @@ pub fn Station.frames(self) -> List<Frame> {
     id: it.frame,
     span: it.span,
     clock_error: log.clock_error,
+    is_across_edge: log.is_crossed_by(it.span),
   }))
 
   set_repeat_gaps(edit frames)
@@ -373,6 +378,7 @@ pub type Outcome =
   | missed
   | off           // No log shows that the receiver was on for the whole frame, in the period.
   | transmitting  // It was, or may have been.
+  | across_edge   // It crosses the start or the end of the log that it was sent in.
   | disagreed     // The log that covers it disagrees with the one that it was sent in.
   | repeated      // An identical frame is so near that a reception could be of either.
   | misplaced     // The log that covers it doesn't list it, but a neighboring log may.
@@ -403,6 +409,7 @@ pub spec fn Station.may_have_heard(self, frame: Frame) -> Bool {
 // Whether it was surely listening, and its logs leave no doubt about whether it heard the frame.
 pub spec fn Station.had_a_chance(self, frame: Frame) -> Bool {
   not @may_have_sent_during(frame)
+    and not frame.is_across_edge
     and not @disagrees_with((frame.sender, frame.log_start), frame.span.start)
     and any log in @logs {
       covers(log, @period, frame.span.start, frame.span.end, frame.clock_error)
@@ -422,6 +429,7 @@ pub fn Station.outcome(self, frame: Frame) -> Outcome {
   proof all_in_order(@logs)
   log = @log_around(@period, frame.span.start, frame.span.end, frame.clock_error) else return :off
   if @maybe_sending.meet(widest(frame.span, frame.clock_error)) { return :transmitting }
+  if frame.is_across_edge { return :across_edge }
   if @disagrees_with((frame.sender, frame.log_start), frame.span.start) { return :disagreed }
 
   if frame.repeat_gap is some(gap) and gap <= 2 * log.clock_error { return :repeated }

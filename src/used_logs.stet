@@ -25,11 +25,17 @@ pub fn UsedLog.covered_end(self) -> Int { min(@saved_span.end, @saved_span.end -
 
 pub fn UsedLog.covers(self, time: Int) -> Bool { @covered_start() <= time < @covered_end() }
 
+// Whether one of its transmissions crosses its start or its end, by the times as they were sent.
+pub fn UsedLog.is_crossed_by(self, span: Span) -> Bool {
+  span.start + @fast < @saved_span.start or @saved_span.end < span.end + @fast
+}
+
 pub spec fn UsedLog.is_near_saved_span(self) -> Bool {
   (start, end) =
     (@saved_span.start - timing.max_clock_error, @saved_span.end + timing.max_clock_error)
-  (every it in @sent { start <= it.span.start and it.span.end <= end })
-    and every it in @heard { start <= it.at < min(end, timing.all_time.end) }
+  (every it in @sent {
+    start - timing.max_airtime <= it.span.start and it.span.end <= end + timing.max_airtime
+  }) and every it in @heard { start <= it.at < min(end, timing.all_time.end) }
 }
 
 // Whether it has each of the saved log's entries once, moved as the setting says, and no others.
