@@ -198,6 +198,27 @@ test "a report isn't held up by many logs that are set to one moment, with many 
   expect link.clear == Tally { chances: 20_000, missed: 20_000 }
 }
 
+// Each of B's short logs lists a longer frame than the one before. An hour later, both stations
+// send.
+test "a report isn't held up by many logs whose frames are inside each other's" {
+  nested = List.filled_by(crowd - 1, i => {
+    frame = Transmission { span: Span { start: 200_000 - i, end: 300_000 + i }, frame: u32(i) }
+    StationLog(instant(200_000 + i), 0, [frame], [])
+  })
+
+  later = Span { start: 3_600_000, end: 3_600_000 + 4 * crowd }
+  frames = List.filled_by(later.end - later.start, i => {
+    Transmission { span: instant(later.start + i), frame: u32(i) }
+  })
+
+  busy = StationLog(later, 0, frames, [])
+  members = [
+    Member { callsign: call("A"), logs: [busy] },
+    Member { callsign: call("B"), logs: nested + [busy] },
+  ]
+  expect survey_of(members, timing.all_time).known_links().is_empty()
+}
+
 test "a report isn't held up by many frames that a reception could be" {
   span = Span { start: 0, end: 400_000 }
   checksums = each(1, crowd)
