@@ -1,4 +1,8 @@
 import ./callsigns
+import ./logs { StationLog }
+import ./schedules { Burst, hearing, links_to_relay, member, report, seconds, steady }
+import ./timing { ClockError }
+import ./worlds { Member }
 
 const ann = callsigns.parse("K1ANN") else panic("it's a callsign")
 const bob = callsigns.parse("K1BOB") else panic("it's a callsign")
@@ -34,4 +38,65 @@ test "one stray in twenty puts a link in dispute" {
 
   expect Link { ..link, matched: 19 }.grade() == :disputed
   expect Link { ..link, matched: 20 }.grade() == :good
+}
+
+// ## Retries
+
+// A frame of a second, whose checksum is the second at which it was first tried.
+fn try_at(sender: Callsign, first: Size, later_by: Size = 0) -> Burst {
+  Burst { sender, span: seconds(first + later_by, first + later_by + 1), frame: u32(first) }
+}
+
+fn hour_log(
+  sent: [Burst],
+  heard: [Burst],
+  error: ClockError = 20,
+  wander: ClockError? = none,
+) -> StationLog {
+  steady(sent, hearing(heard), seconds(0, 3600), error, wander)
+}
+
+// The relay loses every second packet of Ann's, and hears its retry. It loses a quarter of Bob's.
+fn club_with_retries(
+  anns_error: ClockError,
+  anns_wander: ClockError?,
+  relays_error: ClockError,
+) -> List<Member> {
+  got_through = List.filled_by(40, i => try_at(ann, 30 + 60 * i, later_by: 4 * (i % 2)))
+  lost = List.filled_by(20, i => try_at(ann, 90 + 120 * i))
+  from_bob = List.filled_by(40, i => try_at(bob, 60 + 60 * i))
+  at_relay = got_through + from_bob.filter(it => it.frame % 240 != 0)
+  [
+    member("K1ANN", [hour_log(got_through + lost, from_bob, anns_error, anns_wander)]),
+    member("K1BOB", [hour_log(from_bob, [])]),
+    member("W1RLY", [hour_log([], at_relay, relays_error)]),
+  ]
+}
+
+test "a weak link isn't good, or offered as a relay, because a loose clock hides its retries" {
+  (anns_error, relays_error) = each((5000, 20), (20, 5000))
+  club = club_with_retries(anns_error, none, relays_error)
+  expect links_to_relay(club)[0]
+    == "K1ANN>W1RLY unrated reverse=unknown heard=40 lost_clear=0/20 lost_overlapped=0/0"
+  expect report(:helpers, club).has("K1BOB>W1RLY weak via=none")
+}
+
+test "with a good or a steady clock, each try is counted" {
+  (error, wander) = each((20, none), (5000, some(30)))
+  expect links_to_relay(club_with_retries(error, wander, 20))[0]
+    == "K1ANN>W1RLY weak reverse=unknown heard=40 lost_clear=20/60 lost_overlapped=0/0"
+}
+
+test "a link is unrated if it would be weak with all its repeated frames lost" {
+  (count, expected) = each(
+    (12, "K1ANN>W1RLY unrated reverse=unknown heard=14 lost_clear=0/12 lost_overlapped=0/0"),
+    (13, "K1ANN>W1RLY good reverse=unknown heard=15 lost_clear=0/13 lost_overlapped=0/0"),
+  )
+  got_through = List.filled_by(count, i => try_at(ann, 30 + 60 * i))
+    + [try_at(ann, 1000, later_by: 4), try_at(ann, 1100, later_by: 4)]
+  club = [
+    member("K1ANN", [hour_log(got_through + [try_at(ann, 1000), try_at(ann, 1100)], [], 5000)]),
+    member("W1RLY", [hour_log([], got_through)]),
+  ]
+  expect links_to_relay(club) == [expected]
 }
