@@ -127,6 +127,11 @@ pub spec fn is_clear(frame: Frame, receiver: Station, stations: [Station]) -> Bo
     }
 }
 
+// Whether it would be clear if no identical frame were near it.
+spec fn is_clear_alone(frame: Frame, receiver: Station, stations: [Station]) -> Bool {
+  is_clear(Frame { ..frame, repeat_gap: none }, receiver, stations)
+}
+
 pub spec fn is_overlapped(frame: Frame, receiver: Station, stations: [Station]) -> Bool {
   receiver.had_a_chance(frame)
     and (meets_outsider(frame, receiver, stations) or any it in stations {
@@ -339,6 +344,21 @@ pub fn Link.grade(self) -> Grade {
   if @is_disputed() { return :disputed }
   if not has_enough { return :unrated }
   if 100 * @clear.missed >= weak_loss_percent * @clear.chances { :weak } else { :good }
+}
+
+// Leaving out repeated frames never makes a weak link good, whichever of them were really lost.
+pub proof fn good_links_lose_little(
+  link: Link,
+  frames: [Frame],
+  receiver: Station,
+  stations: [Station],
+) {
+  require link.counts(frames, receiver, stations)  // `Survey.new` claims this.
+
+  spec sent = frames.count(it => is_clear_alone(it, receiver, stations))
+  spec surely_heard =
+    frames.count(it => is_clear(it, receiver, stations) and receiver.may_have_heard(it))
+  claim if link.grade() is :good { 4 * surely_heard > 3 * sent }
 }
 
 // Whether the receiver hears the sender, and their logs agree on when.

@@ -100,3 +100,35 @@ test "a link is unrated if it would be weak with all its repeated frames lost" {
   ]
   expect links_to_relay(club) == [expected]
 }
+
+type Pause = Int where 1 <= it <= 12     // In seconds.
+type Looseness = Int where 0 <= it <= 7  // In seconds.
+
+// A packet gets through at once, or is lost and tried once more.
+data Retry { after: Pause, gets_through: Bool }
+
+test "a link that really loses a quarter of its frames is never good" (
+  retries: [Retry?; 12],
+  anns: Looseness,
+  relays: Looseness,
+) {
+  var got_through = List.filled_by(10, i => try_at(ann, 60 + 60 * i)), lost = List<Burst>()
+  for i, retry in retries {
+    first = try_at(ann, 1000 + 60 * i)
+    if retry is not some(it) {
+      got_through.push(first)
+      continue
+    }
+
+    lost.push(first)
+    second = try_at(ann, 1000 + 60 * i, later_by: it.after)
+    if it.gets_through { got_through.push(second) } else { lost.push(second) }
+  }
+
+  club = [
+    member("K1ANN", [hour_log(got_through + lost, [], 1000 * anns)]),
+    member("W1RLY", [hour_log([], got_through, 1000 * relays)]),
+  ]
+  is_weak = 4 * lost.size >= got_through.size + lost.size
+  expect not (is_weak and links_to_relay(club)[0].contains(" good "))
+}
