@@ -21,6 +21,7 @@ None.
 11. However often a log has been extended, each frame counts once, and the reports are those of the log
     as it now stands.
 12. A log that's refused changes nothing.
+13. Leaving out repeated frames never makes a weak link `good`.
 
 ## Other rules
 - One server is one channel.
@@ -40,7 +41,6 @@ None.
 - A reception of an outsider counts even if the log that it's in disagrees with some sender's.
 - A helper is suggested only if it would deliver more than the direct link does.
 - A station that sends no logs is on the map as `unrated`. It's never called deaf, blamed or suggested.
-- A frame isn't counted if an identical one ended so near it that one reception could be of either.
 - A frame isn't counted if the log that covers it doesn't list it, but a neighboring log may.
 - A report on a period counts the receptions that were logged in it, and the frames that were surely
   inside it. Each frame is judged by the whole logs, so a station is a rival if the receiver has ever

@@ -74,7 +74,8 @@ always safe to send one again.
 - `frame` is a checksum of the frame's bytes, up to 32 bits in hex. Everyone has to use the same one,
   such as the AX.25 FCS.
 - `clock_error_ms` is how far any time in the log may be off, including your TNC's delay. Be honest:
-  too large a figure only leaves frames out, but too small a one gives wrong answers.
+  too small a figure gives wrong answers. Too large a one leaves frames out, which has costs of its own
+  (see Limits).
 
 `ERR syntax` gives the line's number, and closes the connection. After `ERR down`, send the log again.
 A log may have 200,000 entries, and a station may keep 2,000,000 entries in 50,000 logs.
@@ -168,6 +169,9 @@ surely sending too. Otherwise it's *clear*, if by their own logs none could have
 as missed/counted.
 A report on a period counts the frames that were surely inside it, and judges each by the whole logs.
 
+A frame is *repeated* if an identical one ended so near it that one reception could be of either, as a
+retry does under a loose clock. The logs can't say which try was heard, so it isn't counted.
+
 A station's own log shows that it was sending. Where none surely covers the time, as for an outsider or
 a member whose log hasn't come yet, any member's reception from it shows that too, if it surely ended
 during the frame. That never gets anyone blamed. An outsider's frame goes unnoticed if nobody decoded
@@ -184,7 +188,7 @@ A link `A>B` is A as heard at B. `heard` is all that B logged from A, and `rever
 |-|-|
 | `good`, `weak` | Heard, with 10 or more clear frames. It's weak if a quarter or more of those were lost |
 | `deaf` | Never heard, in 10 or more clear frames. A link is one-way if it's heard and its reverse is deaf |
-| `unrated`, `unknown` | Heard, or not heard, with too few clear frames to say more |
+| `unrated`, `unknown` | Heard, or not heard, with too few clear frames to say more. A link that would be `good` is also `unrated` if adding its repeated frames as lost would make it weak. That takes just those that would have been clear |
 | `disputed` | At least 5% of the frames that B logged while A was logging aren't in A's logs at those times. Check both clocks |
 
 A pair `A+B` collides at a relay if either loses clearly more there when they overlap than in the
@@ -199,6 +203,13 @@ never heard either station.
 A path is in trouble if it's `weak`, the deaf side of a `one_way` link, or a weak or deaf one between
 a pair that `collides`. `via` lists up to three stations that have a good link from its sender and a
 good link to its receiver, with the share of clear frames that would get through both hops.
+
+## Limits
+- Retries with a loose clock can make a link's loss look lower than it is. A wander helps.
+- One member's loose clock can leave links between others `unrated`. `CLOCKS` shows whose it is.
+- A clock so far off that receptions miss the sender's logs makes a link `weak`, and not `disputed`.
+- All forwarders must log one name for each radio, even if it sends under several SSIDs.
+- Stop the server before copying, moving or restoring its data folder.
 
 ## What's proved
 The proofs start from a request once it's been read, and stop at the figures and replies, before they're
@@ -240,6 +251,8 @@ receiver's *rivals* are the stations that it has ever heard, apart from the fram
   never clear.
 - A link's lost/counted figures take each clear or overlapped frame of its sender's once, and no others.
   Which frames are left out as too near an identical one is only tested.
+- A `good` link would still lose under a quarter if every frame that would have been clear, but was left
+  out as repeated, were added as lost.
 - Two stations are named in a collision only if each logged a transmission, and those surely
   overlapped. The figures shown are those of their links to that relay, and at least one frame was
   lost in an overlap.

@@ -23,7 +23,8 @@ pub data Link {
   matched: Size = 0,  // Those that the sender's logs confirm.
   strays: Size = 0,  // Those that they contradict.
   clear: Tally = Tally {},  // Frames sent while no other station that it hears was sending.
-  overlapped: Tally = Tally {},  // Frames sent while one surely was.
+  repeated: Size = 0,  // Those that would be clear, but were too near an identical one.
+  overlapped: Tally = Tally {},  // Frames sent while another surely was.
   together: Map<Callsign, Tally> = Map(),  // Those frames, under each station whose log shows it.
 }
 
@@ -127,9 +128,9 @@ pub spec fn is_clear(frame: Frame, receiver: Station, stations: [Station]) -> Bo
     }
 }
 
-// Whether it would be clear if no identical frame were near it.
-spec fn is_clear_alone(frame: Frame, receiver: Station, stations: [Station]) -> Bool {
-  is_clear(Frame { ..frame, repeat_gap: none }, receiver, stations)
+// Whether it would be clear, but for an identical frame that's too near it.
+spec fn is_repeated(frame: Frame, receiver: Station, stations: [Station]) -> Bool {
+  is_clear(frame.alone(), receiver, stations) and not is_clear(frame, receiver, stations)
 }
 
 pub spec fn is_overlapped(frame: Frame, receiver: Station, stations: [Station]) -> Bool {
@@ -157,6 +158,7 @@ pub spec fn Tally.counts(self, frames: [Frame], receiver: Station) -> Bool {
 
 pub spec fn Link.counts(self, frames: [Frame], receiver: Station, stations: [Station]) -> Bool {
   @clear.counts(frames.filter(it => is_clear(it, receiver, stations)), receiver)
+    and @repeated == frames.count(it => is_repeated(it, receiver, stations))
     and @overlapped.counts(frames.filter(it => is_overlapped(it, receiver, stations)), receiver)
     and every other: Callsign {
       @together_with(other)
@@ -165,7 +167,7 @@ pub spec fn Link.counts(self, frames: [Frame], receiver: Station, stations: [Sta
 }
 
 pub spec fn Link.counts_nothing(self) -> Bool {
-  @clear.chances == 0 and @overlapped.chances == 0 and @together.is_empty()
+  @clear.chances == 0 and @repeated == 0 and @overlapped.chances == 0 and @together.is_empty()
 }
 
 spec fn Tally.follows(self, before: Tally, is_counted: Bool, was_missed: Bool) -> Bool {
@@ -213,6 +215,7 @@ fn Link.count(
   spec frame = airing.frame
   spec is_miss = not receiver.may_have_heard(frame)
   claim @clear.follows(old @clear, is_clear(frame, receiver, stations), is_miss)
+  claim @repeated == old @repeated + if is_repeated(frame, receiver, stations) { 1 } else { 0 }
   claim @overlapped.follows(old @overlapped, is_overlapped(frame, receiver, stations), is_miss)
   claim every other: Callsign {
     @together_with(other).follows(
@@ -235,7 +238,14 @@ fn Link.count(
   was_missed = match receiver.outcome(airing.frame) {
     :heard => false
     :missed => true
-    :off | :transmitting | :across_edge | :disagreed | :repeated | :misplaced => return
+    :repeated => {
+      if not intrusions.meet(airing.frame) and not airing.may_have_rival(receiver) {
+        @repeated += 1
+      }
+
+      return
+    }
+    :off | :transmitting | :across_edge | :disagreed | :misplaced => return
   }
 
   rivals = airing.rivals_at(receiver, stations)
@@ -246,15 +256,17 @@ fn Link.count(
   has_outsider = intrusions.meet(airing.frame)
   prove if not rivals.is_empty() { is_together(frame, receiver, stations, rivals[0]) }
   prove is_clear(frame, receiver, stations)
-    == (not has_outsider
-      and rivals.is_empty()
-      and not airing.maybe_with.any(other => receiver.senders_heard.has(other)))
+    == (not has_outsider and rivals.is_empty() and not airing.may_have_rival(receiver))
   if has_outsider or not rivals.is_empty() {
     @overlapped.add(was_missed)
     add_to_each(edit @together, rivals, was_missed)
-  } else if not airing.maybe_with.any(other => receiver.senders_heard.has(other)) {
+  } else if not airing.may_have_rival(receiver) {
     @clear.add(was_missed)
   }
+}
+
+fn Airing.may_have_rival(self, receiver: Station) -> Bool {
+  @maybe_with.any(other => receiver.senders_heard.has(other))
 }
 
 // The stations that the frame is held against. One that the receiver has never heard is taken to be
@@ -327,7 +339,7 @@ pub fn Link.together_with(self, other: Callsign) -> Tally { @together.get(other)
 pub table Grade | is_heard: Bool {
   good          | true
   weak          | true
-  unrated       | true   // It has been heard, but there were too few chances to say how well.
+  unrated       | true   // It has been heard, but too few frames could be counted to say how well.
   deaf          | false  // It has never been heard, in spite of enough chances.
   unknown       | false
   disputed      | true  // The two stations' logs disagree, probably because a clock is wrong.
@@ -343,8 +355,13 @@ pub fn Link.grade(self) -> Grade {
 
   if @is_disputed() { return :disputed }
   if not has_enough { return :unrated }
-  if 100 * @clear.missed >= weak_loss_percent * @clear.chances { :weak } else { :good }
+  if is_weak(@clear.missed, @clear.chances) { return :weak }
+
+  // It's the lost frames that get repeated, and the logs can't say which try was heard.
+  if is_weak(@clear.missed + @repeated, @clear.chances + @repeated) { :unrated } else { :good }
 }
+
+fn is_weak(missed: Int, chances: Int) -> Bool { 100 * missed >= weak_loss_percent * chances }
 
 // Leaving out repeated frames never makes a weak link good, whichever of them were really lost.
 pub proof fn good_links_lose_little(
@@ -355,10 +372,26 @@ pub proof fn good_links_lose_little(
 ) {
   require link.counts(frames, receiver, stations)  // `Survey.new` claims this.
 
-  spec sent = frames.count(it => is_clear_alone(it, receiver, stations))
+  spec sent = frames.count(it => is_clear(it.alone(), receiver, stations))
   spec surely_heard =
     frames.count(it => is_clear(it, receiver, stations) and receiver.may_have_heard(it))
   claim if link.grade() is :good { 4 * surely_heard > 3 * sent }
+
+  clear_frames_add_up(frames, receiver, stations)
+}
+
+proof fn clear_frames_add_up(frames: [Frame], receiver: Station, stations: [Station]) {
+  spec clear = frames.filter(it => is_clear(it, receiver, stations))
+  claim frames.count(it => is_clear(it.alone(), receiver, stations))
+    == clear.size + frames.count(it => is_repeated(it, receiver, stations))
+  claim clear.size
+    == clear.count(it => not receiver.may_have_heard(it))
+      + frames.count(it => is_clear(it, receiver, stations) and receiver.may_have_heard(it))
+
+  if frames.last() is some(last) {
+    prove if is_clear(last, receiver, stations) { is_clear(last.alone(), receiver, stations) }
+    clear_frames_add_up(frames[..frames.size - 1], receiver, stations)
+  }
 }
 
 // Whether the receiver hears the sender, and their logs agree on when.

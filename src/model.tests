@@ -147,11 +147,18 @@ pub data Chance {
   surely: List<Callsign>,
   maybe: List<Callsign>,
   has_outsider: Bool,
+  is_repeated: Bool,  // If so, it's in no figure.
 }
 
-pub fn Chance.is_clear(self) -> Bool { @maybe.is_empty() and not @has_outsider }
+fn Chance.is_alone_on_air(self) -> Bool { @maybe.is_empty() and not @has_outsider }
 
-pub fn Chance.is_overlapped(self) -> Bool { not @surely.is_empty() or @has_outsider }
+pub fn Chance.is_clear(self) -> Bool { not @is_repeated and @is_alone_on_air() }
+
+pub fn Chance.is_clear_but_repeated(self) -> Bool { @is_repeated and @is_alone_on_air() }
+
+pub fn Chance.is_overlapped(self) -> Bool {
+  not @is_repeated and (not @surely.is_empty() or @has_outsider)
+}
 
 fn has_heard(receiver: Keeper, sender: Callsign) -> Bool {
   receiver.logs.any(log => log.heard.any(it => it.sender == sender))
@@ -195,8 +202,6 @@ pub fn Model.chances(self, sender: Keeper, receiver: Keeper) -> List<Chance> {
           and (other.end - span.end).abs() <= slack + other_error + log.clock_error
       })
 
-      if copies > 1 { continue }
-
       was_missed = not lists(log, sender.callsign, frame, span.end, error)
       if was_missed
           and receiver.logs.any(it => lists(it, sender.callsign, frame, span.end, error)) {
@@ -218,6 +223,7 @@ pub fn Model.chances(self, sender: Keeper, receiver: Keeper) -> List<Chance> {
         has_outsider: outsiders.any(((heard, their_error)) => {
           min(heard.at - span.start, span.end - heard.at) > error + their_error
         }),
+        is_repeated: copies > 1,
       })
     }
   }
@@ -278,6 +284,7 @@ data Path {
   matched: Int = 0,
   strays: Int = 0,
   clear: Tally = Tally {},
+  repeated: Int = 0,
   overlapped: List<Chance> = [],
 }
 
@@ -288,7 +295,8 @@ fn Path.grade(self) -> Str {
 
   if @strays > 0 and 20 * @strays >= @matched + @strays { return "disputed" }
   if @clear.chances < 10 { return "unrated" }
-  if 4 * @clear.missed >= @clear.chances { "weak" } else { "good" }
+  if 4 * @clear.missed >= @clear.chances { return "weak" }
+  if 4 * (@clear.missed + @repeated) >= @clear.chances + @repeated { "unrated" } else { "good" }
 }
 
 fn Path.is_heard(self) -> Bool { @heard > 0 }
@@ -354,6 +362,7 @@ fn Model.path(self, from: Callsign, to: Callsign) -> Path {
     matched,
     strays,
     clear: tally(found.filter(it => it.is_clear())),
+    repeated: found.count(it => it.is_clear_but_repeated()),
     overlapped: found.filter(it => it.is_overlapped()),
   }
 }

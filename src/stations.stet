@@ -21,6 +21,9 @@ pub data Frame {
   repeat_gap: Int? = none,
 }
 
+// The frame as it would be with no identical one near it.
+pub spec fn Frame.alone(self) -> Frame { Frame { ..self, repeat_gap: none } }
+
 // The earliest and latest times at which it may really have ended.
 fn Frame.end_range(self) -> (Int, Int) { (@span.end - @clock_error, @span.end + @clock_error) }
 
@@ -380,8 +383,8 @@ pub type Outcome =
   | transmitting  // It was, or may have been.
   | across_edge   // It crosses the start or the end of the log that it was sent in.
   | disagreed     // The log that covers it disagrees with the one that it was sent in.
-  | repeated      // An identical frame is so near that a reception could be of either.
   | misplaced     // The log that covers it doesn't list it, but a neighboring log may.
+  | repeated      // It would count, but a reception could be of an identical frame near it.
 
 pub spec fn covers(log: UsedLog, period: Span, first: Int, last: Int, their_error: Int) -> Bool {
   max(log.covered_start(), period.start) + log.clock_error <= first - their_error
@@ -423,6 +426,7 @@ pub fn Station.outcome(self, frame: Frame) -> Outcome {
   claim (result is :off) == not @was_on_during(frame)
   claim (result is :transmitting) == (@was_on_during(frame) and @may_have_sent_during(frame))
   claim (result is :heard | :missed) == @had_a_chance(frame)
+  claim (result is :heard | :missed | :repeated) == @had_a_chance(frame.alone())
   claim if result is :heard { @may_have_heard(frame) }
   claim if result is :missed { not @may_have_heard(frame) }
 
@@ -432,12 +436,11 @@ pub fn Station.outcome(self, frame: Frame) -> Outcome {
   if frame.is_across_edge { return :across_edge }
   if @disagrees_with((frame.sender, frame.log_start), frame.span.start) { return :disagreed }
 
-  if frame.repeat_gap is some(gap) and gap <= 2 * log.clock_error { return :repeated }
-
-  if lists(log, frame) { return :heard }
-
+  is_listed = lists(log, frame)
   end = around((frame.sender, frame.id), frame.span.end, frame.clock_error)
-  if @heard_near_edges.meet(end) { :misplaced } else { :missed }
+  if not is_listed and @heard_near_edges.meet(end) { return :misplaced }
+  if frame.repeat_gap is some(gap) and gap <= 2 * log.clock_error { return :repeated }
+  if is_listed { :heard } else { :missed }
 }
 
 fn lists(log: UsedLog, frame: Frame) -> Bool {

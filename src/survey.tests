@@ -70,10 +70,11 @@ test "every count agrees with the plain model" (seed: u64, has_faults: Bool) {
       expect link.receptions == model.receptions(sender.callsign, receiver)
       expect (link.matched, link.strays) == model.confirmations(sender, receiver)
       expect link.clear == tally(found.filter(it => it.is_clear()))
+      expect link.repeated == found.count(it => it.is_clear_but_repeated())
       expect link.overlapped == tally(found.filter(it => it.is_overlapped()))
       for other in all {
         expect link.together_with(other.callsign)
-          == tally(found.filter(it => it.surely.has(other.callsign)))
+          == tally(found.filter(it => it.is_overlapped() and it.surely.has(other.callsign)))
       }
     }
   }
