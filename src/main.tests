@@ -627,6 +627,33 @@ test "some part of a frame has to be inside its log, and it can't overlap anothe
   })
 }
 
+// ## A reception that's listed twice
+
+// Ann sends 20 frames, and these are the relay's entries.
+fn send_short_net(entries: Str) {
+  for station in club { log_in(station, station) }
+  expect send("K1ANN", anns_log(0, 300, count: 20)) == "OK saved"
+  expect send("W1RLY", "LOG {seconds(0, 300)} 20\n{entries}END") == "OK saved"
+}
+
+test "a reception that's listed twice counts once, but is saved as it was sent" {
+  with_server(() => {
+    send_short_net(receptions("K1ANN", "a", first_at: 6).repeat(2))
+    expect send("K1ANN", "LINKS") == link_to_relay(heard: 20, counted: 20)
+    expect send("K1ANN", "STATIONS").contains("W1RLY logs=1 entries=40 ")
+  })
+}
+
+test "a stray that's listed twice is one stray" {
+  with_server(() => {
+    send_short_net(
+      receptions("K1ANN", "a", first_at: 6) + "RX {hour(0) + 251s} K1ANN b\n".repeat(2)
+    )
+    expect send("K1ANN", "LINKS") == link_to_relay(heard: 21, counted: 20)
+    expect send("K1ANN", "CLOCKS").count(" disagrees=none") == 2
+  })
+}
+
 // ## The server against a plain list of logs
 
 // These two are next to each other in the saved table.
