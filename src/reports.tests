@@ -1,8 +1,9 @@
+import random
 import ./channel { call, Channel }
 import ./logs { Reception, StationLog, Transmission }
 import ./model { Model }
 import ./timing { Span }
-import ./worlds { Conditions, Member, random_world, survey_of }
+import ./worlds { Conditions, Member, random_world, state_of, survey_of }
 
 fn report(kind: Kind, channel: Channel) -> Text {
   lines(kind, survey_of(members_of(channel), timing.all_time)).join("\n")
@@ -240,6 +241,25 @@ test "every report agrees with the plain model" (seed: u64, wrong_clocks: Bool, 
   expect lines(:one_way, survey) == chart.one_way()
   expect lines(:collisions, survey) == chart.collisions()
   expect lines(:helpers, survey) == chart.helpers()
+}
+
+fn all_but_stations(members: [Member], period: Span) -> List<Text> {
+  survey = survey_of(members, period)
+  Kind.all.flat_map(kind => lines(kind, survey)) + clocks(state_of(members), period)
+}
+
+test "listing some receptions again changes no report but STATIONS" (seed: u64) {
+  world = random_world(seed, Conditions { ..busy, wrong_clocks: true, steady: each(false, true) })
+  var rng = random.new(seed), members = world.members()
+  for edit member in members {
+    for edit log in member.logs {
+      heard = log.heard.flat_map(it => List.filled(1 + rng.below(2) * rng.below(4), it))
+      log = StationLog(log.span, log.clock_error, log.sent, heard, log.wander)
+    }
+  }
+
+  period = each(timing.all_time, world.period)
+  expect all_but_stations(members, period) == all_but_stations(world.members(), period)
 }
 
 test "the busy channels reach every grade, cause and trouble" {

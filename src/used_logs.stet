@@ -17,6 +17,8 @@ pub type UsedLog {
   pub readonly heard: List<Reception>,
 }
   claim logs.is_one_at_a_time(@sent) and @heard.is_sorted()
+  // The reports read receptions only from here, so none counts twice.
+  claim every j in 0..@heard.size { every i in 0..j { @heard[i] != @heard[j] } }
 
 // It covers the part of its moved span that's inside its saved one, which may be no time at all. So
 // no two of a station's logs cover the same time.
