@@ -70,7 +70,9 @@ always safe to send one again.
   in each log that it touches.** While it crosses its log's start or end, by the times as sent, it's in
   none of your lost/counted figures. In every other way it's a transmission like any other.
 - `RX time sender frame` is one that you heard, with the time at which it **ended**. `sender` is the
-  station that transmitted it, so for a digipeated frame it's the digipeater.
+  station that transmitted it, so for a digipeated frame it's the digipeater. Receptions in one log with
+  the same time, sender and checksum count as one in every report but `STATIONS`. The log is still saved
+  as it was sent.
 - `frame` is a checksum of the frame's bytes, up to 32 bits in hex. Everyone has to use the same one,
   such as the AX.25 FCS.
 - `clock_error_ms` is how far any time in the log may be off, including your TNC's delay. Be honest:
@@ -221,8 +223,8 @@ while it was sending, and its log can disagree with others.
 ### Setting
 - A steady log's range is exactly the amounts that its fixes allow, by all the saved logs, whatever the
   period. It's set, in conflict or used as sent just as described above.
-- A log as the reports take it has each saved entry once, moved by `fast`, and no others. Each saved log
-  is taken in just one way.
+- A log as the reports take it has each saved entry once, moved by `fast`, and no others. A reception
+  that's listed several times is there once. Each saved log is taken in just one way.
 - If every log is honest, none is in conflict, and every time in a set log is truly within its new
   error. A log is honest if its times are within its clock error and wander, and it lists each of its
   station's frames that anyone heard end during it, even one that began before it.

@@ -82,7 +82,7 @@ fn moved(log: StationLog, fast: Int?, clock_error: Int) -> Log {
       log.sent.filter(it => log.span.start <= it.span.start and it.span.end <= log.span.end),
       back,
     ),
-    heard: log.heard.map(it => Reception { ..it, at: it.at - back }),
+    heard: Set.of(log.heard).map(it => Reception { ..it, at: it.at - back }),
     fast,
     is_in_conflict: false,
   }

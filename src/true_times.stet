@@ -3,11 +3,11 @@
 import ./callsigns { Callsign }
 import ./clocks { is_used }
 import ./fixes { allows, is_fix, reception_allows }
-import ./logs { FrameId, LogName, StationLog, Transmission }
+import ./logs { FrameId, LogName, Reception, StationLog, Transmission }
 import ./state { State }
 import ./used_logs { UsedLog }
 
-// One of the times in a log. An entry is named by its position.
+// One of the times in a log. An entry is named by its position in the saved log.
 pub type Mark = start | end | sent_start(Size) | sent_end(Size) | heard(Size)
 
 spec fn Mark.in_saved(self, log: StationLog) -> Int? {
@@ -20,14 +20,21 @@ spec fn Mark.in_saved(self, log: StationLog) -> Int? {
   }
 }
 
-spec fn Mark.in_used(self, log: UsedLog) -> Int? {
+spec fn Mark.in_used(self, log: UsedLog, saved: StationLog) -> Int? {
   match self {
     :start => log.saved_span.start - log.fast
     :end => log.saved_span.end - log.fast
     :sent_start(i) => (try log.sent.get(i)).span.start
     :sent_end(i) => (try log.sent.get(i)).span.end
-    :heard(i) => (try log.heard.get(i)).at
+    :heard(i) => {
+      listed = try saved.heard.get(i)
+      (try log.heard.first_where(it => is_moved_from(it, listed, log.fast))).at
+    }
   }
+}
+
+spec fn is_moved_from(used: Reception, listed: Reception, fast: Int) -> Bool {
+  used.sender == listed.sender and used.frame == listed.frame and used.at == listed.at - fast
 }
 
 // When each thing really happened, and the amount that each steady log is fast by.
@@ -89,8 +96,12 @@ pub proof fn used_times_are_true(
 ) {
   require state.is_valid(), truth.finds_honest(state), state.holds(station, saved)
   require is_used(state, station, used), used.saved_span == saved.span
-  claim (mark.in_used(used) is none) == (mark.in_saved(saved) is none)
-  claim if mark.in_used(used) is some(time) {
+  claim (mark.in_used(used, saved) is none) == (mark.in_saved(saved) is none)
+  claim every it in used.heard {
+    any listed in saved.heard { is_moved_from(it, listed, used.fast) }
+  }
+
+  claim if mark.in_used(used, saved) is some(time) {
     (time - truth.time_of(station, saved, mark)).abs() <= used.clock_error
   }
 

@@ -18,7 +18,9 @@ pub type UsedLog {
 }
   claim logs.is_one_at_a_time(@sent) and @heard.is_sorted()
   // The reports read receptions only from here, so none counts twice.
-  claim every j in 0..@heard.size { every i in 0..j { @heard[i] != @heard[j] } }
+  claim every j in 0..@heard.size {
+    every i in 0..j { @heard[i] < @heard[j] }
+  }
 
 // It covers the part of its moved span that's inside its saved one, which may be no time at all. So
 // no two of a station's logs cover the same time.
@@ -41,22 +43,24 @@ pub spec fn UsedLog.is_near_saved_span(self) -> Bool {
 }
 
 // Whether it has each of the saved log's entries once, moved as the setting says, and no others.
+// Receptions that are alike in every way are one.
 pub spec fn UsedLog.is_made_from(self, saved: StationLog, setting: Setting) -> Bool {
+  distinct = saved.heard.deduped()
   @saved_span == saved.span
     and @fast == setting.fast
     and saved.span.end - @fast <= timing.all_time.end
     and @clock_error == setting.clock_error
     and @sent.size == saved.sent.size
-    and @heard.size == saved.heard.size
+    and @heard.size == distinct.size
     and (every i in 0..@sent.size {
       @sent[i].frame == saved.sent[i].frame
         and @sent[i].span.start == saved.sent[i].span.start - @fast
         and @sent[i].span.end == saved.sent[i].span.end - @fast
     })
     and every i in 0..@heard.size {
-      @heard[i].sender == saved.heard[i].sender
-        and @heard[i].frame == saved.heard[i].frame
-        and @heard[i].at == saved.heard[i].at - @fast
+      @heard[i].sender == distinct[i].sender
+        and @heard[i].frame == distinct[i].frame
+        and @heard[i].at == distinct[i].at - @fast
     }
 }
 
@@ -64,6 +68,9 @@ pub fn UsedLog.new(saved: StationLog, setting: Setting) -> UsedLog {
   // The server refuses a log from the future, so none is moved past the year 9999.
   require saved.span.end - setting.fast <= timing.all_time.end
   claim result.is_made_from(saved, setting)
+
+  var heard = copy saved.heard
+  heard.dedup()
 
   fast = setting.fast
   UsedLog {
@@ -74,7 +81,7 @@ pub fn UsedLog.new(saved: StationLog, setting: Setting) -> UsedLog {
       ..it,
       span: Span { start: it.span.start - fast, end: it.span.end - fast },
     }),
-    heard: saved.heard.map(it => Reception { ..it, at: it.at - fast }),
+    heard: heard.map(it => Reception { ..it, at: it.at - fast }),
   }
 }
 
