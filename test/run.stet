@@ -2,66 +2,19 @@
 // failures go in src/main.tests.
 //
 // It runs in an empty folder, with the program's path in PROGRAM and a free port in PORT.
-import exec
 import net
 import settings
 import tasks
+import ./harness {
+  ask, check_reply, first_second, frames_per_log, full_log, log_in, logs_in_quota, with_server,
+}
 
-const frames_per_log = 200_000  // The most entries that a log may have.
-const logs_in_quota = 10
 const most_logs = 50_000  // The most that a station may keep.
-
-const first_second = 1_577_836_800
 
 const all_heard =
   "OK 1\nK1ANN>K1BOB good reverse=unknown heard=2000000 lost_clear=0/2000000 lost_overlapped=0/0"
 
 const no_room = "ERR quota your station has no room left, so FORGET some old logs"
-
-fn ask(client: net.Conn, request: Str, lines: Int = 1) -> Text {
-  client.add("{request}\n".bytes)
-  var reply = ""
-  while reply.count("\n") < lines {
-    reply.add((client.next() else panic("the connection closed after: {reply}")).utf8_lossy())
-  }
-
-  reply.trim_end()
-}
-
-fn check_reply(reply: Str, expected: Str) {
-  if reply != expected { panic("expected {expected}, but got {reply}") }
-}
-
-// K1ANN sends a frame of 500 ms each second, and K1BOB hears them all. If her log is steady, her
-// clock is 3 s fast.
-fn full_log(
-  station: Str,
-  number: Int,
-  frames: Int = frames_per_log,
-  is_steady: Bool = false,
-) -> Text {
-  start = Moment.from_seconds(first_second + number * (frames_per_log + 10))
-  (errors, fast) = if is_steady { ("60000 30", 3s) } else { ("20", 0s) }
-  var text = "LOG {start} {start + 1s * (frames_per_log + 10)} {errors}\n"
-  for i in 1..=frames {
-    at = start + 1s * i
-    text.add(
-      if station == "K1ANN" {
-        "TX {at + fast} 500 {i.hex(8)}\n"
-      } else {
-        "RX {at + 500ms} K1ANN {i.hex(8)}\n"
-      }
-    )
-  }
-
-  text + "END"
-}
-
-fn log_in(port: net.Port, station: Str) -> net.Conn {
-  client = net.connect("127.0.0.1", port)
-  check_reply(ask(client, "LOGIN the-long-token-of-{station}"), "OK {station}")
-  client
-}
 
 fn fill_quota(port: net.Port, station: Str) {
   client = log_in(port, station)
@@ -70,26 +23,6 @@ fn fill_quota(port: net.Port, station: Str) {
   }
 
   check_reply(ask(client, full_log(station, logs_in_quota, frames: 1)), no_room)
-}
-
-fn with_server<E>(port: net.Port, data: Str = "data", memory: Setting = "4G", f: fn() fails E) {
-  program = Env.get("PROGRAM") else panic("PROGRAM isn't set")
-  command = exec.any_program(program, ["--listen", "127.0.0.1:{port}", "--data", data])
-  tokens = exec.EnvVar {
-    name: "TOKENS",
-    value: "K1ANN:the-long-token-of-K1ANN,K1BOB:the-long-token-of-K1BOB",
-  }
-
-  :started(server) = exec.start(command, exec.Start {
-    output: :pipe,
-    error: :inherit,
-    settings: [tokens, exec.EnvVar { name: "STET_MEMORY", value: memory }],
-  }) else panic("the server didn't start")
-
-  if Exec.stream(server, :output)?.next() is none { panic("the server didn't start") }
-
-  f()
-  if exec.stop(server, :term, 30s) is not :exited(0) { panic("the server didn't stop cleanly") }
 }
 
 // Ann replaces each of her logs with a steady one.
