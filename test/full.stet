@@ -1,0 +1,69 @@
+// Fills the built server's memory with logs. Each request still has to get its reply, since `ask`
+// panics if a connection is reset.
+import net
+import settings
+import ./harness { ask, check_reply, first_second, full_log, log_in, logs_in_quota, with_server }
+
+const memory = "400M"
+const fillers = ["K0", "K1", "K2", "K3", "K4", "K5", "K6"]
+
+const origin = Moment.from_seconds(first_second)
+const forget_first = "FORGET {origin} {origin + 60h}"
+const forget_all = "FORGET {origin} {origin + 1000h}"
+
+// Returns whether it was saved. The only other answer is that there's no room.
+fn send_log(client: net.Conn, log: Str) -> Bool {
+  reply = ask(client, log)
+  if reply.starts_with("ERR full ") { return false }
+  check_reply(reply, "OK saved")
+  true
+}
+
+// Each of the fillers has this many full logs.
+fn check_stations(port: net.Port, counts: [Int]) {
+  var expected = List<Text>()
+  for i, count in counts {
+    if count > 0 {
+      expected.push("{fillers[i]} logs={count} entries={200_000 * count}")
+    }
+  }
+
+  reply = ask(log_in(port, "K0"), "STATIONS", lines: 1 + expected.size)
+  check_reply(
+    reply.lines().map(line => line.cut_text(" from=").0).join("\n"),
+    "OK {expected.size}\n{expected.join("\n")}",
+  )
+}
+
+fn fill_in_turn(port: net.Port, logs: [Text]) {
+  var counts = List<Int>()
+  with_server(port, data: "in turn", memory, () => {
+    for station in fillers {
+      client = log_in(port, station)
+      counts.push(logs.count(log => send_log(client, log)))
+    }
+
+    if counts[..2] != [logs_in_quota, logs_in_quota] { panic("there's room for two quotas") }
+    check_stations(port, counts)
+  })
+
+  with_server(port, data: "in turn", memory, () => {
+    check_stations(port, counts)
+    last = log_in(port, "K6")
+    for _ in 0..3 {
+      if send_log(last, logs[0]) { panic("the server is still full") }
+    }
+
+    first = log_in(port, "K0")
+    check_reply(ask(first, logs[0]), "OK duplicate")
+    check_reply(ask(first, forget_first), "OK 1")
+    check_reply(ask(first, forget_all), "OK 9")
+    check_reply(ask(last, logs[0]), "OK saved")
+  })
+}
+
+fn main() {
+  port = settings.port("PORT") else panic("PORT isn't set")
+  logs = List.filled_by(logs_in_quota, number => full_log("K1ANN", number))
+  fill_in_turn(port, logs)
+}
