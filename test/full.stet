@@ -2,6 +2,7 @@
 // panics if a connection is reset.
 import net
 import settings
+import tasks
 import ./harness { ask, check_reply, first_second, full_log, log_in, logs_in_quota, with_server }
 
 const memory = "400M"
@@ -62,8 +63,54 @@ fn fill_in_turn(port: net.Port, logs: [Text]) {
   })
 }
 
+// Whatever it holds, the server lists just what it confirmed, and each station can withdraw that.
+fn empty_after_restart(port: net.Port, data: Str, counts: [Int], logs: [Text]) {
+  with_server(port, data, memory, () => {
+    check_stations(port, counts)
+    _ = send_log(log_in(port, "K1ANN"), logs[0])
+    for i, count in counts {
+      check_reply(ask(log_in(port, fillers[i]), forget_all), "OK {count}")
+    }
+
+    check_reply(ask(log_in(port, "K0"), logs[0]), "OK saved")
+  })
+}
+
+// Each log has a connection of its own, and they're all nearly read before any of them ends.
+fn fill_at_once(port: net.Port, logs: [Text]) {
+  var counts = List<Int>()
+  with_server(port, data: "at once", memory, () => {
+    counts = tasks.map(fillers, station => {
+      saved = tasks.map(logs, log => {
+        client = log_in(port, station)
+        _ = Net.write(client, log.trim_suffix("END").bytes)
+        _ = tasks.sleep(1s)
+        send_log(client, "END")
+      })
+
+      saved.count(it => it)
+    })
+  })
+
+  empty_after_restart(port, "at once", counts, logs)
+}
+
+// An earlier build let the logs take this much of the memory.
+fn fill_under_higher_limit(port: net.Port, logs: [Text]) {
+  with_server(port, data: "too full", () => {
+    for station in fillers[..6] {
+      client = log_in(port, station)
+      for log in logs { check_reply(ask(client, log), "OK saved") }
+    }
+  })
+
+  empty_after_restart(port, "too full", List.filled(6, logs_in_quota), logs)
+}
+
 fn main() {
   port = settings.port("PORT") else panic("PORT isn't set")
   logs = List.filled_by(logs_in_quota, number => full_log("K1ANN", number))
   fill_in_turn(port, logs)
+  fill_at_once(port, logs)
+  fill_under_higher_limit(port, logs)
 }
