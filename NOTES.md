@@ -22,6 +22,7 @@ None.
     as it now stands.
 12. A log that's refused changes nothing.
 13. Leaving out repeated frames never makes a weak link `good`.
+14. However full the server is, a member can withdraw logs.
 
 ## Other rules
 - One server is one channel.
@@ -52,4 +53,7 @@ None.
 - Logs never expire. Only their station removes them, and they stay in reports if its token is removed.
 - Two reports run at once, and a station's next one waits until its last has been sent. A report gets
   `ERR busy` if it waits two minutes for either turn, runs that long, or runs out of memory.
+- A log that's already saved is `OK duplicate` even on a full server, and any other refusal comes before
+  `ERR full`. But a log of 4,096 entries or more gets `ERR full`, whatever is in it, if two thirds of the
+  memory limit is in use while it's being read.
 - A connection is closed after 15 idle minutes, or a minute's silence inside a request.

@@ -80,7 +80,8 @@ always safe to send one again.
   (see Limits).
 
 `ERR syntax` gives the line's number, and closes the connection. After `ERR down`, send the log again.
-A log may have 200,000 entries, and a station may keep 2,000,000 entries in 50,000 logs.
+A log may have 200,000 entries, and a station may keep 2,000,000 entries in 50,000 logs. Beyond that it gets
+`ERR quota`, and if the server itself has no room, `ERR full` (see Memory).
 
 ### Growing logs
 To keep the reports up to the minute, a forwarder sends its current log again as it grows. Each copy has
@@ -206,6 +207,20 @@ A path is in trouble if it's `weak`, the deaf side of a `one_way` link, or a wea
 a pair that `collides`. `via` lists up to three stations that have a good link from its sender and a
 good link to its receiver, with the share of clear frames that would get through both hops.
 
+## Memory
+The server keeps all the logs in memory. Set its limit with `STET_MEMORY`, as in
+`STET_MEMORY=2G TOKENS=… tmp/main …`. Without that, it's the container's limit or the whole machine's memory.
+
+**Logs may take 40% of the limit,** at 32 bytes for each entry and 200 for each log. So allow 80 MB of
+limit for each million entries, and 160 MB for each station that may fill its quota. A log that doesn't fit
+gets `ERR full`, and so may a large one while many others are arriving. Keep it, and send it again once
+someone has used `FORGET` or the limit has been raised. `STATIONS` and `FORGET` go on working.
+
+**A folder can already be too full,** if an earlier build wrote it or the limit was lowered. It still opens,
+and members can withdraw logs until new ones fit. But if the logs take over about three quarters of the limit,
+requests may be cut off, and near the limit the server won't start listening. Then stop it, start it with
+a higher limit, on a larger machine if need be, and have members `FORGET` old logs before you lower it again.
+
 ## Limits
 - Retries with a loose clock can make a link's loss look lower than it is. A wander helps.
 - One member's loose clock can leave links between others `unrated`. `CLOCKS` shows whose it is.
@@ -271,8 +286,10 @@ logs.
   what's proved of the reports holds for a log as it now stands, however often it has been extended.
 - A log that's refused or is identical to a saved one changes nothing. `ERR down` isn't a refusal, and
   that log may or may not have been saved.
-- A well-formed log goes on to be saved if it isn't in the future, fits the quotas, and overlaps none of
-  its station's logs but a shorter copy of itself. Counting against the quotas is only tested.
+- A well-formed log goes on to be saved if it isn't in the future, fits the quotas and the room for logs,
+  and overlaps none of its station's logs but a shorter copy of itself. Counting against the quotas and the
+  room is only tested.
+- `FORGET` is never refused, however little room there is. That it has the memory to run is only tested.
 - No change loses a saved entry or any of a log's time, except its own station's `FORGET`, which takes
   exactly the logs that are wholly in its span.
 - Every change is made for the station whose token was checked on that connection, and touches no
@@ -299,6 +316,8 @@ reads.
 - With a greedy member or little memory: that one station leaves the others their connections, uploads
   and reports, that crowded logs don't hold up a report, even if one station's are set to the same
   moment, and that a report that's too large gets `ERR busy`.
+- On a full server of 400 MB, also after a restart: that each log is saved or gets `ERR full`, and that
+  `STATIONS` and `FORGET` work.
 - By examples: parsing requests and logs, that a report gets the period that was asked for, counting
   against the quotas, refusing a wrong token, and that nobody's replies depend on another's token.
 

@@ -6,6 +6,7 @@ pub table Rejection | advice: Str {
   doubled           | "two of the log's transmissions overlap"
   echo              | "a station can't log hearing itself"
   quota             | "your station has no room left, so FORGET some old logs"
+  full              | "the server has no memory for that log, so FORGET some old logs, or try later"
   busy              | "there's no time or memory for that report, so try later or ask for a shorter period"
   down              | "the change may not have been saved, so send it again later"
 }

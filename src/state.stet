@@ -12,15 +12,23 @@ const server_clock_allowance = 60_000
 // What one station may keep, so that it can't crowd out the others.
 pub data Quota { logs: Size = 50_000, entries: Size = 2_000_000 }
 
+// About what they take in memory, as measured on the built server.
+const bytes_per_log = 200
+const bytes_per_entry = 32
+
 type LogKey = (Callsign, Int)  // The station, and the log's start.
 
-data LogIndexes { entries: store.Index<Callsign> }
+// `bytes` has just one key, which is 0.
+data LogIndexes { entries: store.Index<Callsign>, bytes: store.Index<Int> }
 
 LogIndexes is store.Indexes<LogKey, StationLog> {
   fn add_keys(edit self, key: LogKey, log: StationLog) {
     @entries.add_amount(key.0, log.entry_count())
+    @bytes.add_amount(0, bytes_for(log))
   }
 }
+
+fn bytes_for(log: StationLog) -> Size { bytes_per_log + bytes_per_entry * log.entry_count() }
 
 pub type State { logs: store.Table<LogKey, StationLog, store.InMemory, LogIndexes> = store.Table() }
 
@@ -50,13 +58,17 @@ pub proof fn new_state_is_valid() { claim State {}.is_valid() }
 
 pub State is saved_state.Stored {
   fn rules(before: State, after: State, edit tx: saved_state.Tx) {
-    each_time_once = after.logs.all_changes(before.logs, ((station, _), _, log) => {
+    // `all_changes` copies each log that's removed, and a full server has no memory for that.
+    only_removes = after.logs.size() < before.logs.size()
+      and after.logs.all_new_values(before.logs, log => log, _ => false)
+
+    each_time_once = only_removes or after.logs.all_changes(before.logs, ((station, _), _, log) => {
       log is not some(added) or after.spans_overlapping(station, added.span) == [added.span]
     })
 
     tx.guard_rule("no two of a station's logs cover the same time", each_time_once)
 
-    is_whole = after.logs.all_changes(before.logs, (_, was, now) => {
+    is_whole = only_removes or after.logs.all_changes(before.logs, (_, was, now) => {
       (was, now) is not (some(shorter), some(longer)) or longer.extends(shorter)
     })
 
@@ -107,8 +119,15 @@ pub type Change = add(StationLog) | forget(Span)
 
 pub type Receipt = saved | extended | duplicate | forgot(Size)
 
-// Every change comes through here, so these claims also cover any kind that's added later.
-pub fn State.apply(edit self, station: Callsign, change: Change, now: Moment) -> Receipt {
+// Every change comes through here, so these claims also cover any kind that's added later. `room`
+// is how many bytes all the stations' logs may take.
+pub fn State.apply(
+  edit self,
+  station: Callsign,
+  change: Change,
+  now: Moment,
+  room: Int = Int.max_value(),
+) -> Receipt {
   claim if (old self).is_valid() { @is_valid() }
   claim if succeeds and change is :add(log) { @holds(station, log) }
   claim if fails or (change is :add(log) and (old self).holds(station, log)) {
@@ -146,11 +165,13 @@ pub fn State.apply(edit self, station: Callsign, change: Change, now: Moment) ->
   claim if (old self).is_valid()
       and change is :add(log)
       and every it in log.heard { it.sender != station } {
-    if (old self).holds(station, log) or (old self).has_room_for(station, log, now, Quota {}) {
+    if (old self).holds(station, log)
+        or (old self).has_room_for(station, log, now, Quota {}, room) {
       succeeds
     }
   }
 
+  // However full the server is, a member can withdraw logs.
   claim if (old self).is_valid() and change is :forget(span) {
     succeeds and every log: StationLog {
       not (@holds(station, log) and span.start <= log.span.start and log.span.end <= span.end)
@@ -159,7 +180,7 @@ pub fn State.apply(edit self, station: Callsign, change: Change, now: Moment) ->
 
   match change {
     // allow(slow-guard): it's one more pass over a log that has just been parsed.
-    :add(log) => @add_log(station, log, now)
+    :add(log) => @add_log(station, log, now, room: room)
     :forget(span) => :forgot(@forget(station, span))
   }
 }
@@ -170,8 +191,10 @@ spec fn State.has_room_for(
   log: StationLog,
   now: Moment,
   quota: Quota,
+  room: Int,
 ) -> Bool {
   entries = @entry_count(station) + log.sent.size + log.heard.size
+  bytes = @bytes_taken() + bytes_per_entry * (log.sent.size + log.heard.size)
   log.span.end <= now.ms() + log.clock_error + 60_000
     and (every logged: Span {
       logged.start == log.span.start or not @has_overlapping(station, log.span, logged)
@@ -179,8 +202,11 @@ spec fn State.has_room_for(
     and if @log_at(station, log.span.start) is some(shorter) {
       log.is_longer_copy_of(shorter)
         and entries - shorter.sent.size - shorter.heard.size <= quota.entries
+        and bytes - bytes_per_entry * (shorter.sent.size + shorter.heard.size) <= room
     } else {
-      @logs.count_under(station) < quota.logs and entries <= quota.entries
+      @logs.count_under(station) < quota.logs
+        and entries <= quota.entries
+        and bytes + bytes_per_log <= room
     }
 }
 
@@ -190,6 +216,7 @@ fn State.add_log(
   log: StationLog,
   now: Moment,
   quota: Quota = Quota {},
+  room: Int = Int.max_value(),
 ) -> Receipt {
   require log.has_heard_only_in_span()
   claim if (old self).is_valid() { @is_valid() }
@@ -210,7 +237,7 @@ fn State.add_log(
   // A log that's in order is accepted, and so is one that's sent again.
   spec is_resent = (old self).log_at(station, log.span.start) == log
   claim if (old self).is_valid() and every it in log.heard { it.sender != station } {
-    if is_resent or (old self).has_room_for(station, log, now, quota) { succeeds }
+    if is_resent or (old self).has_room_for(station, log, now, quota, room) { succeeds }
   }
 
   if log.heard.any(it => it.sender == station) { fail Rejection.echo }
@@ -224,15 +251,18 @@ fn State.add_log(
 
   // A longer copy needs room only for the time and the entries that it adds.
   var added_span = log.span, added_entries: Int = log.entry_count()
+  var added_bytes: Int = bytes_for(log)
   if saved is some(shorter) {
     if not log.extends(shorter) { fail Rejection.overlap }
     added_span = Span { start: shorter.span.end, end: log.span.end }
     added_entries -= shorter.entry_count()
+    added_bytes -= bytes_for(shorter)
   }
 
   if not @spans_overlapping(station, added_span).is_empty() { fail Rejection.overlap }
   if saved is none and @logs.count_under(station) >= quota.logs { fail Rejection.quota }
   if @entry_count(station) + added_entries > quota.entries { fail Rejection.quota }
+  if @bytes_taken() + added_bytes > room { fail Rejection.full }
 
   @logs.put(key, log)
   if saved is none { :saved } else { :extended }
@@ -319,8 +349,9 @@ pub fn State.senders_heard(self, station: Callsign) -> Set<Callsign> {
 pub data Holdings { logs: Int, entries: Size, span: Span }
 
 pub fn State.holdings(self, station: Callsign) -> Holdings? {
-  [first] = @logs.all().under(station).limit(1).map(row => row.value().span) else return none
-  [last] = @logs.all().under(station).reversed().limit(1).map(row => row.value().span)
+  [first] =
+    @logs.all().under(station).limit(1).map(row => row.read(log => log.span)) else return none
+  [last] = @logs.all().under(station).reversed().limit(1).map(row => row.read(log => log.span))
     else panic("there's a first log")
   Holdings {
     logs: @logs.count_under(station),
@@ -330,3 +361,5 @@ pub fn State.holdings(self, station: Callsign) -> Holdings? {
 }
 
 fn State.entry_count(self, station: Callsign) -> Size { @logs.sum_by(it => it.entries, station) }
+
+fn State.bytes_taken(self) -> Size { @logs.sum_by(it => it.bytes, 0) }

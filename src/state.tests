@@ -41,6 +41,21 @@ test "an extended log counts against the quota in place of the shorter one" {
   expect state.holdings(ann) == Holdings { logs: 2, entries: 5, span: Span { start: 0, end: 40 } }
 }
 
+test "all the stations share the room, and withdrawing logs frees it" {
+  room = 2 * bytes_per_log + 5 * bytes_per_entry
+  var state = State {}
+  expect state.apply(ann, :add(log_of(0, 10, 3)), today, room) == :saved
+  expect state.apply(bob, :add(log_of(0, 10, 3)), today, room) fails :full
+  expect state.apply(bob, :add(log_of(0, 10, 1)), today, room) == :saved
+  expect state.apply(bob, :add(log_of(10, 20)), today, room) fails :full
+  expect state.apply(bob, :add(log_of(0, 20, 3)), today, room) fails :full
+  expect state.apply(bob, :add(log_of(0, 20, 2)), today, room) == :extended
+
+  expect state.apply(bob, :add(log_of(0, 20, 2)), today, room: 0) == :duplicate
+  expect state.apply(ann, :forget(timing.all_time), today, room: 0) == :forgot(1)
+  expect state.apply(bob, :add(log_of(20, 30, 3)), today, room) == :saved
+}
+
 test "only logs that are wholly inside the span are withdrawn" {
   var state = State {}
   for start in [0, 10, 20, 30] { _ = state.add_log(ann, log_of(start, start + 10), today) }
@@ -85,6 +100,18 @@ test "the store refuses to edit a saved log, but lets it be removed" {
 
   saved_state.run_rules(before, after, edit tx)
   expect (tx.broken_rule is none) == is_removed
+}
+
+test "the store still checks a change that also removes logs" {
+  var before = State {}
+  for start in [10, 30, 50, 70] { _ = before.add_log(ann, log_of(start, start + 10, 2), today) }
+
+  log = each(log_of(15, 25), log_of(10, 20, 1))
+  var after = copy before, tx = saved_state.fake_tx("", today)
+  for start in [50, 70] { after.logs.remove((ann, start)) }
+  after.logs.put((ann, log.span.start), log)
+  saved_state.run_rules(before, after, edit tx)
+  expect tx.broken_rule is not none
 }
 
 // What a forwarder would have sent of it at `end`.

@@ -12,6 +12,7 @@ import ./callsigns { Callsign }
 import ./excerpts { Excerpt }
 import ./logs { Reception, StationLog, Transmission }
 import ./members
+import ./memory
 import ./protocol { SyntaxError }
 import ./rejection { Rejection }
 import ./reports { Report }
@@ -21,6 +22,8 @@ import ./timing { ClockError, Span }
 
 const max_line_size = 256
 const max_entries_per_log = 200_000
+const entries_per_memory_check = 4096
+const max_tries_per_change = 3
 const report_time_limit = 2m
 
 // Each can hold an unfinished log, so this bounds a station's share of the memory too.
@@ -158,11 +161,26 @@ fn save(station: Callsign, change: Change) -> Receipt {
     any saved_state.Database<State>.change<Receipt>(_, _, _) returned receipt { receipt == result }
   }
 
-  claim before State.apply(_, by, made, _) { by == station and made == change }
+  claim before State.apply(_, by, made, _, _) { by == station and made == change }
 
+  // The store tidies its files as part of a change. In a folder that's too full for the memory
+  // limit, that stops two changes before the store gives it up.
+  for _ in 0..max_tries_per_change {
+    return tasks.isolated(() => commit(station, change)) catch tasks.StopReport(stop) {
+      if stop.reason is :panic { panic("a change only panics on a bug") }
+      if stop.reason is :memory and not stop.had_side_effect { continue }
+      break
+    }
+  }
+
+  fail Rejection.down
+}
+
+fn commit(station: Callsign, change: Change) -> Receipt {
+  room = memory.room_for_logs()
   database.change(
     rules.no_caller(),
-    (state, tx) => state.apply(station, change, tx.now),
+    (state, tx) => state.apply(station, change, tx.now, room),
   ) catch error.Error(e) {
     Log.line("can't save a change: {e}")
     fail Rejection.down
@@ -177,12 +195,20 @@ fn read_log(
   clock_error: ClockError,
   wander: ClockError?,
 ) -> StationLog {
-  var sent = List<Transmission>(), heard = List<Reception>()
-  while sent.size + heard.size <= max_entries_per_log {
+  var sent = List<Transmission>(), heard = List<Reception>(), has_room = true
+  for count in 1..=max_entries_per_log + 1 {
     match protocol.parse_log_line(next_line(edit connection, edit line_number)) {
-      :sent(transmission) => sent.push(transmission)
-      :heard(reception) => heard.push(reception)
-      :end => return StationLog(span, clock_error, sent, heard, wander)
+      :sent(transmission) => if has_room { sent.push(transmission) }
+      :heard(reception) => if has_room { heard.push(reception) }
+      :end if has_room => return StationLog(span, clock_error, sent, heard, wander)
+      :end => fail Rejection.full
+    }
+
+    // The rest of a log that there's no room for is still read, so that it gets its one reply.
+    if has_room and count % entries_per_memory_check == 0 and not memory.has_room_to_read() {
+      has_room = false
+      sent = []
+      heard = []
     }
   }
 
