@@ -1,0 +1,53 @@
+// Has a member keep asking the built server for a report that's too large for its memory. Nobody
+// else should notice.
+import net
+import settings
+import tasks
+import ./harness { ask, check_reply, first_second, full_log, log_in, logs_in_quota, with_server }
+
+const origin = Moment.from_seconds(first_second)
+
+// Sends each request that `request` makes, and checks how its reply begins, until the time is up.
+fn keep_asking(
+  port: net.Port,
+  station: Str,
+  time: Duration,
+  begins: Str,
+  lines: Int = 1,
+  request: fn(Int) -> Text,
+) {
+  (client, end) = (log_in(port, station), Clock.monotonic() + time)
+  var count = 0
+  while Clock.monotonic() < end {
+    check_reply(ask(client, request(count), lines).first_bytes(begins.size), begins)
+    count += 1
+  }
+}
+
+// `log` with its end this many seconds later.
+fn longer_copy(log: Str, seconds: Int) -> Text {
+  "LOG {origin} {origin + 60h + 1s * seconds} 20\n{log.cut('\n').1 else panic("it has entries")}"
+}
+
+fn serve_others_despite_k0(port: net.Port, log: Str, time: Duration) {
+  _ = tasks.all(
+    () => keep_asking(port, "K0", time, "ERR busy ", _ => "LINKS"),
+    () => keep_asking(port, "K1", time, "OK 0", _ => "WEAK {origin - 48h} {origin - 47h}"),
+    () => keep_asking(port, "K2", time, "OK extended", count => longer_copy(log, count)),
+    () => keep_asking(port, "K3", time, "OK 3", lines: 4, _ => "STATIONS"),
+  )
+}
+
+fn main() {
+  port = settings.port("PORT") else panic("PORT isn't set")
+  logs = List.filled_by(logs_in_quota, number => full_log("K1ANN", number))
+  with_server(port, memory: "400M", () => {
+    for station in ["K0", "K1"] {
+      client = log_in(port, station)
+      for log in logs { check_reply(ask(client, log), "OK saved") }
+    }
+
+    check_reply(ask(log_in(port, "K2"), logs[0]), "OK saved")
+    serve_others_despite_k0(port, logs[0], 20s)
+  })
+}
