@@ -1,4 +1,4 @@
-// Has a member keep asking the built server for a report that's too large for its memory. Nobody
+// Has members keep asking the built server for reports that are too large for its memory. Nobody
 // else should notice.
 import net
 import settings
@@ -29,13 +29,17 @@ fn longer_copy(log: Str, seconds: Int) -> Text {
   "LOG {origin} {origin + 60h + 1s * seconds} 20\n{log.cut('\n').1 else panic("it has entries")}"
 }
 
-fn serve_others_despite_k0(port: net.Port, log: Str, time: Duration) {
+// Each of `greedy` is a station, and the report that it keeps asking for.
+fn serve_others(port: net.Port, log: Str, greedy: [(Str, Text)], hour: Moment, time: Duration) {
+  check_reply(ask(log_in(port, "K2"), log), "OK saved")
   _ = tasks.all(
-    () => keep_asking(port, "K0", time, "ERR busy ", _ => "LINKS"),
-    () => keep_asking(port, "K1", time, "OK 0", _ => "WEAK {origin - 48h} {origin - 47h}"),
+    () => tasks.map(greedy, it => keep_asking(port, it.0, time, "ERR busy ", _ => it.1)),
+    () => keep_asking(port, "K1", time, "OK 0", _ => "WEAK {hour} {hour + 1h}"),
     () => keep_asking(port, "K2", time, "OK extended", count => longer_copy(log, count)),
     () => keep_asking(port, "K3", time, "OK 3", lines: 4, _ => "STATIONS"),
   )
+
+  check_reply(ask(log_in(port, "K2"), "FORGET {origin} {origin + 1000h}"), "OK 1")
 }
 
 fn main() {
@@ -47,7 +51,12 @@ fn main() {
       for log in logs { check_reply(ask(client, log), "OK saved") }
     }
 
-    check_reply(ask(log_in(port, "K2"), logs[0]), "OK saved")
-    serve_others_despite_k0(port, logs[0], 20s)
+    serve_others(port, logs[0], [("K0", "LINKS")], hour: origin - 48h, time: 20s)
+  })
+
+  // The logs take more memory after a restart, and K1's hour is now in two of the largest.
+  with_server(port, memory: "400M", () => {
+    greedy = [("K0", "HELPERS"), ("K4", "CLOCKS"), ("K5", "COLLISIONS {origin} {origin + 200h}")]
+    serve_others(port, logs[0], greedy, hour: origin + 250h, time: 10s)
   })
 }
