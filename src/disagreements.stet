@@ -65,7 +65,8 @@ pub spec fn is_in_period(state: State, name: LogName, period: Span) -> Bool {
 
 // ## What the senders say
 
-// What each station sent, by the whole of each log that may reach the clocks' period.
+// What each station sent, by the whole of each log that may reach the clocks' period, and the
+// nearer ends of its neighbors.
 pub type Senders { pub readonly clocks: read Clocks, stations: Map<Callsign, Station> }
   claim if @clocks.state.is_valid() {
     every callsign: Callsign {
@@ -77,27 +78,36 @@ pub type Senders { pub readonly clocks: read Clocks, stations: Map<Callsign, Sta
     }
   }
 
-spec fn sends_as(log: UsedLog, whole: UsedLog) -> Bool {
+// Whether it lists only frames that `whole` does, and all of those that are on the air in `span`.
+spec fn sends_as(log: UsedLog, whole: UsedLog, span: Span) -> Bool {
   log.saved_span == whole.saved_span
     and log.fast == whole.fast
     and log.clock_error == whole.clock_error
-    and log.sent == whole.sent
+    and (every it in log.sent { whole.sent.has(it) })
+    and every it in whole.sent { log.sent.has(it) or not it.span.overlaps(span) }
 }
 
-spec fn is_saved(log: UsedLog, state: State, station: Callsign) -> Bool {
-  any whole: UsedLog { is_used(state, station, whole) and sends_as(log, whole) }
+spec fn is_saved(log: UsedLog, state: State, station: Callsign, span: Span) -> Bool {
+  any whole: UsedLog {
+    is_used(state, station, whole) and sends_as(log, whole, span)
+  }
 }
 
-// Whether these are the station's logs, and include all that are in reach of one in the period.
+// Whether these are the station's logs, and include all that overlap `span`.
+spec fn are_logs_in(logs: [UsedLog], state: State, station: Callsign, span: Span) -> Bool {
+  (every log in logs { is_saved(log, state, station, span) }) and every whole: UsedLog {
+    if is_used(state, station, whole) and whole.saved_span.overlaps(span) {
+      any log in logs { sends_as(log, whole, span) }
+    }
+  }
+}
+
+// Whether these are the station's logs, with all that's in reach of one in the period.
 spec fn speak_for(logs: [UsedLog], state: State, station: Callsign, period: Span) -> Bool {
-  (every log in logs { is_saved(log, state, station) }) and every inside: UsedLog {
-    every near: UsedLog {
-      if is_used(state, station, inside)
-          and may_reach(inside.saved_span, period)
-          and is_used(state, station, near)
-          and near.saved_span.start < inside.saved_span.end + max_match_distance
-          and inside.saved_span.start - max_match_distance < near.saved_span.end {
-        any log in logs { sends_as(log, near) }
+  any span: Span {
+    are_logs_in(logs, state, station, span) and every inside: UsedLog {
+      if is_used(state, station, inside) and may_reach(inside.saved_span, period) {
+        span.encloses(inside.saved_span.widened(max_match_distance))
       }
     }
   }
@@ -129,31 +139,21 @@ fn sender(clocks: Clocks, callsign: Callsign) -> Station {
   Station(callsign, logs, timing.all_time, Set())
 }
 
-// The station's logs that overlap `span`, without their receptions.
+// The station's logs that overlap `span`, cut to it and without their receptions.
 fn sendings_in(clocks: Clocks, station: Callsign, span: Span) -> List<UsedLog> {
   spec state = clocks.state
-  claim if state.is_valid() {
-    every log in result { is_saved(log, state, station) }
-  }
-
-  claim if state.is_valid() {
-    every whole: UsedLog {
-      if is_used(state, station, whole) and whole.saved_span.overlaps(span) {
-        any log in result { sends_as(log, whole) }
-      }
-    }
-  }
+  claim if state.is_valid() { are_logs_in(result, state, station, span) }
 
   var logs = List<UsedLog>()
   spans = clocks.state.spans_overlapping(station, span)
   for done, it in spans {
     invariant if state.is_valid() {
       every i in 0..done {
-        logs[i].saved_span == spans[i] and is_saved(logs[i], state, station)
+        logs[i].saved_span == spans[i] and is_saved(logs[i], state, station, span)
       }
     }
 
-    logs.push(clocks.read_log(station, it).without_receptions())
+    logs.push(clocks.read_log(station, it).without_receptions().cut_to(span))
   }
 
   logs
@@ -181,7 +181,44 @@ fn Senders.check(self, reception: Reception, error: ClockError) -> (Span, Bool)?
   station = try @stations.get(reception.sender)
   theirs = try station.log_around(timing.all_time, reception.at, reception.at, error)
   if not may_reach(theirs.saved_span, @clocks.period) { return none }
+  proof if @clocks.state.is_valid() {
+    same_match(station.logs, @clocks.state, @clocks.period, theirs, reception, error)
+  }
+
   (theirs.saved_span, station.has_match_for(reception, error, theirs))
+}
+
+// Any frame that the reception could be is in the part of the logs that was kept.
+proof fn same_match(
+  logs: [UsedLog],
+  state: State,
+  period: Span,
+  theirs: UsedLog,
+  reception: Reception,
+  error: ClockError,
+) {
+  require state.is_valid(), speak_for(logs, state, reception.sender, period), logs.has(theirs)
+  require may_reach(theirs.saved_span, period),
+    is_covered(reception, error, reception.sender, theirs)
+
+  spec is_listed = any log in logs {
+    any it in log.sent {
+      may_be_of(reception, it.frame, it.span.end, log.clock_error + error)
+    }
+  }
+
+  claim is_matched(state, reception, error) == is_listed
+
+  prove every whole: UsedLog {
+    every it in whole.sent {
+      if is_used(state, reception.sender, whole)
+          and may_be_of(reception, it.frame, it.span.end, whole.clock_error + error) {
+        whole.saved_span.overlaps(theirs.saved_span.widened(max_match_distance))
+          and it.span.overlaps(theirs.saved_span.widened(max_match_distance))
+          and any log in logs { log.clock_error == whole.clock_error and log.sent.has(it) }
+      }
+    }
+  }
 }
 
 // ## Where a receiver says otherwise
