@@ -52,7 +52,8 @@ None.
 - A clock error is at most a minute, an airtime at most ten minutes, and a line at most 256 bytes.
 - Logs never expire. Only their station removes them, and they stay in reports if its token is removed.
 - Two reports run at once, and a station's next one waits until its last has been sent. A report gets
-  `ERR busy` if it waits two minutes for either turn, runs that long, or runs out of memory.
+  `ERR busy` if it waits two minutes for either turn, runs that long, or needs more than its share of
+  memory. Its two minutes include any wait for that share.
 - A log that's already saved is `OK duplicate` even on a full server, and any other refusal comes before
   `ERR full`. But a log of 4,096 entries or more gets `ERR full`, whatever is in it, if two thirds of the
   memory limit is in use while it's being read.

@@ -216,6 +216,9 @@ limit for each million entries, and 160 MB for each station that may fill its qu
 gets `ERR full`, and so may a large one while many others are arriving. Keep it, and send it again once
 someone has used `FORGET` or the limit has been raised. `STATIONS` and `FORGET` go on working.
 
+Reports share what the logs leave of 55% of the limit, and one may take three quarters of that. A report
+that needs more gets `ERR busy`, and the others carry on. Ask for a shorter period, or raise the limit.
+
 **A folder can already be too full,** if an earlier build wrote it or the limit was lowered. It still opens,
 and members can withdraw logs until new ones fit. But if the logs take over about three quarters of the limit,
 requests may be cut off, and near the limit the server won't start listening. Then stop it, start it with
@@ -315,7 +318,7 @@ reads.
   at all.
 - With a greedy member or little memory: that one station leaves the others their connections, uploads
   and reports, that crowded logs don't hold up a report, even if one station's are set to the same
-  moment, and that a report that's too large gets `ERR busy`.
+  moment, and that a report that's too large gets `ERR busy` while the other members are served.
 - On a full server of 400 MB, also after a restart: that each log is saved or gets `ERR full`, and that
   `STATIONS` and `FORGET` work.
 - By examples: parsing requests and logs, that a report gets the period that was asked for, counting

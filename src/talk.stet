@@ -29,7 +29,7 @@ const report_time_limit = 2m
 // Each can hold an unfinished log, so this bounds a station's share of the memory too.
 const station_connections = slots.Limit { name: "connections", max_per_key: 16 }
 
-// Each works on its own copy of the logs, so this bounds the memory that reports take.
+// Each works on its own copy of the logs, and `report_in_share` has a share of memory for each.
 const max_reports_at_once = 2
 
 pub const options: listener.Options = listener.Options {
@@ -107,13 +107,36 @@ fn send_report(edit connection: Connection, station: Callsign, kind: Report, per
 
 fn report_in_turn(kind: Report, period: Span) -> Text {
   reply = slots.run_when_free("reports", () => max_reports_at_once, report_time_limit, () => {
-    tasks.limit_waits(report_time_limit, () => tasks.isolated(() => report(kind, period)))
-  }) catch tasks.StopReport(stop) {
-    if stop.reason is :panic { panic("a report only panics on a bug") }
-    fail Rejection.busy
-  }
+    tasks.limit_waits(report_time_limit, () => report_in_share(kind, period))
+  })
 
   reply else fail Rejection.busy
+}
+
+// One report at a time has three quarters of the room, and another may run beside it in the rest.
+// If that's too little, it waits for the large share, so nobody's report gets another's refused.
+fn report_in_share(kind: Report, period: Span) -> Text {
+  report_in_large_share(kind, period, wait: 0s)
+    else report_within(memory.room_for_reports() / 4, kind, period)
+    else report_in_large_share(kind, period, wait: report_time_limit)
+    else fail Rejection.busy
+}
+
+// Returns none if the share isn't free in time.
+fn report_in_large_share(kind: Report, period: Span, wait: Duration) -> Text? {
+  slots.run_when_free("large report", () => 1, wait, () => {
+    report_within(memory.room_for_reports() / 4 * 3, kind, period) else fail Rejection.busy
+  })
+}
+
+// Returns none if it needs more memory.
+fn report_within(bytes: Int, kind: Report, period: Span) -> Text? {
+  limits = tasks.Limits { memory: bytes }
+  tasks.isolated(limits, () => report(kind, period)) catch tasks.StopReport(stop) {
+    if stop.reason is :panic { panic("a report only panics on a bug") }
+    if stop.reason is :memory { return none }
+    fail Rejection.busy
+  }
 }
 
 fn report(kind: Report, period: Span) -> Text {
