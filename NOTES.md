@@ -55,6 +55,6 @@ None.
   `ERR busy` if it waits two minutes for either turn, runs that long, or needs more than its share of
   memory. Its two minutes include any wait for that share.
 - A log that's already saved is `OK duplicate` even on a full server, and any other refusal comes before
-  `ERR full`. But a log of 4,096 entries or more gets `ERR full`, whatever is in it, if two thirds of the
+  `ERR full`. But a log of 1,024 entries or more gets `ERR full`, whatever is in it, if two thirds of the
   memory limit is in use while it's being read.
 - A connection is closed after 15 idle minutes, or a minute's silence inside a request.

@@ -22,7 +22,7 @@ import ./timing { ClockError, Span }
 
 const max_line_size = 256
 const max_entries_per_log = 200_000
-const entries_per_memory_check = 4096
+const entries_per_memory_check = 1024
 const max_tries_per_change = 3
 const report_time_limit = 2m
 
@@ -192,11 +192,11 @@ fn save(station: Callsign, change: Change) -> Receipt {
     return tasks.isolated(() => commit(station, change)) catch tasks.StopReport(stop) {
       if stop.reason is :panic { panic("a change only panics on a bug") }
       if stop.reason is :memory and not stop.had_side_effect { continue }
-      break
+      fail Rejection.down
     }
   }
 
-  fail Rejection.down
+  fail if change is :add(_) { Rejection.full } else { Rejection.down }
 }
 
 fn commit(station: Callsign, change: Change) -> Receipt {

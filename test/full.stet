@@ -107,10 +107,18 @@ fn fill_under_higher_limit(port: net.Port, logs: [Text]) {
   empty_after_restart(port, "too full", List.filled(6, logs_in_quota), logs)
 }
 
+// One of these would fit the room for logs, but saving it takes several times its size.
+fn refuse_under_tiny_limit(port: net.Port, log: Str) {
+  with_server(port, data: "tiny", memory: "32M", () => {
+    if send_log(log_in(port, "K0"), log) { panic("there's no memory to save it") }
+  })
+}
+
 fn main() {
   port = settings.port("PORT") else panic("PORT isn't set")
   logs = List.filled_by(logs_in_quota, number => full_log("K1ANN", number))
   fill_in_turn(port, logs)
   fill_at_once(port, logs)
   fill_under_higher_limit(port, logs)
+  refuse_under_tiny_limit(port, logs[0])
 }
