@@ -117,8 +117,11 @@ fn refuse_under_tiny_limit(port: net.Port, log: Str) {
 fn main() {
   port = settings.port("PORT") else panic("PORT isn't set")
   logs = List.filled_by(logs_in_quota, number => full_log("K1ANN", number))
-  fill_in_turn(port, logs)
-  fill_at_once(port, logs)
-  fill_under_higher_limit(port, logs)
+  _ = tasks.all(
+    () => fill_in_turn(port, logs),
+    () => fill_at_once(port + 1, logs),
+    () => fill_under_higher_limit(port + 2, logs),
+  )
+
   refuse_under_tiny_limit(port, logs[0])
 }
