@@ -1,7 +1,9 @@
 # Notes
 
 ## Open questions
-None.
+- Should a fix allow for a frame that crosses into a log, but that only the neighboring log lists? For now
+  it goes by just the log that covers the reception, as for any other frame. So a steady log that leaves
+  such a frame out can still get a wrong fix from a retry. Listing it in both logs prevents that.
 
 ## Rules that must always hold
 1. Hearing a station never implies being heard by it.

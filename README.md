@@ -191,8 +191,11 @@ A link `A>B` is A as heard at B. `heard` is all that B logged from A, and `rever
 |-|-|
 | `good`, `weak` | Heard, with 10 or more clear frames. It's weak if a quarter or more of those were lost |
 | `deaf` | Never heard, in 10 or more clear frames. A link is one-way if it's heard and its reverse is deaf |
-| `unrated`, `unknown` | Heard, or not heard, with too few clear frames to say more. A link that would be `good` is also `unrated` if adding its repeated frames as lost would make it weak. That takes just those that would have been clear |
+| `unrated`, `unknown` | Heard, or not heard, with too few clear frames to say more. Or it might be weak, as below |
 | `disputed` | At least 5% of the frames that B logged while A was logging aren't in A's logs at those times. Check both clocks |
+
+Take the repeated frames that would otherwise have counted as clear. If adding them all as lost would make a
+`good` link `weak`, it's `unrated`, in every report. Its figures don't change, and nor does any other grade.
 
 A pair `A+B` collides at a relay if either loses clearly more there when they overlap than in the
 clear. Each pair of figures is A's and then B's, and `links` is `A>B` and then `B>A`. The pair is
@@ -229,6 +232,8 @@ a higher limit, on a larger machine if need be, and have members `FORGET` old lo
 - One member's loose clock can leave links between others `unrated`. `CLOCKS` shows whose it is.
 - A clock so far off that receptions miss the sender's logs makes a link `weak`, and not `disputed`.
 - All forwarders must log one name for each radio, even if it sends under several SSIDs.
+- If tens of thousands of one station's logs list a frame at the same moment, a report that includes that
+  moment needs hundreds of megabytes, and may get `ERR busy`.
 - Stop the server before copying, moving or restoring its data folder.
 
 ## What's proved
