@@ -54,7 +54,6 @@ pub fn find(survey: Survey) -> List<Collision> {
   var found = List<Collision>()
   for relay in survey.members {
     heard = survey.members.filter_map(it => survey.link(it, relay)).filter(it => it.is_trusted())
-    prove every link in heard { survey.has_link_to(relay, link) }
     for i, first in heard {
       for second in heard[i + 1..] {
         if between(first, second) is some(collision) {

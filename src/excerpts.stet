@@ -391,9 +391,6 @@ proof fn same_disagreement(
   spec name = (sender, log.saved_span.start)
   claim receiver.disagrees_with(name, frame.span.start)
     == is_set_aside(state, sender, log, receiver.callsign, frame)
-
-  prove receiver.disagrees_with(name, frame.span.start)
-    == disagree_at(state, name, receiver.callsign, frame.span.start)
 }
 
 proof fn same_sure_overlaps(

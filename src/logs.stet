@@ -122,8 +122,8 @@ pub fn StationLog.extends(self, shorter: StationLog) -> Bool {
   claim result == @is_longer_copy_of(shorter) by {
     // Every log keeps its entries sorted, so one pass finds them all.
     ends_are_in_order(@sent)
-    ends_are_in_order(shorter.sent)
-    prove agree_on_order(@sent, shorter.sent)
+    ends_are_in_order(shorter.sent)            // Transmissions are in order of their ends.
+    prove agree_on_order(@sent, shorter.sent)  // So both logs have them the same way round.
     prove agree_on_order(@heard, shorter.heard)
   }
 

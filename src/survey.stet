@@ -223,10 +223,6 @@ pub fn Survey.known_links(self) -> List<Link> {
   known
 }
 
-pub spec fn Survey.has_link_to(self, receiver: Callsign, link: Link) -> Bool {
-  any key, it in @links { key.1 == receiver and identical(it, link) }
-}
-
 pub spec fn Survey.has_overlap(self, sender: Callsign, other: Callsign) -> Bool {
   any _, link in @links { link.sender == sender and link.together.has(other) }
 }
