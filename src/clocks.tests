@@ -1,11 +1,9 @@
-import ./channel { call }
+import ./clubs { clock_lines, links_to_relay, Member, member, report, state_of, survey_of }
 import ./links { Tally }
 import ./logs { Reception }
 import ./model { Model }
-import ./schedules {
-  Burst, bursts, clock_lines, hearing, links_to_relay, log, member, report, seconds, steady,
-}
-import ./worlds { Conditions, Member, names, random_world, state_of, survey_of }
+import ./sample_logs { Burst, bursts, call, hearing, log, seconds, steady }
+import ./worlds { Conditions, random_world }
 
 const ann_heard = bursts("K1ANN", 20, from: 104)
 const bob_heard = bursts("K1BOB", 20, from: 103)
@@ -17,9 +15,11 @@ fn club(
   relay: StationLog = log(heard: at_relay),
   wander: ClockError? = 30,
 ) -> List<Member> {
+  from_ann = ann_heard + bursts("K1ANN", 6, from: 1004)
+  from_bob = bob_heard + bursts("K1BOB", 6, from: bobs_last)
   [
-    member("K1ANN", [steady(ann_heard + bursts("K1ANN", 6, from: 1004), wander: wander)]),
-    member("K1BOB", [steady(bob_heard + bursts("K1BOB", 6, from: bobs_last), wander: wander)]),
+    member("K1ANN", [log(from_ann, clock_error: 5000, wander: wander)]),
+    member("K1BOB", [log(from_bob, clock_error: 5000, wander: wander)]),
     member("W1RLY", [relay]),
   ]
 }
@@ -159,7 +159,7 @@ test "a log is set only if that lowers its error" {
   (clock_error, expected) =
     each((80, "set=0 conflict=0 fast=none"), (81, "set=1 conflict=0 fast=0..0"))
   members = [
-    member("K1ANN", [steady(ann_heard, clock_error: clock_error)]),
+    member("K1ANN", [log(ann_heard, clock_error: clock_error, wander: 30)]),
     member("W1RLY", [log(heard: hearing(ann_heard))]),
   ]
   expect clock_lines(members)[0] == "K1ANN logs=1 {expected} error=80 disagrees=none"
@@ -216,7 +216,7 @@ test "an honest log is never in conflict, and its times are truly within its new
   state = state_of(world.members())
   clocks = Clocks(state, timing.all_time)
   for shift in world.shifts {
-    (station, start) = (call(names[shift.station]), shift.reading(shift.span.start) * world.tick)
+    (station, start) = (shift.station, shift.reading(shift.span.start) * world.tick)
     [span] =
       state.spans_overlapping(station, Span { start, end: start + 1 }) else panic("it was saved")
     expect state.read_log(station, span, saved => clocks.verdict(station, saved)) is not :conflict

@@ -1,4 +1,4 @@
-import ./channel { call }
+import ./sample_logs { call }
 
 fn suffers(together: (Size, Size), clear: (Size, Size)) -> Bool {
   side = Side {

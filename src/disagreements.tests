@@ -1,8 +1,7 @@
-import ./channel { call }
+import ./clubs { links_to_relay, Member, member, report, survey_of }
 import ./logs { StationLog, Transmission }
-import ./schedules { bursts, hearing, links_to_relay, log, member, report, seconds }
+import ./sample_logs { bursts, call, hearing, log, seconds }
 import ./timing { Span }
-import ./worlds { Member, survey_of }
 
 const early = seconds(0, 4000)
 const late = seconds(4000, 5000)

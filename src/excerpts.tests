@@ -1,6 +1,6 @@
-import ./channel { call }
 import ./links { Link, Tally }
 import ./logs { Reception, StationLog, Transmission }
+import ./sample_logs { call }
 import ./survey { Survey }
 import ./timing { ClockError, Time }
 

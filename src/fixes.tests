@@ -1,6 +1,5 @@
-import ./channel { call }
-import ./schedules { Burst, bursts, hearing, log, member, seconds, steady }
-import ./worlds { Member, state_of }
+import ./clubs { Member, member, state_of }
+import ./sample_logs { Burst, bursts, call, hearing, log, seconds, steady }
 
 // The range of Ann's first log.
 fn anns_range(club: [Member]) -> (Int, Int)? {
@@ -52,6 +51,6 @@ test "there's no fix if a second transmission in that log could be it" {
 
 test "a copy in the sender's next log doesn't spoil a fix" {
   retry = Burst { ..one[0], span: seconds(111, 112) }
-  next = steady([retry], span: seconds(111, 200), clock_error: 60_000)
+  next = log([retry], span: seconds(111, 200), clock_error: 60_000, wander: 30)
   expect at_relay([steady(one, span: seconds(0, 111)), next], hearing(one)) == (-50, 50)
 }

@@ -1,8 +1,7 @@
 import ./callsigns
-import ./logs { StationLog }
-import ./schedules { Burst, hearing, links_to_relay, member, report, seconds, steady }
+import ./clubs { links_to_relay, Member, member, report }
+import ./sample_logs { Burst, hearing, log, seconds }
 import ./timing { ClockError }
-import ./worlds { Member }
 
 const ann = callsigns.parse("K1ANN") else panic("it's a callsign")
 const bob = callsigns.parse("K1BOB") else panic("it's a callsign")
@@ -47,14 +46,7 @@ fn try_at(sender: Callsign, first: Size, later_by: Size = 0) -> Burst {
   Burst { sender, span: seconds(first + later_by, first + later_by + 1), frame: u32(first) }
 }
 
-fn hour_log(
-  sent: [Burst],
-  heard: [Burst],
-  error: ClockError = 20,
-  wander: ClockError? = none,
-) -> StationLog {
-  steady(sent, hearing(heard), seconds(0, 3600), error, wander)
-}
+const hour = seconds(0, 3600)
 
 // The relay loses every second packet of Ann's, and hears its retry. It loses a quarter of Bob's.
 fn club_with_retries(
@@ -67,9 +59,9 @@ fn club_with_retries(
   from_bob = List.filled_by(40, i => try_at(bob, 60 + 60 * i))
   at_relay = got_through + from_bob.filter(it => it.frame % 240 != 0)
   [
-    member("K1ANN", [hour_log(got_through + lost, from_bob, anns_error, anns_wander)]),
-    member("K1BOB", [hour_log(from_bob, [])]),
-    member("W1RLY", [hour_log([], at_relay, relays_error)]),
+    member("K1ANN", [log(got_through + lost, hearing(from_bob), hour, anns_error, anns_wander)]),
+    member("K1BOB", [log(from_bob, [], hour)]),
+    member("W1RLY", [log([], hearing(at_relay), hour, relays_error)]),
   ]
 }
 
@@ -95,8 +87,8 @@ test "a link is unrated if it would be weak with all its repeated frames lost" {
   got_through = List.filled_by(count, i => try_at(ann, 30 + 60 * i))
     + [try_at(ann, 1000, later_by: 4), try_at(ann, 1100, later_by: 4)]
   club = [
-    member("K1ANN", [hour_log(got_through + [try_at(ann, 1000), try_at(ann, 1100)], [], 5000)]),
-    member("W1RLY", [hour_log([], got_through)]),
+    member("K1ANN", [log(got_through + [try_at(ann, 1000), try_at(ann, 1100)], [], hour, 5000)]),
+    member("W1RLY", [log([], hearing(got_through), hour)]),
   ]
   expect links_to_relay(club) == [expected]
 }
@@ -126,8 +118,8 @@ test "a link that really loses a quarter of its frames is never good" (
   }
 
   club = [
-    member("K1ANN", [hour_log(got_through + lost, [], 1000 * anns)]),
-    member("W1RLY", [hour_log([], got_through, 1000 * relays)]),
+    member("K1ANN", [log(got_through + lost, [], hour, 1000 * anns)]),
+    member("W1RLY", [log([], hearing(got_through), hour, 1000 * relays)]),
   ]
   is_weak = 4 * lost.size >= got_through.size + lost.size
   expect not (is_weak and links_to_relay(club)[0].contains(" good "))

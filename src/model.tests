@@ -1,10 +1,10 @@
 // A plain model of the reports. It follows the words of README.md and NOTES.md, scans every entry
 // of the whole logs, and calls none of the code that it checks.
 import ./callsigns { Callsign }
+import ./clubs { Member }
 import ./links { Tally }
 import ./logs { Reception, StationLog, Transmission }
 import ./timing { Span }
-import ./worlds { Member }
 
 pub data Model { members: List<Keeper>, period: Span }
 

@@ -1,8 +1,7 @@
-import ./channel { call }
+import ./clubs { links_to_relay, Member, member, report, survey_of }
 import ./links { Tally }
 import ./logs { Reception }
-import ./schedules { bursts, hearing, links_to_relay, log, member, report, seconds }
-import ./worlds { Member, survey_of }
+import ./sample_logs { bursts, call, hearing, log, seconds }
 import ./timing
 
 const from_ann = bursts("K1ANN", 40, from: 1)

@@ -1,7 +1,8 @@
 import ./callsigns
+import ./clubs { state_of }
 import ./logs { Transmission }
 import ./reports
-import ./worlds { Conditions, random_world, state_of }
+import ./worlds { Conditions, random_world }
 
 const ann = callsigns.parse("K1ANN") else panic("it's a callsign")
 const bob = callsigns.parse("K1BOB") else panic("it's a callsign")

@@ -1,17 +1,19 @@
-import ./channel { call }
+import ./clubs { Member, survey_of }
 import ./links { Tally }
 import ./logs { Reception, StationLog, Transmission }
 import ./model { Model, tally }
+import ./sample_logs { call }
 import ./timing { Span }
 import ./used_logs
-import ./worlds { clash, Conditions, Member, names, random_world, survey_of }
+import ./worlds { clash, Conditions, random_world }
 
 test "the map agrees with what really happened" (seed: u64) {
   world = random_world(seed, Conditions { steady: each(false, true) })
   survey = survey_of(world.members(), each(timing.all_time, world.period))
-  for sender in 0..world.conditions.stations {
-    for receiver in 0..world.conditions.stations {
-      link = survey.link(call(names[sender]), call(names[receiver])) else continue
+  bursts = world.fates.map(it => it.burst)
+  for sender in world.stations {
+    for receiver in world.stations {
+      link = survey.link(sender, receiver) else continue
       expect link.strays == 0
       if not world.paths.has((sender, receiver)) {
         expect not link.grade().is_heard
@@ -19,17 +21,15 @@ test "the map agrees with what really happened" (seed: u64) {
       }
 
       // A station that was never heard can spoil a frame that seems to be in the clear.
-      knows_all_rivals = world.paths.all(((from, to)) => {
-        to != receiver or survey.grade(call(names[from]), call(names[to])).is_heard
-      })
+      knows_all_rivals =
+        world.paths.all(((from, to)) => { to != receiver or survey.grade(from, to).is_heard })
 
       if knows_all_rivals { expect link.clear.missed == 0 }
 
-      own = world.bursts.filter(it => it.station == sender)
-      for other in 0..world.conditions.stations {
-        clashes =
-          own.count(it => world.bursts.any(b => b.station == other and clash(b.span, it.span)))
-        expect link.together_with(call(names[other])).chances <= clashes
+      own = bursts.filter(it => it.sender == sender)
+      for other in world.stations {
+        clashes = own.count(it => bursts.any(b => b.sender == other and clash(b.span, it.span)))
+        expect link.together_with(other).chances <= clashes
       }
     }
   }

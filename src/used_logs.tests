@@ -1,4 +1,4 @@
-import ./channel { call }
+import ./sample_logs { call }
 import ./timing { Time }
 
 const whole = Span { start: 100, end: 200 }

@@ -1,26 +1,25 @@
 // Random channels, where the test knows what really happened and the server sees only the logs.
 import random
 import ./callsigns { Callsign }
-import ./channel { call }
-import ./excerpts { Excerpt }
-import ./logs { Reception, StationLog, Transmission }
-import ./state { State }
-import ./survey { Survey }
+import ./clubs { Member }
+import ./logs { Reception, StationLog }
+import ./sample_logs { Burst, call, log }
 import ./timing { ClockError, Span }
 
-pub const names = ["A", "B", "C", "D", "E"]
+const names = ["A", "B", "C", "D", "E"]
 
 // These are true times, in ticks. Each shift is one log, whose clock is `offset` ahead. A steady
 // one starts `wander` behind that, and ends as far ahead of it.
 pub data Shift {
-  station: Size,
+  station: Callsign,
   span: Span,
   clock_error: ClockError,
   offset: Int,
   wander: ClockError? = none,
 }
 
-pub data Burst { station: Size, listed_in: List<Shift>, span: Span, frame: u32, fades_at: Set<Int> }
+// What became of a burst.
+pub data Fate { burst: Burst, listed_in: List<Shift> = [], fades_at: Set<Callsign> }
 
 pub data Conditions {
   stations: Size = 4,
@@ -36,22 +35,24 @@ pub data Conditions {
 pub data World {
   conditions: Conditions,
   tick: Int,  // In milliseconds. A long one takes the clock errors close to their limit.
+  stations: List<Callsign>,
   shifts: List<Shift> = [],
-  bursts: List<Burst> = [],
-  paths: Set<(Size, Size)> = Set(),
+  fates: List<Fate> = [],
+  paths: Set<(Callsign, Callsign)> = Set(),
   period: Span = timing.all_time,  // What the club asks about.
 }
 
 pub fn random_world(seed: u64, conditions: Conditions = Conditions {}) -> World {
   var rng = random.new(seed)
-  var world = World { conditions, tick: if rng.below(2) == 0 { 1 } else { 5000 } }
-  for station in 0..conditions.stations {
-    for other in 0..conditions.stations {
+  stations = names[..conditions.stations].map(it => call(it))
+  var world = World { conditions, stations, tick: if rng.below(2) == 0 { 1 } else { 5000 } }
+  for station in stations {
+    for other in stations {
       if other != station and rng.below(3) > 0 { world.paths.add((station, other)) }
     }
 
-    fade_percents = List.filled_by(conditions.stations, _ => {
-      if conditions.fading { rng.below(2) * rng.below(50) } else { 0 }
+    fade_percents = Map.of(stations, it => {
+      (it, if conditions.fading { rng.below(2) * rng.below(50) } else { 0 })
     })
 
     // The clock's offset stays within each log's error, which is often just enough.
@@ -89,16 +90,10 @@ pub fn random_world(seed: u64, conditions: Conditions = Conditions {}) -> World 
         // A frame that outlasts its log may be nearly as long as the longest.
         if now > shift.span.end { now += rng.below(2) * rng.below(90) }
         sending_until = now
-        world.bursts.push(Burst {
-          station,
-          listed_in: [],
-          span: Span { start, end: now },
-          frame: u32(rng.below(conditions.checksums)),
-          fades_at: Set.of(
-            List
-              .filled_by(conditions.stations, i => i)
-              .filter(i => rng.below(100) < fade_percents[i])
-          ),
+        frame = u32(rng.below(conditions.checksums))
+        world.fates.push(Fate {
+          burst: Burst { sender: station, span: Span { start, end: now }, frame },
+          fades_at: Set.of(stations.filter(it => rng.below(100) < fade_percents[it])),
         })
       }
 
@@ -118,10 +113,11 @@ pub fn random_world(seed: u64, conditions: Conditions = Conditions {}) -> World 
 // leaves one out isn't honest, since a retry could give a wrong fix.
 fn World.list_bursts(edit self, edit rng: random.Rng) {
   may_leave_out = @conditions.wrong_clocks or not @conditions.steady
-  for edit burst in @bursts {
-    touched = @shifts.filter(it => it.station == burst.station and clash(it.span, burst.span))
+  for edit fate in @fates {
+    burst = fate.burst
+    touched = @shifts.filter(it => it.station == burst.sender and clash(it.span, burst.span))
     is_in_one = may_leave_out and rng.below(2) == 0
-    burst.listed_in = if is_in_one { [touched[rng.below(touched.size)]] } else { touched }
+    fate.listed_in = if is_in_one { [touched[rng.below(touched.size)]] } else { touched }
   }
 }
 
@@ -141,7 +137,7 @@ pub fn Shift.reading(self, time: Int) -> Int {
 
 // Mistakes are likeliest where a period begins or ends close to a frame or to the edge of a log.
 fn World.random_period(self, edit rng: random.Rng) -> Span {
-  spans = @shifts.map(it => it.span) + @bursts.map(it => it.span)
+  spans = @shifts.map(it => it.span) + @fates.map(it => it.burst.span)
   (one, other) = (spans[rng.below(spans.size)], spans[rng.below(spans.size)])
   start = max(min(one.start, other.start) - rng.below(12), 0)
   Span {
@@ -154,64 +150,43 @@ pub fn clash(a: Span, b: Span) -> Bool { max(a.start, b.start) < min(a.end, b.en
 
 // A frame that doesn't fade is lost only to a receiver that's off, transmitting, or hearing two at
 // once.
-fn World.delivers(self, burst: Burst, shift: Shift) -> Bool {
-  if burst.fades_at.has(shift.station) { return false }
+fn World.delivers(self, fate: Fate, shift: Shift) -> Bool {
+  if fate.fades_at.has(shift.station) { return false }
 
+  burst = fate.burst
   is_on = shift.span.start <= burst.span.start and burst.span.end < shift.span.end
-  is_on and @paths.has((burst.station, shift.station)) and not @bursts.any(other => {
+  is_on and @paths.has((burst.sender, shift.station)) and not @fates.any(it => {
+    other = it.burst
     clash(other.span, burst.span)
-      and other.station != burst.station
-      and (other.station == shift.station or @paths.has((other.station, shift.station)))
+      and other.sender != burst.sender
+      and (other.sender == shift.station or @paths.has((other.sender, shift.station)))
   })
 }
 
 fn World.log_of(self, shift: Shift) -> StationLog {
-  var sent = List<Transmission>(), heard = List<Reception>()
-  for burst in @bursts {
-    if burst.listed_in.has(shift) {
-      sent.push(Transmission { span: @by_clock(burst.span, shift), frame: burst.frame })
-    } else if @delivers(burst, shift) {
+  var sent = List<Burst>(), heard = List<Reception>()
+  for fate in @fates {
+    burst = fate.burst
+    if fate.listed_in.has(shift) {
+      sent.push(Burst { ..burst, span: @by_clock(burst.span, shift) })
+    } else if @delivers(fate, shift) {
       at = shift.reading(burst.span.end) * @tick
-      heard.push(Reception { sender: call(names[burst.station]), frame: burst.frame, at })
+      heard.push(Reception { sender: burst.sender, frame: burst.frame, at })
     }
   }
 
-  StationLog(
-    @by_clock(shift.span, shift),
-    shift.clock_error * @tick,
-    sent,
-    heard,
-    shift.wander.map(it => it * @tick),
-  )
+  wander = shift.wander.map(it => it * @tick)
+  log(sent, heard, @by_clock(shift.span, shift), shift.clock_error * @tick, wander)
 }
 
 fn World.by_clock(self, span: Span, shift: Shift) -> Span {
   Span { start: shift.reading(span.start) * @tick, end: shift.reading(span.end) * @tick }
 }
 
-// A station's logs, as it sent them.
-pub data Member { callsign: Callsign, logs: List<StationLog> }
-
 pub fn World.members(self) -> List<Member> {
-  count = @conditions.stations - if @conditions.outsider { 1 } else { 0 }
-  List.filled_by(count, i => Member {
-    callsign: call(names[i]),
-    logs: @shifts.filter(it => it.station == i).map(it => @log_of(it)),
+  count = @stations.size - if @conditions.outsider { 1 } else { 0 }
+  @stations[..count].map(callsign => Member {
+    callsign,
+    logs: @shifts.filter(it => it.station == callsign).map(it => @log_of(it)),
   })
-}
-
-pub fn state_of(members: [Member]) -> State {
-  var state = State()
-  for member in members {
-    for log in member.logs {
-      _ = state.apply(member.callsign, :add(log), Moment.from_seconds(1_800_000_000))
-    }
-  }
-
-  state
-}
-
-// Saves the logs and surveys them, as the server does.
-pub fn survey_of(members: [Member], period: Span) -> Survey {
-  Survey(Excerpt(state_of(members), period).stations())
 }

@@ -1,14 +1,19 @@
-// Logs that are written out by hand, for tests that need several logs or exact times.
+// How the tests build a log. One that's written out by hand, a channel's and a random world's all
+// come from `log`.
 import ./callsigns { Callsign }
-import ./channel { call }
 import ./logs { FrameId, Reception, StationLog, Transmission }
-import ./reports
 import ./timing { ClockError, Span }
-import ./worlds { Member, state_of, survey_of }
+
+pub fn call(word: Str) -> Callsign { callsigns.parse(word) else panic("it's a callsign") }
 
 pub fn seconds(start: Int, end: Int) -> Span { Span { start: start * 1000, end: end * 1000 } }
 
+// A frame on the air.
 pub data Burst { sender: Callsign, span: Span, frame: FrameId }
+
+pub fn Burst.moved(self, later_by: Int) -> Burst {
+  Burst { ..self, span: Span { start: @span.start + later_by, end: @span.end + later_by } }
+}
 
 // Frames of a second each, ten seconds apart. Each has its own checksum.
 pub fn bursts(sender: Str, count: Size, from: Int) -> List<Burst> {
@@ -24,36 +29,22 @@ pub fn hearing(heard: [Burst], late_by: Int = 0) -> List<Reception> {
   heard.map(it => Reception { sender: it.sender, frame: it.frame, at: it.span.end + late_by })
 }
 
-// It states a clock error of 20 ms.
 pub fn log(
   sent: [Burst] = [],
   heard: [Reception] = [],
   span: Span = seconds(0, 5000),
+  clock_error: ClockError = 20,
+  wander: ClockError? = none,
 ) -> StationLog {
-  StationLog(span, 20, sent.map(it => Transmission { span: it.span, frame: it.frame }), heard)
+  transmissions = sent.map(it => Transmission { span: it.span, frame: it.frame })
+  StationLog(span, clock_error, transmissions, heard, wander)
 }
 
+// A log with a loose but steady clock.
 pub fn steady(
   sent: [Burst] = [],
   heard: [Reception] = [],
   span: Span = seconds(0, 5000),
-  clock_error: ClockError = 5000,
-  wander: ClockError? = 30,
 ) -> StationLog {
-  StationLog(span, clock_error, log(sent, span: span).sent, heard, wander)
-}
-
-pub fn member(name: Str, logs: [StationLog]) -> Member { Member { callsign: call(name), logs } }
-
-pub fn report(kind: reports.Kind, members: [Member], period: Span = timing.all_time) -> List<Text> {
-  reports.lines(kind, survey_of(members, period))
-}
-
-pub fn clock_lines(members: [Member], period: Span = timing.all_time) -> List<Text> {
-  reports.clocks(state_of(members), period)
-}
-
-// The lines of LINKS for what W1RLY hears.
-pub fn links_to_relay(members: [Member], period: Span = timing.all_time) -> List<Text> {
-  report(:links, members, period).filter(line => line.contains(">W1RLY "))
+  log(sent, heard, span, clock_error: 5000, wander: 30)
 }
