@@ -1,6 +1,6 @@
 import ./clubs { links_to_relay, Member, member, report, survey_of }
-import ./logs { StationLog, Transmission }
-import ./sample_logs { bursts, call, hearing, log, seconds }
+import ./logs { StationLog }
+import ./sample_logs { bob, Burst, bursts, call, hearing, log, ms, seconds }
 import ./timing { Span }
 
 const early = seconds(0, 4000)
@@ -9,14 +9,16 @@ const late = seconds(4000, 5000)
 // Ann's clock is 2 s ahead in her second log. Before that, she and Bob lose `collisions` frames.
 fn club_with_a_slip(collisions: Size) -> List<Member> {
   (ann_early, ann_late) = (bursts("K1ANN", 300, from: 1), bursts("K1ANN", 8, from: 4005))
-  bob = bursts("K1BOB", 300, from: 5) + bursts("K1BOB", 8, from: 4005)
+  from_bob = bursts("K1BOB", 300, from: 5) + bursts("K1BOB", 8, from: 4005)
   [
     member("K1ANN", [
       log(ann_early + bursts("K1ANN", collisions, from: 3101), span: early),
       log(ann_late, span: late),
     ]),
-    member("K1BOB", [log(bob + bursts("K1BOB", collisions, from: 3101))]),
-    member("W1RLY", [log(heard: hearing(ann_early + bob) + hearing(ann_late, late_by: -2000))]),
+    member("K1BOB", [log(from_bob + bursts("K1BOB", collisions, from: 3101))]),
+    member("W1RLY", [
+      log(heard: hearing(ann_early + from_bob) + hearing(ann_late, late_by: -2000)),
+    ]),
   ]
 }
 
@@ -58,7 +60,7 @@ test "two logs disagree in a period that doesn't have the stray" {
 
 test "a frame that the sender's next log lists is no stray, however far that is from the period" {
   (first, next) = (bursts("K1ANN", 10, from: 1), bursts("K1ANN", 1, from: 4000))
-  poor_clock = StationLog(late, 5000, log(next, span: late).sent, [])
+  poor_clock = log(next, span: late, clock_error: 5000)
   club = [
     member("K1ANN", [log(first, span: early), poor_clock]),
     member("W1RLY", [log(heard: hearing(first) + hearing(next, late_by: -2000))]),
@@ -72,10 +74,10 @@ test "a frame across two of a rival's logs is held against it once, unless both 
   (first, second) = (bursts("K1ANN", 1, from: 3999), bursts("K1ANN", 1, from: 4000))
   heard = hearing(first, late_by: if is_first_wrong { -2000 } else { 0 })
     + hearing(second, late_by: if is_second_wrong { 2000 } else { 0 })
-  across = Transmission { span: seconds(3999, 4001), frame: 0 }
+  across = Burst { sender: bob, span: seconds(3999, 4001), frame: 0 }
   club = [
     member("K1ANN", [log(first, span: early), log(second, span: late)]),
-    member("K1BOB", [StationLog(seconds(0, 5000), 20, [across], [])]),
+    member("K1BOB", [log([across])]),
     member("W1RLY", [log(heard: heard)]),
   ]
   link =
@@ -89,18 +91,18 @@ type Slip = Int where -3 <= it <= 3  // How many seconds a log's clock is ahead.
 
 // Ann and Bob take turns, and the relay hears every frame. Each keeps three logs.
 test "a relay that hears every frame shows no loss and no overlap, however the clocks slip" (
-  ann: [Slip; 3],
-  bob: [Slip; 3],
-  relay: [Slip; 3],
+  anns: [Slip; 3],
+  bobs: [Slip; 3],
+  relays: [Slip; 3],
 ) {
   var club = [member("K1ANN", []), member("K1BOB", []), member("W1RLY", [])]
   for shift in 0..3 {
     start = 10 + 200 * shift
     span = seconds(start, start + 150)
     (from_ann, from_bob) = (bursts("K1ANN", 12, start + 10), bursts("K1BOB", 12, start + 12))
-    club[0].logs.push(slipped(log(from_ann, span: span), ann[shift]))
-    club[1].logs.push(slipped(log(from_bob, span: span), bob[shift]))
-    club[2].logs.push(slipped(log(heard: hearing(from_ann + from_bob), span: span), relay[shift]))
+    club[0].logs.push(slipped(from_ann, [], span, anns[shift]))
+    club[1].logs.push(slipped(from_bob, [], span, bobs[shift]))
+    club[2].logs.push(slipped([], from_ann + from_bob, span, relays[shift]))
   }
 
   survey = survey_of(club, each(timing.all_time, seconds(100, 450)))
@@ -110,16 +112,12 @@ test "a relay that hears every frame shows no loss and no overlap, however the c
   }
 }
 
-fn slipped(honest: StationLog, slip: Slip) -> StationLog {
+// The log of these true times, by a clock that has slipped.
+fn slipped(sent: [Burst], heard: [Burst], span: Span, slip: Slip) -> StationLog {
   ahead = 1000 * slip
-  StationLog(
-    moved(honest.span, ahead),
-    honest.clock_error,
-    honest.sent.map(it => Transmission { ..it, span: moved(it.span, ahead) }),
-    honest.heard.map(it => Reception { ..it, at: it.at + ahead }),
+  log(
+    sent.map(it => it.moved(ahead)),
+    hearing(heard, ahead),
+    ms(span.start + ahead, span.end + ahead),
   )
-}
-
-fn moved(span: Span, ahead: Int) -> Span {
-  Span { start: span.start + ahead, end: span.end + ahead }
 }

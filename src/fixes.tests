@@ -8,8 +8,8 @@ fn anns_range(club: [Member]) -> (Int, Int)? {
   ranges.get((call("K1ANN"), span.start)).map(it => (it.low, it.high))
 }
 
-fn at_relay(ann: [StationLog], heard: [Reception]) -> (Int, Int)? {
-  anns_range([member("K1ANN", ann), member("W1RLY", [log(heard: heard)])])
+fn at_relay(anns_logs: [StationLog], heard: [Reception]) -> (Int, Int)? {
+  anns_range([member("K1ANN", anns_logs), member("W1RLY", [log(heard: heard)])])
 }
 
 const one = bursts("K1ANN", 1, from: 104)
@@ -20,8 +20,8 @@ test "a fix serves a steady sender or a steady receiver, and no other log" {
   expect at_relay([log(one)], hearing(one)) is none
 
   relayed = bursts("W1RLY", 1, from: 101)
-  ann = member("K1ANN", [steady(heard: hearing(relayed, late_by: 3000))])
-  expect anns_range([ann, member("W1RLY", [log(relayed)])]) == (2950, 3050)
+  listener = member("K1ANN", [steady(heard: hearing(relayed, late_by: 3000))])
+  expect anns_range([listener, member("W1RLY", [log(relayed)])]) == (2950, 3050)
 }
 
 test "a frame has to end within both clock errors, and a range stays within the log's own" {

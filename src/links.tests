@@ -1,10 +1,6 @@
-import ./callsigns
 import ./clubs { links_to_relay, Member, member, report }
-import ./sample_logs { Burst, hearing, log, seconds }
+import ./sample_logs { ann, bob, Burst, hearing, log, seconds }
 import ./timing { ClockError }
-
-const ann = callsigns.parse("K1ANN") else panic("it's a callsign")
-const bob = callsigns.parse("K1BOB") else panic("it's a callsign")
 
 test "a link is graded on its frames in the clear" {
   (receptions, chances, missed, expected) = each(

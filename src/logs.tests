@@ -1,6 +1,5 @@
-import ./callsigns
+import ./sample_logs { ann }
 
-const ann = callsigns.parse("K1ANN") else panic("it's a callsign")
 const whole = Span { start: 100, end: 200 }
 
 fn sent(start: Time, end: Time) -> Transmission {

@@ -33,9 +33,10 @@ test "an outsider's frame has to have surely ended during the lost one" {
 }
 
 test "any member's log can show the outsider, if the relay has ever heard it" {
-  bob = member("K1BOB", [log(heard: outsider(ends_after: 500))])
-  expect links_to_relay(ann_and_relay(hearing(bursts("N0OUT", 1, from: 899))) + [bob])[0] == sound
-  expect links_to_relay(ann_and_relay([]) + [bob])[0] == weak
+  witness = member("K1BOB", [log(heard: outsider(ends_after: 500))])
+  expect links_to_relay(ann_and_relay(hearing(bursts("N0OUT", 1, from: 899))) + [witness])[0]
+    == sound
+  expect links_to_relay(ann_and_relay([]) + [witness])[0] == weak
 }
 
 type Inside = Int where 41 <= it <= 959  // Milliseconds into a frame, beyond any doubt.

@@ -1,102 +1,99 @@
-import ./callsigns
-import ./clubs { state_of }
-import ./logs { Transmission }
+import ./clubs { state_of, today }
 import ./reports
+import ./sample_logs { ann, bob, log, ms, ticks }
 import ./worlds { Conditions, random_world }
 
-const ann = callsigns.parse("K1ANN") else panic("it's a callsign")
-const bob = callsigns.parse("K1BOB") else panic("it's a callsign")
-const today = Moment.from_seconds(1_800_000_000)
-
-fn log_of(start: timing.Time, end: timing.Time, entries: Size = 0) -> StationLog {
-  sent = List.filled_by(entries, i => {
-    Transmission { span: Span { start: start + i, end: start + i + 1 }, frame: 0 }
-  })
-
-  StationLog(Span { start, end }, 0, sent, [])
+// A log with this many entries at its start.
+fn log_with(entries: Size, span: Span) -> StationLog {
+  log(ticks("K1ANN", List.filled_by(entries, i => span.start + i + 1)), span: span)
 }
 
 test "a station's quota is its own, and withdrawing logs frees it" {
   quota = Quota { logs: 2, entries: 5 }
   var state = State {}
-  expect state.add_log(ann, log_of(0, 10, 4), today, quota) == :saved
-  expect state.add_log(ann, log_of(10, 20, 2), today, quota) fails :quota
-  expect state.add_log(ann, log_of(10, 20, 1), today, quota) == :saved
-  expect state.add_log(ann, log_of(20, 30), today, quota) fails :quota
-  expect state.add_log(ann, log_of(10, 20, 1), today, quota) == :duplicate
-  expect state.add_log(bob, log_of(0, 10, 5), today, quota) == :saved
+  expect state.add_log(ann, log_with(4, ms(0, 10)), today, quota) == :saved
+  expect state.add_log(ann, log_with(2, ms(10, 20)), today, quota) fails :quota
+  expect state.add_log(ann, log_with(1, ms(10, 20)), today, quota) == :saved
+  expect state.add_log(ann, log_with(0, ms(20, 30)), today, quota) fails :quota
+  expect state.add_log(ann, log_with(1, ms(10, 20)), today, quota) == :duplicate
+  expect state.add_log(bob, log_with(5, ms(0, 10)), today, quota) == :saved
 
   expect state.forget(ann, Span { start: 0, end: 10 }) == 1
-  expect state.add_log(ann, log_of(20, 30, 4), today, quota) == :saved
+  expect state.add_log(ann, log_with(4, ms(20, 30)), today, quota) == :saved
 }
 
 test "an extended log counts against the quota in place of the shorter one" {
   quota = Quota { logs: 2, entries: 5 }
   var state = State {}
-  expect state.add_log(ann, log_of(0, 10, 1), today, quota) == :saved
-  expect state.add_log(ann, log_of(10, 20, 3), today, quota) == :saved
-  expect state.add_log(ann, log_of(10, 30, 5), today, quota) fails :quota
-  expect state.add_log(ann, log_of(10, 30, 4), today, quota) == :extended
-  expect state.add_log(ann, log_of(10, 40, 4), today, quota) == :extended
-  expect state.add_log(ann, log_of(40, 50), today, quota) fails :quota
+  expect state.add_log(ann, log_with(1, ms(0, 10)), today, quota) == :saved
+  expect state.add_log(ann, log_with(3, ms(10, 20)), today, quota) == :saved
+  expect state.add_log(ann, log_with(5, ms(10, 30)), today, quota) fails :quota
+  expect state.add_log(ann, log_with(4, ms(10, 30)), today, quota) == :extended
+  expect state.add_log(ann, log_with(4, ms(10, 40)), today, quota) == :extended
+  expect state.add_log(ann, log_with(0, ms(40, 50)), today, quota) fails :quota
   expect state.holdings(ann) == Holdings { logs: 2, entries: 5, span: Span { start: 0, end: 40 } }
 }
 
 test "all the stations share the room, and withdrawing logs frees it" {
   room = 2 * bytes_per_log + 5 * bytes_per_entry
   var state = State {}
-  expect state.apply(ann, :add(log_of(0, 10, 3)), today, room) == :saved
-  expect state.apply(bob, :add(log_of(0, 10, 3)), today, room) fails :full
-  expect state.apply(bob, :add(log_of(0, 10, 1)), today, room) == :saved
-  expect state.apply(bob, :add(log_of(10, 20)), today, room) fails :full
-  expect state.apply(bob, :add(log_of(0, 20, 3)), today, room) fails :full
-  expect state.apply(bob, :add(log_of(0, 20, 2)), today, room) == :extended
+  expect state.apply(ann, :add(log_with(3, ms(0, 10))), today, room) == :saved
+  expect state.apply(bob, :add(log_with(3, ms(0, 10))), today, room) fails :full
+  expect state.apply(bob, :add(log_with(1, ms(0, 10))), today, room) == :saved
+  expect state.apply(bob, :add(log_with(0, ms(10, 20))), today, room) fails :full
+  expect state.apply(bob, :add(log_with(3, ms(0, 20))), today, room) fails :full
+  expect state.apply(bob, :add(log_with(2, ms(0, 20))), today, room) == :extended
 
-  expect state.apply(bob, :add(log_of(0, 20, 2)), today, room: 0) == :duplicate
+  expect state.apply(bob, :add(log_with(2, ms(0, 20))), today, room: 0) == :duplicate
   expect state.apply(ann, :forget(timing.all_time), today, room: 0) == :forgot(1)
-  expect state.apply(bob, :add(log_of(20, 30, 3)), today, room) == :saved
+  expect state.apply(bob, :add(log_with(3, ms(20, 30))), today, room) == :saved
 }
 
 test "only logs that are wholly inside the span are withdrawn" {
   var state = State {}
-  for start in [0, 10, 20, 30] { _ = state.add_log(ann, log_of(start, start + 10), today) }
+  for start in [0, 10, 20, 30] {
+    _ = state.add_log(ann, log_with(0, ms(start, start + 10)), today)
+  }
+
   expect state.forget(ann, Span { start: 1, end: 39 }) == 2
   expect state.holdings(ann) == Holdings { logs: 2, entries: 0, span: Span { start: 0, end: 40 } }
 }
 
 test "the store refuses overlapping logs, whatever adds them" {
   var before = State {}
-  _ = before.add_log(ann, log_of(10, 20), today)
+  _ = before.add_log(ann, log_with(0, ms(10, 20)), today)
 
   (start, end, is_allowed) = each((0, 10, true), (0, 11, false), (19, 30, false), (20, 30, true))
   var after = copy before, tx = saved_state.fake_tx("", today)
-  after.logs.insert((ann, start), log_of(start, end))
+  after.logs.insert((ann, start), log_with(0, ms(start, end)))
   saved_state.run_rules(before, after, edit tx)
   expect (tx.broken_rule is none) == is_allowed
 }
 
 test "the store lets a log grow, but not lose an entry or reach into the next" {
   var before = State {}
-  for start in [10, 30] { _ = before.add_log(ann, log_of(start, start + 10, 2), today) }
+  for start in [10, 30] {
+    _ = before.add_log(ann, log_with(2, ms(start, start + 10)), today)
+  }
 
   (end, entries, is_allowed) =
     each((21, 2, true), (30, 3, true), (31, 2, false), (30, 1, false), (19, 2, false))
   var after = copy before, tx = saved_state.fake_tx("", today)
-  after.logs.put((ann, 10), log_of(10, end, entries))
+  after.logs.put((ann, 10), log_with(entries, ms(10, end)))
   saved_state.run_rules(before, after, edit tx)
   expect (tx.broken_rule is none) == is_allowed
 }
 
 test "the store refuses to edit a saved log, but lets it be removed" {
   var before = State {}
-  _ = before.add_log(ann, log_of(10, 20, 2), today)
+  _ = before.add_log(ann, log_with(2, ms(10, 20)), today)
 
   is_removed = each(true, false)
   var after = copy before, tx = saved_state.fake_tx("", today)
   if is_removed {
     after.logs.remove((ann, 10))
   } else {
-    after.logs.put((ann, 10), log_of(10, 20, 1))
+    after.logs.put((ann, 10), log_with(1, ms(10, 20)))
   }
 
   saved_state.run_rules(before, after, edit tx)
@@ -105,12 +102,14 @@ test "the store refuses to edit a saved log, but lets it be removed" {
 
 test "the store still checks a change that also removes logs" {
   var before = State {}
-  for start in [10, 30, 50, 70] { _ = before.add_log(ann, log_of(start, start + 10, 2), today) }
+  for start in [10, 30, 50, 70] {
+    _ = before.add_log(ann, log_with(2, ms(start, start + 10)), today)
+  }
 
-  log = each(log_of(15, 25), log_of(10, 20, 1))
+  added = each(log_with(0, ms(15, 25)), log_with(1, ms(10, 20)))
   var after = copy before, tx = saved_state.fake_tx("", today)
   for start in [50, 70] { after.logs.remove((ann, start)) }
-  after.logs.put((ann, log.span.start), log)
+  after.logs.put((ann, added.span.start), added)
   saved_state.run_rules(before, after, edit tx)
   expect tx.broken_rule is not none
 }

@@ -1,35 +1,12 @@
-import ./callsigns
-import ./logs { Reception, StationLog, Transmission }
-import ./timing { Offset, Time }
-import ./used_logs { Setting }
-
-const ann = callsigns.parse("K1ANN") else panic("it's a callsign")
-const bob = callsigns.parse("K1BOB") else panic("it's a callsign")
+import ./sample_logs { ann, bob, sample_frame, used_log }
 
 // With the 20 ms of Bob's logs, the slack is 30 ms.
 const from_ann = Frame {
   sender: ann,
   log_start: 0,
-  id: 7,
+  id: sample_frame,
   span: Span { start: 1000, end: 2000 },
   clock_error: 10,
-}
-
-fn log_of(
-  start: Time,
-  end: Time,
-  sent: [(Time, Time)] = [],
-  heard: [Time] = [],
-  error: ClockError = 20,
-  fast: Offset = 0,
-) -> UsedLog {
-  saved = StationLog(
-    Span { start, end },
-    error,
-    sent.map(it => Transmission { span: Span { start: it.0, end: it.1 }, frame: 9 }),
-    heard.map(at => Reception { sender: ann, frame: 7, at }),
-  )
-  UsedLog(saved, Setting { fast, clock_error: error })
 }
 
 fn station(callsign: Callsign, logs: List<UsedLog>) -> Station {
@@ -39,42 +16,45 @@ fn station(callsign: Callsign, logs: List<UsedLog>) -> Station {
 fn at_bob(logs: List<UsedLog>) -> Outcome { station(bob, logs).outcome(from_ann) }
 
 test "a frame is heard if it's logged at its end, give or take the slack" {
-  expect at_bob([log_of(0, 9000, heard: [each(1970, 2000, 2030)])]) == :heard
-  expect at_bob([log_of(0, 9000, heard: [1969, 2031])]) == :missed
+  expect at_bob([used_log(0, 9000, heard: [each(1970, 2000, 2030)])]) == :heard
+  expect at_bob([used_log(0, 9000, heard: [1969, 2031])]) == :missed
 }
 
 test "another frame, or another sender's, doesn't count" {
   frame = each(
-    Frame { ..from_ann, id: 6 },
-    Frame { ..from_ann, id: 8 },
+    Frame { ..from_ann, id: sample_frame - 1 },
+    Frame { ..from_ann, id: sample_frame + 1 },
     Frame { ..from_ann, sender: bob },
   )
-  expect station(bob, [log_of(0, 9000, heard: [2000])]).outcome(frame) == :missed
+  expect station(bob, [used_log(0, 9000, heard: [2000])]).outcome(frame) == :missed
 }
 
 test "a receiver that may have been off for any of a frame doesn't miss it" {
-  expect at_bob([log_of(970, 2031)]) == :missed
+  expect at_bob([used_log(970, 2031)]) == :missed
   expect at_bob([]) == :off
-  expect at_bob([each(log_of(971, 9000), log_of(0, 2030), log_of(0, 500), log_of(3000, 9000))])
-    == :off
-  expect at_bob([log_of(0, 1400), log_of(1600, 9000)]) == :off
+  expect at_bob([
+    each(used_log(971, 9000), used_log(0, 2030), used_log(0, 500), used_log(3000, 9000)),
+  ]) == :off
+  expect at_bob([used_log(0, 1400), used_log(1600, 9000)]) == :off
 }
 
 test "a receiver that may have been transmitting doesn't miss a frame" {
-  expect at_bob([log_of(0, 9000, sent: [(500, 970), (2030, 2500)])]) == :missed
-  expect at_bob([log_of(0, 9000, sent: [each((500, 971), (2029, 2500), (1400, 1401), (0, 9000))])])
-    == :transmitting
+  expect at_bob([used_log(0, 9000, sent: [(500, 970), (2030, 2500)])]) == :missed
+  expect at_bob([
+    used_log(0, 9000, sent: [each((500, 971), (2029, 2500), (1400, 1401), (0, 9000))]),
+  ]) == :transmitting
 }
 
 test "a transmission in a neighboring log counts, by that log's clock error" {
-  expect at_bob([log_of(0, 600, sent: [(400, 600)], error: 500), log_of(600, 9000)])
+  expect at_bob([used_log(0, 600, sent: [(400, 600)], error: 500), used_log(600, 9000)])
     == :transmitting
 }
 
 test "a frame that a neighboring log may list isn't a miss" {
   (at, expected) = each((489, Outcome.missed), (490, Outcome.misplaced))
-  expect at_bob([log_of(0, 600, heard: [at], error: 1500), log_of(600, 9000)]) == expected
-  expect at_bob([log_of(0, 3000), log_of(3000, 9000, heard: [4000 - at], error: 1500)]) == expected
+  expect at_bob([used_log(0, 600, heard: [at], error: 1500), used_log(600, 9000)]) == expected
+  expect at_bob([used_log(0, 3000), used_log(3000, 9000, heard: [4000 - at], error: 1500)])
+    == expected
 }
 
 test "an overlap is certain only if no clock error could undo it" {
@@ -87,26 +67,26 @@ test "an overlap is certain only if no clock error could undo it" {
     ((1970, 2500), Overlap.possible),
     ((2030, 2500), Overlap.apart),
   )
-  expect station(bob, [log_of(0, 9000, sent: [sent])]).overlap(from_ann) == expected
+  expect station(bob, [used_log(0, 9000, sent: [sent])]).overlap(from_ann) == expected
 }
 
 test "a retry is judged by itself, unless a reception could be of either copy" {
   sender = station(ann, [
-    log_of(0, 5000, sent: [(100, 200), (900, 1000)]),
-    log_of(5000, 9000, sent: [(5000, 5100)]),
+    used_log(0, 5000, sent: [(100, 200), (900, 1000)]),
+    used_log(5000, 9000, sent: [(5000, 5100)]),
   ])
   expect sender.frames().map(frame => frame.repeat_gap) == [760, 760, 4060]
 
-  receiver = station(bob, [log_of(0, 9000, heard: [2030])])
+  receiver = station(bob, [used_log(0, 9000, heard: [2030])])
   expect receiver.outcome(Frame { ..from_ann, repeat_gap: 41 }) == :heard
   expect receiver.outcome(Frame { ..from_ann, repeat_gap: 40 }) == :repeated
 }
 
 test "a reception could be of a copy in a log with a worse clock, even past a nearer copy" {
   sender = station(ann, [
-    log_of(0, 5000, sent: [(2900, 3000)], error: 2000),
-    log_of(5000, 9000, sent: [(5000, 5100), (6900, 7000), (8000, 8100)]),
-    log_of(9000, 20_000, sent: [(14_900, 15_000)], error: 7000),
+    used_log(0, 5000, sent: [(2900, 3000)], error: 2000),
+    used_log(5000, 9000, sent: [(5000, 5100), (6900, 7000), (8000, 8100)]),
+    used_log(9000, 20_000, sent: [(14_900, 15_000)], error: 7000),
   ])
   expect sender.frames().map(frame => frame.repeat_gap) == [80, 80, 980, -120, -120]
 }
@@ -114,29 +94,29 @@ test "a reception could be of a copy in a log with a worse clock, even past a ne
 // ## Logs that are set
 
 test "a set log covers only the part of its moved span that's inside its saved one" {
-  expect at_bob([log_of(970, 5031, fast: 3000)]) == :missed
-  expect at_bob([each(log_of(971, 5031, fast: 3000), log_of(970, 5030, fast: 3000))]) == :off
-  expect at_bob([log_of(470, 2031, fast: -500)]) == :missed
-  expect at_bob([each(log_of(471, 2031, fast: -500), log_of(470, 2030, fast: -500))]) == :off
+  expect at_bob([used_log(970, 5031, fast: 3000)]) == :missed
+  expect at_bob([each(used_log(971, 5031, fast: 3000), used_log(970, 5030, fast: 3000))]) == :off
+  expect at_bob([used_log(470, 2031, fast: -500)]) == :missed
+  expect at_bob([each(used_log(471, 2031, fast: -500), used_log(470, 2030, fast: -500))]) == :off
 }
 
 test "entries that are moved out of their log still count, even if it covers nothing" {
-  first = log_of(0, 5000)
-  expect at_bob([first, log_of(5000, 5200, sent: [(5000, 5100)], fast: 3500)]) == :transmitting
-  expect at_bob([first, log_of(5000, 5200, heard: [5100], fast: 3100)]) == :misplaced
+  first = used_log(0, 5000)
+  expect at_bob([first, used_log(5000, 5200, sent: [(5000, 5100)], fast: 3500)]) == :transmitting
+  expect at_bob([first, used_log(5000, 5200, heard: [5100], fast: 3100)]) == :misplaced
 
   logs = [
-    log_of(0, 5000, sent: [(0, 100), (1200, 1300), (4000, 4100)]),
-    log_of(5000, 5200, sent: [(5000, 5100)], fast: 4500),
-    log_of(5200, 5400, sent: [(5200, 5300)], fast: 3500),
+    used_log(0, 5000, sent: [(0, 100), (1200, 1300), (4000, 4100)]),
+    used_log(5000, 5200, sent: [(5000, 5100)], fast: 4500),
+    used_log(5200, 5400, sent: [(5200, 5300)], fast: 3500),
   ]
   expect station(bob, logs).overlap(from_ann) is :certain(starts) and starts.sorted() == [0, 5200]
 }
 
 test "a copy is as near as the moved times say, whichever log came first" {
   sender = station(ann, [
-    log_of(0, 5000, sent: [(4900, 5000)]),
-    log_of(5000, 9000, sent: [(5000, 5100), (8000, 8100)], fast: 3000),
+    used_log(0, 5000, sent: [(4900, 5000)]),
+    used_log(5000, 9000, sent: [(5000, 5100), (8000, 8100)], fast: 3000),
   ])
   expect sender.frames().map(frame => frame.repeat_gap) == [60, 2860, 60]
 }

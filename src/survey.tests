@@ -1,4 +1,4 @@
-import ./clubs { Member, survey_of }
+import ./clubs { Member, member, survey_of }
 import ./links { Tally }
 import ./logs { Reception, StationLog, Transmission }
 import ./model { Model, tally }
@@ -91,11 +91,8 @@ test "a report isn't held up by many short logs with a poor clock" {
   short_logs = List.filled_by(crowd, i => StationLog(instant(i), timing.max_clock_error, [], []))
   frames = List.filled_by(crowd, i => Transmission { span: instant(i), frame: u32(i) })
   members = [
-    Member {
-      callsign: call("A"),
-      logs: [StationLog(Span { start: 0, end: crowd }, 0, frames, [])],
-    },
-    Member { callsign: call("B"), logs: short_logs },
+    member("A", [StationLog(Span { start: 0, end: crowd }, 0, frames, [])]),
+    member("B", short_logs),
   ]
   expect survey_of(members, timing.all_time).known_links().is_empty()
 }
@@ -146,9 +143,9 @@ test "a report isn't held up by many logs that disagree" {
   strays = List.filled_by(crowd, i => Reception { sender: call("A"), frame: 2, at: 1 + i })
   long_frame = Transmission { span: Span { start: 1, end: 1 + crowd }, frame: 3 }
   members = [
-    Member { callsign: call("A"), logs: short_logs },
-    Member { callsign: call("B"), logs: [StationLog(whole, 0, [long_frame], [])] },
-    Member { callsign: call("R"), logs: [StationLog(whole, 0, [], strays)] },
+    member("A", short_logs),
+    member("B", [StationLog(whole, 0, [long_frame], [])]),
+    member("R", [StationLog(whole, 0, [], strays)]),
   ]
   link = survey_of(members, timing.all_time).link(call("B"), call("R")) else panic("both have logs")
   expect link.clear == Tally {} and link.overlapped == Tally {}
@@ -159,12 +156,9 @@ test "a report isn't held up by many outsiders, however poor the clock that logg
   frames = List.filled_by(crowd, i => Transmission { span: instant(i), frame: u32(i) })
   strangers = List.filled_by(crowd, i => Reception { sender: call(i.hex(6)), frame: 0, at: i })
   members = [
-    Member { callsign: call("A"), logs: [StationLog(whole, 0, frames, [])] },
-    Member {
-      callsign: call("B"),
-      logs: [StationLog(whole, timing.max_clock_error, [], strangers)],
-    },
-    Member { callsign: call("R"), logs: [StationLog(whole, 0, [], strangers)] },
+    member("A", [StationLog(whole, 0, frames, [])]),
+    member("B", [StationLog(whole, timing.max_clock_error, [], strangers)]),
+    member("R", [StationLog(whole, 0, [], strangers)]),
   ]
   link = survey_of(members, timing.all_time).link(call("A"), call("R")) else panic("both have logs")
   expect link.clear == Tally { chances: crowd, missed: crowd }
@@ -184,13 +178,7 @@ fn stacked_logs(count: Size, length: Size, strangers_each: Size) -> List<Member>
     StationLog(span, timing.max_clock_error, [Transmission { span, frame: u32(i) }], heard, 0)
   })
 
-  [
-    Member {
-      callsign: call("A"),
-      logs: [StationLog(Span { start: 0, end: 400_000 }, 0, [from_a], [])],
-    },
-    Member { callsign: call("B"), logs },
-  ]
+  [member("A", [StationLog(Span { start: 0, end: 400_000 }, 0, [from_a], [])]), member("B", logs)]
 }
 
 test "a report isn't held up by many logs that are set to one moment, with many outsiders in it" {
@@ -213,10 +201,7 @@ test "a report isn't held up by many logs whose frames are inside each other's" 
   })
 
   busy = StationLog(later, 0, frames, [])
-  members = [
-    Member { callsign: call("A"), logs: [busy] },
-    Member { callsign: call("B"), logs: nested + [busy] },
-  ]
+  members = [member("A", [busy]), member("B", nested + [busy])]
   expect survey_of(members, timing.all_time).known_links().is_empty()
 }
 
@@ -230,8 +215,8 @@ test "a report isn't held up by many frames that a reception could be" {
 
   heard = frames.map(it => Reception { sender: call("A"), frame: it.frame, at: it.span.end })
   members = [
-    Member { callsign: call("A"), logs: [StationLog(span, timing.max_clock_error, frames, [], 0)] },
-    Member { callsign: call("B"), logs: [StationLog(span, 0, [], heard)] },
+    member("A", [StationLog(span, timing.max_clock_error, frames, [], 0)]),
+    member("B", [StationLog(span, 0, [], heard)]),
   ]
   expect survey_of(members, timing.all_time).link(call("A"), call("B"))?.matched == crowd
 }

@@ -163,7 +163,7 @@ fn World.delivers(self, fate: Fate, shift: Shift) -> Bool {
   })
 }
 
-fn World.log_of(self, shift: Shift) -> StationLog {
+fn World.log_for(self, shift: Shift) -> StationLog {
   var sent = List<Burst>(), heard = List<Reception>()
   for fate in @fates {
     burst = fate.burst
@@ -187,6 +187,6 @@ pub fn World.members(self) -> List<Member> {
   count = @stations.size - if @conditions.outsider { 1 } else { 0 }
   @stations[..count].map(callsign => Member {
     callsign,
-    logs: @shifts.filter(it => it.station == callsign).map(it => @log_of(it)),
+    logs: @shifts.filter(it => it.station == callsign).map(it => @log_for(it)),
   })
 }
