@@ -28,13 +28,41 @@ fn log_in(connection: Str, station: Str) {
   expect send(connection, "LOGIN {token_of(station)}") == "OK {station}"
 }
 
+// ## Writing a log
+
+// Times are counted from the start of 2020.
 fn hour(number: Int) -> Moment { Moment.from_seconds(1_577_836_800) + 1h * number }
 
-// A log for some of the hours of 2020-01-01, with one frame sent and one heard.
-fn log_text(start_hour: Int, end_hour: Int) -> Text {
-  start_time = hour(start_hour)
-  "LOG {start_time} {hour(end_hour)} 20\nTX {start_time} 500 1f\nRX {start_time + 9s} W9DX 2e\nEND"
+fn hours(start: Int, end: Int) -> Text { "{hour(start)} {hour(end)}" }
+
+fn seconds(start: Int, end: Int) -> Text { "{hour(0) + 1s * start} {hour(0) + 1s * end}" }
+
+fn tx(start: Duration, frame: Str, airtime: Duration = 1s) -> Text {
+  "TX {hour(0) + start} {airtime.ms()} {frame}\n"
 }
+
+fn rx(at: Duration, sender: Str, frame: Str) -> Text { "RX {hour(0) + at} {sender} {frame}\n" }
+
+// Frames of a second each, ten seconds apart. The checksum is `tag` and the frame's number.
+fn transmissions(tag: Str, count: Size, from: Int) -> Text {
+  List.filled_by(count, i => tx(1s * (from + 10 * i), "{tag}{i}")).join("")
+}
+
+fn receptions(sender: Str, tag: Str, count: Size, first_at: Int) -> Text {
+  List.filled_by(count, i => rx(1s * (first_at + 10 * i), sender, "{tag}{i}")).join("")
+}
+
+// `errors` is the clock error, and any wander.
+fn log_text(span: Str, entries: Str = "", errors: Str = "20") -> Text {
+  "LOG {span} {errors}\n{entries}END"
+}
+
+// A log for some hours, with one frame sent and one heard at its start.
+fn shift_log(start: Int, end: Int) -> Text {
+  log_text(hours(start, end), tx(1h * start, "1f", 500ms) + rx(1h * start + 9s, "W9DX", "2e"))
+}
+
+// ## Saving logs, and reporting on them
 
 test "nothing is accepted without a member's token" {
   with_server(() => {
@@ -43,7 +71,7 @@ test "nothing is accepted without a member's token" {
       ("LOGIN K1ANN", "ERR token no station has that token\n"),
       ("", "ERR syntax line 1: begin with LOGIN token\n"),
     ] {
-      reply = write_bytes("stranger {first_line}", "{first_line}\n{log_text(1, 2)}\n", 10s)
+      reply = write_bytes("stranger {first_line}", "{first_line}\n{shift_log(1, 2)}\n", 10s)
       expect reply.bytes() == refusal and reply.is_closed()
     }
   })
@@ -52,42 +80,41 @@ test "nothing is accepted without a member's token" {
 test "a confirmed log survives a power failure, and isn't saved twice" {
   with_server(() => {
     log_in("before", "K1ANN")
-    expect send("before", log_text(1, 2)) == "OK saved"
+    expect send("before", shift_log(1, 2)) == "OK saved"
 
     power_loss()
     start([])
     log_in("after", "K1ANN")
-    expect send("after", log_text(1, 2)) == "OK duplicate"
+    expect send("after", shift_log(1, 2)) == "OK duplicate"
   })
 }
 
 test "a log's wander is saved with it" {
   with_server(() => {
-    header = "LOG {hour(1)} {hour(2)} 5000"
     log_in("before", "K1ANN")
-    expect send("before", "{header} 0\nEND") == "OK saved"
+    expect send("before", log_text(hours(1, 2), errors: "5000 0")) == "OK saved"
 
     power_loss()
     start([])
     log_in("after", "K1ANN")
-    expect send("after", "{header} 0\nEND") == "OK duplicate"
-    expect send("after", "{header} 1\nEND").starts_with("ERR overlap ")
-    expect send("after", "{header}\nEND").starts_with("ERR overlap ")
+    expect send("after", log_text(hours(1, 2), errors: "5000 0")) == "OK duplicate"
+    expect send("after", log_text(hours(1, 2), errors: "5000 1")).starts_with("ERR overlap ")
+    expect send("after", log_text(hours(1, 2), errors: "5000")).starts_with("ERR overlap ")
   })
 }
 
 test "a station's logs may touch but not overlap, and other stations' don't matter" {
   with_server(() => {
     log_in("ann", "K1ANN")
-    expect send("ann", log_text(3, 6)) == "OK saved"
+    expect send("ann", shift_log(3, 6)) == "OK saved"
     for (from, to) in [(2, 4), (3, 4), (4, 5), (5, 7), (1, 9)] {
-      expect send("ann", log_text(from, to)).starts_with("ERR overlap ")
+      expect send("ann", shift_log(from, to)).starts_with("ERR overlap ")
     }
 
-    expect send("ann", log_text(6, 7)) == "OK saved"
-    expect send("ann", log_text(2, 3)) == "OK saved"
+    expect send("ann", shift_log(6, 7)) == "OK saved"
+    expect send("ann", shift_log(2, 3)) == "OK saved"
     log_in("bob", "K1BOB")
-    expect send("bob", log_text(3, 6)) == "OK saved"
+    expect send("bob", shift_log(3, 6)) == "OK saved"
   })
 }
 
@@ -95,16 +122,18 @@ test "a station withdraws only its own logs, and can then correct them" {
   with_server(() => {
     for station in ["K1ANN", "K1BOB"] {
       log_in(station, station)
-      for from in [1, 4] { expect send(station, log_text(from, from + 1)) == "OK saved" }
+      for from in [1, 4] {
+        expect send(station, shift_log(from, from + 1)) == "OK saved"
+      }
     }
 
-    expect send("K1BOB", "FORGET {hour(0)} {hour(3)}") == "OK 1"
+    expect send("K1BOB", "FORGET {hours(0, 3)}") == "OK 1"
     expect send("K1BOB", "STATIONS") == """
       OK 2
       K1ANN logs=2 entries=4 from=2020-01-01T01:00:00.000Z to=2020-01-01T05:00:00.000Z
       K1BOB logs=1 entries=2 from=2020-01-01T04:00:00.000Z to=2020-01-01T05:00:00.000Z
       """
-    expect send("K1BOB", log_text(1, 3)) == "OK saved"
+    expect send("K1BOB", shift_log(1, 3)) == "OK saved"
   })
 }
 
@@ -124,7 +153,10 @@ test "a report matches the members' logs, in whatever order they came, over any 
       == "OK 1\nK1ANN>K1BOB unrated reverse=unknown heard=1 lost_clear=0/0 lost_overlapped=0/0"
 
     // Bob's receiver is off for the last of these.
-    for from in [3, 2, 1] { expect send("K1ANN", log_text(from, from + 1)) == "OK saved" }
+    for from in [3, 2, 1] {
+      expect send("K1ANN", shift_log(from, from + 1)) == "OK saved"
+    }
+
     expect send("K1BOB", "LINKS") == """
       OK 2
       K1ANN>K1BOB unrated reverse=unknown heard=1 lost_clear=1/2 lost_overlapped=0/0
@@ -139,33 +171,28 @@ test "a report matches the members' logs, in whatever order they came, over any 
 test "a report on a period doesn't charge a receiver that may have been sending just before it" {
   with_server(() => {
     for station in ["K1ANN", "K1BOB"] { log_in(station, station) }
-    (first, middle, last) = (hour(0), hour(0) + 100s, hour(0) + 200s)
     for (station, log) in [
-      ("K1BOB", "LOG {first} {middle} 5000\nTX {middle - 1s} 1000 b\nEND"),
-      ("K1BOB", "LOG {middle} {last} 20\nEND"),
-      ("K1ANN", "LOG {first} {last} 20\nTX {middle + 1s} 1000 a\nEND"),
+      ("K1BOB", log_text(seconds(0, 100), tx(99s, "b"), errors: "5000")),
+      ("K1BOB", log_text(seconds(100, 200))),
+      ("K1ANN", log_text(seconds(0, 200), tx(101s, "a"))),
     ] {
       expect send(station, log) == "OK saved"
     }
 
     expect send("K1ANN", "LINKS") == "OK 0"
-    expect send("K1ANN", "LINKS {middle} {last}") == "OK 0"
+    expect send("K1ANN", "LINKS {seconds(100, 200)}") == "OK 0"
   })
 }
 
 test "a station's own log decides whether it was sending, until it's withdrawn" {
   with_tokens(["K1ANN", "W1RLY", "N0OUT"].map(it => "{it}:{token_of(it)}").join(","), () => {
-    var sent = "", heard = ""
-    for i in 0..40 {
-      at = hour(0) + 1s + 10s * i
-      sent.add("TX {at} 1000 a{i}\n")
-      heard.add(if i < 20 { "RX {at + 1s} K1ANN a{i}\n" } else { "RX {at + 500ms} N0OUT b{i}\n" })
-    }
-
-    span = "{hour(0)} {hour(0) + 5000s}"
+    sent = transmissions("a", 40, from: 1)
+    heard = receptions("K1ANN", "a", 20, first_at: 2)
+      + List.filled_by(20, i => rx(201.5s + 10s * i, "N0OUT", "b{i}")).join("")
+    span = seconds(0, 5000)
     for station in ["K1ANN", "W1RLY", "N0OUT"] { log_in(station, station) }
-    expect send("K1ANN", "LOG {span} 20\n{sent}END") == "OK saved"
-    expect send("W1RLY", "LOG {span} 20\n{heard}END") == "OK saved"
+    expect send("K1ANN", log_text(span, sent)) == "OK saved"
+    expect send("W1RLY", log_text(span, heard)) == "OK saved"
     without_its_log = """
       OK 2
       K1ANN>W1RLY good reverse=unknown heard=20 lost_clear=0/20 lost_overlapped=20/20
@@ -173,7 +200,7 @@ test "a station's own log decides whether it was sending, until it's withdrawn" 
       """
     expect send("K1ANN", "LINKS") == without_its_log
 
-    expect send("N0OUT", "LOG {span} 20\nEND") == "OK saved"
+    expect send("N0OUT", log_text(span)) == "OK saved"
     expect send("K1ANN", "LINKS") == """
       OK 3
       K1ANN>N0OUT deaf reverse=unknown heard=0 lost_clear=40/40 lost_overlapped=0/0
@@ -187,26 +214,16 @@ test "a station's own log decides whether it was sending, until it's withdrawn" 
   })
 }
 
-// Frames of a second each, ten seconds apart. The checksum is `tag` and the frame's number.
-fn transmissions(tag: Str, count: Size, from: Int) -> Text {
-  List.filled_by(count, i => "TX {hour(0) + 1s * (from + 10 * i)} 1000 {tag}{i}\n").join("")
-}
-
-fn receptions(sender: Str, tag: Str, first_at: Int) -> Text {
-  List.filled_by(20, i => "RX {hour(0) + 1s * (first_at + 10 * i)} {sender} {tag}{i}\n").join("")
-}
-
-const club_span = "{hour(0)} {hour(0) + 5000s}"
+const club_span = seconds(0, 5000)
 
 // Ann's clock is 3 s fast, and Bob's is 2 s slow.
-fn club_log(station: Str, errors: Str) -> Text {
-  entries = match station {
+fn club_entries(station: Str) -> Text {
+  match station {
     "K1ANN" => transmissions("a", 20, from: 104) + transmissions("c", 6, from: 1004)
     "K1BOB" => transmissions("b", 20, from: 103) + transmissions("d", 6, from: 999)
-    else => receptions("K1ANN", "a", first_at: 102) + receptions("K1BOB", "b", first_at: 106)
+    else =>
+      receptions("K1ANN", "a", 20, first_at: 102) + receptions("K1BOB", "b", 20, first_at: 106)
   }
-
-  "LOG {club_span} {errors}\n{entries}END"
 }
 
 const with_clocks_set = """
@@ -223,7 +240,9 @@ test "setting goes by the logs that are saved now, and never changes them" {
     stated = [("K1ANN", "5000 30"), ("K1BOB", "5000 30"), ("W1RLY", "20")]
     for (station, _) in stated { log_in("first {station}", station) }
     replies = simulate(only: [], () => {
-      tasks.map(stated, ((station, errors)) => send("first {station}", club_log(station, errors)))
+      tasks.map(stated, ((station, errors)) => {
+        send("first {station}", log_text(club_span, club_entries(station), errors))
+      })
     })
 
     expect replies.all(it => it == "OK saved")
@@ -236,12 +255,14 @@ test "setting goes by the logs that are saved now, and never changes them" {
     times = "from=2020-01-01T00:00:00.000Z to=2020-01-01T01:23:20.000Z"
     expect send("K1BOB", "STATIONS").count(times) == 3
 
-    expect send("K1ANN", club_log("K1ANN", "5000 30")) == "OK duplicate"
+    expect send("K1ANN", log_text(club_span, club_entries("K1ANN"), "5000 30")) == "OK duplicate"
     for errors in ["5000 31", "5000"] {
-      expect send("K1ANN", club_log("K1ANN", errors)).starts_with("ERR overlap ")
+      expect send("K1ANN", log_text(club_span, club_entries("K1ANN"), errors))
+        .starts_with("ERR overlap ")
     }
 
-    expect send("again", "LOGIN {token_of("K1ANN")}\n{club_log("K1ANN", "5000 5001")}")
+    too_much_wander = log_text(club_span, club_entries("K1ANN"), "5000 5001")
+    expect send("again", "LOGIN {token_of("K1ANN")}\n{too_much_wander}")
       == "OK K1ANN\nERR syntax line 2: a wander is from 0 ms to the clock error"
 
     expect send("W1RLY", "FORGET {club_span}") == "OK 1"
@@ -251,7 +272,7 @@ test "setting goes by the logs that are saved now, and never changes them" {
       K1BOB logs=1 set=0 conflict=0 fast=none error=5000 disagrees=none
       """
 
-    expect send("W1RLY", club_log("W1RLY", "20")) == "OK saved"
+    expect send("W1RLY", log_text(club_span, club_entries("W1RLY"))) == "OK saved"
     expect send("K1BOB", "COLLISIONS\nCLOCKS") == with_clocks_set
     expect send("K1ANN", "FORGET {club_span}") == "OK 1"
   })
@@ -260,7 +281,7 @@ test "setting goes by the logs that are saved now, and never changes them" {
 test "reports that are asked for while a log arrives each see all of it or none" {
   with_server(() => {
     for station in club { log_in(station, station) }
-    log = "LOG {hour(1)} {hour(2)} 0\nRX {hour(1)} W8DX 1\nRX {hour(1)} W9DX 2\nEND"
+    log = log_text(hours(1, 2), rx(1h, "W8DX", "1") + rx(1h, "W9DX", "2"), errors: "0")
     replies = simulate(only: [], () => {
       tasks.map(club, station => send(station, if station == "K1ANN" { log } else { "LINKS" }))
     })
@@ -274,15 +295,15 @@ test "a log can't vouch for the future" {
   with_server(() => {
     log_in("ann", "K1ANN")
     now = Moment.from_ms(checkpoint().at)
-    expect send("ann", "LOG {now - 1h} {now + 2m} 0\nEND").starts_with("ERR future ")
-    expect send("ann", "LOG {now - 1h} {now + 30s} 0\nEND") == "OK saved"
+    expect send("ann", log_text("{now - 1h} {now + 2m}", errors: "0")).starts_with("ERR future ")
+    expect send("ann", log_text("{now - 1h} {now + 30s}", errors: "0")) == "OK saved"
   })
 }
 
 test "of two overlapping logs that are sent at once, one is saved" {
   with_server(() => {
     for i in 0..2 { log_in("ann {i}", "K1ANN") }
-    replies = simulate(only: [], () => tasks.map_index(2, i => send("ann {i}", log_text(i, 5))))
+    replies = simulate(only: [], () => tasks.map_index(2, i => send("ann {i}", shift_log(i, 5))))
     expect replies.sorted()
       == ["ERR overlap another of your logs covers some of that time", "OK saved"]
   })
@@ -291,7 +312,7 @@ test "of two overlapping logs that are sent at once, one is saved" {
 test "a log that's sent on several connections at once counts once" {
   with_server(() => {
     for i in 0..3 { log_in("ann {i}", "K1ANN") }
-    replies = simulate(only: [], () => tasks.map_index(3, i => send("ann {i}", log_text(1, 2))))
+    replies = simulate(only: [], () => tasks.map_index(3, i => send("ann {i}", shift_log(1, 2))))
     expect replies.sorted() == ["OK duplicate", "OK duplicate", "OK saved"]
     expect send("ann 0", "STATIONS").starts_with("OK 1\nK1ANN logs=1 entries=2 ")
   })
@@ -300,18 +321,18 @@ test "a log that's sent on several connections at once counts once" {
 test "a log that's cut off or malformed counts for nothing" {
   with_server(() => {
     log_in("ann", "K1ANN")
-    expect send("ann", log_text(1, 3).trim_suffix("\nEND")) == ""
+    expect send("ann", shift_log(1, 3).trim_suffix("\nEND")) == ""
     close("ann")
 
     log_in("ann", "K1ANN")
-    reply = write_bytes("ann", "{log_text(1, 3).replace("W9DX", "?")}\n{log_text(1, 4)}\n", 10s)
+    reply = write_bytes("ann", "{shift_log(1, 3).replace("W9DX", "?")}\n{shift_log(1, 4)}\n", 10s)
     expect reply.bytes() == "ERR syntax line 4: a callsign looks like K1ABC or K1ABC-7\n"
     expect reply.is_closed()
 
     log_in("again", "K1ANN")
-    expect send("again", log_text(1, 3).replace("W9DX", "K1ANN")).starts_with("ERR echo ")
-    expect send("again", log_text(1, 2)) == "OK saved"
-    expect send("again", log_text(1, 2).replace("W9DX", "W8DX")).starts_with("ERR overlap ")
+    expect send("again", shift_log(1, 3).replace("W9DX", "K1ANN")).starts_with("ERR echo ")
+    expect send("again", shift_log(1, 2)) == "OK saved"
+    expect send("again", shift_log(1, 2).replace("W9DX", "W8DX")).starts_with("ERR overlap ")
   })
 }
 
@@ -327,9 +348,9 @@ test "a log that can't be saved isn't confirmed" {
   with_server(() => {
     log_in("ann", "K1ANN")
     set_disk_fault(:full)
-    expect send("ann", log_text(1, 2)).starts_with("ERR down ")
+    expect send("ann", shift_log(1, 2)).starts_with("ERR down ")
     set_disk_fault(:ok)
-    expect send("ann", log_text(1, 2)) == "OK saved"
+    expect send("ann", shift_log(1, 2)) == "OK saved"
   })
 }
 
@@ -337,10 +358,10 @@ test "a log that can't be saved isn't confirmed" {
 test "whatever fails, a log is saved whole or not at all, and a confirmed one is kept" {
   with_server(() => {
     log_in("first", "K1ANN")
-    first_reply = simulate(() => send("first", log_text(1, 2)))
+    first_reply = simulate(() => send("first", shift_log(1, 2)))
 
     log_in("second", "K1ANN")
-    second_reply = send("second", log_text(1, 2))
+    second_reply = send("second", shift_log(1, 2))
     expect second_reply == "OK duplicate"
       or (second_reply == "OK saved" and first_reply != "OK saved")
   })
@@ -350,10 +371,12 @@ test "whatever fails, a withdrawal takes all of its logs or none, and nobody els
   with_server(() => {
     for station in ["K1ANN", "K1BOB"] {
       log_in(station, station)
-      for from in [1, 2, 3] { expect send(station, log_text(from, from + 1)) == "OK saved" }
+      for from in [1, 2, 3] {
+        expect send(station, shift_log(from, from + 1)) == "OK saved"
+      }
     }
 
-    forget = "FORGET {hour(1)} {hour(3)}"
+    forget = "FORGET {hours(1, 3)}"
     first_reply = simulate(() => send("K1ANN", forget))
 
     log_in("again", "K1ANN")
@@ -379,16 +402,15 @@ test "a shutdown doesn't wait for an idle client" {
 
 // ## Extending a log
 
-fn seconds(start: Int, end: Int) -> Text { "{hour(0) + 1s * start} {hour(0) + 1s * end}" }
+// The first `count` of Ann's frames, which start at 5 s.
+fn anns_frames(count: Size) -> Text { transmissions("a", count, from: 5) }
 
-// It has the first `count` of Ann's frames, which start at 5 s, and then the `extra` entries.
-fn anns_log(start: Int, end: Int, count: Size, errors: Str = "20", extra: Str = "") -> Text {
-  "LOG {seconds(start, end)} {errors}\n{transmissions("a", count, from: 5)}{extra}END"
-}
+// What a station that hears them logs.
+fn heard_from_ann(count: Size) -> Text { receptions("K1ANN", "a", count, first_at: 6) }
 
 fn send_relays_log(entries: Str) {
   log_in("relay", "W1RLY")
-  expect send("relay", "LOG {seconds(0, 1000)} 20\n{entries}END") == "OK saved"
+  expect send("relay", log_text(seconds(0, 1000), entries)) == "OK saved"
 }
 
 fn link_to_relay(heard: Int, counted: Int) -> Text {
@@ -402,16 +424,16 @@ fn expect_ann_to_hold(logs: Int, entries: Int, end: Int) {
 
 // The relay hears 20 of Ann's frames, and she sends a log with the first 10.
 fn begin_net() {
-  send_relays_log(receptions("K1ANN", "a", first_at: 6))
+  send_relays_log(heard_from_ann(20))
   log_in("ann", "K1ANN")
-  expect send("ann", anns_log(0, 100, count: 10)) == "OK saved"
+  expect send("ann", log_text(seconds(0, 100), anns_frames(10))) == "OK saved"
 }
 
 test "a longer copy takes a log's place, for the reports and for FORGET" {
   with_server(() => {
     begin_net()
     expect send("ann", "LINKS") == link_to_relay(heard: 20, counted: 10)
-    expect send("ann", anns_log(0, 200, count: 20)) == "OK extended"
+    expect send("ann", log_text(seconds(0, 200), anns_frames(20))) == "OK extended"
     expect send("ann", "LINKS") == link_to_relay(heard: 20, counted: 20)
     expect_ann_to_hold(logs: 1, entries: 20, end: 200)
 
@@ -427,22 +449,22 @@ test "a longer copy takes a log's place, for the reports and for FORGET" {
 test "any other log that overlaps an extended one is refused, and changes nothing" {
   with_server(() => {
     begin_net()
-    expect send("ann", anns_log(0, 200, count: 20)) == "OK extended"
-    expect send("ann", anns_log(0, 200, count: 20)) == "OK duplicate"
+    expect send("ann", log_text(seconds(0, 200), anns_frames(20))) == "OK extended"
+    expect send("ann", log_text(seconds(0, 200), anns_frames(20))) == "OK duplicate"
 
     stations = send("ann", "STATIONS")
     for log in [
-      anns_log(0, 100, count: 10),
-      anns_log(0, 200, count: 20, extra: transmissions("b", 1, from: 198)),
-      anns_log(1, 300, count: 20),
-      anns_log(0, 300, count: 20, errors: "21"),
-      anns_log(0, 300, count: 20, errors: "20 5"),
+      log_text(seconds(0, 100), anns_frames(10)),
+      log_text(seconds(0, 200), anns_frames(20) + transmissions("b", 1, from: 198)),
+      log_text(seconds(1, 300), anns_frames(20)),
+      log_text(seconds(0, 300), anns_frames(20), errors: "21"),
+      log_text(seconds(0, 300), anns_frames(20), errors: "20 5"),
     ] {
       expect send("ann", log).starts_with("ERR overlap ")
       expect send("ann", "STATIONS") == stations
     }
 
-    expect send("ann", anns_log(0, 300, count: 20)) == "OK extended"
+    expect send("ann", log_text(seconds(0, 300), anns_frames(20))) == "OK extended"
     expect_ann_to_hold(logs: 1, entries: 20, end: 300)
   })
 }
@@ -450,10 +472,10 @@ test "any other log that overlaps an extended one is refused, and changes nothin
 test "a longer copy can't lose a confirmed entry, unless the log is withdrawn first" {
   with_server(() => {
     begin_net()
-    after_a_restart = anns_log(0, 200, count: 0, extra: transmissions("b", 10, from: 105))
-    altered = anns_log(0, 200, count: 20).replace(" a3\n", " b3\n")
+    after_a_restart = log_text(seconds(0, 200), transmissions("b", 10, from: 105))
+    altered = log_text(seconds(0, 200), anns_frames(20)).replace(" a3\n", " b3\n")
     for log in [after_a_restart, altered] { expect send("ann", log).starts_with("ERR overlap ") }
-    expect send("ann", anns_log(0, 100, count: 10)) == "OK duplicate"
+    expect send("ann", log_text(seconds(0, 100), anns_frames(10))) == "OK duplicate"
 
     expect send("ann", "FORGET {seconds(0, 100)}") == "OK 1"
     expect send("ann", altered) == "OK saved"
@@ -462,14 +484,13 @@ test "a longer copy can't lose a confirmed entry, unless the log is withdrawn fi
 
 test "a longer copy may add a frame that was on the air at the old end, in any order" {
   with_server(() => {
-    heard = receptions("K1ANN", "a", first_at: 6).lines()[..10].join("\n")
-    send_relays_log("{heard}\nRX {hour(0) + 100.5s} K1ANN b\n")
+    send_relays_log(heard_from_ann(10) + rx(100.5s, "K1ANN", "b"))
     log_in("ann", "K1ANN")
-    expect send("ann", anns_log(0, 100, count: 10)) == "OK saved"
+    expect send("ann", log_text(seconds(0, 100), anns_frames(10))) == "OK saved"
 
-    earlier = transmissions("a", 10, from: 5).lines().reversed().join("\n")
-    entries = "TX {hour(0) + 99.5s} 1000 b\n{earlier}\n"
-    expect send("ann", anns_log(0, 200, count: 0, extra: entries)) == "OK extended"
+    earlier = anns_frames(10).lines().reversed().join("\n")
+    entries = tx(99.5s, "b") + "{earlier}\n"
+    expect send("ann", log_text(seconds(0, 200), entries)) == "OK extended"
     expect send("ann", "LINKS") == link_to_relay(heard: 11, counted: 11)
   })
 }
@@ -478,32 +499,32 @@ test "a longer copy gets the same checks as a new log" {
   with_server(() => {
     log_in("ann", "K1ANN")
     for from in [0, 300] {
-      expect send("ann", anns_log(from, from + 100, count: 0)) == "OK saved"
+      expect send("ann", log_text(seconds(from, from + 100))) == "OK saved"
     }
 
-    expect send("ann", "LOG {hour(0)} {hour(0) + 300.001s} 20\nEND").starts_with("ERR overlap ")
-    echo = "RX {hour(0) + 150s} K1ANN 1\n"
-    expect send("ann", anns_log(0, 300, count: 0, extra: echo)).starts_with("ERR echo ")
-    expect send("ann", anns_log(0, 300, count: 0)) == "OK extended"
+    expect send("ann", log_text("{hour(0)} {hour(0) + 300.001s}")).starts_with("ERR overlap ")
+    echo = rx(150s, "K1ANN", "1")
+    expect send("ann", log_text(seconds(0, 300), echo)).starts_with("ERR echo ")
+    expect send("ann", log_text(seconds(0, 300))) == "OK extended"
 
     now = Moment.from_ms(checkpoint().at)
-    expect send("ann", "LOG {hour(0) + 300s} {now + 1h} 20\nEND").starts_with("ERR future ")
+    expect send("ann", log_text("{hour(0) + 300s} {now + 1h}")).starts_with("ERR future ")
     log_in("relay", "W1RLY")
-    expect send("relay", "LOG {seconds(0, 200)} 20\nEND") == "OK saved"
+    expect send("relay", log_text(seconds(0, 200))) == "OK saved"
     expect_ann_to_hold(logs: 2, entries: 0, end: 400)
   })
 }
 
 test "a steady log is set afresh when it's extended" {
   with_server(() => {
-    send_relays_log("RX {hour(0) + 102s} K1ANN b0\n")
+    send_relays_log(rx(102s, "K1ANN", "b0"))
     log_in("ann", "K1ANN")
-    expect send("ann", anns_log(0, 100, count: 0, errors: "5000 30")) == "OK saved"
+    expect send("ann", log_text(seconds(0, 100), errors: "5000 30")) == "OK saved"
     expect send("ann", "CLOCKS").lines()[1]
       == "K1ANN logs=1 set=0 conflict=0 fast=none error=5000 disagrees=none"
 
     frame = transmissions("b", 1, from: 104)
-    expect send("ann", anns_log(0, 200, count: 0, errors: "5000 30", extra: frame)) == "OK extended"
+    expect send("ann", log_text(seconds(0, 200), frame, errors: "5000 30")) == "OK extended"
     expect send("ann", "CLOCKS").lines()[1]
       == "K1ANN logs=1 set=1 conflict=0 fast=3000..3000 error=80 disagrees=none"
   })
@@ -515,7 +536,10 @@ test "of the copies of a log that are sent at once, the longest is kept" {
     copies = [(150, 15), (200, 20), (200, 20), (120, 12)]
     for i in 0..copies.size { log_in("ann {i}", "K1ANN") }
     replies = simulate(only: [], () => {
-      tasks.map_index(copies.size, i => send("ann {i}", anns_log(0, copies[i].0, copies[i].1)))
+      tasks.map_index(copies.size, i => {
+        (end, count) = copies[i]
+        send("ann {i}", log_text(seconds(0, end), anns_frames(count)))
+      })
     })
 
     expect replies[1..3].sorted() == ["OK duplicate", "OK extended"]
@@ -530,7 +554,7 @@ test "of the copies of a log that are sent at once, the longest is kept" {
 test "of an extension and a new log that want the same time, one is saved" {
   with_server(() => {
     begin_net()
-    requests = [anns_log(0, 200, count: 20), anns_log(150, 300, count: 0)]
+    requests = [log_text(seconds(0, 200), anns_frames(20)), log_text(seconds(150, 300))]
     for i in 0..2 { log_in("ann {i}", "K1ANN") }
     replies = simulate(only: [], () => tasks.map_index(2, i => send("ann {i}", requests[i])))
     if replies[0] == "OK extended" {
@@ -546,7 +570,7 @@ test "of an extension and a new log that want the same time, one is saved" {
 test "a report that's asked for while a log is extended sees one copy or the other" {
   with_server(() => {
     begin_net()
-    requests = [("ann", anns_log(0, 200, count: 20)), ("relay", "LINKS")]
+    requests = [("ann", log_text(seconds(0, 200), anns_frames(20))), ("relay", "LINKS")]
     replies = simulate(only: [], () => tasks.map(requests, it => send(it.0, it.1)))
     expect replies[0] == "OK extended"
     expect [10, 20].any(counted => replies[1] == link_to_relay(heard: 20, counted))
@@ -557,10 +581,10 @@ test "a report that's asked for while a log is extended sees one copy or the oth
 test "whatever fails, an extension leaves one copy or the other, and a confirmed one is kept" {
   with_server(() => {
     begin_net()
-    first_reply = simulate(() => send("ann", anns_log(0, 200, count: 20)))
+    first_reply = simulate(() => send("ann", log_text(seconds(0, 200), anns_frames(20))))
 
     log_in("again", "K1ANN")
-    second_reply = send("again", anns_log(0, 200, count: 20))
+    second_reply = send("again", log_text(seconds(0, 200), anns_frames(20)))
     expect second_reply == "OK duplicate"
       or (second_reply == "OK extended" and first_reply != "OK extended")
     expect send("again", "STATIONS").starts_with("OK 2\nK1ANN logs=1 entries=20 ")
@@ -572,17 +596,17 @@ test "whatever fails, an extension leaves one copy or the other, and a confirmed
 test "a frame between two logs counts as a transmission, whichever of them lists it" {
   (is_in_first, is_in_second) = each((true, true), (true, false), (false, true))
   with_server(() => {
-    across = "TX {hour(0) + 3599.5s} 1000 b\n"
-    heard = receptions("K1ANN", "a", first_at: 3701).lines()[..12].join("\n")
+    across = tx(3599.5s, "b")
+    heard = rx(3600.5s, "K1ANN", "b") + receptions("K1ANN", "a", 12, first_at: 3701)
     later = transmissions("a", 12, from: 3700)
     for station in club { log_in(station, station) }
     for (station, span, entries) in [
       ("K1ANN", seconds(0, 3600), across.repeat(Int(is_in_first))),
       ("K1ANN", seconds(3600, 7200), across.repeat(Int(is_in_second)) + later),
-      ("K1BOB", seconds(0, 7200), "TX {hour(0) + 3600.1s} 1000 c\n"),
-      ("W1RLY", seconds(0, 7200), "RX {hour(0) + 3600.5s} K1ANN b\n{heard}\n"),
+      ("K1BOB", seconds(0, 7200), tx(3600.1s, "c")),
+      ("W1RLY", seconds(0, 7200), heard),
     ] {
-      expect send(station, "LOG {span} 20\n{entries}END") == "OK saved"
+      expect send(station, log_text(span, entries)) == "OK saved"
     }
 
     expect send("K1ANN", "CLOCKS").count(" disagrees=none") == 3
@@ -599,20 +623,19 @@ test "a frame between two logs counts as a transmission, whichever of them lists
 
 test "a frame across a log's end is counted once a longer copy holds all of it" {
   with_server(() => {
-    heard = receptions("K1ANN", "a", first_at: 6).lines()[..9].join("\n")
-    send_relays_log("{heard}\nRX {hour(0) + 100.5s} K1ANN b\n")
-    across = "TX {hour(0) + 99.5s} 1000 b\n"
+    send_relays_log(heard_from_ann(9) + rx(100.5s, "K1ANN", "b"))
+    across = tx(99.5s, "b")
     without_it =
       "OK 1\nK1ANN>W1RLY unrated reverse=unknown heard=10 lost_clear=0/9 lost_overlapped=0/0"
     log_in("ann", "K1ANN")
-    expect send("ann", anns_log(0, 100, count: 9, extra: across)) == "OK saved"
+    expect send("ann", log_text(seconds(0, 100), anns_frames(9) + across)) == "OK saved"
     expect send("ann", "LINKS") == without_it
 
     power_loss()
     start([])
     log_in("after", "K1ANN")
     expect send("after", "LINKS") == without_it
-    expect send("after", anns_log(0, 200, count: 9, extra: across)) == "OK extended"
+    expect send("after", log_text(seconds(0, 200), anns_frames(9) + across)) == "OK extended"
     expect send("after", "LINKS") == link_to_relay(heard: 10, counted: 10)
   })
 }
@@ -622,8 +645,8 @@ test "some part of a frame has to be inside its log, and it can't overlap anothe
     each(([99s][..], "outside"), ([200s][..], "outside"), ([99.5s, 100.2s][..], "doubled"))
   with_server(() => {
     log_in("bob", "K1BOB")
-    entries = starts.map(it => "TX {hour(0) + it} 1000 {it.ms()}\n").join("")
-    expect send("bob", "LOG {seconds(100, 200)} 20\n{entries}END").starts_with("ERR {refusal} ")
+    entries = starts.map(it => tx(it, "{it.ms()}")).join("")
+    expect send("bob", log_text(seconds(100, 200), entries)).starts_with("ERR {refusal} ")
   })
 }
 
@@ -632,13 +655,13 @@ test "some part of a frame has to be inside its log, and it can't overlap anothe
 // Ann sends 20 frames, and these are the relay's entries.
 fn send_short_net(entries: Str) {
   for station in club { log_in(station, station) }
-  expect send("K1ANN", anns_log(0, 300, count: 20)) == "OK saved"
-  expect send("W1RLY", "LOG {seconds(0, 300)} 20\n{entries}END") == "OK saved"
+  expect send("K1ANN", log_text(seconds(0, 300), anns_frames(20))) == "OK saved"
+  expect send("W1RLY", log_text(seconds(0, 300), entries)) == "OK saved"
 }
 
 test "a reception that's listed twice counts once, but is saved as it was sent" {
   with_server(() => {
-    send_short_net(receptions("K1ANN", "a", first_at: 6).repeat(2))
+    send_short_net(heard_from_ann(20).repeat(2))
     expect send("K1ANN", "LINKS") == link_to_relay(heard: 20, counted: 20)
     expect send("K1ANN", "STATIONS").contains("W1RLY logs=1 entries=40 ")
   })
@@ -646,9 +669,7 @@ test "a reception that's listed twice counts once, but is saved as it was sent" 
 
 test "a stray that's listed twice is one stray" {
   with_server(() => {
-    send_short_net(
-      receptions("K1ANN", "a", first_at: 6) + "RX {hour(0) + 251s} K1ANN b\n".repeat(2)
-    )
+    send_short_net(heard_from_ann(20) + rx(251s, "K1ANN", "b").repeat(2))
     expect send("K1ANN", "LINKS") == link_to_relay(heard: 21, counted: 20)
     expect send("K1ANN", "CLOCKS").count(" disagrees=none") == 2
   })
@@ -682,7 +703,7 @@ fn listing_of(saved: [Shift]) -> Text {
 }
 
 fn send_shift(edit saved: List<Shift>, shift: Shift) {
-  reply = send(shift.sender.name, log_text(shift.from, shift.to()))
+  reply = send(shift.sender.name, shift_log(shift.from, shift.to()))
   others = saved.filter(
     it => not (it.sender == shift.sender and it.from == shift.from and it.to() < shift.to())
   )
@@ -710,7 +731,7 @@ test "the saved logs agree with a plain list" (actions: Actions) {
           kept = saved.filter(
             it => it.sender != shift.sender or it.from < shift.from or it.to() > shift.to()
           )
-          expect send(shift.sender.name, "FORGET {hour(shift.from)} {hour(shift.to())}")
+          expect send(shift.sender.name, "FORGET {hours(shift.from, shift.to())}")
             == "OK {saved.size - kept.size}"
           saved = kept
         }
@@ -754,8 +775,8 @@ test "a station may have 16 connections, and gets one back when it closes" {
 
 // Its report is too long to be sent until the client reads it.
 fn log_of_strangers() -> Text {
-  entries = List.filled_by(2000, i => "RX {hour(1)} N{i} 0\n")
-  "LOG {hour(1)} {hour(2)} 0\n{entries.join("")}END"
+  entries = List.filled_by(2000, i => rx(1h, "N{i}", "0"))
+  log_text(hours(1, 2), entries.join(""), errors: "0")
 }
 
 test "a station has one report under way at a time, and others don't wait for it" {
@@ -780,13 +801,13 @@ fn replies_to_others(bobs_token: Str) -> List<Text> {
   var replies = List<Text>()
   with_tokens("K1ANN:{token_of("K1ANN")},K1BOB:{bobs_token}", () => {
     expect send("bob", "LOGIN {bobs_token}") == "OK K1BOB"
-    expect send("bob", log_text(1, 2)) == "OK saved"
+    expect send("bob", shift_log(1, 2)) == "OK saved"
     for guess in ["K1BOB", "the-long-secret-", "the-long-secret-two", "the-long-secret-one!"] {
       replies.push(send(guess, "LOGIN {guess}"))
     }
 
     log_in("ann", "K1ANN")
-    for request in [log_text(1, 2), log_text(1, 3), "FORGET {hour(0)} {hour(1)}"] {
+    for request in [shift_log(1, 2), shift_log(1, 3), "FORGET {hours(0, 1)}"] {
       replies.push(send("ann", request))
     }
 
