@@ -3,9 +3,7 @@
 import net
 import settings
 import tasks
-import ./harness { ask, check_reply, first_second, full_log, log_in, logs_in_quota, with_server }
-
-const origin = Moment.from_seconds(first_second)
+import ./harness { ask, check_reply, full_log, log_in, logs_in_quota, origin, with_server }
 
 // Sends each request that `request` makes, and checks how its reply begins, until the time is up.
 fn keep_asking(
@@ -44,7 +42,7 @@ fn serve_others(port: net.Port, log: Str, greedy: [(Str, Text)], hour: Moment, t
 
 fn main() {
   port = settings.port("PORT") else panic("PORT isn't set")
-  logs = List.filled_by(logs_in_quota, number => full_log("K1ANN", number))
+  logs = List.filled_by(logs_in_quota, number => full_log(:tx, number))
   with_server(port, memory: "400M", () => {
     for station in ["K0", "K1"] {
       client = log_in(port, station)

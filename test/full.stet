@@ -3,12 +3,11 @@
 import net
 import settings
 import tasks
-import ./harness { ask, check_reply, first_second, full_log, log_in, logs_in_quota, with_server }
+import ./harness { ask, check_reply, full_log, log_in, logs_in_quota, origin, with_server }
 
 const memory = "400M"
 const fillers = ["K0", "K1", "K2", "K3", "K4", "K5", "K6"]
 
-const origin = Moment.from_seconds(first_second)
 const forget_first = "FORGET {origin} {origin + 60h}"
 const forget_all = "FORGET {origin} {origin + 1000h}"
 
@@ -116,7 +115,7 @@ fn refuse_under_tiny_limit(port: net.Port, log: Str) {
 
 fn main() {
   port = settings.port("PORT") else panic("PORT isn't set")
-  logs = List.filled_by(logs_in_quota, number => full_log("K1ANN", number))
+  logs = List.filled_by(logs_in_quota, number => full_log(:tx, number))
   _ = tasks.all(
     () => fill_in_turn(port, logs),
     () => fill_at_once(port + 1, logs),

@@ -5,7 +5,7 @@ import net
 pub const frames_per_log = 200_000  // The most entries that a log may have.
 pub const logs_in_quota = 10
 
-pub const first_second = 1_577_836_800
+pub const origin = Moment.from_seconds(1_577_836_800)
 
 const members: List<Literal> = ["K1ANN", "K1BOB", "K0", "K1", "K2", "K3", "K4", "K5", "K6"]
 
@@ -23,29 +23,33 @@ pub fn check_reply(reply: Str, expected: Str) {
   if reply != expected { panic("expected {expected}, but got {reply}") }
 }
 
-// K1ANN sends a frame of 500 ms each second, and K1BOB hears them all. If her log is steady, her
-// clock is 3 s fast.
+// `errors` is the clock error, and any wander.
+pub fn log_text(start: Moment, end: Moment, entries: [Text], errors: Str = "20") -> Text {
+  "LOG {start} {end} {errors}\n{entries.join("")}END"
+}
+
+// A log lists its frames in TX lines, or in RX lines as heard from K1ANN.
+pub type Lines = tx | rx
+
+// It has a frame of 500 ms each second. If it's steady, its clock is 3 s fast.
 pub fn full_log(
-  station: Str,
+  lines: Lines,
   number: Int,
-  frames: Int = frames_per_log,
+  frames: Size = frames_per_log,
   is_steady: Bool = false,
 ) -> Text {
-  start = Moment.from_seconds(first_second + number * (frames_per_log + 10))
+  length = 1s * (frames_per_log + 10)
+  start = origin + length * number
   (errors, fast) = if is_steady { ("60000 30", 3s) } else { ("20", 0s) }
-  var text = "LOG {start} {start + 1s * (frames_per_log + 10)} {errors}\n"
-  for i in 1..=frames {
-    at = start + 1s * i
-    text.add(
-      if station == "K1ANN" {
-        "TX {at + fast} 500 {i.hex(8)}\n"
-      } else {
-        "RX {at + 500ms} K1ANN {i.hex(8)}\n"
-      }
-    )
-  }
+  entries = List.filled_by(frames, i => {
+    (at, frame) = (start + fast + 1s * (i + 1), (i + 1).hex(8))
+    match lines {
+      :tx => "TX {at} 500 {frame}\n"
+      :rx => "RX {at + 500ms} K1ANN {frame}\n"
+    }
+  })
 
-  text + "END"
+  log_text(start, start + length, entries, errors)
 }
 
 pub fn log_in(port: net.Port, station: Str) -> net.Conn {

@@ -6,7 +6,8 @@ import net
 import settings
 import tasks
 import ./harness {
-  ask, check_reply, first_second, frames_per_log, full_log, log_in, logs_in_quota, with_server,
+  ask, check_reply, frames_per_log, full_log, Lines, log_in, log_text, logs_in_quota, origin,
+  with_server,
 }
 
 const most_logs = 50_000  // The most that a station may keep.
@@ -16,13 +17,13 @@ const all_heard =
 
 const no_room = "ERR quota your station has no room left, so FORGET some old logs"
 
-fn fill_quota(port: net.Port, station: Str) {
+fn fill_quota(port: net.Port, station: Str, lines: Lines) {
   client = log_in(port, station)
   for number in 0..logs_in_quota {
-    check_reply(ask(client, full_log(station, number)), "OK saved")
+    check_reply(ask(client, full_log(lines, number)), "OK saved")
   }
 
-  check_reply(ask(client, full_log(station, logs_in_quota, frames: 1)), no_room)
+  check_reply(ask(client, full_log(lines, logs_in_quota, frames: 1)), no_room)
 }
 
 // Ann replaces each of her logs with a steady one.
@@ -30,7 +31,7 @@ fn set_full_logs(port: net.Port) {
   ann = log_in(port, "K1ANN")
   check_reply(ask(ann, "FORGET 2020-01-01T00:00:00Z 2021-01-01T00:00:00Z"), "OK {logs_in_quota}")
   for number in 0..logs_in_quota {
-    check_reply(ask(ann, full_log("K1ANN", number, is_steady: true)), "OK saved")
+    check_reply(ask(ann, full_log(:tx, number, is_steady: true)), "OK saved")
   }
 
   check_reply(ask(ann, "CLOCKS", lines: 3), """
@@ -45,9 +46,8 @@ fn set_full_logs(port: net.Port) {
 
 // Its frames are ten seconds apart, from 5 s after its start. The times are in seconds.
 fn growing_log(start: Int, end: Int, frames: Size = 0) -> Text {
-  origin = Moment.from_seconds(first_second)
   entries = List.filled_by(frames, i => "TX {origin + 1s * (start + 5 + 10 * i)} 1000 {i.hex(8)}\n")
-  "LOG {origin + 1s * start} {origin + 1s * end} 20\n{entries.join("")}END"
+  log_text(origin + 1s * start, origin + 1s * end, entries)
 }
 
 fn extend_to_most_entries(port: net.Port) {
@@ -105,13 +105,9 @@ type Greed = idle | unfinished_log | unread_report
 
 // Its 200,000 senders each get a line of LINKS.
 fn log_of_strangers(number: Int) -> Text {
-  start = Moment.from_seconds(first_second - 1 - number)
-  var text = "LOG {start} {start + 1s} 0\n"
-  for i in 0..frames_per_log {
-    text.add("RX {start} {(number * frames_per_log + i).hex(6)} 0\n")
-  }
-
-  text + "END"
+  (start, first) = (origin - 1s * (number + 1), number * frames_per_log)
+  entries = List.filled_by(frames_per_log, i => "RX {start} {(first + i).hex(6)} 0\n")
+  log_text(start, start + 1s, entries, errors: "0")
 }
 
 fn serve_bob_despite_ann(port: net.Port, greed: Greed) {
@@ -130,7 +126,7 @@ fn serve_bob_despite_ann(port: net.Port, greed: Greed) {
     for client in anns { _ = Net.write(client, request.bytes) }
 
     bob = log_in(port, "K1BOB")
-    check_reply(ask(bob, full_log("K1BOB", 0)), "OK saved")
+    check_reply(ask(bob, full_log(:rx, 0)), "OK saved")
     check_reply(ask(bob, "LINKS").cut('\n').0, "OK 400001")
     for client in anns { Net.close(client) }
   })
@@ -140,10 +136,10 @@ fn main() {
   port = settings.port("PORT") else panic("PORT isn't set")
   with_server(port, () => {
     check_reply(
-      ask(log_in(port, "K1ANN"), full_log("K1ANN", 0, frames: frames_per_log + 1)),
+      ask(log_in(port, "K1ANN"), full_log(:tx, 0, frames: frames_per_log + 1)),
       "ERR syntax line 200003: a log has at most 200000 entries",
     )
-    _ = tasks.map(["K1ANN", "K1BOB"], station => fill_quota(port, station))
+    _ = tasks.all(() => fill_quota(port, "K1ANN", :tx), () => fill_quota(port, "K1BOB", :rx))
   })
 
   // After a restart, more reports are asked for than may run at once.
@@ -161,8 +157,7 @@ fn main() {
       "ERR busy there's no time or memory for that report, so try later or ask for a shorter period",
     )
 
-    start = Moment.from_seconds(first_second)
-    check_reply(ask(client, "WEAK {start} {start + 1h}"), "OK 0")
+    check_reply(ask(client, "WEAK {origin} {origin + 1h}"), "OK 0")
   })
 
   with_server(port, () => set_full_logs(port))
