@@ -89,6 +89,26 @@ test "a link is unrated if it would be weak with all its repeated frames lost" {
   expect links_to_relay(club) == [expected]
 }
 
+test "repeated frames count against a link only if they're in the period, and would have been clear" {
+  got_through = List.filled_by(12, i => try_at(ann, 30 + 60 * i))
+    + [try_at(ann, 1000, later_by: 4), try_at(ann, 1100, later_by: 4)]
+  anns =
+    member("K1ANN", [log(got_through + [try_at(ann, 1000), try_at(ann, 1100)], [], hour, 5000)])
+  pair = [anns, member("W1RLY", [log([], hearing(got_through), hour)])]
+  expect links_to_relay(pair)[0].starts_with("K1ANN>W1RLY unrated ")
+  expect links_to_relay(pair, seconds(0, 900))
+    == ["K1ANN>W1RLY good reverse=unknown heard=12 lost_clear=0/12 lost_overlapped=0/0"]
+
+  from_bob = [try_at(bob, 1002), try_at(bob, 1102)]
+  club = [
+    anns,
+    member("K1BOB", [log(from_bob, [], hour)]),
+    member("W1RLY", [log([], hearing(got_through + from_bob), hour)]),
+  ]
+  expect links_to_relay(club)[0]
+    == "K1ANN>W1RLY good reverse=unknown heard=14 lost_clear=0/12 lost_overlapped=0/0"
+}
+
 type Pause = Int where 1 <= it <= 12     // In seconds.
 type Looseness = Int where 0 <= it <= 7  // In seconds.
 

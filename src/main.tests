@@ -300,6 +300,42 @@ test "a log can't vouch for the future" {
   })
 }
 
+test "a log may end further ahead if its clock error is larger" {
+  with_server(() => {
+    log_in("ann", "K1ANN")
+    for (ahead, errors, reply) in [
+      (100s, "20", "ERR future "),
+      (140s, "60000", "ERR future "),
+      (100s, "60000", "OK saved"),
+    ] {
+      now = Moment.from_ms(checkpoint().at)
+      log = log_text("{now - 1h} {now + ahead}", errors: errors)
+      expect send("ann", log).starts_with(reply)
+    }
+  })
+}
+
+test "a log with several faults is refused for each in a fixed order" {
+  with_server(() => {
+    log_in("ann", "K1ANN")
+    expect send("ann", log_text(seconds(0, 100))) == "OK saved"
+
+    too_long = "{hour(0) + 50s} {Moment.from_ms(checkpoint().at) + 1h}"
+    (own, echo) = (tx(60s, "b"), rx(70s, "K1ANN", "d"))
+    for (span, entries, refusal) in [
+      (too_long, tx(10s, "a") + own + tx(60.5s, "c") + echo, "outside"),
+      (too_long, own + tx(60.5s, "c") + echo, "doubled"),
+      (too_long, own + echo, "echo"),
+      (too_long, own, "future"),
+      (seconds(50, 200), own, "overlap"),
+    ] {
+      expect send("ann", log_text(span, entries)).starts_with("ERR {refusal} ")
+    }
+
+    expect send("ann", "STATIONS").starts_with("OK 1\nK1ANN logs=1 entries=0 ")
+  })
+}
+
 test "of two overlapping logs that are sent at once, one is saved" {
   with_server(() => {
     for i in 0..2 { log_in("ann {i}", "K1ANN") }
@@ -341,6 +377,17 @@ test "a line that's too long closes the connection" {
     reply = write_bytes("stranger", "LOGIN {"x".repeat(300)}\n", 10s)
     expect reply.bytes() == "ERR syntax line 1: a line has at most 256 bytes\n"
       and reply.is_closed()
+  })
+}
+
+test "a line may end with a carriage return, and may have 256 bytes" {
+  with_server(() => {
+    log_in("ann", "K1ANN")
+    expect send("ann", "LINKS\r") == "OK 0"
+    expect send("ann", "LINKS".pad_end(256)) == "OK 0"
+    reply = write_bytes("ann", "{"LINKS".pad_end(257)}\n", 10s)
+    expect reply.bytes() == "ERR syntax line 4: a line has at most 256 bytes\n"
+    expect reply.is_closed()
   })
 }
 
@@ -640,6 +687,25 @@ test "a frame across a log's end is counted once a longer copy holds all of it" 
   })
 }
 
+test "a frame that runs through a whole log and into the next keeps its sender from missing any" {
+  with_server(() => {
+    for station in club { log_in(station, station) }
+    for (station, log) in [
+      ("K1ANN", log_text(seconds(0, 100))),
+      ("K1ANN", log_text(seconds(100, 200), tx(50s, "a", airtime: 600s))),
+      ("K1ANN", log_text(seconds(200, 1000))),
+      ("K1BOB", log_text(seconds(0, 1000), transmissions("b", 10, from: 605))),
+    ] {
+      expect send(station, log) == "OK saved"
+    }
+
+    for request in ["LINKS", "LINKS {seconds(600, 1000)}"] {
+      expect send("K1ANN", request)
+        == "OK 1\nK1BOB>K1ANN unknown reverse=unknown heard=0 lost_clear=5/5 lost_overlapped=0/0"
+    }
+  })
+}
+
 test "some part of a frame has to be inside its log, and it can't overlap another" {
   (starts, refusal) =
     each(([99s][..], "outside"), ([200s][..], "outside"), ([99.5s, 100.2s][..], "doubled"))
@@ -672,6 +738,21 @@ test "a stray that's listed twice is one stray" {
     send_short_net(heard_from_ann(20) + rx(251s, "K1ANN", "b").repeat(2))
     expect send("K1ANN", "LINKS") == link_to_relay(heard: 21, counted: 20)
     expect send("K1ANN", "CLOCKS").count(" disagrees=none") == 2
+  })
+}
+
+test "receptions are the same however they're spelled, but a longer copy needs every line" {
+  with_server(() => {
+    first = rx(50s, "K1ANN", "a")
+    rest = rx(50s, "k1ann-0", "000A") + rx(50s, "K1ANN", "b") + rx(50.001s, "K1ANN", "a")
+    log_in("relay", "W1RLY")
+    expect send("relay", log_text(seconds(0, 100), first + rest)) == "OK saved"
+    expect send("relay", "STATIONS").starts_with("OK 1\nW1RLY logs=1 entries=4 ")
+    expect send("relay", "LINKS")
+      == "OK 1\nK1ANN>W1RLY unrated reverse=unknown heard=3 lost_clear=0/0 lost_overlapped=0/0"
+
+    expect send("relay", log_text(seconds(0, 200), rest)).starts_with("ERR overlap ")
+    expect send("relay", log_text(seconds(0, 200), first + rest)) == "OK extended"
   })
 }
 
@@ -795,6 +876,20 @@ test "a station has one report under way at a time, and others don't wait for it
 }
 
 // ## Tokens
+
+test "a station's logs stay in the reports once its token is removed" {
+  with_server(() => {
+    for station in club { log_in(station, station) }
+    expect send("K1ANN", log_text(seconds(0, 200), anns_frames(10))) == "OK saved"
+    expect send("W1RLY", log_text(seconds(0, 200), heard_from_ann(10))) == "OK saved"
+
+    start(["TOKENS=W1RLY:{token_of("W1RLY")}"])
+    expect send("ann", "LOGIN {token_of("K1ANN")}") == "ERR token no station has that token"
+    log_in("relay", "W1RLY")
+    expect send("relay", "STATIONS").starts_with("OK 2\nK1ANN logs=1 entries=10 ")
+    expect send("relay", "LINKS") == link_to_relay(heard: 10, counted: 10)
+  })
+}
 
 // All that a stranger and Ann are told, on a server where Bob has this token.
 fn replies_to_others(bobs_token: Str) -> List<Text> {

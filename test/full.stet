@@ -3,10 +3,15 @@
 import net
 import settings
 import tasks
-import ./harness { ask, check_reply, full_log, log_in, logs_in_quota, origin, with_server }
+import ./harness {
+  ask, check_reply, full_log, log_in, log_text, logs_in_quota, origin, with_server,
+}
 
 const memory = "400M"
 const fillers = ["K0", "K1", "K2", "K3", "K4", "K5", "K6"]
+
+// This many full logs fit.
+const room = 26
 
 const forget_first = "FORGET {origin} {origin + 60h}"
 const forget_all = "FORGET {origin} {origin + 1000h}"
@@ -36,14 +41,17 @@ fn check_stations(port: net.Port, counts: [Int]) {
 }
 
 fn fill_in_turn(port: net.Port, logs: [Text]) {
-  var counts = List<Int>()
+  counts = [10, 10, 6]
   with_server(port, data: "in turn", memory, () => {
-    for station in fillers {
+    for i, station in fillers {
       client = log_in(port, station)
-      counts.push(logs.count(log => send_log(client, log)))
+      for number, log in logs {
+        if send_log(client, log) != (i * logs.size + number < room) {
+          panic("just the first {room} logs should be saved")
+        }
+      }
     }
 
-    if counts[..2] != [logs_in_quota, logs_in_quota] { panic("there's room for two quotas") }
     check_stations(port, counts)
   })
 
@@ -53,6 +61,11 @@ fn fill_in_turn(port: net.Port, logs: [Text]) {
     for _ in 0..3 {
       if send_log(last, logs[0]) { panic("the server is still full") }
     }
+
+    // There's no room for K2's seventh, but an empty log still fits.
+    third = log_in(port, "K2")
+    if send_log(third, logs[6]) { panic("the server is still full") }
+    check_reply(ask(third, log_text(origin - 1h, origin, [])), "OK saved")
 
     first = log_in(port, "K0")
     check_reply(ask(first, logs[0]), "OK duplicate")
