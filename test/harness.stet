@@ -5,6 +5,8 @@ import net
 pub const frames_per_log = 200_000  // The most entries that a log may have.
 pub const logs_in_quota = 10
 
+pub const no_room = "ERR quota your station has no room left, so FORGET some old logs"
+
 pub const origin = Moment.from_seconds(1_577_836_800)
 
 const members: List<Literal> = ["K1ANN", "K1BOB", "K0", "K1", "K2", "K3", "K4", "K5", "K6"]
