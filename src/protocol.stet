@@ -1,4 +1,4 @@
-// Parses the lines that a client sends. README.md describes them.
+// Parses the lines that a client sends, and frames a report for it. README.md describes them.
 import ./callsigns { Callsign }
 import ./logs { FrameId, Reception, Transmission }
 import ./reports
@@ -49,6 +49,12 @@ pub fn parse_log_line(line: Str) -> Entry {
     ["END"] => :end
     else => fail syntax_error("expected TX start airtime frame, RX time sender frame, or END")
   }
+}
+
+pub fn listing(lines: [Text]) -> Text {
+  var reply = "OK {lines.size}\n"
+  for line in lines { reply.add("{line}\n") }
+  reply
 }
 
 pub fn syntax_error(problem: Str) -> SyntaxError { SyntaxError { problem } }

@@ -3,6 +3,7 @@ import server/saved_state
 import server/store
 import ./callsigns { Callsign }
 import ./logs { StationLog }
+import ./memory { bytes_for, bytes_per_entry, bytes_per_log }
 import ./rejection { Rejection }
 import ./timing { Span }
 
@@ -11,10 +12,6 @@ const server_clock_allowance = 60_000
 
 // What one station may keep, so that it can't crowd out the others.
 pub data Quota { logs: Size = 50_000, entries: Size = 2_000_000 }
-
-// About what they take in memory, as measured on the built server.
-const bytes_per_log = 200
-const bytes_per_entry = 32
 
 type LogKey = (Callsign, Int)  // The station, and the log's start.
 
@@ -27,8 +24,6 @@ LogIndexes is store.Indexes<LogKey, StationLog> {
     @bytes.add_amount(0, bytes_for(log))
   }
 }
-
-fn bytes_for(log: StationLog) -> Size { bytes_per_log + bytes_per_entry * log.entry_count() }
 
 pub type State { logs: store.Table<LogKey, StationLog, store.InMemory, LogIndexes> = store.Table() }
 

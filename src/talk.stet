@@ -1,5 +1,4 @@
 // Handles one connection. A change gets its reply only once it's on disk.
-import cores
 import error
 import net
 import tasks
@@ -9,35 +8,29 @@ import server/rules
 import server/saved_state
 import server/slots
 import ./callsigns { Callsign }
-import ./excerpts { Excerpt }
 import ./logs { Reception, StationLog, Transmission }
 import ./members
 import ./memory
-import ./protocol { SyntaxError }
+import ./protocol { listing, SyntaxError }
 import ./rejection { Rejection }
-import ./reports { Report }
+import ./reporting
+import ./reports
 import ./state { Change, database, Receipt, State }
-import ./survey { Survey }
 import ./timing { ClockError, Span }
 
 const max_line_size = 256
 const max_entries_per_log = 200_000
-const entries_per_memory_check = 1024
 const max_tries_per_change = 3
-const report_time_limit = 2m
 
 // Each can hold an unfinished log, so this bounds a station's share of the memory too.
 const station_connections = slots.Limit { name: "connections", max_per_key: 16 }
-
-// Each works on its own copy of the logs, and `report_in_share` has a share of memory for each.
-const max_reports_at_once = 2
 
 pub const options: listener.Options = listener.Options {
   idle_timeout: 15m,
   read_timeout: 1m,
   shutdown_timeout: 4s,
   files_per_connection: 0,
-  memory_per_connection: 1 << 20,
+  memory_per_connection: memory.bytes_per_connection,
 }
 
 pub fn handle_connection(edit connection: Connection, tokens: config.Tokens) {
@@ -90,83 +83,9 @@ fn answer_request(edit connection: Connection, edit line_number: Int, station: C
     }
     :forget(span) => connection.send(confirmation(save(station, :forget(span))))
     :stations => connection.send(listing(reports.stations(database.state())))
-    :report(kind, period) => send_report(edit connection, station, kind, period)
+    :report(report, period) =>
+      reporting.send_in_stations_turn(edit connection, station, report, period)
   }
-}
-
-// A station's reports go one at a time, and each has to be sent before the next starts. So it has
-// one place in the line for reports, and one reply in memory, however slowly it reads.
-fn send_report(edit connection: Connection, station: Callsign, kind: Report, period: Span) {
-  connection.flush()
-  sent = slots.run_when_free("reports for {station}", () => 1, report_time_limit, () => {
-    connection.send(report_in_turn(kind, period))
-  })
-
-  if sent is none { fail Rejection.busy }
-}
-
-fn report_in_turn(kind: Report, period: Span) -> Text {
-  reply = slots.run_when_free("reports", () => max_reports_at_once, report_time_limit, () => {
-    tasks.limit_waits(report_time_limit, () => report_in_share(kind, period))
-  })
-
-  reply else fail Rejection.busy
-}
-
-// One report at a time has three quarters of the room, and another may run beside it in the rest.
-// If that's too little, it waits for the large share, so nobody's report gets another's refused.
-fn report_in_share(kind: Report, period: Span) -> Text {
-  report_in_large_share(kind, period, wait: 0s)
-    else report_within(memory.room_for_reports() / 4, kind, period)
-    else report_in_large_share(kind, period, wait: report_time_limit)
-    else fail Rejection.busy
-}
-
-// Returns none if the share isn't free in time.
-fn report_in_large_share(kind: Report, period: Span, wait: Duration) -> Text? {
-  slots.run_when_free("large report", () => 1, wait, () => {
-    report_within(memory.room_for_reports() / 4 * 3, kind, period) else fail Rejection.busy
-  })
-}
-
-// Returns none if it needs more memory.
-fn report_within(bytes: Int, kind: Report, period: Span) -> Text? {
-  limits = tasks.Limits { memory: bytes }
-  tasks.isolated(limits, () => report(kind, period)) catch tasks.StopReport(stop) {
-    if stop.reason is :panic { panic("a report only panics on a bug") }
-    if stop.reason is :memory { return none }
-    fail Rejection.busy
-  }
-}
-
-fn report(kind: Report, period: Span) -> Text {
-  match kind {
-    :clocks => report_on_clocks(period)
-    :survey(survey_kind) => report_on_survey(survey_kind, period)
-  }
-}
-
-fn report_on_clocks(period: Span) -> Text {
-  state = database.state()
-  cores.compute(() => listing(reports.clocks(state, period))) else fail Rejection.busy
-}
-
-fn report_on_survey(kind: reports.Kind, period: Span) -> Text {
-  // Work that reads the store can't move to another thread, so the logs are copied out first.
-  excerpt = copy_logs(period) else fail Rejection.busy
-  reply = cores.compute(() => listing(reports.lines(kind, Survey(excerpt.stations()))))
-  reply else fail Rejection.busy
-}
-
-fn copy_logs(period: Span) -> Frozen<Excerpt>? {
-  state = database.state()
-  cores.compute(() => Frozen.of(Excerpt(state, period)))
-}
-
-fn listing(lines: [Text]) -> Text {
-  var reply = "OK {lines.size}\n"
-  for line in lines { reply.add("{line}\n") }
-  reply
 }
 
 fn confirmation(receipt: Receipt) -> Text {
@@ -228,7 +147,7 @@ fn read_log(
     }
 
     // The rest of a log that there's no room for is still read, so that it gets its one reply.
-    if has_room and count % entries_per_memory_check == 0 and not memory.has_room_to_read() {
+    if has_room and not memory.has_room_to_read(count) {
       has_room = false
       sent = []
       heard = []
