@@ -9,6 +9,7 @@ import server/config
 import server/listener
 import server/saved_state
 import ./members
+import ./saving
 import ./state { database }
 import ./talk
 
@@ -18,8 +19,8 @@ data Options is cli.Cli {
 }
 
 // The saved logs change in just one way, which is for a station that has logged in.
-claim never uses saved_state.Database.change except [talk.save]
-claim never uses talk.save except [talk.converse]
+claim never uses saved_state.Database.change except [saving.save]
+claim never uses saving.save except [talk.converse]
 claim never uses state.State.new
 
 fn run_listener(address: net.Address, tokens: config.Tokens) {

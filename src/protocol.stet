@@ -7,7 +7,7 @@ import ./timing { ClockError, Span, Time }
 // The client gets this after "ERR syntax", and the connection is closed.
 pub data SyntaxError { problem: Text }
 
-pub type Request =
+pub type Command =
   | begin_log(span: Span, clock_error: ClockError, wander: ClockError?)
   | forget(Span)
   | stations
@@ -21,7 +21,7 @@ pub fn parse_login(line: Str) -> Text {
   token
 }
 
-pub fn parse_request(line: Str) -> Request {
+pub fn parse_command(line: Str) -> Command {
   match line.words().list() {
     ["LOG", start, end, error] => :begin_log(parse_span(start, end), parse_clock_error(error), none)
     ["LOG", start, end, error, wander] => {

@@ -27,7 +27,7 @@ test "a malformed entry is refused" {
 }
 
 test "a log needs a span and a clock error" {
-  expect parse_request(
+  expect parse_command(
     each(
       "LOG 2027-01-02T18:00:00Z 2027-01-02T19:00:00Z",
       "LOG 2027-01-02T18:00:00Z 2027-01-02T18:00:00Z 0",
@@ -40,9 +40,9 @@ test "a log needs a span and a clock error" {
 test "a steady log's wander is from 0 to its clock error" {
   header = "LOG 2027-01-02T18:00:00Z 2027-01-02T19:00:00Z 5000"
   wander = each(0, 30, 5000)
-  expect parse_request("{header} {wander}") is :begin_log(_, 5000, some(it)) and it == wander
-  expect parse_request(header) is :begin_log(_, 5000, none)
+  expect parse_command("{header} {wander}") is :begin_log(_, 5000, some(it)) and it == wander
+  expect parse_command(header) is :begin_log(_, 5000, none)
   for wrong in ["5001", "-1", "0.5", "none", "30 30", "99999999999999999999"] {
-    expect parse_request("{header} {wrong}") fails SyntaxError { .. }
+    expect parse_command("{header} {wrong}") fails SyntaxError { .. }
   }
 }
