@@ -4,12 +4,15 @@ import ./excerpts { Excerpt }
 import ./logs { StationLog }
 import ./reports
 import ./sample_logs { call }
-import ./state { State }
+import ./state { Limits, State }
 import ./survey { Survey }
 import ./timing { Span }
 
 // It's after the end of every log in the tests.
 pub const today = Moment.from_seconds(1_800_000_000)
+
+// The usual quotas, on a server with memory to spare.
+pub const roomy = Limits { bytes_in_all: Int.max_value() }
 
 // A station's logs, as it sent them.
 pub data Member { callsign: Callsign, logs: List<StationLog> }
@@ -19,7 +22,9 @@ pub fn member(name: Str, logs: [StationLog]) -> Member { Member { callsign: call
 pub fn state_of(members: [Member]) -> State {
   var state = State()
   for it in members {
-    for log in it.logs { expect state.apply(it.callsign, :add(log), today) == :saved }
+    for log in it.logs {
+      expect state.apply(it.callsign, :add(log), today, roomy) == :saved
+    }
   }
 
   state

@@ -6,7 +6,7 @@ import server/saved_state
 import ./callsigns { Callsign }
 import ./memory
 import ./rejection { Rejection }
-import ./state { Change, database, Receipt, State }
+import ./state { Change, database, Limits, Receipt, State }
 
 const max_tries_per_change = 3
 
@@ -17,6 +17,11 @@ pub fn save(station: Callsign, change: Change) -> Receipt {
   }
 
   claim before State.apply(_, by, made, _, _) { by == station and made == change }
+
+  // Every station gets the whole of the usual quota.
+  claim before State.apply(_, _, _, _, limits) {
+    limits == Limits { bytes_in_all: limits.bytes_in_all }
+  }
 
   // The store tidies its files as part of a change. In a folder that's too full for the memory
   // limit, that stops two changes before the store gives it up.
@@ -32,10 +37,10 @@ pub fn save(station: Callsign, change: Change) -> Receipt {
 }
 
 fn commit(station: Callsign, change: Change) -> Receipt {
-  room = memory.room_for_logs()
+  limits = Limits { bytes_in_all: memory.room_for_logs() }
   database.change(
     rules.no_caller(),
-    (state, tx) => state.apply(station, change, tx.now, room),
+    (state, tx) => state.apply(station, change, tx.now, limits),
   ) catch error.Error(e) {
     Log.line("can't save a change: {e}")
     fail Rejection.down

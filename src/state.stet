@@ -10,8 +10,12 @@ import ./timing { Span }
 // How far the server's own clock may be behind, in milliseconds.
 const server_clock_allowance = 60_000
 
-// What one station may keep, so that it can't crowd out the others.
-pub data Quota { logs: Size = 50_000, entries: Size = 2_000_000 }
+// How much may be saved. Each station has a quota, so that it can't crowd out the others.
+pub data Limits {
+  logs_per_station: Size = 50_000,
+  entries_per_station: Size = 2_000_000,
+  bytes_in_all: Int,
+}
 
 type LogKey = (Callsign, Int)  // The station, and the log's start.
 
@@ -54,8 +58,7 @@ pub proof fn new_state_is_valid() { claim State {}.is_valid() }
 pub State is saved_state.Stored {
   fn rules(before: State, after: State, edit tx: saved_state.Tx) {
     // `all_changes` copies each log that's removed, and a full server has no memory for that.
-    only_removes = after.logs.size() < before.logs.size()
-      and after.logs.all_new_values(before.logs, log => log, _ => false)
+    only_removes = after.only_removes_from(before)
 
     each_time_once = only_removes or after.logs.all_changes(before.logs, ((station, _), _, log) => {
       log is not some(added) or after.spans_overlapping(station, added.span) == [added.span]
@@ -74,6 +77,18 @@ pub State is saved_state.Stored {
       proved require if before.is_valid() { after.is_valid() }
     }
   }
+}
+
+// Whether the change since `before` removed some logs, and neither added nor edited any.
+inline fn State.only_removes_from(self, before: State) -> Bool {
+  // Sizes come first, since they settle most changes without looking at a log.
+  @logs.size() < before.logs.size() and not @has_new_or_edited_log(before)
+}
+
+// The store has no call that asks this. But `all_new_values` puts a test to just the rows that were
+// added or edited, so a test that nothing passes shows whether there are any.
+inline fn State.has_new_or_edited_log(self, before: State) -> Bool {
+  not @logs.all_new_values(before.logs, log => log, _ => false)
 }
 
 spec fn State.has_overlapping(self, station: Callsign, span: Span, logged: Span) -> Bool {
@@ -114,14 +129,13 @@ pub type Change = add(StationLog) | forget(Span)
 
 pub type Receipt = saved | extended | duplicate | forgot(Size)
 
-// Every change comes through here, so these claims also cover any kind that's added later. `room`
-// is how many bytes all the stations' logs may take.
+// Every change comes through here, so these claims also cover any kind that's added later.
 pub fn State.apply(
   edit self,
   station: Callsign,
   change: Change,
   now: Moment,
-  room: Int = Int.max_value(),
+  limits: Limits,
 ) -> Receipt {
   claim if (old self).is_valid() { @is_valid() }
   claim if succeeds and change is :add(log) { @holds(station, log) }
@@ -159,11 +173,8 @@ pub fn State.apply(
   // A fair request is carried out.
   claim if (old self).is_valid()
       and change is :add(log)
-      and every it in log.heard { it.sender != station } {
-    if (old self).holds(station, log)
-        or (old self).has_room_for(station, log, now, Quota {}, room) {
-      succeeds
-    }
+      and (old self).should_accept(station, log, now, limits) {
+    succeeds
   }
 
   // However full the server is, a member can withdraw logs.
@@ -175,34 +186,48 @@ pub fn State.apply(
 
   match change {
     // allow(slow-guard): it's one more pass over a log that has just been parsed.
-    :add(log) => @add_log(station, log, now, room: room)
+    :add(log) => @add_log(station, log, now, limits)
     :forget(span) => :forgot(@forget(station, span))
   }
 }
 
-spec fn State.has_room_for(
+// Whether the log is in order, or is just being sent again.
+spec fn State.should_accept(
   self,
   station: Callsign,
   log: StationLog,
   now: Moment,
-  quota: Quota,
-  room: Int,
+  limits: Limits,
 ) -> Bool {
+  (every it in log.heard { it.sender != station })
+    and (@holds(station, log)
+      or (has_ended_by(log, now)
+        and @overlaps_only_a_shorter_copy(station, log)
+        and @has_room_for(station, log, limits)))
+}
+
+spec fn has_ended_by(log: StationLog, now: Moment) -> Bool {
+  log.span.end <= now.ms() + log.clock_error + 60_000
+}
+
+spec fn State.overlaps_only_a_shorter_copy(self, station: Callsign, log: StationLog) -> Bool {
+  (every logged: Span {
+    logged.start == log.span.start or not @has_overlapping(station, log.span, logged)
+  }) and if @log_at(station, log.span.start) is some(shorter) { log.is_longer_copy_of(shorter) }
+}
+
+spec fn State.has_room_for(self, station: Callsign, log: StationLog, limits: Limits) -> Bool {
   entries = @entry_count(station) + log.sent.size + log.heard.size
   bytes = @bytes_taken() + bytes_per_entry * (log.sent.size + log.heard.size)
-  log.span.end <= now.ms() + log.clock_error + 60_000
-    and (every logged: Span {
-      logged.start == log.span.start or not @has_overlapping(station, log.span, logged)
-    })
-    and if @log_at(station, log.span.start) is some(shorter) {
-      log.is_longer_copy_of(shorter)
-        and entries - shorter.sent.size - shorter.heard.size <= quota.entries
-        and bytes - bytes_per_entry * (shorter.sent.size + shorter.heard.size) <= room
-    } else {
-      @logs.count_under(station) < quota.logs
-        and entries <= quota.entries
-        and bytes + bytes_per_log <= room
-    }
+  if @log_at(station, log.span.start) is some(shorter) {
+    replaced = shorter.sent.size + shorter.heard.size
+    entries - replaced <= limits.entries_per_station
+      and bytes - bytes_per_entry * replaced <= limits.bytes_in_all
+  } else {
+    @logs.count_under(station) < limits.logs_per_station
+      and entries <= limits.entries_per_station
+      and bytes + bytes_per_log <= limits.bytes_in_all
+  }
 }
 
 fn State.add_log(
@@ -210,8 +235,7 @@ fn State.add_log(
   station: Callsign,
   log: StationLog,
   now: Moment,
-  quota: Quota = Quota {},
-  room: Int = Int.max_value(),
+  limits: Limits,
 ) -> Receipt {
   require log.has_heard_only_in_span()
   claim if (old self).is_valid() { @is_valid() }
@@ -229,10 +253,8 @@ fn State.add_log(
     identical(self, old self)
   }
 
-  // A log that's in order is accepted, and so is one that's sent again.
-  spec is_resent = (old self).log_at(station, log.span.start) == log
-  claim if (old self).is_valid() and every it in log.heard { it.sender != station } {
-    if is_resent or (old self).has_room_for(station, log, now, quota, room) { succeeds }
+  claim if (old self).is_valid() and (old self).should_accept(station, log, now, limits) {
+    succeeds
   }
 
   if log.heard.any(it => it.sender == station) { fail Rejection.echo }
@@ -255,9 +277,12 @@ fn State.add_log(
   }
 
   if not @spans_overlapping(station, added_span).is_empty() { fail Rejection.overlap }
-  if saved is none and @logs.count_under(station) >= quota.logs { fail Rejection.quota }
-  if @entry_count(station) + added_entries > quota.entries { fail Rejection.quota }
-  if @bytes_taken() + added_bytes > room { fail Rejection.full }
+  if saved is none and @logs.count_under(station) >= limits.logs_per_station {
+    fail Rejection.quota
+  }
+
+  if @entry_count(station) + added_entries > limits.entries_per_station { fail Rejection.quota }
+  if @bytes_taken() + added_bytes > limits.bytes_in_all { fail Rejection.full }
 
   @logs.put(key, log)
   if saved is none { :saved } else { :extended }

@@ -1,4 +1,4 @@
-import ./clubs { state_of, today }
+import ./clubs { member, roomy, state_of, today }
 import ./reports
 import ./sample_logs { ann, bob, log, ms, ticks }
 import ./worlds { Conditions, random_world }
@@ -9,7 +9,7 @@ fn log_with(entries: Size, span: Span) -> StationLog {
 }
 
 test "a station's quota is its own, and withdrawing logs frees it" {
-  quota = Quota { logs: 2, entries: 5 }
+  quota = Limits { ..roomy, logs_per_station: 2, entries_per_station: 5 }
   var state = State {}
   expect state.add_log(ann, log_with(4, ms(0, 10)), today, quota) == :saved
   expect state.add_log(ann, log_with(2, ms(10, 20)), today, quota) fails :quota
@@ -23,7 +23,7 @@ test "a station's quota is its own, and withdrawing logs frees it" {
 }
 
 test "an extended log counts against the quota in place of the shorter one" {
-  quota = Quota { logs: 2, entries: 5 }
+  quota = Limits { ..roomy, logs_per_station: 2, entries_per_station: 5 }
   var state = State {}
   expect state.add_log(ann, log_with(1, ms(0, 10)), today, quota) == :saved
   expect state.add_log(ann, log_with(3, ms(10, 20)), today, quota) == :saved
@@ -35,7 +35,7 @@ test "an extended log counts against the quota in place of the shorter one" {
 }
 
 test "all the stations share the room, and withdrawing logs frees it" {
-  room = 2 * bytes_per_log + 5 * bytes_per_entry
+  room = Limits { bytes_in_all: 2 * bytes_per_log + 5 * bytes_per_entry }
   var state = State {}
   expect state.apply(ann, :add(log_with(3, ms(0, 10))), today, room) == :saved
   expect state.apply(bob, :add(log_with(3, ms(0, 10))), today, room) fails :full
@@ -44,74 +44,54 @@ test "all the stations share the room, and withdrawing logs frees it" {
   expect state.apply(bob, :add(log_with(3, ms(0, 20))), today, room) fails :full
   expect state.apply(bob, :add(log_with(2, ms(0, 20))), today, room) == :extended
 
-  expect state.apply(bob, :add(log_with(2, ms(0, 20))), today, room: 0) == :duplicate
-  expect state.apply(ann, :forget(timing.all_time), today, room: 0) == :forgot(1)
+  no_room = Limits { bytes_in_all: 0 }
+  expect state.apply(bob, :add(log_with(2, ms(0, 20))), today, no_room) == :duplicate
+  expect state.apply(ann, :forget(timing.all_time), today, no_room) == :forgot(1)
   expect state.apply(bob, :add(log_with(3, ms(20, 30))), today, room) == :saved
 }
 
 test "only logs that are wholly inside the span are withdrawn" {
   var state = State {}
   for start in [0, 10, 20, 30] {
-    _ = state.add_log(ann, log_with(0, ms(start, start + 10)), today)
+    _ = state.add_log(ann, log_with(0, ms(start, start + 10)), today, roomy)
   }
 
   expect state.forget(ann, Span { start: 1, end: 39 }) == 2
   expect state.holdings(ann) == Holdings { logs: 2, entries: 0, span: Span { start: 0, end: 40 } }
 }
 
-test "the store refuses overlapping logs, whatever adds them" {
-  var before = State {}
-  _ = before.add_log(ann, log_with(0, ms(10, 20)), today)
-
-  (start, end, is_allowed) = each((0, 10, true), (0, 11, false), (19, 30, false), (20, 30, true))
+// Whether the store's own rules let Ann's logs change in that way, whatever code made the change.
+fn store_allows(saved: [StationLog], put: [StationLog] = [], removed: [Int] = []) -> Bool {
+  before = state_of([member("K1ANN", saved)])
   var after = copy before, tx = saved_state.fake_tx("", today)
-  after.logs.insert((ann, start), log_with(0, ms(start, end)))
+  for start in removed { after.logs.remove((ann, start)) }
+  for it in put { after.logs.put((ann, it.span.start), it) }
   saved_state.run_rules(before, after, edit tx)
-  expect (tx.broken_rule is none) == is_allowed
+  tx.broken_rule is none
+}
+
+test "the store refuses overlapping logs, whatever adds them" {
+  (start, end, is_allowed) = each((0, 10, true), (0, 11, false), (19, 30, false), (20, 30, true))
+  expect store_allows([log_with(0, ms(10, 20))], put: [log_with(0, ms(start, end))]) == is_allowed
 }
 
 test "the store lets a log grow, but not lose an entry or reach into the next" {
-  var before = State {}
-  for start in [10, 30] {
-    _ = before.add_log(ann, log_with(2, ms(start, start + 10)), today)
-  }
-
+  saved = [log_with(2, ms(10, 20)), log_with(2, ms(30, 40))]
   (end, entries, is_allowed) =
     each((21, 2, true), (30, 3, true), (31, 2, false), (30, 1, false), (19, 2, false))
-  var after = copy before, tx = saved_state.fake_tx("", today)
-  after.logs.put((ann, 10), log_with(entries, ms(10, end)))
-  saved_state.run_rules(before, after, edit tx)
-  expect (tx.broken_rule is none) == is_allowed
+  expect store_allows(saved, put: [log_with(entries, ms(10, end))]) == is_allowed
 }
 
 test "the store refuses to edit a saved log, but lets it be removed" {
-  var before = State {}
-  _ = before.add_log(ann, log_with(2, ms(10, 20)), today)
-
-  is_removed = each(true, false)
-  var after = copy before, tx = saved_state.fake_tx("", today)
-  if is_removed {
-    after.logs.remove((ann, 10))
-  } else {
-    after.logs.put((ann, 10), log_with(1, ms(10, 20)))
-  }
-
-  saved_state.run_rules(before, after, edit tx)
-  expect (tx.broken_rule is none) == is_removed
+  saved = [log_with(2, ms(10, 20))]
+  expect not store_allows(saved, put: [log_with(1, ms(10, 20))])
+  expect store_allows(saved, removed: [10])
 }
 
 test "the store still checks a change that also removes logs" {
-  var before = State {}
-  for start in [10, 30, 50, 70] {
-    _ = before.add_log(ann, log_with(2, ms(start, start + 10)), today)
-  }
-
-  added = each(log_with(0, ms(15, 25)), log_with(1, ms(10, 20)))
-  var after = copy before, tx = saved_state.fake_tx("", today)
-  for start in [50, 70] { after.logs.remove((ann, start)) }
-  after.logs.put((ann, added.span.start), added)
-  saved_state.run_rules(before, after, edit tx)
-  expect tx.broken_rule is not none
+  saved = [10, 30, 50, 70].map(start => log_with(2, ms(start, start + 10)))
+  wrong = each(log_with(0, ms(15, 25)), log_with(1, ms(10, 20)))
+  expect not store_allows(saved, put: [wrong], removed: [50, 70])
 }
 
 // What a forwarder would have sent of it at `end`.
@@ -133,7 +113,7 @@ test "logs that are sent as they grow end up as if they'd been sent once" (seed:
     for member in members {
       for log in member.logs {
         end = log.span.start + (log.span.end - log.span.start) * third / 3
-        expect state.apply(member.callsign, :add(copy_until(log, end)), today)
+        expect state.apply(member.callsign, :add(copy_until(log, end)), today, roomy)
           == if third == 1 { :saved } else { :extended }
       }
     }
