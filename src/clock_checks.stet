@@ -1,8 +1,9 @@
 // Sums up how each station's clock stands, for CLOCKS.
 import ./callsigns { Callsign }
-import ./clocks { Clocks, max_move }
+import ./clocks { Clocks }
 import ./disagreements { Senders }
 import ./logs { StationLog }
+import ./reach
 import ./state { State }
 import ./timing { ClockError, Offset, Span }
 
@@ -25,7 +26,7 @@ pub fn check_all(state: State, period: Span) -> List<ClockCheck> {
   // Two logs that disagree are no further apart than the receiver's entries were moved.
   var extent = period
   for (_, span) in considered { extent = extent.joined_with(span) }
-  clocks = Clocks(state, extent.widened(max_move))
+  clocks = Clocks(state, extent.widened(reach.max_move))
 
   var checks = Map<Callsign, ClockCheck>()
   for (station, span) in considered {

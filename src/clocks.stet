@@ -3,18 +3,10 @@
 import ./callsigns { Callsign }
 import ./fixes { Range }
 import ./logs { LogName, StationLog }
+import ./reach
 import ./state { State }
 import ./timing { ClockError, Span }
 import ./used_logs { as_sent, Setting, UsedLog }
-
-// No entry is moved further than this.
-pub const max_move = timing.max_clock_error
-
-// No part of an entry is further than this outside its log's span as sent, even once it's moved.
-pub const max_overhang = timing.max_airtime + max_move
-
-// A reception that one log covers may be of a frame in another that's this near.
-pub const max_match_distance = 2 * timing.max_clock_error + max_overhang
 
 // Whether it's what the range makes of the log. `fast` is its middle, rounded down.
 spec fn follows(setting: Setting, range: Range, saved: StationLog) -> Bool {
@@ -94,7 +86,7 @@ fn judge(range: Range, stated_error: ClockError) -> Verdict {
   if clock_error < stated_error { :set(Setting { fast, clock_error }) } else { :unset }
 }
 
-// It can read the logs that overlap `bearing_on` its period.
+// It can read each log that may have entries in `reach.for_report` of its period.
 pub type Clocks {
   pub readonly state: read State,
   pub readonly period: Span,
@@ -106,37 +98,12 @@ pub type Clocks {
     }
   }
 
-// A span that each of the station's logs overlaps, if it can bear on a report on `period`. A log
-// that has entries in the period is judged whole, and so are the entries of its neighbors that are
-// near its ends.
-pub fn bearing_on(state: State, station: Callsign, period: Span) -> Span {
-  claim result.encloses(period.widened(max_overhang + 4 * timing.max_clock_error))
-  claim if state.is_valid() {
-    every start: Int {
-      if state.log_at(station, start) is some(log)
-          and log.span.overlaps(period.widened(max_overhang)) {
-        result.encloses(log.span.widened(max_match_distance))
-      }
-    }
-  }
-
-  var whole = period.widened(max_overhang)
-  spans = state.spans_overlapping(station, whole)
-  for done, it in spans {
-    invariant every span in spans[..done] { whole.encloses(span) }
-
-    whole = whole.joined_with(it)
-  }
-
-  whole.widened(max_match_distance)
-}
-
 pub fn Clocks.new(state: State, period: Span) -> Clocks {
   claim identical(result.state, state) and result.period == period
 
   wanted = state.stations().flat_map(station => {
-    state.spans_overlapping(station, bearing_on(state, station, period))
-      .map(span => (station, span))
+    entries = reach.for_report(state, station, period)
+    state.spans_overlapping(station, reach.for_logs(entries)).map(span => (station, span))
   })
 
   Clocks { state, period, ranges: fixes.find_ranges(state, wanted) }

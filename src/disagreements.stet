@@ -1,8 +1,9 @@
 // Finds the pairs of logs that disagree, as they do when a clock is further off than its log says.
 import ./callsigns { Callsign }
-import ./clocks { bearing_on, Clocks, is_used, max_match_distance, max_overhang }
+import ./clocks { Clocks, is_used }
 import ./links
 import ./logs { LogName, Reception }
+import ./reach { may_reach }
 import ./state { State }
 import ./stations { covers, may_be_of, Station }
 import ./timing { ClockError, Span, Time }
@@ -56,9 +57,6 @@ spec fn disagrees_at(state: State, name: LogName, own: UsedLog, at: Int) -> Bool
   }
 }
 
-// Whether a log with this span may have entries in the period, once it's set.
-pub fn may_reach(span: Span, period: Span) -> Bool { span.overlaps(period.widened(max_overhang)) }
-
 pub spec fn is_in_period(state: State, name: LogName, period: Span) -> Bool {
   state.log_at(name.0, name.1) is some(log) and may_reach(log.span, period)
 }
@@ -107,7 +105,7 @@ spec fn speak_for(logs: [UsedLog], state: State, station: Callsign, period: Span
   any span: Span {
     are_logs_in(logs, state, station, span) and every inside: UsedLog {
       if is_used(state, station, inside) and may_reach(inside.saved_span, period) {
-        span.encloses(inside.saved_span.widened(max_match_distance))
+        span.encloses(reach.for_logs(reach.for_matching(inside.saved_span)))
       }
     }
   }
@@ -135,7 +133,8 @@ fn sender(clocks: Clocks, callsign: Callsign) -> Station {
     speak_for(result.logs, clocks.state, callsign, clocks.period)
   }
 
-  logs = sendings_in(clocks, callsign, bearing_on(clocks.state, callsign, clocks.period))
+  entries = reach.for_report(clocks.state, callsign, clocks.period)
+  logs = sendings_in(clocks, callsign, reach.for_logs(entries))
   Station(callsign, logs, timing.all_time, Set())
 }
 
@@ -213,8 +212,8 @@ proof fn same_match(
     every it in whole.sent {
       if is_used(state, reception.sender, whole)
           and may_be_of(reception, it.frame, it.span.end, whole.clock_error + error) {
-        whole.saved_span.overlaps(theirs.saved_span.widened(max_match_distance))
-          and it.span.overlaps(theirs.saved_span.widened(max_match_distance))
+        whole.saved_span.overlaps(reach.for_logs(reach.for_matching(theirs.saved_span)))
+          and it.span.overlaps(reach.for_logs(reach.for_matching(theirs.saved_span)))
           and any log in logs { log.clock_error == whole.clock_error and log.sent.has(it) }
       }
     }

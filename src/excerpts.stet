@@ -1,18 +1,15 @@
 // The part of the saved logs that a report on a period needs. main_rules.stet proves that it's
 // enough.
 import ./callsigns { Callsign }
-import ./clocks { Clocks, is_used, max_overhang }
-import ./disagreements { disagree_at, is_in_period, may_reach, Senders }
+import ./clocks { Clocks, is_used }
+import ./disagreements { disagree_at, is_in_period, Senders }
 import ./logs { LogName }
+import ./reach { may_reach }
 import ./state { State }
 import ./stations { Station }
 import ./timing { Span, Time }
 import ./used_logs { UsedLog }
 import ./windows { Window }
-
-// An entry that's further than this from a frame can't bear on it. An overlap allows for two
-// clocks' errors, and an identical frame for twice that.
-pub const margin = 4 * timing.max_clock_error
 
 data Part {
   callsign: Callsign,
@@ -26,7 +23,7 @@ pub type Excerpt { period: Span, parts: List<Part> }
 pub fn Excerpt.new(state: State, period: Span) -> Excerpt {
   clocks = Clocks(state, period)
   senders = Senders(clocks)
-  parts = logs_in(clocks, period.widened(margin)).map(((callsign, logs)) => {
+  parts = logs_in(clocks, reach.for_counting(period)).map(((callsign, logs)) => {
     Part {
       callsign,
       logs,
@@ -75,7 +72,7 @@ fn logs_in(clocks: Clocks, period: Span) -> List<(Callsign, List<UsedLog>)> {
 fn cut_logs(clocks: Clocks, station: Callsign, period: Span) -> List<UsedLog> {
   claim if clocks.state.is_valid() { gives(clocks.state, station, result, period) }
 
-  clocks.state.spans_overlapping(station, period.widened(max_overhang))
+  clocks.state.spans_overlapping(station, reach.for_logs(period))
     .map(span => clocks.read_log(station, span).cut_to(period))
 }
 
@@ -95,7 +92,7 @@ pub spec fn is_in_excerpt(station: Station, state: State, period: Span) -> Bool 
         }
       }
     })
-    and gives(state, station.callsign, station.logs, period.widened(margin))
+    and gives(state, station.callsign, station.logs, reach.for_counting(period))
     and every sender: Callsign {
       station.senders_heard.has(sender) == state.has_ever_logged(station.callsign, sender)
     }
@@ -106,7 +103,7 @@ pub spec fn is_excerpt(stations: [Station], state: State, period: Span) -> Bool 
   state.is_valid()
     and (every it in stations { is_in_excerpt(it, state, period) })
     and every callsign: Callsign {
-      gives(state, callsign, [], period.widened(margin))
+      gives(state, callsign, [], reach.for_counting(period))
         or any it in stations { it.callsign == callsign }
     }
 }

@@ -2,10 +2,11 @@
 // period. They tie what links.stet and survey.stet claim of an excerpt to the logs that it's from.
 import ./callsigns { Callsign }
 import ./clocks { is_used }
-import ./disagreements { disagree, may_reach }
-import ./excerpts { is_excerpt, is_in_excerpt, margin }
+import ./disagreements { disagree }
+import ./excerpts { is_excerpt, is_in_excerpt }
 import ./links
 import ./outsiders { ends_during }
+import ./reach { may_reach }
 import ./state { State }
 import ./stations {
   covers, Frame, hears_from, may_list, may_overlap, sends, Station, surely_overlaps,
@@ -317,7 +318,7 @@ proof fn same_sure_overlaps(
 
   prove every cut in station.logs {
     every log: UsedLog {
-      if cut.is_cut_from(log, period.widened(margin)) {
+      if cut.is_cut_from(log, reach.for_counting(period)) {
         surely_overlaps(cut, frame) == surely_overlaps(log, frame)
           and cut.saved_span.start == log.saved_span.start
       }

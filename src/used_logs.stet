@@ -1,6 +1,7 @@
 // A log as the reports use it, which is with its times moved if it has been set.
 import ./callsigns { Callsign }
 import ./logs { FrameId, Reception, StationLog, Transmission }
+import ./reach { max_move, max_overhang }
 import ./timing { ClockError, Offset, Span }
 
 // A log's times are moved back by `fast`, and may then be off by `clock_error`.
@@ -34,12 +35,15 @@ pub fn UsedLog.is_crossed_by(self, span: Span) -> Bool {
   span.start + @fast < @saved_span.start or @saved_span.end < span.end + @fast
 }
 
+// Whether its entries are no further out than reach.stet says.
 pub spec fn UsedLog.is_near_saved_span(self) -> Bool {
-  (start, end) =
-    (@saved_span.start - timing.max_clock_error, @saved_span.end + timing.max_clock_error)
+  (start, end) = (@saved_span.start, @saved_span.end)
   (every it in @sent {
-    start - timing.max_airtime <= it.span.start and it.span.end <= end + timing.max_airtime
-  }) and every it in @heard { start <= it.at < min(end, timing.all_time.end) }
+    start - max_overhang <= it.span.start and it.span.end <= end + max_overhang
+  })
+    and every it in @heard {
+      start - max_move <= it.at < min(end + max_move, timing.all_time.end)
+    }
 }
 
 // Whether it has each of the saved log's entries once, moved as the setting says, and no others.
