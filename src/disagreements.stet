@@ -1,6 +1,7 @@
 // Finds the pairs of logs that disagree, as they do when a clock is further off than its log says.
 import ./callsigns { Callsign }
 import ./clocks { Clocks, is_used }
+import ./cuts { are_cuts, cut_logs }
 import ./links
 import ./logs { LogName, Reception }
 import ./reach { may_reach }
@@ -69,43 +70,25 @@ pub type Senders { pub readonly clocks: read Clocks, stations: Map<Callsign, Sta
   claim if @clocks.state.is_valid() {
     every callsign: Callsign {
       if @stations.get(callsign) is some(it) {
-        speak_for(it.logs, @clocks.state, callsign, @clocks.period)
+        are_enough_to_match(it.logs, @clocks.state, callsign, @clocks.period)
       } else {
         every log: UsedLog { not is_used(@clocks.state, callsign, log) }
       }
     }
   }
 
-// Whether it lists only frames that `whole` does, and all of those that are on the air in `span`.
-spec fn sends_as(log: UsedLog, whole: UsedLog, span: Span) -> Bool {
-  log.saved_span == whole.saved_span
-    and log.fast == whole.fast
-    and log.clock_error == whole.clock_error
-    and (every it in log.sent { whole.sent.has(it) })
-    and every it in whole.sent { log.sent.has(it) or not it.span.overlaps(span) }
-}
-
-spec fn is_saved(log: UsedLog, state: State, station: Callsign, span: Span) -> Bool {
-  any whole: UsedLog {
-    is_used(state, station, whole) and sends_as(log, whole, span)
-  }
-}
-
-// Whether these are the station's logs, and include all that overlap `span`.
-spec fn are_logs_in(logs: [UsedLog], state: State, station: Callsign, span: Span) -> Bool {
-  (every log in logs { is_saved(log, state, station, span) }) and every whole: UsedLog {
-    if is_used(state, station, whole) and whole.saved_span.overlaps(span) {
-      any log in logs { sends_as(log, whole, span) }
-    }
-  }
-}
-
-// Whether these are the station's logs, with all that's in reach of one in the period.
-spec fn speak_for(logs: [UsedLog], state: State, station: Callsign, period: Span) -> Bool {
+// Whether these are the station's logs, with every frame that could match a reception that's
+// covered by one that may reach the period.
+spec fn are_enough_to_match(
+  logs: [UsedLog],
+  state: State,
+  station: Callsign,
+  period: Span,
+) -> Bool {
   any span: Span {
-    are_logs_in(logs, state, station, span) and every inside: UsedLog {
+    are_cuts(logs, state, station, span, :transmissions) and every inside: UsedLog {
       if is_used(state, station, inside) and may_reach(inside.saved_span, period) {
-        span.encloses(reach.for_logs(reach.for_matching(inside.saved_span)))
+        span.encloses(reach.for_matching(inside.saved_span))
       }
     }
   }
@@ -119,7 +102,7 @@ pub fn Senders.new(clocks: Clocks) -> Senders {
   callsigns = state.stations()
   for callsign in callsigns {
     invariant every key, it in stations {
-      not state.is_valid() or speak_for(it.logs, state, key, period)
+      not state.is_valid() or are_enough_to_match(it.logs, state, key, period)
     }
 
     stations[callsign] = sender(clocks, callsign)
@@ -130,32 +113,12 @@ pub fn Senders.new(clocks: Clocks) -> Senders {
 
 fn sender(clocks: Clocks, callsign: Callsign) -> Station {
   claim if clocks.state.is_valid() {
-    speak_for(result.logs, clocks.state, callsign, clocks.period)
+    are_enough_to_match(result.logs, clocks.state, callsign, clocks.period)
   }
 
-  entries = reach.for_report(clocks.state, callsign, clocks.period)
-  logs = sendings_in(clocks, callsign, reach.for_logs(entries))
+  span = reach.for_report(clocks.state, callsign, clocks.period)
+  logs = cut_logs(clocks, callsign, span, :transmissions)
   Station(callsign, logs, timing.all_time, Set())
-}
-
-// The station's logs that overlap `span`, cut to it and without their receptions.
-fn sendings_in(clocks: Clocks, station: Callsign, span: Span) -> List<UsedLog> {
-  spec state = clocks.state
-  claim if state.is_valid() { are_logs_in(result, state, station, span) }
-
-  var logs = List<UsedLog>()
-  spans = clocks.state.spans_overlapping(station, span)
-  for done, it in spans {
-    invariant if state.is_valid() {
-      every i in 0..done {
-        logs[i].saved_span == spans[i] and is_saved(logs[i], state, station, span)
-      }
-    }
-
-    logs.push(clocks.read_log(station, it).without_receptions().cut_to(span))
-  }
-
-  logs
 }
 
 // The span of the sender's log that surely covers the reception, if that may reach the period, and
@@ -196,7 +159,9 @@ proof fn same_match(
   reception: Reception,
   error: ClockError,
 ) {
-  require state.is_valid(), speak_for(logs, state, reception.sender, period), logs.has(theirs)
+  require state.is_valid(),
+    are_enough_to_match(logs, state, reception.sender, period),
+    logs.has(theirs)
   require may_reach(theirs.saved_span, period),
     is_covered(reception, error, reception.sender, theirs)
 
@@ -212,8 +177,8 @@ proof fn same_match(
     every it in whole.sent {
       if is_used(state, reception.sender, whole)
           and may_be_of(reception, it.frame, it.span.end, whole.clock_error + error) {
-        whole.saved_span.overlaps(reach.for_logs(reach.for_matching(theirs.saved_span)))
-          and it.span.overlaps(reach.for_logs(reach.for_matching(theirs.saved_span)))
+        may_reach(whole.saved_span, reach.for_matching(theirs.saved_span))
+          and it.span.overlaps(reach.for_matching(theirs.saved_span))
           and any log in logs { log.clock_error == whole.clock_error and log.sent.has(it) }
       }
     }

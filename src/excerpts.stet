@@ -1,10 +1,11 @@
 // The part of the saved logs that a report on a period needs. main_rules.stet proves that it's
 // enough.
 import ./callsigns { Callsign }
-import ./clocks { Clocks, is_used }
+import ./clocks { Clocks }
+import ./cuts { are_cuts, cut_logs }
 import ./disagreements { disagree_at, is_in_period, Senders }
 import ./logs { LogName }
-import ./reach { may_reach }
+import ./reach
 import ./state { State }
 import ./stations { Station }
 import ./timing { Span, Time }
@@ -35,45 +36,23 @@ pub fn Excerpt.new(state: State, period: Span) -> Excerpt {
   Excerpt { period, parts }
 }
 
-// Whether `cuts` has a part of each of the station's logs that may reach `period`, and nothing
-// else.
-spec fn gives(state: State, station: Callsign, cuts: [UsedLog], period: Span) -> Bool {
-  (every cut in cuts {
-    any log: UsedLog {
-      is_used(state, station, log) and cut.is_cut_from(log, period)
-    }
-  })
-    and every log: UsedLog {
-      if is_used(state, station, log) and may_reach(log.saved_span, period) {
-        any cut in cuts { cut.is_cut_from(log, period) }
-      }
-    }
-}
-
 // Each station that has logs that may reach `period`, with those logs cut to it.
 fn logs_in(clocks: Clocks, period: Span) -> List<(Callsign, List<UsedLog>)> {
   spec state = clocks.state
   claim if state.is_valid() {
-    every it in result { gives(state, it.0, it.1, period) }
+    every it in result { are_cuts(it.1, state, it.0, period, :everything) }
   }
 
   claim if state.is_valid() {
     every station: Callsign {
-      gives(state, station, [], period) or any it in result { it.0 == station }
+      are_cuts([], state, station, period, :everything) or any it in result { it.0 == station }
     }
   }
 
   clocks.state.stations().filter_map(station => {
-    cuts = cut_logs(clocks, station, period)
-    if cuts.is_empty() { none } else { (station, cuts) }
+    logs = cut_logs(clocks, station, period, :everything)
+    if logs.is_empty() { none } else { (station, logs) }
   })
-}
-
-fn cut_logs(clocks: Clocks, station: Callsign, period: Span) -> List<UsedLog> {
-  claim if clocks.state.is_valid() { gives(clocks.state, station, result, period) }
-
-  clocks.state.spans_overlapping(station, reach.for_logs(period))
-    .map(span => clocks.read_log(station, span).cut_to(period))
 }
 
 pub fn Excerpt.stations(self) -> List<Station> {
@@ -92,7 +71,7 @@ pub spec fn is_in_excerpt(station: Station, state: State, period: Span) -> Bool 
         }
       }
     })
-    and gives(state, station.callsign, station.logs, reach.for_counting(period))
+    and are_cuts(station.logs, state, station.callsign, reach.for_counting(period), :everything)
     and every sender: Callsign {
       station.senders_heard.has(sender) == state.has_ever_logged(station.callsign, sender)
     }
@@ -103,7 +82,7 @@ pub spec fn is_excerpt(stations: [Station], state: State, period: Span) -> Bool 
   state.is_valid()
     and (every it in stations { is_in_excerpt(it, state, period) })
     and every callsign: Callsign {
-      gives(state, callsign, [], reach.for_counting(period))
+      are_cuts([], state, callsign, reach.for_counting(period), :everything)
         or any it in stations { it.callsign == callsign }
     }
 }

@@ -318,7 +318,7 @@ proof fn same_sure_overlaps(
 
   prove every cut in station.logs {
     every log: UsedLog {
-      if cut.is_cut_from(log, reach.for_counting(period)) {
+      if cut.is_cut_from(log, reach.for_counting(period), :everything) {
         surely_overlaps(cut, frame) == surely_overlaps(log, frame)
           and cut.saved_span.start == log.saved_span.start
       }

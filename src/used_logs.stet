@@ -89,8 +89,6 @@ pub fn UsedLog.new(saved: StationLog, setting: Setting) -> UsedLog {
   }
 }
 
-pub fn UsedLog.without_receptions(take self) -> UsedLog { UsedLog { ..self, heard: [] } }
-
 // From the start of its first transmission to the end of its last.
 pub fn UsedLog.sending_span(self) -> Span? {
   claim every it in @sent { result is some(span) and span.encloses(it.span) }
@@ -108,8 +106,12 @@ pub fn UsedLog.has_heard(self, sender: Callsign, frame: FrameId, first: Int, las
   @heard.get(at) is some(it) and it.sender == sender and it.frame == frame and it.at <= last
 }
 
-// Whether it says nothing that `whole` doesn't, and all that `whole` says about `period`.
-pub spec fn UsedLog.is_cut_from(self, whole: UsedLog, period: Span) -> Bool {
+// Which kinds of entry a log keeps when it's cut.
+pub type Kept = everything | transmissions
+
+// Whether it says nothing that `whole` doesn't, and has all the entries of those kinds that `whole`
+// has in `period`.
+pub spec fn UsedLog.is_cut_from(self, whole: UsedLog, period: Span, kept: Kept) -> Bool {
   @clock_error == whole.clock_error
     and @saved_span == whole.saved_span
     and @fast == whole.fast
@@ -118,15 +120,16 @@ pub spec fn UsedLog.is_cut_from(self, whole: UsedLog, period: Span) -> Bool {
     and (every it in whole.sent {
       it.span.end <= period.start or period.end <= it.span.start or @sent.has(it)
     })
-    and (every it in whole.heard {
+    and (kept is :transmissions or every it in whole.heard {
       it.at < period.start or period.end <= it.at or @heard.has(it)
     })
 }
 
 // The log without the entries that are outside `period`.
-pub fn UsedLog.cut_to(take self, period: Span) -> UsedLog {
-  claim result.is_cut_from(old self, period)
+pub fn UsedLog.cut_to(take self, period: Span, kept: Kept) -> UsedLog {
+  claim result.is_cut_from(old self, period, kept)
 
+  if kept is :transmissions { @heard = [] }
   if period.encloses(@saved_span.widened(@fast.abs())) { return self }
 
   UsedLog {
