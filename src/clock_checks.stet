@@ -1,7 +1,7 @@
 // Sums up how each station's clock stands, for CLOCKS.
 import ./callsigns { Callsign }
 import ./clocks { Clocks }
-import ./disagreements { Senders }
+import ./disagreements { CrossCheck }
 import ./logs { StationLog }
 import ./reach
 import ./state { State }
@@ -35,9 +35,9 @@ pub fn check_all(state: State, period: Span) -> List<ClockCheck> {
   }
 
   names = Set.of(considered.map(((station, span)) => (station, Int(span.start))))
-  senders = Senders(clocks)
+  cross_check = CrossCheck(clocks)
   for receiver in state.stations() {
-    for own in senders.disagreements_with(receiver) {
+    for own in cross_check.disagreements_with(receiver) {
       (sender, log_start) = own.key
       if names.has((sender, log_start)) { checks[sender].disagrees_with.add(receiver) }
       if names.has((receiver, own.start)) { checks[receiver].disagrees_with.add(sender) }

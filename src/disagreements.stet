@@ -3,10 +3,10 @@ import ./callsigns { Callsign }
 import ./clocks { Clocks, is_used }
 import ./cuts { are_cuts, cut_logs }
 import ./links
+import ./logbooks { covers, Logbook, may_be_of }
 import ./logs { LogName, Reception }
 import ./reach { may_reach }
 import ./state { State }
-import ./stations { covers, may_be_of, Station }
 import ./timing { ClockError, Span, Time }
 import ./used_logs { UsedLog }
 import ./windows { around, Window }
@@ -64,12 +64,12 @@ pub spec fn is_in_period(state: State, name: LogName, period: Span) -> Bool {
 
 // ## What the senders say
 
-// What each station sent, by the whole of each log that may reach the clocks' period, and the
-// nearer ends of its neighbors.
-pub type Senders { pub readonly clocks: read Clocks, stations: Map<Callsign, Station> }
+// Checks any station's receptions against what their senders logged. It has the frames of each log
+// that may reach the clocks' period, and the nearest frames of that log's neighbors.
+pub type CrossCheck { pub readonly clocks: read Clocks, sent: Map<Callsign, Logbook> }
   claim if @clocks.state.is_valid() {
     every callsign: Callsign {
-      if @stations.get(callsign) is some(it) {
+      if @sent.get(callsign) is some(it) {
         are_enough_to_match(it.logs, @clocks.state, callsign, @clocks.period)
       } else {
         every log: UsedLog { not is_used(@clocks.state, callsign, log) }
@@ -94,36 +94,35 @@ spec fn are_enough_to_match(
   }
 }
 
-pub fn Senders.new(clocks: Clocks) -> Senders {
+pub fn CrossCheck.new(clocks: Clocks) -> CrossCheck {
   claim identical(result.clocks, clocks)
 
   (state, period) = (clocks.state, clocks.period)
-  var stations = Map<Callsign, Station>()
+  var sent = Map<Callsign, Logbook>()
   callsigns = state.stations()
   for callsign in callsigns {
-    invariant every key, it in stations {
+    invariant every key, it in sent {
       not state.is_valid() or are_enough_to_match(it.logs, state, key, period)
     }
 
-    stations[callsign] = sender(clocks, callsign)
+    sent[callsign] = frames_sent_by(clocks, callsign)
   }
 
-  Senders { clocks, stations }
+  CrossCheck { clocks, sent }
 }
 
-fn sender(clocks: Clocks, callsign: Callsign) -> Station {
+fn frames_sent_by(clocks: Clocks, callsign: Callsign) -> Logbook {
   claim if clocks.state.is_valid() {
     are_enough_to_match(result.logs, clocks.state, callsign, clocks.period)
   }
 
   span = reach.for_report(clocks.state, callsign, clocks.period)
-  logs = cut_logs(clocks, callsign, span, :transmissions)
-  Station(callsign, logs, timing.all_time, Set())
+  Logbook(cut_logs(clocks, callsign, span, :transmissions))
 }
 
 // The span of the sender's log that surely covers the reception, if that may reach the period, and
 // whether the reception is matched.
-fn Senders.check(self, reception: Reception, error: ClockError) -> (Span, Bool)? {
+fn CrossCheck.check(self, reception: Reception, error: ClockError) -> (Span, Bool)? {
   claim if @clocks.state.is_valid() {
     every theirs: UsedLog {
       if is_used(@clocks.state, reception.sender, theirs)
@@ -140,14 +139,14 @@ fn Senders.check(self, reception: Reception, error: ClockError) -> (Span, Bool)?
     }) and it.1 == is_matched(@clocks.state, reception, error)
   }
 
-  station = try @stations.get(reception.sender)
-  theirs = try station.log_around(timing.all_time, reception.at, reception.at, error)
+  logbook = try @sent.get(reception.sender)
+  theirs = try logbook.log_around(timing.all_time, reception.at, reception.at, error)
   if not may_reach(theirs.saved_span, @clocks.period) { return none }
   proof if @clocks.state.is_valid() {
-    same_match(station.logs, @clocks.state, @clocks.period, theirs, reception, error)
+    same_match(logbook.logs, @clocks.state, @clocks.period, theirs, reception, error)
   }
 
-  (theirs.saved_span, station.has_match_for(reception, error, theirs))
+  (theirs.saved_span, logbook.has_match_for(reception, error, theirs))
 }
 
 // Any frame that the reception could be is in the part of the logs that was kept.
@@ -188,7 +187,7 @@ proof fn same_match(
 // ## Where a receiver says otherwise
 
 // Under each sender's log, the span of each of the receiver's that disagrees with it.
-pub fn Senders.disagreements_with(self, receiver: Callsign) -> List<Window<LogName>> {
+pub fn CrossCheck.disagreements_with(self, receiver: Callsign) -> List<Window<LogName>> {
   claim if @clocks.state.is_valid() {
     every name: LogName {
       every at: Time {
@@ -225,7 +224,7 @@ pub fn Senders.disagreements_with(self, receiver: Callsign) -> List<Window<LogNa
   found
 }
 
-fn Senders.disagreements_in(self, own: UsedLog) -> List<Window<LogName>> {
+fn CrossCheck.disagreements_in(self, own: UsedLog) -> List<Window<LogName>> {
   claim if @clocks.state.is_valid() {
     every name: LogName {
       every at: Time {
@@ -280,7 +279,7 @@ spec fn counts(
     }
 }
 
-fn Senders.matches_by_log(self, own: UsedLog) -> Map<(Callsign, Span), Matches> {
+fn CrossCheck.matches_by_log(self, own: UsedLog) -> Map<(Callsign, Span), Matches> {
   claim if @clocks.state.is_valid() {
     counts(result, own.heard, own.clock_error, @clocks.state, @clocks.period)
   }

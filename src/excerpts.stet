@@ -3,7 +3,7 @@
 import ./callsigns { Callsign }
 import ./clocks { Clocks }
 import ./cuts { are_cuts, cut_logs }
-import ./disagreements { disagree_at, is_in_period, Senders }
+import ./disagreements { disagree_at, is_in_period, CrossCheck }
 import ./logs { LogName }
 import ./reach
 import ./state { State }
@@ -23,13 +23,13 @@ pub type Excerpt { period: Span, parts: List<Part> }
 
 pub fn Excerpt.new(state: State, period: Span) -> Excerpt {
   clocks = Clocks(state, period)
-  senders = Senders(clocks)
+  cross_check = CrossCheck(clocks)
   parts = logs_in(clocks, reach.for_counting(period)).map(((callsign, logs)) => {
     Part {
       callsign,
       logs,
       senders_heard: state.senders_heard(callsign),
-      disagreements: senders.disagreements_with(callsign),
+      disagreements: cross_check.disagreements_with(callsign),
     }
   })
 
@@ -71,7 +71,13 @@ pub spec fn is_in_excerpt(station: Station, state: State, period: Span) -> Bool 
         }
       }
     })
-    and are_cuts(station.logs, state, station.callsign, reach.for_counting(period), :everything)
+    and are_cuts(
+      station.logbook.logs,
+      state,
+      station.callsign,
+      reach.for_counting(period),
+      :everything,
+    )
     and every sender: Callsign {
       station.senders_heard.has(sender) == state.has_ever_logged(station.callsign, sender)
     }

@@ -1,9 +1,9 @@
 // Works out how fast a steady log may be, from the frames that it shares with other logs. All of
 // this goes by the logs as they were sent.
 import ./callsigns { Callsign }
+import ./logbooks { may_be_of }
 import ./logs { FrameId, LogName, Reception, StationLog, Transmission }
 import ./state { State }
-import ./stations { may_be_of }
 import ./timing { ClockError, Span, Time }
 
 // Whether `theirs` surely covers a reception in `own`, and `sent` is all that it could be there.
@@ -149,7 +149,7 @@ fn narrow_all(edit ranges: Ranges, state: State, extent: Span) {
   }
 
   stations = state.stations()
-  senders = Senders(state, extent)
+  index = FrameIndex(state, extent)
   for done, receiver in stations {
     invariant if are_inside(old ranges, state, extent) {
       are_narrowed(ranges, old ranges, (name, wander, amount) => every it in stations[..done] {
@@ -157,13 +157,13 @@ fn narrow_all(edit ranges: Ranges, state: State, extent: Span) {
       })
     }
 
-    narrow_by_station(edit ranges, receiver, senders)
+    narrow_by_station(edit ranges, receiver, index)
   }
 }
 
-fn narrow_by_station(edit ranges: Ranges, receiver: Callsign, senders: Senders) {
-  spec state = senders.state
-  claim if are_inside(old ranges, state, senders.extent) {
+fn narrow_by_station(edit ranges: Ranges, receiver: Callsign, index: FrameIndex) {
+  spec state = index.state
+  claim if are_inside(old ranges, state, index.extent) {
     are_narrowed(
       ranges,
       old ranges,
@@ -171,27 +171,23 @@ fn narrow_by_station(edit ranges: Ranges, receiver: Callsign, senders: Senders) 
     )
   }
 
-  spans = senders.state.spans_overlapping(receiver, senders.extent)
+  spans = index.state.spans_overlapping(receiver, index.extent)
   for done, span in spans {
-    invariant if are_inside(old ranges, state, senders.extent) {
+    invariant if are_inside(old ranges, state, index.extent) {
       are_narrowed(ranges, old ranges, (name, wander, amount) => every it in spans[..done] {
         state.log_at(receiver, it.start) is some(own)
           and log_allows(state, receiver, own, name, wander, amount)
       })
     }
 
-    senders.state.read_log(
-      receiver,
-      span,
-      own => narrow_by_log(edit ranges, receiver, own, senders),
-    )
+    index.state.read_log(receiver, span, own => narrow_by_log(edit ranges, receiver, own, index))
   }
 
-  prove if are_inside(old ranges, state, senders.extent) {
+  prove if are_inside(old ranges, state, index.extent) {
     every name, range in old ranges {
       every own: StationLog {
         every amount: Int {
-          if state.holds(receiver, own) and not own.span.overlaps(senders.extent) {
+          if state.holds(receiver, own) and not own.span.overlaps(index.extent) {
             log_allows(state, receiver, own, name, range.wander, amount)
           }
         }
@@ -200,9 +196,9 @@ fn narrow_by_station(edit ranges: Ranges, receiver: Callsign, senders: Senders) 
   }
 }
 
-fn narrow_by_log(edit ranges: Ranges, receiver: Callsign, own: StationLog, senders: Senders) {
-  spec state = senders.state
-  spec is_sound = are_inside(old ranges, state, senders.extent) and state.holds(receiver, own)
+fn narrow_by_log(edit ranges: Ranges, receiver: Callsign, own: StationLog, index: FrameIndex) {
+  spec state = index.state
+  spec is_sound = are_inside(old ranges, state, index.extent) and state.holds(receiver, own)
   claim if is_sound {
     are_narrowed(
       ranges,
@@ -218,7 +214,7 @@ fn narrow_by_log(edit ranges: Ranges, receiver: Callsign, own: StationLog, sende
       })
     }
 
-    narrow_by_reception(edit ranges, receiver, own, reception, senders)
+    narrow_by_reception(edit ranges, receiver, own, reception, index)
   }
 }
 
@@ -227,10 +223,10 @@ fn narrow_by_reception(
   receiver: Callsign,
   own: StationLog,
   reception: Reception,
-  senders: Senders,
+  index: FrameIndex,
 ) {
-  spec state = senders.state
-  claim if are_inside(old ranges, state, senders.extent)
+  spec state = index.state
+  claim if are_inside(old ranges, state, index.extent)
       and state.holds(receiver, own)
       and own.heard.has(reception) {
     are_narrowed(
@@ -242,7 +238,7 @@ fn narrow_by_reception(
     )
   }
 
-  theirs = senders.log_at(reception.sender, reception.at) else return
+  theirs = index.log_at(reception.sender, reception.at) else return
   proof if state.is_valid() and state.log_at(reception.sender, theirs.span.start) is some(log) {
     same_fix(theirs, log, reception, own)
   }
@@ -322,19 +318,19 @@ type InOrder = List<FrameEnds>
   where every i in 1..it.size { it[i - 1].span.end <= it[i].span.start }
 
 // The frames in each station's logs that overlap `extent`.
-type Senders { state: read State, extent: Span, logs: Map<Callsign, InOrder> }
+type FrameIndex { state: read State, extent: Span, logs: Map<Callsign, InOrder> }
   claim if @state.is_valid() {
     every station: Callsign {
       if @logs.get(station) is some(it) {
-        stand_for(it, @state, station, @extent)
+        are_frame_ends_in(it, @state, station, @extent)
       } else {
-        stand_for([], @state, station, @extent)
+        are_frame_ends_in([], @state, station, @extent)
       }
     }
   }
 
 // Whether each is of one of the station's logs, and they include all that overlap `extent`.
-spec fn stand_for(all: [FrameEnds], state: State, station: Callsign, extent: Span) -> Bool {
+spec fn are_frame_ends_in(all: [FrameEnds], state: State, station: Callsign, extent: Span) -> Bool {
   (every it in all {
     state.log_at(station, it.span.start) is some(log) and it.are_of(log)
   })
@@ -345,24 +341,24 @@ spec fn stand_for(all: [FrameEnds], state: State, station: Callsign, extent: Spa
     }
 }
 
-fn Senders.new(state: State, extent: Span) -> Senders {
+fn FrameIndex.new(state: State, extent: Span) -> FrameIndex {
   claim identical(result.state, state) and result.extent == extent
 
   var by_station = Map<Callsign, InOrder>()
   stations = state.stations()
   for station in stations {
     invariant every key, it in by_station {
-      not state.is_valid() or stand_for(it, state, key, extent)
+      not state.is_valid() or are_frame_ends_in(it, state, key, extent)
     }
 
     by_station[station] = frame_ends_in(state, station, extent)
   }
 
-  Senders { state, extent, logs: by_station }
+  FrameIndex { state, extent, logs: by_station }
 }
 
 fn frame_ends_in(state: State, station: Callsign, extent: Span) -> InOrder {
-  claim if state.is_valid() { stand_for(result, state, station, extent) }
+  claim if state.is_valid() { are_frame_ends_in(result, state, station, extent) }
 
   var all = List<FrameEnds>()
   spans = state.spans_overlapping(station, extent)
@@ -382,7 +378,7 @@ fn frame_ends_in(state: State, station: Callsign, extent: Span) -> InOrder {
 }
 
 // The only one of the station's logs that may have that time in its span.
-fn Senders.log_at(self, station: Callsign, at: Time) -> read FrameEnds? {
+fn FrameIndex.log_at(self, station: Callsign, at: Time) -> read FrameEnds? {
   claim if @state.is_valid() and result is some(it) {
     @state.log_at(station, it.span.start) is some(log) and it.are_of(log)
   }

@@ -104,7 +104,7 @@ spec fn is_rival(station: Station, frame: Frame, receiver: Station) -> Bool {
 
 // Whether it surely sent during the frame, by a log that doesn't disagree with the receiver's.
 pub spec fn is_shown_sending(station: Station, frame: Frame, receiver: Station) -> Bool {
-  any log in station.logs {
+  any log in station.logbook.logs {
     surely_overlaps(log, frame)
       and not receiver.disagrees_with((station.callsign, log.saved_span.start), frame.span.start)
   }
@@ -284,7 +284,7 @@ fn Airing.rivals_at(self, receiver: Station, stations: ProofOnly<List<Station>>)
   }
 
   prove every it in stations {
-    every log in it.logs {
+    every log in it.logbook.logs {
       if it.callsign != @frame.sender and surely_overlaps(log, @frame) {
         @surely_with.has((it.callsign, log.saved_span.start))
       }

@@ -5,12 +5,11 @@ import ./clocks { is_used }
 import ./disagreements { disagree }
 import ./excerpts { is_excerpt, is_in_excerpt }
 import ./links
+import ./logbooks { covers }
 import ./outsiders { ends_during }
 import ./reach { may_reach }
 import ./state { State }
-import ./stations {
-  covers, Frame, hears_from, may_list, may_overlap, sends, Station, surely_overlaps,
-}
+import ./stations { Frame, hears_from, may_list, may_overlap, sends, Station, surely_overlaps }
 import ./survey
 import ./timing { ClockError, Span, Time }
 import ./used_logs { UsedLog }
@@ -316,7 +315,7 @@ proof fn same_sure_overlaps(
     same_disagreement(state, period, receiver, frame, station.callsign, log)
   }
 
-  prove every cut in station.logs {
+  prove every cut in station.logbook.logs {
     every log: UsedLog {
       if cut.is_cut_from(log, reach.for_counting(period), :everything) {
         surely_overlaps(cut, frame) == surely_overlaps(log, frame)

@@ -2,7 +2,8 @@
 // doing. Such a station is an outsider at that time, even if it's a member whose log hasn't come
 // yet.
 import ./callsigns { Callsign }
-import ./stations { covers, Frame, Station }
+import ./logbooks { covers }
+import ./stations { Frame, Station }
 import ./timing { ClockError, Time }
 import ./used_logs { UsedLog }
 import ./windows { Window, Windows }
@@ -16,7 +17,7 @@ pub spec fn ends_during(at: Int, error: Int, frame: Frame) -> Bool {
 pub spec fn is_logging(stations: [Station], station: Callsign, at: Int, their_error: Int) -> Bool {
   any it in stations {
     it.callsign == station
-      and any log in it.logs { covers(log, timing.all_time, at, at, their_error) }
+      and any log in it.logbook.logs { covers(log, timing.all_time, at, at, their_error) }
   }
 }
 
@@ -33,7 +34,7 @@ spec fn Sighting.is_in_any(self, logs: [UsedLog]) -> Bool {
 
 pub spec fn Sighting.is_in(self, stations: [Station]) -> Bool {
   not is_logging(stations, @sender, @at, @clock_error)
-    and any member in stations { @is_in_any(member.logs) }
+    and any member in stations { @is_in_any(member.logbook.logs) }
 }
 
 // Whether any member heard that outsider end a frame during this one.
@@ -58,12 +59,12 @@ pub fn Sightings.new(stations: [Station]) -> Sightings {
   logging = logging_times(stations)
   var by_time = List<Sighting>()
   for done, member in stations {
-    for logs_done, log in member.logs {
+    for logs_done, log in member.logbook.logs {
       invariant every it: Sighting {
         by_time.has(it)
           == (it.is_outside(logging)
-            and (it.is_in_any(member.logs[..logs_done])
-              or any earlier in stations[..done] { it.is_in_any(earlier.logs) }))
+            and (it.is_in_any(member.logbook.logs[..logs_done])
+              or any earlier in stations[..done] { it.is_in_any(earlier.logbook.logs) }))
       }
 
       by_time += sightings_in(log, logging)
@@ -96,7 +97,7 @@ fn logging_times(stations: [Station]) -> Windows<Callsign> {
     it.is_outside(result) == not is_logging(stations, it.sender, it.at, it.clock_error)
   }
 
-  Windows(stations.flat_map(station => station.logs.map(log => Window {
+  Windows(stations.flat_map(station => station.logbook.logs.map(log => Window {
     key: station.callsign,
     start: log.covered_start() + log.clock_error,
     end: log.covered_end() - log.clock_error,

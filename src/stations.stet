@@ -2,6 +2,7 @@
 //
 // Two logs' times may disagree by the sum of their clock errors, which is called the slack here.
 import ./callsigns { Callsign }
+import ./logbooks { all_in_order, covers, is_in_order, Logbook, may_be_of }
 import ./logs { FrameId, LogName, Reception }
 import ./timelines { Stretch, Timeline }
 import ./timing { ClockError, Span, Time }
@@ -32,55 +33,35 @@ fn Frame.end_range(self) -> (Int, Int) { (@span.end - @clock_error, @span.end + 
 pub type Station {
   pub readonly callsign: Callsign,
   pub readonly period: Span,
-  pub readonly logs: List<UsedLog>,
+  pub readonly logbook: Logbook,
   pub readonly senders_heard: Set<Callsign>,  // At any time, and not just in these logs.
   // Under each sender's log, the spans of its own logs that disagree with that one.
   pub readonly disagreements: Windows<LogName>,
   // These say when things may really have happened, so that no search has to go log by log.
-  ends: Windows<FrameId>,
   maybe_sending: Windows<()>,
   heard_near_edges: Windows<(Callsign, FrameId)>,
   sending: Timeline,  // From each log's first transmission to its last.
-} where is_in_order(logs)
-  claim every other: Window<FrameId> {
-    @ends.any_meets(other) == any log in @logs {
-      any it in log.sent { around(it.frame, it.span.end, log.clock_error).meets(other) }
-    }
-  }
-
+}
   claim every other: Window<()> {
-    @maybe_sending.any_meets(other) == any log in @logs {
+    @maybe_sending.any_meets(other) == any log in @logbook.logs {
       any it in log.sent { widest(it.span, log.clock_error).meets(other) }
     }
   }
 
   claim every other: Window<(Callsign, FrameId)> {
-    @heard_near_edges.any_meets(other) == any log in @logs {
+    @heard_near_edges.any_meets(other) == any log in @logbook.logs {
       any it in log.heard {
         is_near_edge(it, log) and around((it.sender, it.frame), it.at, log.clock_error).meets(other)
       }
     }
   }
 
-  claim every it: Stretch { @sending.has(it) == is_sending_stretch(it, @logs) }
+  claim every it: Stretch { @sending.has(it) == is_sending_stretch(it, @logbook.logs) }
 
 // Whether it may really have been outside the time that its log covers. Only then can it be of a
 // frame that another log covers.
 fn is_near_edge(reception: Reception, log: UsedLog) -> Bool {
   not log.covers(reception.at - log.clock_error) or not log.covers(reception.at + log.clock_error)
-}
-
-fn is_in_order(logs: [UsedLog]) -> Bool {
-  every i in 1..logs.size { logs[i - 1].saved_span.end <= logs[i].saved_span.start }
-}
-
-proof fn all_in_order(logs: [UsedLog]) {
-  require every i in 1..logs.size { logs[i - 1].saved_span.end <= logs[i].saved_span.start }
-  claim every j in 0..logs.size {
-    every i in 0..j { logs[i].saved_span.end <= logs[j].saved_span.start }
-  }
-
-  if logs.size > 1 { all_in_order(logs[..logs.size - 1]) }
 }
 
 pub fn Station.new(
@@ -91,15 +72,12 @@ pub fn Station.new(
   take disagreements: List<Window<LogName>> = [],
 ) -> Station {
   require is_in_order(logs)
-  claim result.callsign == callsign and result.period == period and result.logs == old logs
+  claim result.callsign == callsign and result.period == period and result.logbook.logs == old logs
   claim identical(result.senders_heard, old senders_heard)
   claim every other: Window<LogName> {
     result.disagreements.any_meets(other) == any it in old disagreements { it.meets(other) }
   }
 
-  ends = Windows(
-    logs.flat_map(log => log.sent.map(it => around(it.frame, it.span.end, log.clock_error)))
-  )
   maybe_sending =
     Windows(logs.flat_map(log => log.sent.map(it => widest(it.span, log.clock_error))))
   heard_near_edges = Windows(logs.flat_map(log => {
@@ -116,10 +94,9 @@ pub fn Station.new(
   Station {
     callsign,
     period,
-    logs,
+    logbook: Logbook(logs),
     senders_heard,
     disagreements: Windows(disagreements),
-    ends,
     maybe_sending,
     heard_near_edges,
     sending,
@@ -151,12 +128,12 @@ pub spec fn sends(log: UsedLog, frame: Frame) -> Bool {
 }
 
 pub spec fn Station.has_sent(self, frame: Frame) -> Bool {
-  frame.sender == @callsign and any log in @logs { sends(log, frame) }
+  frame.sender == @callsign and any log in @logbook.logs { sends(log, frame) }
 }
 
 // One frame for each transmission in its logs, with nothing said of repeats.
 spec fn Station.transmissions(self) -> [Frame] {
-  @logs.flat_map(log => log.sent.map(it => Frame {
+  @logbook.logs.flat_map(log => log.sent.map(it => Frame {
     sender: @callsign,
     log_start: log.saved_span.start,
     id: it.frame,
@@ -177,7 +154,7 @@ pub fn Station.frames(self) -> List<Frame> {
   claim differ_only_in_gaps(result, @transmissions())
   claim every frame in result { @has_sent(frame) }
 
-  var frames = @logs.flat_map(log => log.sent.map(it => Frame {
+  var frames = @logbook.logs.flat_map(log => log.sent.map(it => Frame {
     sender: @callsign,
     log_start: log.saved_span.start,
     id: it.frame,
@@ -221,53 +198,23 @@ fn set_repeat_gaps(edit frames: List<Frame>) {
   }
 }
 
-// Whether the two could be the same frame, given the sum of their own logs' clock errors.
-pub spec fn may_be_of(reception: Reception, id: FrameId, end: Time, slack: Int) -> Bool {
-  reception.frame == id and (reception.at - end).abs() <= slack
-}
-
 // Whether this station's logs agree that it sent what another logged, or none if they don't cover
 // that time.
 pub fn Station.confirms(self, reception: Reception, their_error: ClockError) -> Bool? {
-  claim (result is not none) == any log in @logs {
+  claim (result is not none) == any log in @logbook.logs {
     covers(log, @period, reception.at, reception.at, their_error)
   }
 
   claim if result is some(is_confirmed) {
-    is_confirmed == any log in @logs {
+    is_confirmed == any log in @logbook.logs {
       any it in log.sent {
         may_be_of(reception, it.frame, it.span.end, log.clock_error + their_error)
       }
     }
   }
 
-  log = try @log_around(@period, reception.at, reception.at, their_error)
-  @has_match_for(reception, their_error, log)
-}
-
-// It's nearly always the first candidate in the log that covers it, which is much quicker to try.
-pub fn Station.has_match_for(
-  self,
-  reception: Reception,
-  their_error: ClockError,
-  covering: UsedLog,
-) -> Bool {
-  proved require @logs.has(covering)
-  claim result == any log in @logs {
-    any it in log.sent {
-      may_be_of(reception, it.frame, it.span.end, log.clock_error + their_error)
-    }
-  }
-
-  slack = covering.clock_error + their_error
-  at = covering.sent.partition_point(it => it.span.end < reception.at - slack)
-  if covering.sent.get(at) is some(it)
-      and it.frame == reception.frame
-      and (reception.at - it.span.end).abs() <= slack {
-    return true
-  }
-
-  @ends.meet(around(reception.frame, reception.at, their_error))
+  log = try @logbook.log_around(@period, reception.at, reception.at, their_error)
+  @logbook.has_match_for(reception, their_error, log)
 }
 
 // `possible` means that it depends on how far off the clocks were. `certain` has the start of each
@@ -314,15 +261,15 @@ pub spec fn surely_overlaps(log: UsedLog, frame: Frame) -> Bool {
 }
 
 pub spec fn Station.may_have_sent_during(self, frame: Frame) -> Bool {
-  any log in @logs { may_overlap(log, frame) }
+  any log in @logbook.logs { may_overlap(log, frame) }
 }
 
 pub spec fn Station.surely_sent_during(self, frame: Frame) -> Bool {
-  any log in @logs { surely_overlaps(log, frame) }
+  any log in @logbook.logs { surely_overlaps(log, frame) }
 }
 
 pub spec fn Station.surely_overlaps_in(self, frame: Frame, log_start: Int) -> Bool {
-  any log in @logs {
+  any log in @logbook.logs {
     surely_overlaps(log, frame) and log.saved_span.start == log_start
   }
 }
@@ -338,14 +285,14 @@ pub fn Station.overlap(self, frame: Frame) -> Overlap {
   if not @maybe_sending.meet(widest(frame.span, frame.clock_error)) { return :apart }
 
   near = @sending.overlapping(frame.span)
-  prove every index in 0..@logs.size {
-    if surely_overlaps(@logs[index], frame) {
-      @logs[index].sending_span() is some(span) and near.has(Stretch { span, index })
+  prove every index in 0..@logbook.logs.size {
+    if surely_overlaps(@logbook.logs[index], frame) {
+      @logbook.logs[index].sending_span() is some(span) and near.has(Stretch { span, index })
     }
   }
 
   starts: List<Time> = near.filter_map(it => {
-    log = @logs[it.index]
+    log = @logbook.logs[it.index]
     if shows_overlap(log, frame) { log.saved_span.start } else { none }
   })
 
@@ -368,7 +315,7 @@ pub spec fn hears_from(log: UsedLog, sender: Callsign, period: Span) -> Bool {
 }
 
 pub spec fn Station.has_logged(self, sender: Callsign) -> Bool {
-  any log in @logs { hears_from(log, sender, @period) }
+  any log in @logbook.logs { hears_from(log, sender, @period) }
 }
 
 // Whether the log that it was keeping at that time disagrees with that one of a sender's.
@@ -386,13 +333,8 @@ pub type Outcome =
   | misplaced     // The log that covers it doesn't list it, but a neighboring log may.
   | repeated      // It would count, but a reception could be of an identical frame near it.
 
-pub spec fn covers(log: UsedLog, period: Span, first: Int, last: Int, their_error: Int) -> Bool {
-  max(log.covered_start(), period.start) + log.clock_error <= first - their_error
-    and last + their_error < min(log.covered_end(), period.end) - log.clock_error
-}
-
 pub spec fn Station.was_on_during(self, frame: Frame) -> Bool {
-  any log in @logs {
+  any log in @logbook.logs {
     covers(log, @period, frame.span.start, frame.span.end, frame.clock_error)
   }
 }
@@ -406,7 +348,7 @@ pub spec fn may_list(log: UsedLog, frame: Frame) -> Bool {
 }
 
 pub spec fn Station.may_have_heard(self, frame: Frame) -> Bool {
-  any log in @logs { may_list(log, frame) }
+  any log in @logbook.logs { may_list(log, frame) }
 }
 
 // Whether it was surely listening, and its logs leave no doubt about whether it heard the frame.
@@ -414,7 +356,7 @@ pub spec fn Station.had_a_chance(self, frame: Frame) -> Bool {
   not @may_have_sent_during(frame)
     and not frame.is_across_edge
     and not @disagrees_with((frame.sender, frame.log_start), frame.span.start)
-    and any log in @logs {
+    and any log in @logbook.logs {
       covers(log, @period, frame.span.start, frame.span.end, frame.clock_error)
         and not (frame.repeat_gap is some(gap) and gap <= 2 * log.clock_error)
         and (may_list(log, frame) or not @may_have_heard(frame))
@@ -430,8 +372,9 @@ pub fn Station.outcome(self, frame: Frame) -> Outcome {
   claim if result is :heard { @may_have_heard(frame) }
   claim if result is :missed { not @may_have_heard(frame) }
 
-  proof all_in_order(@logs)
-  log = @log_around(@period, frame.span.start, frame.span.end, frame.clock_error) else return :off
+  proof all_in_order(@logbook.logs)
+  log = @logbook.log_around(@period, frame.span.start, frame.span.end, frame.clock_error)
+    else return :off
   if @maybe_sending.meet(widest(frame.span, frame.clock_error)) { return :transmitting }
   if frame.is_across_edge { return :across_edge }
   if @disagrees_with((frame.sender, frame.log_start), frame.span.start) { return :disagreed }
@@ -448,26 +391,4 @@ fn lists(log: UsedLog, frame: Frame) -> Bool {
 
   slack = frame.clock_error + log.clock_error
   log.has_heard(frame.sender, frame.id, frame.span.end - slack, frame.span.end + slack)
-}
-
-// Finds the log that surely covers `first` through `last`, which are times by another's clock, if
-// those are surely in `period`.
-pub fn Station.log_around(
-  self,
-  period: Span,
-  first: Int,
-  last: Int,
-  their_error: ClockError,
-) -> read UsedLog? {
-  require timing.all_time.start <= first <= last <= timing.all_time.end
-  claim (result is none) == not any log in @logs { covers(log, period, first, last, their_error) }
-  claim if result is some(log) {
-    @logs.has(log) and covers(log, period, first, last, their_error)
-  }
-
-  proof all_in_order(@logs)
-  log = try @logs.get(@logs.partition_point(it => it.saved_span.end <= first))
-  slack = their_error + log.clock_error
-  if not period.has(first - slack) or not period.has(last + slack) { return none }
-  if log.covers(first - slack) and log.covers(last + slack) { log } else { none }
 }

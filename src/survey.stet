@@ -113,12 +113,13 @@ fn Survey.count_receptions(edit self, stations: [Station]) {
   positions = Map.of_pairs(List.filled_by(stations.size, i => (stations[i].callsign, i)))
   for receiver in stations {
     spec earlier = self
-    for logs_done, log in receiver.logs {
+    for logs_done, log in receiver.logbook.logs {
       invariant every key: Route {
         @has_receptions(key)
           == (earlier.has_receptions(key)
-            or (key.1 == receiver.callsign
-              and any i in 0..logs_done { hears_from(receiver.logs[i], key.0, receiver.period) }))
+            or (key.1 == receiver.callsign and any i in 0..logs_done {
+              hears_from(receiver.logbook.logs[i], key.0, receiver.period)
+            }))
       }
 
       @count_log(log, receiver, stations, positions)
