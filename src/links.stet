@@ -235,33 +235,26 @@ fn Link.count(
     if not airing.is_surely_with(other) { @together.get(other) == (old @together).get(other) }
   }
 
-  was_missed = match receiver.outcome(airing.frame) {
-    :heard => false
-    :missed => true
-    :repeated => {
-      if not intrusions.meet(airing.frame) and not airing.may_have_rival(receiver) {
-        @repeated += 1
-      }
+  outcome = receiver.outcome(airing.frame)
+  if outcome is not (:heard | :missed | :repeated) { return }
 
-      return
-    }
-    :off | :transmitting | :across_edge | :disagreed | :misplaced => return
-  }
-
-  rivals = airing.rivals_at(receiver, stations)
-  prove every other: Callsign {
-    rivals.has(other) == is_together(frame, receiver, stations, other)
-  }
-
+  was_missed = outcome is :missed
   has_outsider = intrusions.meet(airing.frame)
-  prove if not rivals.is_empty() { is_together(frame, receiver, stations, rivals[0]) }
-  prove is_clear(frame, receiver, stations)
-    == (not has_outsider and rivals.is_empty() and not airing.may_have_rival(receiver))
-  if has_outsider or not rivals.is_empty() {
-    @overlapped.add(was_missed)
-    add_to_each(edit @together, rivals, was_missed)
-  } else if not airing.may_have_rival(receiver) {
-    @clear.add(was_missed)
+  is_alone_on_air = not has_outsider and not airing.may_have_rival(receiver)
+  prove is_clear(frame.alone(), receiver, stations) == is_alone_on_air
+  if is_alone_on_air {
+    if outcome is :repeated { @repeated += 1 } else { @clear.add(was_missed) }
+  } else if outcome is not :repeated {
+    rivals = airing.rivals_at(receiver, stations)
+    prove every other: Callsign {
+      rivals.has(other) == is_together(frame, receiver, stations, other)
+    }
+
+    prove if not rivals.is_empty() { is_together(frame, receiver, stations, rivals[0]) }
+    if has_outsider or not rivals.is_empty() {
+      @overlapped.add(was_missed)
+      add_to_each(edit @together, rivals, was_missed)
+    }
   }
 }
 
@@ -339,7 +332,7 @@ pub fn Link.together_with(self, other: Callsign) -> Tally { @together.get(other)
 pub table Grade | is_heard: Bool {
   good          | true
   weak          | true
-  unrated       | true   // It has been heard, but too few frames could be counted to say how well.
+  unrated       | true   // It has too few clear frames, or its repeated ones could make it weak.
   deaf          | false  // It has never been heard, in spite of enough chances.
   unknown       | false
   disputed      | true  // The two stations' logs disagree, probably because a clock is wrong.
