@@ -6,7 +6,7 @@ import ./logbooks { covers }
 import ./stations { Frame, Station }
 import ./timing { ClockError, Time }
 import ./used_logs { UsedLog }
-import ./windows { Window, Windows }
+import ./windows { around, InnerWindows, narrowest, Window, Windows }
 
 // Whether something that was logged at `at` surely ended during the frame.
 pub spec fn ends_during(at: Int, error: Int, frame: Frame) -> Bool {
@@ -86,9 +86,9 @@ fn sightings_in(log: UsedLog, logging: Windows<Callsign>) -> List<Sighting> {
   })
 }
 
-// Its window is the wrong way around, so it only meets one that holds every time that it may be.
+// Whether none of its sender's logs surely covers all the times at which it may have happened.
 fn Sighting.is_outside(self, logging: Windows<Callsign>) -> Bool {
-  not logging.meet(Window { key: @sender, start: @at + @clock_error, end: @at - @clock_error + 1 })
+  not logging.enclose(around(@sender, @at, @clock_error))
 }
 
 // When each station was surely keeping a log.
@@ -132,7 +132,7 @@ pub fn Sightings.inside(self, frames: [Frame]) -> List<Sighting> {
 }
 
 // When the outsiders that one receiver has heard ended their frames.
-pub type Intrusions { ends: Windows<()> }
+pub type Intrusions { ends: InnerWindows }
 
 pub fn Intrusions.new(sightings: [Sighting], sender: Callsign, receiver: Station) -> Intrusions {
   claim every frame: Frame {
@@ -143,17 +143,15 @@ pub fn Intrusions.new(sightings: [Sighting], sender: Callsign, receiver: Station
     }
   }
 
-  // As in `is_outside`, each window is the wrong way around.
   ends = sightings.filter_map(it => {
     if it.sender == sender or not receiver.senders_heard.has(it.sender) { return none }
-    Window { key: (), start: it.at + it.clock_error, end: it.at - it.clock_error }
+    around((), it.at, it.clock_error)
   })
 
-  Intrusions { ends: Windows(ends) }
+  Intrusions { ends: InnerWindows(ends) }
 }
 
 // Whether one surely ended during the frame.
 pub fn Intrusions.meet(self, frame: Frame) -> Bool {
-  error = frame.clock_error
-  @ends.meet(Window { key: (), start: frame.span.start + error, end: frame.span.end - error })
+  @ends.has_one_inside(narrowest(frame.span, frame.clock_error))
 }
