@@ -34,13 +34,11 @@ pub fn check_all(state: State, period: Span) -> List<ClockCheck> {
     state.read_log(station, span, saved => check.count(saved, clocks))
   }
 
-  names = Set.of(considered.map(((station, span)) => (station, Int(span.start))))
   cross_check = CrossCheck(clocks)
   for receiver in state.stations() {
-    for own in cross_check.disagreements_with(receiver) {
-      (sender, log_start) = own.key
-      if names.has((sender, log_start)) { checks[sender].disagrees_with.add(receiver) }
-      if names.has((receiver, own.start)) { checks[receiver].disagrees_with.add(sender) }
+    for it in cross_check.disagreements_with(receiver) {
+      if it.senders_log.overlaps(period) { checks[it.sender].disagrees_with.add(receiver) }
+      if it.receivers_log.overlaps(period) { checks[receiver].disagrees_with.add(it.sender) }
     }
   }
 

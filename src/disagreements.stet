@@ -186,8 +186,17 @@ proof fn same_match(
 
 // ## Where a receiver says otherwise
 
-// Under each sender's log, the span of each of the receiver's that disagrees with it.
-pub fn CrossCheck.disagreements_with(self, receiver: Callsign) -> List<Window<LogName>> {
+// The spans are those of the two logs as they were sent.
+pub data Disagreement { sender: Callsign, senders_log: Span, receivers_log: Span }
+
+// Whether it's between that log of a sender's, and the one that the receiver was keeping at `at`.
+spec fn Disagreement.is_with(self, name: LogName, at: Int) -> Bool {
+  @sender == name.0 and @senders_log.start == name.1 and @receivers_log.has(at)
+}
+
+// Under each sender's log, the span of each of the receiver's that disagrees with it. That's how a
+// `Station` looks them up.
+pub fn CrossCheck.windows_for(self, receiver: Callsign) -> List<Window<LogName>> {
   claim if @clocks.state.is_valid() {
     every name: LogName {
       every at: Time {
@@ -199,14 +208,34 @@ pub fn CrossCheck.disagreements_with(self, receiver: Callsign) -> List<Window<Lo
     }
   }
 
-  var found = List<Window<LogName>>()
+  @disagreements_with(receiver).map(it => Window {
+    key: (it.sender, it.senders_log.start),
+    start: it.receivers_log.start,
+    end: it.receivers_log.end,
+  })
+}
+
+// It looks at each of the receiver's logs that overlaps the period.
+pub fn CrossCheck.disagreements_with(self, receiver: Callsign) -> List<Disagreement> {
+  claim if @clocks.state.is_valid() {
+    every name: LogName {
+      every at: Time {
+        if @clocks.period.has(at) and is_in_period(@clocks.state, name, @clocks.period) {
+          (any it in result { it.is_with(name, at) })
+            == disagree_at(@clocks.state, name, receiver, at)
+        }
+      }
+    }
+  }
+
+  var found = List<Disagreement>()
   spans = @clocks.state.spans_overlapping(receiver, @clocks.period)
   for done, span in spans {
     invariant if @clocks.state.is_valid() {
       every name: LogName {
         every at: Time {
           if @clocks.period.has(at) and is_in_period(@clocks.state, name, @clocks.period) {
-            (any it in found { it.meets(around(name, at, 0)) }) == any i in 0..done {
+            (any it in found { it.is_with(name, at) }) == any i in 0..done {
               any own: UsedLog {
                 is_used(@clocks.state, receiver, own)
                   and own.saved_span == spans[i]
@@ -224,13 +253,12 @@ pub fn CrossCheck.disagreements_with(self, receiver: Callsign) -> List<Window<Lo
   found
 }
 
-fn CrossCheck.disagreements_in(self, own: UsedLog) -> List<Window<LogName>> {
+fn CrossCheck.disagreements_in(self, own: UsedLog) -> List<Disagreement> {
   claim if @clocks.state.is_valid() {
     every name: LogName {
       every at: Time {
         if @clocks.period.has(at) and is_in_period(@clocks.state, name, @clocks.period) {
-          (any it in result { it.meets(around(name, at, 0)) })
-            == disagrees_at(@clocks.state, name, own, at)
+          (any it in result { it.is_with(name, at) }) == disagrees_at(@clocks.state, name, own, at)
         }
       }
     }
@@ -250,10 +278,18 @@ fn CrossCheck.disagreements_in(self, own: UsedLog) -> List<Window<LogName>> {
     }
   }
 
-  by_log.filter_map(((sender, span), it) => {
+  found: List<Disagreement> = by_log.filter_map(((sender, span), it) => {
     if not links.has_many_strays(it.matched, it.strays) { return none }
-    Window { key: (sender, span.start), start: own.saved_span.start, end: own.saved_span.end }
+    Disagreement { sender, senders_log: span, receivers_log: own.saved_span }
   })
+
+  prove every it in found {
+    it.receivers_log == own.saved_span
+      and by_log.get((it.sender, it.senders_log)) is some(matches)
+      and links.has_many_strays(matches.matched, matches.strays)
+  }
+
+  found
 }
 
 data Matches { matched: Size = 0, strays: Size = 0 }

@@ -29,7 +29,7 @@ pub fn Excerpt.new(state: State, period: Span) -> Excerpt {
       callsign,
       logs,
       senders_heard: state.senders_heard(callsign),
-      disagreements: cross_check.disagreements_with(callsign),
+      disagreements: cross_check.windows_for(callsign),
     }
   })
 
