@@ -22,16 +22,11 @@
 - One server is one channel, and any member can read every report.
 - Callsigns are AX.25's, in either case, and `-0` is dropped. Each SSID is a station of its own.
 - Logs never expire. Only their station removes them, and they stay in reports if its token is removed.
-- A log is refused if it ends over a minute (plus its clock error) in the future, if its own
-  transmissions overlap, or if it lists hearing its own station.
-- A log that's already saved is `OK duplicate` even on a full server, and any other refusal comes before
-  `ERR full`. But a log of 1,024 entries or more gets `ERR full`, whatever is in it, if two thirds of the
-  memory limit is in use while it's being read.
-- A clock error is at most a minute, an airtime at most ten minutes, and a line at most 256 bytes.
-- A connection is closed after 15 idle minutes, or a minute's silence inside a request.
-- Two reports run at once, and a station's next one waits until its last has been sent. A report gets
-  `ERR busy` if it waits two minutes for either turn, runs that long, or needs more than its share of
-  memory. Its two minutes include any wait for that share.
+- A log with several faults gets the first of `outside`, `doubled`, `echo`, `future`, `overlap`, `quota`
+  and `full`, and one that's already saved is `OK duplicate` even on a full server. But a log of 1,024
+  entries or more gets `ERR full`, whatever is in it, if two thirds of the memory limit is in use while
+  it's being read.
+- A line may end with a carriage return before its newline.
 - A report on a period counts the receptions that were logged in it, and blames only a pair that the
   relay heard in it.
 - A report on all time counts an entry that setting moves to before 1970.
