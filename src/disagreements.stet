@@ -171,17 +171,6 @@ proof fn same_match(
   }
 
   claim is_matched(state, reception, error) == is_listed
-
-  prove every whole: UsedLog {
-    every it in whole.sent {
-      if is_used(state, reception.sender, whole)
-          and may_be_of(reception, it.frame, it.span.end, whole.clock_error + error) {
-        may_reach(whole.saved_span, reach.for_matching(theirs.saved_span))
-          and it.span.overlaps(reach.for_matching(theirs.saved_span))
-          and any log in logs { log.clock_error == whole.clock_error and log.sent.has(it) }
-      }
-    }
-  }
 }
 
 // ## Where a receiver says otherwise

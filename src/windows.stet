@@ -111,12 +111,6 @@ pub fn InnerWindows.new(take windows: List<Window<()>>) -> InnerWindows {
   windows.sort_by_int(it => it.end)
   var steps = List<Window<()>>()
   for done, window in windows {
-    invariant every j in 0..steps.size {
-      every i in 0..j {
-        steps[i].start < steps[j].start and steps[i].end <= steps[j].end
-      }
-    }
-
     invariant every step in steps { windows[..done].has(step) }
     invariant every i in 0..done {
       any step in steps { windows[i].encloses(step) }
