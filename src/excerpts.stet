@@ -3,7 +3,7 @@
 import ./callsigns { Callsign }
 import ./clocks { Clocks }
 import ./cuts { are_cuts, cut_logs }
-import ./disagreements { disagree_at, is_in_period, CrossCheck }
+import ./disagreements { CrossCheck, disagree_at, is_in_period }
 import ./logs { LogName }
 import ./reach
 import ./state { State }
